@@ -7,7 +7,8 @@ pub module
 
 import ./input { Input }
 import ./keys
-import ./line { Line }
+import ./line { Line, max_echo_size }
+import ./output { Output, rub_out_size, tab_width }
 
 // Identifies a job. The numbers are yours to choose.
 pub type Job = distinct Int
@@ -20,8 +21,9 @@ pub type Capacity = Int where 1 <= it < 1 << 32
 pub data Sizes { line: Capacity = 512, input: Capacity = 2048 } where line < input
 
 pub type Buffer =
-  | line   // The line is as long as it can be. It can still be edited or entered.
-  | input  // The job has to read before more can be typed.
+  | line    // The line is as long as it can be. It can still be edited or entered.
+  | input   // The job has to read before more can be typed.
+  | output  // Call `take_output` until it returns 0, and press the key again.
 
 // What became of a key.
 pub type Outcome =
@@ -35,11 +37,21 @@ pub type Reading =
   | waiting      // Nothing is ready. Ask again after the next key.
   | background   // Only the foreground job may read.
 
-pub type Tty { pub readonly foreground: Job, line: Line, input: Input }
+const spare_output = 64
+
+pub type Tty { pub readonly foreground: Job, line: Line, input: Input, output: Output }
 
 // Makes a console, and allocates all the memory that it will ever use.
 pub fn Tty.new(foreground: Job, sizes: Sizes = Sizes {}) -> Tty {
-  Tty { foreground, line: Line.new(sizes.line), input: Input.new(sizes.input) }
+  // Once it's been drained, the output has room for any one edit, even rubbing out a line of tabs.
+  output_size = sizes.line * tab_width * rub_out_size + spare_output
+
+  Tty {
+    foreground,
+    line: Line.new(sizes.line),
+    input: Input.new(sizes.input),
+    output: Output.new(output_size),
+  }
 }
 
 // Gives the console to a job, along with whatever has been typed and not read.
@@ -50,6 +62,7 @@ pub fn Tty.half_typed(self) -> [u8] { @line.text() }
 
 // Handles one byte from the keyboard.
 pub fn Tty.press(edit self, key: u8) -> Outcome {
+  if @output.room() < max_echo_size { return :full(:output) }
   match keys.action(key) {
     :insert => @insert(key)
     :enter => @finish_line(has_newline: true)
@@ -62,18 +75,28 @@ pub fn Tty.press(edit self, key: u8) -> Outcome {
 fn Tty.room_for_text(self) -> Int { @input.room() - @line.size - 1 }
 
 fn Tty.insert(edit self, key: u8) -> Outcome {
-  if @line.room() == 0 { return :full(:line) }
-  if @room_for_text() <= 0 { return :full(:input) }
-  @line.add(key)
+  if @line.room() == 0 { return @refuse(:line) }
+  if @room_for_text() <= 0 { return @refuse(:input) }
+  @line.add(key, edit @output)
   :accepted
 }
 
 fn Tty.finish_line(edit self, has_newline: Bool) -> Outcome {
-  if @input.room() == 0 { return :full(:input) }
+  if @input.room() == 0 { return @refuse(:input) }
   @input.add_line(@line.text(), has_newline)
   @line.forget()
+  if has_newline { @output.new_row() }
   :accepted
 }
+
+// Tells both the typist and the caller that a key didn't fit.
+fn Tty.refuse(edit self, buffer: Buffer) -> Outcome {
+  @output.ring_bell()
+  :full(buffer)
+}
+
+// Moves the oldest bytes that are waiting for the screen to `into`, and returns how many.
+pub fn Tty.take_output(edit self, edit into: [u8]) -> Size { @output.drain(edit into) }
 
 // Moves input to a job's buffer, if any is ready. A read gets at most one line, and what doesn't
 // fit is kept for the next.

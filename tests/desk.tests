@@ -1,11 +1,12 @@
 // A console as the tests use it.
 
 import taxitty { Job, Outcome, Sizes, Tty }
+import ./screen { Screen }
 
 pub const booking = Job(1)
 pub const search = Job(2)
 
-pub data Desk { tty: Tty }
+pub data Desk { tty: Tty, screen: Screen = Screen {} }
 
 pub fn Desk.new(sizes: Sizes = Sizes {}) -> Desk { Desk { tty: Tty.new(booking, sizes) } }
 
@@ -25,4 +26,24 @@ pub fn Desk.read(edit self, size: Size = 4096) -> Text {
     :waiting => "<waiting>"
     :background => "<background>"
   }
+}
+
+// Sends the waiting output to the screen, and returns it.
+pub fn Desk.flush(edit self) -> Text {
+  var buffer = [u8(0); 61], sent = List<u8>()
+  loop {
+    count = @tty.take_output(edit buffer)
+    if count == 0 { break }
+    sent.extend(buffer[..count])
+  }
+
+  text = sent.into_text() else panic("the output is always UTF-8")
+  @screen.show(text)
+  text
+}
+
+// Returns what's on the screen, with a | at the cursor.
+pub fn Desk.picture(edit self) -> Text {
+  _ = @flush()
+  @screen.picture()
 }

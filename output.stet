@@ -1,0 +1,67 @@
+// The bytes that are on their way to a console's screen, and the column that they leave it at.
+// Callers check `room` before they draw, so that an echo is never sent in part.
+
+import ./ring { Ring }
+
+pub const tab_width = 8
+
+// Rubbing out one column takes a backspace, a space and another backspace.
+pub const rub_out_size = 3
+
+const backspace: u8 = 0x08
+const bell: u8 = 0x07
+
+pub type Output { bytes: Ring<u8>, column: Size = 0 }
+
+pub fn Output.new(capacity: Size) -> Output {
+  require capacity > 0
+
+  Output { bytes: Ring<u8>.new(capacity, 0) }
+}
+
+pub fn Output.room(self) -> Int { @bytes.room() }
+
+// Moves as many bytes as fit, and returns how many that was.
+pub fn Output.drain(edit self, edit into: [u8]) -> Size {
+  count = min(@bytes.size, into.size)
+  @bytes.pop_into(edit into[..count])
+  count
+}
+
+// Draws a printable ASCII character.
+pub fn Output.draw(edit self, byte: u8) {
+  @bytes.push(byte)
+  @column += 1
+}
+
+// Draws a control character as two, such as ^C.
+pub fn Output.draw_control(edit self, byte: u8) {
+  @draw('^')
+  @draw(byte ^ 0x40)
+}
+
+// Draws spaces up to the next tab stop, and returns how many. Sending the tab itself would leave
+// the screen to choose its width, and then erasing it could back up by the wrong amount.
+pub fn Output.draw_tab(edit self) -> u8 {
+  width = tab_width - @column % tab_width
+  for _ in 0..width { @draw(' ') }
+  u8(width)
+}
+
+pub fn Output.rub_out(edit self, columns: Size) {
+  for _ in 0..columns {
+    @bytes.push(backspace)
+    @bytes.push(' ')
+    @bytes.push(backspace)
+  }
+
+  @column -= columns
+}
+
+pub fn Output.new_row(edit self) {
+  @bytes.push('\r')
+  @bytes.push('\n')
+  @column = 0
+}
+
+pub fn Output.ring_bell(edit self) { @bytes.push(bell) }
