@@ -1,9 +1,13 @@
 // What each key does. The bindings are the usual ones on Unix.
 
-pub type Action = insert | enter | end_input
+pub type Action = insert | enter | end_input | erase(Extent)
+pub type Extent = character | word | line
 
 pub table action(key: u8) -> Action {
   '\r' or '\n' => :enter
-  0x04         => :end_input  // Ctrl-D
+  0x04         => :end_input          // Ctrl-D
+  0x7f or 0x08 => :erase(:character)  // Delete, or Ctrl-H
+  0x17         => :erase(:word)       // Ctrl-W
+  0x15         => :erase(:line)       // Ctrl-U
   _            => :insert
 }

@@ -1,5 +1,6 @@
 // The line that's being typed, and its picture on the screen.
 
+import ./keys { Extent }
 import ./output { Output, tab_width }
 
 // The most output that adding one byte can cause.
@@ -43,6 +44,52 @@ pub fn Line.add(edit self, byte: u8, edit output: Output) {
       @widths[at] = 1
     }
   }
+}
+
+// Returns where the last character, the last word or the whole line starts.
+pub fn Line.start_of(self, extent: Extent) -> Size {
+  match extent {
+    :character => if @size == 0 { 0 } else { @character_before(@size) }
+    :word => @run_before(@run_before(@size, is_blank: true), is_blank: false)
+    :line => 0
+  }
+}
+
+fn Line.character_before(self, end: Size) -> Size {
+  require 0 < end <= @size
+
+  end - 1
+}
+
+// Returns the start of the run of blanks, or of other characters, that stops at `end`.
+fn Line.run_before(self, end: Size, is_blank: Bool) -> Size {
+  require end <= @size
+
+  var start = end
+  while start > 0 {
+    previous = @character_before(start)
+    if (@bytes[previous] is ' ' | '\t') != is_blank { break }
+    start = previous
+  }
+
+  start
+}
+
+// How many columns the line takes from `start` on.
+pub fn Line.width_from(self, start: Size) -> Size {
+  require start <= @size
+
+  var width = 0
+  for columns in @widths[start..@size] { width += columns }
+  width
+}
+
+// Removes everything from `start` on, and rubs it off the screen.
+pub fn Line.erase_from(edit self, start: Size, edit output: Output) {
+  require start <= @size
+
+  output.rub_out(@width_from(start))
+  @size = start
 }
 
 // Starts a new line, and leaves the old one on the screen.

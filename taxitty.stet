@@ -6,7 +6,7 @@
 pub module
 
 import ./input { Input }
-import ./keys
+import ./keys { Extent }
 import ./line { Line, max_echo_size }
 import ./output { Output, rub_out_size, tab_width }
 
@@ -67,6 +67,7 @@ pub fn Tty.press(edit self, key: u8) -> Outcome {
     :insert => @insert(key)
     :enter => @finish_line(has_newline: true)
     :end_input => @finish_line(has_newline: false)
+    :erase(extent) => @erase(extent)
   }
 }
 
@@ -78,6 +79,13 @@ fn Tty.insert(edit self, key: u8) -> Outcome {
   if @line.room() == 0 { return @refuse(:line) }
   if @room_for_text() <= 0 { return @refuse(:input) }
   @line.add(key, edit @output)
+  :accepted
+}
+
+fn Tty.erase(edit self, extent: Extent) -> Outcome {
+  start = @line.start_of(extent)
+  if @output.room() < @line.width_from(start) * rub_out_size { return :full(:output) }
+  @line.erase_from(start, edit @output)
   :accepted
 }
 
