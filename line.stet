@@ -1,16 +1,18 @@
 // The line that's being typed, and its picture on the screen.
 
+import unicode
 import ./keys { Extent }
-import ./output { Output, tab_width }
+import ./output { Output, rub_out_size }
 
-// The most output that adding one byte can cause.
-pub const max_echo_size = tab_width
+// The most output that adding one byte can cause. That's when it completes a character of four
+// bytes, which replaces three placeholders.
+pub const max_echo_size = 3 * rub_out_size + 4
 
-// Stands for a byte that can't be shown.
+// Stands for a byte that isn't part of a whole character, or for a character that can't be shown.
 const placeholder: u8 = '?'
 
-// `widths` has the columns that each byte took when it was echoed, so erasing never has to work
-// them out again.
+// `widths` has the columns that each character took when it was echoed, so erasing never has to
+// work them out again. That's stored at its first byte. Its other bytes and its accents have 0.
 pub type Line { bytes: List<u8>, widths: List<u8>, pub readonly size: Size = 0 }
   where size <= bytes.size and widths.size == bytes.size
 
@@ -40,9 +42,42 @@ pub fn Line.add(edit self, byte: u8, edit output: Output) {
       @widths[at] = 2
     }
     else => {
-      output.draw(placeholder)
-      @widths[at] = 1
+      if @last_character() is some((c, size)) {
+        @replace_placeholders(c, size, edit output)
+      } else {
+        output.draw(placeholder)
+        @widths[at] = 1
+      }
     }
+  }
+}
+
+// Returns the character of several bytes that the line ends with, and its size.
+fn Line.last_character(self) -> (Char, Size)? {
+  for size in 2..=min(4, @size) {
+    if @text().decode_char(@size - size) is some((c, found)) and found == size { return (c, size) }
+  }
+
+  none
+}
+
+// Draws the character that the last byte completed. Its earlier bytes were each shown as they came,
+// so that the picture depends only on the line's bytes, and never on the edits that led to them.
+fn Line.replace_placeholders(edit self, c: Char, size: Size, edit output: Output) {
+  require 2 <= size <= @size
+
+  start = @size - size
+  width = unicode.char_width(c)
+  output.rub_out(size - 1)
+  @widths[start..@size].fill(0)
+
+  // An accent that starts the line would land on the prompt, where it could never be rubbed out.
+  if c.is_unsafe_to_print() or (width == 0 and start == 0) {
+    output.draw(placeholder)
+    @widths[start] = 1
+  } else {
+    output.draw_run(@bytes[start..@size], width)
+    @widths[start] = u8(width)
   }
 }
 
@@ -58,7 +93,9 @@ pub fn Line.start_of(self, extent: Extent) -> Size {
 fn Line.character_before(self, end: Size) -> Size {
   require 0 < end <= @size
 
-  end - 1
+  var start = end - 1
+  while @widths[start] == 0 { start -= 1 }
+  start
 }
 
 // Returns the start of the run of blanks, or of other characters, that stops at `end`.

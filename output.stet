@@ -34,6 +34,12 @@ pub fn Output.draw(edit self, byte: u8) {
   @column += 1
 }
 
+// Draws printable text that takes `width` columns.
+pub fn Output.draw_run(edit self, text: [u8], width: Size) {
+  @bytes.extend(text)
+  @column += width
+}
+
 // Draws a control character as two, such as ^C.
 pub fn Output.draw_control(edit self, byte: u8) {
   @draw('^')

@@ -50,3 +50,20 @@ test "a full line of tabs can be erased, once the screen has caught up" {
   desk.enter("\u{15}")
   expect desk.picture() == "|"
 }
+
+// 301 is an accent, which is drawn on the character before it.
+test edited {
+  "Zoë\u{7f}e"              => "Zoe"
+  "Zoe\u{301}\u{301}\u{7f}" => "Zo"
+  "東京\u{7f}\t🚕\u{7f}"    => "東\t"
+  "to Müller\u{17}"         => "to "
+  "a \u{301}b\u{17}"        => "a \u{301}"
+  "\t\u{301}\u{7f}"         => ""
+  "\u{301}\u{301}\u{7f}"    => ""
+}
+
+test "a character that's interrupted by a mistake can be completed" {
+  expect edited([0xe2, 0x82, 'x', 0x7f, 0xac]) == "€"
+}
+
+test "a stray byte is erased by itself" { expect edited([0xc3, 0xa9, 0xa9, 0x7f]) == "é" }
