@@ -2,7 +2,7 @@
 
 import unicode
 import ./keys { Extent }
-import ./output { Output, rub_out_size }
+import ./output { Output, rub_out_size, tab_width }
 
 // The most output that adding one byte can cause. That's when it completes a character of four
 // bytes, which replaces three placeholders.
@@ -127,6 +127,17 @@ pub fn Line.erase_from(edit self, start: Size, edit output: Output) {
 
   output.rub_out(@width_from(start))
   @size = start
+}
+
+// The most output that moving the line past a job's text can cause. No byte is wider than a tab.
+pub fn Line.redraw_size(self) -> Int { @width_from(0) * rub_out_size + @size * tab_width }
+
+// Puts a job's text where the line is, and types the line again after it.
+pub fn Line.redraw_after(edit self, text: Str, edit output: Output) {
+  size = @size
+  @erase_from(0, edit output)
+  output.write(text)
+  for at in 0..size { @add(@bytes[at], edit output) }
 }
 
 // Starts a new line, and leaves the old one on the screen.

@@ -1,6 +1,7 @@
 // The bytes that are on their way to a console's screen, and the column that they leave it at.
 // Callers check `room` before they draw, so that an echo is never sent in part.
 
+import unicode
 import ./ring { Ring }
 
 pub const tab_width = 8
@@ -71,3 +72,31 @@ pub fn Output.new_row(edit self) {
 }
 
 pub fn Output.ring_bell(edit self) { @bytes.push(bell) }
+
+// Sends a job's text, and follows the cursor through it so that tabs stop in the right places.
+pub fn Output.write(edit self, text: Str) {
+  for byte in text.bytes {
+    if byte == '\n' { @bytes.push('\r') }
+    @bytes.push(byte)
+  }
+
+  for c in text.chars {
+    @column = match c {
+      '\n' | '\r' => 0
+      '\t' => @column + tab_width - @column % tab_width
+      '\u{8}' => max(@column - 1, 0)
+      else => @column + unicode.char_width(c)
+    }
+  }
+}
+
+// Returns the longest start of `text` that `write` can send in `room` bytes.
+pub fn fitting(text: Str, room: Int) -> Str {
+  var left = room
+  for at, byte in text.bytes {
+    left -= if byte == '\n' { 2 } else { 1 }
+    if left < 0 { return text.first_bytes(at) }
+  }
+
+  text
+}

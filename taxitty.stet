@@ -8,7 +8,7 @@ pub module
 import ./input { Input }
 import ./keys { Extent }
 import ./line { Line, max_echo_size }
-import ./output { Output, rub_out_size, tab_width }
+import ./output { Output, fitting, rub_out_size, tab_width }
 
 // Identifies a job. The numbers are yours to choose.
 pub type Job = distinct Int
@@ -37,14 +37,21 @@ pub type Reading =
   | waiting      // Nothing is ready. Ask again after the next key.
   | background   // Only the foreground job may read.
 
-const spare_output = 64
+// What became of a job's text.
+pub type Written =
+  | all
+  | full(Size)  // Only this many bytes fit. Call `take_output`, and then write the rest.
+
+// Room in the output that's left for a job's text, even beside the widest line.
+const spare_output = 1024
 
 pub type Tty { pub readonly foreground: Job, line: Line, input: Input, output: Output }
 
 // Makes a console, and allocates all the memory that it will ever use.
 pub fn Tty.new(foreground: Job, sizes: Sizes = Sizes {}) -> Tty {
-  // Once it's been drained, the output has room for any one edit, even rubbing out a line of tabs.
-  output_size = sizes.line * tab_width * rub_out_size + spare_output
+  // Once it's been drained, the output has room for any one edit or write. The worst case is a line
+  // of tabs that has to be rubbed out and drawn again.
+  output_size = sizes.line * tab_width * (rub_out_size + 1) + spare_output
 
   Tty {
     foreground,
@@ -101,6 +108,14 @@ fn Tty.finish_line(edit self, has_newline: Bool) -> Outcome {
 fn Tty.refuse(edit self, buffer: Buffer) -> Outcome {
   @output.ring_bell()
   :full(buffer)
+}
+
+// Sends a job's text, such as a prompt, to the screen. Each newline becomes CR LF. A half-typed
+// line is moved to the end of the text, so that it stays in one piece.
+pub fn Tty.write(edit self, text: Str) -> Written {
+  part = fitting(text, @output.room() - @line.redraw_size())
+  if not part.is_empty() { @line.redraw_after(part, edit @output) }
+  if part.size == text.size { :all } else { :full(part.size) }
 }
 
 // Moves the oldest bytes that are waiting for the screen to `into`, and returns how many.

@@ -17,6 +17,8 @@ pub fn Desk.enter(edit self, keys: [u8]) {
   for key in keys { expect @press(key) == :accepted }
 }
 
+pub fn Desk.write(edit self, text: Str) { expect @tty.write(text) == :all }
+
 // Returns what the foreground job reads, or in angle brackets why it got nothing.
 pub fn Desk.read(edit self, size: Size = 4096) -> Text {
   var buffer = List.filled(size, u8(0))

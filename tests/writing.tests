@@ -1,0 +1,39 @@
+import taxitty { Sizes }
+import ./desk { Desk }
+
+test "tabs stop in the right place after a prompt, and erasing stops at it" {
+  prompt = each("cab> ", "free\ncab> ", "東京>", "wait\rcabs\u{8}> ", "a\tcab> ")
+  var desk = Desk()
+  desk.write(prompt)
+  before = desk.picture()
+  desk.enter("\t")
+  expect desk.flush() == "   "
+  desk.enter("\u{7f}\u{7f}\u{15}")
+  expect desk.picture() == before
+}
+
+test "a half-typed line moves past a job's text, and can still be edited" {
+  var desk = Desk()
+  desk.enter("Zoë\tx")
+  desk.write("cab 7 is free\n> ")
+  expect desk.picture() == "cab 7 is free\n> Zoë   x|"
+  desk.enter("\u{7f}\u{7f}")
+  expect desk.picture() == "cab 7 is free\n> Zoë|"
+}
+
+test "long text is reported as not fitting, and arrives whole when the rest is written" {
+  line = each("", "\t\t\t\t", "🚕")
+  text = "é\n東".repeat(1000)
+  var desk = Desk(Sizes { line: 4, input: 8 }), sent = 0
+  desk.enter(line)
+  while desk.tty.write(text[sent..]) is :full(count) {
+    expect count > 0
+    sent += count
+    _ = desk.flush()
+  }
+
+  var clean = Desk()
+  clean.write(text)
+  clean.enter(line)
+  expect sent > 0 and desk.picture() == clean.picture()
+}
