@@ -40,3 +40,9 @@ pub fn Input.read_line(edit self, edit into: [u8]) -> Size {
   @rest_of_line -= count
   count
 }
+
+pub fn Input.clear(edit self) {
+  @bytes.clear()
+  @line_sizes.clear()
+  @rest_of_line = 0
+}

@@ -9,6 +9,9 @@ pub const tab_width = 8
 // Rubbing out one column takes a backspace, a space and another backspace.
 pub const rub_out_size = 3
 
+// Kept back for an interrupt's echo, such as ^C CR LF, since an interrupt can't wait for room.
+const reserve = 4
+
 const backspace: u8 = 0x08
 const bell: u8 = 0x07
 
@@ -20,7 +23,7 @@ pub fn Output.new(capacity: Size) -> Output {
   Output { bytes: Ring<u8>.new(capacity, 0) }
 }
 
-pub fn Output.room(self) -> Int { @bytes.room() }
+pub fn Output.room(self) -> Int { @bytes.room() - reserve }
 
 // Moves as many bytes as fit, and returns how many that was.
 pub fn Output.drain(edit self, edit into: [u8]) -> Size {
@@ -69,6 +72,15 @@ pub fn Output.new_row(edit self) {
   @bytes.push('\r')
   @bytes.push('\n')
   @column = 0
+}
+
+// Echoes an interrupt key and starts a new row, or returns false if there's no room. Only an
+// earlier interrupt can have used up the reserve, so the cursor is on a new row either way.
+pub fn Output.show_interrupt(edit self, key: u8) -> Bool {
+  if @bytes.room() < reserve { return false }
+  @draw_control(key)
+  @new_row()
+  true
 }
 
 pub fn Output.ring_bell(edit self) { @bytes.push(bell) }

@@ -25,10 +25,22 @@ pub type Buffer =
   | input   // The job has to read before more can be typed.
   | output  // Call `take_output` until it returns 0, and press the key again.
 
+// :interrupt is Ctrl-C, :quit is Ctrl-\ and :suspend is Ctrl-Z.
+pub type Signal = keys.Signal
+
+// A signal for you to deliver. Do so before you change the foreground, which `job` is in now.
+pub data Interrupt {
+  job: Job,
+  signal: Signal,
+  // The output was full, so the key wasn't shown. It has had all its other effects.
+  is_echo_lost: Bool = false,
+}
+
 // What became of a key.
 pub type Outcome =
   | accepted
-  | full(Buffer)  // The key was refused, and what was typed before it is unharmed.
+  | full(Buffer)            // The key was refused, and what was typed before it is unharmed.
+  | interrupted(Interrupt)  // All unread input has been thrown away.
 
 // The answer to a read.
 pub type Reading =
@@ -69,8 +81,9 @@ pub fn Tty.half_typed(self) -> [u8] { @line.text() }
 
 // Handles one byte from the keyboard.
 pub fn Tty.press(edit self, key: u8) -> Outcome {
-  if @output.room() < max_echo_size { return :full(:output) }
   match keys.action(key) {
+    :signal(signal) => @interrupt(key, signal)
+    _ if @output.room() < max_echo_size => :full(:output)
     :insert => @insert(key)
     :enter => @finish_line(has_newline: true)
     :end_input => @finish_line(has_newline: false)
@@ -102,6 +115,13 @@ fn Tty.finish_line(edit self, has_newline: Bool) -> Outcome {
   @line.forget()
   if has_newline { @output.new_row() }
   :accepted
+}
+
+fn Tty.interrupt(edit self, key: u8, signal: Signal) -> Outcome {
+  @input.clear()
+  @line.forget()
+  is_echo_lost = not @output.show_interrupt(key)
+  :interrupted(Interrupt { job: @foreground, signal, is_echo_lost })
 }
 
 // Tells both the typist and the caller that a key didn't fit.
