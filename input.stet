@@ -8,6 +8,8 @@ pub type Input {
   line_sizes: Ring<u32>,
   // What's left of the line that the last read stopped in.
   rest_of_line: Size = 0,
+  // How many raw bytes follow the last line.
+  pub readonly raw_size: Size = 0,
 }
 
 pub fn Input.new(capacity: Size) -> Input {
@@ -22,10 +24,24 @@ pub fn Input.room(self) -> Size {
 }
 
 pub fn Input.add_line(edit self, text: [u8], has_newline: Bool) {
+  require @raw_size == 0
+
   size = text.size + Int(has_newline)
   @bytes.extend(text)
   if has_newline { @bytes.push('\n') }
   @line_sizes.push(u32(size))
+}
+
+pub fn Input.add_raw(edit self, bytes: [u8]) {
+  @bytes.extend(bytes)
+  @raw_size += bytes.size
+}
+
+// Makes the raw bytes into a line, if there are any. They were only added while `room` had a place
+// for its size.
+pub fn Input.finish_raw(edit self) {
+  if @raw_size > 0 { @line_sizes.push(u32(@raw_size)) }
+  @raw_size = 0
 }
 
 pub fn Input.has_line(self) -> Bool { @rest_of_line > 0 or @line_sizes.size > 0 }
@@ -41,8 +57,19 @@ pub fn Input.read_line(edit self, edit into: [u8]) -> Size {
   count
 }
 
+// Moves as many raw bytes as fit, and returns how many that was.
+pub fn Input.read_raw(edit self, edit into: [u8]) -> Size {
+  require not @has_line()
+
+  count = min(@raw_size, into.size)
+  @bytes.pop_into(edit into[..count])
+  @raw_size -= count
+  count
+}
+
 pub fn Input.clear(edit self) {
   @bytes.clear()
   @line_sizes.clear()
   @rest_of_line = 0
+  @raw_size = 0
 }

@@ -1,7 +1,7 @@
 // A terminal line discipline, which sits between a console and the jobs that read from it.
 //
-// Make one Tty for each console. It does no input or output and never waits: you pass it keys, and
-// it tells you what became of them.
+// Make one Tty for each console. It does no input or output and never waits: you pass it keys and
+// the simulated time, and it tells you what became of them.
 
 pub module
 
@@ -19,6 +19,22 @@ pub type Capacity = Int where 1 <= it < 1 << 32
 // A console's buffers, in bytes. `line` is the longest line, without its newline. `input` is for
 // all that's been typed and not yet read, so it has to hold at least that line and its newline.
 pub data Sizes { line: Capacity = 512, input: Capacity = 2048 } where line < input
+
+pub type Mode =
+  | cooked    // Keys are echoed and edited, and read a line at a time.
+  | raw(Raw)  // Keys are passed along as they are, with no echo.
+
+pub type Timeout = Duration where it >= 0s
+
+// When a raw read ends.
+pub data Raw {
+  // It ends once this many bytes have arrived, or as many as the reader or the input can hold.
+  enough: Capacity = 1,
+  // It ends this long after it began, with whatever has arrived. With 0s it never waits.
+  timeout: Timeout? = none,
+  // Whether the interrupt keys are ordinary bytes.
+  passes_interrupts: Bool = false,
+}
 
 pub type Buffer =
   | line    // The line is as long as it can be. It can still be edited or entered.
@@ -44,10 +60,11 @@ pub type Outcome =
 
 // The answer to a read.
 pub type Reading =
-  | bytes(Size)  // This many bytes, at least one, are at the start of the reader's buffer.
-  | end_of_file  // Ctrl-D was pressed on an empty line. Later input can still be read.
-  | waiting      // Nothing is ready. Ask again after the next key.
-  | background   // Only the foreground job may read.
+  | bytes(Size)       // This many bytes, at least one, are at the start of the reader's buffer.
+  | end_of_file       // Ctrl-D was pressed on an empty line. Later input can still be read.
+  | waiting(Moment?)  // Ask again after the next key or change of mode, or at this time.
+  | timed_out         // A raw read's time is up, and nothing has arrived.
+  | background        // Only the foreground job may read.
 
 // What became of a job's text.
 pub type Written =
@@ -57,7 +74,15 @@ pub type Written =
 // Room in the output that's left for a job's text, even beside the widest line.
 const spare_output = 1024
 
-pub type Tty { pub readonly foreground: Job, line: Line, input: Input, output: Output }
+pub type Tty {
+  pub readonly foreground: Job,
+  pub readonly mode: Mode = :cooked,
+  line: Line,
+  input: Input,
+  output: Output,
+  // When the raw read that's waiting will time out.
+  deadline: Moment? = none,
+}
 
 // Makes a console, and allocates all the memory that it will ever use.
 pub fn Tty.new(foreground: Job, sizes: Sizes = Sizes {}) -> Tty {
@@ -74,13 +99,48 @@ pub fn Tty.new(foreground: Job, sizes: Sizes = Sizes {}) -> Tty {
 }
 
 // Gives the console to a job, along with whatever has been typed and not read.
-pub fn Tty.set_foreground(edit self, job: Job) { @foreground = job }
+pub fn Tty.set_foreground(edit self, job: Job) {
+  @foreground = job
+  @cancel_read()
+}
+
+// Changes the mode, and loses no input. Finished lines are still read first, as lines. A half-typed
+// line becomes the first raw bytes. Unread raw bytes become a finished line, with no newline added.
+pub fn Tty.set_mode(edit self, mode: Mode) {
+  match mode {
+    :cooked => @input.finish_raw()
+    :raw(_) => {
+      @input.add_raw(@line.text())
+      @line.forget()
+    }
+  }
+
+  @mode = mode
+  @cancel_read()
+}
 
 // The line that's being typed, which no job can read yet.
 pub fn Tty.half_typed(self) -> [u8] { @line.text() }
 
 // Handles one byte from the keyboard.
 pub fn Tty.press(edit self, key: u8) -> Outcome {
+  match @mode {
+    :cooked => @press_cooked(key)
+    :raw(raw) => @press_raw(key, raw)
+  }
+}
+
+fn Tty.press_raw(edit self, key: u8, raw: Raw) -> Outcome {
+  if keys.action(key) is :signal(signal) and not raw.passes_interrupts {
+    return @interrupt(key, signal)
+  }
+
+  if @input.room() == 0 { return :full(:input) }
+  @input.add_raw([key])
+  :accepted
+}
+
+fn Tty.press_cooked(edit self, key: u8) -> Outcome {
   match keys.action(key) {
     :signal(signal) => @interrupt(key, signal)
     _ if @output.room() < max_echo_size => :full(:output)
@@ -120,7 +180,8 @@ fn Tty.finish_line(edit self, has_newline: Bool) -> Outcome {
 fn Tty.interrupt(edit self, key: u8, signal: Signal) -> Outcome {
   @input.clear()
   @line.forget()
-  is_echo_lost = not @output.show_interrupt(key)
+  @cancel_read()
+  is_echo_lost = @mode is :cooked and not @output.show_interrupt(key)
   :interrupted(Interrupt { job: @foreground, signal, is_echo_lost })
 }
 
@@ -142,12 +203,33 @@ pub fn Tty.write(edit self, text: Str) -> Written {
 pub fn Tty.take_output(edit self, edit into: [u8]) -> Size { @output.drain(edit into) }
 
 // Moves input to a job's buffer, if any is ready. A read gets at most one line, and what doesn't
-// fit is kept for the next.
-pub fn Tty.read(edit self, job: Job, edit into: [u8]) -> Reading {
+// fit is kept for the next. After `:waiting`, the next call carries on with the same read.
+pub fn Tty.read(edit self, job: Job, edit into: [u8], now: Moment) -> Reading {
   require into.size > 0
 
   if job != @foreground { return :background }
-  if not @input.has_line() { return :waiting }
-  count = @input.read_line(edit into)
-  if count == 0 { :end_of_file } else { :bytes(count) }
+  if @input.has_line() {
+    count = @input.read_line(edit into)
+    return if count == 0 { :end_of_file } else { :bytes(count) }
+  }
+
+  match @mode {
+    :cooked => :waiting(none)
+    :raw(raw) => @read_raw(raw, edit into, now)
+  }
 }
+
+fn Tty.read_raw(edit self, raw: Raw, edit into: [u8], now: Moment) -> Reading {
+  if @deadline is none and raw.timeout is some(timeout) { @deadline = now + timeout }
+  has_enough = @input.raw_size >= min(raw.enough, into.size) or @input.room() == 0
+  is_due = @deadline is some(deadline) and now >= deadline
+  if not has_enough and not is_due { return :waiting(@deadline) }
+
+  @deadline = none
+  count = @input.read_raw(edit into)
+  if count == 0 { :timed_out } else { :bytes(count) }
+}
+
+// Gives up the read that's waiting, so that the next one gets its full timeout. An interrupt, a
+// change of mode and a change of foreground each do this too.
+pub fn Tty.cancel_read(edit self) { @deadline = none }

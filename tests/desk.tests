@@ -6,7 +6,7 @@ import ./screen { Screen }
 pub const booking = Job(1)
 pub const search = Job(2)
 
-pub data Desk { tty: Tty, screen: Screen = Screen {} }
+pub data Desk { tty: Tty, screen: Screen = Screen {}, now: Moment = Moment.epoch() }
 
 pub fn Desk.new(sizes: Sizes = Sizes {}) -> Desk { Desk { tty: Tty.new(booking, sizes) } }
 
@@ -22,10 +22,12 @@ pub fn Desk.write(edit self, text: Str) { expect @tty.write(text) == :all }
 // Returns what the foreground job reads, or in angle brackets why it got nothing.
 pub fn Desk.read(edit self, size: Size = 4096) -> Text {
   var buffer = List.filled(size, u8(0))
-  match @tty.read(@tty.foreground, edit buffer) {
+  match @tty.read(@tty.foreground, edit buffer, @now) {
     :bytes(count) => buffer[..count].utf8_lossy()
     :end_of_file => "<end of file>"
-    :waiting => "<waiting>"
+    :waiting(none) => "<waiting>"
+    :waiting(some(deadline)) => "<waiting {(deadline - @now).ms()} ms>"
+    :timed_out => "<timed out>"
     :background => "<background>"
   }
 }

@@ -29,9 +29,9 @@ test "Ctrl-D passes on a line without a newline, and on an empty line is an end 
 test "a background job reads nothing, until it's brought to the foreground" {
   var desk = Desk(), buffer = [u8(0); 8]
   desk.enter("zoo\n")
-  expect desk.tty.read(search, edit buffer) == :background
+  expect desk.tty.read(search, edit buffer, desk.now) == :background
   desk.tty.set_foreground(search)
-  expect desk.tty.read(booking, edit buffer) == :background
+  expect desk.tty.read(booking, edit buffer, desk.now) == :background
   expect desk.read() == "zoo\n"
 }
 

@@ -1,0 +1,91 @@
+import taxitty { Interrupt, Raw, Sizes }
+import ./desk { Desk, booking, search }
+
+fn raw_desk(raw: Raw, sizes: Sizes = Sizes {}) -> Desk {
+  var desk = Desk(sizes)
+  desk.tty.set_mode(:raw(raw))
+  desk
+}
+
+test "raw bytes wait until there are enough, and aren't edited or echoed" {
+  var desk = raw_desk(Raw { enough: 4 })
+  desk.enter("a\u{7f}\r")
+  desk.now += 1000h
+  expect desk.read() == "<waiting>"
+  desk.enter("\u{4}\u{15}")
+  expect desk.read() == "a\u{7f}\r\u{4}\u{15}"
+  expect desk.flush() == ""
+}
+
+test "a read ends at its timeout with what has arrived, and the next starts afresh" {
+  var desk = raw_desk(Raw { enough: 4, timeout: 100ms })
+  expect desk.read() == "<waiting 100 ms>"
+  desk.now += 99ms
+  desk.enter("ab")
+  expect desk.read() == "<waiting 1 ms>"
+  desk.now += 1ms
+  expect desk.read() == "ab"
+  expect desk.read() == "<waiting 100 ms>"
+  desk.now += 5s
+  expect desk.read() == "<timed out>"
+}
+
+test "a timeout of zero never waits" {
+  var desk = raw_desk(Raw { enough: 4, timeout: 0s })
+  expect desk.read() == "<timed out>"
+  desk.enter("a")
+  expect desk.read() == "a"
+}
+
+test "a read doesn't wait for more than the reader or the input can hold" {
+  var desk = raw_desk(Raw { enough: 100 }, Sizes { line: 1, input: 3 })
+  desk.enter("ab")
+  expect desk.read(2) == "ab"
+  desk.enter("cde")
+  expect desk.press('f') == :full(:input)
+  expect desk.read() == "cde"
+}
+
+test "a read that was given up doesn't shorten the next one" {
+  var desk = raw_desk(Raw { timeout: 100ms })
+  expect desk.read() == "<waiting 100 ms>"
+  desk.now += 60ms
+  match each(0..4) {
+    0 => desk.tty.cancel_read()
+    1 => desk.tty.set_foreground(search)
+    2 => desk.tty.set_mode(desk.tty.mode)
+    else => _ = desk.press(0x03)
+  }
+
+  expect desk.read() == "<waiting 100 ms>"
+}
+
+test "interrupt keys work in raw mode, unless the job asks for them as bytes" {
+  var desk = raw_desk(Raw {})
+  desk.enter("a")
+  expect desk.press(0x03) == :interrupted(Interrupt { job: booking, signal: :interrupt })
+  desk.tty.set_mode(:raw(Raw { passes_interrupts: true }))
+  desk.enter("\u{3}")
+  expect desk.read() == "\u{3}" and desk.flush() == ""
+}
+
+test "a half-typed line becomes raw bytes, behind the finished lines" {
+  var desk = Desk()
+  desk.enter("one\n\u{4}tw")
+  desk.tty.set_mode(:raw(Raw { enough: 3 }))
+  expect desk.read() == "one\n"
+  expect desk.read() == "<end of file>"
+  expect desk.read() == "<waiting>"
+  desk.enter("o")
+  expect desk.read() == "two"
+}
+
+test "unread raw bytes become a finished line, which is never shown or erased" {
+  var desk = raw_desk(Raw { enough: 9 })
+  desk.enter("pin")
+  desk.tty.set_mode(:cooked)
+  desk.enter("\u{15}ok\n")
+  expect desk.read() == "pin"
+  expect desk.read() == "ok\n"
+  expect desk.picture() == "ok\n|"
+}
