@@ -1,0 +1,159 @@
+// A slow, plain line discipline to compare the package with. It never rubs anything out: its
+// picture is whatever was finished, and then the surviving line, drawn afresh.
+
+import taxitty { Interrupt, Job, Mode, Outcome, Reading, Signal, Sizes }
+import unicode
+import ./screen { Screen }
+
+pub data Model {
+  sizes: Sizes,
+  foreground: Job,
+  mode: Mode = :cooked,
+  lines: List<List<u8>> = [],
+  is_first_line_started: Bool = false,
+  // The half-typed line, or the raw bytes.
+  typed: List<u8> = [],
+  read_began: Moment? = none,
+  finished: Screen = Screen {},
+}
+
+// A character as the typist sees it: with its accents, and in the form that it's shown in.
+data Glyph { start: Int, shown: Text }
+
+fn glyphs(line: [u8]) -> List<Glyph> {
+  var all = List<Glyph>(), at = 0
+  while at < line.size {
+    (c, size) = line.decode_char(at) else ('?', 1)
+    if c == '\t' {
+      all.push(Glyph { start: at, shown: "\t" })
+    } else if Int(c) < 32 or Int(c) == 127 {
+      all.push(Glyph { start: at, shown: "^{Char(u8((Int(c) + 64) % 128))}" })
+    } else if c.is_unsafe_to_print() or (at == 0 and unicode.char_width(c) == 0) {
+      all.push(Glyph { start: at, shown: "?" })
+    } else if unicode.char_width(c) == 0 {
+      all[all.size - 1].shown.push_char(c)
+    } else {
+      all.push(Glyph { start: at, shown: "{c}" })
+    }
+
+    at += size
+  }
+
+  all
+}
+
+fn Model.screen(self) -> Screen {
+  var screen = copy @finished
+  if @mode is :cooked {
+    for glyph in glyphs(@typed) { screen.show(glyph.shown) }
+  }
+
+  screen
+}
+
+pub fn Model.picture(self) -> Text { @screen().picture() }
+
+pub fn Model.write(edit self, text: Str) { @finished.show(text.replace("\n", "\r\n")) }
+
+fn Model.has_room(self, size: Int) -> Bool {
+  @lines.size - Int(@is_first_line_started) < @sizes.input
+    and @lines.sum(line => line.size) + @typed.size + size <= @sizes.input
+}
+
+// The model's screen is never behind, so it's told when an interrupt's echo was lost.
+pub fn Model.press(edit self, key: u8, is_echo_lost: Bool) -> Outcome {
+  signal: Signal? = match key {
+    3 => :interrupt
+    28 => :quit
+    26 => :suspend
+    else => none
+  }
+
+  if signal is some(sent) and not (@mode is :raw(raw) and raw.passes_interrupts) {
+    @typed.push(key)
+    if not is_echo_lost and @mode is :cooked {
+      @finished = @screen()
+      @write("\n")
+    }
+
+    (@lines, @typed, @is_first_line_started, @read_began) = ([], [], false, none)
+    return :interrupted(Interrupt { job: @foreground, signal: sent, is_echo_lost })
+  }
+
+  if @mode is :raw(_) {
+    if not @has_room(1) { return :full(:input) }
+    @typed.push(key)
+    return :accepted
+  }
+
+  match key {
+    8 | 127 => @typed.truncate(glyphs(@typed).last()?.start else 0)
+    23 => @erase_word()
+    21 => @typed.clear()
+    4 | 10 | 13 => {
+      if not @has_room(1) { return :full(:input) }
+      @finished = @screen()
+      if key != 4 {
+        @typed.push('\n')
+        @write("\n")
+      }
+
+      @lines.push(replace(edit @typed, []))
+    }
+    else => {
+      if @typed.size == @sizes.line { return :full(:line) }
+      if not @has_room(2) { return :full(:input) }
+      @typed.push(key)
+    }
+  }
+
+  :accepted
+}
+
+fn Model.erase_word(edit self) {
+  var has_seen_word = false
+  for glyph in reverse glyphs(@typed) {
+    is_blank = glyph.shown.starts_with(" ") or glyph.shown.starts_with("\t")
+    if is_blank and has_seen_word { return }
+    if not is_blank { has_seen_word = true }
+    @typed.truncate(glyph.start)
+  }
+}
+
+pub fn Model.set_mode(edit self, mode: Mode) {
+  @finished = if mode is :raw(_) { @screen() } else { @finished }
+  if @mode is :raw(_) and mode is :cooked and not @typed.is_empty() {
+    @lines.push(replace(edit @typed, []))
+  }
+
+  @mode = mode
+  @read_began = none
+}
+
+// Returns the answer, and the bytes that go with it.
+pub fn Model.read(edit self, job: Job, size: Size, now: Moment) -> (Reading, List<u8>) {
+  if job != @foreground { return (:background, []) }
+  if not @lines.is_empty() {
+    bytes = take_first(edit @lines[0], size)
+    @is_first_line_started = not @lines[0].is_empty()
+    if not @is_first_line_started { _ = @lines.remove(0) }
+    return (if bytes.is_empty() { :end_of_file } else { :bytes(bytes.size) }, bytes)
+  }
+
+  :raw(raw) = @mode else return (:waiting(none), [])
+  began = @read_began else now
+  @read_began = began
+  if [raw.enough, size, @sizes.input].all(wanted => @typed.size < wanted) {
+    timeout = raw.timeout else return (:waiting(none), [])
+    if now - began < timeout { return (:waiting(began + timeout), []) }
+  }
+
+  @read_began = none
+  bytes = take_first(edit @typed, size)
+  (if bytes.is_empty() { :timed_out } else { :bytes(bytes.size) }, bytes)
+}
+
+fn take_first(edit bytes: List<u8>, most: Size) -> List<u8> {
+  rest = bytes.split_off(min(most, bytes.size))
+  replace(edit bytes, rest)
+}

@@ -1,0 +1,104 @@
+// Runs random sessions on both the package and the model.
+
+import random { Rng }
+import taxitty { Job, Mode, Raw, Sizes }
+import ./desk { Desk, booking }
+import ./model { Model }
+
+const texts: List<Text> = ["a", "cab", " ", "\t", "é", "東", "🚕", "\u{301}", "\u{9b}", "\u{1b}"]
+const stray_bytes: List<u8> = [0xe2, 0x82, 0xac, 0xcc, 0x81, 0xff]
+const editing_keys: List<u8> = [0x7f, 0x7f, 0x7f, 0x08, 0x17, 0x17, 0x15, '\r', '\n', 0x04]
+const interrupt_keys: List<u8> = [0x03, 0x1c, 0x1a]
+const messages: List<Text> = ["> ", "free\n", "東\t:", ""]
+
+data Session { desk: Desk, model: Model, rng: Rng }
+
+fn Session.pick<T: Copy>(edit self, choices: [T]) -> T { choices[@rng.below(choices.size)] }
+
+fn Session.press(edit self, key: u8) {
+  var outcome = @desk.press(key)
+  if outcome == :full(:output) {
+    // The model hasn't seen the key, so this shows that the refusal changed nothing.
+    @compare_pictures()
+    outcome = @desk.press(key)
+  }
+
+  is_echo_lost = outcome is :interrupted(interrupt) and interrupt.is_echo_lost
+  expect outcome == @model.press(key, is_echo_lost)
+}
+
+fn Session.write(edit self, text: Str) {
+  count = if @desk.tty.write(text) is :full(written) { written } else { text.size }
+  @model.write(text[..count])
+}
+
+fn Session.read(edit self, job: Job, size: Size) {
+  var buffer = List.filled(size, u8(0))
+  (reading, bytes) = @model.read(job, size, @desk.now)
+  expect @desk.tty.read(job, edit buffer, @desk.now) == reading
+  expect buffer.starts_with(bytes)
+}
+
+fn Session.change_mode(edit self) {
+  mode: Mode = if @rng.chance(0.6) {
+    :cooked
+  } else {
+    :raw(Raw {
+      enough: @pick([1, 3, 50]),
+      timeout: if @rng.chance(0.3) { none } else { @rng.below(4) * 1ms },
+      passes_interrupts: @rng.chance(0.3),
+    })
+  }
+
+  @desk.tty.set_mode(mode)
+  @model.set_mode(mode)
+}
+
+fn Session.compare_pictures(edit self) { expect @desk.picture() == @model.picture() }
+
+fn Session.step(edit self) {
+  match @rng.below(100) {
+    0..=34 => for key in @pick(texts).bytes { @press(key) }
+    35..=41 => @press(@pick(stray_bytes))
+    42..=43 => @press(u8(@rng.below(256)))
+    44..=64 => @press(@pick(editing_keys))
+    65 => for _ in 0..=@rng.below(3) { @press(@pick(interrupt_keys)) }
+    66..=69 => @write(@pick(messages))
+    70..=84 => @read(@model.foreground, @pick([1, 2, 5, 64]))
+    85..=86 => @read(Job(@rng.below(3)), 4)
+    87..=91 => @desk.now += 1ms
+    92..=95 => @change_mode()
+    96 => {
+      @model.foreground = Job(@rng.below(3))
+      @model.read_began = none
+      @desk.tty.set_foreground(@model.foreground)
+    }
+    else => @compare_pictures()
+  }
+
+  expect @desk.tty.half_typed() == if @model.mode is :cooked { @model.typed } else { [] }
+}
+
+fn Session.new(seed: u64) -> Session {
+  var rng = random.new(seed)
+  line = 1 + rng.below(24)
+  sizes = Sizes { line, input: line + 1 + rng.below(24) }
+  Session { desk: Desk(sizes), model: Model { sizes, foreground: booking }, rng }
+}
+
+test "a console agrees with the model after every step" (seed: u64) {
+  var session = Session(seed)
+  for _ in 0..400 {
+    session.step()
+    session.compare_pictures()
+  }
+}
+
+test "it still agrees when a job keeps the output nearly full" (seed: u64) {
+  var session = Session(seed)
+  for _ in 0..5 {
+    session.write("a long report from the job\n".repeat(80))
+    for _ in 0..40 { session.step() }
+    session.compare_pictures()
+  }
+}
