@@ -15,3 +15,6 @@ pub table action(key: u8) -> Action {
   0x1a         => :signal(:suspend)    // Ctrl-Z
   _            => :insert
 }
+
+// The keys that stand for themselves in every mode, and take one column each.
+pub const plain = ascii_set_where(key => key is ' '..='~')

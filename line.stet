@@ -52,6 +52,16 @@ pub fn Line.add(edit self, byte: u8, edit output: Output) {
   }
 }
 
+// Adds and echoes a run of printable ASCII.
+pub fn Line.add_plain(edit self, run: [u8], edit output: Output) {
+  require run.size <= @room()
+
+  @bytes[@size..@size + run.size].copy_from(run)
+  @widths[@size..@size + run.size].fill(1)
+  @size += run.size
+  output.draw_run(run, run.size)
+}
+
 // Returns the character of several bytes that the line ends with, and its size.
 fn Line.last_character(self) -> (Char, Size)? {
   for size in 2..=min(4, @size) {

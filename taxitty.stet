@@ -58,6 +58,9 @@ pub type Outcome =
   | full(Buffer)            // The key was refused, and what was typed before it is unharmed.
   | interrupted(Interrupt)  // All unread input has been thrown away.
 
+// The first key of a batch that wasn't simply accepted. The keys after it haven't been looked at.
+pub data Stop { at: Size, outcome: Outcome }
+
 // The answer to a read.
 pub type Reading =
   | bytes(Size)       // This many bytes, at least one, are at the start of the reader's buffer.
@@ -128,6 +131,38 @@ pub fn Tty.press(edit self, key: u8) -> Outcome {
     :cooked => @press_cooked(key)
     :raw(raw) => @press_raw(key, raw)
   }
+}
+
+// Presses keys in order, until one is refused or interrupts. Returns none if all were accepted.
+// It has the same effect as calling `press` on each, but copies runs of plain text at once.
+pub fn Tty.press_all(edit self, batch: [u8]) -> Stop? {
+  var at = 0
+  while at < batch.size {
+    if keys.plain.has(batch[at]) { at += @insert_plain_run(batch[at..]) }
+    if at == batch.size { break }
+    outcome = @press(batch[at])
+    if outcome is not :accepted { return Stop { at, outcome } }
+    at += 1
+  }
+
+  none
+}
+
+// Accepts as much of the plain text at the start of `batch` as `press` would, and returns how much.
+fn Tty.insert_plain_run(edit self, batch: [u8]) -> Size {
+  room = match @mode {
+    :cooked => min(min(@line.room(), @room_for_text()), @output.room() - max_echo_size + 1)
+    :raw(_) => @input.room()
+  }
+
+  if room <= 0 { return 0 }
+  run = batch[..batch.first_items(room).skip(0, keys.plain)]
+  match @mode {
+    :cooked => @line.add_plain(run, edit @output)
+    :raw(_) => @input.add_raw(run)
+  }
+
+  run.size
 }
 
 fn Tty.press_raw(edit self, key: u8, raw: Raw) -> Outcome {

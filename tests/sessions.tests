@@ -1,7 +1,7 @@
 // Runs random sessions on both the package and the model.
 
 import random { Rng }
-import taxitty { Job, Mode, Raw, Sizes }
+import taxitty { Job, Mode, Raw, Sizes, Stop }
 import ./desk { Desk, booking }
 import ./model { Model }
 
@@ -101,4 +101,40 @@ test "it still agrees when a job keeps the output nearly full" (seed: u64) {
     for _ in 0..40 { session.step() }
     session.compare_pictures()
   }
+}
+
+test "a batch has the same effect as its keys, pressed one at a time" (seed: u64) {
+  var session = Session(seed)
+  for _ in 0..40 {
+    for _ in 0..5 { session.step() }
+    if session.rng.chance(0.2) { session.write("a long report from the job\n".repeat(80)) }
+    var batch = List<u8>()
+    for _ in 0..session.rng.below(6) {
+      batch.extend(session.pick(texts).repeat(session.rng.below(5)))
+      if session.rng.chance(0.3) { batch.push(session.pick(editing_keys + interrupt_keys)) }
+    }
+
+    var batched = copy session.desk, single = copy session.desk
+    expect batched.tty.press_all(batch) == press_each(edit single, batch)
+    expect batched.flush() == single.flush()
+    expect observe(edit batched) == observe(edit single)
+  }
+}
+
+fn press_each(edit desk: Desk, batch: [u8]) -> Stop? {
+  for at, key in batch {
+    outcome = desk.press(key)
+    if outcome != :accepted { return Stop { at, outcome } }
+  }
+
+  none
+}
+
+// Returns what a console shows as its line is edited, and then all that can be read from it.
+fn observe(edit desk: Desk) -> List<Text> {
+  for key in "\u{7f}\t\u{17}\n".bytes { _ = desk.press(key) }
+  desk.tty.set_mode(:cooked)
+  var seen: List<Text> = [desk.flush()]
+  while seen.last() != "<waiting>" { seen.push(desk.read()) }
+  seen
 }
