@@ -1,0 +1,7 @@
+#!/bin/sh
+# Builds the benchmark and runs it at full size. It fails if any booking is delivered wrongly.
+set -e
+folder=$(mktemp -d)
+trap 'rm -rf "$folder"' EXIT
+stet build bench/main.stet -o "$folder/bench"
+"$folder/bench"
