@@ -86,6 +86,7 @@ pub type Tty {
   // When the raw read that's waiting will time out.
   deadline: Moment? = none,
 }
+  claim every pub method except [set_foreground] { @foreground == old @foreground }
 
 // Makes a console, and allocates all the memory that it will ever use.
 pub fn Tty.new(foreground: Job, sizes: Sizes = Sizes {}) -> Tty {
@@ -103,6 +104,9 @@ pub fn Tty.new(foreground: Job, sizes: Sizes = Sizes {}) -> Tty {
 
 // Gives the console to a job, along with whatever has been typed and not read.
 pub fn Tty.set_foreground(edit self, job: Job) {
+  claim @foreground == job
+  claim never allocates
+
   @foreground = job
   @cancel_read()
 }
@@ -110,6 +114,8 @@ pub fn Tty.set_foreground(edit self, job: Job) {
 // Changes the mode, and loses no input. Finished lines are still read first, as lines. A half-typed
 // line becomes the first raw bytes. Unread raw bytes become a finished line, with no newline added.
 pub fn Tty.set_mode(edit self, mode: Mode) {
+  claim never allocates
+
   match mode {
     :cooked => @input.finish_raw()
     :raw(_) => {
@@ -127,6 +133,13 @@ pub fn Tty.half_typed(self) -> [u8] { @line.text() }
 
 // Handles one byte from the keyboard.
 pub fn Tty.press(edit self, key: u8) -> Outcome {
+  // An interrupt key always signals, however full the buffers are, and no other key does.
+  claim (result is :interrupted(_))
+    == (key is 0x03 | 0x1c | 0x1a and not (old @mode is :raw(raw) and raw.passes_interrupts))
+
+  claim if result is :interrupted(sent) { sent.job == old @foreground }
+  claim never allocates
+
   match @mode {
     :cooked => @press_cooked(key)
     :raw(raw) => @press_raw(key, raw)
@@ -136,6 +149,12 @@ pub fn Tty.press(edit self, key: u8) -> Outcome {
 // Presses keys in order, until one is refused or interrupts. Returns none if all were accepted.
 // It has the same effect as calling `press` on each, but copies runs of plain text at once.
 pub fn Tty.press_all(edit self, batch: [u8]) -> Stop? {
+  claim if result is some(stop) and stop.outcome is :interrupted(sent) {
+    sent.job == old @foreground
+  }
+
+  claim never allocates
+
   var at = 0
   while at < batch.size {
     if keys.plain.has(batch[at]) { at += @insert_plain_run(batch[at..]) }
@@ -229,18 +248,27 @@ fn Tty.refuse(edit self, buffer: Buffer) -> Outcome {
 // Sends a job's text, such as a prompt, to the screen. Each newline becomes CR LF. A half-typed
 // line is moved to the end of the text, so that it stays in one piece.
 pub fn Tty.write(edit self, text: Str) -> Written {
+  claim never allocates
+
   part = fitting(text, @output.room() - @line.redraw_size())
   if not part.is_empty() { @line.redraw_after(part, edit @output) }
   if part.size == text.size { :all } else { :full(part.size) }
 }
 
 // Moves the oldest bytes that are waiting for the screen to `into`, and returns how many.
-pub fn Tty.take_output(edit self, edit into: [u8]) -> Size { @output.drain(edit into) }
+pub fn Tty.take_output(edit self, edit into: [u8]) -> Size {
+  claim never allocates
+
+  @output.drain(edit into)
+}
 
 // Moves input to a job's buffer, if any is ready. A read gets at most one line, and what doesn't
 // fit is kept for the next. After `:waiting`, the next call carries on with the same read.
 pub fn Tty.read(edit self, job: Job, edit into: [u8], now: Moment) -> Reading {
   require into.size > 0
+  claim (result is :background) == (job != old @foreground)
+  claim if result is :background { identical(self, old self) and into == old into }
+  claim never allocates
 
   if job != @foreground { return :background }
   if @input.has_line() {
@@ -267,4 +295,8 @@ fn Tty.read_raw(edit self, raw: Raw, edit into: [u8], now: Moment) -> Reading {
 
 // Gives up the read that's waiting, so that the next one gets its full timeout. An interrupt, a
 // change of mode and a change of foreground each do this too.
-pub fn Tty.cancel_read(edit self) { @deadline = none }
+pub fn Tty.cancel_read(edit self) {
+  claim never allocates
+
+  @deadline = none
+}
