@@ -18,6 +18,8 @@ pub fn Input.new(capacity: Size) -> Input {
   Input { bytes: Ring<u8>.new(capacity, 0), line_sizes: Ring<u32>.new(capacity, 0) }
 }
 
+pub spec fn Input.unread(self) -> [u8] { @bytes.items() }
+
 // How many more bytes fit. Ends of file hold no bytes, but enough of them fill the queue too.
 pub fn Input.room(self) -> Size {
   if @line_sizes.room() == 0 { 0 } else { @bytes.room() }

@@ -9,6 +9,17 @@ pub fn Ring.new(capacity: Size, blank: T) -> Ring<T> {
   Ring { slots: List.filled(capacity, blank), head: 0, size: 0 }
 }
 
+// The items, oldest first.
+pub spec fn Ring.items(self) -> [T] {
+  claim result.size == @size
+
+  if @head + @size <= @slots.size {
+    @slots[@head..@head + @size]
+  } else {
+    @slots[@head..] + @slots[..@head + @size - @slots.size]
+  }
+}
+
 pub fn Ring.room(self) -> Size { @slots.size - @size }
 
 // Returns the slot that is `offset` places behind the oldest item's.
@@ -21,6 +32,7 @@ fn Ring.slot(self, offset: Size) -> Size {
 
 pub fn Ring.push(edit self, item: T) {
   require @room() > 0
+  claim identical(@items(), (old self).items() + [item])
 
   @slots[@slot(@size)] = item
   @size += 1
@@ -28,6 +40,7 @@ pub fn Ring.push(edit self, item: T) {
 
 pub fn Ring.extend(edit self, items: [T]) {
   require items.size <= @room()
+  claim identical(@items(), (old self).items() + items)
 
   tail = @slot(@size)
   straight = min(items.size, @slots.size - tail)
@@ -47,6 +60,7 @@ pub fn Ring.pop(edit self) -> T {
 // Fills all of `into` with the oldest items, and removes them.
 pub fn Ring.pop_into(edit self, edit into: [T]) {
   require into.size <= @size
+  claim identical(into + @items(), (old self).items())
 
   count = into.size
   straight = min(count, @slots.size - @head)

@@ -86,7 +86,14 @@ pub type Tty {
   // When the raw read that's waiting will time out.
   deadline: Moment? = none,
 }
+  claim if @mode is :raw(_) { @line.size == 0 }
   claim every pub method except [set_foreground] { @foreground == old @foreground }
+
+  // Only typing and reading change what the reader will get.
+  claim every pub method except [press, press_all, read] { @pending() == (old self).pending() }
+
+// All the bytes that are on their way to the reader, oldest first.
+pub spec fn Tty.pending(self) -> [u8] { @input.unread() + @line.text() }
 
 // Makes a console, and allocates all the memory that it will ever use.
 pub fn Tty.new(foreground: Job, sizes: Sizes = Sizes {}) -> Tty {
@@ -137,7 +144,22 @@ pub fn Tty.press(edit self, key: u8) -> Outcome {
   claim (result is :interrupted(_))
     == (key is 0x03 | 0x1c | 0x1a and not (old @mode is :raw(raw) and raw.passes_interrupts))
 
-  claim if result is :interrupted(sent) { sent.job == old @foreground }
+  claim if result is :interrupted(sent) { sent.job == old @foreground and @pending().size == 0 }
+  claim if result is :full(_) { @pending() == (old self).pending() }
+
+  // An accepted key goes behind all the others. Only cooked mode's own keys do anything else.
+  spec before = (old self).pending()
+  claim if result is :accepted {
+    match key {
+      _ if old @mode is :raw(_) => @pending() == before + [key]
+      '\r' => @pending() == before + ['\n']
+      0x04 => @pending() == before
+      0x08 | 0x7f | 0x17 | 0x15 =>
+        @input.unread() == (old @input).unread() and (old @line).text().starts_with(@line.text())
+      else => @pending() == before + [key]
+    }
+  }
+
   claim never allocates
 
   match @mode {
@@ -210,6 +232,8 @@ fn Tty.press_cooked(edit self, key: u8) -> Outcome {
 fn Tty.room_for_text(self) -> Int { @input.room() - @line.size - 1 }
 
 fn Tty.insert(edit self, key: u8) -> Outcome {
+  require @mode is :cooked
+
   if @line.room() == 0 { return @refuse(:line) }
   if @room_for_text() <= 0 { return @refuse(:input) }
   @line.add(key, edit @output)
@@ -268,6 +292,14 @@ pub fn Tty.read(edit self, job: Job, edit into: [u8], now: Moment) -> Reading {
   require into.size > 0
   claim (result is :background) == (job != old @foreground)
   claim if result is :background { identical(self, old self) and into == old into }
+
+  // The reader gets the oldest bytes, and they're gone from the console.
+  claim if result is :bytes(count) {
+    into[..count] + @pending() == (old self).pending()
+  } else {
+    @pending() == (old self).pending()
+  }
+
   claim never allocates
 
   if job != @foreground { return :background }
