@@ -13,3 +13,21 @@
 4. An interrupt key always works, and signals the job in the foreground and no other.
 5. A raw read ends as soon as enough bytes have come or its time is up, and no sooner.
 6. A console's buffers never grow.
+
+## Other rules that a user would notice
+- A tab is echoed as spaces, up to the next multiple of 8 columns, counting the prompt.
+- A control character is echoed as two, such as `^A`. A byte that isn't part of a whole UTF-8
+  character, a character that's unsafe to print and an accent that starts a line are echoed as `?`.
+  The job still reads the bytes that were typed.
+- CR and LF each end a line, so a console that sends both for Enter gives an empty line as well.
+- In cooked mode, a key that doesn't fit the line or the input rings the bell.
+- The input keeps a byte back for the newline, so a line that's been started can always be entered.
+- As many unread ends of file and lines as the input has bytes also fill it.
+- A raw read doesn't wait for more bytes than the reader's buffer or the input can hold.
+- An interrupt, a change of mode and a change of foreground each restart a raw read's timeout.
+- In cooked mode, an interrupt is echoed as `^C` or the like, and starts a new row. It doesn't throw
+  away output. If the output is too full to show it, the caller is told, and it works all the same.
+- A half-typed line stays on the screen after a change to raw mode, and can't be edited any more.
+- Any job may write, and its newlines become CR LF in both modes. Escape sequences are passed on, but
+  count as text when the next tab stop is worked out.
+- If a job leaves the cursor on top of its own text, typing covers that, and erasing leaves blanks.
