@@ -37,3 +37,12 @@ test "long text is reported as not fitting, and arrives whole when the rest is w
   clean.enter(line)
   expect sent > 0 and desk.picture() == clean.picture()
 }
+
+test "a drained output has room for a job's text beside the widest possible line" {
+  line = each(512, 65_536)
+  var desk = Desk(Sizes { line, input: line + 1 })
+  desk.enter("\t".repeat(line))
+  _ = desk.flush()
+  desk.write("cab 7 is free\n")
+  expect desk.picture() == "cab 7 is free\n{" ".repeat(8 * line)}|"
+}
