@@ -102,6 +102,7 @@ pub fn Line.start_of(self, extent: Extent) -> Size {
 
 fn Line.character_before(self, end: Size) -> Size {
   require 0 < end <= @size
+  claim result < end
 
   var start = end - 1
   while @widths[start] == 0 { start -= 1 }

@@ -176,6 +176,7 @@ pub fn Tty.press_all(edit self, batch: [u8]) -> Stop? {
   }
 
   claim never allocates
+  claim terminates
 
   var at = 0
   while at < batch.size {
