@@ -1,0 +1,144 @@
+// The line that's being typed, and its picture on the screen.
+
+import unicode
+import ./keys { Extent }
+import ./output { Output, rub_out_size, tab_width }
+
+// The most output that adding one byte can cause. That's when it completes a character of four
+// bytes, which replaces three placeholders.
+pub const max_echo_size = 3 * rub_out_size + 4
+
+// Stands for a byte that isn't part of a whole character, or for a character that can't be shown.
+const placeholder: u8 = '?'
+
+// `widths` has the columns that each character took when it was echoed, so erasing never has to
+// work them out again. That's stored at its first byte. Its other bytes and its accents have 0.
+pub type Line { bytes: List<u8>, widths: List<u8>, pub readonly size: Size = 0 }
+  where size <= bytes.size and widths.size == bytes.size
+
+pub fn Line.new(capacity: Size) -> Line {
+  Line { bytes: List.filled(capacity, u8(0)), widths: List.filled(capacity, u8(0)) }
+}
+
+pub fn Line.text(self) -> [u8] { @bytes[..@size] }
+
+pub fn Line.room(self) -> Size { @bytes.size - @size }
+
+// Adds a byte and echoes it.
+pub fn Line.add(edit self, byte: u8, edit output: Output) {
+  require @room() > 0
+
+  at = @size
+  @bytes[at] = byte
+  @size += 1
+  match byte {
+    ' '..='~' => {
+      output.draw(byte)
+      @widths[at] = 1
+    }
+    '\t' => @widths[at] = output.draw_tab()
+    0..=0x1f | 0x7f => {
+      output.draw_control(byte)
+      @widths[at] = 2
+    }
+    else => {
+      if @last_character() is some((c, size)) {
+        @replace_placeholders(c, size, edit output)
+      } else {
+        output.draw(placeholder)
+        @widths[at] = 1
+      }
+    }
+  }
+}
+
+// Returns the character of several bytes that the line ends with, and its size.
+fn Line.last_character(self) -> (Char, Size)? {
+  for size in 2..=min(4, @size) {
+    if @text().decode_char(@size - size) is some((c, found)) and found == size { return (c, size) }
+  }
+
+  none
+}
+
+// Draws the character that the last byte completed. Its earlier bytes were each shown as they came,
+// so that the picture depends only on the line's bytes, and never on the edits that led to them.
+fn Line.replace_placeholders(edit self, c: Char, size: Size, edit output: Output) {
+  require 2 <= size <= @size
+
+  start = @size - size
+  width = unicode.char_width(c)
+  output.rub_out(size - 1)
+  @widths[start..@size].fill(0)
+
+  // An accent that starts the line would land on the prompt, where it could never be rubbed out.
+  if c.is_unsafe_to_print() or (width == 0 and start == 0) {
+    output.draw(placeholder)
+    @widths[start] = 1
+  } else {
+    output.draw_run(@bytes[start..@size], width)
+    @widths[start] = u8(width)
+  }
+}
+
+// Returns where the last character, the last word or the whole line starts.
+pub fn Line.start_of(self, extent: Extent) -> Size {
+  match extent {
+    :character => if @size == 0 { 0 } else { @character_before(@size) }
+    :word => @run_before(@run_before(@size, is_blank: true), is_blank: false)
+    :line => 0
+  }
+}
+
+fn Line.character_before(self, end: Size) -> Size {
+  require 0 < end <= @size
+
+  var start = end - 1
+  while @widths[start] == 0 { start -= 1 }
+  start
+}
+
+// Returns the start of the run of blanks, or of other characters, that stops at `end`.
+fn Line.run_before(self, end: Size, is_blank: Bool) -> Size {
+  require end <= @size
+
+  var start = end
+  while start > 0 {
+    previous = @character_before(start)
+    if (@bytes[previous] is ' ' | '\t') != is_blank { break }
+    start = previous
+  }
+
+  start
+}
+
+// How many columns the line takes from `start` on.
+pub fn Line.width_from(self, start: Size) -> Size {
+  require start <= @size
+
+  var width = 0
+  for columns in @widths[start..@size] { width += columns }
+  width
+}
+
+// Removes everything from `start` on, and rubs it off the screen.
+pub fn Line.erase_from(edit self, start: Size, edit output: Output) {
+  require start <= @size
+
+  output.rub_out(@width_from(start))
+  @size = start
+}
+
+// The most output that moving the line past a job's text can cause. No byte is wider than a tab.
+pub fn Line.redraw_size(self) -> Int { @width_from(0) * rub_out_size + @size * tab_width }
+
+// Puts a job's text where the line is, and types the line again after it.
+pub fn Line.redraw_after(edit self, text: Str, edit output: Output) {
+  size = @size
+  @erase_from(0, edit output)
+  output.write(text)
+  for at in 0..size { @add(@bytes[at], edit output) }
+}
+
+// Starts a new line, and leaves the old one on the screen.
+pub fn Line.forget(edit self) { @size = 0 }

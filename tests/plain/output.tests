@@ -1,0 +1,114 @@
+// The bytes that are on their way to a console's screen, and the column that they leave it at.
+// Callers check `room` before they draw, so that an echo is never sent in part.
+
+import unicode
+import ./ring { Ring }
+
+pub const tab_width = 8
+
+// Rubbing out one column takes a backspace, a space and another backspace.
+pub const rub_out_size = 3
+
+// Kept back for an interrupt's echo, such as ^C CR LF, since an interrupt can't wait for room.
+const reserve = 4
+
+const backspace: u8 = 0x08
+const bell: u8 = 0x07
+
+pub type Output { bytes: Ring<u8>, column: Size = 0 }
+
+pub fn Output.new(capacity: Size) -> Output {
+  require capacity > 0
+
+  Output { bytes: Ring<u8>.new(capacity, 0) }
+}
+
+pub fn Output.room(self) -> Int { @bytes.room() - reserve }
+
+// Moves as many bytes as fit, and returns how many that was.
+pub fn Output.drain(edit self, edit into: [u8]) -> Size {
+  count = min(@bytes.size, into.size)
+  @bytes.pop_into(edit into[..count])
+  count
+}
+
+// Draws a printable ASCII character.
+pub fn Output.draw(edit self, byte: u8) {
+  @bytes.push(byte)
+  @column += 1
+}
+
+// Draws printable text that takes `width` columns.
+pub fn Output.draw_run(edit self, text: [u8], width: Size) {
+  @bytes.extend(text)
+  @column += width
+}
+
+// Draws a control character as two, such as ^C.
+pub fn Output.draw_control(edit self, byte: u8) {
+  @draw('^')
+  @draw(byte ^ 0x40)
+}
+
+// Draws spaces up to the next tab stop, and returns how many. Sending the tab itself would leave
+// the screen to choose its width, and then erasing it could back up by the wrong amount.
+pub fn Output.draw_tab(edit self) -> u8 {
+  width = tab_width - @column % tab_width
+  for _ in 0..width { @draw(' ') }
+  u8(width)
+}
+
+pub fn Output.rub_out(edit self, columns: Size) {
+  for _ in 0..columns {
+    @bytes.push(backspace)
+    @bytes.push(' ')
+    @bytes.push(backspace)
+  }
+
+  @column -= columns
+}
+
+pub fn Output.new_row(edit self) {
+  @bytes.push('\r')
+  @bytes.push('\n')
+  @column = 0
+}
+
+// Echoes an interrupt key and starts a new row, or returns false if there's no room. Only an
+// earlier interrupt can have used up the reserve, so the cursor is on a new row either way.
+pub fn Output.show_interrupt(edit self, key: u8) -> Bool {
+  if @bytes.room() < reserve { return false }
+  @draw_control(key)
+  @new_row()
+  true
+}
+
+pub fn Output.ring_bell(edit self) { @bytes.push(bell) }
+
+// Sends a job's text, and follows the cursor through it so that tabs stop in the right places.
+pub fn Output.write(edit self, text: Str) {
+  for byte in text.bytes {
+    if byte == '\n' { @bytes.push('\r') }
+    @bytes.push(byte)
+  }
+
+  for c in text.chars {
+    @column = match c {
+      '\n' | '\r' => 0
+      '\t' => @column + tab_width - @column % tab_width
+      '\u{8}' => max(@column - 1, 0)
+      else => @column + unicode.char_width(c)
+    }
+  }
+}
+
+// Returns the longest start of `text` that `write` can send in `room` bytes.
+pub fn fitting(text: Str, room: Int) -> Str {
+  var left = room
+  for at, byte in text.bytes {
+    left -= if byte == '\n' { 2 } else { 1 }
+    if left < 0 { return text.first_bytes(at) }
+  }
+
+  text
+}

@@ -1,0 +1,183 @@
+// The package as it was before it was tuned. The real one has to give all the same answers, down to
+// each byte of the echo and the moment that a buffer is full.
+
+import taxitty { Buffer, Interrupt, Job, Mode, Outcome, Raw, Reading, Signal, Sizes, Stop, Written }
+import ./input { Input }
+import ./keys { Extent }
+import ./line { Line, max_echo_size }
+import ./output { Output, fitting, rub_out_size, tab_width }
+
+// Room in the output that's left for a job's text, even beside the widest line.
+const spare_output = 1024
+
+pub type Tty {
+  pub readonly foreground: Job,
+  pub readonly mode: Mode = :cooked,
+  line: Line,
+  input: Input,
+  output: Output,
+  // When the raw read that's waiting will time out.
+  deadline: Moment? = none,
+}
+
+// Makes a console, and allocates all the memory that it will ever use.
+pub fn Tty.new(foreground: Job, sizes: Sizes = Sizes {}) -> Tty {
+  // Once it's been drained, the output has room for any one edit or write. The worst case is a line
+  // of tabs that has to be rubbed out and drawn again.
+  output_size = sizes.line * tab_width * (rub_out_size + 1) + spare_output
+
+  Tty {
+    foreground,
+    line: Line.new(sizes.line),
+    input: Input.new(sizes.input),
+    output: Output.new(output_size),
+  }
+}
+
+// Gives the console to a job, along with whatever has been typed and not read.
+pub fn Tty.set_foreground(edit self, job: Job) {
+  @foreground = job
+  @cancel_read()
+}
+
+// Changes the mode, and loses no input. Finished lines are still read first, as lines. A half-typed
+// line becomes the first raw bytes. Unread raw bytes become a finished line, with no newline added.
+pub fn Tty.set_mode(edit self, mode: Mode) {
+  match mode {
+    :cooked => @input.finish_raw()
+    :raw(_) => {
+      @input.add_raw(@line.text())
+      @line.forget()
+    }
+  }
+
+  @mode = mode
+  @cancel_read()
+}
+
+// The line that's being typed, which no job can read yet.
+pub fn Tty.half_typed(self) -> [u8] { @line.text() }
+
+// Handles one byte from the keyboard.
+pub fn Tty.press(edit self, key: u8) -> Outcome {
+  match @mode {
+    :cooked => @press_cooked(key)
+    :raw(raw) => @press_raw(key, raw)
+  }
+}
+
+// Presses keys in order, until one is refused or interrupts. Returns none if all were accepted.
+pub fn Tty.press_all(edit self, batch: [u8]) -> Stop? {
+  for at, key in batch {
+    outcome = @press(key)
+    if outcome is not :accepted { return Stop { at, outcome } }
+  }
+
+  none
+}
+
+fn Tty.press_raw(edit self, key: u8, raw: Raw) -> Outcome {
+  if keys.action(key) is :signal(signal) and not raw.passes_interrupts {
+    return @interrupt(key, signal)
+  }
+
+  if @input.room() == 0 { return :full(:input) }
+  @input.add_raw([key])
+  :accepted
+}
+
+fn Tty.press_cooked(edit self, key: u8) -> Outcome {
+  match keys.action(key) {
+    :signal(signal) => @interrupt(key, signal)
+    _ if @output.room() < max_echo_size => :full(:output)
+    :insert => @insert(key)
+    :enter => @finish_line(has_newline: true)
+    :end_input => @finish_line(has_newline: false)
+    :erase(extent) => @erase(extent)
+  }
+}
+
+// How many more bytes of text the input has room for. It keeps one back for the newline, so that a
+// line which has been started can always be entered.
+fn Tty.room_for_text(self) -> Int { @input.room() - @line.size - 1 }
+
+fn Tty.insert(edit self, key: u8) -> Outcome {
+  require @mode is :cooked
+
+  if @line.room() == 0 { return @refuse(:line) }
+  if @room_for_text() <= 0 { return @refuse(:input) }
+  @line.add(key, edit @output)
+  :accepted
+}
+
+fn Tty.erase(edit self, extent: Extent) -> Outcome {
+  start = @line.start_of(extent)
+  if @output.room() < @line.width_from(start) * rub_out_size { return :full(:output) }
+  @line.erase_from(start, edit @output)
+  :accepted
+}
+
+fn Tty.finish_line(edit self, has_newline: Bool) -> Outcome {
+  if @input.room() == 0 { return @refuse(:input) }
+  @input.add_line(@line.text(), has_newline)
+  @line.forget()
+  if has_newline { @output.new_row() }
+  :accepted
+}
+
+fn Tty.interrupt(edit self, key: u8, signal: Signal) -> Outcome {
+  @input.clear()
+  @line.forget()
+  @cancel_read()
+  is_echo_lost = @mode is :cooked and not @output.show_interrupt(key)
+  :interrupted(Interrupt { job: @foreground, signal, is_echo_lost })
+}
+
+// Tells both the typist and the caller that a key didn't fit.
+fn Tty.refuse(edit self, buffer: Buffer) -> Outcome {
+  @output.ring_bell()
+  :full(buffer)
+}
+
+// Sends a job's text, such as a prompt, to the screen. Each newline becomes CR LF. A half-typed
+// line is moved to the end of the text, so that it stays in one piece.
+pub fn Tty.write(edit self, text: Str) -> Written {
+  part = fitting(text, @output.room() - @line.redraw_size())
+  if not part.is_empty() { @line.redraw_after(part, edit @output) }
+  if part.size == text.size { :all } else { :full(part.size) }
+}
+
+// Moves the oldest bytes that are waiting for the screen to `into`, and returns how many.
+pub fn Tty.take_output(edit self, edit into: [u8]) -> Size { @output.drain(edit into) }
+
+// Moves input to a job's buffer, if any is ready. A read gets at most one line, and what doesn't
+// fit is kept for the next. After `:waiting`, the next call carries on with the same read.
+pub fn Tty.read(edit self, job: Job, edit into: [u8], now: Moment) -> Reading {
+  require into.size > 0
+
+  if job != @foreground { return :background }
+  if @input.has_line() {
+    count = @input.read_line(edit into)
+    return if count == 0 { :end_of_file } else { :bytes(count) }
+  }
+
+  match @mode {
+    :cooked => :waiting(none)
+    :raw(raw) => @read_raw(raw, edit into, now)
+  }
+}
+
+fn Tty.read_raw(edit self, raw: Raw, edit into: [u8], now: Moment) -> Reading {
+  if @deadline is none and raw.timeout is some(timeout) { @deadline = now + timeout }
+  has_enough = @input.raw_size >= min(raw.enough, into.size) or @input.room() == 0
+  is_due = @deadline is some(deadline) and now >= deadline
+  if not has_enough and not is_due { return :waiting(@deadline) }
+
+  @deadline = none
+  count = @input.read_raw(edit into)
+  if count == 0 { :timed_out } else { :bytes(count) }
+}
+
+// Gives up the read that's waiting, so that the next one gets its full timeout. An interrupt, a
+// change of mode and a change of foreground each do this too.
+pub fn Tty.cancel_read(edit self) { @deadline = none }

@@ -1,0 +1,161 @@
+// Makes the same calls on the package and on its plain version, and compares every answer.
+
+import random { Rng }
+import taxitty { Job, Mode, Raw, Sizes, Tty }
+import ./plain/tty as plain
+
+const words: List<Text> = [
+  "a",
+  "cab",
+  " ",
+  "\t",
+  "12 High Street, by the docks",
+  "é",
+  "東京",
+  "🚕",
+  "\u{301}",
+  "\u{9b}",
+  "\u{1b}",
+]
+
+const stray_bytes: List<u8> = [0xe2, 0x82, 0xac, 0xcc, 0x81, 0xff, 0xf0, 0x9f, 0xed, 0xa0, 0xc0]
+const editing_keys: List<u8> = [0x7f, 0x7f, 0x7f, 0x08, 0x17, 0x15, '\r', '\n', 0x04]
+
+const messages: List<Text> = [
+  "",
+  ">",
+  "cab> ",
+  "booking> ",
+  "free\n",
+  "\n\n",
+  "東\t:",
+  "a\rb\u{8}\u{8}",
+  "e\u{301}\u{7f}\u{1b}",
+  "(cab 7 is free, and waiting at the docks)\nbooking> ",
+]
+
+data Twins { fast: Tty, plain: plain.Tty, rng: Rng, now: Moment = Moment.epoch() }
+
+fn Twins.new(sizes: Sizes, seed: u64 = 0) -> Twins {
+  Twins { fast: Tty.new(Job(0), sizes), plain: plain.Tty.new(Job(0), sizes), rng: random.new(seed) }
+}
+
+fn Twins.pick<T: Copy>(edit self, choices: [T]) -> T { choices[@rng.below(choices.size)] }
+
+fn Twins.press(edit self, key: u8) { expect @fast.press(key) == @plain.press(key) }
+
+fn Twins.press_all(edit self, keys: [u8]) { expect @fast.press_all(keys) == @plain.press_all(keys) }
+
+fn Twins.write(edit self, text: Str) { expect @fast.write(text) == @plain.write(text) }
+
+fn Twins.set_mode(edit self, mode: Mode) {
+  @fast.set_mode(mode)
+  @plain.set_mode(mode)
+}
+
+// This and `read` compare whole buffers, since the bytes past the count have to be left alone.
+fn Twins.take_output(edit self, size: Size) {
+  var fast_buffer = List.filled(size, u8(0xaa)), plain_buffer = List.filled(size, u8(0xaa))
+  expect @fast.take_output(edit fast_buffer) == @plain.take_output(edit plain_buffer)
+  expect fast_buffer == plain_buffer
+}
+
+fn Twins.read(edit self, job: Job, size: Size) {
+  var fast_buffer = List.filled(size, u8(0xaa)), plain_buffer = List.filled(size, u8(0xaa))
+  expect @fast.read(job, edit fast_buffer, @now) == @plain.read(job, edit plain_buffer, @now)
+  expect fast_buffer == plain_buffer
+}
+
+fn Twins.any_keys(edit self) -> List<u8> {
+  match @rng.below(100) {
+    0..=54 => copy @pick(words).bytes
+    55..=61 => [@pick(stray_bytes)]
+    62..=64 => [u8(@rng.below(256))]
+    65..=66 => [@pick(editing_keys)].repeat(@rng.below(20))
+    else => [@pick(editing_keys)]
+  }
+}
+
+fn Twins.any_mode(edit self) -> Mode {
+  if @rng.chance(0.6) { return :cooked }
+  :raw(Raw {
+    enough: @pick([1, 3, 10, 50, (1 << 32) - 1]),
+    timeout: if @rng.chance(0.3) { none } else { @pick([0s, 1ms, 3ms, Duration.from_ms(1 << 60)]) },
+    passes_interrupts: @rng.chance(0.3),
+  })
+}
+
+fn Twins.step(edit self) {
+  match @rng.below(100) {
+    0..=49 => for key in @any_keys() { @press(key) }
+    50..=61 => @press_all(List.filled_by(@rng.below(12), _ => @any_keys()).flatten())
+    62 => @press(@pick([0x03, 0x1c, 0x1a]))
+    63..=69 => @write(@pick(messages))
+    70 => @write(@pick(messages).repeat(@rng.below(200)))
+    71..=76 => @take_output(@pick([0, 1, 2, 7, 8, 9, 20, 300]))
+    77..=82 => @read(@plain.foreground, @pick([1, 2, 5, 16, 300]))
+    83 => @read(Job(@rng.below(3)), 4)
+    84..=91 => @now += 1ms
+    92 => @now += @pick([-2ms, -2ms, Duration.from_ms(1 << 60), Duration.from_ms(-(1 << 60))])
+    93..=97 => @set_mode(@any_mode())
+    98 => {
+      job = Job(@rng.below(3))
+      @fast.set_foreground(job)
+      @plain.set_foreground(job)
+    }
+    else => {
+      @fast.cancel_read()
+      @plain.cancel_read()
+    }
+  }
+
+  expect @fast.half_typed() == @plain.half_typed()
+  expect @fast.mode == @plain.mode and @fast.foreground == @plain.foreground
+}
+
+test "the package agrees with its plain version, however far the screen and the job lag" (
+  seed: u64,
+) {
+  var rng = random.new(seed)
+  line = 1 + rng.below([4, 40, 600][rng.below(3)])
+  var twins = Twins(Sizes { line, input: line + 1 + rng.below([4, 600][rng.below(2)]) }, seed)
+  for _ in 0..6 {
+    screen_size = twins.pick([0, 5, 2000, 2000])
+    reader_size = twins.pick([0, 1, 300, 300])
+    for _ in 0..80 {
+      twins.step()
+      twins.take_output(screen_size)
+      if reader_size > 0 { twins.read(twins.plain.foreground, reader_size) }
+    }
+  }
+}
+
+test "they agree on each key, after each kind of character, in each mode" {
+  mode: Mode = each(:cooked, :raw(Raw {}), :raw(Raw { passes_interrupts: true }))
+  before = each("", "a", "a\t", "é", "a\u{301}", "\u{1}")
+  var twins = Twins(Sizes { line: 8, input: 12 })
+  twins.set_mode(mode)
+  for key in 0..256 {
+    twins.press_all(before)
+    twins.take_output(64)
+    twins.press(u8(key))
+    twins.take_output(64)
+    twins.press_all("\t\n")
+    for _ in 0..3 { twins.read(Job(0), 16) }
+  }
+}
+
+test "they agree while a slow job keeps the input full of lines of one size" {
+  size = each(0, 1, 63, 64, 254, 255, 256, 510, 512)
+  ending = each("\n", "\u{4}")
+  var twins = Twins(Sizes {})
+  for _ in 0..3 {
+    for _ in 0..=2100 / (size + 1) {
+      twins.press_all("x".repeat(size))
+      twins.press_all(ending)
+      twins.take_output(size + 3)
+    }
+
+    for _ in 0..=1500 / (size + 1) { twins.read(Job(0), 300) }
+  }
+}
