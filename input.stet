@@ -1,61 +1,93 @@
-// The input that a console has accepted, and that no job has read yet.
+// All that a console has accepted and no job has read. It's kept in one piece, so a key is stored
+// once, and stays where it is when its line is entered or the mode changes.
 
-import ./ring { Ring }
+import hint
+import ./line_sizes { LineSizes }
 
+// Finished lines run from `head` to `start`. From there to `tail` is the half-typed line in cooked
+// mode, and the raw bytes in raw mode.
 pub type Input {
-  bytes: Ring<u8>,
-  // The size of each finished line that no read has started on. An empty one is an end of file.
-  line_sizes: Ring<u32>,
-  // What's left of the line that the last read stopped in.
-  rest_of_line: Size = 0,
-  // How many raw bytes follow the last line.
-  pub readonly raw_size: Size = 0,
-}
+  bytes: List<u8>,
+  pub readonly tail: Size = 0,
+  pub readonly start: Size = 0,
+  head: Size = 0,
+  capacity: Size,
+  // How many finished lines there are. An empty one is an end of file.
+  line_count: Size = 0,
+  // What's left of the oldest line, and whether a read has taken any of it.
+  first_size: Size = 0,
+  is_first_started: Bool = false,
+  later_sizes: LineSizes,
+} where head <= start <= tail <= bytes.size
 
 pub fn Input.new(capacity: Size) -> Input {
-  require capacity > 0
-
-  Input { bytes: Ring<u8>.new(capacity, 0), line_sizes: Ring<u32>.new(capacity, 0) }
+  // The spare eighth has to be read before the bytes are moved down again, so moving stays cheap
+  // even if the input is always full.
+  bytes = List.filled(capacity + capacity / 8, u8(0))
+  Input { bytes, capacity, later_sizes: LineSizes.new(capacity) }
 }
 
-pub spec fn Input.unread(self) -> [u8] { @bytes.items() }
+pub spec fn Input.unread(self) -> [u8] { @bytes[@head..@tail] }
+
+pub spec fn Input.finished(self) -> [u8] { @bytes[@head..@start] }
+
+// The half-typed line, or the raw bytes.
+pub fn Input.typed(self) -> [u8] { @bytes[@start..@tail] }
+
+pub fn Input.typed_size(self) -> Size { @tail - @start }
 
 // How many more bytes fit. Ends of file hold no bytes, but enough of them fill the queue too.
 pub fn Input.room(self) -> Size {
-  if @line_sizes.room() == 0 { 0 } else { @bytes.room() }
+  if @line_count - Int(@is_first_started) == @capacity { 0 } else { @capacity - (@tail - @head) }
 }
 
-pub fn Input.add_line(edit self, text: [u8], has_newline: Bool) {
-  require @raw_size == 0
-
-  size = text.size + Int(has_newline)
-  @bytes.extend(text)
-  if has_newline { @bytes.push('\n') }
-  @line_sizes.push(u32(size))
+fn Input.move_down(edit self) {
+  hint.no_inline()
+  @bytes.copy_items(@head, 0, @tail - @head)
+  (@head, @start, @tail) = (0, @start - @head, @tail - @head)
 }
 
-pub fn Input.add_raw(edit self, bytes: [u8]) {
-  @bytes.extend(bytes)
-  @raw_size += bytes.size
+pub fn Input.push(edit self, byte: u8) {
+  if @tail == @bytes.size { @move_down() }
+  @bytes[@tail] = byte
+  @tail += 1
 }
 
-// Makes the raw bytes into a line, if there are any. They were only added while `room` had a place
-// for its size.
-pub fn Input.finish_raw(edit self) {
-  if @raw_size > 0 { @line_sizes.push(u32(@raw_size)) }
-  @raw_size = 0
+pub fn Input.extend(edit self, run: [u8]) {
+  if run.size > @bytes.size - @tail { @move_down() }
+  @bytes[@tail..@tail + run.size].copy_from(run)
+  @tail += run.size
 }
 
-pub fn Input.has_line(self) -> Bool { @rest_of_line > 0 or @line_sizes.size > 0 }
+// Keeps only the first `size` bytes of the half-typed line.
+pub fn Input.truncate(edit self, size: Size) {
+  require size <= @typed_size()
+
+  @tail = @start + size
+}
+
+// Makes what's been typed into a line. It was only typed while `room` had a place for its size.
+pub fn Input.finish_line(edit self) {
+  if @line_count == 0 { @first_size = @typed_size() } else { @later_sizes.push(@typed_size()) }
+  @line_count += 1
+  @start = @tail
+}
+
+pub fn Input.has_line(self) -> Bool { @line_count > 0 }
 
 // Moves as much of the oldest line as fits, and returns how much that was. 0 is an end of file.
 pub fn Input.read_line(edit self, edit into: [u8]) -> Size {
   require @has_line(), into.size > 0
 
-  if @rest_of_line == 0 { @rest_of_line = @line_sizes.pop() }
-  count = min(@rest_of_line, into.size)
-  @bytes.pop_into(edit into[..count])
-  @rest_of_line -= count
+  count = min(@first_size, into.size)
+  @pop_into(edit into[..count])
+  @first_size -= count
+  @is_first_started = @first_size > 0
+  if @first_size == 0 {
+    @line_count -= 1
+    if @line_count > 0 { @first_size = @later_sizes.pop() }
+  }
+
   count
 }
 
@@ -63,15 +95,22 @@ pub fn Input.read_line(edit self, edit into: [u8]) -> Size {
 pub fn Input.read_raw(edit self, edit into: [u8]) -> Size {
   require not @has_line()
 
-  count = min(@raw_size, into.size)
-  @bytes.pop_into(edit into[..count])
-  @raw_size -= count
+  count = min(@typed_size(), into.size)
+  @pop_into(edit into[..count])
   count
 }
 
+// Fills all of `into` with the oldest bytes, and removes them.
+fn Input.pop_into(edit self, edit into: [u8]) {
+  end = @head + into.size
+  into.copy_from(@bytes[@head..end])
+
+  // An empty input starts over, so one that's read promptly stays in a few cache lines.
+  (@head, @start, @tail) = if end == @tail { (0, 0, 0) } else { (end, max(@start, end), @tail) }
+}
+
 pub fn Input.clear(edit self) {
-  @bytes.clear()
-  @line_sizes.clear()
-  @rest_of_line = 0
-  @raw_size = 0
+  for _ in 1..@line_count { _ = @later_sizes.pop() }
+  (@head, @start, @tail) = (0, 0, 0)
+  (@line_count, @first_size, @is_first_started) = (0, 0, false)
 }

@@ -17,4 +17,6 @@ pub table action(key: u8) -> Action {
 }
 
 // The keys that stand for themselves in every mode, and take one column each.
-pub const plain = ascii_set_where(key => key is ' '..='~')
+pub fn is_plain(key: u8) -> Bool { key is ' '..='~' }
+
+pub const plain = ascii_set_where(is_plain)

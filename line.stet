@@ -1,7 +1,9 @@
-// The line that's being typed, and its picture on the screen.
+// How the line that's being typed looks on the screen. Its bytes are in the input, and are passed
+// to these methods as `text`. Printable ASCII takes a column for each byte, so typing or erasing it
+// changes nothing here.
 
 import unicode
-import ./keys { Extent }
+import ./keys { Extent, is_plain }
 import ./output { Output, rub_out_size, tab_width }
 
 // The most output that adding one byte can cause. That's when it completes a character of four
@@ -11,61 +13,67 @@ pub const max_echo_size = 3 * rub_out_size + 4
 // Stands for a byte that isn't part of a whole character, or for a character that can't be shown.
 const placeholder: u8 = '?'
 
-// `widths` has the columns that each character took when it was echoed, so erasing never has to
-// work them out again. That's stored at its first byte. Its other bytes and its accents have 0.
-pub type Line { bytes: List<u8>, widths: List<u8>, pub readonly size: Size = 0 }
-  where size <= bytes.size and widths.size == bytes.size
-
-pub fn Line.new(capacity: Size) -> Line {
-  Line { bytes: List.filled(capacity, u8(0)), widths: List.filled(capacity, u8(0)) }
+pub type Line {
+  // The columns that each character took when it was echoed, so erasing never has to work them out
+  // again. That's stored at its first byte, and its other bytes and its accents have 0. The entries
+  // for printable ASCII aren't used.
+  widths: List<u8>,
+  start_column: Size = 0,
+  // The line's width, less its size in bytes.
+  extra_width: Int = 0,
 }
 
-pub fn Line.text(self) -> [u8] { @bytes[..@size] }
+pub fn Line.new(capacity: Size) -> Line { Line { widths: List.filled(capacity, u8(0)) } }
 
-pub fn Line.room(self) -> Size { @bytes.size - @size }
+pub fn Line.capacity(self) -> Size { @widths.size }
 
-// Adds a byte and echoes it.
-pub fn Line.add(edit self, byte: u8, edit output: Output) {
-  require @room() > 0
+fn Line.set_width(edit self, at: Size, width: u8) {
+  @widths[at] = width
+  @extra_width += Int(width) - 1
+}
 
-  at = @size
-  @bytes[at] = byte
-  @size += 1
+fn Line.width_at(self, text: [u8], at: Size) -> u8 {
+  if is_plain(text[at]) { 1 } else { @widths[at] }
+}
+
+// Echoes the last byte of `text`, which has just been typed.
+pub fn Line.echo(edit self, text: [u8], edit output: Output) {
+  require text.size > 0
+
+  at = text.size - 1
+  byte = text[at]
   match byte {
-    ' '..='~' => {
-      output.draw(byte)
-      @widths[at] = 1
-    }
-    '\t' => @widths[at] = output.draw_tab()
+    ' '..='~' => output.push(byte)
+    '\t' => output.push_spaces(@add_tab(at))
     0..=0x1f | 0x7f => {
-      output.draw_control(byte)
-      @widths[at] = 2
+      output.push_control(byte)
+      @set_width(at, 2)
     }
     else => {
-      if @last_character() is some((c, size)) {
-        @replace_placeholders(c, size, edit output)
+      @set_width(at, 1)
+      if last_character(text) is some((c, size)) {
+        @replace_placeholders(text, c, size, edit output)
       } else {
-        output.draw(placeholder)
-        @widths[at] = 1
+        output.push(placeholder)
       }
     }
   }
 }
 
-// Adds and echoes a run of printable ASCII.
-pub fn Line.add_plain(edit self, run: [u8], edit output: Output) {
-  require run.size <= @room()
-
-  @bytes[@size..@size + run.size].copy_from(run)
-  @widths[@size..@size + run.size].fill(1)
-  @size += run.size
-  output.draw_run(run, run.size)
+// Records a tab that's typed after `at` bytes, and returns how many spaces reach the next tab stop.
+// Sending the tab itself would leave the screen to choose its width, and then erasing it could back
+// up by the wrong amount.
+pub fn Line.add_tab(edit self, at: Size) -> u8 {
+  column: Size = @start_column + at + @extra_width
+  width = u8(tab_width - column % tab_width)
+  @set_width(at, width)
+  width
 }
 
-// Returns the character of several bytes that the line ends with, and its size.
-fn Line.last_character(self) -> (Char, Size)? {
-  for size in 2..=min(4, @size) {
-    if @text().decode_char(@size - size) is some((c, found)) and found == size { return (c, size) }
+// Returns the character of several bytes that `text` ends with, and its size.
+fn last_character(text: [u8]) -> (Char, Size)? {
+  for size in 2..=min(4, text.size) {
+    if text.decode_char(text.size - size) is some((c, found)) and found == size { return (c, size) }
   }
 
   none
@@ -73,83 +81,87 @@ fn Line.last_character(self) -> (Char, Size)? {
 
 // Draws the character that the last byte completed. Its earlier bytes were each shown as they came,
 // so that the picture depends only on the line's bytes, and never on the edits that led to them.
-fn Line.replace_placeholders(edit self, c: Char, size: Size, edit output: Output) {
-  require 2 <= size <= @size
+fn Line.replace_placeholders(edit self, text: [u8], c: Char, size: Size, edit output: Output) {
+  require 2 <= size <= text.size
 
-  start = @size - size
+  start = text.size - size
   width = unicode.char_width(c)
   output.rub_out(size - 1)
-  @widths[start..@size].fill(0)
+  for at in start + 1..text.size { @set_width(at, 0) }
 
   // An accent that starts the line would land on the prompt, where it could never be rubbed out.
   if c.is_unsafe_to_print() or (width == 0 and start == 0) {
-    output.draw(placeholder)
-    @widths[start] = 1
+    output.push(placeholder)
   } else {
-    output.draw_run(@bytes[start..@size], width)
-    @widths[start] = u8(width)
+    output.extend(text[start..])
+    @set_width(start, u8(width))
   }
 }
 
 // Returns where the last character, the last word or the whole line starts.
-pub fn Line.start_of(self, extent: Extent) -> Size {
+pub fn Line.start_of(self, text: [u8], extent: Extent) -> Size {
   match extent {
-    :character => if @size == 0 { 0 } else { @character_before(@size) }
-    :word => @run_before(@run_before(@size, is_blank: true), is_blank: false)
+    :character => if text.is_empty() { 0 } else { @character_before(text, text.size) }
+    :word => @run_before(text, @run_before(text, text.size, is_blank: true), is_blank: false)
     :line => 0
   }
 }
 
-fn Line.character_before(self, end: Size) -> Size {
-  require 0 < end <= @size
+fn Line.character_before(self, text: [u8], end: Size) -> Size {
+  require 0 < end <= text.size
   claim result < end
 
   var start = end - 1
-  while @widths[start] == 0 { start -= 1 }
+  while @width_at(text, start) == 0 { start -= 1 }
   start
 }
 
 // Returns the start of the run of blanks, or of other characters, that stops at `end`.
-fn Line.run_before(self, end: Size, is_blank: Bool) -> Size {
-  require end <= @size
+fn Line.run_before(self, text: [u8], end: Size, is_blank: Bool) -> Size {
+  require end <= text.size
 
   var start = end
   while start > 0 {
-    previous = @character_before(start)
-    if (@bytes[previous] is ' ' | '\t') != is_blank { break }
+    previous = @character_before(text, start)
+    if (text[previous] is ' ' | '\t') != is_blank { break }
     start = previous
   }
 
   start
 }
 
-// How many columns the line takes from `start` on.
-pub fn Line.width_from(self, start: Size) -> Size {
-  require start <= @size
+// How many columns the whole line takes, if it has `size` bytes.
+fn Line.width(self, size: Size) -> Size { size + @extra_width }
 
+// How many columns the line takes from `start` on.
+pub fn Line.width_from(self, text: [u8], start: Size) -> Size {
+  if start == 0 { return @width(text.size) }
   var width = 0
-  for columns in @widths[start..@size] { width += columns }
+  for at in start..text.size { width += @width_at(text, at) }
   width
 }
 
-// Removes everything from `start` on, and rubs it off the screen.
-pub fn Line.erase_from(edit self, start: Size, edit output: Output) {
-  require start <= @size
-
-  output.rub_out(@width_from(start))
-  @size = start
+// Rubs out the last `size` bytes, which take `width` columns.
+pub fn Line.erase(edit self, size: Size, width: Size, edit output: Output) {
+  output.rub_out(width)
+  @extra_width -= width - size
 }
 
 // The most output that moving the line past a job's text can cause. No byte is wider than a tab.
-pub fn Line.redraw_size(self) -> Int { @width_from(0) * rub_out_size + @size * tab_width }
+pub fn Line.redraw_size(self, size: Size) -> Int { @width(size) * rub_out_size + size * tab_width }
 
-// Puts a job's text where the line is, and types the line again after it.
-pub fn Line.redraw_after(edit self, text: Str, edit output: Output) {
-  size = @size
-  @erase_from(0, edit output)
-  output.write(text)
-  for at in 0..size { @add(@bytes[at], edit output) }
+// Puts a job's message where the line is, and types the line again after it.
+pub fn Line.redraw_after(edit self, text: [u8], message: Str, edit output: Output) {
+  @erase(text.size, @width(text.size), edit output)
+  @start_column = output.write(message, @start_column)
+  for end in 1..=text.size { @echo(text[..end], edit output) }
 }
 
-// Starts a new line, and leaves the old one on the screen.
-pub fn Line.forget(edit self) { @size = 0 }
+// Starts a new line, and leaves the old one of `size` bytes on the screen before it.
+pub fn Line.forget(edit self, size: Size) {
+  @start_column += @width(size)
+  @extra_width = 0
+}
+
+// Starts a new line, at the start of a row.
+pub fn Line.restart(edit self) { (@start_column, @extra_width) = (0, 0) }

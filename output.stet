@@ -1,5 +1,5 @@
-// The bytes that are on their way to a console's screen, and the column that they leave it at.
-// Callers check `room` before they draw, so that an echo is never sent in part.
+// The bytes that are on their way to a console's screen. Callers check `room` before they add any,
+// so that an echo is never sent in part.
 
 import unicode
 import ./ring { Ring }
@@ -15,7 +15,7 @@ const reserve = 4
 const backspace: u8 = 0x08
 const bell: u8 = 0x07
 
-pub type Output { bytes: Ring<u8>, column: Size = 0 }
+pub type Output { bytes: Ring<u8> }
 
 pub fn Output.new(capacity: Size) -> Output {
   require capacity > 0
@@ -32,74 +32,62 @@ pub fn Output.drain(edit self, edit into: [u8]) -> Size {
   count
 }
 
-// Draws a printable ASCII character.
-pub fn Output.draw(edit self, byte: u8) {
-  @bytes.push(byte)
-  @column += 1
+pub fn Output.push(edit self, byte: u8) { @bytes.push(byte) }
+
+pub fn Output.extend(edit self, run: [u8]) { @bytes.extend(run) }
+
+// Shows a control character as two, such as ^C.
+pub fn Output.push_control(edit self, byte: u8) {
+  @push('^')
+  @push(byte ^ 0x40)
 }
 
-// Draws printable text that takes `width` columns.
-pub fn Output.draw_run(edit self, text: [u8], width: Size) {
-  @bytes.extend(text)
-  @column += width
-}
-
-// Draws a control character as two, such as ^C.
-pub fn Output.draw_control(edit self, byte: u8) {
-  @draw('^')
-  @draw(byte ^ 0x40)
-}
-
-// Draws spaces up to the next tab stop, and returns how many. Sending the tab itself would leave
-// the screen to choose its width, and then erasing it could back up by the wrong amount.
-pub fn Output.draw_tab(edit self) -> u8 {
-  width = tab_width - @column % tab_width
-  for _ in 0..width { @draw(' ') }
-  u8(width)
+pub fn Output.push_spaces(edit self, count: u8) {
+  for _ in 0..count { @push(' ') }
 }
 
 pub fn Output.rub_out(edit self, columns: Size) {
   for _ in 0..columns {
-    @bytes.push(backspace)
-    @bytes.push(' ')
-    @bytes.push(backspace)
+    @push(backspace)
+    @push(' ')
+    @push(backspace)
   }
-
-  @column -= columns
 }
 
 pub fn Output.new_row(edit self) {
-  @bytes.push('\r')
-  @bytes.push('\n')
-  @column = 0
+  @push('\r')
+  @push('\n')
 }
 
 // Echoes an interrupt key and starts a new row, or returns false if there's no room. Only an
 // earlier interrupt can have used up the reserve, so the cursor is on a new row either way.
 pub fn Output.show_interrupt(edit self, key: u8) -> Bool {
   if @bytes.room() < reserve { return false }
-  @draw_control(key)
+  @push_control(key)
   @new_row()
   true
 }
 
 pub fn Output.ring_bell(edit self) { @bytes.push(bell) }
 
-// Sends a job's text, and follows the cursor through it so that tabs stop in the right places.
-pub fn Output.write(edit self, text: Str) {
+// Sends a job's text, which starts at `start_column`, and returns the column that it ends at.
+pub fn Output.write(edit self, text: Str, start_column: Size) -> Size {
   for byte in text.bytes {
-    if byte == '\n' { @bytes.push('\r') }
-    @bytes.push(byte)
+    if byte == '\n' { @push('\r') }
+    @push(byte)
   }
 
+  var column = start_column
   for c in text.chars {
-    @column = match c {
+    column = match c {
       '\n' | '\r' => 0
-      '\t' => @column + tab_width - @column % tab_width
-      '\u{8}' => max(@column - 1, 0)
-      else => @column + unicode.char_width(c)
+      '\t' => column + tab_width - column % tab_width
+      '\u{8}' => max(column - 1, 0)
+      else => column + unicode.char_width(c)
     }
   }
+
+  column
 }
 
 // Returns the longest start of `text` that `write` can send in `room` bytes.

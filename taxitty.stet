@@ -13,7 +13,6 @@ import ./output { Output, fitting, rub_out_size, tab_width }
 // Identifies a job. The numbers are yours to choose.
 pub type Job = distinct Int
 
-// Line sizes are stored in 32 bits.
 pub type Capacity = Int where 1 <= it < 1 << 32
 
 // A console's buffers, in bytes. `line` is the longest line, without its newline. `input` is for
@@ -86,14 +85,14 @@ pub type Tty {
   // When the raw read that's waiting will time out.
   deadline: Moment? = none,
 }
-  claim if @mode is :raw(_) { @line.size == 0 }
+  claim if @mode is :raw(_) { @half_typed().size == 0 }
   claim every pub method except [set_foreground] { @foreground == old @foreground }
 
   // Only typing and reading change what the reader will get.
-  claim every pub method except [press, press_all, read] { @pending() == (old self).pending() }
+  claim every pub method except [press, press_all, read] { @pending() == old @pending() }
 
 // All the bytes that are on their way to the reader, oldest first.
-pub spec fn Tty.pending(self) -> [u8] { @input.unread() + @line.text() }
+pub spec fn Tty.pending(self) -> [u8] { @input.unread() }
 
 // Makes a console, and allocates all the memory that it will ever use.
 pub fn Tty.new(foreground: Job, sizes: Sizes = Sizes {}) -> Tty {
@@ -123,20 +122,16 @@ pub fn Tty.set_foreground(edit self, job: Job) {
 pub fn Tty.set_mode(edit self, mode: Mode) {
   claim never allocates
 
-  match mode {
-    :cooked => @input.finish_raw()
-    :raw(_) => {
-      @input.add_raw(@line.text())
-      @line.forget()
-    }
-  }
-
+  if @mode is :cooked and mode is :raw(_) { @line.forget(@input.typed_size()) }
+  if @mode is :raw(_) and mode is :cooked and @input.typed_size() > 0 { @input.finish_line() }
   @mode = mode
   @cancel_read()
 }
 
 // The line that's being typed, which no job can read yet.
-pub fn Tty.half_typed(self) -> [u8] { @line.text() }
+pub fn Tty.half_typed(self) -> [u8] {
+  if @mode is :cooked { @input.typed() } else { [] }
+}
 
 // Handles one byte from the keyboard.
 pub fn Tty.press(edit self, key: u8) -> Outcome {
@@ -145,17 +140,18 @@ pub fn Tty.press(edit self, key: u8) -> Outcome {
     == (key is 0x03 | 0x1c | 0x1a and not (old @mode is :raw(raw) and raw.passes_interrupts))
 
   claim if result is :interrupted(sent) { sent.job == old @foreground and @pending().size == 0 }
-  claim if result is :full(_) { @pending() == (old self).pending() }
+
+  claim if result is :full(_) { @pending() == old @pending() }
 
   // An accepted key goes behind all the others. Only cooked mode's own keys do anything else.
-  spec before = (old self).pending()
+  spec before = old @pending()
   claim if result is :accepted {
     match key {
       _ if old @mode is :raw(_) => @pending() == before + [key]
       '\r' => @pending() == before + ['\n']
       0x04 => @pending() == before
-      0x08 | 0x7f | 0x17 | 0x15 =>
-        @input.unread() == (old @input).unread() and (old @line).text().starts_with(@line.text())
+      0x08 | 0x7f | 0x17 | 0x15 => @input.finished() == old @input.finished()
+        and (old @half_typed()).starts_with(@half_typed())
       else => @pending() == before + [key]
     }
   }
@@ -193,17 +189,14 @@ pub fn Tty.press_all(edit self, batch: [u8]) -> Stop? {
 // Accepts as much of the plain text at the start of `batch` as `press` would, and returns how much.
 fn Tty.insert_plain_run(edit self, batch: [u8]) -> Size {
   room = match @mode {
-    :cooked => min(min(@line.room(), @room_for_text()), @output.room() - max_echo_size + 1)
+    :cooked => min(min(@room_in_line(), @room_for_text()), @output.room() - max_echo_size + 1)
     :raw(_) => @input.room()
   }
 
   if room <= 0 { return 0 }
   run = batch[..batch.first_items(room).skip(0, keys.plain)]
-  match @mode {
-    :cooked => @line.add_plain(run, edit @output)
-    :raw(_) => @input.add_raw(run)
-  }
-
+  @input.extend(run)
+  if @mode is :cooked { @output.extend(run) }
   run.size
 }
 
@@ -213,7 +206,7 @@ fn Tty.press_raw(edit self, key: u8, raw: Raw) -> Outcome {
   }
 
   if @input.room() == 0 { return :full(:input) }
-  @input.add_raw([key])
+  @input.push(key)
   :accepted
 }
 
@@ -230,37 +223,53 @@ fn Tty.press_cooked(edit self, key: u8) -> Outcome {
 
 // How many more bytes of text the input has room for. It keeps one back for the newline, so that a
 // line which has been started can always be entered.
-fn Tty.room_for_text(self) -> Int { @input.room() - @line.size - 1 }
+fn Tty.room_for_text(self) -> Int { @input.room() - 1 }
+
+fn Tty.room_in_line(self) -> Int { @line.capacity() - @input.typed_size() }
 
 fn Tty.insert(edit self, key: u8) -> Outcome {
   require @mode is :cooked
 
-  if @line.room() == 0 { return @refuse(:line) }
+  if @room_in_line() == 0 { return @refuse(:line) }
   if @room_for_text() <= 0 { return @refuse(:input) }
-  @line.add(key, edit @output)
+  @input.push(key)
+  @line.echo(@input.typed(), edit @output)
   :accepted
 }
 
 fn Tty.erase(edit self, extent: Extent) -> Outcome {
-  start = @line.start_of(extent)
-  if @output.room() < @line.width_from(start) * rub_out_size { return :full(:output) }
-  @line.erase_from(start, edit @output)
+  text = @input.typed()
+  start = @line.start_of(text, extent)
+  width = @line.width_from(text, start)
+  if @output.room() < width * rub_out_size { return :full(:output) }
+  @line.erase(text.size - start, width, edit @output)
+  @input.truncate(start)
   :accepted
 }
 
 fn Tty.finish_line(edit self, has_newline: Bool) -> Outcome {
   if @input.room() == 0 { return @refuse(:input) }
-  @input.add_line(@line.text(), has_newline)
-  @line.forget()
-  if has_newline { @output.new_row() }
+  if has_newline {
+    @input.push('\n')
+    @output.new_row()
+    @line.restart()
+  } else {
+    @line.forget(@input.typed_size())
+  }
+
+  @input.finish_line()
   :accepted
 }
 
 fn Tty.interrupt(edit self, key: u8, signal: Signal) -> Outcome {
+  var is_echo_lost = false
+  if @mode is :cooked {
+    is_echo_lost = not @output.show_interrupt(key)
+    if is_echo_lost { @line.forget(@input.typed_size()) } else { @line.restart() }
+  }
+
   @input.clear()
-  @line.forget()
   @cancel_read()
-  is_echo_lost = @mode is :cooked and not @output.show_interrupt(key)
   :interrupted(Interrupt { job: @foreground, signal, is_echo_lost })
 }
 
@@ -275,8 +284,9 @@ fn Tty.refuse(edit self, buffer: Buffer) -> Outcome {
 pub fn Tty.write(edit self, text: Str) -> Written {
   claim never allocates
 
-  part = fitting(text, @output.room() - @line.redraw_size())
-  if not part.is_empty() { @line.redraw_after(part, edit @output) }
+  typed = if @mode is :cooked { @input.typed() } else { [] }
+  part = fitting(text, @output.room() - @line.redraw_size(typed.size))
+  if not part.is_empty() { @line.redraw_after(typed, part, edit @output) }
   if part.size == text.size { :all } else { :full(part.size) }
 }
 
@@ -291,14 +301,14 @@ pub fn Tty.take_output(edit self, edit into: [u8]) -> Size {
 // fit is kept for the next. After `:waiting`, the next call carries on with the same read.
 pub fn Tty.read(edit self, job: Job, edit into: [u8], now: Moment) -> Reading {
   require into.size > 0
-  claim (result is :background) == (job != old @foreground)
-  claim if result is :background { identical(self, old self) and into == old into }
+  tested claim (result is :background) == (job != old @foreground)
+  tested claim if result is :background { identical(self, old self) and into == old into }
 
   // The reader gets the oldest bytes, and they're gone from the console.
-  claim if result is :bytes(count) {
-    into[..count] + @pending() == (old self).pending()
+  tested claim if result is :bytes(count) {
+    into[..count] + @pending() == old @pending()
   } else {
-    @pending() == (old self).pending()
+    @pending() == old @pending()
   }
 
   claim never allocates
@@ -317,7 +327,7 @@ pub fn Tty.read(edit self, job: Job, edit into: [u8], now: Moment) -> Reading {
 
 fn Tty.read_raw(edit self, raw: Raw, edit into: [u8], now: Moment) -> Reading {
   if @deadline is none and raw.timeout is some(timeout) { @deadline = now + timeout }
-  has_enough = @input.raw_size >= min(raw.enough, into.size) or @input.room() == 0
+  has_enough = @input.typed_size() >= min(raw.enough, into.size) or @input.room() == 0
   is_due = @deadline is some(deadline) and now >= deadline
   if not has_enough and not is_due { return :waiting(@deadline) }
 
