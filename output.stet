@@ -1,8 +1,9 @@
 // The bytes that are on their way to a console's screen. Callers check `room` before they add any,
 // so that an echo is never sent in part.
 
+import hint
 import unicode
-import ./ring { Ring }
+import ./keys
 
 pub const tab_width = 8
 
@@ -12,73 +13,99 @@ pub const rub_out_size = 3
 // Kept back for an interrupt's echo, such as ^C CR LF, since an interrupt can't wait for room.
 const reserve = 4
 
-const backspace: u8 = 0x08
+// Short echoes, with their first byte lowest.
+const spaces: u64 = 0x2020_2020_2020_2020
+const rub_outs: u64 = 0x08_20_08_08_20_08
+const cr_lf: u64 = 0x0a_0d
+
 const bell: u8 = 0x07
 
-pub type Output { bytes: Ring<u8> }
+// The bytes are those from `head` to `tail`.
+pub type Output { bytes: List<u8>, head: Size = 0, tail: Size = 0, capacity: Size }
+  where head <= tail <= bytes.size
 
 pub fn Output.new(capacity: Size) -> Output {
-  require capacity > 0
+  require capacity >= 8 * 32
 
-  Output { bytes: Ring<u8>.new(capacity, 0) }
+  // The spare part has to be collected before the bytes are moved down again, so moving stays cheap
+  // even if the output is always full. It also lets a short echo be stored as a whole word.
+  Output { bytes: List.filled(capacity + capacity / 32, u8(0)), capacity }
 }
 
-pub fn Output.room(self) -> Int { @bytes.room() - reserve }
+pub fn Output.room(self) -> Int { @capacity - (@tail - @head) - reserve }
 
 // Moves as many bytes as fit, and returns how many that was.
 pub fn Output.drain(edit self, edit into: [u8]) -> Size {
-  count = min(@bytes.size, into.size)
-  @bytes.pop_into(edit into[..count])
+  count = min(@tail - @head, into.size)
+  end = @head + count
+  into[..count].copy_from(@bytes[@head..end])
+
+  // An empty output starts over, so one that's drained promptly stays in a few cache lines.
+  (@head, @tail) = if end == @tail { (0, 0) } else { (end, @tail) }
   count
 }
 
-pub fn Output.push(edit self, byte: u8) { @bytes.push(byte) }
+fn Output.move_down(edit self) {
+  hint.no_inline()
+  @bytes.copy_items(@head, 0, @tail - @head)
+  (@head, @tail) = (0, @tail - @head)
+}
 
-pub fn Output.extend(edit self, run: [u8]) { @bytes.extend(run) }
+// Makes sure that there are `size` bytes after `tail`.
+inline fn Output.make_room(edit self, size: Size) {
+  if size > @bytes.size - @tail { @move_down() }
+}
+
+// Adds the low `size` bytes of `word`.
+inline fn Output.push_word(edit self, word: u64, size: Size) {
+  require size <= 8
+
+  @make_room(8)
+  @bytes.store_le64(@tail, word)
+  @tail += size
+}
+
+pub fn Output.push(edit self, byte: u8) { @push_word(byte, 1) }
+
+pub fn Output.extend(edit self, run: [u8]) {
+  @make_room(run.size)
+  @bytes[@tail..@tail + run.size].copy_from(run)
+  @tail += run.size
+}
 
 // Shows a control character as two, such as ^C.
-pub fn Output.push_control(edit self, byte: u8) {
-  @push('^')
-  @push(byte ^ 0x40)
-}
+pub fn Output.push_control(edit self, byte: u8) { @push_word('^' | u64(byte ^ 0x40) << 8, 2) }
 
-pub fn Output.push_spaces(edit self, count: u8) {
-  for _ in 0..count { @push(' ') }
-}
+pub fn Output.push_spaces(edit self, count: u8) { @push_word(spaces, count) }
 
 pub fn Output.rub_out(edit self, columns: Size) {
-  for _ in 0..columns {
-    @push(backspace)
-    @push(' ')
-    @push(backspace)
-  }
+  for _ in 0..columns / 2 { @push_word(rub_outs, 2 * rub_out_size) }
+  @push_word(rub_outs, columns % 2 * rub_out_size)
 }
 
-pub fn Output.new_row(edit self) {
-  @push('\r')
-  @push('\n')
-}
+pub fn Output.new_row(edit self) { @push_word(cr_lf, 2) }
 
 // Echoes an interrupt key and starts a new row, or returns false if there's no room. Only an
 // earlier interrupt can have used up the reserve, so the cursor is on a new row either way.
 pub fn Output.show_interrupt(edit self, key: u8) -> Bool {
-  if @bytes.room() < reserve { return false }
+  if @room() < 0 { return false }
   @push_control(key)
   @new_row()
   true
 }
 
-pub fn Output.ring_bell(edit self) { @bytes.push(bell) }
+pub fn Output.ring_bell(edit self) { @push(bell) }
 
 // Sends a job's text, which starts at `start_column`, and returns the column that it ends at.
 pub fn Output.write(edit self, text: Str, start_column: Size) -> Size {
-  for byte in text.bytes {
-    if byte == '\n' { @push('\r') }
-    @push(byte)
-  }
-
-  var column = start_column
-  for c in text.chars {
+  var column = start_column, at: Size = 0
+  while at < text.size {
+    end = text.bytes.skip(at, keys.plain)
+    @extend(text.bytes[at..end])
+    column += end - at
+    (c, size) = text.bytes.decode_char(end) else break
+    at = end + size
+    if c == '\n' { @new_row() } else { @extend(text.bytes[end..at]) }
     column = match c {
       '\n' | '\r' => 0
       '\t' => column + tab_width - column % tab_width
@@ -92,6 +119,7 @@ pub fn Output.write(edit self, text: Str, start_column: Size) -> Size {
 
 // Returns the longest start of `text` that `write` can send in `room` bytes.
 pub fn fitting(text: Str, room: Int) -> Str {
+  if text.size * 2 <= room { return text }
   var left = room
   for at, byte in text.bytes {
     left -= if byte == '\n' { 2 } else { 1 }
