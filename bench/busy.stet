@@ -15,13 +15,8 @@ const turn_time = 500us
 
 data Delivery { console: u16, size: Size }
 
-// What a round sent to the screens and to the jobs.
-data Traffic {
-  echo: List<u8> = List.filled(4 * round_size, u8(0)),
-  echo_size: Size = 0,
-  delivered: List<u8> = [],
-  deliveries: List<Delivery> = [],
-}
+// What the jobs read in a round.
+data Inbox { delivered: List<u8> = [], deliveries: List<Delivery> = [] }
 
 data Refused { outcome: Outcome }
 data WrongDelivery { console: Int }
@@ -62,10 +57,30 @@ fn act(edit tty: Tty, turn: Turn, pasted: [u8], edit pasted_at: Size) {
   }
 }
 
-fn play(edit consoles: [Tty], round: Round, start: Moment, edit traffic: Traffic) {
+fn Inbox.deliver(edit self, console: u16, bytes: [u8]) {
   hint.no_inline()
-  var now = start, buffer = [u8(0); 256], pasted_at: Size = 0, echo_size: Size = 0
-  edit echo = traffic.echo[..]
+  @delivered.extend(bytes)
+  @deliveries.push(Delivery { console, size: bytes.size })
+}
+
+// A job that has been given something asks again, since a paste may have held several lines.
+fn read_rest(edit tty: Tty, console: u16, edit buffer: [u8], now: Moment, edit inbox: Inbox) {
+  hint.no_inline()
+  while tty.read(tty.foreground, edit buffer, now) is :bytes(size) {
+    inbox.deliver(console, buffer[..size])
+  }
+}
+
+// Returns the size of the round's echo.
+fn play(
+  edit consoles: [Tty],
+  round: Round,
+  start: Moment,
+  edit echo: [u8],
+  edit inbox: Inbox,
+) -> Size {
+  hint.no_inline()
+  var now = start, buffer = [u8(0); 256], pasted_at: Size = 0, echo_size = 0
   for turn in round.turns {
     edit tty = consoles[turn.console]
     if turn.event is :key {
@@ -77,17 +92,17 @@ fn play(edit consoles: [Tty], round: Round, start: Moment, edit traffic: Traffic
 
     echo_size += tty.take_output(edit echo[echo_size..])
     now += turn_time
-    while tty.read(tty.foreground, edit buffer, now) is :bytes(size) {
-      traffic.delivered.extend(buffer[..size])
-      traffic.deliveries.push(Delivery { console: turn.console, size })
+    if tty.read(tty.foreground, edit buffer, now) is :bytes(size) {
+      inbox.deliver(turn.console, buffer[..size])
+      read_rest(edit tty, turn.console, edit buffer, now, edit inbox)
     }
   }
 
-  traffic.echo_size = echo_size
+  echo_size
 }
 
 // Adds what each job has read to its hash, and forgets it.
-fn Traffic.settle(edit self, edit read_hashes: [u64]) {
+fn Inbox.settle(edit self, edit read_hashes: [u64]) {
   var at = 0
   for delivery in @deliveries {
     edit sum = read_hashes[delivery.console]
@@ -106,7 +121,8 @@ fn main() {
   }
 
   var consoles = List.filled_by(console_count, _ => Tty.new(dispatch))
-  var typists = Typists(), round = Round {}, traffic = Traffic {}, now = Moment.epoch()
+  var typists = Typists(), round = Round {}, inbox = Inbox {}, now = Moment.epoch()
+  var echo = List.filled(4 * round_size, u8(0))
   var read_hashes = [u64(0); console_count], echo_hash: u64 = 0, spent = 0s, is_over = false
   while not is_over {
     left = keystrokes - typists.keystrokes
@@ -118,12 +134,12 @@ fn main() {
     }
 
     start = Clock.monotonic()
-    play(edit consoles, round, now, edit traffic)
+    echo_size = play(edit consoles, round, now, edit echo, edit inbox)
     spent += Clock.monotonic() - start
 
     now += turn_time * round.turns.size
-    echo_hash = hash(echo_hash, traffic.echo[..traffic.echo_size])
-    traffic.settle(edit read_hashes)
+    echo_hash = hash(echo_hash, echo[..echo_size])
+    inbox.settle(edit read_hashes)
   }
 
   for console, sum in read_hashes {
