@@ -2,14 +2,17 @@
 // once, and stays where it is when its line is entered or the mode changes.
 
 import hint
+import ./keys { is_plain }
 import ./line_sizes { LineSizes }
 
 // Finished lines run from `head` to `start`. From there to `tail` is the half-typed line in cooked
 // mode, and the raw bytes in raw mode.
 pub type Input {
-  bytes: List<u8>,
   pub readonly tail: Size = 0,
   pub readonly start: Size = 0,
+  // While the tail is before this, a byte of text can be pushed with no other check.
+  limit: Size = 0,
+  bytes: List<u8>,
   head: Size = 0,
   capacity: Size,
   // How many finished lines there are. An empty one is an end of file.
@@ -18,7 +21,7 @@ pub type Input {
   first_size: Size = 0,
   is_first_started: Bool = false,
   later_sizes: LineSizes,
-} where head <= start <= tail <= bytes.size
+} where head <= start <= tail <= bytes.size and limit <= bytes.size
 
 pub fn Input.new(capacity: Size) -> Input {
   // The spare eighth has to be read before the bytes are moved down again, so moving stays cheap
@@ -51,6 +54,27 @@ pub fn Input.push(edit self, byte: u8) {
   if @tail == @bytes.size { @move_down() }
   @bytes[@tail] = byte
   @tail += 1
+}
+
+// Lets `push_allowed` add up to `room` bytes, if they fit without moving any.
+pub fn Input.allow(edit self, room: Size) { @limit = min(@tail + room, @bytes.size) }
+
+pub inline fn Input.allowed(self) -> Int { @limit - @tail }
+
+pub inline fn Input.allows_one(self) -> Bool { @tail < @limit }
+
+pub inline fn Input.push_allowed(edit self, byte: u8) {
+  require @allows_one()
+
+  @bytes[@tail] = byte
+  @tail += 1
+}
+
+// Removes the last byte that was typed, if there is one and it's plain.
+pub inline fn Input.pop_plain(edit self) -> Bool {
+  if @tail == @start or not is_plain(@bytes[@tail - 1]) { return false }
+  @tail -= 1
+  true
 }
 
 pub fn Input.extend(edit self, run: [u8]) {

@@ -1,6 +1,7 @@
 // The bytes that are on their way to a console's screen. Callers check `room` before they add any,
 // so that an echo is never sent in part.
 
+import arrays
 import hint
 import unicode
 import ./keys
@@ -15,13 +16,23 @@ const reserve = 4
 
 // Short echoes, with their first byte lowest.
 const spaces: u64 = 0x2020_2020_2020_2020
-const rub_outs: u64 = 0x08_20_08_08_20_08
+pub const one_rub_out: u64 = 0x08_20_08
+const two_rub_outs: u64 = 0x08_20_08_08_20_08
 const cr_lf: u64 = 0x0a_0d
+
+// The part of a word that's past an echo of each size.
+const kept_bytes: [u64; 9] =
+  arrays.map([0, 1, 2, 3, 4, 5, 6, 7, 8], n => u64.wrap(i128(-1) << (8 * n)))
 
 const bell: u8 = 0x07
 
-// The bytes are those from `head` to `tail`.
-pub type Output { bytes: List<u8>, head: Size = 0, tail: Size = 0, capacity: Size }
+// Stands in `held` while the output is in the buffer. No echo has these bytes.
+const buffered = u64.max_value()
+
+// One key's echo is usually collected before the next key comes, so it's `held` in a word, and
+// never touches the buffer. It has no byte that's 0, so the word also tells its size. Any other
+// output is in `bytes`, from `head` to `tail`.
+pub type Output { bytes: List<u8>, head: Size = 0, tail: Size = 0, capacity: Size, held: u64 = 0 }
   where head <= tail <= bytes.size
 
 pub fn Output.new(capacity: Size) -> Output {
@@ -32,17 +43,55 @@ pub fn Output.new(capacity: Size) -> Output {
   Output { bytes: List.filled(capacity + capacity / 32, u8(0)), capacity }
 }
 
-pub fn Output.room(self) -> Int { @capacity - (@tail - @head) - reserve }
+pub fn Output.room(self) -> Int {
+  size = if @held == buffered { @tail - @head } else { size_of(@held) }
+  @capacity - size - reserve
+}
+
+inline fn size_of(echo: u64) -> Size { (echo.bit_width() + 7) / 8 }
+
+pub inline fn Output.is_empty(self) -> Bool { @held == 0 }
+
+pub inline fn Output.hold_spaces(edit self, count: u8) { @held = spaces & ~kept_bytes[count] }
+
+// Puts an echo in an empty output.
+pub inline fn Output.hold(edit self, echo: u64) { @held = echo }
 
 // Moves as many bytes as fit, and returns how many that was.
-pub fn Output.drain(edit self, edit into: [u8]) -> Size {
-  count = min(@tail - @head, into.size)
-  end = @head + count
-  into[..count].copy_from(@bytes[@head..end])
+pub inline fn Output.drain(edit self, edit into: [u8]) -> Size {
+  echo = @held
+  if echo < 0x100 and into.size > 0 {
+    // Whether there's a byte depends on the mode, which is too hard to predict for a branch.
+    size = Int(echo != 0)
+    into[0] = (into[0] & u8.wrap(size - 1)) | u8(echo)
+    @held = 0
+    return size
+  }
 
-  // An empty output starts over, so one that's drained promptly stays in a few cache lines.
-  (@head, @tail) = if end == @tail { (0, 0) } else { (end, @tail) }
+  hint.cold_path()
+  if echo == buffered or into.size < 8 { return @drain_buffer(edit into) }
+  size = size_of(echo)
+  into.store_le64(0, (into.load_le64(0) & kept_bytes[size]) | echo)
+  @held = 0
+  size
+}
+
+fn Output.drain_buffer(edit self, edit into: [u8]) -> Size {
+  hint.no_inline()
+  @use_buffer()
+  count = min(@tail - @head, into.size)
+  into[..count].copy_from(@bytes[@head..@head + count])
+  @head += count
+  if @head == @tail { @held = 0 }
   count
+}
+
+// Moves what's held to the start of the buffer, so an output that's drained promptly stays in a few
+// cache lines.
+inline fn Output.use_buffer(edit self) {
+  if @held == buffered { return }
+  @bytes.store_le64(0, @held)
+  (@head, @tail, @held) = (0, size_of(@held), buffered)
 }
 
 fn Output.move_down(edit self) {
@@ -53,6 +102,7 @@ fn Output.move_down(edit self) {
 
 // Makes sure that there are `size` bytes after `tail`.
 inline fn Output.make_room(edit self, size: Size) {
+  @use_buffer()
   if size > @bytes.size - @tail { @move_down() }
 }
 
@@ -79,8 +129,8 @@ pub fn Output.push_control(edit self, byte: u8) { @push_word('^' | u64(byte ^ 0x
 pub fn Output.push_spaces(edit self, count: u8) { @push_word(spaces, count) }
 
 pub fn Output.rub_out(edit self, columns: Size) {
-  for _ in 0..columns / 2 { @push_word(rub_outs, 2 * rub_out_size) }
-  @push_word(rub_outs, columns % 2 * rub_out_size)
+  for _ in 0..columns / 2 { @push_word(two_rub_outs, 2 * rub_out_size) }
+  @push_word(one_rub_out, columns % 2 * rub_out_size)
 }
 
 pub fn Output.new_row(edit self) { @push_word(cr_lf, 2) }

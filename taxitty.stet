@@ -5,10 +5,11 @@
 
 pub module
 
+import hint
 import ./input { Input }
 import ./keys { Extent }
 import ./line { Line, max_echo_size }
-import ./output { Output, fitting, rub_out_size, tab_width }
+import ./output { Output, fitting, one_rub_out, rub_out_size, tab_width }
 
 // Identifies a job. The numbers are yours to choose.
 pub type Job = distinct Int
@@ -76,12 +77,26 @@ pub type Written =
 // Room in the output that's left for a job's text, even beside the widest line.
 const spare_output = 1024
 
+// What the common cases of `press` and `read` would otherwise work out for each key. These are the
+// same in both modes, since a branch on the mode is hard to predict when many consoles take turns.
+// The defaults send every call the long way, which then calls `refresh`.
+type Shortcuts {
+  // A read has to wait while the tail is before `ready_at` and the time is before `due`, if the
+  // reader has room for `enough` bytes.
+  ready_at: Int = 0,
+  due: Int = 0,
+  enough: u32 = 0,
+  // All ones if keys are echoed, and otherwise 0.
+  echo_mask: u32 = 0,
+}
+
 pub type Tty {
-  pub readonly foreground: Job,
-  pub readonly mode: Mode = :cooked,
-  line: Line,
-  input: Input,
   output: Output,
+  pub readonly foreground: Job,
+  shortcuts: Shortcuts = Shortcuts {},
+  input: Input,
+  line: Line,
+  pub readonly mode: Mode = :cooked,
   // When the raw read that's waiting will time out.
   deadline: Moment? = none,
 }
@@ -134,7 +149,7 @@ pub fn Tty.half_typed(self) -> [u8] {
 }
 
 // Handles one byte from the keyboard.
-pub fn Tty.press(edit self, key: u8) -> Outcome {
+pub inline fn Tty.press(edit self, key: u8) -> Outcome {
   // An interrupt key always signals, however full the buffers are, and no other key does.
   claim (result is :interrupted(_))
     == (key is 0x03 | 0x1c | 0x1a and not (old @mode is :raw(raw) and raw.passes_interrupts))
@@ -158,9 +173,71 @@ pub fn Tty.press(edit self, key: u8) -> Outcome {
 
   claim never allocates
 
-  match @mode {
+  // An empty output has room for any of these echoes.
+  if @output.is_empty() {
+    if key == 0x7f {
+      hint.cold_path()
+      if @shortcuts.echo_mask != 0 and @input.pop_plain() {
+        @output.hold(one_rub_out)
+        return :accepted
+      }
+    } else if @input.allows_one() {
+      if i8.wrap(key) >= 0x20 {
+        @input.push_allowed(key)
+        @output.hold(u32(key) & @shortcuts.echo_mask)
+        return :accepted
+      }
+
+      hint.cold_path()
+      if key == '\t' and @shortcuts.echo_mask != 0 {
+        @output.hold_spaces(@line.add_tab(@input.typed_size()))
+        @input.push_allowed(key)
+        return :accepted
+      }
+    }
+  }
+
+  hint.cold_path()
+  @press_any(key)
+}
+
+fn Tty.press_any(edit self, key: u8) -> Outcome {
+  hint.no_inline()
+  outcome = match @mode {
     :cooked => @press_cooked(key)
     :raw(raw) => @press_raw(key, raw)
+  }
+
+  @refresh()
+  outcome
+}
+
+fn Tty.refresh(edit self) {
+  hint.no_inline()
+  @input.allow(match @mode {
+    :cooked => max(min(@room_in_line(), @room_for_text()), 0)
+    :raw(_) => @input.room()
+  })
+
+  never_due = Int.max_value()
+  @shortcuts = match @mode {
+    :cooked => Shortcuts {
+      ready_at: if @input.has_line() { 0 } else { Int.max_value() },
+      due: never_due,
+      echo_mask: 0xff,
+    }
+    :raw(raw) => Shortcuts {
+      ready_at: if @input.has_line() {
+        0
+      } else {
+        min(@input.start + raw.enough, @input.tail + @input.room())
+      },
+      due: match @deadline {
+        some(deadline) => deadline.micros()
+        none => if raw.timeout is none { never_due } else { Int.min_value() }
+      },
+      enough: u32(raw.enough),
+    }
   }
 }
 
@@ -197,6 +274,7 @@ fn Tty.insert_plain_run(edit self, batch: [u8]) -> Size {
   run = batch[..batch.first_items(room).skip(0, keys.plain)]
   @input.extend(run)
   if @mode is :cooked { @output.extend(run) }
+  @refresh()
   run.size
 }
 
@@ -291,7 +369,7 @@ pub fn Tty.write(edit self, text: Str) -> Written {
 }
 
 // Moves the oldest bytes that are waiting for the screen to `into`, and returns how many.
-pub fn Tty.take_output(edit self, edit into: [u8]) -> Size {
+pub inline fn Tty.take_output(edit self, edit into: [u8]) -> Size {
   claim never allocates
 
   @output.drain(edit into)
@@ -299,7 +377,7 @@ pub fn Tty.take_output(edit self, edit into: [u8]) -> Size {
 
 // Moves input to a job's buffer, if any is ready. A read gets at most one line, and what doesn't
 // fit is kept for the next. After `:waiting`, the next call carries on with the same read.
-pub fn Tty.read(edit self, job: Job, edit into: [u8], now: Moment) -> Reading {
+pub inline fn Tty.read(edit self, job: Job, edit into: [u8], now: Moment) -> Reading {
   require into.size > 0
   tested claim (result is :background) == (job != old @foreground)
   tested claim if result is :background { identical(self, old self) and into == old into }
@@ -314,6 +392,26 @@ pub fn Tty.read(edit self, job: Job, edit into: [u8], now: Moment) -> Reading {
   claim never allocates
 
   if job != @foreground { return :background }
+  if @input.tail < @shortcuts.ready_at
+      and now.micros() < @shortcuts.due
+      and into.size >= @shortcuts.enough {
+    return :waiting(@deadline)
+  }
+
+  hint.cold_path()
+  @read_any(edit into, now)
+}
+
+fn Tty.read_any(edit self, edit into: [u8], now: Moment) -> Reading {
+  require into.size > 0
+
+  hint.no_inline()
+  reading = @read_input(edit into, now)
+  @refresh()
+  reading
+}
+
+fn Tty.read_input(edit self, edit into: [u8], now: Moment) -> Reading {
   if @input.has_line() {
     count = @input.read_line(edit into)
     return if count == 0 { :end_of_file } else { :bytes(count) }
@@ -342,4 +440,5 @@ pub fn Tty.cancel_read(edit self) {
   claim never allocates
 
   @deadline = none
+  @refresh()
 }
