@@ -5,29 +5,47 @@ import hint
 import ./keys { is_plain }
 import ./line_sizes { LineSizes }
 
+// How the mode limits what's typed, and how much of it a read waits for.
+pub data Rules { max_typed: Size, kept_back: u8, enough: Size }
+
 // Finished lines run from `head` to `start`. From there to `tail` is the half-typed line in cooked
-// mode, and the raw bytes in raw mode.
+// mode, and the raw bytes in raw mode. The fields that every key uses come first.
 pub type Input {
   pub readonly tail: Size = 0,
   pub readonly start: Size = 0,
-  // While the tail is before this, a byte of text can be pushed with no other check.
-  limit: Size = 0,
+  // Text fits while the tail is before `limit`, and nothing can be read while it's before
+  // `ready_at`. Typing and erasing don't change them, and whatever else does calls `set_marks`.
+  limit: Int = 0,
+  ready_at: Int = 0,
   bytes: List<u8>,
   head: Size = 0,
   capacity: Size,
+  rules: Rules,
   // How many finished lines there are. An empty one is an end of file.
   line_count: Size = 0,
   // What's left of the oldest line, and whether a read has taken any of it.
   first_size: Size = 0,
-  is_first_started: Bool = false,
   later_sizes: LineSizes,
+  is_first_started: Bool = false,
 } where head <= start <= tail <= bytes.size and limit <= bytes.size
 
-pub fn Input.new(capacity: Size) -> Input {
+pub fn Input.new(capacity: Size, rules: Rules) -> Input {
   // The spare eighth has to be read before the bytes are moved down again, so moving stays cheap
   // even if the input is always full.
   bytes = List.filled(capacity + capacity / 8, u8(0))
-  Input { bytes, capacity, later_sizes: LineSizes.new(capacity) }
+  var input = Input { bytes, capacity, rules, later_sizes: LineSizes.new(capacity) }
+  input.set_marks()
+  input
+}
+
+pub fn Input.set_rules(edit self, rules: Rules) {
+  @rules = rules
+  @set_marks()
+}
+
+inline fn Input.set_marks(edit self) {
+  @limit = min(min(@start + @rules.max_typed, @end() - @rules.kept_back), @bytes.size)
+  @ready_at = if @has_line() { 0 } else { @start + min(@rules.enough, @capacity) }
 }
 
 pub spec fn Input.unread(self) -> [u8] { @bytes[@head..@tail] }
@@ -37,17 +55,23 @@ pub spec fn Input.finished(self) -> [u8] { @bytes[@head..@start] }
 // The half-typed line, or the raw bytes.
 pub fn Input.typed(self) -> [u8] { @bytes[@start..@tail] }
 
-pub fn Input.typed_size(self) -> Size { @tail - @start }
+pub inline fn Input.typed_size(self) -> Size { @tail - @start }
 
-// How many more bytes fit. Ends of file hold no bytes, but enough of them fill the queue too.
-pub fn Input.room(self) -> Size {
-  if @line_count - Int(@is_first_started) == @capacity { 0 } else { @capacity - (@tail - @head) }
+// How far the tail may go. Ends of file hold no bytes, but enough of them fill the input too.
+inline fn Input.end(self) -> Int {
+  if @line_count - Int(@is_first_started) == @capacity { @tail } else { @head + @capacity }
 }
+
+pub fn Input.room(self) -> Int { @end() - @tail }
+
+// Whether there's a line, or else enough raw bytes or as many as the input can hold.
+pub inline fn Input.is_ready(self) -> Bool { @tail >= @ready_at }
 
 fn Input.move_down(edit self) {
   hint.no_inline()
   @bytes.copy_items(@head, 0, @tail - @head)
   (@head, @start, @tail) = (0, @start - @head, @tail - @head)
+  @set_marks()
 }
 
 pub fn Input.push(edit self, byte: u8) {
@@ -56,9 +80,7 @@ pub fn Input.push(edit self, byte: u8) {
   @tail += 1
 }
 
-// Lets `push_allowed` add up to `room` bytes, if they fit without moving any.
-pub fn Input.allow(edit self, room: Size) { @limit = min(@tail + room, @bytes.size) }
-
+// How many bytes of text the rules allow, and fit without moving any.
 pub inline fn Input.allowed(self) -> Int { @limit - @tail }
 
 pub inline fn Input.allows_one(self) -> Bool { @tail < @limit }
@@ -95,6 +117,7 @@ pub fn Input.finish_line(edit self) {
   if @line_count == 0 { @first_size = @typed_size() } else { @later_sizes.push(@typed_size()) }
   @line_count += 1
   @start = @tail
+  @set_marks()
 }
 
 pub fn Input.has_line(self) -> Bool { @line_count > 0 }
@@ -112,6 +135,7 @@ pub fn Input.read_line(edit self, edit into: [u8]) -> Size {
     if @line_count > 0 { @first_size = @later_sizes.pop() }
   }
 
+  @set_marks()
   count
 }
 
@@ -121,11 +145,12 @@ pub fn Input.read_raw(edit self, edit into: [u8]) -> Size {
 
   count = min(@typed_size(), into.size)
   @pop_into(edit into[..count])
+  @set_marks()
   count
 }
 
 // Fills all of `into` with the oldest bytes, and removes them.
-fn Input.pop_into(edit self, edit into: [u8]) {
+inline fn Input.pop_into(edit self, edit into: [u8]) {
   end = @head + into.size
   into.copy_from(@bytes[@head..end])
 
@@ -137,4 +162,5 @@ pub fn Input.clear(edit self) {
   for _ in 1..@line_count { _ = @later_sizes.pop() }
   (@head, @start, @tail) = (0, 0, 0)
   (@line_count, @first_size, @is_first_started) = (0, 0, false)
+  @set_marks()
 }

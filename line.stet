@@ -27,7 +27,7 @@ pub fn Line.new(capacity: Size) -> Line { Line { widths: List.filled(capacity, u
 
 pub fn Line.capacity(self) -> Size { @widths.size }
 
-fn Line.set_width(edit self, at: Size, width: u8) {
+inline fn Line.set_width(edit self, at: Size, width: u8) {
   @widths[at] = width
   @extra_width += Int(width) - 1
 }
@@ -63,7 +63,7 @@ pub fn Line.echo(edit self, text: [u8], edit output: Output) {
 // Records a tab that's typed after `at` bytes, and returns how many spaces reach the next tab stop.
 // Sending the tab itself would leave the screen to choose its width, and then erasing it could back
 // up by the wrong amount.
-pub fn Line.add_tab(edit self, at: Size) -> u8 {
+pub inline fn Line.add_tab(edit self, at: Size) -> u8 {
   column: Size = @start_column + at + @extra_width
   width = u8(tab_width - column % tab_width)
   @set_width(at, width)

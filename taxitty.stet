@@ -6,7 +6,7 @@
 pub module
 
 import hint
-import ./input { Input }
+import ./input { Input, Rules }
 import ./keys { Extent }
 import ./line { Line, max_echo_size }
 import ./output { Output, fitting, one_rub_out, rub_out_size, tab_width }
@@ -77,23 +77,19 @@ pub type Written =
 // Room in the output that's left for a job's text, even beside the widest line.
 const spare_output = 1024
 
-// What the common cases of `press` and `read` would otherwise work out for each key. These are the
-// same in both modes, since a branch on the mode is hard to predict when many consoles take turns.
-// The defaults send every call the long way, which then calls `refresh`.
-type Shortcuts {
-  // A read has to wait while the tail is before `ready_at` and the time is before `due`, if the
-  // reader has room for `enough` bytes.
-  ready_at: Int = 0,
-  due: Int = 0,
-  enough: u32 = 0,
-  // All ones if keys are echoed, and otherwise 0.
-  echo_mask: u32 = 0,
-}
+const never_due = Int.max_value()
+const always_due = Int.min_value()
 
+// The fields that every key uses are together, from the output's last to the input's first few.
 pub type Tty {
   output: Output,
   pub readonly foreground: Job,
-  shortcuts: Shortcuts = Shortcuts {},
+  // These three stand in for the mode in the common cases of `press` and `read`, since a branch on
+  // it is hard to predict when many consoles take turns. `due` is the time, in microseconds, from
+  // which a read has a deadline to set or to meet.
+  due: Int = never_due,
+  enough: u32 = 0,
+  echo_mask: u32 = 0xff,
   input: Input,
   line: Line,
   pub readonly mode: Mode = :cooked,
@@ -118,9 +114,15 @@ pub fn Tty.new(foreground: Job, sizes: Sizes = Sizes {}) -> Tty {
   Tty {
     foreground,
     line: Line.new(sizes.line),
-    input: Input.new(sizes.input),
+    input: Input.new(sizes.input, cooked_rules(sizes.line)),
     output: Output.new(output_size),
   }
+}
+
+// The input keeps a byte back for the newline, so that a line which has been started can always be
+// entered. That also means that what's half typed is never enough to read.
+fn cooked_rules(line_size: Size) -> Rules {
+  Rules { max_typed: line_size, kept_back: 1, enough: line_size + 1 }
 }
 
 // Gives the console to a job, along with whatever has been typed and not read.
@@ -137,8 +139,19 @@ pub fn Tty.set_foreground(edit self, job: Job) {
 pub fn Tty.set_mode(edit self, mode: Mode) {
   claim never allocates
 
-  if @mode is :cooked and mode is :raw(_) { @line.forget(@input.typed_size()) }
-  if @mode is :raw(_) and mode is :cooked and @input.typed_size() > 0 { @input.finish_line() }
+  match mode {
+    :cooked => {
+      if @mode is :raw(_) and @input.typed_size() > 0 { @input.finish_line() }
+      @input.set_rules(cooked_rules(@line.capacity()))
+      (@enough, @echo_mask) = (0, 0xff)
+    }
+    :raw(raw) => {
+      if @mode is :cooked { @line.forget(@input.typed_size()) }
+      @input.set_rules(Rules { max_typed: u32.max_value(), kept_back: 0, enough: raw.enough })
+      (@enough, @echo_mask) = (u32(raw.enough), 0)
+    }
+  }
+
   @mode = mode
   @cancel_read()
 }
@@ -177,19 +190,19 @@ pub inline fn Tty.press(edit self, key: u8) -> Outcome {
   if @output.is_empty() {
     if key == 0x7f {
       hint.cold_path()
-      if @shortcuts.echo_mask != 0 and @input.pop_plain() {
+      if @echo_mask != 0 and @input.pop_plain() {
         @output.hold(one_rub_out)
         return :accepted
       }
     } else if @input.allows_one() {
       if i8.wrap(key) >= 0x20 {
         @input.push_allowed(key)
-        @output.hold(u32(key) & @shortcuts.echo_mask)
+        @output.hold(u32(key) & @echo_mask)
         return :accepted
       }
 
       hint.cold_path()
-      if key == '\t' and @shortcuts.echo_mask != 0 {
+      if key == '\t' and @echo_mask != 0 {
         @output.hold_spaces(@line.add_tab(@input.typed_size()))
         @input.push_allowed(key)
         return :accepted
@@ -203,41 +216,9 @@ pub inline fn Tty.press(edit self, key: u8) -> Outcome {
 
 fn Tty.press_any(edit self, key: u8) -> Outcome {
   hint.no_inline()
-  outcome = match @mode {
+  match @mode {
     :cooked => @press_cooked(key)
     :raw(raw) => @press_raw(key, raw)
-  }
-
-  @refresh()
-  outcome
-}
-
-fn Tty.refresh(edit self) {
-  hint.no_inline()
-  @input.allow(match @mode {
-    :cooked => max(min(@room_in_line(), @room_for_text()), 0)
-    :raw(_) => @input.room()
-  })
-
-  never_due = Int.max_value()
-  @shortcuts = match @mode {
-    :cooked => Shortcuts {
-      ready_at: if @input.has_line() { 0 } else { Int.max_value() },
-      due: never_due,
-      echo_mask: 0xff,
-    }
-    :raw(raw) => Shortcuts {
-      ready_at: if @input.has_line() {
-        0
-      } else {
-        min(@input.start + raw.enough, @input.tail + @input.room())
-      },
-      due: match @deadline {
-        some(deadline) => deadline.micros()
-        none => if raw.timeout is none { never_due } else { Int.min_value() }
-      },
-      enough: u32(raw.enough),
-    }
   }
 }
 
@@ -274,7 +255,6 @@ fn Tty.insert_plain_run(edit self, batch: [u8]) -> Size {
   run = batch[..batch.first_items(room).skip(0, keys.plain)]
   @input.extend(run)
   if @mode is :cooked { @output.extend(run) }
-  @refresh()
   run.size
 }
 
@@ -299,8 +279,7 @@ fn Tty.press_cooked(edit self, key: u8) -> Outcome {
   }
 }
 
-// How many more bytes of text the input has room for. It keeps one back for the newline, so that a
-// line which has been started can always be entered.
+// How many more bytes of text the input has room for, apart from the newline.
 fn Tty.room_for_text(self) -> Int { @input.room() - 1 }
 
 fn Tty.room_in_line(self) -> Int { @line.capacity() - @input.typed_size() }
@@ -392,9 +371,7 @@ pub inline fn Tty.read(edit self, job: Job, edit into: [u8], now: Moment) -> Rea
   claim never allocates
 
   if job != @foreground { return :background }
-  if @input.tail < @shortcuts.ready_at
-      and now.micros() < @shortcuts.due
-      and into.size >= @shortcuts.enough {
+  if not @input.is_ready() and now.micros() < @due and into.size >= @enough {
     return :waiting(@deadline)
   }
 
@@ -406,12 +383,6 @@ fn Tty.read_any(edit self, edit into: [u8], now: Moment) -> Reading {
   require into.size > 0
 
   hint.no_inline()
-  reading = @read_input(edit into, now)
-  @refresh()
-  reading
-}
-
-fn Tty.read_input(edit self, edit into: [u8], now: Moment) -> Reading {
   if @input.has_line() {
     count = @input.read_line(edit into)
     return if count == 0 { :end_of_file } else { :bytes(count) }
@@ -424,12 +395,15 @@ fn Tty.read_input(edit self, edit into: [u8], now: Moment) -> Reading {
 }
 
 fn Tty.read_raw(edit self, raw: Raw, edit into: [u8], now: Moment) -> Reading {
-  if @deadline is none and raw.timeout is some(timeout) { @deadline = now + timeout }
-  has_enough = @input.typed_size() >= min(raw.enough, into.size) or @input.room() == 0
-  is_due = @deadline is some(deadline) and now >= deadline
-  if not has_enough and not is_due { return :waiting(@deadline) }
+  if @deadline is none and raw.timeout is some(timeout) {
+    deadline = now + timeout
+    (@deadline, @due) = (deadline, deadline.micros())
+  }
 
-  @deadline = none
+  has_enough = @input.is_ready() or @input.typed_size() >= into.size
+  if not has_enough and now.micros() < @due { return :waiting(@deadline) }
+
+  @cancel_read()
   count = @input.read_raw(edit into)
   if count == 0 { :timed_out } else { :bytes(count) }
 }
@@ -440,5 +414,5 @@ pub fn Tty.cancel_read(edit self) {
   claim never allocates
 
   @deadline = none
-  @refresh()
+  @due = if @mode is :raw(raw) and raw.timeout is not none { always_due } else { never_due }
 }
