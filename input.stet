@@ -2,7 +2,7 @@
 // once, and stays where it is when its line is entered or the mode changes.
 
 import hint
-import ./keys { is_plain }
+import ./keys { block_size, is_plain }
 import ./line_sizes { LineSizes }
 
 // How the mode limits what's typed, and how much of it a read waits for.
@@ -90,6 +90,14 @@ pub inline fn Input.push_allowed(edit self, byte: u8) {
 
   @bytes[@tail] = byte
   @tail += 1
+}
+
+// Adds the first `count` bytes of a block. Copying all of it needs no branch on the count.
+pub inline fn Input.push_block(edit self, block: [u8], count: Size) {
+  require count <= block.size, block.size == block_size, block_size <= @allowed()
+
+  @bytes[@tail..@tail + block_size].copy_from(block)
+  @tail += count
 }
 
 // Removes the last byte that was typed, if there is one and it's plain.

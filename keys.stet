@@ -1,5 +1,7 @@
 // What each key does. The bindings are the usual ones on Unix.
 
+import masks
+
 pub type Action = insert | enter | end_input | erase(Extent) | signal(Signal)
 pub type Extent = character | word | line
 pub type Signal = interrupt | quit | suspend
@@ -17,6 +19,20 @@ pub table action(key: u8) -> Action {
 }
 
 // The keys that stand for themselves in every mode, and take one column each.
-pub fn is_plain(key: u8) -> Bool { key is ' '..='~' }
+pub inline fn is_plain(key: u8) -> Bool { key is ' '..='~' }
 
 pub const plain = ascii_set_where(is_plain)
+
+pub const signals = ascii_set_where(key => action(key) is :signal(_))
+
+// A batch is looked at and copied this many keys at a time.
+pub const block_size = 16
+
+// Returns how many keys at the start of a block are plain.
+pub inline fn plain_count(block: [u8]) -> Size {
+  require block.size == block_size
+
+  // This is `not is_plain`, in a form that takes one vector comparison.
+  others = masks.bitmask_x16(i => i8.wrap(block[i] +% 1) <= 0x20)
+  (u32(others) | (1 << block_size)).trailing_zeros()
+}

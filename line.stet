@@ -49,14 +49,19 @@ pub fn Line.echo(edit self, text: [u8], edit output: Output) {
       output.push_control(byte)
       @set_width(at, 2)
     }
-    else => {
-      @set_width(at, 1)
-      if last_character(text) is some((c, size)) {
-        @replace_placeholders(text, c, size, edit output)
-      } else {
-        output.push(placeholder)
-      }
-    }
+    else => @echo_high_byte(text, edit output)
+  }
+}
+
+// Does that for a byte that isn't ASCII.
+pub fn Line.echo_high_byte(edit self, text: [u8], edit output: Output) {
+  require text.size > 0
+
+  @widths[text.size - 1] = 1
+  if last_character(text) is some((c, size)) {
+    @replace_placeholders(text, c, size, edit output)
+  } else {
+    output.push(placeholder)
   }
 }
 
@@ -71,9 +76,13 @@ pub inline fn Line.add_tab(edit self, at: Size) -> u8 {
 }
 
 // Returns the character of several bytes that `text` ends with, and its size.
-fn last_character(text: [u8]) -> (Char, Size)? {
-  for size in 2..=min(4, text.size) {
-    if text.decode_char(text.size - size) is some((c, found)) and found == size { return (c, size) }
+inline fn last_character(text: [u8]) -> (Char, Size)? {
+  for size in 1..=min(4, text.size) {
+    // A character's first byte starts with a 1 for each of its bytes, and the others with just one.
+    first = text[text.size - size]
+    if first is 0x80..=0xbf { continue }
+    if size == 1 or (~first).leading_zeros() != size { break }
+    return text.decode_char(text.size - size)
   }
 
   none
@@ -152,7 +161,7 @@ pub fn Line.redraw_size(self, size: Size) -> Int { @width(size) * rub_out_size +
 
 // Puts a job's message where the line is, and types the line again after it.
 pub fn Line.redraw_after(edit self, text: [u8], message: Str, edit output: Output) {
-  @erase(text.size, @width(text.size), edit output)
+  if not text.is_empty() { @erase(text.size, @width(text.size), edit output) }
   @start_column = output.write(message, @start_column)
   for end in 1..=text.size { @echo(text[..end], edit output) }
 }

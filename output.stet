@@ -4,7 +4,7 @@
 import arrays
 import hint
 import unicode
-import ./keys
+import ./keys { block_size }
 
 pub const tab_width = 8
 
@@ -36,14 +36,14 @@ pub type Output { bytes: List<u8>, head: Size = 0, tail: Size = 0, capacity: Siz
   where head <= tail <= bytes.size
 
 pub fn Output.new(capacity: Size) -> Output {
-  require capacity >= 8 * 32
+  require capacity >= block_size * 32
 
   // The spare part has to be collected before the bytes are moved down again, so moving stays cheap
-  // even if the output is always full. It also lets a short echo be stored as a whole word.
+  // even if the output is always full. It also lets a few bytes be stored as a whole word or block.
   Output { bytes: List.filled(capacity + capacity / 32, u8(0)), capacity }
 }
 
-pub fn Output.room(self) -> Int {
+pub inline fn Output.room(self) -> Int {
   size = if @held == buffered { @tail - @head } else { size_of(@held) }
   @capacity - size - reserve
 }
@@ -115,7 +115,13 @@ inline fn Output.push_word(edit self, word: u64, size: Size) {
   @tail += size
 }
 
-pub fn Output.push(edit self, byte: u8) { @push_word(byte, 1) }
+// Adds an echo of `size` bytes, and holds it if there's nothing before it.
+inline fn Output.push_echo(edit self, echo: u64, size: Size) {
+  if @is_empty() { @hold(echo) } else { @push_word(echo, size) }
+}
+
+// Adds a byte that isn't 0.
+pub inline fn Output.push(edit self, byte: u8) { @push_echo(byte, 1) }
 
 pub fn Output.extend(edit self, run: [u8]) {
   @make_room(run.size)
@@ -123,17 +129,30 @@ pub fn Output.extend(edit self, run: [u8]) {
   @tail += run.size
 }
 
-// Shows a control character as two, such as ^C.
-pub fn Output.push_control(edit self, byte: u8) { @push_word('^' | u64(byte ^ 0x40) << 8, 2) }
+// Adds the first `count` bytes of a block. Copying all of it needs no branch on the count.
+pub inline fn Output.push_block(edit self, block: [u8], count: Size) {
+  require count <= block.size, block.size == block_size
 
-pub fn Output.push_spaces(edit self, count: u8) { @push_word(spaces, count) }
-
-pub fn Output.rub_out(edit self, columns: Size) {
-  for _ in 0..columns / 2 { @push_word(two_rub_outs, 2 * rub_out_size) }
-  @push_word(one_rub_out, columns % 2 * rub_out_size)
+  @make_room(block_size)
+  @bytes[@tail..@tail + block_size].copy_from(block)
+  @tail += count
 }
 
-pub fn Output.new_row(edit self) { @push_word(cr_lf, 2) }
+// Shows a control character as two, such as ^C.
+pub fn Output.push_control(edit self, byte: u8) { @push_echo('^' | u64(byte ^ 0x40) << 8, 2) }
+
+pub inline fn Output.push_spaces(edit self, count: u8) { @push_word(spaces, count) }
+
+pub inline fn Output.rub_out_one(edit self) { @push_word(one_rub_out, rub_out_size) }
+
+pub inline fn Output.rub_out(edit self, columns: Size) {
+  size = columns * rub_out_size
+  @make_room(size + 8)
+  for at in 0..size by 2 * rub_out_size { @bytes.store_le64(@tail + at, two_rub_outs) }
+  @tail += size
+}
+
+pub inline fn Output.new_row(edit self) { @push_echo(cr_lf, 2) }
 
 // Echoes an interrupt key and starts a new row, or returns false if there's no room. Only an
 // earlier interrupt can have used up the reserve, so the cursor is on a new row either way.

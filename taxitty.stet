@@ -7,7 +7,7 @@ pub module
 
 import hint
 import ./input { Input, Rules }
-import ./keys { Extent }
+import ./keys { Extent, block_size }
 import ./line { Line, max_echo_size }
 import ./output { Output, fitting, one_rub_out, rub_out_size, tab_width }
 
@@ -234,9 +234,14 @@ pub fn Tty.press_all(edit self, batch: [u8]) -> Stop? {
 
   var at = 0
   while at < batch.size {
-    if keys.plain.has(batch[at]) { at += @insert_plain_run(batch[at..]) }
+    at += if @mode is :raw(raw) {
+      @accept_raw(batch[at..], raw)
+    } else {
+      @accept_cooked(batch[at..])
+    }
+
     if at == batch.size { break }
-    outcome = @press(batch[at])
+    outcome = @press_any(batch[at])
     if outcome is not :accepted { return Stop { at, outcome } }
     at += 1
   }
@@ -244,18 +249,49 @@ pub fn Tty.press_all(edit self, batch: [u8]) -> Stop? {
   none
 }
 
-// Accepts as much of the plain text at the start of `batch` as `press` would, and returns how much.
-fn Tty.insert_plain_run(edit self, batch: [u8]) -> Size {
-  room = match @mode {
-    :cooked => min(min(@room_in_line(), @room_for_text()), @output.room() - max_echo_size + 1)
-    :raw(_) => @input.room()
+// Accepts the bytes at the start of `batch` that fit and don't interrupt, and returns how many.
+fn Tty.accept_raw(edit self, batch: [u8], raw: Raw) -> Size {
+  fits = batch.first_items(@input.room())
+  count = if raw.passes_interrupts { fits.size } else { fits.find_in_or_end(keys.signals) }
+  @input.extend(fits[..count])
+  count
+}
+
+// Accepts the common keys at the start of `batch`, while they're sure to fit, and returns how many.
+fn Tty.accept_cooked(edit self, batch: [u8]) -> Size {
+  var at: Size = 0
+  while at < batch.size and @input.allows_one() {
+    // This is room for a block, and then for any one key.
+    if @output.room() < block_size + max_echo_size { break }
+    if at + block_size < batch.size and @input.allowed() > block_size {
+      block = batch[at..at + block_size]
+      count = keys.plain_count(block)
+      @input.push_block(block, count)
+      @output.push_block(block, count)
+      at += count
+    }
+
+    key = batch[at]
+    if key == 0x7f {
+      if not @input.pop_plain() { break }
+      @output.rub_out_one()
+    } else if key == '\t' {
+      @output.push_spaces(@line.add_tab(@input.typed_size()))
+      @input.push_allowed(key)
+    } else if keys.is_plain(key) {
+      @input.push_allowed(key)
+      @output.push(key)
+    } else if key >= 0x80 {
+      @input.push_allowed(key)
+      @line.echo_high_byte(@input.typed(), edit @output)
+    } else {
+      break
+    }
+
+    at += 1
   }
 
-  if room <= 0 { return 0 }
-  run = batch[..batch.first_items(room).skip(0, keys.plain)]
-  @input.extend(run)
-  if @mode is :cooked { @output.extend(run) }
-  run.size
+  at
 }
 
 fn Tty.press_raw(edit self, key: u8, raw: Raw) -> Outcome {
