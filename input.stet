@@ -12,12 +12,12 @@ pub data Rules { max_typed: Size, kept_back: u8, enough: Size }
 // mode, and the raw bytes in raw mode. The fields that every key uses come first.
 pub type Input {
   pub readonly tail: Size = 0,
-  pub readonly start: Size = 0,
   // Text fits while the tail is before `limit`, and nothing can be read while it's before
   // `ready_at`. Typing and erasing don't change them, and whatever else does calls `set_marks`.
   limit: Int = 0,
   ready_at: Int = 0,
   bytes: List<u8>,
+  pub readonly start: Size = 0,
   head: Size = 0,
   capacity: Size,
   rules: Rules,

@@ -18,8 +18,9 @@ pub table action(key: u8) -> Action {
   _            => :insert
 }
 
-// The keys that stand for themselves in every mode, and take one column each.
-pub inline fn is_plain(key: u8) -> Bool { key is ' '..='~' }
+// The keys that stand for themselves in every mode, and take one column each. They run from
+// space to ~, and this form of the test takes one comparison, even in a vector.
+pub inline fn is_plain(key: u8) -> Bool { i8.wrap(key +% 1) > 0x20 }
 
 pub const plain = ascii_set_where(is_plain)
 
@@ -32,7 +33,6 @@ pub const block_size = 16
 pub inline fn plain_count(block: [u8]) -> Size {
   require block.size == block_size
 
-  // This is `not is_plain`, in a form that takes one vector comparison.
-  others = masks.bitmask_x16(i => i8.wrap(block[i] +% 1) <= 0x20)
+  others = masks.bitmask_x16(i => not is_plain(block[i]))
   (u32(others) | (1 << block_size)).trailing_zeros()
 }

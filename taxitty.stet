@@ -195,7 +195,7 @@ pub inline fn Tty.press(edit self, key: u8) -> Outcome {
         return :accepted
       }
     } else if @input.allows_one() {
-      if i8.wrap(key) >= 0x20 {
+      if keys.is_plain(key) {
         @input.push_allowed(key)
         @output.hold(u32(key) & @echo_mask)
         return :accepted
