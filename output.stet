@@ -167,16 +167,22 @@ pub fn Output.ring_bell(edit self) { @push(bell) }
 
 // Sends a job's text, which starts at `start_column`, and returns the column that it ends at.
 pub fn Output.write(edit self, text: Str, start_column: Size) -> Size {
-  var column = start_column, at: Size = 0
-  while at < text.size {
-    end = text.bytes.skip(at, keys.plain)
-    @extend(text.bytes[at..end])
-    column += end - at
-    (c, size) = text.bytes.decode_char(end) else break
-    at = end + size
-    if c == '\n' { @new_row() } else { @extend(text.bytes[end..at]) }
+  var row = text, column = start_column, plain_size = text.bytes.skip(0, keys.plain)
+  while plain_size < row.size {
+    end = plain_size + row.bytes[plain_size..].find_or_end('\n')
+    if end == row.size { break }
+    @extend(row.bytes[..end])
+    @new_row()
+    (row, column, plain_size) = (row[end + 1..], 0, 0)
+  }
+
+  // Only the last row decides where the cursor ends up.
+  @extend(row.bytes)
+  column += plain_size
+  for c in row[plain_size..].chars {
     column = match c {
-      '\n' | '\r' => 0
+      ' '..='~' => column + 1
+      '\r' => 0
       '\t' => column + tab_width - column % tab_width
       '\u{8}' => max(column - 1, 0)
       else => column + unicode.char_width(c)

@@ -271,27 +271,35 @@ fn Tty.accept_cooked(edit self, batch: [u8]) -> Size {
       at += count
     }
 
-    key = batch[at]
-    if key == 0x7f {
-      if not @input.pop_plain() { break }
-      @output.rub_out_one()
-    } else if key == '\t' {
-      @output.push_spaces(@line.add_tab(@input.typed_size()))
-      @input.push_allowed(key)
-    } else if keys.is_plain(key) {
-      @input.push_allowed(key)
-      @output.push(key)
-    } else if key >= 0x80 {
-      @input.push_allowed(key)
-      @line.echo_high_byte(@input.typed(), edit @output)
-    } else {
-      break
-    }
-
+    if not @accept_common(batch[at]) { break }
     at += 1
   }
 
   at
+}
+
+// Accepts a common key in cooked mode, or returns false and does nothing. The output has to have
+// room for `max_echo_size` bytes.
+inline fn Tty.accept_common(edit self, key: u8) -> Bool {
+  require @input.allows_one()
+
+  if key == 0x7f {
+    if not @input.pop_plain() { return false }
+    @output.rub_out_one()
+  } else if key == '\t' {
+    @output.push_spaces(@line.add_tab(@input.typed_size()))
+    @input.push_allowed(key)
+  } else if keys.is_plain(key) {
+    @input.push_allowed(key)
+    @output.push(key)
+  } else if key >= 0x80 {
+    @input.push_allowed(key)
+    @line.echo_high_byte(@input.typed(), edit @output)
+  } else {
+    return false
+  }
+
+  true
 }
 
 fn Tty.press_raw(edit self, key: u8, raw: Raw) -> Outcome {
@@ -305,9 +313,11 @@ fn Tty.press_raw(edit self, key: u8, raw: Raw) -> Outcome {
 }
 
 fn Tty.press_cooked(edit self, key: u8) -> Outcome {
+  has_room = @output.room() >= max_echo_size
+  if has_room and @input.allows_one() and @accept_common(key) { return :accepted }
   match keys.action(key) {
     :signal(signal) => @interrupt(key, signal)
-    _ if @output.room() < max_echo_size => :full(:output)
+    _ if not has_room => :full(:output)
     :insert => @insert(key)
     :enter => @finish_line(has_newline: true)
     :end_input => @finish_line(has_newline: false)
