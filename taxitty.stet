@@ -96,11 +96,11 @@ pub type Tty {
   // When the raw read that's waiting will time out.
   deadline: Moment? = none,
 }
-  claim if @mode is :raw(_) { @half_typed().size == 0 }
+  claim (@echo_mask != 0) == (@mode is :cooked)
   claim every pub method except [set_foreground] { @foreground == old @foreground }
 
   // Only typing and reading change what the reader will get.
-  claim every pub method except [press, press_all, read] { @pending() == old @pending() }
+  claim every pub method except [press, press_all, read] { @pending() == (old self).pending() }
 
 // All the bytes that are on their way to the reader, oldest first.
 pub spec fn Tty.pending(self) -> [u8] { @input.unread() }
@@ -168,11 +168,10 @@ pub inline fn Tty.press(edit self, key: u8) -> Outcome {
     == (key is 0x03 | 0x1c | 0x1a and not (old @mode is :raw(raw) and raw.passes_interrupts))
 
   claim if result is :interrupted(sent) { sent.job == old @foreground and @pending().size == 0 }
-
-  claim if result is :full(_) { @pending() == old @pending() }
+  claim if result is :full(_) { @pending() == (old self).pending() }
 
   // An accepted key goes behind all the others. Only cooked mode's own keys do anything else.
-  spec before = old @pending()
+  spec before = (old self).pending()
   claim if result is :accepted {
     match key {
       _ if old @mode is :raw(_) => @pending() == before + [key]
@@ -214,6 +213,7 @@ pub inline fn Tty.press(edit self, key: u8) -> Outcome {
   @press_any(key)
 }
 
+// Handles any key, in any state. The shortcuts above only do what this would.
 fn Tty.press_any(edit self, key: u8) -> Outcome {
   hint.no_inline()
   match @mode {
@@ -404,14 +404,14 @@ pub inline fn Tty.take_output(edit self, edit into: [u8]) -> Size {
 // fit is kept for the next. After `:waiting`, the next call carries on with the same read.
 pub inline fn Tty.read(edit self, job: Job, edit into: [u8], now: Moment) -> Reading {
   require into.size > 0
-  tested claim (result is :background) == (job != old @foreground)
-  tested claim if result is :background { identical(self, old self) and into == old into }
+  claim (result is :background) == (job != old @foreground)
+  claim if result is :background { identical(self, old self) and into == old into }
 
   // The reader gets the oldest bytes, and they're gone from the console.
-  tested claim if result is :bytes(count) {
-    into[..count] + @pending() == old @pending()
+  claim if result is :bytes(count) {
+    into[..count] + @pending() == (old self).pending()
   } else {
-    @pending() == old @pending()
+    @pending() == (old self).pending()
   }
 
   claim never allocates
