@@ -159,3 +159,18 @@ test "they agree while a slow job keeps the input full of lines of one size" {
     for _ in 0..=1500 / (size + 1) { twins.read(Job(0), 300) }
   }
 }
+
+test "they agree on a batch and on a write, for each amount of room that's left in the output" {
+  sizes = Sizes { line: 40, input: 80 }
+  room = each(0..50)
+  var twins = Twins(sizes)
+  twins.write("x".repeat(32 * sizes.line + 1024 - room))
+  match each(0..4) {
+    0 => twins.press_all("12 High Street, by the docks")
+    1 => twins.press_all("12 High Street,\t\t🚕🚕 docks\u{7f}\u{17}\n")
+    2 => twins.write("\n".repeat(10))
+    else => twins.write("東\n".repeat(5))
+  }
+
+  twins.take_output(4000)
+}
