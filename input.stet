@@ -88,6 +88,8 @@ pub inline fn Input.allows_one(self) -> Bool { @tail < @limit }
 pub inline fn Input.push_allowed(edit self, byte: u8) {
   require @allows_one()
 
+  // Stores that miss the cache wait for one another, and prefetches don't.
+  @bytes.prefetch(@tail)
   @bytes[@tail] = byte
   @tail += 1
 }
