@@ -67,7 +67,7 @@ become a finished line with no newline added. Lines that were already finished a
 ## Buffers
 
 By default a line holds 512 bytes and all unread input 2,048, which `Sizes` changes. The output holds
-32 bytes for each byte of the line, and 1,024 more. That comes to about 28 KB for a console.
+32 bytes for each byte of the line, and 1,024 more. That comes to about 21 KB for a console.
 
 After `:full(:output)`, collect the output and press the key again. After `:full(:line)` or
 `:full(:input)`, drop the key and carry on, so that it doesn't hold up an erase or an interrupt.
@@ -77,15 +77,21 @@ the columns that `unicode.char_width` gives.
 
 ## Speed
 
-bench/main.stet types 50 million keystrokes on 300 consoles, collects the echo and checks every read.
-On one core, with 9 MB of memory:
+bench/busy.stet plays a busy office: 200 million keystrokes on 300 consoles in no fixed order, with
+corrections, pastes, raw reads, messages and interrupts, and the echo collected and a read tried
+after each. The calls take about 2.6 s on one 2.1 GHz core, and the whole program needs 7 MB.
+
+bench/main.stet types 50 million keystrokes of one kind on 300 consoles:
 
 | Input | A key at a time | In batches |
 |-|-|-|
-| Bookings with corrections | 0.8 s | 0.2 s |
-| Accents, Japanese and emoji | 0.8 s | 0.7 s |
-| Full lines of tabs, erased | 1.3 s | 1.4 s |
-| Raw mode | 0.4 s | 0.1 s |
+| Bookings with corrections | 0.3 s | 0.2 s |
+| Accents, Japanese and emoji | 0.9 s | 0.7 s |
+| Full lines of tabs, erased | 0.7 s | 0.7 s |
+| Raw mode | 0.3 s | 0.04 s |
+
+`press` is fastest if you collect the echo after each key, into a buffer of at least 8 bytes.
+bench/unusual.stet times callers that don't, and buffers that stay full.
 
 ## What's proved
 
@@ -108,5 +114,7 @@ Random sessions are compared with a plain model and a simulated screen, for:
 - when a read is ready or times out, and where lines and ends of file fall
 - that a key is refused only when a buffer is full
 
-`press_all` is tested to have the same effect as `press` on each key. That no buffer is overrun is
-checked at run time, as are the ranges of sizes and timeouts and that a reader's buffer isn't empty.
+The package is also compared with its plain, untuned version in tests/plain/, for every answer and
+every byte of output. `press_all` is tested to have the same effect as `press` on each key. That no
+buffer is overrun is checked at run time, as are the ranges of sizes and timeouts and that a
+reader's buffer isn't empty.

@@ -223,7 +223,7 @@ fn Tty.press_any(edit self, key: u8) -> Outcome {
 }
 
 // Presses keys in order, until one is refused or interrupts. Returns none if all were accepted.
-// It has the same effect as calling `press` on each, but copies runs of plain text at once.
+// It has the same effect as calling `press` on each, but copies plain text a block at a time.
 pub fn Tty.press_all(edit self, batch: [u8]) -> Stop? {
   claim if result is some(stop) and stop.outcome is :interrupted(sent) {
     sent.job == old @foreground
