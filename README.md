@@ -79,19 +79,26 @@ the columns that `unicode.char_width` gives.
 
 bench/busy.stet plays a busy office: 200 million keystrokes on 300 consoles in no fixed order, with
 corrections, pastes, raw reads, messages and interrupts, and the echo collected and a read tried
-after each. The calls take about 2.6 s on one 2.1 GHz core, and the whole program needs 7 MB.
+after each. The calls take about 2.5 s on one 2.1 GHz core, and the whole program needs 7 MB.
 
 bench/main.stet types 50 million keystrokes of one kind on 300 consoles:
 
 | Input | A key at a time | In batches |
 |-|-|-|
-| Bookings with corrections | 0.3 s | 0.2 s |
+| Bookings with corrections | 0.3 s | 0.15 s |
 | Accents, Japanese and emoji | 0.9 s | 0.7 s |
 | Full lines of tabs, erased | 0.7 s | 0.7 s |
-| Raw mode | 0.3 s | 0.04 s |
+| Raw mode | 0.35 s | 0.06 s |
 
 `press` is fastest if you collect the echo after each key, into a buffer of at least 8 bytes.
 bench/unusual.stet times callers that don't, and buffers that stay full.
+
+package.counts tells the compiler which branches are common, and is worth about a tenth of the time.
+After a large change, take it again:
+
+```sh
+stet build bench/busy.stet -o tmp/busy --profile --for-package -- tmp/busy 20000000
+```
 
 ## What's proved
 

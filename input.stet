@@ -1,7 +1,6 @@
 // All that a console has accepted and no job has read. It's kept in one piece, so a key is stored
 // once, and stays where it is when its line is entered or the mode changes.
 
-import hint
 import ./keys { block_size, is_plain }
 import ./line_sizes { LineSizes }
 
@@ -68,7 +67,6 @@ pub fn Input.room(self) -> Int { @end() - @tail }
 pub inline fn Input.is_ready(self) -> Bool { @tail >= @ready_at }
 
 fn Input.move_down(edit self) {
-  hint.no_inline()
   @bytes.copy_items(@head, 0, @tail - @head)
   (@head, @start, @tail) = (0, @start - @head, @tail - @head)
   @set_marks()

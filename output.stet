@@ -1,8 +1,6 @@
 // The bytes that are on their way to a console's screen. Callers check `room` before they add any,
 // so that an echo is never sent in part.
 
-import arrays
-import hint
 import unicode
 import ./keys { block_size }
 
@@ -21,8 +19,11 @@ const two_rub_outs: u64 = 0x08_20_08_08_20_08
 const cr_lf: u64 = 0x0a_0d
 
 // The part of a word that's past an echo of each size.
-const kept_bytes: [u64; 9] =
-  arrays.map([0, 1, 2, 3, 4, 5, 6, 7, 8], n => u64.wrap(i128(-1) << (8 * n)))
+const kept_bytes: [u64; 9] = [
+  0xffff_ffff_ffff_ffff, 0xffff_ffff_ffff_ff00, 0xffff_ffff_ffff_0000, 0xffff_ffff_ff00_0000,
+  0xffff_ffff_0000_0000, 0xffff_ff00_0000_0000, 0xffff_0000_0000_0000, 0xff00_0000_0000_0000,
+  0x0000_0000_0000_0000,
+]
 
 const bell: u8 = 0x07
 
@@ -68,7 +69,6 @@ pub inline fn Output.drain(edit self, edit into: [u8]) -> Size {
     return size
   }
 
-  hint.cold_path()
   if echo == buffered or into.size < 8 { return @drain_buffer(edit into) }
   size = size_of(echo)
   into.store_le64(0, (into.load_le64(0) & kept_bytes[size]) | echo)
@@ -77,7 +77,6 @@ pub inline fn Output.drain(edit self, edit into: [u8]) -> Size {
 }
 
 fn Output.drain_buffer(edit self, edit into: [u8]) -> Size {
-  hint.no_inline()
   @use_buffer()
   count = min(@tail - @head, into.size)
   into[..count].copy_from(@bytes[@head..@head + count])
@@ -95,7 +94,6 @@ inline fn Output.use_buffer(edit self) {
 }
 
 fn Output.move_down(edit self) {
-  hint.no_inline()
   @bytes.copy_items(@head, 0, @tail - @head)
   (@head, @tail) = (0, @tail - @head)
 }

@@ -5,7 +5,6 @@
 
 pub module
 
-import hint
 import ./input { Input, Rules }
 import ./keys { Extent, block_size }
 import ./line { Line, max_echo_size }
@@ -188,7 +187,6 @@ pub inline fn Tty.press(edit self, key: u8) -> Outcome {
   // An empty output has room for any of these echoes.
   if @output.is_empty() {
     if key == 0x7f {
-      hint.cold_path()
       if @echo_mask != 0 and @input.pop_plain() {
         @output.hold(one_rub_out)
         return :accepted
@@ -200,7 +198,6 @@ pub inline fn Tty.press(edit self, key: u8) -> Outcome {
         return :accepted
       }
 
-      hint.cold_path()
       if key == '\t' and @echo_mask != 0 {
         @output.hold_spaces(@line.add_tab(@input.typed_size()))
         @input.push_allowed(key)
@@ -209,13 +206,11 @@ pub inline fn Tty.press(edit self, key: u8) -> Outcome {
     }
   }
 
-  hint.cold_path()
   @press_any(key)
 }
 
 // Handles any key, in any state. The shortcuts above only do what this would.
 fn Tty.press_any(edit self, key: u8) -> Outcome {
-  hint.no_inline()
   match @mode {
     :cooked => @press_cooked(key)
     :raw(raw) => @press_raw(key, raw)
@@ -421,14 +416,12 @@ pub inline fn Tty.read(edit self, job: Job, edit into: [u8], now: Moment) -> Rea
     return :waiting(@deadline)
   }
 
-  hint.cold_path()
   @read_any(edit into, now)
 }
 
 fn Tty.read_any(edit self, edit into: [u8], now: Moment) -> Reading {
   require into.size > 0
 
-  hint.no_inline()
   if @input.has_line() {
     count = @input.read_line(edit into)
     return if count == 0 { :end_of_file } else { :bytes(count) }

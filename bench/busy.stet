@@ -2,7 +2,6 @@
 // the package are timed, and not making up the keys or checking them. The hash of the echo is for
 // comparing builds. An argument sets the number of keystrokes.
 
-import hint
 import taxitty { Job, Outcome, Raw, Tty }
 import ./typists { Round, Turn, Typists, console_count, hash }
 
@@ -33,7 +32,6 @@ fn cancel_search(edit tty: Tty, outcome: Outcome) {
 
 // Carries out any turn but a single key.
 fn act(edit tty: Tty, turn: Turn, pasted: [u8], edit pasted_at: Size) {
-  hint.no_inline()
   match turn.event {
     :key => panic("`play` presses single keys")
     :paste => {
@@ -58,14 +56,12 @@ fn act(edit tty: Tty, turn: Turn, pasted: [u8], edit pasted_at: Size) {
 }
 
 fn Inbox.deliver(edit self, console: u16, bytes: [u8]) {
-  hint.no_inline()
   @delivered.extend(bytes)
   @deliveries.push(Delivery { console, size: bytes.size })
 }
 
 // A job that has been given something asks again, since a paste may have held several lines.
 fn read_rest(edit tty: Tty, console: u16, edit buffer: [u8], now: Moment, edit inbox: Inbox) {
-  hint.no_inline()
   while tty.read(tty.foreground, edit buffer, now) is :bytes(size) {
     inbox.deliver(console, buffer[..size])
   }
@@ -79,7 +75,6 @@ fn play(
   edit echo: [u8],
   edit inbox: Inbox,
 ) -> Size {
-  hint.no_inline()
   var now = start, buffer = [u8(0); 256], pasted_at: Size = 0, echo_size = 0
   for turn in round.turns {
     edit tty = consoles[turn.console]
