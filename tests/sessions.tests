@@ -1,7 +1,7 @@
 // Runs random sessions on both the package and the model.
 
 import random { Rng }
-import taxitty { Job, Mode, Raw, Sizes, Stop }
+import taxitty { Job, Mode, Outcome, Raw, Sizes, Stop }
 import ./desk { Desk, booking }
 import ./model { Model }
 
@@ -23,8 +23,26 @@ fn Session.press(edit self, key: u8) {
     outcome = @desk.press(key)
   }
 
+  @follow(key, outcome)
+}
+
+// Gives the model a key that the console has had.
+fn Session.follow(edit self, key: u8, outcome: Outcome) {
   is_echo_lost = outcome is :interrupted(interrupt) and interrupt.is_echo_lost
   expect outcome == @model.press(key, is_echo_lost)
+}
+
+// Carries on after each key that stops the batch, as a caller should.
+fn Session.paste(edit self, batch: [u8]) {
+  var at = 0
+  while at < batch.size {
+    stop = @desk.tty.press_all(batch[at..])
+    end = if stop is some(early) { at + early.at } else { batch.size }
+    for key in batch[at..end] { expect @model.press(key, false) == :accepted }
+    outcome = stop?.outcome else return
+    if outcome == :full(:output) { @press(batch[end]) } else { @follow(batch[end], outcome) }
+    at = end + 1
+  }
 }
 
 fn Session.write(edit self, text: Str) {
@@ -36,7 +54,7 @@ fn Session.read(edit self, job: Job, size: Size) {
   var buffer = List.filled(size, u8(0))
   (reading, bytes) = @model.read(job, size, @desk.now)
   expect @desk.tty.read(job, edit buffer, @desk.now) == reading
-  expect buffer.starts_with(bytes)
+  expect buffer == bytes + List.filled(size - bytes.size, u8(0))
 }
 
 fn Session.change_mode(edit self) {
@@ -101,6 +119,44 @@ test "it still agrees when a job keeps the output nearly full" (seed: u64) {
     for _ in 0..40 { session.step() }
     session.compare_pictures()
   }
+}
+
+// Returns `size` bytes of text, in runs of one kind, with a few mistakes erased along the way.
+fn Session.long_text(edit self, size: Size) -> List<u8> {
+  longest_run = @pick([1, 20, 300])
+  var text = List<u8>()
+  while text.size < size {
+    text.extend(@pick(texts).repeat(1 + @rng.below(longest_run)))
+    if @rng.chance(0.1) { text.push(@pick(stray_bytes + [0x7f, 0x08])) }
+  }
+
+  text[..size]
+}
+
+test "it agrees on long lines, typed or pasted" (seed: u64) {
+  set_time_limit(120s)
+  var rng = random.new(seed)
+  line = [63, 64, 255, 256, 512, 25 + rng.below(700)][rng.below(6)]
+  sizes = Sizes { line, input: line + 1 + rng.below(3) * rng.below(2 * line) }
+  var session = Session { desk: Desk(sizes), model: Model { sizes, foreground: booking }, rng }
+  for _ in 0..8 {
+    text = session.long_text(session.pick([line / 3, line - 1, line + 2]))
+    if session.rng.chance(0.5) {
+      session.paste(text)
+    } else {
+      is_screen_prompt = session.rng.chance(0.5)
+      for key in text {
+        session.press(key)
+        if is_screen_prompt { _ = session.desk.flush() }
+      }
+    }
+
+    for _ in 0..12 { session.step() }
+    session.compare_pictures()
+    if session.rng.chance(0.5) { session.read(session.model.foreground, line + 1) }
+  }
+
+  while not session.model.lines.is_empty() { session.read(session.model.foreground, line + 1) }
 }
 
 test "a batch has the same effect as its keys, pressed one at a time" (seed: u64) {
