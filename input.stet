@@ -3,6 +3,7 @@
 
 import ./keys { block_size, is_plain }
 import ./line_sizes { LineSizes }
+import ./specs/unread { Unread }
 
 // How the mode limits what's typed, and how much of it a read waits for.
 pub data Rules { max_typed: Size, kept_back: u8, enough: Size }
@@ -19,7 +20,7 @@ pub type Input {
   pub readonly start: Size = 0,
   head: Size = 0,
   capacity: Size,
-  rules: Rules,
+  pub readonly rules: Rules,
   // How many finished lines there are. An empty one is an end of file.
   line_count: Size = 0,
   // What's left of the oldest line, and whether a read has taken any of it.
@@ -27,8 +28,45 @@ pub type Input {
   later_sizes: LineSizes,
   is_first_started: Bool = false,
 } where head <= start <= tail <= bytes.size and limit <= bytes.size
+  // The spare bytes are never used to hold more than the capacity.
+  claim @tail - @head <= @capacity <= @bytes.size and 0 < @capacity < 1 << 32
+
+  // The sizes are those of the finished lines, and there's a place for that of what's being typed.
+  claim @later_sizes.queue.size == max(@line_count - 1, 0)
+  claim @first_size + @later_sizes.queue.sum() == @start - @head
+  claim if @line_count == 0 { @start == @head and @first_size == 0 }
+  claim if @is_first_started { @first_size > 0 }
+  claim @line_count - Int(@is_first_started) + Int(@tail > @start) <= @capacity
+  claim @later_sizes.bit_count() > 2 * @capacity
+
+  // The marks never go stale.
+  claim every pub method {
+    if (old self).has_fresh_marks() { @has_fresh_marks() }
+  }
+  claim every pub method except [set_rules] { @rules == old @rules }
+
+pub spec fn Input.unread(self) -> Unread {
+  Unread {
+    capacity: @capacity,
+    finished: @bytes[@head..@start],
+    line_sizes: if @line_count == 0 { [] } else { [Int(@first_size)] + @later_sizes.queue },
+    is_first_started: @is_first_started,
+    typed: @bytes[@start..@tail],
+  }
+}
+
+pub spec fn Input.has_fresh_marks(self) -> Bool {
+  end = @tail + @unread().room() - @rules.kept_back
+  @limit == min(min(@start + @rules.max_typed, end), @bytes.size)
+    and @ready_at == if @line_count > 0 { 0 } else { @start + min(@rules.enough, @capacity) }
+}
 
 pub fn Input.new(capacity: Size, rules: Rules) -> Input {
+  proved require 0 < capacity < 1 << 32
+  claim result.unread() == Unread { capacity }
+    and result.rules == rules
+    and result.has_fresh_marks()
+
   // The spare eighth has to be read before the bytes are moved down again, so moving stays cheap
   // even if the input is always full.
   bytes = List.filled(capacity + capacity / 8, u8(0))
@@ -47,10 +85,6 @@ inline fn Input.set_marks(edit self) {
   @ready_at = if @has_line() { 0 } else { @start + min(@rules.enough, @capacity) }
 }
 
-pub spec fn Input.unread(self) -> [u8] { @bytes[@head..@tail] }
-
-pub spec fn Input.finished(self) -> [u8] { @bytes[@head..@start] }
-
 // The half-typed line, or the raw bytes.
 pub fn Input.typed(self) -> [u8] { @bytes[@start..@tail] }
 
@@ -61,18 +95,27 @@ inline fn Input.end(self) -> Int {
   if @line_count - Int(@is_first_started) == @capacity { @tail } else { @head + @capacity }
 }
 
-pub fn Input.room(self) -> Int { @end() - @tail }
+pub fn Input.room(self) -> Int {
+  claim result == @unread().room()
+
+  @end() - @tail
+}
 
 // Whether there's a line, or else enough raw bytes or as many as the input can hold.
 pub inline fn Input.is_ready(self) -> Bool { @tail >= @ready_at }
 
 fn Input.move_down(edit self) {
+  claim @unread() == old @unread() and @head == 0 and @has_fresh_marks()
+
   @bytes.copy_items(@head, 0, @tail - @head)
   (@head, @start, @tail) = (0, @start - @head, @tail - @head)
   @set_marks()
 }
 
 pub fn Input.push(edit self, byte: u8) {
+  proved require @unread().room() > 0
+  claim @unread() == (old @unread()).after_typing([byte])
+
   if @tail == @bytes.size { @move_down() }
   @bytes[@tail] = byte
   @tail += 1
@@ -85,6 +128,8 @@ pub inline fn Input.allows_one(self) -> Bool { @tail < @limit }
 
 pub inline fn Input.push_allowed(edit self, byte: u8) {
   require @allows_one()
+  proved require @unread().room() > 0
+  claim @unread() == (old @unread()).after_typing([byte])
 
   // Stores that miss the cache wait for one another, and prefetches don't.
   @bytes.prefetch(@tail)
@@ -95,6 +140,8 @@ pub inline fn Input.push_allowed(edit self, byte: u8) {
 // Adds the first `count` bytes of a block. Copying all of it needs no branch on the count.
 pub inline fn Input.push_block(edit self, block: [u8], count: Size) {
   require count <= block.size, block.size == block_size, block_size <= @allowed()
+  proved require @unread().room() >= count
+  claim @unread() == (old @unread()).after_typing(block[..count])
 
   @bytes[@tail..@tail + block_size].copy_from(block)
   @tail += count
@@ -102,12 +149,23 @@ pub inline fn Input.push_block(edit self, block: [u8], count: Size) {
 
 // Removes the last byte that was typed, if there is one and it's plain.
 pub inline fn Input.pop_plain(edit self) -> Bool {
+  spec typed = (old @unread()).typed
+  claim result == (typed.size > 0 and typed[typed.size - 1] is ' '..='~')
+  claim if result {
+    @unread() == (old @unread()).with_typed(typed[..typed.size - 1])
+  } else {
+    identical(self, old self)
+  }
+
   if @tail == @start or not is_plain(@bytes[@tail - 1]) { return false }
   @tail -= 1
   true
 }
 
 pub fn Input.extend(edit self, run: [u8]) {
+  proved require @unread().room() >= run.size
+  claim @unread() == (old @unread()).after_typing(run)
+
   if run.size > @bytes.size - @tail { @move_down() }
   @bytes[@tail..@tail + run.size].copy_from(run)
   @tail += run.size
@@ -116,12 +174,16 @@ pub fn Input.extend(edit self, run: [u8]) {
 // Keeps only the first `size` bytes of the half-typed line.
 pub fn Input.truncate(edit self, size: Size) {
   require size <= @typed_size()
+  claim @unread() == (old @unread()).with_typed((old @unread()).typed[..size])
 
   @tail = @start + size
 }
 
 // Makes what's been typed into a line. It was only typed while `room` had a place for its size.
 pub fn Input.finish_line(edit self) {
+  proved require @unread().typed.size > 0 or @unread().room() > 0
+  claim @unread() == (old @unread()).after_finishing()
+
   if @line_count == 0 { @first_size = @typed_size() } else { @later_sizes.push(@typed_size()) }
   @line_count += 1
   @start = @tail
@@ -133,9 +195,12 @@ pub fn Input.has_line(self) -> Bool { @line_count > 0 }
 // Moves as much of the oldest line as fits, and returns how much that was. 0 is an end of file.
 pub fn Input.read_line(edit self, edit into: [u8]) -> Size {
   require @has_line(), into.size > 0
+  claim result == (old @unread()).read_size(into.size)
+  claim into == (old @unread()).finished[..result] + (old into)[result..]
+  claim @unread() == (old @unread()).after_reading(into.size)
 
   count = min(@first_size, into.size)
-  @pop_into(edit into[..count])
+  (@head, @start, @tail) = @copy_oldest(edit into[..count])
   @first_size -= count
   @is_first_started = @first_size > 0
   if @first_size == 0 {
@@ -150,24 +215,29 @@ pub fn Input.read_line(edit self, edit into: [u8]) -> Size {
 // Moves as many raw bytes as fit, and returns how many that was.
 pub fn Input.read_raw(edit self, edit into: [u8]) -> Size {
   require not @has_line()
+  claim result == (old @unread()).read_size(into.size)
+  claim into == (old @unread()).typed[..result] + (old into)[result..]
+  claim @unread() == (old @unread()).after_reading(into.size)
 
   count = min(@typed_size(), into.size)
-  @pop_into(edit into[..count])
+  (@head, @start, @tail) = @copy_oldest(edit into[..count])
   @set_marks()
   count
 }
 
-// Fills all of `into` with the oldest bytes, and removes them.
-inline fn Input.pop_into(edit self, edit into: [u8]) {
+// Fills all of `into` with the oldest bytes, and returns `head`, `start` and `tail` without them.
+inline fn Input.copy_oldest(self, edit into: [u8]) -> (Size, Size, Size) {
   end = @head + into.size
   into.copy_from(@bytes[@head..end])
 
   // An empty input starts over, so one that's read promptly stays in a few cache lines.
-  (@head, @start, @tail) = if end == @tail { (0, 0, 0) } else { (end, max(@start, end), @tail) }
+  if end == @tail { (0, 0, 0) } else { (end, max(@start, end), @tail) }
 }
 
 pub fn Input.clear(edit self) {
-  for _ in 1..@line_count { _ = @later_sizes.pop() }
+  claim @unread() == Unread { capacity: (old @unread()).capacity }
+
+  if @line_count > 1 { @later_sizes.clear(@line_count - 1) }
   (@head, @start, @tail) = (0, 0, 0)
   (@line_count, @first_size, @is_first_started) = (0, 0, false)
   @set_marks()

@@ -95,14 +95,39 @@ pub type Tty {
   // When the raw read that's waiting will time out.
   deadline: Moment? = none,
 }
-  claim (@echo_mask != 0) == (@mode is :cooked)
+  // Whatever stands in for the mode agrees with it.
+  claim @input.has_fresh_marks()
+  claim match @mode {
+    :cooked => @echo_mask == 0xff
+      and @enough == 0
+      and @input.rules.max_typed == @line.capacity()
+      and @input.rules.kept_back == 1
+      and @input.rules.enough == @line.capacity() + 1
+    :raw(raw) => @echo_mask == 0
+      and @enough == raw.enough
+      and @input.rules.kept_back == 0
+      and @input.rules.enough == raw.enough
+  }
+
+  claim if @mode is :raw(raw) and raw.timeout is not none {
+    @due == if @deadline is some(deadline) { deadline.micros() } else { always_due }
+  } else {
+    @due == never_due and @deadline is none
+  }
+
+  // A half-typed line fits its buffer, and the input has room for its newline.
+  claim 0 < @line.capacity() < @input.unread().capacity
+  claim if @mode is :cooked and @input.unread().typed.size > 0 {
+    @input.unread().typed.size <= @line.capacity() and @input.unread().room() > 0
+  }
+
   claim every pub method except [set_foreground] { @foreground == old @foreground }
 
   // Only typing and reading change what the reader will get.
   claim every pub method except [press, press_all, read] { @pending() == (old self).pending() }
 
 // All the bytes that are on their way to the reader, oldest first.
-pub spec fn Tty.pending(self) -> [u8] { @input.unread() }
+pub spec fn Tty.pending(self) -> [u8] { @input.unread().bytes() }
 
 // Makes a console, and allocates all the memory that it will ever use.
 pub fn Tty.new(foreground: Job, sizes: Sizes = Sizes {}) -> Tty {
@@ -151,8 +176,7 @@ pub fn Tty.set_mode(edit self, mode: Mode) {
     }
   }
 
-  @mode = mode
-  @cancel_read()
+  (@mode, @deadline, @due) = (mode, none, first_due(mode))
 }
 
 // The line that's being typed, which no job can read yet.
@@ -176,7 +200,7 @@ pub inline fn Tty.press(edit self, key: u8) -> Outcome {
       _ if old @mode is :raw(_) => @pending() == before + [key]
       '\r' => @pending() == before + ['\n']
       0x04 => @pending() == before
-      0x08 | 0x7f | 0x17 | 0x15 => @input.finished() == old @input.finished()
+      0x08 | 0x7f | 0x17 | 0x15 => @input.unread().finished == old @input.unread().finished
         and (old @half_typed()).starts_with(@half_typed())
       else => @pending() == before + [key]
     }
@@ -246,6 +270,8 @@ pub fn Tty.press_all(edit self, batch: [u8]) -> Stop? {
 
 // Accepts the bytes at the start of `batch` that fit and don't interrupt, and returns how many.
 fn Tty.accept_raw(edit self, batch: [u8], raw: Raw) -> Size {
+  proved require @mode == :raw(raw)
+
   fits = batch.first_items(@input.room())
   count = if raw.passes_interrupts { fits.size } else { fits.find_in_or_end(keys.signals) }
   @input.extend(fits[..count])
@@ -254,6 +280,8 @@ fn Tty.accept_raw(edit self, batch: [u8], raw: Raw) -> Size {
 
 // Accepts the common keys at the start of `batch`, while they're sure to fit, and returns how many.
 fn Tty.accept_cooked(edit self, batch: [u8]) -> Size {
+  proved require @mode is :cooked
+
   var at: Size = 0
   while at < batch.size and @input.allows_one() {
     // This is room for a block, and then for any one key.
@@ -277,6 +305,7 @@ fn Tty.accept_cooked(edit self, batch: [u8]) -> Size {
 // room for `max_echo_size` bytes.
 inline fn Tty.accept_common(edit self, key: u8) -> Bool {
   require @input.allows_one()
+  proved require @mode is :cooked
 
   if key == 0x7f {
     if not @input.pop_plain() { return false }
@@ -298,6 +327,8 @@ inline fn Tty.accept_common(edit self, key: u8) -> Bool {
 }
 
 fn Tty.press_raw(edit self, key: u8, raw: Raw) -> Outcome {
+  proved require @mode == :raw(raw)
+
   if keys.action(key) is :signal(signal) and not raw.passes_interrupts {
     return @interrupt(key, signal)
   }
@@ -308,6 +339,8 @@ fn Tty.press_raw(edit self, key: u8, raw: Raw) -> Outcome {
 }
 
 fn Tty.press_cooked(edit self, key: u8) -> Outcome {
+  proved require @mode is :cooked
+
   has_room = @output.room() >= max_echo_size
   if has_room and @input.allows_one() and @accept_common(key) { return :accepted }
   match keys.action(key) {
@@ -336,6 +369,8 @@ fn Tty.insert(edit self, key: u8) -> Outcome {
 }
 
 fn Tty.erase(edit self, extent: Extent) -> Outcome {
+  proved require @mode is :cooked
+
   text = @input.typed()
   start = @line.start_of(text, extent)
   width = @line.width_from(text, start)
@@ -346,6 +381,8 @@ fn Tty.erase(edit self, extent: Extent) -> Outcome {
 }
 
 fn Tty.finish_line(edit self, has_newline: Bool) -> Outcome {
+  proved require @mode is :cooked
+
   if @input.room() == 0 { return @refuse(:input) }
   if has_newline {
     @input.push('\n')
@@ -434,6 +471,8 @@ fn Tty.read_any(edit self, edit into: [u8], now: Moment) -> Reading {
 }
 
 fn Tty.read_raw(edit self, raw: Raw, edit into: [u8], now: Moment) -> Reading {
+  proved require @mode == :raw(raw)
+
   if @deadline is none and raw.timeout is some(timeout) {
     deadline = now + timeout
     (@deadline, @due) = (deadline, deadline.micros())
@@ -452,6 +491,10 @@ fn Tty.read_raw(edit self, raw: Raw, edit into: [u8], now: Moment) -> Reading {
 pub fn Tty.cancel_read(edit self) {
   claim never allocates
 
-  @deadline = none
-  @due = if @mode is :raw(raw) and raw.timeout is not none { always_due } else { never_due }
+  (@deadline, @due) = (none, first_due(@mode))
+}
+
+// What `due` is until a read has begun.
+fn first_due(mode: Mode) -> Int {
+  if mode is :raw(raw) and raw.timeout is not none { always_due } else { never_due }
 }
