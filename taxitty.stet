@@ -9,6 +9,8 @@ import ./input { Input, Rules }
 import ./keys { Extent, block_size }
 import ./line { Line, max_echo_size }
 import ./output { Output, fitting, one_rub_out, rub_out_size, tab_width }
+import ./specs/state { State }
+import ./specs/unread { Unread }
 
 // Identifies a job. The numbers are yours to choose.
 pub type Job = distinct Int
@@ -115,6 +117,8 @@ pub type Tty {
     @due == never_due and @deadline is none
   }
 
+  claim if @deadline is not none { not @input.has_line() }
+
   // A half-typed line fits its buffer, and the input has room for its newline.
   claim 0 < @line.capacity() < @input.unread().capacity
   claim if @mode is :cooked and @input.unread().typed.size > 0 {
@@ -129,8 +133,22 @@ pub type Tty {
 // All the bytes that are on their way to the reader, oldest first.
 pub spec fn Tty.pending(self) -> [u8] { @input.unread().bytes() }
 
+// The console as specs/state.stet describes it.
+spec fn Tty.state(self) -> State {
+  State {
+    line_capacity: @line.capacity(),
+    foreground: @foreground,
+    mode: @mode,
+    unread: @input.unread(),
+    deadline: @deadline,
+  }
+}
+
 // Makes a console, and allocates all the memory that it will ever use.
 pub fn Tty.new(foreground: Job, sizes: Sizes = Sizes {}) -> Tty {
+  claim result.state()
+    == State { line_capacity: sizes.line, foreground, unread: Unread { capacity: sizes.input } }
+
   // Once it's been drained, the output has room for any one edit or write. The worst case is a line
   // of tabs that has to be rubbed out and drawn again.
   output_size = sizes.line * tab_width * (rub_out_size + 1) + spare_output
@@ -151,6 +169,7 @@ fn cooked_rules(line_size: Size) -> Rules {
 
 // Gives the console to a job, along with whatever has been typed and not read.
 pub fn Tty.set_foreground(edit self, job: Job) {
+  claim @state() == State { ..old @state(), foreground: job, deadline: none }
   claim @foreground == job
   claim never allocates
 
@@ -161,6 +180,7 @@ pub fn Tty.set_foreground(edit self, job: Job) {
 // Changes the mode, and loses no input. Finished lines are still read first, as lines. A half-typed
 // line becomes the first raw bytes. Unread raw bytes become a finished line, with no newline added.
 pub fn Tty.set_mode(edit self, mode: Mode) {
+  claim @state() == (old @state()).in_mode(mode)
   claim never allocates
 
   match mode {
@@ -181,6 +201,8 @@ pub fn Tty.set_mode(edit self, mode: Mode) {
 
 // The line that's being typed, which no job can read yet.
 pub fn Tty.half_typed(self) -> [u8] {
+  claim result == @state().half_typed()
+
   if @mode is :cooked { @input.typed() } else { [] }
 }
 
@@ -441,9 +463,20 @@ pub inline fn Tty.read(edit self, job: Job, edit into: [u8], now: Moment) -> Rea
 
   // The reader gets the oldest bytes, and they're gone from the console.
   claim if result is :bytes(count) {
-    into[..count] + @pending() == (old self).pending()
+    0 < count <= into.size
+      and into[..count] + @pending() == (old self).pending()
+      and into[count..] == (old into)[count..]
   } else {
-    @pending() == (old self).pending()
+    @pending() == (old self).pending() and into == old into
+  }
+
+  // No job gets any of a half-typed line, and none is told to wait for a time that has come.
+  claim @half_typed() == old @half_typed()
+  claim if result is :waiting(some(deadline)) { now < deadline }
+
+  claim if job == old @foreground {
+    (old @state()).is_answer(result, into.size, now)
+      and @state() == (old @state()).after_read(into.size, now)
   }
 
   claim never allocates
@@ -471,7 +504,7 @@ fn Tty.read_any(edit self, edit into: [u8], now: Moment) -> Reading {
 }
 
 fn Tty.read_raw(edit self, raw: Raw, edit into: [u8], now: Moment) -> Reading {
-  proved require @mode == :raw(raw)
+  proved require @mode == :raw(raw), not @input.has_line()
 
   if @deadline is none and raw.timeout is some(timeout) {
     deadline = now + timeout
@@ -489,6 +522,7 @@ fn Tty.read_raw(edit self, raw: Raw, edit into: [u8], now: Moment) -> Reading {
 // Gives up the read that's waiting, so that the next one gets its full timeout. An interrupt, a
 // change of mode and a change of foreground each do this too.
 pub fn Tty.cancel_read(edit self) {
+  claim @state() == State { ..old @state(), deadline: none }
   claim never allocates
 
   (@deadline, @due) = (none, first_due(@mode))
