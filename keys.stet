@@ -20,7 +20,11 @@ pub table action(key: u8) -> Action {
 
 // The keys that stand for themselves in every mode, and take one column each. They run from
 // space to ~, and this form of the test takes one comparison, even in a vector.
-pub inline fn is_plain(key: u8) -> Bool { i8.wrap(key +% 1) > 0x20 }
+pub inline fn is_plain(key: u8) -> Bool {
+  claim result == (key is ' '..='~')
+
+  i8.wrap(key +% 1) > 0x20
+}
 
 pub const plain = ascii_set_where(is_plain)
 
@@ -32,6 +36,7 @@ pub const block_size = 16
 // Returns how many keys at the start of a block are plain.
 pub inline fn plain_count(block: [u8]) -> Size {
   require block.size == block_size
+  claim result <= block_size and every at in 0..result { block[at] is ' '..='~' }
 
   others = masks.bitmask_x16(i => not is_plain(block[i]))
   (u32(others) | (1 << block_size)).trailing_zeros()

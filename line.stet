@@ -5,6 +5,7 @@
 import unicode
 import ./keys { Extent, is_plain }
 import ./output { Output, rub_out_size, tab_width }
+import ./specs/columns { character_start, kept_size, last_start, run_start, width_of, widths_of }
 
 // The most output that adding one byte can cause. That's when it completes a character of four
 // bytes, which replaces three placeholders.
@@ -18,12 +19,73 @@ pub type Line {
   // again. That's stored at its first byte, and its other bytes and its accents have 0. The entries
   // for printable ASCII aren't used.
   widths: List<u8>,
-  start_column: Size = 0,
+  pub readonly start_column: Size = 0,
   // The line's width, less its size in bytes.
   extra_width: Int = 0,
 }
+  claim every pub method { @capacity() == old @capacity() }
 
-pub fn Line.new(capacity: Size) -> Line { Line { widths: List.filled(capacity, u8(0)) } }
+// Whether the widths are those that `text` would have if it had been typed with no mistakes.
+pub spec fn Line.measures(self, text: [u8]) -> Bool {
+  opaque
+
+  claim if result {
+    text.size <= @widths.size and text.size + @extra_width == width_of(text, @start_column)
+  }
+
+  claim if text.size == 0 { result == (@extra_width == 0) }
+
+  widths = widths_of(text, @start_column)
+  text.size <= @widths.size
+    and text.size + @extra_width == widths.sum()
+    and every at in 0..text.size {
+      widths[at] == if text[at] is ' '..='~' { 1 } else { @widths[at] }
+    }
+}
+
+pub proof fn Line.plain_key_needs_no_record(self, text: [u8], key: u8) {
+  require @measures(text), key is ' '..='~', text.size < @capacity()
+  claim @measures(text + [key])
+
+  columns.lone_byte_adds_width(text + [key], @start_column)
+  prove (text + [key])[..text.size] == text
+  unfold @measures(text)
+  unfold @measures(text + [key])
+}
+
+pub proof fn Line.plain_keys_need_no_record(self, text: [u8], run: [u8]) {
+  require @measures(text), text.size + run.size <= @capacity()
+  require every key in run { key is ' '..='~' }
+  decreases run.size
+  claim @measures(text + run)
+
+  if run.size > 0 {
+    @plain_keys_need_no_record(text, run[..run.size - 1])
+    @plain_key_needs_no_record(text + run[..run.size - 1], run[run.size - 1])
+    prove text + run[..run.size - 1] + [run[run.size - 1]] == text + run
+  }
+}
+
+pub proof fn Line.plain_erase_needs_no_record(self, text: [u8]) {
+  require @measures(text), text.size > 0, text[text.size - 1] is ' '..='~'
+  claim @measures(text[..text.size - 1])
+  claim kept_size(text, @start_column, :character) == text.size - 1
+
+  columns.lone_byte_adds_width(text, @start_column)
+  unfold @measures(text)
+  unfold @measures(text[..text.size - 1])
+}
+
+// Whether `text` can be cut at `at` without splitting a character or parting it from its accents.
+pub spec fn Line.can_cut(self, text: [u8], at: Int) -> Bool {
+  at == 0 or (0 < at < text.size and widths_of(text, @start_column)[at] != 0)
+}
+
+pub fn Line.new(capacity: Size) -> Line {
+  claim result.capacity() == capacity and result.start_column == 0 and result.measures([])
+
+  Line { widths: List.filled(capacity, u8(0)) }
+}
 
 pub fn Line.capacity(self) -> Size { @widths.size }
 
@@ -39,15 +101,22 @@ fn Line.width_at(self, text: [u8], at: Size) -> u8 {
 // Echoes the last byte of `text`, which has just been typed.
 pub fn Line.echo(edit self, text: [u8], edit output: Output) {
   require text.size > 0
+  proved require @measures(text[..text.size - 1]), text.size <= @capacity()
+  claim @measures(text) and @start_column == old @start_column
 
   at = text.size - 1
   byte = text[at]
+  prove text[..at] + [byte] == text
+  proof if byte is ' '..='~' { @plain_key_needs_no_record(text[..at], byte) }
   match byte {
     ' '..='~' => output.push(byte)
-    '\t' => output.push_spaces(@add_tab(at))
+    '\t' => output.push_spaces(@add_tab(text[..at]))
     0..=0x1f | 0x7f => {
       output.push_control(byte)
+      proof columns.lone_byte_adds_width(text, @start_column)
+      proof unfold @measures(text[..at])
       @set_width(at, 2)
+      proof unfold @measures(text)
     }
     else => @echo_high_byte(text, edit output)
   }
@@ -56,27 +125,56 @@ pub fn Line.echo(edit self, text: [u8], edit output: Output) {
 // Does that for a byte that isn't ASCII.
 pub fn Line.echo_high_byte(edit self, text: [u8], edit output: Output) {
   require text.size > 0
+  proved require @measures(text[..text.size - 1]), text.size <= @capacity()
+  proved require text[text.size - 1] >= 0x80
+  claim @measures(text) and @start_column == old @start_column
 
-  @widths[text.size - 1] = 1
   if last_character(text) is some((c, size)) {
     @replace_placeholders(text, c, size, edit output)
   } else {
+    proof columns.lone_byte_adds_width(text, @start_column)
+    proof unfold @measures(text[..text.size - 1])
+    @set_width(text.size - 1, 1)
     output.push(placeholder)
+    proof unfold @measures(text)
   }
 }
 
-// Records a tab that's typed after `at` bytes, and returns how many spaces reach the next tab stop.
+// Records a tab that's typed after `text`, and returns how many spaces reach the next tab stop.
 // Sending the tab itself would leave the screen to choose its width, and then erasing it could back
 // up by the wrong amount.
-pub inline fn Line.add_tab(edit self, at: Size) -> u8 {
+pub inline fn Line.add_tab(edit self, text: [u8]) -> u8 {
+  proved require @measures(text), text.size < @capacity()
+  claim @measures(text + ['\t']) and @start_column == old @start_column
+  claim result == 8 - (@start_column + width_of(text, @start_column)) % 8
+
+  proof {
+    columns.lone_byte_adds_width(text + ['\t'], @start_column)
+    prove (text + ['\t'])[..text.size] == text
+    unfold @measures(text)
+  }
+
+  at = text.size
   column: Size = @start_column + at + @extra_width
   width = u8(tab_width - column % tab_width)
   @set_width(at, width)
+  proof unfold @measures(text + ['\t'])
   width
 }
 
 // Returns the character of several bytes that `text` ends with, and its size.
 inline fn last_character(text: [u8]) -> (Char, Size)? {
+  proved require text.size > 0
+  claim if result is some((c, size)) {
+    size >= 2
+      and size == text.size - last_start(text)
+      and Int(c) == utf8_point(text, last_start(text))
+  } else {
+    last_start(text) == text.size - 1
+  }
+
+  proof unfold last_start(text)
+
   for size in 1..=min(4, text.size) {
     // A character's first byte starts with a 1 for each of its bytes, and the others with just one.
     first = text[text.size - size]
@@ -92,11 +190,30 @@ inline fn last_character(text: [u8]) -> (Char, Size)? {
 // so that the picture depends only on the line's bytes, and never on the edits that led to them.
 fn Line.replace_placeholders(edit self, text: [u8], c: Char, size: Size, edit output: Output) {
   require 2 <= size <= text.size
+  proved require @measures(text[..text.size - 1]), text.size <= @capacity()
+  proved require size == text.size - last_start(text), Int(c) == utf8_point(text, last_start(text))
+  claim @measures(text) and @capacity() == old @capacity() and @start_column == old @start_column
 
   start = text.size - size
   width = unicode.char_width(c)
   output.rub_out(size - 1)
-  for at in start + 1..text.size { @set_width(at, 0) }
+  proof {
+    columns.partial_character_widths(text, @start_column, text.size - 1)
+    unfold @measures(text[..text.size - 1])
+    prove every at in start..text.size { text[at] >= 0x80 } by { unfold last_start(text) }
+    prove @widths[start] == 1
+    unfold columns.last_shown(text)
+  }
+
+  for at in start + 1..text.size {
+    invariant @capacity() == old @capacity() and @start_column == old @start_column
+    invariant @extra_width == old @extra_width - (at - start - 1)
+    invariant every i in 0..at {
+      @widths[i] == if i <= start { (old @widths)[i] } else { 0 }
+    }
+
+    @set_width(at, 0)
+  }
 
   // An accent that starts the line would land on the prompt, where it could never be rubbed out.
   if c.is_unsafe_to_print() or (width == 0 and start == 0) {
@@ -105,10 +222,15 @@ fn Line.replace_placeholders(edit self, text: [u8], c: Char, size: Size, edit ou
     output.extend(text[start..])
     @set_width(start, u8(width))
   }
+
+  proof unfold @measures(text)
 }
 
 // Returns where the last character, the last word or the whole line starts.
 pub fn Line.start_of(self, text: [u8], extent: Extent) -> Size {
+  proved require @measures(text)
+  claim result == kept_size(text, @start_column, extent) and @can_cut(text, result)
+
   match extent {
     :character => if text.is_empty() { 0 } else { @character_before(text, text.size) }
     :word => @run_before(text, @run_before(text, text.size, is_blank: true), is_blank: false)
@@ -118,19 +240,35 @@ pub fn Line.start_of(self, text: [u8], extent: Extent) -> Size {
 
 fn Line.character_before(self, text: [u8], end: Size) -> Size {
   require 0 < end <= text.size
+  proved require @measures(text)
   claim result < end
+  claim result == character_start(widths_of(text, @start_column), end)
 
   var start = end - 1
-  while @width_at(text, start) == 0 { start -= 1 }
+  spec widths = widths_of(text, @start_column)
+  proof unfold @measures(text)
+  while @width_at(text, start) == 0 {
+    invariant 0 <= start < end
+      and character_start(widths, start + 1) == character_start(widths, end)
+
+    start -= 1
+  }
+
   start
 }
 
 // Returns the start of the run of blanks, or of other characters, that stops at `end`.
 fn Line.run_before(self, text: [u8], end: Size, is_blank: Bool) -> Size {
   require end <= text.size
+  proved require @measures(text)
+  claim result == run_start(text, widths_of(text, @start_column), end, is_blank)
 
   var start = end
+  spec widths = widths_of(text, @start_column)
   while start > 0 {
+    invariant start <= end
+      and run_start(text, widths, start, is_blank) == run_start(text, widths, end, is_blank)
+
     previous = @character_before(text, start)
     if (text[previous] is ' ' | '\t') != is_blank { break }
     start = previous
@@ -144,16 +282,33 @@ fn Line.width(self, size: Size) -> Size { size + @extra_width }
 
 // How many columns the line takes from `start` on.
 pub fn Line.width_from(self, text: [u8], start: Size) -> Size {
+  proved require @measures(text), @can_cut(text, start)
+  claim result == width_of(text, @start_column) - width_of(text[..start], @start_column)
+
   if start == 0 { return @width(text.size) }
   var width = 0
-  for at in start..text.size { width += @width_at(text, at) }
+  proof unfold @measures(text)
+  proof columns.cut_keeps_widths(text, @start_column, start)
+  for at in start..text.size {
+    invariant width == widths_of(text, @start_column)[start..at].sum()
+
+    width += @width_at(text, at)
+  }
+
   width
 }
 
-// Rubs out the last `size` bytes, which take `width` columns.
-pub fn Line.erase(edit self, size: Size, width: Size, edit output: Output) {
+// Rubs out the bytes from `start` on, which take `width` columns.
+pub fn Line.erase(edit self, text: [u8], start: Size, width: Size, edit output: Output) {
+  proved require @measures(text), @can_cut(text, start)
+  proved require width == width_of(text, @start_column) - width_of(text[..start], @start_column)
+  claim @measures(text[..start]) and @start_column == old @start_column
+
+  proof unfold @measures(text)
+  proof columns.cut_keeps_widths(text, @start_column, start)
   output.rub_out(width)
-  @extra_width -= width - size
+  @extra_width -= width - (text.size - start)
+  proof unfold @measures(text[..start])
 }
 
 // The most output that moving the line past a job's text can cause. No byte is wider than a tab.
@@ -161,16 +316,31 @@ pub fn Line.redraw_size(self, size: Size) -> Int { @width(size) * rub_out_size +
 
 // Puts a job's message where the line is, and types the line again after it.
 pub fn Line.redraw_after(edit self, text: [u8], message: Str, edit output: Output) {
-  if not text.is_empty() { @erase(text.size, @width(text.size), edit output) }
+  proved require @measures(text)
+  claim @measures(text)
+
+  if not text.is_empty() { @erase(text, 0, @width(text.size), edit output) }
   @start_column = output.write(message, @start_column)
-  for end in 1..=text.size { @echo(text[..end], edit output) }
+  for at in 0..text.size {
+    invariant @measures(text[..at]) and @capacity() == old @capacity()
+
+    prove text[..at + 1][..at] == text[..at]
+    @echo(text[..at + 1], edit output)
+  }
 }
 
-// Starts a new line, and leaves the old one of `size` bytes on the screen before it.
-pub fn Line.forget(edit self, size: Size) {
-  @start_column += @width(size)
+// Starts a new line, and leaves the old one on the screen before it.
+pub fn Line.forget(edit self, text: [u8]) {
+  proved require @measures(text)
+  claim @measures([]) and @start_column == old @start_column + width_of(text, old @start_column)
+
+  @start_column += @width(text.size)
   @extra_width = 0
 }
 
 // Starts a new line, at the start of a row.
-pub fn Line.restart(edit self) { (@start_column, @extra_width) = (0, 0) }
+pub fn Line.restart(edit self) {
+  claim @measures([]) and @start_column == 0
+
+  (@start_column, @extra_width) = (0, 0)
+}

@@ -125,6 +125,9 @@ pub type Tty {
     @input.unread().typed.size <= @line.capacity() and @input.unread().room() > 0
   }
 
+  // However the line was edited, it takes the columns that it would if it had been typed cleanly.
+  claim @line.measures(if @mode is :cooked { @input.unread().typed } else { [] })
+
   claim every pub method except [set_foreground] { @foreground == old @foreground }
 
   // Only typing and reading change what the reader will get.
@@ -190,7 +193,7 @@ pub fn Tty.set_mode(edit self, mode: Mode) {
       (@enough, @echo_mask) = (0, 0xff)
     }
     :raw(raw) => {
-      if @mode is :cooked { @line.forget(@input.typed_size()) }
+      if @mode is :cooked { @line.forget(@input.typed()) }
       @input.set_rules(Rules { max_typed: u32.max_value(), kept_back: 0, enough: raw.enough })
       (@enough, @echo_mask) = (u32(raw.enough), 0)
     }
@@ -234,18 +237,20 @@ pub inline fn Tty.press(edit self, key: u8) -> Outcome {
   if @output.is_empty() {
     if key == 0x7f {
       if @echo_mask != 0 and @input.pop_plain() {
+        proof @line.plain_erase_needs_no_record(old @input.unread().typed)
         @output.hold(one_rub_out)
         return :accepted
       }
     } else if @input.allows_one() {
       if keys.is_plain(key) {
+        proof if @mode is :cooked { @line.plain_key_needs_no_record(@input.unread().typed, key) }
         @input.push_allowed(key)
         @output.hold(u32(key) & @echo_mask)
         return :accepted
       }
 
       if key == '\t' and @echo_mask != 0 {
-        @output.hold_spaces(@line.add_tab(@input.typed_size()))
+        @output.hold_spaces(@line.add_tab(@input.typed()))
         @input.push_allowed(key)
         return :accepted
       }
@@ -311,6 +316,7 @@ fn Tty.accept_cooked(edit self, batch: [u8]) -> Size {
     if at + block_size < batch.size and @input.allowed() > block_size {
       block = batch[at..at + block_size]
       count = keys.plain_count(block)
+      proof @line.plain_keys_need_no_record(@input.unread().typed, block[..count])
       @input.push_block(block, count)
       @output.push_block(block, count)
       at += count
@@ -331,15 +337,18 @@ inline fn Tty.accept_common(edit self, key: u8) -> Bool {
 
   if key == 0x7f {
     if not @input.pop_plain() { return false }
+    proof @line.plain_erase_needs_no_record(old @input.unread().typed)
     @output.rub_out_one()
   } else if key == '\t' {
-    @output.push_spaces(@line.add_tab(@input.typed_size()))
+    @output.push_spaces(@line.add_tab(@input.typed()))
     @input.push_allowed(key)
   } else if keys.is_plain(key) {
+    proof @line.plain_key_needs_no_record(@input.unread().typed, key)
     @input.push_allowed(key)
     @output.push(key)
   } else if key >= 0x80 {
     @input.push_allowed(key)
+    prove @input.unread().typed[..@input.unread().typed.size - 1] == old @input.unread().typed
     @line.echo_high_byte(@input.typed(), edit @output)
   } else {
     return false
@@ -386,6 +395,7 @@ fn Tty.insert(edit self, key: u8) -> Outcome {
   if @room_in_line() == 0 { return @refuse(:line) }
   if @room_for_text() <= 0 { return @refuse(:input) }
   @input.push(key)
+  prove @input.unread().typed[..@input.unread().typed.size - 1] == old @input.unread().typed
   @line.echo(@input.typed(), edit @output)
   :accepted
 }
@@ -397,7 +407,7 @@ fn Tty.erase(edit self, extent: Extent) -> Outcome {
   start = @line.start_of(text, extent)
   width = @line.width_from(text, start)
   if @output.room() < width * rub_out_size { return :full(:output) }
-  @line.erase(text.size - start, width, edit @output)
+  @line.erase(text, start, width, edit @output)
   @input.truncate(start)
   :accepted
 }
@@ -411,7 +421,7 @@ fn Tty.finish_line(edit self, has_newline: Bool) -> Outcome {
     @output.new_row()
     @line.restart()
   } else {
-    @line.forget(@input.typed_size())
+    @line.forget(@input.typed())
   }
 
   @input.finish_line()
@@ -422,7 +432,7 @@ fn Tty.interrupt(edit self, key: u8, signal: Signal) -> Outcome {
   var is_echo_lost = false
   if @mode is :cooked {
     is_echo_lost = not @output.show_interrupt(key)
-    if is_echo_lost { @line.forget(@input.typed_size()) } else { @line.restart() }
+    if is_echo_lost { @line.forget(@input.typed()) } else { @line.restart() }
   }
 
   @input.clear()
