@@ -6,6 +6,7 @@ import unicode
 import ./keys { Extent, is_plain }
 import ./output { Output, rub_out_size, tab_width }
 import ./specs/columns { character_start, kept_size, last_start, run_start, width_of, widths_of }
+import ./specs/echo as echoes { clean_echo, last_echo, rub_outs, with_returns }
 
 // The most output that adding one byte can cause. That's when it completes a character of four
 // bytes, which replaces three placeholders.
@@ -102,6 +103,8 @@ fn Line.width_at(self, text: [u8], at: Size) -> u8 {
 pub fn Line.echo(edit self, text: [u8], edit output: Output) {
   require text.size > 0
   proved require @measures(text[..text.size - 1]), text.size <= @capacity()
+  proved require output.fits(last_echo(text, @start_column).size)
+  claim output.follows(old output, last_echo(text, old @start_column))
   claim @measures(text) and @start_column == old @start_column
 
   at = text.size - 1
@@ -127,6 +130,8 @@ pub fn Line.echo_high_byte(edit self, text: [u8], edit output: Output) {
   require text.size > 0
   proved require @measures(text[..text.size - 1]), text.size <= @capacity()
   proved require text[text.size - 1] >= 0x80
+  proved require output.fits(last_echo(text, @start_column).size)
+  claim output.follows(old output, last_echo(text, old @start_column))
   claim @measures(text) and @start_column == old @start_column
 
   if last_character(text) is some((c, size)) {
@@ -192,6 +197,8 @@ fn Line.replace_placeholders(edit self, text: [u8], c: Char, size: Size, edit ou
   require 2 <= size <= text.size
   proved require @measures(text[..text.size - 1]), text.size <= @capacity()
   proved require size == text.size - last_start(text), Int(c) == utf8_point(text, last_start(text))
+  proved require output.fits(last_echo(text, @start_column).size)
+  claim output.follows(old output, last_echo(text, old @start_column))
   claim @measures(text) and @capacity() == old @capacity() and @start_column == old @start_column
 
   start = text.size - size
@@ -302,6 +309,8 @@ pub fn Line.width_from(self, text: [u8], start: Size) -> Size {
 pub fn Line.erase(edit self, text: [u8], start: Size, width: Size, edit output: Output) {
   proved require @measures(text), @can_cut(text, start)
   proved require width == width_of(text, @start_column) - width_of(text[..start], @start_column)
+  proved require output.fits(3 * width)
+  claim output.follows(old output, rub_outs(width))
   claim @measures(text[..start]) and @start_column == old @start_column
 
   proof unfold @measures(text)
@@ -317,13 +326,21 @@ pub fn Line.redraw_size(self, size: Size) -> Int { @width(size) * rub_out_size +
 // Puts a job's message where the line is, and types the line again after it.
 pub fn Line.redraw_after(edit self, text: [u8], message: Str, edit output: Output) {
   proved require @measures(text)
+  proved require output.fits(
+    3 * width_of(text, @start_column) + with_returns(message).size + 8 * text.size
+  )
+  spec erased = rub_outs(width_of(text, old @start_column))
+  claim output.follows(old output, erased + with_returns(message) + clean_echo(text, @start_column))
   claim @measures(text)
 
   if not text.is_empty() { @erase(text, 0, @width(text.size), edit output) }
   @start_column = output.write(message, @start_column)
+  spec written = output
   for at in 0..text.size {
+    invariant output.follows(written, clean_echo(text[..at], @start_column))
     invariant @measures(text[..at]) and @capacity() == old @capacity()
 
+    proof echoes.clean_echo_is_short(text[..at + 1], @start_column)
     prove text[..at + 1][..at] == text[..at]
     @echo(text[..at + 1], edit output)
   }

@@ -3,6 +3,7 @@
 
 import unicode
 import ./keys { block_size }
+import ./specs/echo as echoes { blanks, rub_outs, with_returns }
 
 pub const tab_width = 8
 
@@ -33,11 +34,65 @@ const buffered = u64.max_value()
 // One key's echo is usually collected before the next key comes, so it's `held` in a word, and
 // never touches the buffer. It has no byte that's 0, so the word also tells its size. Any other
 // output is in `bytes`, from `head` to `tail`.
-pub type Output { bytes: List<u8>, head: Size = 0, tail: Size = 0, capacity: Size, held: u64 = 0 }
-  where head <= tail <= bytes.size
+pub type Output {
+  bytes: List<u8>,
+  head: Size = 0,
+  tail: Size = 0,
+  pub readonly capacity: Size,
+  held: u64 = 0,
+} where head <= tail <= bytes.size
+  // The spare bytes are never used to hold more than the capacity.
+  claim @tail - @head <= @capacity and 512 <= @capacity <= @bytes.size - block_size
+  claim every method { @capacity == old @capacity }
+
+// The bytes that the screen hasn't had yet, oldest first.
+pub spec fn Output.waiting(self) -> [u8] {
+  opaque
+
+  claim result.size <= @capacity
+  claim if @held == 0 { result.size == 0 }
+
+  if @held == buffered { @bytes[@head..@tail] } else { held_bytes(@held) }
+}
+
+// Whether `size` more bytes fit, if they may use the reserve.
+pub spec fn Output.fits(self, size: Int) -> Bool { @waiting().size + size <= @capacity }
+
+// Whether this is `earlier`, with `added` behind what was waiting there.
+pub spec fn Output.follows(self, earlier: Output, added: [u8]) -> Bool {
+  @waiting() == earlier.waiting() + added and @capacity == earlier.capacity
+}
+
+spec fn bytes_of(word: u64) -> [u8] {
+  [
+    byte_of(word, 0),
+    byte_of(word, 1),
+    byte_of(word, 2),
+    byte_of(word, 3),
+    byte_of(word, 4),
+    byte_of(word, 5),
+    byte_of(word, 6),
+    byte_of(word, 7),
+  ]
+}
+
+// A word's bytes, up to the last that isn't 0.
+pub spec fn held_bytes(word: u64) -> [u8] { bytes_of(word)[..held_size(word)] }
+
+spec fn held_size(word: u64) -> Int {
+  Int(word > 0)
+    + Int(word >= 1 << 8)
+    + Int(word >= 1 << 16)
+    + Int(word >= 1 << 24)
+    + Int(word >= 1 << 32)
+    + Int(word >= 1 << 40)
+    + Int(word >= 1 << 48)
+    + Int(word >= 1 << 56)
+}
 
 pub fn Output.new(capacity: Size) -> Output {
   require capacity >= block_size * 32
+  claim result.capacity == capacity and result.waiting().size == 0
 
   // The spare part has to be collected before the bytes are moved down again, so moving stays cheap
   // even if the output is always full. It also lets a few bytes be stored as a whole word or block.
@@ -45,21 +100,41 @@ pub fn Output.new(capacity: Size) -> Output {
 }
 
 pub inline fn Output.room(self) -> Int {
+  claim result == @capacity - @waiting().size - 4
+
   size = if @held == buffered { @tail - @head } else { size_of(@held) }
   @capacity - size - reserve
 }
 
-inline fn size_of(echo: u64) -> Size { (echo.bit_width() + 7) / 8 }
+inline fn size_of(echo: u64) -> Size {
+  claim result == held_size(echo)
+
+  (echo.bit_width() + 7) / 8
+}
 
 pub inline fn Output.is_empty(self) -> Bool { @held == 0 }
 
-pub inline fn Output.hold_spaces(edit self, count: u8) { @held = spaces & ~kept_bytes[count] }
+pub inline fn Output.hold_spaces(edit self, count: u8) {
+  proved require @is_empty(), count <= 8
+  claim @waiting() == old @waiting() + blanks(count)
+
+  @held = spaces & ~kept_bytes[count]
+}
 
 // Puts an echo in an empty output.
-pub inline fn Output.hold(edit self, echo: u64) { @held = echo }
+pub inline fn Output.hold(edit self, echo: u64) {
+  proved require @is_empty(), echo != buffered
+  claim @waiting() == old @waiting() + held_bytes(echo)
+
+  @held = echo
+}
 
 // Moves as many bytes as fit, and returns how many that was.
 pub inline fn Output.drain(edit self, edit into: [u8]) -> Size {
+  claim result == min((old @waiting()).size, into.size)
+  claim into == (old @waiting())[..result] + (old into)[result..]
+  claim @waiting() == (old @waiting())[result..]
+
   echo = @held
   if echo < 0x100 and into.size > 0 {
     // Whether there's a byte depends on the mode, which is too hard to predict for a branch.
@@ -71,12 +146,35 @@ pub inline fn Output.drain(edit self, edit into: [u8]) -> Size {
 
   if echo == buffered or into.size < 8 { return @drain_buffer(edit into) }
   size = size_of(echo)
-  into.store_le64(0, (into.load_le64(0) & kept_bytes[size]) | echo)
+  store_echo(edit into, echo, size)
   @held = 0
   size
 }
 
+// Puts an echo of `size` bytes at the start of `into`, and leaves the rest as it was.
+inline fn store_echo(edit into: [u8], echo: u64, size: Size) {
+  proved require into.size >= 8, size == held_size(echo)
+  claim into == held_bytes(echo) + (old into)[size..]
+
+  word = into.load_le64(0)
+  merged = (word & kept_bytes[size]) | echo
+  proof loaded_word_has_bytes(into, 0)
+  prove every k in 0..8 {
+    byte_of(merged, k) == if k < size { byte_of(echo, k) } else { byte_of(word, k) }
+  } by {
+    cases size
+  }
+
+  into.store_le64(0, merged)
+  prove every k in 0..8 { into[k] == byte_of(merged, k) }
+  prove every k in 0..8 { bytes_of(echo)[k] == byte_of(echo, k) }
+}
+
 fn Output.drain_buffer(edit self, edit into: [u8]) -> Size {
+  claim result == min((old @waiting()).size, into.size)
+  claim into == (old @waiting())[..result] + (old into)[result..]
+  claim @waiting() == (old @waiting())[result..]
+
   @use_buffer()
   count = min(@tail - @head, into.size)
   into[..count].copy_from(@bytes[@head..@head + count])
@@ -88,6 +186,8 @@ fn Output.drain_buffer(edit self, edit into: [u8]) -> Size {
 // Moves what's held to the start of the buffer, so an output that's drained promptly stays in a few
 // cache lines.
 inline fn Output.use_buffer(edit self) {
+  claim @waiting() == old @waiting() and @held == buffered
+
   if @held == buffered { return }
   @bytes.store_le64(0, @held)
   (@head, @tail, @held) = (0, size_of(@held), buffered)
@@ -100,6 +200,9 @@ fn Output.move_down(edit self) {
 
 // Makes sure that there are `size` bytes after `tail`.
 inline fn Output.make_room(edit self, size: Size) {
+  proved require @fits(size - block_size)
+  claim @waiting() == old @waiting() and @held == buffered and @tail + size <= @bytes.size
+
   @use_buffer()
   if size > @bytes.size - @tail { @move_down() }
 }
@@ -107,6 +210,8 @@ inline fn Output.make_room(edit self, size: Size) {
 // Adds the low `size` bytes of `word`.
 inline fn Output.push_word(edit self, word: u64, size: Size) {
   require size <= 8
+  proved require @fits(size)
+  claim @waiting() == old @waiting() + bytes_of(word)[..size]
 
   @make_room(8)
   @bytes.store_le64(@tail, word)
@@ -115,13 +220,24 @@ inline fn Output.push_word(edit self, word: u64, size: Size) {
 
 // Adds an echo of `size` bytes, and holds it if there's nothing before it.
 inline fn Output.push_echo(edit self, echo: u64, size: Size) {
+  proved require @fits(size), size == held_size(echo), echo != buffered
+  claim @waiting() == old @waiting() + held_bytes(echo)
+
   if @is_empty() { @hold(echo) } else { @push_word(echo, size) }
 }
 
 // Adds a byte that isn't 0.
-pub inline fn Output.push(edit self, byte: u8) { @push_echo(byte, 1) }
+pub inline fn Output.push(edit self, byte: u8) {
+  proved require @fits(1), byte != 0
+  claim @waiting() == old @waiting() + [byte]
+
+  @push_echo(byte, 1)
+}
 
 pub fn Output.extend(edit self, run: [u8]) {
+  proved require @fits(run.size)
+  claim @waiting() == old @waiting() + run
+
   @make_room(run.size)
   @bytes[@tail..@tail + run.size].copy_from(run)
   @tail += run.size
@@ -130,6 +246,8 @@ pub fn Output.extend(edit self, run: [u8]) {
 // Adds the first `count` bytes of a block. Copying all of it needs no branch on the count.
 pub inline fn Output.push_block(edit self, block: [u8], count: Size) {
   require count <= block.size, block.size == block_size
+  proved require @fits(count)
+  claim @waiting() == old @waiting() + block[..count]
 
   @make_room(block_size)
   @bytes[@tail..@tail + block_size].copy_from(block)
@@ -137,44 +255,101 @@ pub inline fn Output.push_block(edit self, block: [u8], count: Size) {
 }
 
 // Shows a control character as two, such as ^C.
-pub fn Output.push_control(edit self, byte: u8) { @push_echo('^' | u64(byte ^ 0x40) << 8, 2) }
+pub fn Output.push_control(edit self, byte: u8) {
+  proved require @fits(2), byte is 0..=0x1f | 0x7f
+  claim @waiting() == old @waiting() + ['^', if byte == 0x7f { '?' } else { u8(byte + 64) }]
 
-pub inline fn Output.push_spaces(edit self, count: u8) { @push_word(spaces, count) }
+  @push_echo('^' | u64(byte ^ 0x40) << 8, 2)
+}
 
-pub inline fn Output.rub_out_one(edit self) { @push_word(one_rub_out, rub_out_size) }
+pub inline fn Output.push_spaces(edit self, count: u8) {
+  proved require @fits(count), count <= 8
+  claim @waiting() == old @waiting() + blanks(count)
+
+  @push_word(spaces, count)
+}
+
+pub inline fn Output.rub_out_one(edit self) {
+  proved require @fits(3)
+  claim @waiting() == old @waiting() + rub_outs(1)
+
+  @push_word(one_rub_out, rub_out_size)
+}
 
 pub inline fn Output.rub_out(edit self, columns: Size) {
+  proved require @fits(3 * columns)
+  claim @waiting() == old @waiting() + rub_outs(columns)
+
   size = columns * rub_out_size
   @make_room(size + 8)
-  for at in 0..size by 2 * rub_out_size { @bytes.store_le64(@tail + at, two_rub_outs) }
+  spec before = self
+  for at in 0..size by 2 * rub_out_size {
+    invariant @head == before.head
+      and @tail == before.tail
+      and @held == buffered
+      and @capacity == before.capacity
+    invariant @bytes.size == before.bytes.size and @bytes[..@tail] == before.bytes[..@tail]
+    invariant every i in 0..at {
+      @bytes[@tail + i] == if i % 3 == 1 { ' ' } else { 8 }
+    }
+
+    @bytes.store_le64(@tail + at, two_rub_outs)
+  }
+
+  prove @bytes[@tail..@tail + size] == rub_outs(columns)
   @tail += size
 }
 
-pub inline fn Output.new_row(edit self) { @push_echo(cr_lf, 2) }
+pub inline fn Output.new_row(edit self) {
+  proved require @fits(2)
+  claim @waiting() == old @waiting() + ['\r', '\n']
+
+  @push_echo(cr_lf, 2)
+}
 
 // Echoes an interrupt key and starts a new row, or returns false if there's no room. Only an
 // earlier interrupt can have used up the reserve, so the cursor is on a new row either way.
 pub fn Output.show_interrupt(edit self, key: u8) -> Bool {
+  proved require key <= 0x1f
+  claim result == old @fits(4)
+  claim @waiting() == old @waiting() + if result { ['^', u8(key + 64), '\r', '\n'] } else { [] }
+
   if @room() < 0 { return false }
   @push_control(key)
   @new_row()
   true
 }
 
-pub fn Output.ring_bell(edit self) { @push(bell) }
+pub fn Output.ring_bell(edit self) {
+  proved require @fits(1)
+  claim @waiting() == old @waiting() + [7]
+
+  @push(bell)
+}
 
 // Sends a job's text, which starts at `start_column`, and returns the column that it ends at.
 pub fn Output.write(edit self, text: Str, start_column: Size) -> Size {
+  proved require @fits(with_returns(text).size)
+  claim @waiting() == old @waiting() + with_returns(text)
+
   var row = text, column = start_column, plain_size = text.bytes.skip(0, keys.plain)
   while plain_size < row.size {
+    invariant @capacity == old @capacity
+    invariant @waiting() + with_returns(row) == old @waiting() + with_returns(text)
+    invariant 0 <= plain_size <= row.size and every at in 0..plain_size { row[at] is ' '..='~' }
+
     end = plain_size + row.bytes[plain_size..].find_or_end('\n')
     if end == row.size { break }
+    proof echoes.row_is_sent_as_it_is(row.bytes[..end])
+    prove row.bytes == row.bytes[..end] + ['\n'] + row.bytes[end + 1..]
+    prove with_returns(row) == row.bytes[..end] + ['\r', '\n'] + with_returns(row.bytes[end + 1..])
     @extend(row.bytes[..end])
     @new_row()
     (row, column, plain_size) = (row[end + 1..], 0, 0)
   }
 
   // Only the last row decides where the cursor ends up.
+  proof echoes.row_is_sent_as_it_is(row)
   @extend(row.bytes)
   column += plain_size
   for c in row[plain_size..].chars {
@@ -192,9 +367,17 @@ pub fn Output.write(edit self, text: Str, start_column: Size) -> Size {
 
 // Returns the longest start of `text` that `write` can send in `room` bytes.
 pub fn fitting(text: Str, room: Int) -> Str {
+  claim text.starts_with(result) and (result.size == 0 or with_returns(result).size <= room)
+  claim if with_returns(text).size <= room { result == text }
+  claim result.size >= min(text.size, room / 2 - 3)
+
+  proof echoes.returns_at_most_double(text)
   if text.size * 2 <= room { return text }
   var left = room
   for at, byte in text.bytes {
+    invariant left == room - with_returns(text.bytes[..at]).size and (at == 0 or left >= 0)
+
+    proof echoes.returns_at_most_double(text.bytes[..at + 1])
     left -= if byte == '\n' { 2 } else { 1 }
     if left < 0 { return text.first_bytes(at) }
   }

@@ -9,6 +9,7 @@ import ./input { Input, Rules }
 import ./keys { Extent, block_size }
 import ./line { Line, max_echo_size }
 import ./output { Output, fitting, one_rub_out, rub_out_size, tab_width }
+import ./specs/echo { with_returns }
 import ./specs/state { State }
 import ./specs/unread { Unread }
 
@@ -125,6 +126,9 @@ pub type Tty {
     @input.unread().typed.size <= @line.capacity() and @input.unread().room() > 0
   }
 
+  // Once it's been drained, the output has room for any one edit or write.
+  claim @output.capacity == 32 * @line.capacity() + 1024
+
   // However the line was edited, it takes the columns that it would if it had been typed cleanly.
   claim @line.measures(if @mode is :cooked { @input.unread().typed } else { [] })
 
@@ -143,6 +147,8 @@ spec fn Tty.state(self) -> State {
     foreground: @foreground,
     mode: @mode,
     unread: @input.unread(),
+    start_column: @line.start_column,
+    output: @output.waiting(),
     deadline: @deadline,
   }
 }
@@ -329,11 +335,11 @@ fn Tty.accept_cooked(edit self, batch: [u8]) -> Size {
   at
 }
 
-// Accepts a common key in cooked mode, or returns false and does nothing. The output has to have
-// room for `max_echo_size` bytes.
+// Accepts a common key in cooked mode, or returns false and does nothing.
 inline fn Tty.accept_common(edit self, key: u8) -> Bool {
   require @input.allows_one()
   proved require @mode is :cooked
+  proved require @output.fits(max_echo_size + 4)
 
   if key == 0x7f {
     if not @input.pop_plain() { return false }
@@ -391,6 +397,7 @@ fn Tty.room_in_line(self) -> Int { @line.capacity() - @input.typed_size() }
 
 fn Tty.insert(edit self, key: u8) -> Outcome {
   require @mode is :cooked
+  proved require @output.fits(max_echo_size + 4)
 
   if @room_in_line() == 0 { return @refuse(:line) }
   if @room_for_text() <= 0 { return @refuse(:input) }
@@ -414,6 +421,7 @@ fn Tty.erase(edit self, extent: Extent) -> Outcome {
 
 fn Tty.finish_line(edit self, has_newline: Bool) -> Outcome {
   proved require @mode is :cooked
+  proved require @output.fits(max_echo_size + 4)
 
   if @input.room() == 0 { return @refuse(:input) }
   if has_newline {
@@ -429,6 +437,8 @@ fn Tty.finish_line(edit self, has_newline: Bool) -> Outcome {
 }
 
 fn Tty.interrupt(edit self, key: u8, signal: Signal) -> Outcome {
+  proved require key is 0x03 | 0x1c | 0x1a
+
   var is_echo_lost = false
   if @mode is :cooked {
     is_echo_lost = not @output.show_interrupt(key)
@@ -442,6 +452,8 @@ fn Tty.interrupt(edit self, key: u8, signal: Signal) -> Outcome {
 
 // Tells both the typist and the caller that a key didn't fit.
 fn Tty.refuse(edit self, buffer: Buffer) -> Outcome {
+  proved require @output.fits(max_echo_size + 4)
+
   @output.ring_bell()
   :full(buffer)
 }
@@ -449,6 +461,15 @@ fn Tty.refuse(edit self, buffer: Buffer) -> Outcome {
 // Sends a job's text, such as a prompt, to the screen. Each newline becomes CR LF. A half-typed
 // line is moved to the end of the text, so that it stays in one piece.
 pub fn Tty.write(edit self, text: Str) -> Written {
+  claim match result {
+    :all => @state() == (old @state()).after_write(text, @state().start_column)
+    :full(count) => count < text.size
+      and @state() == (old @state()).after_write(text.bytes[..count], @state().start_column)
+  }
+
+  // Text is only refused if there's no room for it, and a drained output always takes some.
+  claim if with_returns(text).size <= (old @state()).room_to_write() { result is :all }
+  claim if (old @state()).output.size == 0 and result is :full(count) { count >= 500 }
   claim never allocates
 
   typed = if @mode is :cooked { @input.typed() } else { [] }
@@ -459,6 +480,9 @@ pub fn Tty.write(edit self, text: Str) -> Written {
 
 // Moves the oldest bytes that are waiting for the screen to `into`, and returns how many.
 pub inline fn Tty.take_output(edit self, edit into: [u8]) -> Size {
+  spec waiting = (old @state()).output
+  claim result == min(waiting.size, into.size) and into == waiting[..result] + (old into)[result..]
+  claim @state() == State { ..old @state(), output: waiting[result..] }
   claim never allocates
 
   @output.drain(edit into)

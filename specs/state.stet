@@ -1,6 +1,8 @@
 // What each call does to a console, with no buffers or shortcuts. Only claims use this.
 
 import ../taxitty { Job, Mode, Reading }
+import ./columns { width_of }
+import ./echo { clean_echo, rub_outs, with_returns }
 import ./unread { Unread }
 
 pub spec data State {
@@ -8,6 +10,10 @@ pub spec data State {
   foreground: Job,
   mode: Mode = :cooked,
   unread: Unread,
+  // Where the half-typed line starts on the screen.
+  start_column: Int = 0,
+  // The bytes that the screen hasn't had yet, oldest first.
+  output: List<u8> = [],
   // When the raw read that's waiting will time out.
   deadline: Moment? = none,
 }
@@ -16,10 +22,31 @@ pub spec fn State.half_typed(self) -> [u8] {
   if @mode is :cooked { @unread.typed } else { [] }
 }
 
+spec fn State.line_width(self) -> Int { width_of(@half_typed(), @start_column) }
+
+spec fn State.cursor(self) -> Int { @start_column + @line_width() }
+
+// Four bytes are kept back for an interrupt's echo.
+pub spec fn State.output_room(self) -> Int { 32 * @line_capacity + 1024 - 4 - @output.size }
+
 pub spec fn State.in_mode(self, mode: Mode) -> State {
   has_raw_bytes = @mode is :raw(_) and @unread.typed.size > 0
   unread = if mode is :cooked and has_raw_bytes { @unread.after_finishing() } else { @unread }
-  State { ..self, mode, unread, deadline: none }
+  start_column = if mode is :raw(_) { @cursor() } else { @start_column }
+  State { ..self, mode, unread, start_column, deadline: none }
+}
+
+// A job's text has to leave room to rub the half-typed line out, and to echo it again at its
+// widest.
+pub spec fn State.room_to_write(self) -> Int {
+  @output_room() - 3 * @line_width() - 8 * @half_typed().size
+}
+
+// `column` is where the text leaves the cursor, which is only tested.
+pub spec fn State.after_write(self, text: [u8], column: Int) -> State {
+  if text.size == 0 { return self }
+  sent = rub_outs(@line_width()) + with_returns(text) + clean_echo(@half_typed(), column)
+  State { ..self, start_column: column, output: @output + sent }
 }
 
 // A timeout starts when the job first asks.
