@@ -237,6 +237,18 @@ pub inline fn Tty.press(edit self, key: u8) -> Outcome {
     }
   }
 
+  // Nobody gets stuck. Once the output has been collected, it has room for any key, and a line
+  // that's been started can be entered or erased.
+  claim if (old @state()).output.size == 0 { result != :full(:output) }
+  claim if key is '\r' | '\n' | 0x04 | 0x08 | 0x7f | 0x17 | 0x15 and (old @half_typed()).size > 0 {
+    result == :full(:output)
+      or (result is :accepted and @half_typed().size < (old @half_typed()).size)
+  }
+
+  // What's typed in raw mode, such as a card's number, is never shown.
+  claim if old @mode is :raw(_) { @state().output == (old @state()).output }
+
+  claim result == (old @state()).outcome(key) and @state() == (old @state()).after_key(key)
   claim never allocates
 
   // An empty output has room for any of these echoes.
@@ -268,6 +280,8 @@ pub inline fn Tty.press(edit self, key: u8) -> Outcome {
 
 // Handles any key, in any state. The shortcuts above only do what this would.
 fn Tty.press_any(edit self, key: u8) -> Outcome {
+  claim result == (old @state()).outcome(key) and @state() == (old @state()).after_key(key)
+
   match @mode {
     :cooked => @press_cooked(key)
     :raw(raw) => @press_raw(key, raw)
@@ -340,6 +354,11 @@ inline fn Tty.accept_common(edit self, key: u8) -> Bool {
   require @input.allows_one()
   proved require @mode is :cooked
   proved require @output.fits(max_echo_size + 4)
+  claim if result {
+    (old @state()).outcome(key) is :accepted and @state() == (old @state()).after_key(key)
+  } else {
+    @state() == old @state()
+  }
 
   if key == 0x7f {
     if not @input.pop_plain() { return false }
@@ -365,6 +384,7 @@ inline fn Tty.accept_common(edit self, key: u8) -> Bool {
 
 fn Tty.press_raw(edit self, key: u8, raw: Raw) -> Outcome {
   proved require @mode == :raw(raw)
+  claim result == (old @state()).outcome(key) and @state() == (old @state()).after_key(key)
 
   if keys.action(key) is :signal(signal) and not raw.passes_interrupts {
     return @interrupt(key, signal)
@@ -377,6 +397,7 @@ fn Tty.press_raw(edit self, key: u8, raw: Raw) -> Outcome {
 
 fn Tty.press_cooked(edit self, key: u8) -> Outcome {
   proved require @mode is :cooked
+  claim result == (old @state()).outcome(key) and @state() == (old @state()).after_key(key)
 
   has_room = @output.room() >= max_echo_size
   if has_room and @input.allows_one() and @accept_common(key) { return :accepted }

@@ -1,8 +1,9 @@
 // What each call does to a console, with no buffers or shortcuts. Only claims use this.
 
-import ../taxitty { Job, Mode, Reading }
-import ./columns { width_of }
-import ./echo { clean_echo, rub_outs, with_returns }
+import ../keys { Extent }
+import ../taxitty { Interrupt, Job, Mode, Outcome, Reading, Signal }
+import ./columns { kept_size, width_of }
+import ./echo { clean_echo, last_echo, rub_outs, with_returns }
 import ./unread { Unread }
 
 pub spec data State {
@@ -83,4 +84,96 @@ pub spec fn State.is_answer(self, reading: Reading, size: Int, now: Moment) -> B
 pub spec fn State.after_read(self, size: Int, now: Moment) -> State {
   if @must_wait(size, now) { return State { ..self, deadline: @deadline_at(now) } }
   State { ..self, unread: @unread.after_reading(size), deadline: none }
+}
+
+// The bindings are written again here, so that a slip in keys.stet isn't in the claims too.
+pub spec fn signal_of(key: u8, mode: Mode) -> Signal? {
+  match key {
+    _ if mode is :raw(raw) and raw.passes_interrupts => none
+    0x03 => :interrupt
+    0x1c => :quit
+    0x1a => :suspend
+    else => none
+  }
+}
+
+spec fn extent_of(key: u8) -> Extent? {
+  match key {
+    0x08 | 0x7f => :character
+    0x17 => :word
+    0x15 => :line
+    else => none
+  }
+}
+
+// What becomes of a key.
+pub spec fn State.outcome(self, key: u8) -> Outcome {
+  if signal_of(key, @mode) is some(signal) {
+    is_echo_lost = @mode is :cooked and @output_room() < 0
+    return :interrupted(Interrupt { job: @foreground, signal, is_echo_lost })
+  }
+
+  if @mode is :raw(_) { return @if_input_holds(1) }
+
+  // Every key needs room for the longest echo that a byte of text can have.
+  if @output_room() < 13 { return :full(:output) }
+  if extent_of(key) is some(extent) {
+    return if @output_room() < 3 * @erased_width(extent) { :full(:output) } else { :accepted }
+  }
+
+  if key is '\r' | '\n' | 0x04 { return @if_input_holds(1) }
+  if @unread.typed.size >= @line_capacity { :full(:line) } else { @if_input_holds(2) }
+}
+
+spec fn State.if_input_holds(self, size: Int) -> Outcome {
+  if @unread.room() >= size { :accepted } else { :full(:input) }
+}
+
+pub spec fn State.after_key(self, key: u8) -> State {
+  claim result.mode == @mode and result.foreground == @foreground
+
+  match @outcome(key) {
+    :accepted => @after_accepting(key)
+    :interrupted(_) => @after_interrupt(key)
+    :full(:output) => self
+    :full(_) => if @mode is :cooked { State { ..self, output: @output + [0x07] } } else { self }
+  }
+}
+
+spec fn State.after_accepting(self, key: u8) -> State {
+  if @mode is :raw(_) { return State { ..self, unread: @unread.after_typing([key]) } }
+  if extent_of(key) is some(extent) { return @after_erasing(extent) }
+  match key {
+    '\r' | '\n' => {
+      unread = @unread.after_typing(['\n']).after_finishing()
+      State { ..self, unread, start_column: 0, output: @output + ['\r', '\n'] }
+    }
+    0x04 => State { ..self, unread: @unread.after_finishing(), start_column: @cursor() }
+    else => @after_text([key], last_echo(@unread.typed + [key], @start_column))
+  }
+}
+
+pub spec fn State.after_text(self, text: [u8], shown: [u8]) -> State {
+  State { ..self, unread: @unread.after_typing(text), output: @output + shown }
+}
+
+spec fn State.surviving_text(self, extent: Extent) -> [u8] {
+  @unread.typed[..kept_size(@unread.typed, @start_column, extent)]
+}
+
+// Erasing backs up to where the surviving text would end, if nothing else had been typed.
+spec fn State.erased_width(self, extent: Extent) -> Int {
+  @line_width() - width_of(@surviving_text(extent), @start_column)
+}
+
+spec fn State.after_erasing(self, extent: Extent) -> State {
+  unread = @unread.with_typed(@surviving_text(extent))
+  State { ..self, unread, output: @output + rub_outs(@erased_width(extent)) }
+}
+
+spec fn State.after_interrupt(self, key: u8) -> State {
+  flushed = State { ..self, unread: Unread { capacity: @unread.capacity }, deadline: none }
+  if @mode is :raw(_) { return flushed }
+  if @output_room() < 0 { return State { ..flushed, start_column: @cursor() } }
+  State { ..flushed, start_column: 0, output: @output + ['^', key +% 64, '\r', '\n'] }
 }
