@@ -9,8 +9,9 @@ import ./input { Input, Rules }
 import ./keys { Extent, block_size }
 import ./line { Line, max_echo_size }
 import ./output { Output, fitting, one_rub_out, rub_out_size, tab_width }
+import ./specs/batches { accepts, after_keys, is_passed_on, leads_to }
 import ./specs/echo { with_returns }
-import ./specs/state { State }
+import ./specs/state { State, signal_of }
 import ./specs/unread { Unread }
 
 // Identifies a job. The numbers are yours to choose.
@@ -295,32 +296,63 @@ pub fn Tty.press_all(edit self, batch: [u8]) -> Stop? {
     sent.job == old @foreground
   }
 
+  spec start = old @state()
+  claim if result is some(stop) {
+    stop.at < batch.size
+      and stop.outcome is not :accepted
+      and accepts(start, batch, stop.at)
+      and stop.outcome == after_keys(start, batch, stop.at).outcome(batch[stop.at])
+      and @state() == after_keys(start, batch, stop.at + 1)
+  } else {
+    leads_to(start, batch, batch.size, @state())
+  }
+
+  // It never goes past an interrupt key, and signals if it stops at one.
+  claim every at in 0..(result?.at else batch.size) { signal_of(batch[at], start.mode) is none }
+  claim if result is some(stop) {
+    (stop.outcome is :interrupted(_)) == (signal_of(batch[stop.at], start.mode) is not none)
+  }
+
+  // Pasted text with no editing keys arrives once and in order, as far as it fits.
+  claim if (every key in batch { is_passed_on(key, start) })
+      and not (result is some(stop) and stop.outcome is :interrupted(_)) {
+    @pending() == (old self).pending() + batch[..(result?.at else batch.size)]
+  }
+
   claim never allocates
   claim terminates
 
   var at = 0
   while at < batch.size {
-    at += if @mode is :raw(raw) {
+    invariant leads_to(start, batch, at, @state())
+
+    count = if @mode is :raw(raw) {
       @accept_raw(batch[at..], raw)
     } else {
       @accept_cooked(batch[at..])
     }
 
+    proof batches.runs_join(start, batch, at, count)
+    at += count
     if at == batch.size { break }
+    proof batches.text_arrives_in_order(start, batch, at)
     outcome = @press_any(batch[at])
     if outcome is not :accepted { return Stop { at, outcome } }
     at += 1
   }
 
+  proof batches.text_arrives_in_order(start, batch, at)
   none
 }
 
 // Accepts the bytes at the start of `batch` that fit and don't interrupt, and returns how many.
 fn Tty.accept_raw(edit self, batch: [u8], raw: Raw) -> Size {
   proved require @mode == :raw(raw)
+  claim leads_to(old @state(), batch, result, @state())
 
   fits = batch.first_items(@input.room())
   count = if raw.passes_interrupts { fits.size } else { fits.find_in_or_end(keys.signals) }
+  proof batches.raw_run_is_copied(@state(), batch, count)
   @input.extend(fits[..count])
   count
 }
@@ -328,18 +360,25 @@ fn Tty.accept_raw(edit self, batch: [u8], raw: Raw) -> Size {
 // Accepts the common keys at the start of `batch`, while they're sure to fit, and returns how many.
 fn Tty.accept_cooked(edit self, batch: [u8]) -> Size {
   proved require @mode is :cooked
+  claim leads_to(old @state(), batch, result, @state())
 
   var at: Size = 0
   while at < batch.size and @input.allows_one() {
+    invariant leads_to(old @state(), batch, at, @state())
+
     // This is room for a block, and then for any one key.
     if @output.room() < block_size + max_echo_size { break }
     if at + block_size < batch.size and @input.allowed() > block_size {
       block = batch[at..at + block_size]
       count = keys.plain_count(block)
       proof @line.plain_keys_need_no_record(@input.unread().typed, block[..count])
+      proof batches.plain_run_is_copied(@state(), batch[at..], count)
+      proof batches.runs_join(old @state(), batch, at, count)
+      prove batch[at..][..count] == block[..count]
       @input.push_block(block, count)
       @output.push_block(block, count)
       at += count
+      prove leads_to(old @state(), batch, at, @state())
     }
 
     if not @accept_common(batch[at]) { break }

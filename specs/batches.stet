@@ -1,0 +1,97 @@
+// What a batch does, which is what its keys do one at a time. Only claims use this.
+
+import ./state { State, signal_of }
+
+// The console after the first `count` keys of a batch.
+pub spec fn after_keys(start: State, batch: [u8], count: Int) -> State {
+  require 0 <= count <= batch.size
+  decreases count
+  claim result.mode == start.mode and result.foreground == start.foreground
+
+  if count == 0 {
+    start
+  } else {
+    after_keys(start, batch, count - 1).after_key(batch[count - 1])
+  }
+}
+
+// Whether each of those keys is accepted in its turn.
+pub spec fn accepts(start: State, batch: [u8], count: Int) -> Bool {
+  require 0 <= count <= batch.size
+  decreases count
+  claim if result {
+    every at in 0..count { signal_of(batch[at], start.mode) is none }
+  }
+
+  if count == 0 { return true }
+  accepts(start, batch, count - 1)
+    and after_keys(start, batch, count - 1).outcome(batch[count - 1]) is :accepted
+}
+
+// Whether the first `count` keys are all accepted, and take the console from `start` to `end`.
+pub spec fn leads_to(start: State, batch: [u8], count: Int, end: State) -> Bool {
+  0 <= count <= batch.size
+    and accepts(start, batch, count)
+    and end == after_keys(start, batch, count)
+}
+
+// Whether an accepted key is passed to the reader as it is.
+pub spec fn is_passed_on(key: u8, start: State) -> Bool {
+  start.mode is :raw(_) or key is not '\r' | 0x04 | 0x08 | 0x7f | 0x17 | 0x15
+}
+
+pub proof fn text_arrives_in_order(start: State, batch: [u8], count: Int) {
+  require 0 <= count <= batch.size, accepts(start, batch, count)
+  decreases count
+  claim if (every at in 0..count { is_passed_on(batch[at], start) }) {
+    after_keys(start, batch, count).unread.bytes() == start.unread.bytes() + batch[..count]
+  }
+
+  if count > 0 {
+    text_arrives_in_order(start, batch, count - 1)
+    key_arrives_last(after_keys(start, batch, count - 1), batch[count - 1])
+  }
+}
+
+proof fn key_arrives_last(start: State, key: u8) {
+  claim if start.outcome(key) is :accepted and is_passed_on(key, start) {
+    start.after_key(key).unread.bytes() == start.unread.bytes() + [key]
+  }
+}
+
+pub proof fn runs_join(start: State, batch: [u8], at: Int, count: Int) {
+  require 0 <= at, 0 <= count, at + count <= batch.size
+  decreases count
+
+  spec middle = after_keys(start, batch, at)
+  claim after_keys(start, batch, at + count) == after_keys(middle, batch[at..], count)
+  claim accepts(start, batch, at + count)
+    == (accepts(start, batch, at) and accepts(middle, batch[at..], count))
+
+  if count > 0 { runs_join(start, batch, at, count - 1) }
+}
+
+pub proof fn raw_run_is_copied(start: State, batch: [u8], count: Int) {
+  require start.mode is :raw(_), 0 <= count <= batch.size, count <= start.unread.room()
+  require every at in 0..count { signal_of(batch[at], start.mode) is none }
+  decreases count
+  claim leads_to(start, batch, count, start.after_text(batch[..count], []))
+
+  if count > 0 {
+    raw_run_is_copied(start, batch, count - 1)
+    prove batch[..count] == batch[..count - 1] + [batch[count - 1]]
+  }
+}
+
+pub proof fn plain_run_is_copied(start: State, batch: [u8], count: Int) {
+  require start.mode is :cooked, 0 <= count <= batch.size, count < start.unread.room()
+  require start.unread.typed.size + count <= start.line_capacity, count + 13 <= start.output_room()
+  require every at in 0..count { batch[at] is ' '..='~' }
+  decreases count
+  claim leads_to(start, batch, count, start.after_text(batch[..count], batch[..count]))
+
+  if count > 0 {
+    plain_run_is_copied(start, batch, count - 1)
+    prove batch[..count] == batch[..count - 1] + [batch[count - 1]]
+  }
+}
