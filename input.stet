@@ -39,6 +39,9 @@ pub type Input {
   claim @line_count - Int(@is_first_started) + Int(@tail > @start) <= @capacity
   claim @later_sizes.bit_count() > 2 * @capacity
 
+  // `allowed` can't overflow.
+  claim @limit >= -0xff
+
   // The marks never go stale.
   claim every pub method {
     if (old self).has_fresh_marks() { @has_fresh_marks() }

@@ -4,7 +4,7 @@
 
 import unicode
 import ./keys { Extent, is_plain }
-import ./output { Output, rub_out_size, tab_width }
+import ./output { Output, advance, rub_out_size, tab_width }
 import ./specs/columns { character_start, kept_size, last_start, run_start, width_of, widths_of }
 import ./specs/echo as echoes { clean_echo, last_echo, rub_outs, with_returns }
 
@@ -96,6 +96,8 @@ inline fn Line.set_width(edit self, at: Size, width: u8) {
 }
 
 fn Line.width_at(self, text: [u8], at: Size) -> u8 {
+  proved require at < text.size, text.size <= @capacity()
+
   if is_plain(text[at]) { 1 } else { @widths[at] }
 }
 
@@ -160,7 +162,7 @@ pub inline fn Line.add_tab(edit self, text: [u8]) -> u8 {
   }
 
   at = text.size
-  column: Size = @start_column + at + @extra_width
+  column = u64(@start_column + at + @extra_width)
   width = u8(tab_width - column % tab_width)
   @set_width(at, width)
   proof unfold @measures(text + ['\t'])
@@ -284,15 +286,19 @@ fn Line.run_before(self, text: [u8], end: Size, is_blank: Bool) -> Size {
   start
 }
 
-// How many columns the whole line takes, if it has `size` bytes.
-fn Line.width(self, size: Size) -> Size { size + @extra_width }
+// How many columns the whole line takes.
+fn Line.width(self, text: [u8]) -> Size {
+  proved require @measures(text)
+
+  text.size + @extra_width
+}
 
 // How many columns the line takes from `start` on.
 pub fn Line.width_from(self, text: [u8], start: Size) -> Size {
   proved require @measures(text), @can_cut(text, start)
   claim result == width_of(text, @start_column) - width_of(text[..start], @start_column)
 
-  if start == 0 { return @width(text.size) }
+  if start == 0 { return @width(text) }
   var width = 0
   proof unfold @measures(text)
   proof columns.cut_keeps_widths(text, @start_column, start)
@@ -321,7 +327,11 @@ pub fn Line.erase(edit self, text: [u8], start: Size, width: Size, edit output: 
 }
 
 // The most output that moving the line past a job's text can cause. No byte is wider than a tab.
-pub fn Line.redraw_size(self, size: Size) -> Int { @width(size) * rub_out_size + size * tab_width }
+pub fn Line.redraw_size(self, text: [u8]) -> Int {
+  proved require @measures(text)
+
+  @width(text) * rub_out_size + text.size * tab_width
+}
 
 // Puts a job's message where the line is, and types the line again after it.
 pub fn Line.redraw_after(edit self, text: [u8], message: Str, edit output: Output) {
@@ -333,7 +343,7 @@ pub fn Line.redraw_after(edit self, text: [u8], message: Str, edit output: Outpu
   claim output.follows(old output, erased + with_returns(message) + clean_echo(text, @start_column))
   claim @measures(text)
 
-  if not text.is_empty() { @erase(text, 0, @width(text.size), edit output) }
+  if not text.is_empty() { @erase(text, 0, @width(text), edit output) }
   @start_column = output.write(message, @start_column)
   spec written = output
   for at in 0..text.size {
@@ -351,7 +361,7 @@ pub fn Line.forget(edit self, text: [u8]) {
   proved require @measures(text)
   claim @measures([]) and @start_column == old @start_column + width_of(text, old @start_column)
 
-  @start_column += @width(text.size)
+  @start_column = advance(@start_column, @width(text))
   @extra_width = 0
 }
 

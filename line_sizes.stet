@@ -46,6 +46,8 @@ pub fn LineSizes.new(capacity: Size) -> LineSizes {
 
 // Returns the place that's `distance` bits after `place`.
 fn after(words: [u64], place: Size, distance: Size) -> Size {
+  proved require place + distance < 2 * words.size * 64
+
   at = place + distance
   if at < words.size * 64 { at } else { at - words.size * 64 }
 }

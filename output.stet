@@ -351,22 +351,31 @@ pub fn Output.write(edit self, text: Str, start_column: Size) -> Size {
   // Only the last row decides where the cursor ends up.
   proof echoes.row_is_sent_as_it_is(row)
   @extend(row.bytes)
-  column += plain_size
+  column = advance(column, plain_size)
   for c in row[plain_size..].chars {
     column = match c {
-      ' '..='~' => column + 1
+      ' '..='~' => advance(column, 1)
       '\r' => 0
-      '\t' => column + tab_width - column % tab_width
+      '\t' => advance(column, tab_width - column % tab_width)
       '\u{8}' => max(column - 1, 0)
-      else => column + unicode.char_width(c)
+      else => advance(column, unicode.char_width(c))
     }
   }
 
   column
 }
 
+// Returns the column that's `width` to the right of `column`.
+pub inline fn advance(column: Size, width: Size) -> Size {
+  Size.of(column + width) else row_is_too_long()
+}
+
+// The one panic that isn't ruled out. It takes petabytes of output with no new row.
+pub fn row_is_too_long() -> never { panic("a row has more than 2^56 columns") }
+
 // Returns the longest start of `text` that `write` can send in `room` bytes.
 pub fn fitting(text: Str, room: Int) -> Str {
+  proved require room > -(1 << 62)
   claim text.starts_with(result) and (result.size == 0 or with_returns(result).size <= room)
   claim if with_returns(text).size <= room { result == text }
   claim result.size >= min(text.size, room / 2 - 3)

@@ -5,10 +5,13 @@
 
 pub module
 
+// A panic would stop every console in the office, so each index and sum has to be proved safe.
+must only panic explicitly
+
 import ./input { Input, Rules }
 import ./keys { Extent, block_size }
 import ./line { Line, max_echo_size }
-import ./output { Output, fitting, one_rub_out, rub_out_size, tab_width }
+import ./output { Output, fitting, one_rub_out, row_is_too_long, rub_out_size, tab_width }
 import ./specs/batches { accepts, after_keys, is_passed_on, leads_to }
 import ./specs/echo { with_returns }
 import ./specs/state { State, signal_of }
@@ -156,6 +159,7 @@ spec fn Tty.state(self) -> State {
 
 // Makes a console, and allocates all the memory that it will ever use.
 pub fn Tty.new(foreground: Job, sizes: Sizes = Sizes {}) -> Tty {
+  claim never panics
   claim result.state()
     == State { line_capacity: sizes.line, foreground, unread: Unread { capacity: sizes.input } }
 
@@ -182,6 +186,8 @@ pub fn Tty.set_foreground(edit self, job: Job) {
   claim @state() == State { ..old @state(), foreground: job, deadline: none }
   claim @foreground == job
   claim never allocates
+  claim never panics
+  claim terminates
 
   @foreground = job
   @cancel_read()
@@ -192,6 +198,8 @@ pub fn Tty.set_foreground(edit self, job: Job) {
 pub fn Tty.set_mode(edit self, mode: Mode) {
   claim @state() == (old @state()).in_mode(mode)
   claim never allocates
+  claim never panics except [row_is_too_long]
+  claim terminates
 
   match mode {
     :cooked => {
@@ -211,6 +219,7 @@ pub fn Tty.set_mode(edit self, mode: Mode) {
 
 // The line that's being typed, which no job can read yet.
 pub fn Tty.half_typed(self) -> [u8] {
+  claim never panics
   claim result == @state().half_typed()
 
   if @mode is :cooked { @input.typed() } else { [] }
@@ -251,6 +260,8 @@ pub inline fn Tty.press(edit self, key: u8) -> Outcome {
 
   claim result == (old @state()).outcome(key) and @state() == (old @state()).after_key(key)
   claim never allocates
+  claim never panics except [row_is_too_long]
+  claim terminates
 
   // An empty output has room for any of these echoes.
   if @output.is_empty() {
@@ -320,6 +331,7 @@ pub fn Tty.press_all(edit self, batch: [u8]) -> Stop? {
   }
 
   claim never allocates
+  claim never panics except [row_is_too_long]
   claim terminates
 
   var at = 0
@@ -531,9 +543,11 @@ pub fn Tty.write(edit self, text: Str) -> Written {
   claim if with_returns(text).size <= (old @state()).room_to_write() { result is :all }
   claim if (old @state()).output.size == 0 and result is :full(count) { count >= 500 }
   claim never allocates
+  claim never panics except [row_is_too_long]
+  claim terminates
 
   typed = if @mode is :cooked { @input.typed() } else { [] }
-  part = fitting(text, @output.room() - @line.redraw_size(typed.size))
+  part = fitting(text, @output.room() - @line.redraw_size(typed))
   if not part.is_empty() { @line.redraw_after(typed, part, edit @output) }
   if part.size == text.size { :all } else { :full(part.size) }
 }
@@ -544,6 +558,8 @@ pub inline fn Tty.take_output(edit self, edit into: [u8]) -> Size {
   claim result == min(waiting.size, into.size) and into == waiting[..result] + (old into)[result..]
   claim @state() == State { ..old @state(), output: waiting[result..] }
   claim never allocates
+  claim never panics
+  claim terminates
 
   @output.drain(edit into)
 }
@@ -574,6 +590,8 @@ pub inline fn Tty.read(edit self, job: Job, edit into: [u8], now: Moment) -> Rea
   }
 
   claim never allocates
+  claim never panics
+  claim terminates
 
   if job != @foreground { return :background }
   if not @input.is_ready() and now.micros() < @due and into.size >= @enough {
@@ -618,6 +636,8 @@ fn Tty.read_raw(edit self, raw: Raw, edit into: [u8], now: Moment) -> Reading {
 pub fn Tty.cancel_read(edit self) {
   claim @state() == State { ..old @state(), deadline: none }
   claim never allocates
+  claim never panics
+  claim terminates
 
   (@deadline, @due) = (none, first_due(@mode))
 }
