@@ -339,6 +339,7 @@ pub fn Line.redraw_after(edit self, text: [u8], message: Str, edit output: Outpu
   proved require output.fits(
     3 * width_of(text, @start_column) + with_returns(message).size + 8 * text.size
   )
+  claim @start_column == echoes.column_after(message, old @start_column)
   spec erased = rub_outs(width_of(text, old @start_column))
   claim output.follows(old output, erased + with_returns(message) + clean_echo(text, @start_column))
   claim @measures(text)

@@ -3,7 +3,7 @@
 
 import unicode
 import ./keys { block_size }
-import ./specs/echo as echoes { blanks, rub_outs, with_returns }
+import ./specs/echo as echoes { blanks, column_after, rub_outs, with_returns }
 
 pub const tab_width = 8
 
@@ -330,12 +330,14 @@ pub fn Output.ring_bell(edit self) {
 // Sends a job's text, which starts at `start_column`, and returns the column that it ends at.
 pub fn Output.write(edit self, text: Str, start_column: Size) -> Size {
   proved require @fits(with_returns(text).size)
+  claim result == column_after(text, start_column)
   claim @waiting() == old @waiting() + with_returns(text)
 
   var row = text, column = start_column, plain_size = text.bytes.skip(0, keys.plain)
   while plain_size < row.size {
     invariant @capacity == old @capacity
     invariant @waiting() + with_returns(row) == old @waiting() + with_returns(text)
+    invariant column_after(row, column) == column_after(text, start_column)
     invariant 0 <= plain_size <= row.size and every at in 0..plain_size { row[at] is ' '..='~' }
 
     end = plain_size + row.bytes[plain_size..].find_or_end('\n')
@@ -343,6 +345,7 @@ pub fn Output.write(edit self, text: Str, start_column: Size) -> Size {
     proof echoes.row_is_sent_as_it_is(row.bytes[..end])
     prove row.bytes == row.bytes[..end] + ['\n'] + row.bytes[end + 1..]
     prove with_returns(row) == row.bytes[..end] + ['\r', '\n'] + with_returns(row.bytes[end + 1..])
+    proof echoes.newline_resets_column(row, column, end)
     @extend(row.bytes[..end])
     @new_row()
     (row, column, plain_size) = (row[end + 1..], 0, 0)
@@ -351,18 +354,28 @@ pub fn Output.write(edit self, text: Str, start_column: Size) -> Size {
   // Only the last row decides where the cursor ends up.
   proof echoes.row_is_sent_as_it_is(row)
   @extend(row.bytes)
+  proof echoes.plain_bytes_take_a_column_each(row, column, plain_size)
   column = advance(column, plain_size)
   for c in row[plain_size..].chars {
-    column = match c {
-      ' '..='~' => advance(column, 1)
-      '\r' => 0
-      '\t' => advance(column, tab_width - column % tab_width)
-      '\u{8}' => max(column - 1, 0)
-      else => advance(column, unicode.char_width(c))
-    }
+    invariant every byte in _rest.bytes { byte != '\n' }
+    invariant column_after(_rest, column) == column_after(text, start_column)
+
+    column = next_column(c, column)
   }
 
   column
+}
+
+inline fn next_column(c: Char, column: Size) -> Size {
+  claim c == '\n' or result == echoes.column_after_point(Int(c), column)
+
+  match c {
+    ' '..='~' => advance(column, 1)
+    '\r' => 0
+    '\t' => advance(column, tab_width - column % tab_width)
+    '\u{8}' => max(column - 1, 0)
+    else => advance(column, unicode.char_width(c))
+  }
 }
 
 // Returns the column that's `width` to the right of `column`.

@@ -534,9 +534,9 @@ fn Tty.refuse(edit self, buffer: Buffer) -> Outcome {
 // line is moved to the end of the text, so that it stays in one piece.
 pub fn Tty.write(edit self, text: Str) -> Written {
   claim match result {
-    :all => @state() == (old @state()).after_write(text, @state().start_column)
-    :full(count) => count < text.size
-      and @state() == (old @state()).after_write(text.bytes[..count], @state().start_column)
+    :all => @state() == (old @state()).after_write(text)
+    :full(count) =>
+      count < text.size and @state() == (old @state()).after_write(text.bytes[..count])
   }
 
   // Text is only refused if there's no room for it, and a drained output always takes some.

@@ -1,5 +1,6 @@
 // The bytes that the screen is sent. Only claims use this.
 
+import unicode
 import ./columns { last_shown, last_start, width_of }
 
 // The echo of the last byte of `text`, in a line that starts at `column`.
@@ -49,6 +50,60 @@ pub spec fn rub_outs(count: Int) -> [u8] {
 // A job's text, with CR LF for each newline.
 pub spec fn with_returns(text: [u8]) -> [u8] {
   text.flat_map(byte => if byte == '\n' { ['\r', '\n'] } else { [byte] })
+}
+
+// Where a job's text leaves the cursor, if it starts at `column`.
+pub spec fn column_after(text: [u8], column: Int) -> Int {
+  decreases text.size
+
+  if text.size == 0 { return column }
+  if not utf8_whole(text, 0) { return column_after(text[1..], column) }
+  column_after(text[utf8_width(text[0])..], column_after_point(utf8_point(text, 0), column))
+}
+
+pub spec fn column_after_point(point: Int, column: Int) -> Int {
+  opaque
+
+  match point {
+    0x20..=0x7e => column + 1
+    0x0a | 0x0d => 0
+    0x09 => (column / 8 + 1) * 8
+    0x08 => max(column - 1, 0)
+    else => if Char.of(u32.wrap(point)) is some(c) {
+      column + unicode.char_width(c)
+    } else {
+      column
+    }
+  }
+}
+
+pub proof fn newline_resets_column(text: [u8], column: Int, at: Int) {
+  require 0 <= at < text.size, text[at] == '\n'
+  decreases at
+  claim column_after(text, column) == column_after(text[at + 1..], 0)
+
+  if at > 0 {
+    size = if utf8_whole(text, 0) { utf8_width(text[0]) } else { 1 }
+    next = if utf8_whole(text, 0) {
+      column_after_point(utf8_point(text, 0), column)
+    } else {
+      column
+    }
+
+    newline_resets_column(text[size..], next, at - size)
+    prove text[size..][at - size + 1..] == text[at + 1..]
+  }
+}
+
+pub proof fn plain_bytes_take_a_column_each(text: [u8], column: Int, count: Int) {
+  require 0 <= count <= text.size, every at in 0..count { text[at] is ' '..='~' }
+  decreases count
+  claim column_after(text, column) == column_after(text[count..], column + count)
+
+  if count > 0 {
+    plain_bytes_take_a_column_each(text[1..], column + 1, count - 1)
+    prove text[1..][count - 1..] == text[count..]
+  }
 }
 
 pub proof fn returns_at_most_double(text: [u8]) {

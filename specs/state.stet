@@ -3,7 +3,7 @@
 import ../keys { Extent }
 import ../taxitty { Interrupt, Job, Mode, Outcome, Reading, Signal }
 import ./columns { kept_size, width_of }
-import ./echo { clean_echo, last_echo, rub_outs, with_returns }
+import ./echo { clean_echo, column_after, last_echo, rub_outs, with_returns }
 import ./unread { Unread }
 
 pub spec data State {
@@ -43,9 +43,9 @@ pub spec fn State.room_to_write(self) -> Int {
   @output_room() - 3 * @line_width() - 8 * @half_typed().size
 }
 
-// `column` is where the text leaves the cursor, which is only tested.
-pub spec fn State.after_write(self, text: [u8], column: Int) -> State {
+pub spec fn State.after_write(self, text: [u8]) -> State {
   if text.size == 0 { return self }
+  column = column_after(text, @start_column)
   sent = rub_outs(@line_width()) + with_returns(text) + clean_echo(@half_typed(), column)
   State { ..self, start_column: column, output: @output + sent }
 }
