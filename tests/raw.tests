@@ -30,6 +30,29 @@ test "a read ends at its timeout with what has arrived, and the next starts afre
   expect desk.read() == "<timed out>"
 }
 
+test "a read ends at the very microsecond, even if the clock has gone back or is far from 1970" {
+  var desk = raw_desk(Raw { enough: 2, timeout: 100ms })
+  desk.now += each(-10_000, 0, 10_000) * 365 * 24h
+  expect desk.read() == "<waiting 100 ms>"
+  desk.now -= 1s
+  expect desk.read() == "<waiting 1100 ms>"
+  desk.now += 1100ms - 1us
+  expect desk.read() == "<waiting 0 ms>"
+  desk.now += 1us
+  expect desk.read() == "<timed out>"
+}
+
+test "the longest timeout doesn't wrap round into the past" {
+  var desk = raw_desk(Raw { timeout: Duration.from_ms(Int.max_value()) })
+  for _ in 0..3 {
+    desk.now += 5000 * 365 * 24h
+    expect desk.read().starts_with("<waiting ")
+  }
+
+  desk.enter("a")
+  expect desk.read() == "a"
+}
+
 test "a timeout of zero never waits" {
   var desk = raw_desk(Raw { enough: 4, timeout: 0s })
   expect desk.read() == "<timed out>"
