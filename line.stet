@@ -47,11 +47,6 @@ pub spec fn Line.measures(self, text: [u8]) -> Bool {
 pub proof fn Line.plain_key_needs_no_record(self, text: [u8], key: u8) {
   require @measures(text), key is ' '..='~', text.size < @capacity()
   claim @measures(text + [key])
-
-  columns.lone_byte_adds_width(text + [key], @start_column)
-  prove (text + [key])[..text.size] == text
-  unfold @measures(text)
-  unfold @measures(text + [key])
 }
 
 pub proof fn Line.plain_keys_need_no_record(self, text: [u8], run: [u8]) {
@@ -60,21 +55,13 @@ pub proof fn Line.plain_keys_need_no_record(self, text: [u8], run: [u8]) {
   decreases run.size
   claim @measures(text + run)
 
-  if run.size > 0 {
-    @plain_keys_need_no_record(text, run[..run.size - 1])
-    @plain_key_needs_no_record(text + run[..run.size - 1], run[run.size - 1])
-    prove text + run[..run.size - 1] + [run[run.size - 1]] == text + run
-  }
+  if run.size > 0 { @plain_keys_need_no_record(text, run[..run.size - 1]) }
 }
 
 pub proof fn Line.plain_erase_needs_no_record(self, text: [u8]) {
   require @measures(text), text.size > 0, text[text.size - 1] is ' '..='~'
   claim @measures(text[..text.size - 1])
   claim kept_size(text, @start_column, :character) == text.size - 1
-
-  columns.lone_byte_adds_width(text, @start_column)
-  unfold @measures(text)
-  unfold @measures(text[..text.size - 1])
 }
 
 // Whether `text` can be cut at `at` without splitting a character or parting it from its accents.
@@ -111,17 +98,12 @@ pub fn Line.echo(edit self, text: [u8], edit output: Output) {
 
   at = text.size - 1
   byte = text[at]
-  prove text[..at] + [byte] == text
-  proof if byte is ' '..='~' { @plain_key_needs_no_record(text[..at], byte) }
   match byte {
     ' '..='~' => output.push(byte)
     '\t' => output.push_spaces(@add_tab(text[..at]))
     0..=0x1f | 0x7f => {
       output.push_control(byte)
-      proof columns.lone_byte_adds_width(text, @start_column)
-      proof unfold @measures(text[..at])
       @set_width(at, 2)
-      proof unfold @measures(text)
     }
     else => @echo_high_byte(text, edit output)
   }
@@ -139,11 +121,8 @@ pub fn Line.echo_high_byte(edit self, text: [u8], edit output: Output) {
   if last_character(text) is some((c, size)) {
     @replace_placeholders(text, c, size, edit output)
   } else {
-    proof columns.lone_byte_adds_width(text, @start_column)
-    proof unfold @measures(text[..text.size - 1])
     @set_width(text.size - 1, 1)
     output.push(placeholder)
-    proof unfold @measures(text)
   }
 }
 
@@ -155,17 +134,10 @@ pub inline fn Line.add_tab(edit self, text: [u8]) -> u8 {
   claim @measures(text + ['\t']) and @start_column == old @start_column
   claim result == 8 - (@start_column + width_of(text, @start_column)) % 8
 
-  proof {
-    columns.lone_byte_adds_width(text + ['\t'], @start_column)
-    prove (text + ['\t'])[..text.size] == text
-    unfold @measures(text)
-  }
-
   at = text.size
   column = u64(@start_column + at + @extra_width)
   width = u8(tab_width - column % tab_width)
   @set_width(at, width)
-  proof unfold @measures(text + ['\t'])
   width
 }
 
@@ -255,7 +227,6 @@ fn Line.character_before(self, text: [u8], end: Size) -> Size {
 
   var start = end - 1
   spec widths = widths_of(text, @start_column)
-  proof unfold @measures(text)
   while @width_at(text, start) == 0 {
     invariant 0 <= start < end
       and character_start(widths, start + 1) == character_start(widths, end)
@@ -302,11 +273,7 @@ pub fn Line.width_from(self, text: [u8], start: Size) -> Size {
   var width = 0
   proof unfold @measures(text)
   proof columns.cut_keeps_widths(text, @start_column, start)
-  for at in start..text.size {
-    invariant width == widths_of(text, @start_column)[start..at].sum()
-
-    width += @width_at(text, at)
-  }
+  for at in start..text.size { width += @width_at(text, at) }
 
   width
 }
@@ -319,11 +286,9 @@ pub fn Line.erase(edit self, text: [u8], start: Size, width: Size, edit output: 
   claim output.follows(old output, rub_outs(width))
   claim @measures(text[..start]) and @start_column == old @start_column
 
-  proof unfold @measures(text)
   proof columns.cut_keeps_widths(text, @start_column, start)
   output.rub_out(width)
   @extra_width -= width - (text.size - start)
-  proof unfold @measures(text[..start])
 }
 
 // The most output that moving the line past a job's text can cause. No byte is wider than a tab.
@@ -349,10 +314,8 @@ pub fn Line.redraw_after(edit self, text: [u8], message: Str, edit output: Outpu
   spec written = output
   for at in 0..text.size {
     invariant output.follows(written, clean_echo(text[..at], @start_column))
-    invariant @measures(text[..at]) and @capacity() == old @capacity()
 
     proof echoes.clean_echo_is_short(text[..at + 1], @start_column)
-    prove text[..at + 1][..at] == text[..at]
     @echo(text[..at + 1], edit output)
   }
 }

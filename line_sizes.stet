@@ -70,7 +70,6 @@ inline fn set_bit(edit words: [u64], place: Size) {
     is_set(words, at) == (at == place or is_set(old words, at))
   }
 
-  proof one_bit_changes(words[place / 64], place % 64)
   words[place / 64] |= u64(1) << (place % 64)
 }
 
@@ -80,7 +79,6 @@ inline fn flip_bit(edit words: [u64], place: Size) {
     is_set(words, at) == ((at == place) != is_set(old words, at))
   }
 
-  proof one_bit_changes(words[place / 64], place % 64)
   words[place / 64] ^= u64(1) << (place % 64)
 }
 
@@ -106,7 +104,6 @@ pub fn LineSizes.pop(edit self) -> Size {
 
   // The ring may start and end in the same word, which is then looked at twice.
   for _pass in 0..=@words.size {
-    invariant identical(self, old self)
     invariant size <= @queue[0] and place < @words.size * 64
     invariant size == distance_to(@head, place, @words.size * 64)
     invariant size + @head % 64 == 64 * _pass + place % 64
@@ -135,24 +132,7 @@ pub fn LineSizes.clear(edit self, count: Size) {
   proved require count == @queue.size
   claim @queue.size == 0 and @bit_count() == old @bit_count()
 
-  for _done in 0..count {
-    invariant @queue.size == count - _done and @bit_count() == old @bit_count()
-
-    _ = @pop()
-  }
-}
-
-proof fn one_bit_changes(word: u64, bit: Int) {
-  require 0 <= bit < 64
-  claim every k in 0..64 {
-    has_bit(word | (u64(1) <<% bit), k) == (k == bit or has_bit(word, k))
-  }
-
-  claim every k in 0..64 {
-    has_bit(word ^ (u64(1) <<% bit), k) == ((k == bit) != has_bit(word, k))
-  }
-
-  claim u64(1) <<% bit == 1 << bit
+  for _ in 0..count { _ = @pop() }
 }
 
 proof fn lowest_bit_from(word: u64, bit: Int) {
@@ -185,10 +165,7 @@ proof fn pushed_line_ends_at(queue: [Int], size: Int, at: Int) {
   claim ends_line(queue + [size], at)
     == (ends_line(queue, at) or at == queue.sum() + queue.size + size)
 
-  if queue.size > 0 {
-    pushed_line_ends_at(queue[1..], size, at - queue[0] - 1)
-    prove (queue + [size])[1..] == queue[1..] + [size]
-  }
+  if queue.size > 0 { pushed_line_ends_at(queue[1..], size, at - queue[0] - 1) }
 }
 
 proof fn popped_line_ends(queue: [Int]) {

@@ -158,16 +158,11 @@ inline fn store_echo(edit into: [u8], echo: u64, size: Size) {
 
   word = into.load_le64(0)
   merged = (word & kept_bytes[size]) | echo
-  proof loaded_word_has_bytes(into, 0)
   prove every k in 0..8 {
     byte_of(merged, k) == if k < size { byte_of(echo, k) } else { byte_of(word, k) }
-  } by {
-    cases size
   }
 
   into.store_le64(0, merged)
-  prove every k in 0..8 { into[k] == byte_of(merged, k) }
-  prove every k in 0..8 { bytes_of(echo)[k] == byte_of(echo, k) }
 }
 
 fn Output.drain_buffer(edit self, edit into: [u8]) -> Size {
@@ -284,10 +279,6 @@ pub inline fn Output.rub_out(edit self, columns: Size) {
   @make_room(size + 8)
   spec before = self
   for at in 0..size by 2 * rub_out_size {
-    invariant @head == before.head
-      and @tail == before.tail
-      and @held == buffered
-      and @capacity == before.capacity
     invariant @bytes.size == before.bytes.size and @bytes[..@tail] == before.bytes[..@tail]
     invariant every i in 0..at {
       @bytes[@tail + i] == if i % 3 == 1 { ' ' } else { 8 }
@@ -335,7 +326,6 @@ pub fn Output.write(edit self, text: Str, start_column: Size) -> Size {
 
   var row = text, column = start_column, plain_size = text.bytes.skip(0, keys.plain)
   while plain_size < row.size {
-    invariant @capacity == old @capacity
     invariant @waiting() + with_returns(row) == old @waiting() + with_returns(text)
     invariant column_after(row, column) == column_after(text, start_column)
     invariant 0 <= plain_size <= row.size and every at in 0..plain_size { row[at] is ' '..='~' }
@@ -399,7 +389,6 @@ pub fn fitting(text: Str, room: Int) -> Str {
   for at, byte in text.bytes {
     invariant left == room - with_returns(text.bytes[..at]).size and (at == 0 or left >= 0)
 
-    proof echoes.returns_at_most_double(text.bytes[..at + 1])
     left -= if byte == '\n' { 2 } else { 1 }
     if left < 0 { return text.first_bytes(at) }
   }

@@ -474,7 +474,6 @@ fn Tty.insert(edit self, key: u8) -> Outcome {
   if @room_in_line() == 0 { return @refuse(:line) }
   if @room_for_text() <= 0 { return @refuse(:input) }
   @input.push(key)
-  prove @input.unread().typed[..@input.unread().typed.size - 1] == old @input.unread().typed
   @line.echo(@input.typed(), edit @output)
   :accepted
 }

@@ -47,16 +47,7 @@ pub proof fn text_arrives_in_order(start: State, batch: [u8], count: Int) {
     after_keys(start, batch, count).unread.bytes() == start.unread.bytes() + batch[..count]
   }
 
-  if count > 0 {
-    text_arrives_in_order(start, batch, count - 1)
-    key_arrives_last(after_keys(start, batch, count - 1), batch[count - 1])
-  }
-}
-
-proof fn key_arrives_last(start: State, key: u8) {
-  claim if start.outcome(key) is :accepted and is_passed_on(key, start) {
-    start.after_key(key).unread.bytes() == start.unread.bytes() + [key]
-  }
+  if count > 0 { text_arrives_in_order(start, batch, count - 1) }
 }
 
 pub proof fn runs_join(start: State, batch: [u8], at: Int, count: Int) {
@@ -77,10 +68,7 @@ pub proof fn raw_run_is_copied(start: State, batch: [u8], count: Int) {
   decreases count
   claim leads_to(start, batch, count, start.after_text(batch[..count], []))
 
-  if count > 0 {
-    raw_run_is_copied(start, batch, count - 1)
-    prove batch[..count] == batch[..count - 1] + [batch[count - 1]]
-  }
+  if count > 0 { raw_run_is_copied(start, batch, count - 1) }
 }
 
 pub proof fn plain_run_is_copied(start: State, batch: [u8], count: Int) {
@@ -90,8 +78,5 @@ pub proof fn plain_run_is_copied(start: State, batch: [u8], count: Int) {
   decreases count
   claim leads_to(start, batch, count, start.after_text(batch[..count], batch[..count]))
 
-  if count > 0 {
-    plain_run_is_copied(start, batch, count - 1)
-    prove batch[..count] == batch[..count - 1] + [batch[count - 1]]
-  }
+  if count > 0 { plain_run_is_copied(start, batch, count - 1) }
 }

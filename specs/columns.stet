@@ -121,11 +121,7 @@ pub proof fn cut_keeps_widths(text: [u8], column: Int, end: Int) {
   decreases text.size
   claim widths_of(text[..end], column) == widths_of(text, column)[..end]
 
-  if 0 < end < text.size {
-    prove end <= last_start(text)
-    cut_keeps_widths(text[..last_start(text)], column, end)
-    prove text[..last_start(text)][..end] == text[..end]
-  }
+  if 0 < end < text.size { cut_keeps_widths(text[..last_start(text)], column, end) }
 }
 
 // A byte that doesn't complete a character leaves the earlier widths as they were.
@@ -150,13 +146,6 @@ pub proof fn partial_character_widths(text: [u8], column: Int, end: Int) {
 
   if end > start {
     partial_character_widths(text, column, end - 1)
-    prove last_start(text[..end]) == end - 1 and text[end - 1] >= 0x80 by {
-      unfold last_start(text)
-      unfold last_start(text[..end])
-    }
-
-    lone_byte_adds_width(text[..end], column)
-    prove text[..end][..end - 1] == text[..end - 1]
-    prove widths == widths_of(text[..end - 1], column) + [1]
+    prove last_start(text[..end]) == end - 1 and text[end - 1] >= 0x80
   }
 }

@@ -91,7 +91,6 @@ pub proof fn newline_resets_column(text: [u8], column: Int, at: Int) {
     }
 
     newline_resets_column(text[size..], next, at - size)
-    prove text[size..][at - size + 1..] == text[at + 1..]
   }
 }
 
@@ -102,7 +101,6 @@ pub proof fn plain_bytes_take_a_column_each(text: [u8], column: Int, count: Int)
 
   if count > 0 {
     plain_bytes_take_a_column_each(text[1..], column + 1, count - 1)
-    prove text[1..][count - 1..] == text[count..]
   }
 }
 
@@ -110,10 +108,7 @@ pub proof fn returns_at_most_double(text: [u8]) {
   decreases text.size
   claim text.size <= with_returns(text).size <= 2 * text.size
 
-  if text.last() is some(last) {
-    returns_at_most_double(text[..text.size - 1])
-    prove with_returns(text) == with_returns(text[..text.size - 1]) + with_returns([last])
-  }
+  if text.last() is some(last) { returns_at_most_double(text[..text.size - 1]) }
 }
 
 pub proof fn row_is_sent_as_it_is(row: [u8]) {
@@ -139,13 +134,5 @@ proof fn partial_character_echo(text: [u8], column: Int, end: Int) {
   spec start = last_start(text)
   claim clean_echo(text[..end], column).size == clean_echo(text[..start], column).size + end - start
 
-  if end > start {
-    partial_character_echo(text, column, end - 1)
-    prove last_start(text[..end]) == end - 1 and text[end - 1] >= 0x80 by {
-      unfold last_start(text)
-      unfold last_start(text[..end])
-    }
-
-    prove text[..end][..end - 1] == text[..end - 1]
-  }
+  if end > start { partial_character_echo(text, column, end - 1) }
 }
