@@ -58,6 +58,7 @@ pub spec fn Input.unread(self) -> Unread {
   }
 }
 
+// Whether `limit` and `ready_at` agree with the rules and with what's unread.
 pub spec fn Input.has_fresh_marks(self) -> Bool {
   end = @tail + @unread().room() - @rules.kept_back
   @limit == min(min(@start + @rules.max_typed, end), @bytes.size)

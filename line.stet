@@ -44,6 +44,7 @@ pub spec fn Line.measures(self, text: [u8]) -> Bool {
     }
 }
 
+// These three let the shortcuts for printable ASCII leave the line alone.
 pub proof fn Line.plain_key_needs_no_record(self, text: [u8], key: u8) {
   require @measures(text), key is ' '..='~', text.size < @capacity()
   claim @measures(text + [key])

@@ -135,6 +135,7 @@ pub fn LineSizes.clear(edit self, count: Size) {
   for _ in 0..count { _ = @pop() }
 }
 
+// Shifting a word and counting its trailing zeros finds the next 1.
 proof fn lowest_bit_from(word: u64, bit: Int) {
   require 0 <= bit < 64
 
@@ -150,6 +151,7 @@ proof fn lowest_bit_from(word: u64, bit: Int) {
   }
 }
 
+// A new size adds one 1, after all the others.
 proof fn pushed_line_ends(queue: [Int], size: Int) {
   require size >= 0, every other in queue { other >= 0 }
   claim every at in 0..1 << 34 {
@@ -168,6 +170,7 @@ proof fn pushed_line_ends_at(queue: [Int], size: Int, at: Int) {
   if queue.size > 0 { pushed_line_ends_at(queue[1..], size, at - queue[0] - 1) }
 }
 
+// Removing the oldest size leaves the later bits as they were.
 proof fn popped_line_ends(queue: [Int]) {
   require queue.size > 0, every other in queue { other >= 0 }
   claim every at in 0..1 << 34 {

@@ -122,6 +122,7 @@ pub type Tty {
     @due == never_due and @deadline is none
   }
 
+  // A read only starts its timeout once the finished lines have been read.
   claim if @deadline is not none { not @input.has_line() }
 
   // A half-typed line fits its buffer, and the input has room for its newline.
@@ -258,6 +259,7 @@ pub inline fn Tty.press(edit self, key: u8) -> Outcome {
   // What's typed in raw mode, such as a card's number, is never shown.
   claim if old @mode is :raw(_) { @state().output == (old @state()).output }
 
+  // This gives the exact rules for refusing a key, echoing it and erasing.
   claim result == (old @state()).outcome(key) and @state() == (old @state()).after_key(key)
   claim never allocates
   claim never panics except [row_is_too_long]
@@ -307,6 +309,7 @@ pub fn Tty.press_all(edit self, batch: [u8]) -> Stop? {
     sent.job == old @foreground
   }
 
+  // The keys up to the stop do just what they would one at a time.
   spec start = old @state()
   claim if result is some(stop) {
     stop.at < batch.size
@@ -404,7 +407,7 @@ fn Tty.accept_cooked(edit self, batch: [u8]) -> Size {
 inline fn Tty.accept_common(edit self, key: u8) -> Bool {
   require @input.allows_one()
   proved require @mode is :cooked
-  proved require @output.fits(max_echo_size + 4)
+  proved require @output.room() >= max_echo_size
   claim if result {
     (old @state()).outcome(key) is :accepted and @state() == (old @state()).after_key(key)
   } else {
@@ -469,7 +472,7 @@ fn Tty.room_in_line(self) -> Int { @line.capacity() - @input.typed_size() }
 
 fn Tty.insert(edit self, key: u8) -> Outcome {
   require @mode is :cooked
-  proved require @output.fits(max_echo_size + 4)
+  proved require @output.room() >= max_echo_size
 
   if @room_in_line() == 0 { return @refuse(:line) }
   if @room_for_text() <= 0 { return @refuse(:input) }
@@ -492,7 +495,7 @@ fn Tty.erase(edit self, extent: Extent) -> Outcome {
 
 fn Tty.finish_line(edit self, has_newline: Bool) -> Outcome {
   proved require @mode is :cooked
-  proved require @output.fits(max_echo_size + 4)
+  proved require @output.room() >= max_echo_size
 
   if @input.room() == 0 { return @refuse(:input) }
   if has_newline {
@@ -523,7 +526,7 @@ fn Tty.interrupt(edit self, key: u8, signal: Signal) -> Outcome {
 
 // Tells both the typist and the caller that a key didn't fit.
 fn Tty.refuse(edit self, buffer: Buffer) -> Outcome {
-  proved require @output.fits(max_echo_size + 4)
+  proved require @output.room() >= max_echo_size
 
   @output.ring_bell()
   :full(buffer)
@@ -532,6 +535,7 @@ fn Tty.refuse(edit self, buffer: Buffer) -> Outcome {
 // Sends a job's text, such as a prompt, to the screen. Each newline becomes CR LF. A half-typed
 // line is moved to the end of the text, so that it stays in one piece.
 pub fn Tty.write(edit self, text: Str) -> Written {
+  // The screen is sent just the part of the text that the caller is told of.
   claim match result {
     :all => @state() == (old @state()).after_write(text)
     :full(count) =>
@@ -553,6 +557,7 @@ pub fn Tty.write(edit self, text: Str) -> Written {
 
 // Moves the oldest bytes that are waiting for the screen to `into`, and returns how many.
 pub inline fn Tty.take_output(edit self, edit into: [u8]) -> Size {
+  // The screen gets the oldest bytes, as many as fit, and just those are removed.
   spec waiting = (old @state()).output
   claim result == min(waiting.size, into.size) and into == waiting[..result] + (old into)[result..]
   claim @state() == State { ..old @state(), output: waiting[result..] }
@@ -583,6 +588,7 @@ pub inline fn Tty.read(edit self, job: Job, edit into: [u8], now: Moment) -> Rea
   claim @half_typed() == old @half_typed()
   claim if result is :waiting(some(deadline)) { now < deadline }
 
+  // This says exactly when a read waits, where a line ends and when the time is up.
   claim if job == old @foreground {
     (old @state()).is_answer(result, into.size, now)
       and @state() == (old @state()).after_read(into.size, now)

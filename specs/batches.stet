@@ -50,6 +50,7 @@ pub proof fn text_arrives_in_order(start: State, batch: [u8], count: Int) {
   if count > 0 { text_arrives_in_order(start, batch, count - 1) }
 }
 
+// A batch can be handled a piece at a time.
 pub proof fn runs_join(start: State, batch: [u8], at: Int, count: Int) {
   require 0 <= at, 0 <= count, at + count <= batch.size
   decreases count
@@ -62,6 +63,7 @@ pub proof fn runs_join(start: State, batch: [u8], at: Int, count: Int) {
   if count > 0 { runs_join(start, batch, at, count - 1) }
 }
 
+// These two are why `press_all` may copy a run of keys at once.
 pub proof fn raw_run_is_copied(start: State, batch: [u8], count: Int) {
   require start.mode is :raw(_), 0 <= count <= batch.size, count <= start.unread.room()
   require every at in 0..count { signal_of(batch[at], start.mode) is none }
