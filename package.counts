@@ -9,28 +9,29 @@
 =booking_text#c6f45215 258ea292 131072 fd0980585b79000180cb1084cd71840001830001841b7488540c870001860001871b7484bb3483000080
 =hash#a4070518 cc39ad25 1048576 0001801b748ca96a8c000080
 @./input
-=Input_clear#5a904780 98f1d27a 2048 0001801b7480c64101d75e80000101bb348083f58033f880000080
+=Input_clear#5a904780 61716262 2048 1b748077b401d75e80000101bb348083f58033f880000080
 =Input_extend#60475ffe daa98b1d 1024 54c880585b0182c780
 =Input_finish_line#74adb92b a65130a4 131072 10dd80f0808077b47693a280226080000101bb348083f58033f801000080000001
 =Input_has_line#8ac69445 580693b2 2097152 c7c680
 =Input_new#ab9bebed 64b71baa 256 ec2880000101bb348083f58033f880000080
 =Input_push#ecd25787 0f0d5727 131072 10dd80585b01430180
-=Input_read_line#9d300362 a372632d 131072 62cf8000018044e77acb1080cb10807b1f8054c880585b76000180d75e80000101bb348083f58033f880000080000001000001
+=Input_read_line#9d300362 9d37a5b2 131072 62cf8000018044e77a31bc8054c880585b76000180cb1080cb1080226080000101bb348083f58033f880000080000001000001
 =Input_read_raw#cb6cab5c 3a6965bf 262144 e5678000018044e701d75e80000101bb348083f58033f880000080
 =Input_room#dcb5c5be 1c401505 131072 a0a380000101bb348042c980
 =Input_set_rules#34fad838 b2e30e4f 262144 d75e80000101bb348083f58033f880000080
 =Input_truncate#40f72826 ddb0f0f7 32768 f9e580
-=Input_typed#145fb4a7 00000000 262144 000080
+=Input_typed#145fb4a7 00000000 524288 000080
+=Input_typed_size#9292d06b b8fe6473 32768 42c980
 @./keys
 =action#fe1e6ddb a256f900 131072 000b8000007f00000100007700007b000075000074000001000001000001
 @./line
 =Line_capacity#d8c483ce 00000000 131072 000080
 =Line_character_before#36feae89 4df5ba71 262144 f08080cb10808e3f80f08001000080000001
-=Line_echo#5267c56e 8bd47f4d 262144 70f680cb1080cad98000010110dd800001807ac90154c880585b014e998000018010dd7834a277ffa9770001777ac90154c877585b014e9977000001cb1074cb107410dd747c3801585b74000174000178000080
-=Line_echo_high_byte#715ee3a0 2b9d911c 65536 321680cb108270f682cb10821b7480bb348010dd80bd7c7f77b47d00017f10dd80cb107dffa17d000001cad97f00017e10dd790001797ac90154c879585b014e997900017f000080
-=Line_erase#4d91fedd 6fe6658b 32768 b56e8086b98000017a7ac98054c880585b010001801b7486306b86bb3485bf5980000001
-=Line_forget#aedf1f65 56297d26 65536 7e3480b78280000001
-=Line_redraw_after#70b4ff9d f0a8a007 262144 10dd8043af75585b80cb108112167fbb347f000080
+=Line_echo#5267c56e 7720c441 262144 70f680cb1080cad98000010110dd800001807ac90154c880585b014e998000018010dd78517d770001777ac90154c877585b014e9977cb1074cb107410dd747c3801585b74000174000178000080
+=Line_echo_high_byte#715ee3a0 590a3135 65536 103080cb108270f682cb10821b7480bb348010dd80bd7c7f77b47d00017f10dd80cb107dffa17d000001c76d7f00017e10dd790001797ac90154c879585b014e997900017f000080
+=Line_erase#4d91fedd 7c688af8 32768 b56e8086b98000017a7ac98054c880585b010001801b7486306b86bb3485c47080000001
+=Line_forget#aedf1f65 3e9d7f98 65536 ca808000018000010110dd800000802a3201
+=Line_redraw_after#70b4ff9d 1e79588d 262144 10dd8043af75585b801b7481bcc37f000080
 =Line_redraw_size#dfa0e27a 2195611e 262144 c71680
 =Line_replace_placeholders#69a87f89 bd4c1b32 32768 7bd28000017b7ac97f54c880585b010001801b7480306b80bb34013f7e801b74830ca581cb1080cb1080cb1080cb108010dd8010dd8010dd80cb1080cb107fcb1080cb107fcb1080cdcb0100018000018000018000028010dd8010dd01cad90100010110dd010001014ec50154c801585b014e99010001015e9280000080
 =Line_restart#10e670d1 00000000 131072 000080
@@ -40,32 +41,33 @@
 =Line_width_at#def53e4c 475cb8ac 262144 ecd580000080cacd78
 =Line_width_from#c48c0274 25c627d6 32768 10dd802a327a0001801b748541eb84000080
 @./line_sizes
-=LineSizes_after#ba009f49 cef78f20 32768 e777800000803d5801b78201000001
-=LineSizes_pop#8b66616d 707eaec7 4096 000180cb108212d98223bf803ae58093a2826b928214b4801b7480bb3480000001000001
-=LineSizes_push#ada05adb 7f59381d 4096 3bb080
+=LineSizes_pop#8b66616d 0efcf5a7 4096 000180cb108212d98223bf803ae580f49b82287c801b7480bb3480000001
+=LineSizes_push#ada05adb 224a07cd 4096 b9e080
+=after#a7bb28f0 cef78f20 32768 e777800000803d5801b78201000001
 @./output
 =Output_drain_buffer#4a48b8eb 77c4d73a 524288 10dd800001807ac901e56780000180000080
 =Output_extend#3006d50c 105bfa5a 524288 10dd8000017e7ac97e54c880585b0182c780
 =Output_push_control#ff1b0186 3d2cea59 2048 b0cd8000018010dd010001017ac90154c801585b014e9901000080
 =Output_show_interrupt#0a1308fb e6086364 2048 10dd80f080014ec580765180000001abc38000010110dd800001017ac98054c880585b014e9980000080
-=Output_write#46295b54 4f816f5f 262144 10dd801b748057ce8000010100028046ba8034508057ce80000101000280c64180bb34010001010001801b7481abc37f00017f00017546ba7fabc37f00010110dd7f00017f7ac90154c87f585b014e997fbb347f7e3480cdcb80abc380cb107bcb107b93a27bcdcb7b00000110dd0110dd01a38e01cdcb0100000110dd01725d017e3401cdcb0100010100010100010100017b000001000080000001
+=Output_write#46295b54 f01c1103 262144 10dd801b748057ce8000010100028046ba8034508057ce80000101000280c64180bb34010001010001801b7481abc37f00017f00017546ba7fabc37f00010110dd7f00017f7ac90154c87f585b014e997fbb347fca808000018000010110dd80000180abc380cb107bcb107b2acb7b00017b00010110dd7b00017b2a320110dd0100010110dd01fc8d0100010100010110dd010001012a320110dd01725d01ca800100010100010110dd0100010100017b2a32010000802a3201
 =fitting#a408a8ca aec18088 262144 d710800000800001011b740110dd01a1fe012a3201bb3401000001
 @./taxitty
-=Tty_accept_cooked#47aaaaca f54539c3 32768 0001801b74871b748610dd86f080864ec57d76518634508654c885bb34851b748d6bdc8d38b987e0408df1cd850001847ac97d54c885585b0152e18510dd8610dd83992883f0808300017600028310dd830001837ac90154c883585b014e998300017610dd8587ec81ffa9810001817ac90154c881585b01e844810000010fce8591e48400010110dd840001847ac90154c884585b014e9984000184cb10804c117d00018400018500018600017e000286bb3486000080
+=Tty_accept_cooked#47aaaaca 5766d6f7 32768 0001801b74871b748610dd86f080864ec57d76518634508654c885bb34851b748d6bdc8d38b987e0408df1cd850001847ac97d54c885585b0152e18510dd8610dd83992883f0808300017600028310dd830001837ac90154c883585b014e998300017610dd852e10810001817ac90154c881585b01e844810fce8591e48400010110dd840001847ac90154c884585b014e9984000184cb10804c117d00018400018500018600017e000286bb3486000080
 =Tty_accept_raw#8a0a776f 6f773180 1024 ae8880000101abc3800001010001800001802a3280
-=Tty_cancel_read#f6666e3b dda2e69d 524288 10dd8010dd7f000080
-=Tty_erase#162d15b7 afbe31b4 32768 fd0980f0807a4ec580d65d8000000170f680a4b780000001
-=Tty_finish_line#c584e4de 8d8dc369 131072 abc3802a3201000280abc38000018010dd7a00017a7ac90154c87a585b014e997a585b8077b4012a3280
-=Tty_interrupt#eff59ab2 1837a109 2048 10dd80ee128077b401585b8000018030fd80
-=Tty_press#3f19fad3 da8c9506 16777216 10dd8010dd80a3b87710dd77992877f0807700016a00027700007700016a1b74800fce80df008010dd77a3b87687ec767b57760000010001742a3274
+=Tty_cancel_read#f6666e3b 4f99c18e 262144 2a3280
+=Tty_erase#162d15b7 fa1cac98 32768 fd0980f0807a4ec580d65d800000011d3980
+=Tty_finish_line#c584e4de 8666f0fa 131072 abc3802a3201000280abc38000018010dd7a00017a7ac90154c87a585b014e997a585b8043af012a3280
+=Tty_interrupt#eff59ab2 041ac112 2048 10dd80ee128043af01585b8000018030fd80
+=Tty_press#3f19fad3 3f61875f 16777216 10dd8010dd80a3b87710dd77992877f0807700016a00027700007700016a1b74800fce80df008010dd77a3b8765a58760001742a3274
 =Tty_press_all#c07ec354 a02a4cca 16384 0001801b748310dd83585b79585b8246ba838d2681bb3481000001000080
 =Tty_press_any#4455772a 88e450cd 262144 0003802a32802a3201000001
-=Tty_press_cooked#c78d60ec 72fbcc05 262144 10dd80f080794ec580f11f801b748010dd8010dd76992876f0800100017600027610dd010001017ac90154c801585b014e990100017610dd8087ec01ffa9010001017ac90154c801585b01e844010000010fce8091e40100010110dd010001017ac90154c801585b014e9901000101cb10804c117d00017d00017d00017d00017f00028000007dabc37f2a327200027f10dd7f2f9f0110dd7f2a327e10dd7b2a320110dd7b2a327b000001000001
+=Tty_press_cooked#c78d60ec e247bbb9 262144 10dd80f080794ec580f11f801b748010dd8010dd76992876f0800100017600027610dd010001017ac90154c801585b014e990100017610dd802e10010001017ac90154c801585b01e844010fce8091e40100010110dd010001017ac90154c801585b014e9901000101cb10804c117d00017d00017d00017d00017f00028000007dabc37f2a327200027f10dd7f2f9f0110dd7f2a327e10dd7b2a320110dd7b2a327b000001000001
 =Tty_read#781eabfd 3e09fc7a 16777216 a3b880000001cb10801b7480909d800000802a3277
 =Tty_read_any#787a4392 d59dc929 524288 3e8080abc37b00000100007b00037f0000012a327f000001
 =Tty_read_raw#7ed573b7 7d6116c4 524288 10dd8010dd7f4c9d7fcb108086767f0002801b747f00007fc9197d00000100007d
 =Tty_set_foreground#0526986b 4f99c18e 4096 2a3280
-=Tty_set_mode#09926bb4 6bcd6681 262144 00038010dd7d54c87c585b78ba8a7d10dd7f77b47c5c0f7f2a3280000001
+=Tty_set_mode#09926bb4 49ca0839 262144 00038010dd7d54c87c585b78ba8a7d10dd7f43af7c5c0f7f2a3280000001
 =Tty_take_output#82a19f2f 73f65feb 16777216 1b74801b74804d828010dd7a1b7479585b76549f79000080
 =Tty_write#c51c1c65 f5dafb10 262144 10dd80585b7d00017f10dd80f080014ec580ec9e80585b8010dd80000080000001
 =cooked_rules#56fd0c2a a6cece4b 131072 93a280b78280000001
+=first_due#b89e2943 1ae5ed76 524288 10dd8010dd7f00007f00007c
