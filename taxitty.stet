@@ -179,6 +179,8 @@ pub fn Tty.new(foreground: Job, sizes: Sizes = Sizes {}) -> Tty {
 // The input keeps a byte back for the newline, so that a line which has been started can always be
 // entered. That also means that what's half typed is never enough to read.
 fn cooked_rules(line_size: Size) -> Rules {
+  proved require line_size < 1 << 32
+
   Rules { max_typed: line_size, kept_back: 1, enough: line_size + 1 }
 }
 
