@@ -37,6 +37,7 @@ pub const block_size = 16
 pub inline fn plain_count(block: [u8]) -> Size {
   require block.size == block_size
   claim result <= block_size and every at in 0..result { block[at] is ' '..='~' }
+  claim result == block_size or block[result] is not ' '..='~'
 
   others = masks.bitmask_x16(i => not is_plain(block[i]))
   (u32(others) | (1 << block_size)).trailing_zeros()
