@@ -24,6 +24,7 @@
 - The input keeps a byte back for the newline, so a line that's been started can always be entered.
 - As many unread ends of file and lines as the input has bytes also fill it.
 - A raw read doesn't wait for more bytes than the reader's buffer or the input can hold.
+- A raw read's deadline is a fixed time, so if the clock goes back, the read waits that much longer.
 - An interrupt, a change of mode and a change of foreground each restart a raw read's timeout.
 - In cooked mode, an interrupt is echoed as `^C` or the like, and starts a new row. It doesn't throw
   away output. If the output is too full to show it, the caller is told, and it works all the same.

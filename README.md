@@ -102,26 +102,46 @@ stet build bench/busy.stet -o tmp/busy --profile --for-package -- tmp/busy 20000
 
 ## What's proved
 
-These hold for every call that returns.
+specs/ describes a console with no buffers or shortcuts. Each call is proved to give just the answer
+and have just the effect that's written there, for any sizes, keys and times. In particular:
 
-- A signal names the foreground job, and only `set_foreground` changes which that is. A background
-  job reads nothing. `press` signals for every active interrupt key, however full the buffers are,
-  and for no other key.
-- A byte of text that `press` accepts goes behind all the others, and one that it refuses leaves them
-  as they were. Erasing only shortens the half-typed line, and an interrupt leaves no unread bytes.
-- A read takes the oldest bytes and removes just those. Writing, collecting output and changing the
-  mode or the foreground never add, lose or reorder input.
-- Once a console is made, using it never allocates.
+- **Input.** Accepted bytes reach the reader once and in order, unless they're erased or flushed by
+  an interrupt. Writing, collecting output and changing the mode or the foreground never add, lose
+  or reorder any.
+- **Batches.** `press_all` does what `press` would on each key, up to the first that isn't accepted.
+  It never goes past an active interrupt key.
+- **Signals.** Every active interrupt key signals, however full the buffers are, and no other key
+  does. A signal names the foreground job, and only `set_foreground` changes which that is. A
+  background job reads nothing.
+- **Full buffers.** A key is refused just when the line, the input or the output has no room for it,
+  and what was typed is left as it was. In cooked mode, every key but an interrupt needs at least 17
+  free bytes of output. An output that's been collected has room for any key, and for 500 bytes of a
+  job's text. A line that's been started can then always be entered or erased.
+- **Reads.** A read gets as much of the oldest line as fits, or its end of file, and never any of a
+  half-typed line. It waits only if there's no line. A raw read ends once enough bytes have come or
+  its time is up, and no sooner. `:bytes` is never 0, and the rest of the buffer is left alone.
+- **Editing.** Each erase key takes off just the last character, word or line. It rubs out back to
+  the column where the surviving text would end if it had been typed cleanly, counting the prompt,
+  tabs, wide characters and accents.
+- **Output.** The bytes of each echo and each write are just those in specs/, and `take_output` gives
+  them once and in order. Nothing is echoed in raw mode.
+- **Memory.** No buffer holds more than its stated size, and using a console never allocates.
+- **Panics.** Every call that changes a console ends, and no call panics, unless a row of the screen
+  grows past 2^56 columns or you break one of the rules that are checked at run time.
+
+The proofs stop at the bytes that are sent, and have no model of a screen. They share
+`unicode.char_width` and `is_unsafe_to_print` with the code, so they don't show that those suit your
+screen. They assume the claims of Stet's own libraries, and that there's memory for a new console.
+
+## What's checked at run time
+
+A call panics if a reader's buffer is empty, or if a size, `enough` or a timeout is out of its range.
 
 ## What's only tested
 
-Random sessions are compared with a plain model and a simulated screen, for:
-
-- how the echo looks, and how much each key erases
-- when a read is ready or times out, and where lines and ends of file fall
-- that a key is refused only when a buffer is full
-
-The package is also compared with its plain, untuned version in tests/plain/, for every answer and
-every byte of output. `press_all` is tested to have the same effect as `press` on each key. That no
-buffer is overrun is checked at run time, as are the ranges of sizes and timeouts and that a
-reader's buffer isn't empty.
+- **How the screen looks.** Random sessions on a simulated screen check that an edited line looks
+  as though it had been typed cleanly, with lines of up to about 700 bytes, typed or pasted.
+- **That specs/ says what was meant.** The same sessions are compared with a separate model, in
+  tests/model.tests. The package is also compared with its untuned version in tests/plain/.
+- **The full-size loads, and importing the package,** by the scripts in test/. They check answers and
+  not times, so a shortcut that was never taken would only show in the benchmarks.
