@@ -19,6 +19,15 @@ pub fn Desk.enter(edit self, keys: [u8]) {
 
 pub fn Desk.write(edit self, text: Str) { expect @tty.write(text) == :all }
 
+// Writes text of any length, and collects the output whenever it's full.
+pub fn Desk.write_in_pieces(edit self, text: Str) {
+  var rest = text
+  while @tty.write(rest) is :full(count) {
+    _ = @flush()
+    rest = rest[count..]
+  }
+}
+
 // Returns what the foreground job reads, or in angle brackets why it got nothing.
 pub fn Desk.read(edit self, size: Size = 4096) -> Text {
   var buffer = List.filled(size, u8(0))

@@ -3,7 +3,13 @@
 import unicode
 
 // Each cell holds a character and its accents. The right half of a wide character is empty.
-pub data Screen { rows_above: Text = "", cells: List<Text> = [], column: Int = 0 }
+pub data Screen {
+  rows_above: Text = "",
+  cells: List<Text> = [],
+  column: Int = 0,
+  // An escape sequence, such as one that sets a color, runs to the next letter and isn't shown.
+  is_in_escape: Bool = false,
+}
 
 pub fn Screen.show(edit self, text: Str) {
   for c in text.chars {
@@ -16,6 +22,8 @@ pub fn Screen.show(edit self, text: Str) {
         @rows_above.add("{@cells.join("").trim_end()}\n")
         @cells.clear()
       }
+      '\u{1b}' => @is_in_escape = true
+      _ if @is_in_escape => @is_in_escape = c is not 'a'..='z' | 'A'..='Z'
       else => @put(c)
     }
 

@@ -46,3 +46,14 @@ test "a drained output has room for a job's text beside the widest possible line
   desk.write("cab 7 is free\n")
   expect desk.picture() == "cab 7 is free\n{" ".repeat(8 * line)}|"
 }
+
+test "a half-typed line doesn't damage a report that's too long for the output" {
+  row = each("cab 7 is free\r\n", "cab 7 is \u{1b}[32mfree\u{1b}[0m\n")
+  heading = "=".repeat(each(0..24))
+  var desk = Desk(Sizes { line: 16, input: 32 })
+  desk.enter("12 High St")
+  desk.write_in_pieces("{heading}\n{row.repeat(150)}")
+  rows = desk.picture().lines().map(shown => Text(shown))
+  expect rows.filter(shown => shown != "cab 7 is free") == [heading, "12 High St|"]
+  expect rows.size == 152
+}
