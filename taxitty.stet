@@ -547,6 +547,12 @@ pub fn Tty.write(edit self, text: Str) -> Written {
   // Text is only refused if there's no room for it, and a drained output always takes some.
   claim if with_returns(text).size <= (old @state()).room_to_write() { result is :all }
   claim if (old @state()).output.size == 0 and result is :full(count) { count >= 500 }
+
+  // Nothing that's typed can land inside a row of up to 1,000 bytes, since one is never cut.
+  claim if result is :full(count) and count > 0 and text[count - 1] != '\n' {
+    text.size > 1000 and every at in 0..max(count, 1001) { text[at] != '\n' }
+  }
+
   claim never allocates
   claim never panics except [row_is_too_long]
   claim terminates

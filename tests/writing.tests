@@ -1,3 +1,4 @@
+import random { Rng }
 import taxitty { Sizes }
 import ./desk { Desk }
 
@@ -56,4 +57,59 @@ test "a half-typed line doesn't damage a report that's too long for the output" 
   rows = desk.picture().lines().map(shown => Text(shown))
   expect rows.filter(shown => shown != "cab 7 is free") == [heading, "12 High St|"]
   expect rows.size == 152
+}
+
+const scraps: List<Text> = [
+  "cab 7",
+  "at the docks",
+  "東京",
+  "e\u{301}",
+  "\t",
+  "\r",
+  "\u{8}\u{8}",
+  "\u{1b}[1;32m",
+]
+
+// Returns rows of under 1,000 bytes that go back over themselves and change color, and a prompt.
+fn any_report(edit rng: Rng) -> Text {
+  var report = ""
+  while report.size < 5000 {
+    for _ in 0..rng.below([8, 80][rng.below(2)]) { report.add(scraps[rng.below(scraps.size)]) }
+    report.add(["\n", "\r\n"][rng.below(2)])
+  }
+
+  report + "\u{1b}[1mcab>\u{1b}[0m "
+}
+
+test "a report looks the same however far the screen lags, whatever is typed meanwhile" (
+  seed: u64,
+) {
+  var rng = random.new(seed), sent = 0
+  report = any_report(edit rng)
+  var slow = Desk(Sizes { line: 16, input: 32 }), shown = List<u8>()
+  while slow.tty.write(report[sent..]) is :full(count) {
+    sent += count
+    var buffer = List.filled(rng.below([40, 2000][rng.below(2)]), u8(0))
+    shown.extend(buffer[..slow.tty.take_output(edit buffer)])
+    for key in ["a", "St", "\t", "\u{7f}"][rng.below(4)].bytes { _ = slow.press(key) }
+  }
+
+  var roomy = Desk(), buffer = [u8(0); 2000]
+  shown.extend(buffer[..slow.tty.take_output(edit buffer)])
+  slow.screen.show(shown.utf8_lossy())
+  roomy.write(report)
+  roomy.enter(slow.tty.half_typed())
+  expect slow.picture() == roomy.picture()
+}
+
+test "a row that's too long for the output keeps its CR LF, its colors and its overstrikes" {
+  ending = each("\r\n", "\u{1b}[1;32mfree\u{1b}[0m\n", "7\u{8}7\n")
+  text = "x".repeat(each(1400..1430)) + ending
+  var desk = Desk(Sizes { line: 16, input: 32 }), roomy = Desk()
+  desk.enter("12 High St")
+  _ = desk.flush()
+  desk.write_in_pieces(text)
+  roomy.write(text)
+  roomy.enter("12 High St")
+  expect desk.picture() == roomy.picture()
 }
