@@ -31,4 +31,6 @@
 - A half-typed line stays on the screen after a change to raw mode, and can't be edited any more.
 - Any job may write, and its newlines become CR LF in both modes. Escape sequences are passed on, but
   count as text when the next tab stop is worked out.
+- A job's row that doesn't fit waits until more than 1,000 bytes of it do. It's then cut before the
+  last CR, backspace or escape among them, if there is one.
 - If a job leaves the cursor on top of its own text, typing covers that, and erasing leaves blanks.

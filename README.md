@@ -72,6 +72,9 @@ By default a line holds 512 bytes and all unread input 2,048, which `Sizes` chan
 After `:full(:output)`, collect the output and press the key again. After `:full(:line)` or
 `:full(:input)`, drop the key and carry on, so that it doesn't hold up an erase or an interrupt.
 
+If a job's text doesn't fit, `write` takes the whole rows that do, which may be none. Collect the
+output, and write the rest. Only a row of more than 1,000 bytes may be cut.
+
 The screen has to understand backspace, CR and LF. Its rows mustn't wrap, and each character takes
 the columns that `unicode.char_width` gives.
 
@@ -115,8 +118,10 @@ and have just the effect that's written there, for any sizes, keys and times. In
   background job reads nothing.
 - **Full buffers.** A key is refused just when the line, the input or the output has no room for it,
   and what was typed is left as it was. In cooked mode, every key but an interrupt needs at least 17
-  free bytes of output. An output that's been collected has room for any key, and for 500 bytes of a
-  job's text. A line that's been started can then always be entered or erased.
+  free bytes of output. An output that's been collected has room for any key. A line that's been
+  started can then always be entered or erased.
+- **Writing.** `write` takes every row that fits, and never cuts a row of up to 1,000 bytes. An output
+  that's been collected takes all of a text of up to 500 bytes, and at least some of a longer one.
 - **Reads.** A read gets as much of the oldest line as fits, or its end of file, and never any of a
   half-typed line. It waits only if there's no line. A raw read ends once enough bytes have come or
   its time is up, and no sooner. `:bytes` is never 0, and the rest of the buffer is left alone.

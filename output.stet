@@ -3,7 +3,7 @@
 
 import unicode
 import ./keys { block_size }
-import ./specs/echo as echoes { blanks, column_after, rub_outs, with_returns }
+import ./specs/echo as echoes { blanks, column_after, no_more_rows_fit, rub_outs, with_returns }
 
 pub const tab_width = 8
 
@@ -12,6 +12,9 @@ pub const rub_out_size = 3
 
 // Kept back for an interrupt's echo, such as ^C CR LF, since an interrupt can't wait for room.
 const reserve = 4
+
+// A job's row of up to this many bytes is never cut. A drained output always has room for one.
+const max_uncut_row = 1000
 
 // Short echoes, with their first byte lowest.
 const spaces: u64 = 0x2020_2020_2020_2020
@@ -376,12 +379,39 @@ pub inline fn advance(column: Size, width: Size) -> Size {
 // The one panic that isn't ruled out. It takes petabytes of output with no new row.
 pub fn row_is_too_long() -> never { panic("a row has more than 2^56 columns") }
 
+// Returns the start of `text` that should be sent now, in `room` bytes. Typing is drawn where it
+// ends, so it ends between rows. Inside one, that could cover the row or break an escape sequence.
+pub fn next_piece(text: Str, room: Int) -> Str {
+  proved require room > -(1 << 62)
+  claim text.starts_with(result) and text.bytes.is_boundary(result.size)
+  claim result.size == 0 or with_returns(result).size <= room
+  claim if with_returns(text).size <= room { result == text }
+  claim no_more_rows_fit(text, result.size, room)
+  claim if room >= max_uncut_row + 4 and text.size > 0 { result.size > 0 }
+  claim if 0 < result.size < text.size and text[result.size - 1] != '\n' {
+    text.size > max_uncut_row
+      and every at in 0..max(result.size, max_uncut_row + 1) { text[at] != '\n' }
+  }
+
+  part = fitting(text, room)
+  if part.size == text.size { return text }
+  if part.bytes.find_last('\n') is some(at) { return part[..at + 1] }
+  proof echoes.row_is_sent_as_it_is(part.bytes)
+  if part.size <= max_uncut_row { return "" }
+
+  // A longer row may never fit, so it's cut before its last CR, backspace or escape, if it has one.
+  control = part.bytes.find_last_where(byte => byte is '\r' | 0x08 | 0x1b)
+  if control is some(at) and at > 0 { part[..at] } else { part }
+}
+
 // Returns the longest start of `text` that `write` can send in `room` bytes.
-pub fn fitting(text: Str, room: Int) -> Str {
+fn fitting(text: Str, room: Int) -> Str {
   proved require room > -(1 << 62)
   claim text.starts_with(result) and (result.size == 0 or with_returns(result).size <= room)
   claim if with_returns(text).size <= room { result == text }
-  claim result.size >= min(text.size, room / 2 - 3)
+  claim text.bytes.is_boundary(result.size)
+  claim result == text or with_returns(result).size > room - 4
+  claim no_more_rows_fit(text, result.size, room)
 
   proof echoes.returns_at_most_double(text)
   if text.size * 2 <= room { return text }

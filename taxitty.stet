@@ -11,9 +11,9 @@ must only panic explicitly
 import ./input { Input, Rules }
 import ./keys { Extent, block_size }
 import ./line { Line, max_echo_size }
-import ./output { Output, fitting, one_rub_out, row_is_too_long, rub_out_size, tab_width }
+import ./output { Output, next_piece, one_rub_out, row_is_too_long, rub_out_size, tab_width }
 import ./specs/batches { accepts, after_keys, is_passed_on, leads_to }
-import ./specs/echo { with_returns }
+import ./specs/echo as echoes { no_more_rows_fit, with_returns }
 import ./specs/state { State, signal_of }
 import ./specs/unread { Unread }
 
@@ -78,7 +78,7 @@ pub type Reading =
 // What became of a job's text.
 pub type Written =
   | all
-  | full(Size)  // Only this many bytes fit. Call `take_output`, and then write the rest.
+  | full(Size)  // Only this many bytes were taken. Call `take_output`, and then write the rest.
 
 // Room in the output that's left for a job's text, even beside the widest line.
 const spare_output = 1024
@@ -535,7 +535,8 @@ fn Tty.refuse(edit self, buffer: Buffer) -> Outcome {
 }
 
 // Sends a job's text, such as a prompt, to the screen. Each newline becomes CR LF. A half-typed
-// line is moved to the end of the text, so that it stays in one piece.
+// line is moved to the end of the text, so that it stays in one piece. Text that doesn't fit is
+// cut between rows, unless a row has more than 1,000 bytes.
 pub fn Tty.write(edit self, text: Str) -> Written {
   // The screen is sent just the part of the text that the caller is told of.
   claim match result {
@@ -546,7 +547,15 @@ pub fn Tty.write(edit self, text: Str) -> Written {
 
   // Text is only refused if there's no room for it, and a drained output always takes some.
   claim if with_returns(text).size <= (old @state()).room_to_write() { result is :all }
-  claim if (old @state()).output.size == 0 and result is :full(count) { count >= 500 }
+  claim if result is :full(count) {
+    no_more_rows_fit(text, count, (old @state()).room_to_write())
+  }
+
+  claim if (old @state()).output.size == 0 { result != :full(0) }
+  claim if (old @state()).output.size == 0 and text.size <= 500 { result is :all }
+
+  // The caller can always slice off the rest.
+  claim if result is :full(count) { text.bytes.is_boundary(count) }
 
   // Nothing that's typed can land inside a row of up to 1,000 bytes, since one is never cut.
   claim if result is :full(count) and count > 0 and text[count - 1] != '\n' {
@@ -558,7 +567,8 @@ pub fn Tty.write(edit self, text: Str) -> Written {
   claim terminates
 
   typed = if @mode is :cooked { @input.typed() } else { [] }
-  part = fitting(text, @output.room() - @line.redraw_size(typed))
+  proof echoes.returns_at_most_double(text)
+  part = next_piece(text, @output.room() - @line.redraw_size(typed))
   if not part.is_empty() { @line.redraw_after(typed, part, edit @output) }
   if part.size == text.size { :all } else { :full(part.size) }
 }

@@ -52,6 +52,11 @@ pub spec fn with_returns(text: [u8]) -> [u8] {
   text.flat_map(byte => if byte == '\n' { ['\r', '\n'] } else { [byte] })
 }
 
+// Whether every row that ends after the first `count` bytes is too much to send in `room`.
+pub spec fn no_more_rows_fit(text: [u8], count: Size, room: Int) -> Bool {
+  every at in count..text.size { text[at] != '\n' or with_returns(text[..at + 1]).size > room }
+}
+
 // Where a job's text leaves the cursor, if it starts at `column`.
 pub spec fn column_after(text: [u8], column: Int) -> Int {
   decreases text.size

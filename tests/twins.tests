@@ -160,6 +160,14 @@ test "they agree while a slow job keeps the input full of lines of one size" {
   }
 }
 
+test "they agree on where a long row is cut" {
+  row = each("x", "東", "cab 7\r", "\u{1b}[32mfree", "_\u{8}7").repeat(1100)
+  var twins = Twins(Sizes { line: 40, input: 80 })
+  twins.write("x".repeat(32 * 40 + 1020 - each(995..1015)))
+  twins.write(row)
+  twins.take_output(4000)
+}
+
 test "they agree on a batch and on a write, for each amount of room that's left in the output" {
   sizes = Sizes { line: 40, input: 80 }
   room = each(0..50)

@@ -113,3 +113,13 @@ test "a row that's too long for the output keeps its CR LF, its colors and its o
   roomy.enter("12 High St")
   expect desk.picture() == roomy.picture()
 }
+
+test "a row waits for room, and is only cut once more than 1,000 bytes of it fit" {
+  var desk = Desk(Sizes { line: 16, input: 32 }), buffer = [u8(0); 1]
+  desk.write("=".repeat(32 * 16 + 1020 - 1007))
+  row = "x".repeat(2000)
+  expect desk.tty.write("cab 7\n{row}") == :full(6)
+  expect desk.tty.write(row) == :full(0)
+  _ = desk.tty.take_output(edit buffer)
+  expect desk.tty.write(row) == :full(1001)
+}

@@ -102,12 +102,19 @@ pub fn Output.write(edit self, text: Str) {
   }
 }
 
-// Returns the longest start of `text` that `write` can send in `room` bytes.
-pub fn fitting(text: Str, room: Int) -> Str {
-  var left = room
+// Returns the rows at the start of `text` that `write` can send in `room` bytes. If that's none,
+// but over 1,000 bytes fit, the first row is cut before its last CR, backspace or escape that fits.
+pub fn next_piece(text: Str, room: Int) -> Str {
+  var left = room, rows_end = 0, last_control = 0
   for at, byte in text.bytes {
     left -= if byte == '\n' { 2 } else { 1 }
-    if left < 0 { return text.first_bytes(at) }
+    if left < 0 {
+      if rows_end > 0 or text.first_bytes(at).size <= 1000 { return text[..rows_end] }
+      return text.first_bytes(if last_control > 0 { last_control } else { at })
+    }
+
+    if byte == '\n' { rows_end = at + 1 }
+    if byte is '\r' | 0x08 | 0x1b { last_control = at }
   }
 
   text

@@ -5,7 +5,7 @@ import taxitty { Buffer, Interrupt, Job, Mode, Outcome, Raw, Reading, Signal, Si
 import ./input { Input }
 import ./keys { Extent }
 import ./line { Line, max_echo_size }
-import ./output { Output, fitting, rub_out_size, tab_width }
+import ./output { Output, next_piece, rub_out_size, tab_width }
 
 // Room in the output that's left for a job's text, even beside the widest line.
 const spare_output = 1024
@@ -142,7 +142,7 @@ fn Tty.refuse(edit self, buffer: Buffer) -> Outcome {
 // Sends a job's text, such as a prompt, to the screen. Each newline becomes CR LF. A half-typed
 // line is moved to the end of the text, so that it stays in one piece.
 pub fn Tty.write(edit self, text: Str) -> Written {
-  part = fitting(text, @output.room() - @line.redraw_size())
+  part = next_piece(text, @output.room() - @line.redraw_size())
   if not part.is_empty() { @line.redraw_after(part, edit @output) }
   if part.size == text.size { :all } else { :full(part.size) }
 }
