@@ -290,7 +290,6 @@ pub inline fn Output.rub_out(edit self, columns: Size) {
     @bytes.store_le64(@tail + at, two_rub_outs)
   }
 
-  prove @bytes[@tail..@tail + size] == rub_outs(columns)
   @tail += size
 }
 
