@@ -75,8 +75,9 @@ After `:full(:output)`, collect the output and press the key again. After `:full
 If a job's text doesn't fit, `write` takes the whole rows that do, which may be none. Collect the
 output, and write the rest. Only a row of more than 1,000 bytes may be cut.
 
-The screen has to understand backspace, CR and LF. Its rows mustn't wrap, and each character takes
-the columns that `unicode.char_width` gives.
+The screen has to understand backspace, CR and LF, and to stop a job's tabs every 8 columns. Its rows
+mustn't wrap, and each character takes the columns that `unicode.char_width` gives, even in an emoji
+that's made of several.
 
 ## Speed
 
@@ -106,7 +107,8 @@ stet build bench/busy.stet -o tmp/busy --profile --for-package -- tmp/busy 20000
 ## What's proved
 
 specs/ describes a console with no buffers or shortcuts. Each call is proved to give just the answer
-and have just the effect that's written there, for any sizes, keys and times. In particular:
+and have just the effect that's written there, for any sizes, keys and times, apart from where `write`
+cuts a row of more than 1,000 bytes. In particular:
 
 - **Input.** Accepted bytes reach the reader once and in order, unless they're erased or flushed by
   an interrupt. Writing, collecting output and changing the mode or the foreground never add, lose
@@ -115,16 +117,19 @@ and have just the effect that's written there, for any sizes, keys and times. In
   It never goes past an active interrupt key.
 - **Signals.** Every active interrupt key signals, however full the buffers are, and no other key
   does. A signal names the foreground job, and only `set_foreground` changes which that is. A
-  background job reads nothing.
+  background job reads nothing. Delivering the signal is up to you, so do that before you change the
+  foreground.
 - **Full buffers.** A key is refused just when the line, the input or the output has no room for it,
   and what was typed is left as it was. In cooked mode, every key but an interrupt needs at least 17
   free bytes of output. An output that's been collected has room for any key. A line that's been
   started can then always be entered or erased.
-- **Writing.** `write` takes every row that fits, and never cuts a row of up to 1,000 bytes. An output
-  that's been collected takes all of a text of up to 500 bytes, and at least some of a longer one.
-- **Reads.** A read gets as much of the oldest line as fits, or its end of file, and never any of a
-  half-typed line. It waits only if there's no line. A raw read ends once enough bytes have come or
-  its time is up, and no sooner. `:bytes` is never 0, and the rest of the buffer is left alone.
+- **Writing.** `write` takes every row that fits, once it has kept room to redraw a half-typed line.
+  It never cuts a row of up to 1,000 bytes. An output that's been collected takes all of a text of
+  up to 500 bytes, and at least some of a longer one.
+- **Reads.** A read gets as much of the oldest line as fits, or its end of file. It never gets any of
+  a half-typed line, unless a change to raw mode has passed that on. It waits only if there's no
+  line. A raw read ends once enough bytes have come or its time is up, and no sooner. `:bytes` is
+  never 0, and the rest of the buffer is left alone.
 - **Editing.** Each erase key takes off just the last character, word or line. It rubs out back to
   the column where the surviving text would end if it had been typed cleanly, counting the prompt,
   tabs, wide characters and accents.
@@ -146,6 +151,7 @@ A call panics if a reader's buffer is empty, or if a size, `enough` or a timeout
 
 - **How the screen looks.** Random sessions on a simulated screen check that an edited line looks
   as though it had been typed cleanly, with lines of up to about 700 bytes, typed or pasted.
+  Others check that a job's text looks the same when it's written in pieces.
 - **That specs/ says what was meant.** The same sessions are compared with a separate model, in
   tests/model.tests. The package is also compared with its untuned version in tests/plain/.
 - **The full-size loads, and importing the package,** by the scripts in test/. They check answers and

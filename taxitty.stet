@@ -222,6 +222,7 @@ pub fn Tty.set_mode(edit self, mode: Mode) {
 
 // The line that's being typed, which no job can read yet.
 pub fn Tty.half_typed(self) -> [u8] {
+  claim never allocates
   claim never panics
   claim result == @state().half_typed()
 
