@@ -3,8 +3,22 @@
 ## Open questions about the spec
 - **When does a raw read's timeout start?** Here it starts when the job first asks, and later bytes
   don't restart it, so no read waits longer than its timeout. Unix restarts it at every byte.
+- **Should setting the same mode or foreground again restart a timeout?** Here it does, so a read
+  never times out if its caller does that before each try. Such a call could do nothing instead.
 - **Do the consoles' rows wrap?** The spec gives no width, so a row is taken to be as long as it
   needs to be. On a screen that wraps, erasing couldn't back up into the row above.
+- **Do the consoles join emoji?** Here each part of a family emoji takes its own columns. A screen
+  that draws them as one, as tmux does, loses part of the prompt when it's erased.
+- **Do jobs use colors, or put the cursor back over their text?** After a colored prompt, a tab stops
+  at the wrong column. In a field such as `____`, erasing leaves blanks, so it doesn't look cleanly
+  typed. Mending those means reading escape sequences, and keeping a copy of the row.
+- **Does any console send CR LF for Enter?** Its job gets an empty line after each booking. An LF
+  that follows a CR could be ignored instead.
+- **Should unread input outlast its job or its mode?** Here it does, so the next job can read card
+  digits that were typed unseen in raw mode. A change to raw mode and back passes on a half-typed
+  booking as a line. The input could be thrown away at a change of job, and the line kept for editing.
+- **Should a character that only partly fits be refused whole?** Here its first bytes are kept and
+  shown as `?`, and the rest are refused, so the job may read a line that isn't valid UTF-8.
 
 ## Rules that must always hold
 1. What I type reaches the job once and in order, unless I erase it or interrupt.
@@ -25,7 +39,7 @@
 - As many unread ends of file and lines as the input has bytes also fill it.
 - A raw read doesn't wait for more bytes than the reader's buffer or the input can hold.
 - A raw read's deadline is a fixed time, so if the clock goes back, the read waits that much longer.
-- An interrupt, a change of mode and a change of foreground each restart a raw read's timeout.
+- An interrupt, and any call that sets the mode or the foreground, restarts a raw read's timeout.
 - In cooked mode, an interrupt is echoed as `^C` or the like, and starts a new row. It doesn't throw
   away output. If the output is too full to show it, the caller is told, and it works all the same.
 - A half-typed line stays on the screen after a change to raw mode, and can't be edited any more.
