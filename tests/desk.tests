@@ -1,6 +1,6 @@
 // A console as the tests use it.
 
-import taxitty { Job, Outcome, Sizes, Tty }
+import taxitty { Buffer, Job, Outcome, Sizes, Tty }
 import ./screen { Screen }
 
 pub const booking = Job(1)
@@ -15,6 +15,30 @@ pub fn Desk.press(edit self, key: u8) -> Outcome { @tty.press(key) }
 // Types keys that all have to be accepted.
 pub fn Desk.enter(edit self, keys: [u8]) {
   for key in keys { expect @press(key) == :accepted }
+}
+
+// What the screen was sent for some keys, and which of them were refused.
+pub data Typed { echo: Text = "", refused: List<(u8, Buffer)> = [] }
+
+// Types keys singly or in batches, and collects the output after each call.
+pub fn Desk.type_in(edit self, keys: [u8], is_batched: Bool) -> Typed {
+  var typed = Typed {}, at = 0
+  while at < keys.size {
+    var outcome = Outcome.accepted
+    if not is_batched {
+      outcome = @press(keys[at])
+    } else if @tty.press_all(keys[at..]) is some(stop) {
+      (at, outcome) = (at + stop.at, stop.outcome)
+    } else {
+      at = keys.size - 1
+    }
+
+    if outcome is :full(buffer) { typed.refused.push((keys[at], buffer)) }
+    typed.echo.add(@flush())
+    at += 1
+  }
+
+  typed
 }
 
 pub fn Desk.write(edit self, text: Str) { expect @tty.write(text) == :all }
