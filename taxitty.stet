@@ -186,7 +186,7 @@ fn cooked_rules(line_size: Size) -> Rules {
 
 // Gives the console to a job, along with whatever has been typed and not read.
 pub fn Tty.set_foreground(edit self, job: Job) {
-  claim @state() == State { ..old @state(), foreground: job, deadline: none }
+  claim @state() == (old @state()).with_foreground(job)
   claim @foreground == job
   claim never allocates
   claim never panics
@@ -579,7 +579,7 @@ pub inline fn Tty.take_output(edit self, edit into: [u8]) -> Size {
   // The screen gets the oldest bytes, as many as fit, and just those are removed.
   spec waiting = (old @state()).output
   claim result == min(waiting.size, into.size) and into == waiting[..result] + (old into)[result..]
-  claim @state() == State { ..old @state(), output: waiting[result..] }
+  claim @state() == (old @state()).after_collecting(into.size)
   claim never allocates
   claim never panics
   claim terminates
@@ -658,7 +658,7 @@ fn Tty.read_raw(edit self, raw: Raw, edit into: [u8], now: Moment) -> Reading {
 // Gives up the read that's waiting, so that the next one gets its full timeout. An interrupt, a
 // change of mode and a change of foreground each do this too.
 pub fn Tty.cancel_read(edit self) {
-  claim @state() == State { ..old @state(), deadline: none }
+  claim @state() == (old @state()).after_canceling()
   claim never allocates
   claim never panics
   claim terminates

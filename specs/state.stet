@@ -37,6 +37,17 @@ pub spec fn State.in_mode(self, mode: Mode) -> State {
   State { ..self, mode, unread, start_column, deadline: none }
 }
 
+pub spec fn State.with_foreground(self, job: Job) -> State {
+  State { ..self, foreground: job, deadline: none }
+}
+
+pub spec fn State.after_canceling(self) -> State { State { ..self, deadline: none } }
+
+// The screen takes the oldest output, as much as fits in a buffer of `size` bytes.
+pub spec fn State.after_collecting(self, size: Size) -> State {
+  State { ..self, output: @output[min(size, @output.size)..] }
+}
+
 // A job's text has to leave room to rub the half-typed line out, and to echo it again at its
 // widest.
 pub spec fn State.room_to_write(self) -> Int {

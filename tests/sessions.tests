@@ -15,7 +15,7 @@ data Session { desk: Desk, model: Model, rng: Rng }
 
 fn Session.pick<T: Copy>(edit self, choices: [T]) -> T { choices[@rng.below(choices.size)] }
 
-fn Session.press(edit self, key: u8) {
+fn Session.press(edit self, key: u8) -> Outcome {
   var outcome = @desk.press(key)
   if outcome == :full(:output) {
     // The model hasn't seen the key, so this shows that the refusal changed nothing.
@@ -24,6 +24,7 @@ fn Session.press(edit self, key: u8) {
   }
 
   @follow(key, outcome)
+  outcome
 }
 
 // Gives the model a key that the console has had.
@@ -40,7 +41,7 @@ fn Session.paste(edit self, batch: [u8]) {
     end = if stop is some(early) { at + early.at } else { batch.size }
     for key in batch[at..end] { expect @model.press(key, false) == :accepted }
     outcome = stop?.outcome else return
-    if outcome == :full(:output) { @press(batch[end]) } else { @follow(batch[end], outcome) }
+    if outcome == :full(:output) { _ = @press(batch[end]) } else { @follow(batch[end], outcome) }
     at = end + 1
   }
 }
@@ -76,25 +77,32 @@ fn Session.compare_pictures(edit self) { expect @desk.picture() == @model.pictur
 
 fn Session.step(edit self) {
   match @rng.below(100) {
-    0..=34 => for key in @pick(texts).bytes { @press(key) }
-    35..=41 => @press(@pick(stray_bytes))
-    42..=43 => @press(u8(@rng.below(256)))
-    44..=64 => @press(@pick(editing_keys))
-    65 => for _ in 0..=@rng.below(3) { @press(@pick(interrupt_keys)) }
-    66..=69 => @write(@pick(messages))
-    70..=84 => @read(@model.foreground, @pick([1, 2, 5, 64]))
-    85..=86 => @read(Job(@rng.below(3)), 4)
-    87..=91 => @desk.now += 1ms
-    92..=95 => @change_mode()
-    96 => {
+    0..=34 => for key in @pick(texts).bytes { _ = @press(key) }
+    35..=41 => _ = @press(@pick(stray_bytes))
+    42..=43 => _ = @press(u8(@rng.below(256)))
+    44..=64 => _ = @press(@pick(editing_keys))
+    65 => for _ in 0..=@rng.below(3) { _ = @press(@pick(interrupt_keys)) }
+    else => @pause()
+  }
+
+  expect @desk.tty.half_typed() == if @model.mode is :cooked { @model.typed } else { [] }
+}
+
+// Does one of the things that can happen between two keys.
+fn Session.pause(edit self) {
+  match @rng.below(34) {
+    0..=3 => @write(@pick(messages))
+    4..=18 => @read(@model.foreground, @pick([1, 2, 5, 64]))
+    19..=20 => @read(Job(@rng.below(3)), 4)
+    21..=25 => @desk.now += 1ms
+    26..=29 => @change_mode()
+    30 => {
       @model.foreground = Job(@rng.below(3))
       @model.read_began = none
       @desk.tty.set_foreground(@model.foreground)
     }
     else => @compare_pictures()
   }
-
-  expect @desk.tty.half_typed() == if @model.mode is :cooked { @model.typed } else { [] }
 }
 
 fn Session.new(seed: u64) -> Session {
@@ -118,6 +126,29 @@ test "it still agrees when a job keeps the output nearly full" (seed: u64) {
     session.write("a long report from the job\n".repeat(80))
     for _ in 0..40 { session.step() }
     session.compare_pictures()
+  }
+}
+
+test "the LF of an Enter is never refused, shown or read, whatever has happened since its CR" (
+  seed: u64,
+) {
+  var session = Session(seed)
+  for _ in 0..30 {
+    for _ in 0..10 { session.step() }
+    if session.model.mode is :raw(_) { continue }
+    if session.press('\r') != :accepted { continue }
+    for _ in 0..session.rng.below(6) { session.pause() }
+    if session.rng.chance(0.3) { session.write("x".repeat(2000)) }
+
+    var with_lf = copy session.desk, without_lf = copy session.desk
+    if session.rng.chance(0.5) {
+      expect with_lf.press('\n') == :accepted
+    } else {
+      expect with_lf.tty.press_all("\n") is none
+    }
+
+    expect with_lf.flush() == without_lf.flush()
+    expect observe(edit with_lf) == observe(edit without_lf)
   }
 }
 
@@ -146,7 +177,7 @@ test "it agrees on long lines, typed or pasted" (seed: u64) {
     } else {
       is_screen_prompt = session.rng.chance(0.5)
       for key in text {
-        session.press(key)
+        _ = session.press(key)
         if is_screen_prompt { _ = session.desk.flush() }
       }
     }
