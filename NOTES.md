@@ -12,8 +12,6 @@
 - **Do jobs use colors, or put the cursor back over their text?** After a colored prompt, a tab stops
   at the wrong column. In a field such as `____`, erasing leaves blanks, so it doesn't look cleanly
   typed. Mending those means reading escape sequences, and keeping a copy of the row.
-- **Does any console send CR LF for Enter?** Its job gets an empty line after each booking. An LF
-  that follows a CR could be ignored instead.
 - **Should unread input outlast its job or its mode?** Here it does, so the next job can read card
   digits that were typed unseen in raw mode. A change to raw mode and back passes on a half-typed
   booking as a line. The input could be thrown away at a change of job, and the line kept for editing.
@@ -21,7 +19,8 @@
   shown as `?`, and the rest are refused, so the job may read a line that isn't valid UTF-8.
 
 ## Rules that must always hold
-1. What I type reaches the job once and in order, unless I erase it or interrupt.
+1. What I type reaches the job once and in order, unless I erase it or interrupt, and CR LF for
+   Enter counts as one key.
 2. If a buffer has no room for my key, that's reported, and nothing that I typed earlier is harmed.
 3. However I edit a line, it looks as though I'd typed what's left without a mistake.
 4. An interrupt key always works, and signals the job in the foreground and no other.
@@ -33,7 +32,6 @@
 - A control character is echoed as two, such as `^A`. A byte that isn't part of a whole UTF-8
   character, a character that's unsafe to print and an accent that starts a line are echoed as `?`.
   The job still reads the bytes that were typed.
-- CR and LF each end a line, so a console that sends both for Enter gives an empty line as well.
 - In cooked mode, a key that doesn't fit the line or the input rings the bell.
 - The input keeps a byte back for the newline, so a line that's been started can always be entered.
 - As many unread ends of file and lines as the input has bytes also fill it.

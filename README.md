@@ -51,12 +51,18 @@ demo/main.stet goes further, with prompts, batches, an interrupt and a raw read.
 
 | Key | In cooked mode |
 |-|-|
-| CR or LF | Passes the line on, with a newline. |
+| CR, LF or CR LF | Passes the line on, with a newline. |
 | Ctrl-D | Passes it on without one. On an empty line, it's an end of file. |
 | Delete or Ctrl-H | Erases a UTF-8 character, along with its accents. |
 | Ctrl-W | Erases any spaces and tabs, and then the word before them. |
 | Ctrl-U | Erases the line. |
 | Ctrl-C, Ctrl-\\, Ctrl-Z | Throws away all unread input, and signals `:interrupt`, `:quit` or `:suspend`. |
+
+An LF is the second half of an Enter if the last key that wasn't refused was a CR in cooked mode,
+whatever other calls came between them. It's accepted however full the buffers are, and is neither
+echoed nor read. So a Ctrl-J straight after a CR does nothing, however much later it comes. The LF
+after a CR that was typed in raw mode is a key of its own, which ends a line if the mode is cooked
+by then.
 
 In raw mode, nothing is edited or echoed. The interrupt keys still work, unless `passes_interrupts`
 is set. A read ends when `enough` bytes have arrived, or `timeout` after it began.
@@ -112,7 +118,7 @@ cuts a row of more than 1,000 bytes. In particular:
 
 - **Input.** Accepted bytes reach the reader once and in order, unless they're erased or flushed by
   an interrupt. Writing, collecting output and changing the mode or the foreground never add, lose
-  or reorder any.
+  or reorder any. The LF of an Enter is never refused, shown or read.
 - **Batches.** `press_all` does what `press` would on each key, up to the first that isn't accepted.
   It never goes past an active interrupt key.
 - **Signals.** Every active interrupt key signals, however full the buffers are, and no other key
@@ -120,9 +126,9 @@ cuts a row of more than 1,000 bytes. In particular:
   background job reads nothing. Delivering the signal is up to you, so do that before you change the
   foreground.
 - **Full buffers.** A key is refused just when the line, the input or the output has no room for it,
-  and what was typed is left as it was. In cooked mode, every key but an interrupt needs at least 17
-  free bytes of output. An output that's been collected has room for any key. A line that's been
-  started can then always be entered or erased.
+  and what was typed is left as it was. In cooked mode, every key but an interrupt and the LF of an
+  Enter needs at least 17 free bytes of output. An output that's been collected has room for any
+  key. A line that's been started can then always be entered or erased.
 - **Writing.** `write` takes every row that fits, once it has kept room to redraw a half-typed line.
   It never cuts a row of up to 1,000 bytes. An output that's been collected takes all of a text of
   up to 500 bytes, and at least some of a longer one.

@@ -12,7 +12,7 @@ import ./input { Input, Rules }
 import ./keys { Extent, block_size }
 import ./line { Line, max_echo_size }
 import ./output { Output, next_piece, one_rub_out, row_is_too_long, rub_out_size, tab_width }
-import ./specs/batches { accepts, after_keys, is_passed_on, leads_to }
+import ./specs/batches { accepts, after_enter, after_keys, is_passed_on, leads_to }
 import ./specs/echo as echoes { no_more_rows_fit, with_returns }
 import ./specs/state { State, signal_of }
 import ./specs/unread { Unread }
@@ -95,7 +95,9 @@ pub type Tty {
   // which a read has a deadline to set or to meet.
   due: Int = never_due,
   enough: u32 = 0,
-  echo_mask: u32 = 0xff,
+  echo_mask: u8 = 0xff,
+  // The last key that wasn't refused was a CR in cooked mode, so an LF would be the rest of it.
+  is_after_cr: Bool = false,
   input: Input,
   line: Line,
   pub readonly mode: Mode = :cooked,
@@ -131,6 +133,9 @@ pub type Tty {
     @input.unread().typed.size <= @line.capacity() and @input.unread().room() > 0
   }
 
+  // Nothing has been typed since that CR, so ignoring an LF never leaves a line unentered.
+  claim if @is_after_cr { @input.unread().typed.size == 0 }
+
   // Once it's been drained, the output has room for any one edit or write.
   claim @output.capacity == 32 * @line.capacity() + 1024
 
@@ -155,6 +160,7 @@ spec fn Tty.state(self) -> State {
     start_column: @line.start_column,
     output: @output.waiting(),
     deadline: @deadline,
+    is_after_cr: @is_after_cr,
   }
 }
 
@@ -238,10 +244,12 @@ pub inline fn Tty.press(edit self, key: u8) -> Outcome {
   claim if result is :interrupted(sent) { sent.job == old @foreground and @pending().size == 0 }
   claim if result is :full(_) { @pending() == (old self).pending() }
 
-  // An accepted key goes behind all the others. Only cooked mode's own keys do anything else.
+  // An accepted key goes behind all the others. Only cooked mode's own keys do anything else, and
+  // the LF of an Enter is one of those even if the mode has changed.
   spec before = (old self).pending()
   claim if result is :accepted {
     match key {
+      '\n' if (old @state()).is_after_cr => @pending() == before
       _ if old @mode is :raw(_) => @pending() == before + [key]
       '\r' => @pending() == before + ['\n']
       0x04 => @pending() == before
@@ -269,7 +277,7 @@ pub inline fn Tty.press(edit self, key: u8) -> Outcome {
   claim terminates
 
   // An empty output has room for any of these echoes.
-  if @output.is_empty() {
+  if @output.is_empty() and not @is_after_cr {
     if key == 0x7f {
       if @echo_mask != 0 and @input.pop_plain() {
         proof @line.plain_erase_needs_no_record(old @input.unread().typed)
@@ -280,7 +288,7 @@ pub inline fn Tty.press(edit self, key: u8) -> Outcome {
       if keys.is_plain(key) {
         proof if @mode is :cooked { @line.plain_key_needs_no_record(@input.unread().typed, key) }
         @input.push_allowed(key)
-        @output.hold(u32(key) & @echo_mask)
+        @output.hold(key & @echo_mask)
         return :accepted
       }
 
@@ -299,10 +307,15 @@ pub inline fn Tty.press(edit self, key: u8) -> Outcome {
 fn Tty.press_any(edit self, key: u8) -> Outcome {
   claim result == (old @state()).outcome(key) and @state() == (old @state()).after_key(key)
 
-  match @mode {
+  follows_cr = replace(edit @is_after_cr, false)
+  if key == '\n' and follows_cr { return :accepted }
+  outcome = match @mode {
     :cooked => @press_cooked(key)
     :raw(raw) => @press_raw(key, raw)
   }
+
+  @is_after_cr = if outcome is :full(_) { follows_cr } else { key == '\r' and @mode is :cooked }
+  outcome
 }
 
 // Presses keys in order, until one is refused or interrupts. Returns none if all were accepted.
@@ -333,7 +346,7 @@ pub fn Tty.press_all(edit self, batch: [u8]) -> Stop? {
   // Pasted text with no editing keys arrives once and in order, as far as it fits.
   claim if (every key in batch { is_passed_on(key, start) })
       and not (result is some(stop) and stop.outcome is :interrupted(_)) {
-    @pending() == (old self).pending() + batch[..(result?.at else batch.size)]
+    @pending() == (old self).pending() + after_enter(batch[..(result?.at else batch.size)], start)
   }
 
   claim never allocates
@@ -344,7 +357,9 @@ pub fn Tty.press_all(edit self, batch: [u8]) -> Stop? {
   while at < batch.size {
     invariant leads_to(start, batch, at, @state())
 
-    count = if @mode is :raw(raw) {
+    count = if @is_after_cr {
+      0
+    } else if @mode is :raw(raw) {
       @accept_raw(batch[at..], raw)
     } else {
       @accept_cooked(batch[at..])
@@ -365,7 +380,7 @@ pub fn Tty.press_all(edit self, batch: [u8]) -> Stop? {
 
 // Accepts the bytes at the start of `batch` that fit and don't interrupt, and returns how many.
 fn Tty.accept_raw(edit self, batch: [u8], raw: Raw) -> Size {
-  proved require @mode == :raw(raw)
+  proved require @mode == :raw(raw), not @is_after_cr
   claim leads_to(old @state(), batch, result, @state())
 
   fits = batch.first_items(@input.room())
@@ -377,12 +392,12 @@ fn Tty.accept_raw(edit self, batch: [u8], raw: Raw) -> Size {
 
 // Accepts the common keys at the start of `batch`, while they're sure to fit, and returns how many.
 fn Tty.accept_cooked(edit self, batch: [u8]) -> Size {
-  proved require @mode is :cooked
+  proved require @mode is :cooked, not @is_after_cr
   claim leads_to(old @state(), batch, result, @state())
 
   var at: Size = 0
   while at < batch.size and @input.allows_one() {
-    invariant leads_to(old @state(), batch, at, @state())
+    invariant leads_to(old @state(), batch, at, @state()) and not @is_after_cr
 
     // This is room for a block, and then for any one key.
     if @output.room() < block_size + max_echo_size { break }
@@ -409,7 +424,7 @@ fn Tty.accept_cooked(edit self, batch: [u8]) -> Size {
 // Accepts a common key in cooked mode, or returns false and does nothing.
 inline fn Tty.accept_common(edit self, key: u8) -> Bool {
   require @input.allows_one()
-  proved require @mode is :cooked
+  proved require @mode is :cooked, not @is_after_cr
   proved require @output.room() >= max_echo_size
   claim if result {
     (old @state()).outcome(key) is :accepted and @state() == (old @state()).after_key(key)
@@ -440,8 +455,8 @@ inline fn Tty.accept_common(edit self, key: u8) -> Bool {
 }
 
 fn Tty.press_raw(edit self, key: u8, raw: Raw) -> Outcome {
-  proved require @mode == :raw(raw)
-  claim result == (old @state()).outcome(key) and @state() == (old @state()).after_key(key)
+  proved require @mode == :raw(raw), not @is_after_cr
+  claim result == (old @state()).outcome(key) and @state() == (old @state()).after_handling(key)
 
   if keys.action(key) is :signal(signal) and not raw.passes_interrupts {
     return @interrupt(key, signal)
@@ -453,8 +468,8 @@ fn Tty.press_raw(edit self, key: u8, raw: Raw) -> Outcome {
 }
 
 fn Tty.press_cooked(edit self, key: u8) -> Outcome {
-  proved require @mode is :cooked
-  claim result == (old @state()).outcome(key) and @state() == (old @state()).after_key(key)
+  proved require @mode is :cooked, not @is_after_cr
+  claim result == (old @state()).outcome(key) and @state() == (old @state()).after_handling(key)
 
   has_room = @output.room() >= max_echo_size
   if has_room and @input.allows_one() and @accept_common(key) { return :accepted }
@@ -475,7 +490,7 @@ fn Tty.room_in_line(self) -> Int { @line.capacity() - @input.typed_size() }
 
 fn Tty.insert(edit self, key: u8) -> Outcome {
   require @mode is :cooked
-  proved require @output.room() >= max_echo_size
+  proved require @output.room() >= max_echo_size, not @is_after_cr
 
   if @room_in_line() == 0 { return @refuse(:line) }
   if @room_for_text() <= 0 { return @refuse(:input) }

@@ -35,16 +35,23 @@ pub spec fn leads_to(start: State, batch: [u8], count: Int, end: State) -> Bool 
     and end == after_keys(start, batch, count)
 }
 
-// Whether an accepted key is passed to the reader as it is.
+// Whether an accepted key is passed to the reader as it is, unless it ends an earlier Enter.
 pub spec fn is_passed_on(key: u8, start: State) -> Bool {
   start.mode is :raw(_) or key is not '\r' | 0x04 | 0x08 | 0x7f | 0x17 | 0x15
+}
+
+// The keys without their first, if that's the second half of an Enter.
+pub spec fn after_enter(keys: [u8], start: State) -> [u8] {
+  if keys.size > 0 and start.ends_enter(keys[0]) { keys[1..] } else { keys }
 }
 
 pub proof fn text_arrives_in_order(start: State, batch: [u8], count: Int) {
   require 0 <= count <= batch.size, accepts(start, batch, count)
   decreases count
   claim if (every at in 0..count { is_passed_on(batch[at], start) }) {
-    after_keys(start, batch, count).unread.bytes() == start.unread.bytes() + batch[..count]
+    end = after_keys(start, batch, count)
+    end.unread.bytes() == start.unread.bytes() + after_enter(batch[..count], start)
+      and (count == 0 or not end.is_after_cr)
   }
 
   if count > 0 { text_arrives_in_order(start, batch, count - 1) }
@@ -65,6 +72,7 @@ pub proof fn runs_join(start: State, batch: [u8], at: Int, count: Int) {
 
 // These two are why `press_all` may copy a run of keys at once.
 pub proof fn raw_run_is_copied(start: State, batch: [u8], count: Int) {
+  require not start.is_after_cr
   require start.mode is :raw(_), 0 <= count <= batch.size, count <= start.unread.room()
   require every at in 0..count { signal_of(batch[at], start.mode) is none }
   decreases count
@@ -74,6 +82,7 @@ pub proof fn raw_run_is_copied(start: State, batch: [u8], count: Int) {
 }
 
 pub proof fn plain_run_is_copied(start: State, batch: [u8], count: Int) {
+  require not start.is_after_cr
   require start.mode is :cooked, 0 <= count <= batch.size, count < start.unread.room()
   require start.unread.typed.size + count <= start.line_capacity, count + 13 <= start.output_room()
   require every at in 0..count { batch[at] is ' '..='~' }

@@ -17,6 +17,8 @@ pub spec data State {
   output: List<u8> = [],
   // When the raw read that's waiting will time out.
   deadline: Moment? = none,
+  // Whether the last key that wasn't refused was a CR in cooked mode.
+  is_after_cr: Bool = false,
 }
 
 pub spec fn State.half_typed(self) -> [u8] {
@@ -117,8 +119,12 @@ spec fn extent_of(key: u8) -> Extent? {
   }
 }
 
+// Whether a key is the second half of an Enter.
+pub spec fn State.ends_enter(self, key: u8) -> Bool { key == '\n' and @is_after_cr }
+
 // What becomes of a key.
 pub spec fn State.outcome(self, key: u8) -> Outcome {
+  if @ends_enter(key) { return :accepted }
   if signal_of(key, @mode) is some(signal) {
     is_echo_lost = @mode is :cooked and @output_room() < 0
     return :interrupted(Interrupt { job: @foreground, signal, is_echo_lost })
@@ -143,6 +149,13 @@ spec fn State.if_input_holds(self, size: Int) -> Outcome {
 pub spec fn State.after_key(self, key: u8) -> State {
   claim result.mode == @mode and result.foreground == @foreground
 
+  is_cr = key == '\r' and @mode is :cooked
+  is_after_cr = if @outcome(key) is :full(_) { @is_after_cr } else { is_cr }
+  State { ..@after_handling(key), is_after_cr }
+}
+
+// All that a key does, apart from how it bears on the next one.
+pub spec fn State.after_handling(self, key: u8) -> State {
   match @outcome(key) {
     :accepted => @after_accepting(key)
     :interrupted(_) => @after_interrupt(key)
@@ -152,6 +165,7 @@ pub spec fn State.after_key(self, key: u8) -> State {
 }
 
 spec fn State.after_accepting(self, key: u8) -> State {
+  if @ends_enter(key) { return self }
   if @mode is :raw(_) { return State { ..self, unread: @unread.after_typing([key]) } }
   if extent_of(key) is some(extent) { return @after_erasing(extent) }
   match key {

@@ -15,6 +15,8 @@ pub data Model {
   typed: List<u8> = [],
   read_began: Moment? = none,
   finished: Screen = Screen {},
+  // The last key that wasn't refused, and the mode that it was typed in.
+  last_taken: (u8, Mode)? = none,
 }
 
 // A character as the typist sees it: with its accents, and in the form that it's shown in.
@@ -62,6 +64,13 @@ fn Model.has_room(self, size: Int) -> Bool {
 
 // The model's screen is never behind, so it's told when an interrupt's echo was lost.
 pub fn Model.press(edit self, key: u8, is_echo_lost: Bool) -> Outcome {
+  ends_enter = key == 10 and @last_taken is some((13, :cooked))
+  outcome: Outcome = if ends_enter { :accepted } else { @handle(key, is_echo_lost) }
+  if outcome is not :full(_) { @last_taken = (key, @mode) }
+  outcome
+}
+
+fn Model.handle(edit self, key: u8, is_echo_lost: Bool) -> Outcome {
   signal: Signal? = match key {
     3 => :interrupt
     28 => :quit

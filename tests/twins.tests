@@ -16,6 +16,7 @@ const words: List<Text> = [
   "\u{301}",
   "\u{9b}",
   "\u{1b}",
+  "\r\n",
 ]
 
 const stray_bytes: List<u8> = [0xe2, 0x82, 0xac, 0xcc, 0x81, 0xff, 0xf0, 0x9f, 0xed, 0xa0, 0xc0]
@@ -132,7 +133,7 @@ test "the package agrees with its plain version, however far the screen and the 
 
 test "they agree on each key, after each kind of character, in each mode" {
   mode: Mode = each(:cooked, :raw(Raw {}), :raw(Raw { passes_interrupts: true }))
-  before = each("", "a", "a\t", "é", "a\u{301}", "\u{1}")
+  before = each("", "a", "a\t", "é", "a\u{301}", "\u{1}", "a\r")
   var twins = Twins(Sizes { line: 8, input: 12 })
   twins.set_mode(mode)
   for key in 0..256 {

@@ -1,5 +1,5 @@
-// The package as it was before it was tuned. The real one has to give all the same answers, down to
-// each byte of the echo and the moment that a buffer is full.
+// The package with none of its tuning. The real one has to give all the same answers, down to each
+// byte of the echo and the moment that a buffer is full.
 
 import taxitty { Buffer, Interrupt, Job, Mode, Outcome, Raw, Reading, Signal, Sizes, Stop, Written }
 import ./input { Input }
@@ -18,6 +18,8 @@ pub type Tty {
   output: Output,
   // When the raw read that's waiting will time out.
   deadline: Moment? = none,
+  // Whether an LF would be the second half of an Enter.
+  awaits_lf: Bool = false,
 }
 
 // Makes a console, and allocates all the memory that it will ever use.
@@ -60,10 +62,14 @@ pub fn Tty.half_typed(self) -> [u8] { @line.text() }
 
 // Handles one byte from the keyboard.
 pub fn Tty.press(edit self, key: u8) -> Outcome {
-  match @mode {
+  outcome: Outcome = match @mode {
+    _ if key == '\n' and @awaits_lf => :accepted
     :cooked => @press_cooked(key)
     :raw(raw) => @press_raw(key, raw)
   }
+
+  if outcome is not :full(_) { @awaits_lf = key == '\r' and @mode is :cooked }
+  outcome
 }
 
 // Presses keys in order, until one is refused or interrupts. Returns none if all were accepted.
