@@ -83,6 +83,21 @@ test "a read that was given up doesn't shorten the next one" {
   expect desk.read() == "<waiting 100 ms>"
 }
 
+test "a read times out even if its caller sets the same mode and foreground before each try" {
+  raw = Raw { enough: 4, timeout: 100ms }
+  var desk = raw_desk(raw)
+  for (time, answer) in [
+    (0ms, "<waiting 100 ms>"),
+    (60ms, "<waiting 40 ms>"),
+    (100ms, "<timed out>"),
+  ] {
+    desk.now = Moment.epoch() + time
+    desk.tty.set_mode(:raw(raw))
+    desk.tty.set_foreground(booking)
+    expect desk.read(64) == answer
+  }
+}
+
 test "interrupt keys work in raw mode, unless the job asks for them as bytes" {
   var desk = raw_desk(Raw {})
   desk.enter("a")
