@@ -144,6 +144,11 @@ pub type Tty {
 
   claim every pub method except [set_foreground] { @foreground == old @foreground }
 
+  // Nothing puts off a read's deadline, short of a new mode or foreground, or the read's end.
+  claim every pub method except [press, press_all, read, cancel_read] {
+    if @mode == old @mode and @foreground == old @foreground { @deadline == old @deadline }
+  }
+
   // Only typing and reading change what the reader will get.
   claim every pub method except [press, press_all, read] { @pending() == (old self).pending() }
 
@@ -243,6 +248,7 @@ pub inline fn Tty.press(edit self, key: u8) -> Outcome {
 
   claim if result is :interrupted(sent) { sent.job == old @foreground and @pending().size == 0 }
   claim if result is :full(_) { @pending() == (old self).pending() }
+  claim if result is not :interrupted(_) { @state().deadline == (old @state()).deadline }
 
   // An accepted key goes behind all the others. Only cooked mode's own keys do anything else, and
   // the LF of an Enter is one of those even if the mode has changed.

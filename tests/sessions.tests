@@ -120,6 +120,20 @@ test "a console agrees with the model after every step" (seed: u64) {
   }
 }
 
+test "setting what's already set makes no difference, whenever it's done" (seed: u64) {
+  var session = Session(seed)
+  for _ in 0..400 {
+    session.step()
+
+    // The model isn't told of these.
+    session.desk.tty.set_mode(session.model.mode)
+    session.desk.tty.set_foreground(session.model.foreground)
+    session.read(session.model.foreground, 64)
+  }
+
+  session.compare_pictures()
+}
+
 test "it still agrees when a job keeps the output nearly full" (seed: u64) {
   var session = Session(seed)
   for _ in 0..5 {
