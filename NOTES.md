@@ -3,8 +3,6 @@
 ## Open questions about the spec
 - **When does a raw read's timeout start?** Here it starts when the job first asks, and later bytes
   don't restart it, so no read waits longer than its timeout. Unix restarts it at every byte.
-- **Should setting the same mode or foreground again restart a timeout?** Here it does, so a read
-  never times out if its caller does that before each try. Such a call could do nothing instead.
 - **Do the consoles' rows wrap?** The spec gives no width, so a row is taken to be as long as it
   needs to be. On a screen that wraps, erasing couldn't back up into the row above.
 - **Do the consoles join emoji?** Here each part of a family emoji takes its own columns. A screen
@@ -26,6 +24,7 @@
 4. An interrupt key always works, and signals the job in the foreground and no other.
 5. A raw read ends as soon as enough bytes have come or its time is up, and no sooner.
 6. A console's buffers never grow.
+7. Setting what's already set never delays a read.
 
 ## Other rules that a user would notice
 - A tab is echoed as spaces, up to the next multiple of 8 columns, counting the prompt.
@@ -37,7 +36,6 @@
 - As many unread ends of file and lines as the input has bytes also fill it.
 - A raw read doesn't wait for more bytes than the reader's buffer or the input can hold.
 - A raw read's deadline is a fixed time, so if the clock goes back, the read waits that much longer.
-- An interrupt, and any call that sets the mode or the foreground, restarts a raw read's timeout.
 - In cooked mode, an interrupt is echoed as `^C` or the like, and starts a new row. It doesn't throw
   away output. If the output is too full to show it, the caller is told, and it works all the same.
 - A half-typed line stays on the screen after a change to raw mode, and can't be edited any more.

@@ -65,7 +65,9 @@ after a CR that was typed in raw mode is a key of its own, which ends a line if 
 by then.
 
 In raw mode, nothing is edited or echoed. The interrupt keys still work, unless `passes_interrupts`
-is set. A read ends when `enough` bytes have arrived, or `timeout` after it began.
+is set. A read ends when `enough` bytes have arrived, or `timeout` after it began. An interrupt,
+`cancel_read` and a change of the mode, its settings or the foreground each restart the timeout.
+Setting what's already set changes nothing.
 
 A change of mode loses nothing. A half-typed line becomes the first raw bytes, and unread raw bytes
 become a finished line with no newline added. Lines that were already finished are still read first.
@@ -134,8 +136,8 @@ cuts a row of more than 1,000 bytes. In particular:
   up to 500 bytes, and at least some of a longer one.
 - **Reads.** A read gets as much of the oldest line as fits, or its end of file. It never gets any of
   a half-typed line, unless a change to raw mode has passed that on. It waits only if there's no
-  line. A raw read ends once enough bytes have come or its time is up, and no sooner. `:bytes` is
-  never 0, and the rest of the buffer is left alone.
+  line. A raw read ends once enough bytes have come or its time is up, and no sooner. Setting
+  what's already set never delays it. `:bytes` is never 0, and the rest of the buffer is left alone.
 - **Editing.** Each erase key takes off just the last character, word or line. It rubs out back to
   the column where the surviving text would end if it had been typed cleanly, counting the prompt,
   tabs, wide characters and accents.

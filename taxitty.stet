@@ -195,7 +195,8 @@ fn cooked_rules(line_size: Size) -> Rules {
   Rules { max_typed: line_size, kept_back: 1, enough: line_size + 1 }
 }
 
-// Gives the console to a job, along with whatever has been typed and not read.
+// Gives the console to a job, along with whatever has been typed and not read. If the job has it
+// already, nothing changes.
 pub fn Tty.set_foreground(edit self, job: Job) {
   claim @state() == (old @state()).with_foreground(job)
   claim @foreground == job
@@ -203,21 +204,24 @@ pub fn Tty.set_foreground(edit self, job: Job) {
   claim never panics
   claim terminates
 
+  if job == @foreground { return }
   @foreground = job
   @cancel_read()
 }
 
 // Changes the mode, and loses no input. Finished lines are still read first, as lines. A half-typed
 // line becomes the first raw bytes. Unread raw bytes become a finished line, with no newline added.
+// If the mode and its settings are already set, nothing changes.
 pub fn Tty.set_mode(edit self, mode: Mode) {
   claim @state() == (old @state()).in_mode(mode)
   claim never allocates
   claim never panics except [row_is_too_long]
   claim terminates
 
+  if mode == @mode { return }
   match mode {
     :cooked => {
-      if @mode is :raw(_) and @input.typed_size() > 0 { @input.finish_line() }
+      if @input.typed_size() > 0 { @input.finish_line() }
       @input.set_rules(cooked_rules(@line.capacity()))
       (@enough, @echo_mask) = (0, 0xff)
     }

@@ -33,6 +33,7 @@ spec fn State.cursor(self) -> Int { @start_column + @line_width() }
 pub spec fn State.output_room(self) -> Int { 32 * @line_capacity + 1024 - 4 - @output.size }
 
 pub spec fn State.in_mode(self, mode: Mode) -> State {
+  if mode == @mode { return self }
   has_raw_bytes = @mode is :raw(_) and @unread.typed.size > 0
   unread = if mode is :cooked and has_raw_bytes { @unread.after_finishing() } else { @unread }
   start_column = if mode is :raw(_) { @cursor() } else { @start_column }
@@ -40,7 +41,7 @@ pub spec fn State.in_mode(self, mode: Mode) -> State {
 }
 
 pub spec fn State.with_foreground(self, job: Job) -> State {
-  State { ..self, foreground: job, deadline: none }
+  if job == @foreground { self } else { State { ..self, foreground: job, deadline: none } }
 }
 
 pub spec fn State.after_canceling(self) -> State { State { ..self, deadline: none } }

@@ -135,8 +135,13 @@ pub fn Model.set_mode(edit self, mode: Mode) {
     @lines.push(replace(edit @typed, []))
   }
 
+  if mode != @mode { @read_began = none }
   @mode = mode
-  @read_began = none
+}
+
+pub fn Model.set_foreground(edit self, job: Job) {
+  if job != @foreground { @read_began = none }
+  @foreground = job
 }
 
 // Returns the answer, and the bytes that go with it.

@@ -70,13 +70,19 @@ test "a read doesn't wait for more than the reader or the input can hold" {
 }
 
 test "a read that was given up doesn't shorten the next one" {
-  var desk = raw_desk(Raw { timeout: 100ms })
+  raw = Raw { enough: 4, timeout: 100ms }
+  var desk = raw_desk(raw)
   expect desk.read() == "<waiting 100 ms>"
   desk.now += 60ms
-  match each(0..4) {
+  match each(0..6) {
     0 => desk.tty.cancel_read()
     1 => desk.tty.set_foreground(search)
-    2 => desk.tty.set_mode(desk.tty.mode)
+    2 => desk.tty.set_mode(:raw(Raw { ..raw, enough: 5 }))
+    3 => desk.tty.set_mode(:raw(Raw { ..raw, passes_interrupts: true }))
+    4 => {
+      desk.tty.set_mode(:cooked)
+      desk.tty.set_mode(:raw(raw))
+    }
     else => _ = desk.press(0x03)
   }
 

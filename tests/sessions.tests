@@ -97,8 +97,7 @@ fn Session.pause(edit self) {
     21..=25 => @desk.now += 1ms
     26..=29 => @change_mode()
     30 => {
-      @model.foreground = Job(@rng.below(3))
-      @model.read_began = none
+      @model.set_foreground(Job(@rng.below(3)))
       @desk.tty.set_foreground(@model.foreground)
     }
     else => @compare_pictures()

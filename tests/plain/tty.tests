@@ -38,6 +38,7 @@ pub fn Tty.new(foreground: Job, sizes: Sizes = Sizes {}) -> Tty {
 
 // Gives the console to a job, along with whatever has been typed and not read.
 pub fn Tty.set_foreground(edit self, job: Job) {
+  if job == @foreground { return }
   @foreground = job
   @cancel_read()
 }
@@ -45,6 +46,7 @@ pub fn Tty.set_foreground(edit self, job: Job) {
 // Changes the mode, and loses no input. Finished lines are still read first, as lines. A half-typed
 // line becomes the first raw bytes. Unread raw bytes become a finished line, with no newline added.
 pub fn Tty.set_mode(edit self, mode: Mode) {
+  if mode == @mode { return }
   match mode {
     :cooked => @input.finish_raw()
     :raw(_) => {
