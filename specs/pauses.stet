@@ -38,3 +38,29 @@ pub proof fn cr_lf_is_one_key(start: State, calls: [Call]) {
   claim before.outcome('\n') is :accepted
   claim after.unread == before.unread and after.output == before.output
 }
+
+// The console after the first `count` keys, each with a pause after it. It's none if a pause leaves
+// cooked mode, or if a key finds the output full. That changes nothing, and the caller tries again.
+pub spec fn after_slow_keys(start: State, keys: [u8], pauses: [List<Call>], count: Int) -> State? {
+  require 0 <= count <= keys.size, pauses.size == keys.size
+  decreases count
+
+  if count == 0 { return start }
+  before = try after_slow_keys(start, keys, pauses, count - 1)
+  if before.outcome(keys[count - 1]) == :full(:output) { return none }
+  if not stays_cooked(pauses[count - 1]) { return none }
+  after_calls(before.after_key(keys[count - 1]), pauses[count - 1])
+}
+
+pub spec fn stays_cooked(calls: [Call]) -> Bool {
+  every call in calls { call is not :set_mode(:raw(_)) }
+}
+
+// However full the line and the input are, a line gets all of a character or none of it.
+pub proof fn character_is_never_split(start: State, character: [u8], pauses: [List<Call>]) {
+  require start.mode is :cooked, character.size > 1, pauses.size == character.size
+  require utf8_whole(character, 0), utf8_width(character[0]) == character.size
+  claim if after_slow_keys(start, character, pauses, character.size) is some(end) {
+    end.half_typed() == start.half_typed() or end.half_typed() == start.half_typed() + character
+  }
+}

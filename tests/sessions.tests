@@ -165,6 +165,26 @@ test "the LF of an Enter is never refused, shown or read, whatever has happened 
   }
 }
 
+test "a line gets all of a character or none, whatever happens between its bytes" (seed: u64) {
+  var session = Session(seed)
+  for _ in 0..100 {
+    session.step()
+    character = session.pick(["é", "\u{301}", "東", "🚕"])
+    before = copy session.desk.tty.half_typed()
+    var stays_cooked = session.model.mode is :cooked
+    for key in character.bytes {
+      if session.rng.chance(0.5) { _ = session.press(key) } else { session.paste([key]) }
+      if session.rng.chance(0.5) { session.pause() }
+      if session.model.mode is :raw(_) { stays_cooked = false }
+    }
+
+    after = session.desk.tty.half_typed()
+    if stays_cooked {
+      expect after == before or after == concat([before, character])
+    }
+  }
+}
+
 // Returns `size` bytes of text, in runs of one kind, with a few mistakes erased along the way.
 fn Session.long_text(edit self, size: Size) -> List<u8> {
   longest_run = @pick([1, 20, 300])
