@@ -13,8 +13,6 @@
 - **Should unread input outlast its job or its mode?** Here it does, so the next job can read card
   digits that were typed unseen in raw mode. A change to raw mode and back passes on a half-typed
   booking as a line. The input could be thrown away at a change of job, and the line kept for editing.
-- **Should a character that only partly fits be refused whole?** Here its first bytes are kept and
-  shown as `?`, and the rest are refused, so the job may read a line that isn't valid UTF-8.
 
 ## Rules that must always hold
 1. What I type reaches the job once and in order, unless I erase it or interrupt, and CR LF for
@@ -25,13 +23,14 @@
 5. A raw read ends as soon as enough bytes have come or its time is up, and no sooner.
 6. A console's buffers never grow.
 7. Setting what's already set never delays a read.
+8. A full line or input never leaves part of a character in a line that I'm editing.
 
 ## Other rules that a user would notice
 - A tab is echoed as spaces, up to the next multiple of 8 columns, counting the prompt.
 - A control character is echoed as two, such as `^A`. A byte that isn't part of a whole UTF-8
   character, a character that's unsafe to print and an accent that starts a line are echoed as `?`.
   The job still reads the bytes that were typed.
-- In cooked mode, a key that doesn't fit the line or the input rings the bell.
+- In cooked mode, each byte that's refused for a full line or input rings the bell.
 - The input keeps a byte back for the newline, so a line that's been started can always be entered.
 - As many unread ends of file and lines as the input has bytes also fill it.
 - A raw read doesn't wait for more bytes than the reader's buffer or the input can hold.

@@ -80,6 +80,11 @@ By default a line holds 512 bytes and all unread input 2,048, which `Sizes` chan
 After `:full(:output)`, collect the output and press the key again. After `:full(:line)` or
 `:full(:input)`, drop the key and carry on, so that it doesn't hold up an erase or an interrupt.
 
+In cooked mode, a UTF-8 character's first byte is refused unless there's room for all of it. The
+report names the line if that lacks the room, and else the input. The rest of the character gets the
+same report, even if room has been made since. Any other key ends that, unless it finds the output
+full, and so does a change of mode. Raw mode takes each byte that fits.
+
 If a job's text doesn't fit, `write` takes the whole rows that do, which may be none. Collect the
 output, and write the rest. Only a row of more than 1,000 bytes may be cut.
 
@@ -128,9 +133,11 @@ cuts a row of more than 1,000 bytes. In particular:
   background job reads nothing. Delivering the signal is up to you, so do that before you change the
   foreground.
 - **Full buffers.** A key is refused just when the line, the input or the output has no room for it,
-  and what was typed is left as it was. In cooked mode, every key but an interrupt and the LF of an
-  Enter needs at least 17 free bytes of output. An output that's been collected has room for any
-  key. A line that's been started can then always be entered or erased.
+  or in cooked mode for the character that it starts or carries on. What was typed is left as it
+  was. A line gets all of a character or none, whatever calls come between its bytes, so long as the
+  mode stays cooked and you press a key again after `:full(:output)`. In cooked mode, every key but
+  an interrupt and the LF of an Enter needs at least 17 free bytes of output. An output that's been
+  collected has room for any key. A line that's been started can then always be entered or erased.
 - **Writing.** `write` takes every row that fits, once it has kept room to redraw a half-typed line.
   It never cuts a row of up to 1,000 bytes. An output that's been collected takes all of a text of
   up to 500 bytes, and at least some of a longer one.

@@ -18,6 +18,14 @@ pub table action(key: u8) -> Action {
   _            => :insert
 }
 
+// How many bytes a key announces, if it starts a UTF-8 character. Any other key stands alone.
+pub table character_size(key: u8) -> u8 {
+  0xc2..=0xdf => 2
+  0xe0..=0xef => 3
+  0xf0..=0xf4 => 4
+  _           => 1
+}
+
 // The keys that stand for themselves in every mode, and take one column each. They run from
 // space to ~, and this form of the test takes one comparison, even in a vector.
 pub inline fn is_plain(key: u8) -> Bool {

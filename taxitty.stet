@@ -43,7 +43,7 @@ pub data Raw {
 }
 
 pub type Buffer =
-  | line    // The line is as long as it can be. It can still be edited or entered.
+  | line    // The line has no room for the character. It can still be edited or entered.
   | input   // The job has to read before more can be typed.
   | output  // Call `take_output` until it returns 0, and press the key again.
 
@@ -80,6 +80,9 @@ pub type Written =
   | all
   | full(Size)  // Only this many bytes were taken. Call `take_output`, and then write the rest.
 
+// A character whose first byte didn't fit `buffer`, and how many of its bytes may still come.
+data Refusal { buffer: Buffer, bytes_left: u8 } where buffer is not :output
+
 // Room in the output that's left for a job's text, even beside the widest line.
 const spare_output = 1024
 
@@ -98,6 +101,7 @@ pub type Tty {
   echo_mask: u8 = 0xff,
   // The last key that wasn't refused was a CR in cooked mode, so an LF would be the rest of it.
   is_after_cr: Bool = false,
+  refusal: Refusal? = none,
   input: Input,
   line: Line,
   pub readonly mode: Mode = :cooked,
@@ -166,6 +170,11 @@ spec fn Tty.state(self) -> State {
     output: @output.waiting(),
     deadline: @deadline,
     is_after_cr: @is_after_cr,
+    refusal: if @refusal is some(refused) {
+      (refused.buffer, Int(refused.bytes_left))
+    } else {
+      none
+    },
   }
 }
 
@@ -232,7 +241,7 @@ pub fn Tty.set_mode(edit self, mode: Mode) {
     }
   }
 
-  (@mode, @deadline, @due) = (mode, none, first_due(mode))
+  (@mode, @deadline, @due, @refusal) = (mode, none, first_due(mode), none)
 }
 
 // The line that's being typed, which no job can read yet.
@@ -287,7 +296,7 @@ pub inline fn Tty.press(edit self, key: u8) -> Outcome {
   claim terminates
 
   // An empty output has room for any of these echoes.
-  if @output.is_empty() and not @is_after_cr {
+  if @output.is_empty() and not @is_mid_key() {
     if key == 0x7f {
       if @echo_mask != 0 and @input.pop_plain() {
         proof @line.plain_erase_needs_no_record(old @input.unread().typed)
@@ -313,19 +322,40 @@ pub inline fn Tty.press(edit self, key: u8) -> Outcome {
   @press_any(key)
 }
 
+// Whether the next byte may be the rest of an Enter, or of a character that was refused. Only
+// `press_any` keeps track of those, so that byte can't take a shortcut.
+inline fn Tty.is_mid_key(self) -> Bool { @is_after_cr or @refusal is not none }
+
 // Handles any key, in any state. The shortcuts above only do what this would.
 fn Tty.press_any(edit self, key: u8) -> Outcome {
   claim result == (old @state()).outcome(key) and @state() == (old @state()).after_key(key)
 
   follows_cr = replace(edit @is_after_cr, false)
-  if key == '\n' and follows_cr { return :accepted }
-  outcome = match @mode {
+  outcome: Outcome = match @mode {
+    _ if key == '\n' and follows_cr => :accepted
     :cooked => @press_cooked(key)
     :raw(raw) => @press_raw(key, raw)
   }
 
   @is_after_cr = if outcome is :full(_) { follows_cr } else { key == '\r' and @mode is :cooked }
+  @refusal = match outcome {
+    :full(:output) => @refusal
+    :full(buffer) if @mode is :cooked => @refusal_after(key, buffer)
+    else => none
+  }
+
   outcome
+}
+
+// The refusal that a key is the next byte of, if any.
+fn Tty.refusal_of(self, key: u8) -> Refusal? {
+  if key is 0x80..=0xbf { @refusal } else { none }
+}
+
+// What's left to refuse of a character, once `key` hasn't fitted `buffer`.
+fn Tty.refusal_after(self, key: u8, buffer: Buffer) -> Refusal? {
+  size = @refusal_of(key)?.bytes_left else keys.character_size(key)
+  if size > 1 { Refusal { buffer, bytes_left: size - 1 } } else { none }
 }
 
 // Presses keys in order, until one is refused or interrupts. Returns none if all were accepted.
@@ -367,7 +397,7 @@ pub fn Tty.press_all(edit self, batch: [u8]) -> Stop? {
   while at < batch.size {
     invariant leads_to(start, batch, at, @state())
 
-    count = if @is_after_cr {
+    count = if @is_mid_key() {
       0
     } else if @mode is :raw(raw) {
       @accept_raw(batch[at..], raw)
@@ -390,7 +420,7 @@ pub fn Tty.press_all(edit self, batch: [u8]) -> Stop? {
 
 // Accepts the bytes at the start of `batch` that fit and don't interrupt, and returns how many.
 fn Tty.accept_raw(edit self, batch: [u8], raw: Raw) -> Size {
-  proved require @mode == :raw(raw), not @is_after_cr
+  proved require @mode == :raw(raw), not @is_mid_key()
   claim leads_to(old @state(), batch, result, @state())
 
   fits = batch.first_items(@input.room())
@@ -402,12 +432,12 @@ fn Tty.accept_raw(edit self, batch: [u8], raw: Raw) -> Size {
 
 // Accepts the common keys at the start of `batch`, while they're sure to fit, and returns how many.
 fn Tty.accept_cooked(edit self, batch: [u8]) -> Size {
-  proved require @mode is :cooked, not @is_after_cr
+  proved require @mode is :cooked, not @is_mid_key()
   claim leads_to(old @state(), batch, result, @state())
 
   var at: Size = 0
   while at < batch.size and @input.allows_one() {
-    invariant leads_to(old @state(), batch, at, @state()) and not @is_after_cr
+    invariant leads_to(old @state(), batch, at, @state()) and not @is_mid_key()
 
     // This is room for a block, and then for any one key.
     if @output.room() < block_size + max_echo_size { break }
@@ -434,7 +464,7 @@ fn Tty.accept_cooked(edit self, batch: [u8]) -> Size {
 // Accepts a common key in cooked mode, or returns false and does nothing.
 inline fn Tty.accept_common(edit self, key: u8) -> Bool {
   require @input.allows_one()
-  proved require @mode is :cooked, not @is_after_cr
+  proved require @mode is :cooked, not @is_mid_key()
   proved require @output.room() >= max_echo_size
   claim if result {
     (old @state()).outcome(key) is :accepted and @state() == (old @state()).after_key(key)
@@ -453,7 +483,7 @@ inline fn Tty.accept_common(edit self, key: u8) -> Bool {
     proof @line.plain_key_needs_no_record(@input.unread().typed, key)
     @input.push_allowed(key)
     @output.push(key)
-  } else if key >= 0x80 {
+  } else if key >= 0x80 and @input.allowed() >= keys.character_size(key) {
     @input.push_allowed(key)
     prove @input.unread().typed[..@input.unread().typed.size - 1] == old @input.unread().typed
     @line.echo_high_byte(@input.typed(), edit @output)
@@ -482,7 +512,8 @@ fn Tty.press_cooked(edit self, key: u8) -> Outcome {
   claim result == (old @state()).outcome(key) and @state() == (old @state()).after_handling(key)
 
   has_room = @output.room() >= max_echo_size
-  if has_room and @input.allows_one() and @accept_common(key) { return :accepted }
+  is_usual = has_room and @input.allows_one() and not @is_mid_key()
+  if is_usual and @accept_common(key) { return :accepted }
   match keys.action(key) {
     :signal(signal) => @interrupt(key, signal)
     _ if not has_room => :full(:output)
@@ -502,8 +533,11 @@ fn Tty.insert(edit self, key: u8) -> Outcome {
   require @mode is :cooked
   proved require @output.room() >= max_echo_size, not @is_after_cr
 
-  if @room_in_line() == 0 { return @refuse(:line) }
-  if @room_for_text() <= 0 { return @refuse(:input) }
+  // A character is kept or refused whole, so its first byte decides for all of them.
+  if @refusal_of(key) is some(refusal) { return @refuse(refusal.buffer) }
+  size = keys.character_size(key)
+  if @room_in_line() < size { return @refuse(:line) }
+  if @room_for_text() < size { return @refuse(:input) }
   @input.push(key)
   @line.echo(@input.typed(), edit @output)
   :accepted

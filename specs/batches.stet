@@ -72,7 +72,7 @@ pub proof fn runs_join(start: State, batch: [u8], at: Int, count: Int) {
 
 // These two are why `press_all` may copy a run of keys at once.
 pub proof fn raw_run_is_copied(start: State, batch: [u8], count: Int) {
-  require not start.is_after_cr
+  require not start.is_mid_key()
   require start.mode is :raw(_), 0 <= count <= batch.size, count <= start.unread.room()
   require every at in 0..count { signal_of(batch[at], start.mode) is none }
   decreases count
@@ -82,7 +82,7 @@ pub proof fn raw_run_is_copied(start: State, batch: [u8], count: Int) {
 }
 
 pub proof fn plain_run_is_copied(start: State, batch: [u8], count: Int) {
-  require not start.is_after_cr
+  require not start.is_mid_key()
   require start.mode is :cooked, 0 <= count <= batch.size, count < start.unread.room()
   require start.unread.typed.size + count <= start.line_capacity, count + 13 <= start.output_room()
   require every at in 0..count { batch[at] is ' '..='~' }

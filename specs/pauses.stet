@@ -63,4 +63,47 @@ pub proof fn character_is_never_split(start: State, character: [u8], pauses: [Li
   claim if after_slow_keys(start, character, pauses, character.size) is some(end) {
     end.half_typed() == start.half_typed() or end.half_typed() == start.half_typed() + character
   }
+
+  first_byte_decides(start, character, pauses, character.size)
+}
+
+// Part way through a character, either the rest has room, or the rest is going to be refused.
+proof fn first_byte_decides(start: State, character: [u8], pauses: [List<Call>], count: Int) {
+  require start.mode is :cooked, character.size > 1, pauses.size == character.size
+  require utf8_whole(character, 0), utf8_width(character[0]) == character.size
+  require 0 < count <= character.size
+  decreases count
+
+  spec left = character.size - count
+  claim if after_slow_keys(start, character, pauses, count) is some(end) {
+    end.mode is :cooked
+      and if start.outcome(character[0]) is :full(buffer) {
+        end.unread.typed == start.unread.typed and (left == 0 or end.refusal == (buffer, left))
+      } else {
+        end.unread.typed == start.unread.typed + character[..count]
+          and end.refusal is none
+          and end.unread.typed.size + left <= end.line_capacity
+          and end.unread.room() > left
+      }
+  }
+
+  if count > 1 { first_byte_decides(start, character, pauses, count - 1) }
+  if after_slow_keys(start, character, pauses, count - 1) is some(before) {
+    pause_keeps_line(before.after_key(character[count - 1]), pauses[count - 1])
+  }
+}
+
+proof fn pause_keeps_line(start: State, calls: [Call]) {
+  decreases calls.size
+
+  spec end = after_calls(start, calls)
+  claim if start.mode is :cooked and stays_cooked(calls) {
+    end.mode is :cooked
+      and end.unread.typed == start.unread.typed
+      and end.refusal == start.refusal
+      and end.line_capacity == start.line_capacity
+      and (start.unread.room() <= 0 or end.unread.room() >= start.unread.room())
+  }
+
+  if calls.size > 0 { pause_keeps_line(start, calls[..calls.size - 1]) }
 }

@@ -1,7 +1,7 @@
 // What each call does to a console, with no buffers or shortcuts. Only claims use this.
 
 import ../keys { Extent }
-import ../taxitty { Interrupt, Job, Mode, Outcome, Reading, Signal }
+import ../taxitty { Buffer, Interrupt, Job, Mode, Outcome, Reading, Signal }
 import ./columns { kept_size, width_of }
 import ./echo { clean_echo, column_after, last_echo, rub_outs, with_returns }
 import ./unread { Unread }
@@ -19,7 +19,12 @@ pub spec data State {
   deadline: Moment? = none,
   // Whether the last key that wasn't refused was a CR in cooked mode.
   is_after_cr: Bool = false,
+  // The report on a character that's being refused, and how many of its bytes may still come.
+  refusal: (Buffer, Int)? = none,
 }
+
+// Whether the next byte may be the rest of an Enter, or of a character that was refused.
+pub spec fn State.is_mid_key(self) -> Bool { @is_after_cr or @refusal is not none }
 
 pub spec fn State.half_typed(self) -> [u8] {
   if @mode is :cooked { @unread.typed } else { [] }
@@ -37,7 +42,7 @@ pub spec fn State.in_mode(self, mode: Mode) -> State {
   has_raw_bytes = @mode is :raw(_) and @unread.typed.size > 0
   unread = if mode is :cooked and has_raw_bytes { @unread.after_finishing() } else { @unread }
   start_column = if mode is :raw(_) { @cursor() } else { @start_column }
-  State { ..self, mode, unread, start_column, deadline: none }
+  State { ..self, mode, unread, start_column, deadline: none, refusal: none }
 }
 
 pub spec fn State.with_foreground(self, job: Job) -> State {
@@ -140,7 +145,15 @@ pub spec fn State.outcome(self, key: u8) -> Outcome {
   }
 
   if key is '\r' | '\n' | 0x04 { return @if_input_holds(1) }
-  if @unread.typed.size >= @line_capacity { :full(:line) } else { @if_input_holds(2) }
+  if @refusal is some((buffer, _)) and key is 0x80..=0xbf { return :full(buffer) }
+
+  // The input has to hold the whole character, and then a newline.
+  size = announced_size(key)
+  if @unread.typed.size + size > @line_capacity { :full(:line) } else { @if_input_holds(size + 1) }
+}
+
+spec fn announced_size(key: u8) -> Int {
+  if key is 0xc2..=0xf4 { utf8_width(key) } else { 1 }
 }
 
 spec fn State.if_input_holds(self, size: Int) -> Outcome {
@@ -152,7 +165,14 @@ pub spec fn State.after_key(self, key: u8) -> State {
 
   is_cr = key == '\r' and @mode is :cooked
   is_after_cr = if @outcome(key) is :full(_) { @is_after_cr } else { is_cr }
-  State { ..@after_handling(key), is_after_cr }
+  State { ..@after_handling(key), is_after_cr, refusal: @refusal_after(key) }
+}
+
+spec fn State.refusal_after(self, key: u8) -> (Buffer, Int)? {
+  :full(buffer) = @outcome(key) else return none
+  if buffer is :output { return @refusal }
+  due = if @refusal is some((_, left)) and key is 0x80..=0xbf { left } else { announced_size(key) }
+  if @mode is :cooked and due > 1 { (buffer, due - 1) } else { none }
 }
 
 // All that a key does, apart from how it bears on the next one.

@@ -15,7 +15,7 @@ pub spec fn Unread.bytes(self) -> [u8] { @finished + @typed }
 // How many more bytes fit. Ends of file hold no bytes, but enough of them fill the input too.
 pub spec fn Unread.room(self) -> Int {
   whole_lines = @line_sizes.size - Int(@is_first_started)
-  if whole_lines == @capacity { 0 } else { @capacity - @finished.size - @typed.size }
+  if whole_lines >= @capacity { 0 } else { @capacity - @finished.size - @typed.size }
 }
 
 pub spec fn Unread.with_typed(self, typed: [u8]) -> Unread { Unread { ..self, typed } }

@@ -17,6 +17,9 @@ pub data Model {
   finished: Screen = Screen {},
   // The last key that wasn't refused, and the mode that it was typed in.
   last_taken: (u8, Mode)? = none,
+  // The bytes so far of the last key or character, if it was refused in cooked mode, and why.
+  refused: List<u8> = [],
+  report: Outcome = :accepted,
 }
 
 // A character as the typist sees it: with its accents, and in the form that it's shown in.
@@ -44,6 +47,10 @@ fn glyphs(line: [u8]) -> List<Glyph> {
   all
 }
 
+fn announced(first: u8) -> Int {
+  if first is 0xc2..=0xf4 { (~first).leading_zeros() } else { 1 }
+}
+
 fn Model.screen(self) -> Screen {
   var screen = copy @finished
   if @mode is :cooked {
@@ -64,9 +71,16 @@ fn Model.has_room(self, size: Int) -> Bool {
 
 // The model's screen is never behind, so it's told when an interrupt's echo was lost.
 pub fn Model.press(edit self, key: u8, is_echo_lost: Bool) -> Outcome {
+  if key is 0x80..=0xbf and @refused.first() is some(first) and @refused.size < announced(first) {
+    @refused.push(key)
+    return @report
+  }
+
   ends_enter = key == 10 and @last_taken is some((13, :cooked))
   outcome: Outcome = if ends_enter { :accepted } else { @handle(key, is_echo_lost) }
   if outcome is not :full(_) { @last_taken = (key, @mode) }
+  @refused = if outcome is :full(_) and @mode is :cooked { [key] } else { [] }
+  @report = outcome
   outcome
 }
 
@@ -110,8 +124,8 @@ fn Model.handle(edit self, key: u8, is_echo_lost: Bool) -> Outcome {
       @lines.push(replace(edit @typed, []))
     }
     else => {
-      if @typed.size == @sizes.line { return :full(:line) }
-      if not @has_room(2) { return :full(:input) }
+      if @typed.size + announced(key) > @sizes.line { return :full(:line) }
+      if not @has_room(announced(key) + 1) { return :full(:input) }
       @typed.push(key)
     }
   }
@@ -135,7 +149,7 @@ pub fn Model.set_mode(edit self, mode: Mode) {
     @lines.push(replace(edit @typed, []))
   }
 
-  if mode != @mode { @read_began = none }
+  if mode != @mode { (@read_began, @refused) = (none, []) }
   @mode = mode
 }
 

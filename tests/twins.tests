@@ -146,6 +146,20 @@ test "they agree on each key, after each kind of character, in each mode" {
   }
 }
 
+test "they agree on each first byte, for each amount of room in the line and in the input" {
+  (line_room, input_room) = (each(0..=4), each(0..=4))
+  is_batched = each(false, true)
+  var twins = Twins(Sizes { line: 8, input: 16 })
+  for first in 0x80..=0xff {
+    twins.press(0x03)
+    twins.press_all("{"x".repeat(6 + line_room - input_room)}\n{"x".repeat(8 - line_room)}")
+    for key in [u8(first), 0x90, 0x80, 0xbf, 0x80] {
+      if is_batched { twins.press_all([key]) } else { twins.press(key) }
+      twins.take_output(64)
+    }
+  }
+}
+
 test "they agree while a slow job keeps the input full of lines of one size" {
   size = each(0, 1, 63, 64, 254, 255, 256, 510, 512)
   ending = each("\n", "\u{4}")

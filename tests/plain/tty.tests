@@ -20,6 +20,9 @@ pub type Tty {
   deadline: Moment? = none,
   // Whether an LF would be the second half of an Enter.
   awaits_lf: Bool = false,
+  // How many more bytes of a refused character may come, and what it didn't fit.
+  bytes_to_refuse: Int = 0,
+  last_full: Buffer = :line,
 }
 
 // Makes a console, and allocates all the memory that it will ever use.
@@ -56,6 +59,7 @@ pub fn Tty.set_mode(edit self, mode: Mode) {
   }
 
   @mode = mode
+  @bytes_to_refuse = 0
   @cancel_read()
 }
 
@@ -70,7 +74,11 @@ pub fn Tty.press(edit self, key: u8) -> Outcome {
     :raw(raw) => @press_raw(key, raw)
   }
 
-  if outcome is not :full(_) { @awaits_lf = key == '\r' and @mode is :cooked }
+  if outcome is not :full(_) {
+    @awaits_lf = key == '\r' and @mode is :cooked
+    @bytes_to_refuse = 0
+  }
+
   outcome
 }
 
@@ -112,8 +120,16 @@ fn Tty.room_for_text(self) -> Int { @input.room() - @line.size - 1 }
 fn Tty.insert(edit self, key: u8) -> Outcome {
   require @mode is :cooked
 
-  if @line.room() == 0 { return @refuse(:line) }
-  if @room_for_text() <= 0 { return @refuse(:input) }
+  if @bytes_to_refuse > 0 and key is 0x80..=0xbf { return @refuse(@last_full, @bytes_to_refuse) }
+  size = match key {
+    0xc2..=0xdf => 2
+    0xe0..=0xef => 3
+    0xf0..=0xf4 => 4
+    else => 1
+  }
+
+  if @line.room() < size { return @refuse(:line, size) }
+  if @room_for_text() < size { return @refuse(:input, size) }
   @line.add(key, edit @output)
   :accepted
 }
@@ -126,7 +142,7 @@ fn Tty.erase(edit self, extent: Extent) -> Outcome {
 }
 
 fn Tty.finish_line(edit self, has_newline: Bool) -> Outcome {
-  if @input.room() == 0 { return @refuse(:input) }
+  if @input.room() == 0 { return @refuse(:input, 1) }
   @input.add_line(@line.text(), has_newline)
   @line.forget()
   if has_newline { @output.new_row() }
@@ -141,8 +157,9 @@ fn Tty.interrupt(edit self, key: u8, signal: Signal) -> Outcome {
   :interrupted(Interrupt { job: @foreground, signal, is_echo_lost })
 }
 
-// Tells both the typist and the caller that a key didn't fit.
-fn Tty.refuse(edit self, buffer: Buffer) -> Outcome {
+// Tells both the typist and the caller that a key didn't fit. It's the first of `size` bytes.
+fn Tty.refuse(edit self, buffer: Buffer, size: Int) -> Outcome {
+  (@last_full, @bytes_to_refuse) = (buffer, size - 1)
   @output.ring_bell()
   :full(buffer)
 }
