@@ -1,6 +1,6 @@
 import random { Rng }
 import taxitty { Sizes }
-import ./desk { Desk }
+import ./desk { Desk, Typed }
 
 test "tabs stop in the right place after a prompt, and erasing stops at it" {
   prompt = each("cab> ", "free\ncab> ", "東京>", "wait\rcabs\u{8}> ", "a\tcab> ")
@@ -11,6 +11,16 @@ test "tabs stop in the right place after a prompt, and erasing stops at it" {
   expect desk.flush() == "   "
   desk.enter("\u{7f}\u{7f}\u{15}")
   expect desk.picture() == before
+}
+
+test "a tab stops at the same column after a green prompt as after a plain one" {
+  prompt = each("cab> ", "\u{1b}[32mcab> \u{1b}[0m")
+  is_batched = each(false, true)
+  var desk = Desk()
+  desk.write(prompt)
+  expect desk.flush() == prompt
+  expect desk.type_in("7\tx", is_batched) == Typed { echo: "7  x" }
+  expect desk.type_in("\u{7f}\u{7f}", is_batched) == Typed { echo: "\u{8} \u{8}".repeat(3) }
 }
 
 test "a half-typed line moves past a job's text, and can still be edited" {
