@@ -7,8 +7,9 @@ pub data Screen {
   rows_above: Text = "",
   cells: List<Text> = [],
   column: Int = 0,
-  // An escape sequence, such as one that sets a color, runs to the next letter and isn't shown.
-  is_in_escape: Bool = false,
+  // An escape sequence, such as one that sets a color, runs to the next character from @ to ~ and
+  // isn't shown. A [ straight after the escape doesn't count.
+  escape: Text = "",
 }
 
 pub fn Screen.show(edit self, text: Str) {
@@ -22,8 +23,11 @@ pub fn Screen.show(edit self, text: Str) {
         @rows_above.add("{@cells.join("").trim_end()}\n")
         @cells.clear()
       }
-      '\u{1b}' => @is_in_escape = true
-      _ if @is_in_escape => @is_in_escape = c is not 'a'..='z' | 'A'..='Z'
+      '\u{1b}' => @escape = "{c}"
+      _ if not @escape.is_empty() => {
+        @escape.push_char(c)
+        if c is '@'..='~' and @escape != "\u{1b}[" { @escape.clear() }
+      }
       else => @put(c)
     }
 

@@ -9,7 +9,7 @@ const texts: List<Text> = ["a", "cab", " ", "\t", "é", "東", "🚕", "\u{301}"
 const stray_bytes: List<u8> = [0xe2, 0x82, 0xac, 0xcc, 0x81, 0xff]
 const editing_keys: List<u8> = [0x7f, 0x7f, 0x7f, 0x08, 0x17, 0x17, 0x15, '\r', '\n', 0x04]
 const interrupt_keys: List<u8> = [0x03, 0x1c, 0x1a]
-const messages: List<Text> = ["> ", "free\n", "東\t:", ""]
+const messages: List<Text> = ["> ", "free\n", "東\t:", "", "\u{1b}[32m>\u{1b}[0m "]
 
 data Session { desk: Desk, model: Model, rng: Rng }
 

@@ -80,6 +80,38 @@ const scraps: List<Text> = [
   "\u{1b}[1;32m",
 ]
 
+fn any_control_sequence(edit rng: Rng) -> Text {
+  var sequence = "\u{1b}["
+  for _ in 0..rng.below(6) { sequence.push_char(Char(u8(rng.between(0x20, 0x3f)))) }
+  sequence.push_char(Char(u8(rng.between(0x40, 0x7e))))
+  sequence
+}
+
+test "control sequences in a job's text are sent on, and make no difference to the echo" (
+  seed: u64,
+) {
+  var rng = random.new(seed), plain = Desk(), styled = Desk()
+  for _ in 0..10 {
+    var plain_text = "", styled_text = ""
+    for _ in 0..=rng.below(6) {
+      part = ["cab", "> ", "[2m", "東", "e\u{301}", "\t", "\r", "\u{8}", "\n"][rng.below(9)]
+      plain_text.add(part)
+      for _ in 0..rng.below(3) { styled_text.add(any_control_sequence(edit rng)) }
+      styled_text.add(part)
+    }
+
+    if rng.chance(0.5) { styled_text.add(any_control_sequence(edit rng)) }
+    plain.write(plain_text)
+    styled.write(styled_text)
+    _ = plain.flush()
+    expect styled.flush().contains(styled_text.replace("\n", "\r\n"))
+
+    keys = ["\t", "7\tx", "\t\u{7f}", "\u{17}\t", "\t\r"][rng.below(5)]
+    expect styled.type_in(keys, is_batched: false) == plain.type_in(keys, is_batched: false)
+    expect styled.picture() == plain.picture()
+  }
+}
+
 // Returns rows of under 1,000 bytes that go back over themselves and change color, and a prompt.
 fn any_report(edit rng: Rng) -> Text {
   var report = ""
