@@ -7,9 +7,8 @@
   needs to be. On a screen that wraps, erasing couldn't back up into the row above.
 - **Do the consoles join emoji?** Here each part of a family emoji takes its own columns. A screen
   that draws them as one, as tmux does, loses part of the prompt when it's erased.
-- **Do jobs use colors, or put the cursor back over their text?** After a colored prompt, a tab stops
-  at the wrong column. In a field such as `____`, erasing leaves blanks, so it doesn't look cleanly
-  typed. Mending those means reading escape sequences, and keeping a copy of the row.
+- **Do jobs put the cursor back over their text?** In a field such as `____`, erasing leaves blanks,
+  so it doesn't look cleanly typed. Mending that means keeping a copy of the row.
 - **Should unread input outlast its job or its mode?** Here it does, so the next job can read card
   digits that were typed unseen in raw mode. A change to raw mode and back passes on a half-typed
   booking as a line. The input could be thrown away at a change of job, and the line kept for editing.
@@ -38,8 +37,7 @@
 - In cooked mode, an interrupt is echoed as `^C` or the like, and starts a new row. It doesn't throw
   away output. If the output is too full to show it, the caller is told, and it works all the same.
 - A half-typed line stays on the screen after a change to raw mode, and can't be edited any more.
-- Any job may write, and its newlines become CR LF in both modes. Escape sequences are passed on, but
-  count as text when the next tab stop is worked out.
+- Any job may write, and its newlines become CR LF in both modes.
 - A job's row that doesn't fit waits until more than 1,000 bytes of it do. It's then cut before the
   last CR, backspace or escape among them, if there is one.
 - If a job leaves the cursor on top of its own text, typing covers that, and erasing leaves blanks.

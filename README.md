@@ -92,6 +92,11 @@ The screen has to understand backspace, CR and LF, and to stop a job's tabs ever
 mustn't wrap, and each character takes the columns that `unicode.char_width` gives, even in an emoji
 that's made of several.
 
+A job's escape sequences are sent as they are. One such as a color, which is ESC, `[`, any bytes from
+20 to 3F and one from 40 to 7E, takes no columns if it's whole within one write. If it moves the
+cursor, that isn't followed. In any other escape, the printable bytes count as text. Either can shift
+the tab stops for the rest of the row.
+
 ## Speed
 
 bench/busy.stet plays a busy office: 200 million keystrokes on 300 consoles in no fixed order, with

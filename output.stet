@@ -347,15 +347,41 @@ pub fn Output.write(edit self, text: Str, start_column: Size) -> Size {
   proof echoes.row_is_sent_as_it_is(row)
   @extend(row.bytes)
   proof echoes.plain_bytes_take_a_column_each(row, column, plain_size)
-  column = advance(column, plain_size)
-  for c in row[plain_size..].chars {
-    invariant every byte in _rest.bytes { byte != '\n' }
-    invariant column_after(_rest, column) == column_after(text, start_column)
+  end_column(row[plain_size..], advance(column, plain_size))
+}
 
-    column = next_column(c, column)
+// Follows the cursor through a row of a job's text.
+inline fn end_column(row: Str, start_column: Size) -> Size {
+  proved require every byte in row.bytes { byte != '\n' }
+  claim result == column_after(row, start_column)
+
+  var rest = row, column = start_column
+  while rest.bytes.decode_char(0) is some((c, size)) {
+    invariant every byte in rest.bytes { byte != '\n' }
+    invariant column_after(rest, column) == column_after(row, start_column)
+
+    if control_sequence_size(rest) is some(skipped) {
+      rest = rest[skipped..]
+    } else {
+      prove utf8_whole(rest, 0) and size == utf8_width(rest[0]) and Int(c) == utf8_point(rest, 0)
+      prove c != '\n'
+      proof unfold column_after(rest, column)
+      (rest, column) = (rest[size..], next_column(c, column))
+    }
   }
 
   column
+}
+
+const parameter_bytes = ascii_set_where(byte => byte is 0x20..=0x3f)
+
+// Returns the size of the control sequence, such as a change of color, that `text` starts with.
+inline fn control_sequence_size(text: [u8]) -> Size? {
+  claim (result else 0) == echoes.sequence_size(text) and result != 0
+
+  if not text.starts_with("\u{1b}[") { return none }
+  last = text.skip(2, parameter_bytes)
+  if text.get(last) is some(0x40..=0x7e) { last + 1 } else { none }
 }
 
 inline fn next_column(c: Char, column: Size) -> Size {

@@ -596,7 +596,8 @@ fn Tty.refuse(edit self, buffer: Buffer) -> Outcome {
 
 // Sends a job's text, such as a prompt, to the screen. Each newline becomes CR LF. A half-typed
 // line is moved to the end of the text, so that it stays in one piece. Text that doesn't fit is
-// cut between rows, unless a row has more than 1,000 bytes.
+// cut between rows, unless a row has more than 1,000 bytes. A sequence such as ESC [32m takes no
+// columns, so long as it's whole within one write.
 pub fn Tty.write(edit self, text: Str) -> Written {
   // The screen is sent just the part of the text that the caller is told of.
   claim match result {

@@ -62,8 +62,18 @@ pub spec fn column_after(text: [u8], column: Int) -> Int {
   decreases text.size
 
   if text.size == 0 { return column }
+  if sequence_size(text) > 0 { return column_after(text[sequence_size(text)..], column) }
   if not utf8_whole(text, 0) { return column_after(text[1..], column) }
   column_after(text[utf8_width(text[0])..], column_after_point(utf8_point(text, 0), column))
+}
+
+// The size of the control sequence that `text` starts with, or 0 if there isn't a whole one.
+pub spec fn sequence_size(text: [u8]) -> Int {
+  claim 0 <= result <= text.size and every at in 0..result { text[at] != '\n' }
+
+  if text.size < 3 or text[0] != 0x1b or text[1] != '[' { return 0 }
+  count = text[2..].find_where(byte => byte is not 0x20..=0x3f) else return 0
+  if text[2 + count] is 0x40..=0x7e { count + 3 } else { 0 }
 }
 
 pub spec fn column_after_point(point: Int, column: Int) -> Int {
@@ -87,7 +97,9 @@ pub proof fn newline_resets_column(text: [u8], column: Int, at: Int) {
   decreases at
   claim column_after(text, column) == column_after(text[at + 1..], 0)
 
-  if at > 0 {
+  if sequence_size(text) > 0 {
+    newline_resets_column(text[sequence_size(text)..], column, at - sequence_size(text))
+  } else if at > 0 {
     size = if utf8_whole(text, 0) { utf8_width(text[0]) } else { 1 }
     next = if utf8_whole(text, 0) {
       column_after_point(utf8_point(text, 0), column)

@@ -32,6 +32,9 @@ const messages: List<Text> = [
   "東\t:",
   "a\rb\u{8}\u{8}",
   "e\u{301}\u{7f}\u{1b}",
+  "\u{1b}[1;32mcab>\u{1b}[0m ",
+  "[5C\u{1b}[?25",
+  "h\u{1b}[",
   "(cab 7 is free, and waiting at the docks)\nbooking> ",
 ]
 

@@ -23,6 +23,32 @@ test "a tab stops at the same column after a green prompt as after a plain one" 
   expect desk.type_in("\u{7f}\u{7f}", is_batched) == Typed { echo: "\u{8} \u{8}".repeat(3) }
 }
 
+// The column that the console takes its job's writes to end at, going by where a tab stops.
+fn column_after(writes: [Text]) -> Int {
+  var desk = Desk()
+  for text in writes { desk.write(text) }
+  expect desk.flush() == writes.join("").replace("\n", "\r\n")
+  8 - desk.type_in("\t", is_batched: false).echo.size
+}
+
+// Only a whole ESC [ sequence in one write takes no columns, even if it moves the cursor.
+test column_after {
+  ["\u{1b}[m"]              => 0
+  ["\u{1b}[ ?@a\u{1b}[? ~"] => 1
+  ["a\u{1b}[5C"]            => 1
+  ["\u{1b}[32"]             => 3
+  ["\u{1b}[3", "2m"]        => 4
+  ["\u{1b}", "[32m"]        => 4
+  ["\u{1b}[3\u{1b}[0m"]     => 2
+  ["\u{1b}\u{1b}[0m"]       => 0
+  ["\u{1b}[3\u{1f}m"]       => 3
+  ["\u{1b}[3\u{7f}m"]       => 3
+  ["\u{1b}[3東m"]           => 5
+  ["\u{1b}[3\nm"]           => 1
+  ["\u{1b}(B"]              => 2
+  ["\u{1b}]0;7\u{7}"]       => 4
+}
+
 test "a half-typed line moves past a job's text, and can still be edited" {
   var desk = Desk()
   desk.enter("Zoë\tx")

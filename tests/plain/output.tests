@@ -92,7 +92,7 @@ pub fn Output.write(edit self, text: Str) {
     @bytes.push(byte)
   }
 
-  for c in text.chars {
+  for c in without_sequences(text).chars {
     @column = match c {
       '\n' | '\r' => 0
       '\t' => @column + tab_width - @column % tab_width
@@ -100,6 +100,23 @@ pub fn Output.write(edit self, text: Str) {
       else => @column + unicode.char_width(c)
     }
   }
+}
+
+// Leaves out each ESC [ that goes on to a final byte, along with what's between them.
+fn without_sequences(text: Str) -> Text {
+  var kept = "", open = ""
+  for c in text.chars {
+    if open.size >= 2 and c is '@'..='~' {
+      open.clear()
+    } else if (open.size == 1 and c == '[') or (open.size >= 2 and c is ' '..='?') {
+      open.push_char(c)
+    } else {
+      kept.add(replace(edit open, ""))
+      if c == '\u{1b}' { open.push_char(c) } else { kept.push_char(c) }
+    }
+  }
+
+  kept + open
 }
 
 // Returns the rows at the start of `text` that `write` can send in `room` bytes. If that's none,
