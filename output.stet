@@ -335,7 +335,6 @@ pub fn Output.write(edit self, text: Str, start_column: Size) -> Size {
     end = plain_size + row.bytes[plain_size..].find_or_end('\n')
     if end == row.size { break }
     proof echoes.row_is_sent_as_it_is(row.bytes[..end])
-    prove row.bytes == row.bytes[..end] + ['\n'] + row.bytes[end + 1..]
     prove with_returns(row) == row.bytes[..end] + ['\r', '\n'] + with_returns(row.bytes[end + 1..])
     proof echoes.newline_resets_column(row, column, end)
     @extend(row.bytes[..end])
@@ -364,8 +363,6 @@ inline fn end_column(row: Str, start_column: Size) -> Size {
       rest = rest[skipped..]
     } else {
       prove utf8_whole(rest, 0) and size == utf8_width(rest[0]) and Int(c) == utf8_point(rest, 0)
-      prove c != '\n'
-      proof unfold column_after(rest, column)
       (rest, column) = (rest[size..], next_column(c, column))
     }
   }
