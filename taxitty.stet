@@ -80,16 +80,14 @@ pub type Written =
   | all
   | full(Size)  // Only this many bytes were taken. Call `take_output`, and then write the rest.
 
-// A character whose first byte didn't fit `buffer`, and how many of its bytes may still come.
-data Refusal { buffer: Buffer, bytes_left: u8 } where buffer is not :output
-
 // Room in the output that's left for a job's text, even beside the widest line.
 const spare_output = 1024
 
 const never_due = Int.max_value()
 const always_due = Int.min_value()
 
-// The fields that every key uses are together, from the output's last to the input's first few.
+// The fields that every key uses are together, from the output's last to the input's first few. The
+// small ones among them have to fit in eight bytes, or the compiler moves them to the end.
 pub type Tty {
   output: Output,
   pub readonly foreground: Job,
@@ -101,7 +99,9 @@ pub type Tty {
   echo_mask: u8 = 0xff,
   // The last key that wasn't refused was a CR in cooked mode, so an LF would be the rest of it.
   is_after_cr: Bool = false,
-  refusal: Refusal? = none,
+  // How many bytes may still come of a character that was refused, and the buffer it didn't fit.
+  bytes_to_refuse: u8 = 0,
+  refused_by: Buffer = :line,
   input: Input,
   line: Line,
   pub readonly mode: Mode = :cooked,
@@ -140,6 +140,9 @@ pub type Tty {
   // Nothing has been typed since that CR, so ignoring an LF never leaves a line unentered.
   claim if @is_after_cr { @input.unread().typed.size == 0 }
 
+  // Only a full line or input refuses a whole character, and only in cooked mode.
+  claim if @bytes_to_refuse > 0 { @mode is :cooked and @refused_by is not :output }
+
   // Once it's been drained, the output has room for any one edit or write.
   claim @output.capacity == 32 * @line.capacity() + 1024
 
@@ -170,11 +173,7 @@ spec fn Tty.state(self) -> State {
     output: @output.waiting(),
     deadline: @deadline,
     is_after_cr: @is_after_cr,
-    refusal: if @refusal is some(refused) {
-      (refused.buffer, Int(refused.bytes_left))
-    } else {
-      none
-    },
+    refusal: if @bytes_to_refuse > 0 { (@refused_by, Int(@bytes_to_refuse)) } else { none },
   }
 }
 
@@ -241,7 +240,7 @@ pub fn Tty.set_mode(edit self, mode: Mode) {
     }
   }
 
-  (@mode, @deadline, @due, @refusal) = (mode, none, first_due(mode), none)
+  (@mode, @deadline, @due, @bytes_to_refuse) = (mode, none, first_due(mode), 0)
 }
 
 // The line that's being typed, which no job can read yet.
@@ -296,15 +295,17 @@ pub inline fn Tty.press(edit self, key: u8) -> Outcome {
   claim terminates
 
   // An empty output has room for any of these echoes.
-  if @output.is_empty() and not @is_mid_key() {
+  if @output.is_empty() {
     if key == 0x7f {
       if @echo_mask != 0 and @input.pop_plain() {
         proof @line.plain_erase_needs_no_record(old @input.unread().typed)
         @output.hold(one_rub_out)
+        @forget_last_key()
         return :accepted
       }
     } else if @input.allows_one() {
       if keys.is_plain(key) {
+        @forget_last_key()
         proof if @mode is :cooked { @line.plain_key_needs_no_record(@input.unread().typed, key) }
         @input.push_allowed(key)
         @output.hold(key & @echo_mask)
@@ -312,6 +313,7 @@ pub inline fn Tty.press(edit self, key: u8) -> Outcome {
       }
 
       if key == '\t' and @echo_mask != 0 {
+        @forget_last_key()
         @output.hold_spaces(@line.add_tab(@input.typed()))
         @input.push_allowed(key)
         return :accepted
@@ -322,9 +324,14 @@ pub inline fn Tty.press(edit self, key: u8) -> Outcome {
   @press_any(key)
 }
 
-// Whether the next byte may be the rest of an Enter, or of a character that was refused. Only
-// `press_any` keeps track of those, so that byte can't take a shortcut.
-inline fn Tty.is_mid_key(self) -> Bool { @is_after_cr or @refusal is not none }
+// Whether the next byte may be the rest of an Enter, or of a character that was refused.
+inline fn Tty.is_mid_key(self) -> Bool { @is_after_cr or @bytes_to_refuse > 0 }
+
+// For the shortcuts in `press`, doing this every time is faster than asking `is_mid_key`.
+inline fn Tty.forget_last_key(edit self) { (@is_after_cr, @bytes_to_refuse) = (false, 0) }
+
+// Whether a key carries on a character whose first byte was refused.
+fn Tty.is_rest_of_refused(self, key: u8) -> Bool { @bytes_to_refuse > 0 and key is 0x80..=0xbf }
 
 // Handles any key, in any state. The shortcuts above only do what this would.
 fn Tty.press_any(edit self, key: u8) -> Outcome {
@@ -337,25 +344,18 @@ fn Tty.press_any(edit self, key: u8) -> Outcome {
     :raw(raw) => @press_raw(key, raw)
   }
 
-  @is_after_cr = if outcome is :full(_) { follows_cr } else { key == '\r' and @mode is :cooked }
-  @refusal = match outcome {
-    :full(:output) => @refusal
-    :full(buffer) if @mode is :cooked => @refusal_after(key, buffer)
-    else => none
+  // A refused key doesn't part a CR from its LF, and a full output changes nothing at all.
+  if outcome is :full(buffer) {
+    @is_after_cr = follows_cr
+    if buffer is not :output and @mode is :cooked {
+      size = if @is_rest_of_refused(key) { @bytes_to_refuse } else { keys.character_size(key) }
+      (@bytes_to_refuse, @refused_by) = (size - 1, buffer)
+    }
+  } else {
+    (@is_after_cr, @bytes_to_refuse) = (key == '\r' and @mode is :cooked, 0)
   }
 
   outcome
-}
-
-// The refusal that a key is the next byte of, if any.
-fn Tty.refusal_of(self, key: u8) -> Refusal? {
-  if key is 0x80..=0xbf { @refusal } else { none }
-}
-
-// What's left to refuse of a character, once `key` hasn't fitted `buffer`.
-fn Tty.refusal_after(self, key: u8, buffer: Buffer) -> Refusal? {
-  size = @refusal_of(key)?.bytes_left else keys.character_size(key)
-  if size > 1 { Refusal { buffer, bytes_left: size - 1 } } else { none }
 }
 
 // Presses keys in order, until one is refused or interrupts. Returns none if all were accepted.
@@ -397,6 +397,7 @@ pub fn Tty.press_all(edit self, batch: [u8]) -> Stop? {
   while at < batch.size {
     invariant leads_to(start, batch, at, @state())
 
+    // The shortcuts know nothing of the key before.
     count = if @is_mid_key() {
       0
     } else if @mode is :raw(raw) {
@@ -534,7 +535,7 @@ fn Tty.insert(edit self, key: u8) -> Outcome {
   proved require @output.room() >= max_echo_size, not @is_after_cr
 
   // A character is kept or refused whole, so its first byte decides for all of them.
-  if @refusal_of(key) is some(refusal) { return @refuse(refusal.buffer) }
+  if @is_rest_of_refused(key) { return @refuse(@refused_by) }
   size = keys.character_size(key)
   if @room_in_line() < size { return @refuse(:line) }
   if @room_for_text() < size { return @refuse(:input) }
