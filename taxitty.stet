@@ -12,7 +12,7 @@ import ./input { Input, Rules }
 import ./keys { Extent, block_size }
 import ./line { Line, max_echo_size }
 import ./output { Output, next_piece, one_rub_out, row_is_too_long, rub_out_size, tab_width }
-import ./specs/batches { accepts, after_enter, after_keys, is_passed_on, leads_to }
+import ./specs/batches { accepts, without_late_lf, after_keys, is_passed_on, leads_to }
 import ./specs/echo as echoes { no_more_rows_fit, with_returns }
 import ./specs/state { State, signal_of }
 import ./specs/unread { Unread }
@@ -386,7 +386,8 @@ pub fn Tty.press_all(edit self, batch: [u8]) -> Stop? {
   // Pasted text with no editing keys arrives once and in order, as far as it fits.
   claim if (every key in batch { is_passed_on(key, start) })
       and not (result is some(stop) and stop.outcome is :interrupted(_)) {
-    @pending() == (old self).pending() + after_enter(batch[..(result?.at else batch.size)], start)
+    @pending()
+      == (old self).pending() + without_late_lf(batch[..(result?.at else batch.size)], start)
   }
 
   claim never allocates

@@ -41,7 +41,7 @@ pub spec fn is_passed_on(key: u8, start: State) -> Bool {
 }
 
 // The keys without their first, if that's the second half of an Enter.
-pub spec fn after_enter(keys: [u8], start: State) -> [u8] {
+pub spec fn without_late_lf(keys: [u8], start: State) -> [u8] {
   if keys.size > 0 and start.ends_enter(keys[0]) { keys[1..] } else { keys }
 }
 
@@ -50,7 +50,7 @@ pub proof fn text_arrives_in_order(start: State, batch: [u8], count: Int) {
   decreases count
   claim if (every at in 0..count { is_passed_on(batch[at], start) }) {
     end = after_keys(start, batch, count)
-    end.unread.bytes() == start.unread.bytes() + after_enter(batch[..count], start)
+    end.unread.bytes() == start.unread.bytes() + without_late_lf(batch[..count], start)
       and (count == 0 or not end.is_after_cr)
   }
 
