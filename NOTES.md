@@ -1,23 +1,14 @@
 # Notes
 
 ## Open questions about the spec
-- **When does a raw read's timeout start?** Here it starts when the job first asks, and later bytes
-  don't restart it, so no read waits longer than its timeout. Unix restarts it at every byte.
-- **Do the consoles' rows wrap?** The spec gives no width, so a row is taken to be as long as it
-  needs to be. On a screen that wraps, erasing couldn't back up into the row above.
-- **Do the consoles join emoji?** Here each part of a family emoji takes its own columns. A screen
-  that draws them as one, as tmux does, loses part of the prompt when it's erased.
-- **Do jobs put the cursor back over their text?** In a field such as `____`, erasing leaves blanks,
-  so it doesn't look cleanly typed. Mending that means keeping a copy of the row.
-- **Should unread input outlast its job or its mode?** Here it does, so the next job can read card
-  digits that were typed unseen in raw mode. A change to raw mode and back passes on a half-typed
-  booking as a line. The input could be thrown away at a change of job, and the line kept for editing.
+None.
 
 ## Rules that must always hold
 1. What I type reaches the job once and in order, unless I erase it or interrupt, and CR LF for
    Enter counts as one key.
 2. If a buffer has no room for my key, that's reported, and nothing that I typed earlier is harmed.
-3. However I edit a line, it looks as though I'd typed what's left without a mistake.
+3. However I edit a line, it looks as though I'd typed what's left without a mistake, within the
+   limits that README.md gives for the screen.
 4. An interrupt key always works, and signals the job in the foreground and no other.
 5. A raw read ends as soon as enough bytes have come or its time is up, and no sooner.
 6. A console's buffers never grow.
@@ -40,4 +31,3 @@
 - Any job may write, and its newlines become CR LF in both modes.
 - A job's row that doesn't fit waits until more than 1,000 bytes of it do. It's then cut before the
   last CR, backspace or escape among them, if there is one.
-- If a job leaves the cursor on top of its own text, typing covers that, and erasing leaves blanks.

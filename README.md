@@ -72,6 +72,27 @@ Setting what's already set changes nothing.
 A change of mode loses nothing. A half-typed line becomes the first raw bytes, and unread raw bytes
 become a finished line with no newline added. Lines that were already finished are still read first.
 
+So a line with no newline may be unfinished. Besides Ctrl-D, it can be unread raw bytes, a booking
+that was half typed at a change to raw mode and back, or the start of a line that didn't fit the
+reader's buffer.
+
+## Handing a console on
+
+Unread input outlasts its job and its mode, so the next job could read card digits that were typed
+unseen. Empty the input first. This also throws away any lines that were typed ahead.
+
+```stet
+fn hand_on(edit tty: Tty, next: Job, now: Moment) {
+  var buffer = [u8(0); 256]
+
+  // With a timeout of 0s, a read never waits, and only times out once there's nothing left.
+  tty.set_mode(:raw(taxitty.Raw { timeout: 0s }))
+  while tty.read(tty.foreground, edit buffer, now) is not :timed_out {}
+  tty.set_mode(:cooked)
+  tty.set_foreground(next)
+}
+```
+
 ## Buffers
 
 By default a line holds 512 bytes and all unread input 2,048, which `Sizes` changes. The output holds
@@ -88,14 +109,20 @@ full, and so does a change of mode. Raw mode takes each byte that fits.
 If a job's text doesn't fit, `write` takes the whole rows that do, which may be none. Collect the
 output, and write the rest. Only a row of more than 1,000 bytes may be cut.
 
-The screen has to understand backspace, CR and LF, and to stop a job's tabs every 8 columns. Its rows
-mustn't wrap, and each character takes the columns that `unicode.char_width` gives, even in an emoji
-that's made of several.
+## The screen, and its limits
 
-A job's escape sequences are sent as they are. One such as a color, which is ESC, `[`, any bytes from
-20 to 3F and one from 40 to 7E, takes no columns if it's whole within one write. If it moves the
-cursor, that isn't followed. In any other escape, the printable bytes count as text. Either can shift
-the tab stops for the rest of the row.
+The screen has to understand backspace, CR and LF, and to stop a job's tabs every 8 columns.
+
+- Rows don't wrap. On a screen that wraps them, erasing may not back up into the row above.
+- Each character takes the columns that `unicode.char_width` gives, so the parts of an emoji are
+  counted apart. On a screen that joins them, erasing them can rub out part of the prompt.
+- Erasing doesn't restore a job's text that typing covered. In a field such as `____`, it leaves
+  blanks.
+- A job's row of more than 1,000 bytes may be damaged where it's cut.
+- A job's escapes are sent as they are. A sequence of ESC, `[`, any bytes from 20 to 3F and one from
+  40 to 7E, such as a color, takes no columns if it's whole within one write. If it moves the cursor,
+  that isn't followed. In any other escape, or one that's split between writes, the printable bytes
+  count as text. Each of those can shift the tab stops for the rest of the row.
 
 ## Speed
 
@@ -130,7 +157,7 @@ cuts a row of more than 1,000 bytes. In particular:
 
 - **Input.** Accepted bytes reach the reader once and in order, unless they're erased or flushed by
   an interrupt. Writing, collecting output and changing the mode or the foreground never add, lose
-  or reorder any. The LF of an Enter is never refused, shown or read.
+  or reorder any. CR LF for Enter counts as one key, so its LF is never refused, shown or read.
 - **Batches.** `press_all` does what `press` would on each key, up to the first that isn't accepted.
   It never goes past an active interrupt key.
 - **Signals.** Every active interrupt key signals, however full the buffers are, and no other key
@@ -171,8 +198,9 @@ A call panics if a reader's buffer is empty, or if a size, `enough` or a timeout
 
 - **How the screen looks.** Random sessions on a simulated screen check that an edited line looks
   as though it had been typed cleanly, with lines of up to about 700 bytes, typed or pasted.
-  Others check that a job's text looks the same when it's written in pieces.
+  Others check that a job's text looks the same when it's written in pieces, and that its colors
+  don't move the tab stops.
 - **That specs/ says what was meant.** The same sessions are compared with a separate model, in
   tests/model.tests. The package is also compared with its untuned version in tests/plain/.
-- **The full-size loads, and importing the package,** by the scripts in test/. They check answers and
-  not times, so a shortcut that was never taken would only show in the benchmarks.
+- **The full-size loads, importing the package and the examples here,** by the scripts in test/. They
+  check answers and not times, so a shortcut that was never taken would only show in the benchmarks.
