@@ -330,6 +330,8 @@ pub fn Output.write(edit self, text: Str, start_column: Size) -> Size {
   while plain_size < row.size {
     invariant @waiting() + with_returns(row) == old @waiting() + with_returns(text)
     invariant column_after(row, column) == column_after(text, start_column)
+
+    // The row starts with this many bytes that take a column each.
     invariant 0 <= plain_size <= row.size and every at in 0..plain_size { row[at] is ' '..='~' }
 
     end = plain_size + row.bytes[plain_size..].find_or_end('\n')
