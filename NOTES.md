@@ -1,19 +1,23 @@
 # Notes
 
 ## Open questions about the spec
-None.
+- Does a move or Forward Delete with nothing to pass over take the cursor out of a character that it
+  was left inside? The ticket says both that it "does nothing" and that it starts from the
+  character's end. For now it does, so that the next byte goes where the cursor is shown.
 
 ## Rules that must always hold
-1. What I type reaches the job once and in order, unless I erase it or interrupt, and CR LF for
-   Enter counts as one key.
+1. The job reads just the line that I edited, with nothing lost, doubled or added, unless I
+   interrupt. Its bytes come in the order in which they stand in it, and lines and raw bytes in the
+   order in which I typed them. CR LF for Enter counts as one key.
 2. If a buffer has no room for my key, that's reported, and nothing that I typed earlier is harmed.
-3. However I edit a line, it looks as though I'd typed what's left without a mistake, within the
-   limits that README.md gives for the screen.
+3. Wherever I edit a line, it looks as though I'd typed it cleanly, with the cursor shown at my
+   place, within the limits that README.md gives for the screen.
 4. An interrupt key always works, and signals the job in the foreground and no other.
 5. A raw read ends as soon as enough bytes have come or its time is up, and no sooner.
 6. A console's buffers never grow.
 7. Setting what's already set never delays a read.
 8. A full line or input never leaves part of a character in a line that I'm editing.
+9. Moving the cursor never changes the line, and a full line or input never prevents it.
 
 ## Other rules that a user would notice
 - A tab is echoed as spaces, up to the next multiple of 8 columns, counting the prompt.
@@ -21,6 +25,10 @@ None.
   character, a character that's unsafe to print and an accent that starts a line are echoed as `?`.
   The job still reads the bytes that were typed.
 - In cooked mode, each byte that's refused for a full line or input rings the bell.
+- A key sequence's bytes count as keys, so its ESC parts a CR from an LF, and ends the refusal of a
+  character.
+- While the cursor is inside a character, the bytes before it are counted up to where the next one
+  would go, and not up to where it's shown.
 - The input keeps a byte back for the newline, so a line that's been started can always be entered.
 - As many unread ends of file and lines as the input has bytes also fill it.
 - A raw read doesn't wait for more bytes than the reader's buffer or the input can hold.
