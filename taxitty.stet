@@ -12,6 +12,7 @@ import ./input { Input, Rules }
 import ./keys { Extent, block_size }
 import ./line { Line, max_echo_size }
 import ./output { Output, next_piece, one_rub_out, row_is_too_long, rub_out_size, tab_width }
+import ./sequence { Sequence }
 import ./specs/batches { accepts, without_late_lf, after_keys, is_passed_on, leads_to }
 import ./specs/echo as echoes { no_more_rows_fit, with_returns }
 import ./specs/state { State, signal_of }
@@ -102,6 +103,7 @@ pub type Tty {
   // How many bytes may still come of a character that was refused, and the buffer it didn't fit.
   bytes_to_refuse: u8 = 0,
   refused_by: Buffer = :line,
+  sequence: Sequence = Sequence.new(),
   input: Input,
   line: Line,
   pub readonly mode: Mode = :cooked,
@@ -241,6 +243,7 @@ pub fn Tty.set_mode(edit self, mode: Mode) {
   }
 
   (@mode, @deadline, @due, @bytes_to_refuse) = (mode, none, first_due(mode), 0)
+  @sequence = Sequence.new()
 }
 
 // The line that's being typed, which no job can read yet.
@@ -295,7 +298,7 @@ pub inline fn Tty.press(edit self, key: u8) -> Outcome {
   claim terminates
 
   // An empty output has room for any of these echoes.
-  if @output.is_empty() {
+  if @output.is_empty() and not @sequence.is_started() {
     if key == 0x7f {
       if @echo_mask != 0 and @input.pop_plain() {
         proof @line.plain_erase_needs_no_record(old @input.unread().typed)
@@ -324,8 +327,10 @@ pub inline fn Tty.press(edit self, key: u8) -> Outcome {
   @press_any(key)
 }
 
-// Whether the next byte may be the rest of an Enter, or of a character that was refused.
-inline fn Tty.is_mid_key(self) -> Bool { @is_after_cr or @bytes_to_refuse > 0 }
+// Whether the next byte may be the rest of an Enter, a sequence or a character that was refused.
+inline fn Tty.is_mid_key(self) -> Bool {
+  @is_after_cr or @bytes_to_refuse > 0 or @sequence.is_started()
+}
 
 // For the shortcuts in `press`, doing this every time is faster than asking `is_mid_key`.
 inline fn Tty.forget_last_key(edit self) { (@is_after_cr, @bytes_to_refuse) = (false, 0) }
@@ -354,6 +359,8 @@ fn Tty.press_any(edit self, key: u8) -> Outcome {
   } else {
     (@is_after_cr, @bytes_to_refuse) = (key == '\r' and @mode is :cooked, 0)
   }
+
+  if @mode is :cooked and outcome != :full(:output) { @sequence.follow(key) }
 
   outcome
 }
@@ -519,6 +526,11 @@ fn Tty.press_cooked(edit self, key: u8) -> Outcome {
   match keys.action(key) {
     :signal(signal) => @interrupt(key, signal)
     _ if not has_room => :full(:output)
+    _ if @sequence.takes(key) => :accepted
+    _ if @sequence.is_ended_by(key) => {
+      @output.ring_bell()
+      :accepted
+    }
     :insert => @insert(key)
     :enter => @finish_line(has_newline: true)
     :end_input => @finish_line(has_newline: false)

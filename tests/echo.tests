@@ -11,7 +11,8 @@ test picture_after {
   "cab 7"            => "cab 7|"
   "cab\r7"           => "cab\n7|"
   "cab\t7\t"         => "cab     7       |"
-  "\u{1b}[2J\u{0}"   => "^[[2J^@|"
+  "\u{1d}[2J\u{0}"   => "^][2J^@|"
+  "\u{1b}[2J\u{0}"   => "^@|"
   "cab\u{4}\t7"      => "cab     7|"
   "東京\té"          => "東京    é|"
   "\u{301}e\u{301}"  => "?e\u{301}|"

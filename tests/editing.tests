@@ -19,7 +19,8 @@ test edited {
   "12\tSt-Ives \t \u{17}"        => "12\t"
   "  \u{17}"                     => ""
   "12\tHigh\u{1} St\u{15}9"      => "9"
-  "a\u{1b}\u{7f}"                => "a"
+  "a\u{1d}\u{7f}"                => "a"
+  "a\u{1b}\u{7f}"                => ""
   "abc\t\t\u{7f}\u{7f}\u{7f}\tx" => "ab\tx"
 }
 

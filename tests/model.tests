@@ -20,6 +20,8 @@ pub data Model {
   // The bytes so far of the last key or character, if it was refused in cooked mode, and why.
   refused: List<u8> = [],
   report: Outcome = :accepted,
+  // What has come after an ESC, while that could still be a key sequence.
+  after_escape: Text? = none,
 }
 
 // A character as the typist sees it: with its accents, and in the form that it's shown in.
@@ -84,7 +86,25 @@ pub fn Model.press(edit self, key: u8, is_echo_lost: Bool) -> Outcome {
   outcome
 }
 
+// Returns whether a key is part of a sequence. If it isn't, what came of one is dropped.
+fn Model.follow_sequence(edit self, key: u8) -> Bool {
+  earlier = @after_escape.take()
+  if key == 27 {
+    @after_escape = ""
+    return true
+  }
+
+  name = earlier else return false
+  if (name == "" and key == '[') or (name != "" and 0x20 <= key <= 0x3f) {
+    @after_escape = "{name}{Char(key)}"
+    return true
+  }
+
+  name != "" and 0x40 <= key <= 0x7e
+}
+
 fn Model.handle(edit self, key: u8, is_echo_lost: Bool) -> Outcome {
+  if @mode is :cooked and @follow_sequence(key) { return :accepted }
   signal: Signal? = match key {
     3 => :interrupt
     28 => :quit
@@ -149,7 +169,7 @@ pub fn Model.set_mode(edit self, mode: Mode) {
     @lines.push(replace(edit @typed, []))
   }
 
-  if mode != @mode { (@read_began, @refused) = (none, []) }
+  if mode != @mode { (@read_began, @refused, @after_escape) = (none, [], none) }
   @mode = mode
 }
 

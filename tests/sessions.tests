@@ -2,10 +2,23 @@
 
 import random { Rng }
 import taxitty { Job, Mode, Outcome, Raw, Sizes, Stop }
-import ./desk { Desk, booking }
+import ./desk { Desk, any_sequence, booking }
 import ./model { Model }
 
-const texts: List<Text> = ["a", "cab", " ", "\t", "é", "東", "🚕", "\u{301}", "\u{9b}", "\u{1b}"]
+const texts: List<Text> = [
+  "a",
+  "cab",
+  " ",
+  "\t",
+  "é",
+  "東",
+  "🚕",
+  "\u{301}",
+  "\u{9b}",
+  "\u{1b}",
+  "\u{1d}",
+]
+
 const stray_bytes: List<u8> = [0xe2, 0x82, 0xac, 0xcc, 0x81, 0xff]
 const editing_keys: List<u8> = [0x7f, 0x7f, 0x7f, 0x08, 0x17, 0x17, 0x15, '\r', '\n', 0x04]
 const interrupt_keys: List<u8> = [0x03, 0x1c, 0x1a]
@@ -76,12 +89,16 @@ fn Session.change_mode(edit self) {
 fn Session.compare_pictures(edit self) { expect @desk.picture() == @model.picture() }
 
 fn Session.step(edit self) {
-  match @rng.below(100) {
+  match @rng.below(125) {
     0..=34 => for key in @pick(texts).bytes { _ = @press(key) }
     35..=41 => _ = @press(@pick(stray_bytes))
     42..=43 => _ = @press(u8(@rng.below(256)))
     44..=64 => _ = @press(@pick(editing_keys))
     65 => for _ in 0..=@rng.below(3) { _ = @press(@pick(interrupt_keys)) }
+    66..=90 => for key in any_sequence(edit @rng) {
+      _ = @press(key)
+      if @rng.chance(0.05) { @pause() }
+    }
     else => @pause()
   }
 
@@ -231,6 +248,7 @@ test "a batch has the same effect as its keys, pressed one at a time" (seed: u64
     var batch = List<u8>()
     for _ in 0..session.rng.below(6) {
       batch.extend(session.pick(texts).repeat(session.rng.below(5)))
+      if session.rng.chance(0.3) { batch.extend(any_sequence(edit session.rng)) }
       if session.rng.chance(0.3) { batch.push(session.pick(editing_keys + interrupt_keys)) }
     }
 

@@ -2,6 +2,7 @@
 
 import random { Rng }
 import taxitty { Job, Mode, Raw, Sizes, Tty }
+import ./desk { any_sequence }
 import ./plain/tty as plain
 
 const words: List<Text> = [
@@ -16,6 +17,7 @@ const words: List<Text> = [
   "\u{301}",
   "\u{9b}",
   "\u{1b}",
+  "\u{1d}",
   "\r\n",
 ]
 
@@ -71,11 +73,12 @@ fn Twins.read(edit self, job: Job, size: Size) {
 }
 
 fn Twins.any_keys(edit self) -> List<u8> {
-  match @rng.below(100) {
+  match @rng.below(125) {
     0..=54 => copy @pick(words).bytes
     55..=61 => [@pick(stray_bytes)]
     62..=64 => [u8(@rng.below(256))]
     65..=66 => [@pick(editing_keys)].repeat(@rng.below(20))
+    67..=91 => any_sequence(edit @rng)
     else => [@pick(editing_keys)]
   }
 }
@@ -199,4 +202,18 @@ test "they agree on a batch and on a write, for each amount of room that's left 
   }
 
   twins.take_output(4000)
+}
+
+test "they agree on each key, after each start of a sequence" {
+  start = each("", "[", "[1", "[1;", "[1;5", "[1;55", "[2", "[3", "[4", "[ ")
+  ending = each("", "D", "~")
+  var twins = Twins(Sizes { line: 16, input: 32 })
+  for key in 0..256 {
+    twins.press_all("ab cd ef\u{1b}[D\u{1b}[D\u{1b}[D\u{1b}[D\u{1b}{start}")
+    twins.take_output(200)
+    twins.press(u8(key))
+    twins.press_all("{ending}x")
+    twins.press(0x03)
+    twins.take_output(200)
+  }
 }

@@ -23,6 +23,8 @@ pub type Tty {
   // How many more bytes of a refused character may come, and what it didn't fit.
   bytes_to_refuse: Int = 0,
   last_full: Buffer = :line,
+  // The bytes so far of a key sequence.
+  sequence: List<u8> = [],
 }
 
 // Makes a console, and allocates all the memory that it will ever use.
@@ -60,6 +62,7 @@ pub fn Tty.set_mode(edit self, mode: Mode) {
 
   @mode = mode
   @bytes_to_refuse = 0
+  @sequence.clear()
   @cancel_read()
 }
 
@@ -103,14 +106,33 @@ fn Tty.press_raw(edit self, key: u8, raw: Raw) -> Outcome {
 }
 
 fn Tty.press_cooked(edit self, key: u8) -> Outcome {
-  match keys.action(key) {
+  earlier = replace(edit @sequence, [])
+  outcome: Outcome = match keys.action(key) {
     :signal(signal) => @interrupt(key, signal)
     _ if @output.room() < max_echo_size => :full(:output)
+    _ if key == 0x1b => @await_more([key])
+    _ if earlier.size == 1 and key == '[' => @await_more(earlier + [key])
+    _ if earlier.size >= 2 and key is ' '..='?' => @await_more(earlier + [key])
+    _ if earlier.size >= 2 and key is '@'..='~' => @obey(earlier[1..] + [key])
     :insert => @insert(key)
     :enter => @finish_line(has_newline: true)
     :end_input => @finish_line(has_newline: false)
     :erase(extent) => @erase(extent)
   }
+
+  if outcome == :full(:output) { @sequence = earlier }
+  outcome
+}
+
+fn Tty.await_more(edit self, take sequence: List<u8>) -> Outcome {
+  @sequence = sequence
+  :accepted
+}
+
+// Acts on a whole sequence, given what came after its ESC.
+fn Tty.obey(edit self, _name: [u8]) -> Outcome {
+  @output.ring_bell()
+  :accepted
 }
 
 // How many more bytes of text the input has room for. It keeps one back for the newline, so that a
