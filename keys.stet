@@ -4,6 +4,7 @@ import masks
 
 pub type Action = insert | enter | end_input | erase(Extent) | signal(Signal)
 pub type Extent = character | word | line
+pub type Motion = left | right | word_left | word_right | home | end
 pub type Signal = interrupt | quit | suspend
 
 pub table action(key: u8) -> Action {

@@ -3,7 +3,7 @@
 // changes nothing here.
 
 import unicode
-import ./keys { Extent, is_plain }
+import ./keys { Extent, Motion, is_plain }
 import ./output { Output, advance, rub_out_size, tab_width }
 import ./specs/columns { character_start, kept_size, last_start, run_start, width_of, widths_of }
 import ./specs/echo as echoes { clean_echo, last_echo, rub_outs, with_returns }
@@ -197,8 +197,7 @@ fn Line.replace_placeholders(edit self, text: [u8], c: Char, size: Size, edit ou
     @set_width(at, 0)
   }
 
-  // An accent that starts the line would land on the prompt, where it could never be rubbed out.
-  if c.is_unsafe_to_print() or (width == 0 and start == 0) {
+  if needs_placeholder(c, width, start) {
     output.push(placeholder)
   } else {
     output.extend(text[start..])
@@ -208,14 +207,19 @@ fn Line.replace_placeholders(edit self, text: [u8], c: Char, size: Size, edit ou
   proof unfold @measures(text)
 }
 
-// Returns where the last character, the last word or the whole line starts.
-pub fn Line.start_of(self, text: [u8], extent: Extent) -> Size {
+// An accent that starts the line would land on the prompt, where it could never be rubbed out.
+inline fn needs_placeholder(c: Char, width: Int, start: Size) -> Bool {
+  c.is_unsafe_to_print() or (width == 0 and start == 0)
+}
+
+// Returns where the character, the word or the whole line that's before `end` starts.
+pub fn Line.start_of(self, text: [u8], end: Size, extent: Extent) -> Size {
   proved require @measures(text)
   claim result == kept_size(text, @start_column, extent) and @can_cut(text, result)
 
   match extent {
-    :character => if text.is_empty() { 0 } else { @character_before(text, text.size) }
-    :word => @run_before(text, @run_before(text, text.size, is_blank: true), is_blank: false)
+    :character => if end == 0 { 0 } else { @character_before(text, end) }
+    :word => @run_before(text, @run_before(text, end, is_blank: true), is_blank: false)
     :line => 0
   }
 }
@@ -258,6 +262,70 @@ fn Line.run_before(self, text: [u8], end: Size, is_blank: Bool) -> Size {
   start
 }
 
+// Returns `at`, or if that's inside a character, that character's end.
+pub fn Line.boundary_from(self, text: [u8], at: Size) -> Size {
+  var end = at
+  while end < text.size and @width_at(text, end) == 0 { end += 1 }
+  end
+}
+
+// Returns the end of the run of blanks, or of other characters, that starts at `start`.
+fn Line.run_after(self, text: [u8], start: Size, is_blank: Bool) -> Size {
+  var end = start
+  while end < text.size and (text[end] is ' ' | '\t') == is_blank {
+    end = @boundary_from(text, end + 1)
+  }
+
+  end
+}
+
+// Returns where a move from the boundary at `start` ends.
+pub fn Line.destination(self, text: [u8], start: Size, motion: Motion) -> Size {
+  match motion {
+    :left => @start_of(text, start, :character)
+    :right => if start == text.size { start } else { @boundary_from(text, start + 1) }
+    :word_left => @start_of(text, start, :word)
+    :word_right => @run_after(text, @run_after(text, start, is_blank: true), is_blank: false)
+    :home => 0
+    :end => text.size
+  }
+}
+
+// The most output that a move can cause. No byte is wider than a tab.
+pub fn Line.move_size(self, text: [u8], from: Size, to: Size) -> Int {
+  if to < from { @width_between(text, to, from) } else { (to - from) * tab_width }
+}
+
+// Moves the screen's cursor. The only way to go right is to draw what's there again.
+pub fn Line.move(self, text: [u8], from: Size, to: Size, edit output: Output) {
+  if to < from { output.back_up(@width_between(text, to, from)) }
+  var at = from
+  while at < to { at += @draw(text, at, edit output) }
+}
+
+// Draws the UTF-8 character or the stray byte at `at`, and returns its size. Echoing it wouldn't
+// do, since its placeholders could rub out the next one.
+fn Line.draw(self, text: [u8], at: Size, edit output: Output) -> Size {
+  byte = text[at]
+  match byte {
+    ' '..='~' => output.push(byte)
+    '\t' => output.push_spaces(@widths[at])
+    0..=0x1f | 0x7f => output.push_control(byte)
+    _ if text.decode_char(at) is some((c, size)) => {
+      if needs_placeholder(c, unicode.char_width(c), at) {
+        output.push(placeholder)
+      } else {
+        output.extend(text[at..at + size])
+      }
+
+      return size
+    }
+    else => output.push(placeholder)
+  }
+
+  1
+}
+
 // How many columns the whole line takes.
 fn Line.width(self, text: [u8]) -> Size {
   proved require @measures(text)
@@ -271,10 +339,14 @@ pub fn Line.width_from(self, text: [u8], start: Size) -> Size {
   claim result == width_of(text, @start_column) - width_of(text[..start], @start_column)
 
   if start == 0 { return @width(text) }
+  proof columns.cut_keeps_widths(text, @start_column, start)
+  @width_between(text, start, text.size)
+}
+
+fn Line.width_between(self, text: [u8], start: Size, end: Size) -> Size {
   var width = 0
   proof unfold @measures(text)
-  proof columns.cut_keeps_widths(text, @start_column, start)
-  for at in start..text.size { width += @width_at(text, at) }
+  for at in start..end { width += @width_at(text, at) }
 
   width
 }

@@ -10,8 +10,8 @@ pub const tab_width = 8
 // Rubbing out one column takes a backspace, a space and another backspace.
 pub const rub_out_size = 3
 
-// Kept back for an interrupt's echo, such as ^C CR LF, since an interrupt can't wait for room.
-const reserve = 4
+// An interrupt's echo is ^C CR LF, or the like.
+pub const interrupt_echo_size = 4
 
 // A job's row of up to this many bytes is never cut. A drained output always has room for one.
 const max_uncut_row = 1000
@@ -30,6 +30,7 @@ const kept_bytes: [u64; 9] = [
 ]
 
 const bell: u8 = 0x07
+const backspace: u8 = 0x08
 
 // Stands in `held` while the output is in the buffer. No echo has these bytes.
 const buffered = u64.max_value()
@@ -42,11 +43,13 @@ pub type Output {
   head: Size = 0,
   tail: Size = 0,
   pub readonly capacity: Size,
+  // How much of that is kept back for an interrupt or a change of mode, which can't wait for room.
+  pub readonly reserve: Size,
   held: u64 = 0,
 } where head <= tail <= bytes.size
   // The spare bytes are never used to hold more than the capacity.
   claim @tail - @head <= @capacity and 512 <= @capacity <= @bytes.size - block_size
-  claim every method { @capacity == old @capacity }
+  claim every method { @capacity == old @capacity and @reserve == old @reserve }
 
 // The bytes that the screen hasn't had yet, oldest first.
 pub spec fn Output.waiting(self) -> [u8] {
@@ -63,7 +66,9 @@ pub spec fn Output.fits(self, size: Int) -> Bool { @waiting().size + size <= @ca
 
 // Whether this is `earlier`, with `added` behind what was waiting there.
 pub spec fn Output.follows(self, earlier: Output, added: [u8]) -> Bool {
-  @waiting() == earlier.waiting() + added and @capacity == earlier.capacity
+  @waiting() == earlier.waiting() + added
+    and @capacity == earlier.capacity
+    and @reserve == earlier.reserve
 }
 
 spec fn bytes_of(word: u64) -> [u8] {
@@ -93,20 +98,20 @@ spec fn held_size(word: u64) -> Int {
     + Int(word >= 1 << 56)
 }
 
-pub fn Output.new(capacity: Size) -> Output {
+pub fn Output.new(capacity: Size, reserve: Size) -> Output {
   require capacity >= block_size * 32
-  claim result.capacity == capacity and result.waiting().size == 0
+  claim result.capacity == capacity and result.reserve == reserve and result.waiting().size == 0
 
   // The spare part has to be collected before the bytes are moved down again, so moving stays cheap
   // even if the output is always full. It also lets a few bytes be stored as a whole word or block.
-  Output { bytes: List.filled(capacity + capacity / 32, u8(0)), capacity }
+  Output { bytes: List.filled(capacity + capacity / 32, u8(0)), capacity, reserve }
 }
 
 pub inline fn Output.room(self) -> Int {
-  claim result == @capacity - @waiting().size - 4
+  claim result == @capacity - @waiting().size - @reserve
 
   size = if @held == buffered { @tail - @head } else { size_of(@held) }
-  @capacity - size - reserve
+  @capacity - size - @reserve
 }
 
 inline fn size_of(echo: u64) -> Size {
@@ -293,6 +298,20 @@ pub inline fn Output.rub_out(edit self, columns: Size) {
   @tail += size
 }
 
+fn Output.repeat(edit self, byte: u8, count: Size) {
+  @make_room(count)
+  @bytes[@tail..@tail + count].fill(byte)
+  @tail += count
+}
+
+pub fn Output.back_up(edit self, columns: Size) { @repeat(backspace, columns) }
+
+// Blanks the columns from the cursor on, and leaves it where it was.
+pub fn Output.blank_ahead(edit self, columns: Size) {
+  @repeat(' ', columns)
+  @back_up(columns)
+}
+
 pub inline fn Output.new_row(edit self) {
   proved require @fits(2)
   claim @waiting() == old @waiting() + ['\r', '\n']
@@ -300,17 +319,13 @@ pub inline fn Output.new_row(edit self) {
   @push_echo(cr_lf, 2)
 }
 
-// Echoes an interrupt key and starts a new row, or returns false if there's no room. Only an
-// earlier interrupt can have used up the reserve, so the cursor is on a new row either way.
-pub fn Output.show_interrupt(edit self, key: u8) -> Bool {
-  proved require key <= 0x1f
-  claim result == old @fits(4)
-  claim @waiting() == old @waiting() + if result { ['^', u8(key + 64), '\r', '\n'] } else { [] }
+// Echoes an interrupt key and starts a new row.
+pub fn Output.show_interrupt(edit self, key: u8) {
+  proved require key <= 0x1f, @fits(4)
+  claim @waiting() == old @waiting() + ['^', u8(key + 64), '\r', '\n']
 
-  if @room() < 0 { return false }
   @push_control(key)
   @new_row()
-  true
 }
 
 pub fn Output.ring_bell(edit self) {

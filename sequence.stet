@@ -1,8 +1,12 @@
 // Follows the bytes of a key such as Left, which come as ESC, [, any bytes from 20 to 3F and one
 // from 40 to 7E. However long that is, all that's kept is which key it could still be.
 
-// What has come so far. From `bracket` on, a case is named for the bytes after the [.
-type Stage = idle | escaped | bracket | other
+import ./keys { Motion }
+
+pub type Command = move(Motion) | unknown
+
+// What has come so far. Those after `bracket` are named for the bytes that have followed the [.
+type Stage = idle | escaped | bracket | one | one_semicolon | one_semicolon_five | four | other
 
 pub type Sequence { stage: Stage = :idle }
 
@@ -13,9 +17,8 @@ pub inline fn Sequence.is_started(self) -> Bool { @stage is not :idle }
 // Whether a key starts a sequence or carries this one on, without ending it.
 pub fn Sequence.takes(self, key: u8) -> Bool { next_stage(@stage, key) is not :idle }
 
-pub fn Sequence.is_ended_by(self, key: u8) -> Bool {
-  @stage is not :idle | :escaped and key is 0x40..=0x7e
-}
+// What the sequence asks for, if this key ends it.
+pub fn Sequence.ended_by(self, key: u8) -> Command? { command(@stage, key) }
 
 // Moves on by a key. One that it doesn't take leaves no sequence.
 pub fn Sequence.follow(edit self, key: u8) { @stage = next_stage(@stage, key) }
@@ -24,6 +27,24 @@ table next_stage(stage: Stage, key: u8) -> Stage {
   _                 | 0x1b        => :escaped
   :escaped          | '['         => :bracket
   :idle or :escaped | _           => :idle
+  :bracket          | '1'         => :one
+  :bracket          | '4'         => :four
+  :one              | ';'         => :one_semicolon
+  :one_semicolon    | '5'         => :one_semicolon_five
   _                 | 0x20..=0x3f => :other
   _                 | _           => :idle
+}
+
+table command(stage: Stage, key: u8) -> Command? {
+  :idle or :escaped   | _           => none
+  :bracket            | 'D'         => :move(:left)
+  :bracket            | 'C'         => :move(:right)
+  :one_semicolon_five | 'D'         => :move(:word_left)
+  :one_semicolon_five | 'C'         => :move(:word_right)
+  :bracket            | 'H'         => :move(:home)
+  :one                | '~'         => :move(:home)
+  :bracket            | 'F'         => :move(:end)
+  :four               | '~'         => :move(:end)
+  _                   | 0x40..=0x7e => :unknown
+  _                   | _           => none
 }

@@ -9,10 +9,12 @@ pub module
 must only panic explicitly
 
 import ./input { Input, Rules }
-import ./keys { Extent, block_size }
+import ./keys { Extent, Motion, block_size }
 import ./line { Line, max_echo_size }
-import ./output { Output, next_piece, one_rub_out, row_is_too_long, rub_out_size, tab_width }
-import ./sequence { Sequence }
+import ./output {
+  Output, interrupt_echo_size, next_piece, one_rub_out, row_is_too_long, rub_out_size, tab_width,
+}
+import ./sequence { Command, Sequence }
 import ./specs/batches { accepts, without_late_lf, after_keys, is_passed_on, leads_to }
 import ./specs/echo as echoes { no_more_rows_fit, with_returns }
 import ./specs/state { State, signal_of }
@@ -104,6 +106,8 @@ pub type Tty {
   bytes_to_refuse: u8 = 0,
   refused_by: Buffer = :line,
   sequence: Sequence = Sequence.new(),
+  // How many of the line's bytes are after the cursor. Typing at the line's end leaves this alone.
+  after_cursor: Size = 0,
   input: Input,
   line: Line,
   pub readonly mode: Mode = :cooked,
@@ -189,11 +193,14 @@ pub fn Tty.new(foreground: Job, sizes: Sizes = Sizes {}) -> Tty {
   // of tabs that has to be rubbed out and drawn again.
   output_size = sizes.line * tab_width * (rub_out_size + 1) + spare_output
 
+  // This much more lets the cursor go back to the line's end, however full the output is.
+  return_size = sizes.line * tab_width
+
   Tty {
     foreground,
     line: Line.new(sizes.line),
     input: Input.new(sizes.input, cooked_rules(sizes.line)),
-    output: Output.new(output_size),
+    output: Output.new(output_size + return_size, reserve: return_size + interrupt_echo_size),
   }
 }
 
@@ -236,7 +243,11 @@ pub fn Tty.set_mode(edit self, mode: Mode) {
       (@enough, @echo_mask) = (0, 0xff)
     }
     :raw(raw) => {
-      if @mode is :cooked { @line.forget(@input.typed()) }
+      if @mode is :cooked {
+        @move_to_end()
+        @line.forget(@input.typed())
+      }
+
       @input.set_rules(Rules { max_typed: u32.max_value(), kept_back: 0, enough: raw.enough })
       (@enough, @echo_mask) = (u32(raw.enough), 0)
     }
@@ -254,6 +265,9 @@ pub fn Tty.half_typed(self) -> [u8] {
 
   if @mode is :cooked { @input.typed() } else { [] }
 }
+
+// How many of that line's bytes are before the cursor. The next byte of text goes after them.
+pub fn Tty.cursor(self) -> Size { @half_typed().size - @after_cursor }
 
 // Handles one byte from the keyboard.
 pub inline fn Tty.press(edit self, key: u8) -> Outcome {
@@ -298,7 +312,7 @@ pub inline fn Tty.press(edit self, key: u8) -> Outcome {
   claim terminates
 
   // An empty output has room for any of these echoes.
-  if @output.is_empty() and not @sequence.is_started() {
+  if @output.is_empty() and @after_cursor == 0 and not @sequence.is_started() {
     if key == 0x7f {
       if @echo_mask != 0 and @input.pop_plain() {
         proof @line.plain_erase_needs_no_record(old @input.unread().typed)
@@ -331,6 +345,9 @@ pub inline fn Tty.press(edit self, key: u8) -> Outcome {
 inline fn Tty.is_mid_key(self) -> Bool {
   @is_after_cr or @bytes_to_refuse > 0 or @sequence.is_started()
 }
+
+// The shortcuts know nothing of the key before, or of the cursor.
+inline fn Tty.allows_shortcuts(self) -> Bool { @after_cursor == 0 and not @is_mid_key() }
 
 // For the shortcuts in `press`, doing this every time is faster than asking `is_mid_key`.
 inline fn Tty.forget_last_key(edit self) { (@is_after_cr, @bytes_to_refuse) = (false, 0) }
@@ -405,8 +422,7 @@ pub fn Tty.press_all(edit self, batch: [u8]) -> Stop? {
   while at < batch.size {
     invariant leads_to(start, batch, at, @state())
 
-    // The shortcuts know nothing of the key before.
-    count = if @is_mid_key() {
+    count = if not @allows_shortcuts() {
       0
     } else if @mode is :raw(raw) {
       @accept_raw(batch[at..], raw)
@@ -521,21 +537,50 @@ fn Tty.press_cooked(edit self, key: u8) -> Outcome {
   claim result == (old @state()).outcome(key) and @state() == (old @state()).after_handling(key)
 
   has_room = @output.room() >= max_echo_size
-  is_usual = has_room and @input.allows_one() and not @is_mid_key()
+  is_usual = has_room and @input.allows_one() and @allows_shortcuts()
   if is_usual and @accept_common(key) { return :accepted }
   match keys.action(key) {
     :signal(signal) => @interrupt(key, signal)
     _ if not has_room => :full(:output)
     _ if @sequence.takes(key) => :accepted
-    _ if @sequence.is_ended_by(key) => {
-      @output.ring_bell()
-      :accepted
-    }
+    _ if @sequence.ended_by(key) is some(command) => @obey(command)
+    _ if @after_cursor > 0 and @move(:end) is :full(buffer) => :full(buffer)
     :insert => @insert(key)
     :enter => @finish_line(has_newline: true)
     :end_input => @finish_line(has_newline: false)
     :erase(extent) => @erase(extent)
   }
+}
+
+fn Tty.obey(edit self, command: Command) -> Outcome {
+  match command {
+    :move(motion) => @move(motion)
+    :unknown => {
+      @output.ring_bell()
+      :accepted
+    }
+  }
+}
+
+// An edit can leave the cursor inside a character. It's then shown at that character's end, and a
+// move or an erase starts from there.
+fn Tty.shown_cursor(self) -> Size { @line.boundary_from(@input.typed(), @cursor()) }
+
+fn Tty.move(edit self, motion: Motion) -> Outcome {
+  text = @input.typed()
+  from = @shown_cursor()
+  to = @line.destination(text, from, motion)
+  if @output.room() < @line.move_size(text, from, to) { return :full(:output) }
+  @line.move(text, from, to, edit @output)
+  @after_cursor = text.size - to
+  :accepted
+}
+
+// This can't be refused, since it may use the output's reserve.
+fn Tty.move_to_end(edit self) {
+  if @after_cursor == 0 { return }
+  @line.move(@input.typed(), @shown_cursor(), @input.typed_size(), edit @output)
+  @after_cursor = 0
 }
 
 // How many more bytes of text the input has room for, apart from the newline.
@@ -561,7 +606,7 @@ fn Tty.erase(edit self, extent: Extent) -> Outcome {
   proved require @mode is :cooked
 
   text = @input.typed()
-  start = @line.start_of(text, extent)
+  start = @line.start_of(text, text.size, extent)
   width = @line.width_from(text, start)
   if @output.room() < width * rub_out_size { return :full(:output) }
   @line.erase(text, start, width, edit @output)
@@ -589,10 +634,13 @@ fn Tty.finish_line(edit self, has_newline: Bool) -> Outcome {
 fn Tty.interrupt(edit self, key: u8, signal: Signal) -> Outcome {
   proved require key is 0x03 | 0x1c | 0x1a
 
-  var is_echo_lost = false
-  if @mode is :cooked {
-    is_echo_lost = not @output.show_interrupt(key)
-    if is_echo_lost { @line.forget(@input.typed()) } else { @line.restart() }
+  is_echo_lost = @mode is :cooked and @output.room() < 0
+  if is_echo_lost {
+    @line.forget(@input.typed())
+  } else if @mode is :cooked {
+    @move_to_end()
+    @output.show_interrupt(key)
+    @line.restart()
   }
 
   @input.clear()
@@ -641,6 +689,7 @@ pub fn Tty.write(edit self, text: Str) -> Written {
   claim never panics except [row_is_too_long]
   claim terminates
 
+  @move_to_end()
   typed = if @mode is :cooked { @input.typed() } else { [] }
   proof echoes.returns_at_most_double(text)
   part = next_piece(text, @output.room() - @line.redraw_size(typed))

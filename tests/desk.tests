@@ -7,6 +7,13 @@ import ./screen { Screen }
 pub const booking = Job(1)
 pub const search = Job(2)
 
+pub const left = "\u{1b}[D"
+pub const right = "\u{1b}[C"
+pub const word_left = "\u{1b}[1;5D"
+pub const word_right = "\u{1b}[1;5C"
+pub const home = "\u{1b}[H"
+pub const end = "\u{1b}[F"
+
 // What follows the ESC of each key, then of some that aren't bound, and of some that are cut short.
 const sequences: List<Text> = [
   "[D", "[D", "[D", "[C", "[C", "[1;5D", "[1;5C", "[H", "[1~", "[F", "[4~", "[3~", "[3~", "[A",
@@ -50,6 +57,12 @@ pub fn Desk.type_in(edit self, keys: [u8], is_batched: Bool) -> Typed {
   }
 
   typed
+}
+
+// Types keys that all have to be accepted, and returns the picture.
+pub fn Desk.shows_after(edit self, keys: [u8], is_batched: Bool) -> Text {
+  expect @type_in(keys, is_batched).refused == []
+  @picture()
 }
 
 pub fn Desk.write(edit self, text: Str) { expect @tty.write(text) == :all }

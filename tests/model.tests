@@ -13,6 +13,8 @@ pub data Model {
   is_first_line_started: Bool = false,
   // The half-typed line, or the raw bytes.
   typed: List<u8> = [],
+  // How many bytes of the half-typed line are before the cursor.
+  cursor: Int = 0,
   read_began: Moment? = none,
   finished: Screen = Screen {},
   // The last key that wasn't refused, and the mode that it was typed in.
@@ -62,9 +64,48 @@ fn Model.screen(self) -> Screen {
   screen
 }
 
-pub fn Model.picture(self) -> Text { @screen().picture() }
+pub fn Model.picture(self) -> Text {
+  var screen = @screen(), up_to_cursor = copy @finished
+  if @mode is :cooked {
+    for glyph in @glyphs_before() { up_to_cursor.show(glyph.shown) }
+    screen.column = up_to_cursor.column
+  }
 
-pub fn Model.write(edit self, text: Str) { @finished.show(text.replace("\n", "\r\n")) }
+  screen.picture()
+}
+
+// A character that the cursor is inside counts as before it.
+fn Model.glyphs_before(self) -> List<Glyph> {
+  glyphs(@typed).filter(glyph => glyph.start < @cursor)
+}
+
+fn Model.glyphs_after(self) -> List<Glyph> {
+  glyphs(@typed).filter(glyph => glyph.start >= @cursor)
+}
+
+// Where the cursor is after it has passed `count` characters.
+fn Model.ahead(self, count: Int) -> Int { @glyphs_after().get(count)?.start else @typed.size }
+
+fn Model.back(self, count: Int) -> Int { @glyphs_before().last_items(count).first()?.start else 0 }
+
+// How many of these characters are blanks and then a word.
+fn word_size(passed: [Glyph]) -> Int {
+  var has_seen_word = false
+  for count, glyph in passed {
+    is_blank = glyph.shown.starts_with(" ") or glyph.shown.starts_with("\t")
+    if is_blank and has_seen_word { return count }
+    if not is_blank { has_seen_word = true }
+  }
+
+  passed.size
+}
+
+fn Model.word_start(self) -> Int { @back(word_size(@glyphs_before().reversed())) }
+
+pub fn Model.write(edit self, text: Str) {
+  @finished.show(text.replace("\n", "\r\n"))
+  if @mode is :cooked { @cursor = @typed.size }
+}
 
 fn Model.has_room(self, size: Int) -> Bool {
   @lines.size - Int(@is_first_line_started) < @sizes.input
@@ -100,7 +141,18 @@ fn Model.follow_sequence(edit self, key: u8) -> Bool {
     return true
   }
 
-  name != "" and 0x40 <= key <= 0x7e
+  if name == "" or not (0x40 <= key <= 0x7e) { return false }
+  match "{name}{Char(key)}"[..] {
+    "[D" => @cursor = @back(1)
+    "[C" => @cursor = @ahead(1)
+    "[1;5D" => @cursor = @word_start()
+    "[1;5C" => @cursor = @ahead(word_size(@glyphs_after()))
+    "[H" | "[1~" => @cursor = 0
+    "[F" | "[4~" => @cursor = @typed.size
+    else => {}
+  }
+
+  true
 }
 
 fn Model.handle(edit self, key: u8, is_echo_lost: Bool) -> Outcome {
@@ -119,7 +171,7 @@ fn Model.handle(edit self, key: u8, is_echo_lost: Bool) -> Outcome {
       @write("\n")
     }
 
-    (@lines, @typed, @is_first_line_started, @read_began) = ([], [], false, none)
+    (@lines, @typed, @cursor, @is_first_line_started, @read_began) = ([], [], 0, false, none)
     return :interrupted(Interrupt { job: @foreground, signal: sent, is_echo_lost })
   }
 
@@ -129,9 +181,10 @@ fn Model.handle(edit self, key: u8, is_echo_lost: Bool) -> Outcome {
     return :accepted
   }
 
+  @cursor = @typed.size
   match key {
-    8 | 127 => @typed.truncate(glyphs(@typed).last()?.start else 0)
-    23 => @erase_word()
+    8 | 127 => @typed.truncate(@back(1))
+    23 => @typed.truncate(@word_start())
     21 => @typed.clear()
     4 | 10 | 13 => {
       if not @has_room(1) { return :full(:input) }
@@ -150,17 +203,8 @@ fn Model.handle(edit self, key: u8, is_echo_lost: Bool) -> Outcome {
     }
   }
 
+  @cursor = @typed.size
   :accepted
-}
-
-fn Model.erase_word(edit self) {
-  var has_seen_word = false
-  for glyph in reverse glyphs(@typed) {
-    is_blank = glyph.shown.starts_with(" ") or glyph.shown.starts_with("\t")
-    if is_blank and has_seen_word { return }
-    if not is_blank { has_seen_word = true }
-    @typed.truncate(glyph.start)
-  }
 }
 
 pub fn Model.set_mode(edit self, mode: Mode) {
@@ -169,7 +213,10 @@ pub fn Model.set_mode(edit self, mode: Mode) {
     @lines.push(replace(edit @typed, []))
   }
 
-  if mode != @mode { (@read_began, @refused, @after_escape) = (none, [], none) }
+  if mode != @mode {
+    (@read_began, @refused, @after_escape, @cursor) = (none, [], none, 0)
+  }
+
   @mode = mode
 }
 

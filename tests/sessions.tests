@@ -103,6 +103,7 @@ fn Session.step(edit self) {
   }
 
   expect @desk.tty.half_typed() == if @model.mode is :cooked { @model.typed } else { [] }
+  expect @desk.tty.cursor() == @model.cursor
 }
 
 // Does one of the things that can happen between two keys.

@@ -116,7 +116,7 @@ fn Twins.step(edit self) {
     }
   }
 
-  expect @fast.half_typed() == @plain.half_typed()
+  expect @fast.half_typed() == @plain.half_typed() and @fast.cursor() == @plain.cursor()
   expect @fast.mode == @plain.mode and @fast.foreground == @plain.foreground
 }
 

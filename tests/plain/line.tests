@@ -13,8 +13,12 @@ const placeholder: u8 = '?'
 
 // `widths` has the columns that each character took when it was echoed, so erasing never has to
 // work them out again. That's stored at its first byte. Its other bytes and its accents have 0.
-pub type Line { bytes: List<u8>, widths: List<u8>, pub readonly size: Size = 0 }
-  where size <= bytes.size and widths.size == bytes.size
+pub type Line {
+  bytes: List<u8>,
+  widths: List<u8>,
+  pub readonly size: Size = 0,
+  pub readonly cursor: Size = 0,
+} where size <= bytes.size and widths.size == bytes.size
 
 pub fn Line.new(capacity: Size) -> Line {
   Line { bytes: List.filled(capacity, u8(0)), widths: List.filled(capacity, u8(0)) }
@@ -31,6 +35,7 @@ pub fn Line.add(edit self, byte: u8, edit output: Output) {
   at = @size
   @bytes[at] = byte
   @size += 1
+  @cursor = @size
   match byte {
     ' '..='~' => {
       output.draw(byte)
@@ -81,13 +86,63 @@ fn Line.replace_placeholders(edit self, c: Char, size: Size, edit output: Output
   }
 }
 
-// Returns where the last character, the last word or the whole line starts.
+// Where the cursor is shown, which is at the end of any character that it's inside.
+pub fn Line.place(self) -> Size { @boundary_from(@cursor) }
+
+fn Line.boundary_from(self, at: Size) -> Size {
+  at + (@widths[at..@size].find_where(width => width > 0) else @size - at)
+}
+
+// Returns where the character, the word or the whole line that's before the cursor starts.
 pub fn Line.start_of(self, extent: Extent) -> Size {
   match extent {
-    :character => if @size == 0 { 0 } else { @character_before(@size) }
-    :word => @run_before(@run_before(@size, is_blank: true), is_blank: false)
+    :character => if @cursor == 0 { 0 } else { @character_before(@place()) }
+    :word => @run_before(@run_before(@place(), is_blank: true), is_blank: false)
     :line => 0
   }
+}
+
+// Returns where the one that's after the cursor ends.
+pub fn Line.end_of(self, extent: Extent) -> Size {
+  match extent {
+    :character => @boundary_from(min(@place() + 1, @size))
+    :word => @run_after(@run_after(@place(), is_blank: true), is_blank: false)
+    :line => @size
+  }
+}
+
+fn Line.run_after(self, start: Size, is_blank: Bool) -> Size {
+  for at in start..@size {
+    if @widths[at] > 0 and (@bytes[at] is ' ' | '\t') != is_blank { return at }
+  }
+
+  @size
+}
+
+// The most output that a move can cause.
+pub fn Line.move_size(self, to: Size) -> Int {
+  if to < @place() { @width_from(to) - @width_from(@place()) } else { (to - @place()) * tab_width }
+}
+
+pub fn Line.move(edit self, to: Size, edit output: Output) {
+  var at = @place()
+  if to < at { output.back_up(@move_size(to)) }
+  while at < to {
+    (c, size) = @text().decode_char(at) else ('?', 1)
+    if c == '\t' {
+      _ = output.draw_tab()
+    } else if Int(c) < 0x20 or Int(c) == 0x7f {
+      output.draw_control(@bytes[at])
+    } else if c == '?' or c.is_unsafe_to_print() or (at == 0 and unicode.char_width(c) == 0) {
+      output.draw(placeholder)
+    } else {
+      output.draw_run(@bytes[at..at + size], @widths[at])
+    }
+
+    at += size
+  }
+
+  @cursor = to
 }
 
 fn Line.character_before(self, end: Size) -> Size {
@@ -126,7 +181,7 @@ pub fn Line.erase_from(edit self, start: Size, edit output: Output) {
   require start <= @size
 
   output.rub_out(@width_from(start))
-  @size = start
+  (@size, @cursor) = (start, start)
 }
 
 // The most output that moving the line past a job's text can cause. No byte is wider than a tab.
@@ -141,4 +196,7 @@ pub fn Line.redraw_after(edit self, text: Str, edit output: Output) {
 }
 
 // Starts a new line, and leaves the old one on the screen.
-pub fn Line.forget(edit self) { @size = 0 }
+pub fn Line.forget(edit self, edit output: Output) {
+  @move(@size, edit output)
+  (@size, @cursor) = (0, 0)
+}

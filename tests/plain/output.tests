@@ -9,21 +9,19 @@ pub const tab_width = 8
 // Rubbing out one column takes a backspace, a space and another backspace.
 pub const rub_out_size = 3
 
-// Kept back for an interrupt's echo, such as ^C CR LF, since an interrupt can't wait for room.
-const reserve = 4
-
 const backspace: u8 = 0x08
 const bell: u8 = 0x07
 
-pub type Output { bytes: Ring<u8>, column: Size = 0 }
+// The `reserve` is kept back for an interrupt or a change of mode, which can't wait for room.
+pub type Output { bytes: Ring<u8>, reserve: Size, column: Size = 0 }
 
-pub fn Output.new(capacity: Size) -> Output {
+pub fn Output.new(capacity: Size, reserve: Size) -> Output {
   require capacity > 0
 
-  Output { bytes: Ring<u8>.new(capacity, 0) }
+  Output { bytes: Ring<u8>.new(capacity, 0), reserve }
 }
 
-pub fn Output.room(self) -> Int { @bytes.room() - reserve }
+pub fn Output.room(self) -> Int { @bytes.room() - @reserve }
 
 // Moves as many bytes as fit, and returns how many that was.
 pub fn Output.drain(edit self, edit into: [u8]) -> Size {
@@ -68,19 +66,21 @@ pub fn Output.rub_out(edit self, columns: Size) {
   @column -= columns
 }
 
+pub fn Output.back_up(edit self, columns: Size) {
+  for _ in 0..columns { @bytes.push(backspace) }
+  @column -= columns
+}
+
 pub fn Output.new_row(edit self) {
   @bytes.push('\r')
   @bytes.push('\n')
   @column = 0
 }
 
-// Echoes an interrupt key and starts a new row, or returns false if there's no room. Only an
-// earlier interrupt can have used up the reserve, so the cursor is on a new row either way.
-pub fn Output.show_interrupt(edit self, key: u8) -> Bool {
-  if @bytes.room() < reserve { return false }
+// Echoes an interrupt key and starts a new row.
+pub fn Output.show_interrupt(edit self, key: u8) {
   @draw_control(key)
   @new_row()
-  true
 }
 
 pub fn Output.ring_bell(edit self) { @bytes.push(bell) }

@@ -32,12 +32,13 @@ pub fn Tty.new(foreground: Job, sizes: Sizes = Sizes {}) -> Tty {
   // Once it's been drained, the output has room for any one edit or write. The worst case is a line
   // of tabs that has to be rubbed out and drawn again.
   output_size = sizes.line * tab_width * (rub_out_size + 1) + spare_output
+  return_size = sizes.line * tab_width
 
   Tty {
     foreground,
     line: Line.new(sizes.line),
     input: Input.new(sizes.input),
-    output: Output.new(output_size),
+    output: Output.new(output_size + return_size, reserve: return_size + 4),
   }
 }
 
@@ -56,7 +57,7 @@ pub fn Tty.set_mode(edit self, mode: Mode) {
     :cooked => @input.finish_raw()
     :raw(_) => {
       @input.add_raw(@line.text())
-      @line.forget()
+      @line.forget(edit @output)
     }
   }
 
@@ -68,6 +69,8 @@ pub fn Tty.set_mode(edit self, mode: Mode) {
 
 // The line that's being typed, which no job can read yet.
 pub fn Tty.half_typed(self) -> [u8] { @line.text() }
+
+pub fn Tty.cursor(self) -> Size { @line.cursor }
 
 // Handles one byte from the keyboard.
 pub fn Tty.press(edit self, key: u8) -> Outcome {
@@ -114,6 +117,7 @@ fn Tty.press_cooked(edit self, key: u8) -> Outcome {
     _ if earlier.size == 1 and key == '[' => @await_more(earlier + [key])
     _ if earlier.size >= 2 and key is ' '..='?' => @await_more(earlier + [key])
     _ if earlier.size >= 2 and key is '@'..='~' => @obey(earlier[1..] + [key])
+    _ if @move(@line.size) is :full(buffer) => :full(buffer)
     :insert => @insert(key)
     :enter => @finish_line(has_newline: true)
     :end_input => @finish_line(has_newline: false)
@@ -130,8 +134,24 @@ fn Tty.await_more(edit self, take sequence: List<u8>) -> Outcome {
 }
 
 // Acts on a whole sequence, given what came after its ESC.
-fn Tty.obey(edit self, _name: [u8]) -> Outcome {
-  @output.ring_bell()
+fn Tty.obey(edit self, name: [u8]) -> Outcome {
+  match name.utf8_lossy()[..] {
+    "[D" => @move(@line.start_of(:character))
+    "[C" => @move(@line.end_of(:character))
+    "[1;5D" => @move(@line.start_of(:word))
+    "[1;5C" => @move(@line.end_of(:word))
+    "[H" | "[1~" => @move(0)
+    "[F" | "[4~" => @move(@line.size)
+    else => {
+      @output.ring_bell()
+      :accepted
+    }
+  }
+}
+
+fn Tty.move(edit self, to: Size) -> Outcome {
+  if @output.room() < @line.move_size(to) { return :full(:output) }
+  @line.move(to, edit @output)
   :accepted
 }
 
@@ -166,16 +186,17 @@ fn Tty.erase(edit self, extent: Extent) -> Outcome {
 fn Tty.finish_line(edit self, has_newline: Bool) -> Outcome {
   if @input.room() == 0 { return @refuse(:input, 1) }
   @input.add_line(@line.text(), has_newline)
-  @line.forget()
+  @line.forget(edit @output)
   if has_newline { @output.new_row() }
   :accepted
 }
 
 fn Tty.interrupt(edit self, key: u8, signal: Signal) -> Outcome {
+  is_echo_lost = @mode is :cooked and @output.room() < 0
   @input.clear()
-  @line.forget()
+  @line.forget(edit @output)
   @cancel_read()
-  is_echo_lost = @mode is :cooked and not @output.show_interrupt(key)
+  if @mode is :cooked and not is_echo_lost { @output.show_interrupt(key) }
   :interrupted(Interrupt { job: @foreground, signal, is_echo_lost })
 }
 
@@ -189,6 +210,7 @@ fn Tty.refuse(edit self, buffer: Buffer, size: Int) -> Outcome {
 // Sends a job's text, such as a prompt, to the screen. Each newline becomes CR LF. A half-typed
 // line is moved to the end of the text, so that it stays in one piece.
 pub fn Tty.write(edit self, text: Str) -> Written {
+  @line.move(@line.size, edit @output)
   part = next_piece(text, @output.room() - @line.redraw_size())
   if not part.is_empty() { @line.redraw_after(part, edit @output) }
   if part.size == text.size { :all } else { :full(part.size) }
