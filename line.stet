@@ -364,33 +364,33 @@ pub fn Line.erase(edit self, text: [u8], start: Size, width: Size, edit output: 
   @extra_width -= width - (text.size - start)
 }
 
-// The most output that moving the line past a job's text can cause. No byte is wider than a tab.
-pub fn Line.redraw_size(self, text: [u8]) -> Int {
-  proved require @measures(text)
+// The most output that `clear` and then `retype` can cause. No byte is wider than a tab.
+pub fn Line.redraw_size(self, text: [u8], start: Size, cursor: Size) -> Int {
+  ahead = @width_between(text, cursor, text.size)
+  behind = @width_from(text, start) - ahead
+  2 * ahead + behind * rub_out_size + ((text.size - start) + (text.size - cursor)) * tab_width
+}
 
-  @width(text) * rub_out_size + text.size * tab_width
+// Takes the bytes from `start` on off the screen, on both sides of the cursor.
+pub fn Line.clear(edit self, text: [u8], start: Size, cursor: Size, edit output: Output) {
+  ahead = @width_between(text, cursor, text.size)
+  width = @width_from(text, start)
+  output.blank_ahead(ahead)
+  output.rub_out(width - ahead)
+  @extra_width -= width - (text.size - start)
+}
+
+// Echoes the bytes from `start` on as though they were being typed, and backs up to the cursor.
+pub fn Line.retype(edit self, text: [u8], start: Size, cursor: Size, edit output: Output) {
+  for at in start..text.size { @echo(text[..at + 1], edit output) }
+  output.back_up(@width_between(text, cursor, text.size))
 }
 
 // Puts a job's message where the line is, and types the line again after it.
-pub fn Line.redraw_after(edit self, text: [u8], message: Str, edit output: Output) {
-  proved require @measures(text)
-  proved require output.fits(
-    3 * width_of(text, @start_column) + with_returns(message).size + 8 * text.size
-  )
-  claim @start_column == echoes.column_after(message, old @start_column)
-  spec erased = rub_outs(width_of(text, old @start_column))
-  claim output.follows(old output, erased + with_returns(message) + clean_echo(text, @start_column))
-  claim @measures(text)
-
-  if not text.is_empty() { @erase(text, 0, @width(text), edit output) }
+pub fn Line.redraw_after(edit self, text: [u8], cursor: Size, message: Str, edit output: Output) {
+  if not text.is_empty() { @clear(text, 0, cursor, edit output) }
   @start_column = output.write(message, @start_column)
-  spec written = output
-  for at in 0..text.size {
-    invariant output.follows(written, clean_echo(text[..at], @start_column))
-
-    proof echoes.clean_echo_is_short(text[..at + 1], @start_column)
-    @echo(text[..at + 1], edit output)
-  }
+  if not text.is_empty() { @retype(text, 0, cursor, edit output) }
 }
 
 // Starts a new line, and leaves the old one on the screen before it.

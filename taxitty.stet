@@ -657,9 +657,9 @@ fn Tty.refuse(edit self, buffer: Buffer) -> Outcome {
 }
 
 // Sends a job's text, such as a prompt, to the screen. Each newline becomes CR LF. A half-typed
-// line is moved to the end of the text, so that it stays in one piece. Text that doesn't fit is
-// cut between rows, unless a row has more than 1,000 bytes. A sequence such as ESC [32m takes no
-// columns, so long as it's whole within one write.
+// line is moved to the end of the text, so that it stays in one piece, and the cursor keeps its
+// place in it. Text that doesn't fit is cut between rows, unless a row has more than 1,000 bytes. A
+// sequence such as ESC [32m takes no columns, so long as it's whole within one write.
 pub fn Tty.write(edit self, text: Str) -> Written {
   // The screen is sent just the part of the text that the caller is told of.
   claim match result {
@@ -689,11 +689,11 @@ pub fn Tty.write(edit self, text: Str) -> Written {
   claim never panics except [row_is_too_long]
   claim terminates
 
-  @move_to_end()
   typed = if @mode is :cooked { @input.typed() } else { [] }
+  cursor = typed.size - @after_cursor
   proof echoes.returns_at_most_double(text)
-  part = next_piece(text, @output.room() - @line.redraw_size(typed))
-  if not part.is_empty() { @line.redraw_after(typed, part, edit @output) }
+  part = next_piece(text, @output.room() - @line.redraw_size(typed, 0, cursor))
+  if not part.is_empty() { @line.redraw_after(typed, cursor, part, edit @output) }
   if part.size == text.size { :all } else { :full(part.size) }
 }
 

@@ -102,10 +102,7 @@ fn word_size(passed: [Glyph]) -> Int {
 
 fn Model.word_start(self) -> Int { @back(word_size(@glyphs_before().reversed())) }
 
-pub fn Model.write(edit self, text: Str) {
-  @finished.show(text.replace("\n", "\r\n"))
-  if @mode is :cooked { @cursor = @typed.size }
-}
+pub fn Model.write(edit self, text: Str) { @finished.show(text.replace("\n", "\r\n")) }
 
 fn Model.has_room(self, size: Int) -> Bool {
   @lines.size - Int(@is_first_line_started) < @sizes.input

@@ -1,6 +1,6 @@
 import random { Rng }
 import taxitty { Sizes }
-import ./desk { Desk, Typed }
+import ./desk { Desk, Typed, home, left }
 
 test "tabs stop in the right place after a prompt, and erasing stops at it" {
   prompt = each("cab> ", "free\ncab> ", "東京>", "wait\rcabs\u{8}> ", "a\tcab> ")
@@ -56,6 +56,21 @@ test "a half-typed line moves past a job's text, and can still be edited" {
   expect desk.picture() == "cab 7 is free\n> Zoë   x|"
   desk.enter("\u{7f}\u{7f}")
   expect desk.picture() == "cab 7 is free\n> Zoë|"
+}
+
+test "the cursor keeps its place in a line that's moved" {
+  var desk = Desk()
+  desk.enter("Zoë\tMill Rd{left.repeat(7)}")
+  desk.write("ok\ncab 7> ")
+  expect desk.picture() == "ok\ncab 7> Zoë      |Mill Rd" and desk.tty.cursor() == 5
+}
+
+test "a drained output takes as much of a job's text, wherever the cursor is in the widest line" {
+  var desk = Desk()
+  desk.enter("\t".repeat(Sizes {}.line))
+  desk.enter(each("", left.repeat(200), home))
+  _ = desk.flush()
+  desk.write(each("\n".repeat(500), "x".repeat(1000) + "\n"))
 }
 
 test "long text is reported as not fitting, and arrives whole when the rest is written" {

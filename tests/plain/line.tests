@@ -176,23 +176,35 @@ pub fn Line.width_from(self, start: Size) -> Size {
   width
 }
 
-// Removes everything from `start` on, and rubs it off the screen.
+// Removes everything from `start` on, and takes it off the screen.
 pub fn Line.erase_from(edit self, start: Size, edit output: Output) {
   require start <= @size
 
-  output.rub_out(@width_from(start))
+  ahead = @width_from(@cursor)
+  for _ in 0..ahead { output.draw(' ') }
+  output.back_up(ahead)
+  output.rub_out(@width_from(start) - ahead)
   (@size, @cursor) = (start, start)
 }
 
-// The most output that moving the line past a job's text can cause. No byte is wider than a tab.
-pub fn Line.redraw_size(self) -> Int { @width_from(0) * rub_out_size + @size * tab_width }
+// The most output that redrawing the line from `start` can cause. No byte is wider than a tab.
+pub fn Line.redraw_size(self, start: Size, cursor: Size) -> Int {
+  @width_from(start) * rub_out_size - @width_from(cursor) + (2 * @size - start - cursor) * tab_width
+}
+
+// Adds two runs of bytes, and leaves the cursor between them.
+fn Line.add_around(edit self, before: [u8], after: [u8], edit output: Output) {
+  for byte in before + after { @add(byte, edit output) }
+  @cursor = @size - after.size
+  output.back_up(@width_from(@cursor))
+}
 
 // Puts a job's text where the line is, and types the line again after it.
 pub fn Line.redraw_after(edit self, text: Str, edit output: Output) {
-  size = @size
+  (before, after) = (copy @bytes[..@cursor], copy @bytes[@cursor..@size])
   @erase_from(0, edit output)
   output.write(text)
-  for at in 0..size { @add(@bytes[at], edit output) }
+  @add_around(before, after, edit output)
 }
 
 // Starts a new line, and leaves the old one on the screen.

@@ -210,8 +210,7 @@ fn Tty.refuse(edit self, buffer: Buffer, size: Int) -> Outcome {
 // Sends a job's text, such as a prompt, to the screen. Each newline becomes CR LF. A half-typed
 // line is moved to the end of the text, so that it stays in one piece.
 pub fn Tty.write(edit self, text: Str) -> Written {
-  @line.move(@line.size, edit @output)
-  part = next_piece(text, @output.room() - @line.redraw_size())
+  part = next_piece(text, @output.room() - @line.redraw_size(0, @line.cursor))
   if not part.is_empty() { @line.redraw_after(part, edit @output) }
   if part.size == text.size { :all } else { :full(part.size) }
 }
