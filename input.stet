@@ -183,6 +183,18 @@ pub fn Input.truncate(edit self, size: Size) {
   @tail = @start + size
 }
 
+// Puts a byte in the half-typed line, after the first `at`.
+pub fn Input.insert(edit self, at: Size, byte: u8) {
+  @push(byte)
+  @bytes[@start + at..@tail].rotate_right(1)
+}
+
+// Takes some bytes out of the half-typed line.
+pub fn Input.remove(edit self, from: Size, to: Size) {
+  @bytes.copy_items(@start + to, @start + from, @typed_size() - to)
+  @tail -= to - from
+}
+
 // Makes what's been typed into a line. It was only typed while `room` had a place for its size.
 pub fn Input.finish_line(edit self) {
   proved require @unread().typed.size > 0 or @unread().room() > 0

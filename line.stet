@@ -262,6 +262,9 @@ fn Line.run_before(self, text: [u8], end: Size, is_blank: Bool) -> Size {
   start
 }
 
+// Returns `at`, or if that's inside a character, that character's start.
+pub fn Line.boundary_before(self, text: [u8], at: Size) -> Size { @character_before(text, at + 1) }
+
 // Returns `at`, or if that's inside a character, that character's end.
 pub fn Line.boundary_from(self, text: [u8], at: Size) -> Size {
   var end = at

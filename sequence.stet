@@ -3,10 +3,19 @@
 
 import ./keys { Motion }
 
-pub type Command = move(Motion) | unknown
+pub type Command = move(Motion) | erase_ahead | unknown
 
 // What has come so far. Those after `bracket` are named for the bytes that have followed the [.
-type Stage = idle | escaped | bracket | one | one_semicolon | one_semicolon_five | four | other
+type Stage =
+  | idle
+  | escaped
+  | bracket
+  | one
+  | one_semicolon
+  | one_semicolon_five
+  | three
+  | four
+  | other
 
 pub type Sequence { stage: Stage = :idle }
 
@@ -28,6 +37,7 @@ table next_stage(stage: Stage, key: u8) -> Stage {
   :escaped          | '['         => :bracket
   :idle or :escaped | _           => :idle
   :bracket          | '1'         => :one
+  :bracket          | '3'         => :three
   :bracket          | '4'         => :four
   :one              | ';'         => :one_semicolon
   :one_semicolon    | '5'         => :one_semicolon_five
@@ -45,6 +55,7 @@ table command(stage: Stage, key: u8) -> Command? {
   :one                | '~'         => :move(:home)
   :bracket            | 'F'         => :move(:end)
   :four               | '~'         => :move(:end)
+  :three              | '~'         => :erase_ahead
   _                   | 0x40..=0x7e => :unknown
   _                   | _           => none
 }

@@ -544,7 +544,6 @@ fn Tty.press_cooked(edit self, key: u8) -> Outcome {
     _ if not has_room => :full(:output)
     _ if @sequence.takes(key) => :accepted
     _ if @sequence.ended_by(key) is some(command) => @obey(command)
-    _ if @after_cursor > 0 and @move(:end) is :full(buffer) => :full(buffer)
     :insert => @insert(key)
     :enter => @finish_line(has_newline: true)
     :end_input => @finish_line(has_newline: false)
@@ -555,6 +554,10 @@ fn Tty.press_cooked(edit self, key: u8) -> Outcome {
 fn Tty.obey(edit self, command: Command) -> Outcome {
   match command {
     :move(motion) => @move(motion)
+    :erase_ahead => {
+      start = @shown_cursor()
+      @erase_between(start, @line.destination(@input.typed(), start, :right))
+    }
     :unknown => {
       @output.ring_bell()
       :accepted
@@ -597,8 +600,25 @@ fn Tty.insert(edit self, key: u8) -> Outcome {
   size = keys.character_size(key)
   if @room_in_line() < size { return @refuse(:line) }
   if @room_for_text() < size { return @refuse(:input) }
+  if @after_cursor > 0 { return @insert_within(key) }
   @input.push(key)
   @line.echo(@input.typed(), edit @output)
+  :accepted
+}
+
+// A byte can join or split the character that it lands in, and move each later tab. So all of that
+// is taken off the screen, and typed again.
+fn Tty.insert_within(edit self, key: u8) -> Outcome {
+  text = @input.typed()
+  cursor = @cursor()
+  start = @line.boundary_before(text, cursor)
+  if @output.room() < @line.redraw_size(text, start, cursor) + max_echo_size {
+    return :full(:output)
+  }
+
+  @line.clear(text, start, cursor, edit @output)
+  @input.insert(cursor, key)
+  @line.retype(@input.typed(), start, cursor + 1, edit @output)
   :accepted
 }
 
@@ -606,6 +626,12 @@ fn Tty.erase(edit self, extent: Extent) -> Outcome {
   proved require @mode is :cooked
 
   text = @input.typed()
+  if @after_cursor > 0 {
+    cursor = @shown_cursor()
+    end = if extent is :line { text.size } else { cursor }
+    return @erase_between(@line.start_of(text, cursor, extent), end)
+  }
+
   start = @line.start_of(text, text.size, extent)
   width = @line.width_from(text, start)
   if @output.room() < width * rub_out_size { return :full(:output) }
@@ -614,11 +640,32 @@ fn Tty.erase(edit self, extent: Extent) -> Outcome {
   :accepted
 }
 
+// Erases whole characters beside or around the cursor, and types the rest of the line again.
+fn Tty.erase_between(edit self, start: Size, end: Size) -> Outcome {
+  if start < end {
+    text = @input.typed()
+    cursor = @shown_cursor()
+    if @output.room() < @line.redraw_size(text, start, cursor) { return :full(:output) }
+    @line.clear(text, start, cursor, edit @output)
+    @input.remove(start, end)
+    @line.retype(@input.typed(), start, start, edit @output)
+  }
+
+  @after_cursor = @input.typed_size() - start
+  :accepted
+}
+
 fn Tty.finish_line(edit self, has_newline: Bool) -> Outcome {
   proved require @mode is :cooked
   proved require @output.room() >= max_echo_size
 
   if @input.room() == 0 { return @refuse(:input) }
+  if @after_cursor > 0 {
+    size = @line.move_size(@input.typed(), @shown_cursor(), @input.typed_size())
+    if @output.room() < size + max_echo_size { return :full(:output) }
+    @move_to_end()
+  }
+
   if has_newline {
     @input.push('\n')
     @output.new_row()

@@ -13,6 +13,7 @@ pub const word_left = "\u{1b}[1;5D"
 pub const word_right = "\u{1b}[1;5C"
 pub const home = "\u{1b}[H"
 pub const end = "\u{1b}[F"
+pub const forward_delete = "\u{1b}[3~"
 
 // What follows the ESC of each key, then of some that aren't bound, and of some that are cut short.
 const sequences: List<Text> = [

@@ -146,6 +146,7 @@ fn Model.follow_sequence(edit self, key: u8) -> Bool {
     "[1;5C" => @cursor = @ahead(word_size(@glyphs_after()))
     "[H" | "[1~" => @cursor = 0
     "[F" | "[4~" => @cursor = @typed.size
+    "[3~" => @erase(@ahead(0), @ahead(1))
     else => {}
   }
 
@@ -178,11 +179,10 @@ fn Model.handle(edit self, key: u8, is_echo_lost: Bool) -> Outcome {
     return :accepted
   }
 
-  @cursor = @typed.size
   match key {
-    8 | 127 => @typed.truncate(@back(1))
-    23 => @typed.truncate(@word_start())
-    21 => @typed.clear()
+    8 | 127 => @erase(@back(1), @ahead(0))
+    23 => @erase(@word_start(), @ahead(0))
+    21 => @erase(0, @typed.size)
     4 | 10 | 13 => {
       if not @has_room(1) { return :full(:input) }
       @finished = @screen()
@@ -192,16 +192,22 @@ fn Model.handle(edit self, key: u8, is_echo_lost: Bool) -> Outcome {
       }
 
       @lines.push(replace(edit @typed, []))
+      @cursor = 0
     }
     else => {
       if @typed.size + announced(key) > @sizes.line { return :full(:line) }
       if not @has_room(announced(key) + 1) { return :full(:input) }
-      @typed.push(key)
+      @typed.insert(@cursor, key)
+      @cursor += 1
     }
   }
 
-  @cursor = @typed.size
   :accepted
+}
+
+fn Model.erase(edit self, start: Int, end: Int) {
+  @typed.remove_range(start, end)
+  @cursor = start
 }
 
 pub fn Model.set_mode(edit self, mode: Mode) {

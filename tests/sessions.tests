@@ -188,7 +188,7 @@ test "a line gets all of a character or none, whatever happens between its bytes
   for _ in 0..100 {
     session.step()
     character = session.pick(["é", "\u{301}", "東", "🚕"])
-    before = copy session.desk.tty.half_typed()
+    (before, cursor) = (copy session.desk.tty.half_typed(), session.desk.tty.cursor())
     var stays_cooked = session.model.mode is :cooked
     for key in character.bytes {
       if session.rng.chance(0.5) { _ = session.press(key) } else { session.paste([key]) }
@@ -198,8 +198,31 @@ test "a line gets all of a character or none, whatever happens between its bytes
 
     after = session.desk.tty.half_typed()
     if stays_cooked {
-      expect after == before or after == concat([before, character])
+      expect after == before or after == concat([before[..cursor], character, before[cursor..]])
     }
+  }
+}
+
+test "a line of accents and stray bytes looks cleanly typed, wherever it's edited" (seed: u64) {
+  var session = Session(seed)
+  session.write("cab> ")
+  for _ in 0..300 {
+    match session.rng.below(10) {
+      0..=2 => _ = session.press(session.pick(stray_bytes + [0xf0, 0x9f]))
+      3..=4 => session.paste(session.pick(["e", "\t", " ", "\u{301}", "東", "€"]))
+      5 => _ = session.press(session.pick([0x7f, 0x7f, 0x17]))
+      else => session.paste(concat([any_sequence(edit session.rng), "\u{1b}[A"]))
+    }
+
+    session.compare_pictures()
+    expect session.desk.tty.half_typed() == session.model.typed
+    expect session.desk.tty.cursor() == session.model.cursor
+
+    var clean = Desk()
+    clean.write("cab> ")
+    clean.enter(session.model.typed)
+    expect session.desk.picture().replace("|", "").trim_end()
+      == clean.picture().replace("|", "").trim_end()
   }
 }
 

@@ -217,3 +217,15 @@ test "they agree on each key, after each start of a sequence" {
     twins.take_output(200)
   }
 }
+
+test "they agree on each key inside a line, for each amount of room that's left in the output" {
+  keys = each("x", "é", "\u{7f}", "\u{15}", "\r", "\u{3}", "\u{1b}[3~", "\u{1b}[H", "\u{1b}[F")
+  for room in 0..160 {
+    var twins = Twins(Sizes { line: 16, input: 32 })
+    twins.press_all("a\t\tb\t東\u{1b}[D\u{1b}[D")
+    twins.take_output(2000)
+    twins.press_all("\u{1b}[A".repeat(32 * 16 + 1020 - room))
+    twins.press_all(keys)
+    twins.take_output(2000)
+  }
+}

@@ -29,7 +29,7 @@ pub fn Line.text(self) -> [u8] { @bytes[..@size] }
 pub fn Line.room(self) -> Size { @bytes.size - @size }
 
 // Adds a byte and echoes it.
-pub fn Line.add(edit self, byte: u8, edit output: Output) {
+fn Line.add(edit self, byte: u8, edit output: Output) {
   require @room() > 0
 
   at = @size
@@ -177,7 +177,7 @@ pub fn Line.width_from(self, start: Size) -> Size {
 }
 
 // Removes everything from `start` on, and takes it off the screen.
-pub fn Line.erase_from(edit self, start: Size, edit output: Output) {
+fn Line.erase_from(edit self, start: Size, edit output: Output) {
   require start <= @size
 
   ahead = @width_from(@cursor)
@@ -197,6 +197,24 @@ fn Line.add_around(edit self, before: [u8], after: [u8], edit output: Output) {
   for byte in before + after { @add(byte, edit output) }
   @cursor = @size - after.size
   output.back_up(@width_from(@cursor))
+}
+
+// Where the character that the cursor is before, or inside, starts.
+pub fn Line.first_to_redraw(self) -> Size {
+  if @cursor == @size { @size } else { @character_before(@cursor + 1) }
+}
+
+pub fn Line.insert(edit self, byte: u8, edit output: Output) {
+  start = @first_to_redraw()
+  (before, after) = (@bytes[start..@cursor] + [byte], copy @bytes[@cursor..@size])
+  @erase_from(start, edit output)
+  @add_around(before, after, edit output)
+}
+
+pub fn Line.remove(edit self, start: Size, end: Size, edit output: Output) {
+  after = copy @bytes[end..@size]
+  @erase_from(start, edit output)
+  @add_around([], after, edit output)
 }
 
 // Puts a job's text where the line is, and types the line again after it.

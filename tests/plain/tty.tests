@@ -3,7 +3,7 @@
 
 import taxitty { Buffer, Interrupt, Job, Mode, Outcome, Raw, Reading, Signal, Sizes, Stop, Written }
 import ./input { Input }
-import ./keys { Extent }
+import ./keys
 import ./line { Line, max_echo_size }
 import ./output { Output, next_piece, rub_out_size, tab_width }
 
@@ -117,11 +117,11 @@ fn Tty.press_cooked(edit self, key: u8) -> Outcome {
     _ if earlier.size == 1 and key == '[' => @await_more(earlier + [key])
     _ if earlier.size >= 2 and key is ' '..='?' => @await_more(earlier + [key])
     _ if earlier.size >= 2 and key is '@'..='~' => @obey(earlier[1..] + [key])
-    _ if @move(@line.size) is :full(buffer) => :full(buffer)
     :insert => @insert(key)
     :enter => @finish_line(has_newline: true)
     :end_input => @finish_line(has_newline: false)
-    :erase(extent) => @erase(extent)
+    :erase(:line) => @erase(0, @line.size)
+    :erase(extent) => @erase(@line.start_of(extent), @line.place())
   }
 
   if outcome == :full(:output) { @sequence = earlier }
@@ -142,6 +142,7 @@ fn Tty.obey(edit self, name: [u8]) -> Outcome {
     "[1;5C" => @move(@line.end_of(:word))
     "[H" | "[1~" => @move(0)
     "[F" | "[4~" => @move(@line.size)
+    "[3~" => @erase(@line.place(), @line.end_of(:character))
     else => {
       @output.ring_bell()
       :accepted
@@ -172,19 +173,28 @@ fn Tty.insert(edit self, key: u8) -> Outcome {
 
   if @line.room() < size { return @refuse(:line, size) }
   if @room_for_text() < size { return @refuse(:input, size) }
-  @line.add(key, edit @output)
+  redraw_size = @line.redraw_size(@line.first_to_redraw(), @line.cursor)
+  if @output.room() < redraw_size + max_echo_size { return :full(:output) }
+  @line.insert(key, edit @output)
   :accepted
 }
 
-fn Tty.erase(edit self, extent: Extent) -> Outcome {
-  start = @line.start_of(extent)
-  if @output.room() < @line.width_from(start) * rub_out_size { return :full(:output) }
-  @line.erase_from(start, edit @output)
+fn Tty.erase(edit self, start: Size, end: Size) -> Outcome {
+  if start == end { return @move(start) }
+  size = if @line.cursor == @line.size {
+    @line.width_from(start) * rub_out_size
+  } else {
+    @line.redraw_size(start, @line.place())
+  }
+
+  if @output.room() < size { return :full(:output) }
+  @line.remove(start, end, edit @output)
   :accepted
 }
 
 fn Tty.finish_line(edit self, has_newline: Bool) -> Outcome {
   if @input.room() == 0 { return @refuse(:input, 1) }
+  if @output.room() < @line.move_size(@line.size) + max_echo_size { return :full(:output) }
   @input.add_line(@line.text(), has_newline)
   @line.forget(edit @output)
   if has_newline { @output.new_row() }
