@@ -99,12 +99,14 @@ spec fn held_size(word: u64) -> Int {
 }
 
 pub fn Output.new(capacity: Size, reserve: Size) -> Output {
-  require capacity >= block_size * 32
+  require capacity - reserve >= block_size * 32
   claim result.capacity == capacity and result.reserve == reserve and result.waiting().size == 0
 
   // The spare part has to be collected before the bytes are moved down again, so moving stays cheap
   // even if the output is always full. It also lets a few bytes be stored as a whole word or block.
-  Output { bytes: List.filled(capacity + capacity / 32, u8(0)), capacity, reserve }
+  // Time bench/main.stet after changing its size. If a console's buffers add up to a multiple of
+  // 1 KB, many consoles' inputs share a few cache sets, and a key takes twice as long.
+  Output { bytes: List.filled(capacity + (capacity - reserve) / 32, u8(0)), capacity, reserve }
 }
 
 pub inline fn Output.room(self) -> Int {

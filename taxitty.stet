@@ -89,9 +89,12 @@ const spare_output = 1024
 const never_due = Int.max_value()
 const always_due = Int.min_value()
 
-// The fields that every key uses are together, from the output's last to the input's first few. The
-// small ones among them have to fit in eight bytes, or the compiler moves them to the end.
+// The fields that every key uses are together in one cache line, from the output's last to the
+// input's first few. The small ones among them have to fill eight bytes, or the compiler moves them
+// to the end.
 pub type Tty {
+  // How many of the line's bytes are after the cursor. Typing at the line's end leaves this alone.
+  after_cursor: Size = 0,
   output: Output,
   pub readonly foreground: Job,
   // These three stand in for the mode in the common cases of `press` and `read`, since a branch on
@@ -102,17 +105,19 @@ pub type Tty {
   echo_mask: u8 = 0xff,
   // The last key that wasn't refused was a CR in cooked mode, so an LF would be the rest of it.
   is_after_cr: Bool = false,
-  // How many bytes may still come of a character that was refused, and the buffer it didn't fit.
+  // How many bytes may still come of a character that was refused.
   bytes_to_refuse: u8 = 0,
-  refused_by: Buffer = :line,
-  sequence: Sequence = Sequence.new(),
-  // How many of the line's bytes are after the cursor. Typing at the line's end leaves this alone.
-  after_cursor: Size = 0,
+  // A sequence has begun, or the cursor isn't at the line's end. This stands in for those two
+  // fields in the shortcuts, which would otherwise need another cache line.
+  is_editing: Bool = false,
   input: Input,
   line: Line,
   pub readonly mode: Mode = :cooked,
   // When the raw read that's waiting will time out.
   deadline: Moment? = none,
+  sequence: Sequence = Sequence.new(),
+  // The buffer that the refused character didn't fit.
+  refused_by: Buffer = :line,
 }
   // Whatever stands in for the mode agrees with it.
   claim @input.has_fresh_marks()
@@ -254,7 +259,7 @@ pub fn Tty.set_mode(edit self, mode: Mode) {
   }
 
   (@mode, @deadline, @due, @bytes_to_refuse) = (mode, none, first_due(mode), 0)
-  @sequence = Sequence.new()
+  (@sequence, @is_editing) = (Sequence.new(), false)
 }
 
 // The line that's being typed, which no job can read yet.
@@ -312,7 +317,7 @@ pub inline fn Tty.press(edit self, key: u8) -> Outcome {
   claim terminates
 
   // An empty output has room for any of these echoes.
-  if @output.is_empty() and @after_cursor == 0 and not @sequence.is_started() {
+  if @output.is_empty() and not @is_editing {
     if key == 0x7f {
       if @echo_mask != 0 and @input.pop_plain() {
         proof @line.plain_erase_needs_no_record(old @input.unread().typed)
@@ -341,13 +346,11 @@ pub inline fn Tty.press(edit self, key: u8) -> Outcome {
   @press_any(key)
 }
 
-// Whether the next byte may be the rest of an Enter, a sequence or a character that was refused.
-inline fn Tty.is_mid_key(self) -> Bool {
-  @is_after_cr or @bytes_to_refuse > 0 or @sequence.is_started()
-}
+// Whether the next byte may be the rest of an Enter, or of a character that was refused.
+inline fn Tty.is_mid_key(self) -> Bool { @is_after_cr or @bytes_to_refuse > 0 }
 
 // The shortcuts know nothing of the key before, or of the cursor.
-inline fn Tty.allows_shortcuts(self) -> Bool { @after_cursor == 0 and not @is_mid_key() }
+inline fn Tty.allows_shortcuts(self) -> Bool { not @is_editing and not @is_mid_key() }
 
 // For the shortcuts in `press`, doing this every time is faster than asking `is_mid_key`.
 inline fn Tty.forget_last_key(edit self) { (@is_after_cr, @bytes_to_refuse) = (false, 0) }
@@ -377,7 +380,10 @@ fn Tty.press_any(edit self, key: u8) -> Outcome {
     (@is_after_cr, @bytes_to_refuse) = (key == '\r' and @mode is :cooked, 0)
   }
 
-  if @mode is :cooked and outcome != :full(:output) { @sequence.follow(key) }
+  if (@is_editing or key == 0x1b) and @mode is :cooked and outcome != :full(:output) {
+    @sequence.follow(key)
+    @is_editing = @sequence.is_started() or @after_cursor > 0
+  }
 
   outcome
 }
