@@ -185,12 +185,22 @@ pub fn Input.truncate(edit self, size: Size) {
 
 // Puts a byte in the half-typed line, after the first `at`.
 pub fn Input.insert(edit self, at: Size, byte: u8) {
+  proved require @unread().room() > 0, at <= @unread().typed.size
+
+  spec typed = (old @unread()).typed
+  claim @unread() == (old @unread()).with_typed(typed[..at] + [byte] + typed[at..])
+
   @push(byte)
   @bytes[@start + at..@tail].rotate_right(1)
 }
 
 // Takes some bytes out of the half-typed line.
 pub fn Input.remove(edit self, from: Size, to: Size) {
+  proved require from <= to <= @unread().typed.size
+
+  spec typed = (old @unread()).typed
+  claim @unread() == (old @unread()).with_typed(typed[..from] + typed[to..])
+
   @bytes.copy_items(@start + to, @start + from, @typed_size() - to)
   @tail -= to - from
 }

@@ -5,8 +5,14 @@
 import unicode
 import ./keys { Extent, Motion, is_plain }
 import ./output { Output, advance, rub_out_size, tab_width }
-import ./specs/columns { character_start, kept_size, last_start, run_start, width_of, widths_of }
-import ./specs/echo as echoes { clean_echo, last_echo, rub_outs, with_returns }
+import ./specs/columns {
+  character_start, kept_size, last_start, moved_to, next_boundary, run_end, run_start, span,
+  width_of, widths_of,
+}
+import ./specs/echo as echoes {
+  clean_echo, clearing, drawing, last_echo, move_room, moving, redraw_room, retyping, rub_outs,
+  shape_at, size_at, with_returns,
+}
 
 // The most output that adding one byte can cause. That's when it completes a character of four
 // bytes, which replaces three placeholders.
@@ -62,7 +68,7 @@ pub proof fn Line.plain_keys_need_no_record(self, text: [u8], run: [u8]) {
 pub proof fn Line.plain_erase_needs_no_record(self, text: [u8]) {
   require @measures(text), text.size > 0, text[text.size - 1] is ' '..='~'
   claim @measures(text[..text.size - 1])
-  claim kept_size(text, @start_column, :character) == text.size - 1
+  claim kept_size(text, @start_column, text.size, :character) == text.size - 1
 }
 
 // Whether `text` can be cut at `at` without splitting a character or parting it from its accents.
@@ -214,8 +220,8 @@ inline fn needs_placeholder(c: Char, width: Int, start: Size) -> Bool {
 
 // Returns where the character, the word or the whole line that's before `end` starts.
 pub fn Line.start_of(self, text: [u8], end: Size, extent: Extent) -> Size {
-  proved require @measures(text)
-  claim result == kept_size(text, @start_column, extent) and @can_cut(text, result)
+  proved require @measures(text), end <= text.size
+  claim result == kept_size(text, @start_column, end, extent) and @can_cut(text, result)
 
   match extent {
     :character => if end == 0 { 0 } else { @character_before(text, end) }
@@ -263,19 +269,41 @@ fn Line.run_before(self, text: [u8], end: Size, is_blank: Bool) -> Size {
 }
 
 // Returns `at`, or if that's inside a character, that character's start.
-pub fn Line.boundary_before(self, text: [u8], at: Size) -> Size { @character_before(text, at + 1) }
+pub fn Line.boundary_before(self, text: [u8], at: Size) -> Size {
+  proved require @measures(text), at < text.size
+  claim result == character_start(widths_of(text, @start_column), at + 1)
+  claim result <= at and @can_cut(text, result)
+
+  @character_before(text, at + 1)
+}
 
 // Returns `at`, or if that's inside a character, that character's end.
 pub fn Line.boundary_from(self, text: [u8], at: Size) -> Size {
+  proved require @measures(text), at <= text.size
+  claim result == next_boundary(widths_of(text, @start_column), at)
+
   var end = at
-  while end < text.size and @width_at(text, end) == 0 { end += 1 }
+  spec widths = widths_of(text, @start_column)
+  while end < text.size and @width_at(text, end) == 0 {
+    invariant at <= end <= text.size and next_boundary(widths, end) == next_boundary(widths, at)
+
+    end += 1
+  }
+
   end
 }
 
 // Returns the end of the run of blanks, or of other characters, that starts at `start`.
 fn Line.run_after(self, text: [u8], start: Size, is_blank: Bool) -> Size {
+  proved require @measures(text), start <= text.size
+  claim result == run_end(text, widths_of(text, @start_column), start, is_blank)
+
   var end = start
+  spec widths = widths_of(text, @start_column)
   while end < text.size and (text[end] is ' ' | '\t') == is_blank {
+    invariant end <= text.size
+      and run_end(text, widths, end, is_blank) == run_end(text, widths, start, is_blank)
+
     end = @boundary_from(text, end + 1)
   }
 
@@ -284,6 +312,9 @@ fn Line.run_after(self, text: [u8], start: Size, is_blank: Bool) -> Size {
 
 // Returns where a move from the boundary at `start` ends.
 pub fn Line.destination(self, text: [u8], start: Size, motion: Motion) -> Size {
+  proved require @measures(text), start <= text.size
+  claim result == moved_to(text, @start_column, start, motion)
+
   match motion {
     :left => @start_of(text, start, :character)
     :right => if start == text.size { start } else { @boundary_from(text, start + 1) }
@@ -296,25 +327,48 @@ pub fn Line.destination(self, text: [u8], start: Size, motion: Motion) -> Size {
 
 // The most output that a move can cause. No byte is wider than a tab.
 pub fn Line.move_size(self, text: [u8], from: Size, to: Size) -> Int {
+  proved require @measures(text), from <= text.size, to <= text.size
+  claim result == move_room(text, @start_column, from, to)
+
   if to < from { @width_between(text, to, from) } else { (to - from) * tab_width }
 }
 
 // Moves the screen's cursor. The only way to go right is to draw what's there again.
 pub fn Line.move(self, text: [u8], from: Size, to: Size, edit output: Output) {
+  proved require @measures(text), from <= text.size, to <= text.size
+  proved require output.fits(move_room(text, @start_column, from, to))
+  claim output.follows(old output, moving(text, @start_column, from, to))
+
   if to < from { output.back_up(@width_between(text, to, from)) }
   var at = from
-  while at < to { at += @draw(text, at, edit output) }
+  spec all = output.waiting() + drawing(text, @start_column, from, to)
+  while at < to {
+    invariant output.waiting() + drawing(text, @start_column, at, to) == all
+    invariant output.capacity == old output.capacity and output.reserve == old output.reserve
+
+    at += @draw(text, at, edit output)
+  }
 }
 
 // Draws the UTF-8 character or the stray byte at `at`, and returns its size. Echoing it wouldn't
 // do, since its placeholders could rub out the next one.
 fn Line.draw(self, text: [u8], at: Size, edit output: Output) -> Size {
+  proved require @measures(text), at < text.size
+  proved require output.fits(shape_at(text, @start_column, at).size)
+  claim output.follows(old output, shape_at(text, @start_column, at))
+  claim result == size_at(text, at)
+
+  proof unfold shape_at(text, @start_column, at)
+  proof unfold @measures(text)
+
   byte = text[at]
   match byte {
     ' '..='~' => output.push(byte)
     '\t' => output.push_spaces(@widths[at])
     0..=0x1f | 0x7f => output.push_control(byte)
     _ if text.decode_char(at) is some((c, size)) => {
+      prove utf8_whole(text, at) and Int(c) == utf8_point(text, at)
+      prove Char.of(u32.wrap(utf8_point(text, at))) == c
       if needs_placeholder(c, unicode.char_width(c), at) {
         output.push(placeholder)
       } else {
@@ -340,6 +394,7 @@ fn Line.width(self, text: [u8]) -> Size {
 pub fn Line.width_from(self, text: [u8], start: Size) -> Size {
   proved require @measures(text), @can_cut(text, start)
   claim result == width_of(text, @start_column) - width_of(text[..start], @start_column)
+  claim result == span(text, @start_column, start, text.size)
 
   if start == 0 { return @width(text) }
   proof columns.cut_keeps_widths(text, @start_column, start)
@@ -347,6 +402,9 @@ pub fn Line.width_from(self, text: [u8], start: Size) -> Size {
 }
 
 fn Line.width_between(self, text: [u8], start: Size, end: Size) -> Size {
+  proved require @measures(text), start <= end <= text.size
+  claim result == span(text, @start_column, start, end)
+
   var width = 0
   proof unfold @measures(text)
   for at in start..end { width += @width_at(text, at) }
@@ -369,6 +427,9 @@ pub fn Line.erase(edit self, text: [u8], start: Size, width: Size, edit output: 
 
 // The most output that `clear` and then `retype` can cause. No byte is wider than a tab.
 pub fn Line.redraw_size(self, text: [u8], start: Size, cursor: Size) -> Int {
+  proved require @measures(text), @can_cut(text, start), start <= cursor <= text.size
+  claim result == redraw_room(text, @start_column, start, cursor)
+
   ahead = @width_between(text, cursor, text.size)
   behind = @width_from(text, start) - ahead
   2 * ahead + behind * rub_out_size + ((text.size - start) + (text.size - cursor)) * tab_width
@@ -376,8 +437,14 @@ pub fn Line.redraw_size(self, text: [u8], start: Size, cursor: Size) -> Int {
 
 // Takes the bytes from `start` on off the screen, on both sides of the cursor.
 pub fn Line.clear(edit self, text: [u8], start: Size, cursor: Size, edit output: Output) {
+  proved require @measures(text), @can_cut(text, start), start <= cursor <= text.size
+  proved require output.fits(clearing(text, @start_column, start, cursor).size)
+  claim output.follows(old output, clearing(text, old @start_column, start, cursor))
+  claim @measures(text[..start]) and @start_column == old @start_column
+
   ahead = @width_between(text, cursor, text.size)
   width = @width_from(text, start)
+  proof columns.cut_keeps_widths(text, @start_column, start)
   output.blank_ahead(ahead)
   output.rub_out(width - ahead)
   @extra_width -= width - (text.size - start)
@@ -385,12 +452,39 @@ pub fn Line.clear(edit self, text: [u8], start: Size, cursor: Size, edit output:
 
 // Echoes the bytes from `start` on as though they were being typed, and backs up to the cursor.
 pub fn Line.retype(edit self, text: [u8], start: Size, cursor: Size, edit output: Output) {
-  for at in start..text.size { @echo(text[..at + 1], edit output) }
+  proved require start <= cursor <= text.size, text.size <= @capacity(), @measures(text[..start])
+  proved require output.fits(echoes.retype_room(text.size, start, cursor))
+  claim output.follows(old output, retyping(text, old @start_column, start, cursor))
+  claim @measures(text) and @start_column == old @start_column
+
+  proof echoes.clean_echo_is_short(text, @start_column, start)
+  for at in start..text.size {
+    invariant output.follows(old output, clean_echo(text[..at], @start_column, start))
+    invariant @measures(text[..at])
+      and @start_column == old @start_column
+      and @capacity() == old @capacity()
+
+    proof echoes.clean_echo_is_short(text[..at + 1], @start_column, start)
+    @echo(text[..at + 1], edit output)
+  }
+
   output.back_up(@width_between(text, cursor, text.size))
 }
 
 // Puts a job's message where the line is, and types the line again after it.
 pub fn Line.redraw_after(edit self, text: [u8], cursor: Size, message: Str, edit output: Output) {
+  proved require @measures(text), cursor <= text.size
+  proved require output.fits(
+    redraw_room(text, @start_column, 0, cursor) + with_returns(message).size
+  )
+  claim @start_column == echoes.column_after(message, old @start_column)
+  spec cleared = clearing(text, old @start_column, 0, cursor)
+  claim output.follows(
+    old output,
+    cleared + with_returns(message) + retyping(text, @start_column, 0, cursor),
+  )
+  claim @measures(text)
+
   if not text.is_empty() { @clear(text, 0, cursor, edit output) }
   @start_column = output.write(message, @start_column)
   if not text.is_empty() { @retype(text, 0, cursor, edit output) }

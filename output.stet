@@ -3,7 +3,9 @@
 
 import unicode
 import ./keys { block_size }
-import ./specs/echo as echoes { blanks, column_after, no_more_rows_fit, rub_outs, with_returns }
+import ./specs/echo as echoes {
+  blanks, column_after, no_more_rows_fit, repeated, rub_outs, with_returns,
+}
 
 pub const tab_width = 8
 
@@ -301,15 +303,26 @@ pub inline fn Output.rub_out(edit self, columns: Size) {
 }
 
 fn Output.repeat(edit self, byte: u8, count: Size) {
+  proved require @fits(count)
+  claim @waiting() == old @waiting() + repeated(byte, count)
+
   @make_room(count)
   @bytes[@tail..@tail + count].fill(byte)
   @tail += count
 }
 
-pub fn Output.back_up(edit self, columns: Size) { @repeat(backspace, columns) }
+pub fn Output.back_up(edit self, columns: Size) {
+  proved require @fits(columns)
+  claim @waiting() == old @waiting() + repeated(8, columns)
+
+  @repeat(backspace, columns)
+}
 
 // Blanks the columns from the cursor on, and leaves it where it was.
 pub fn Output.blank_ahead(edit self, columns: Size) {
+  proved require @fits(2 * columns)
+  claim @waiting() == old @waiting() + repeated(' ', columns) + repeated(8, columns)
+
   @repeat(' ', columns)
   @back_up(columns)
 }

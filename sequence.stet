@@ -2,6 +2,7 @@
 // from 40 to 7E. However long that is, all that's kept is which key it could still be.
 
 import ./keys { Motion }
+import ./specs/sequences { command_of, extended }
 
 pub type Command = move(Motion) | erase_ahead | unknown
 
@@ -17,20 +18,59 @@ type Stage =
   | four
   | other
 
-pub type Sequence { stage: Stage = :idle }
+pub type Sequence {
+  stage: Stage = :idle,
+  // The bytes that the stage stands for.
+  pub readonly bytes: ProofOnly<List<u8>> = proof_only([]),
+}
+  claim @stage == stage_of(@bytes)
 
-pub fn Sequence.new() -> Sequence { Sequence {} }
+spec fn stage_of(bytes: [u8]) -> Stage {
+  match bytes {
+    [] => :idle
+    [_] => :escaped
+    [_, _] => :bracket
+    [_, _, '1'] => :one
+    [_, _, '1', ';'] => :one_semicolon
+    [_, _, '1', ';', '5'] => :one_semicolon_five
+    [_, _, '3'] => :three
+    [_, _, '4'] => :four
+    else => :other
+  }
+}
 
-pub inline fn Sequence.is_started(self) -> Bool { @stage is not :idle }
+pub fn Sequence.new() -> Sequence {
+  claim result.bytes.size == 0
+
+  Sequence {}
+}
+
+pub fn Sequence.is_started(self) -> Bool {
+  claim result == (@bytes.size > 0)
+
+  @stage is not :idle
+}
 
 // Whether a key starts a sequence or carries this one on, without ending it.
-pub fn Sequence.takes(self, key: u8) -> Bool { next_stage(@stage, key) is not :idle }
+pub fn Sequence.takes(self, key: u8) -> Bool {
+  claim result == (extended(@bytes, key).size > 0)
+
+  next_stage(@stage, key) is not :idle
+}
 
 // What the sequence asks for, if this key ends it.
-pub fn Sequence.ended_by(self, key: u8) -> Command? { command(@stage, key) }
+pub fn Sequence.ended_by(self, key: u8) -> Command? {
+  claim result == command_of(@bytes, key)
+
+  command(@stage, key)
+}
 
 // Moves on by a key. One that it doesn't take leaves no sequence.
-pub fn Sequence.follow(edit self, key: u8) { @stage = next_stage(@stage, key) }
+pub fn Sequence.follow(edit self, key: u8) {
+  claim @bytes == extended(old @bytes, key)
+
+  (@stage, @bytes) = (next_stage(@stage, key), proof_only(extended(@bytes, key)))
+}
 
 table next_stage(stage: Stage, key: u8) -> Stage {
   _                 | 0x1b        => :escaped

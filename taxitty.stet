@@ -149,13 +149,24 @@ pub type Tty {
   }
 
   // Nothing has been typed since that CR, so ignoring an LF never leaves a line unentered.
-  claim if @is_after_cr { @input.unread().typed.size == 0 }
+  claim if @is_after_cr {
+    @input.unread().typed.size == 0 and @sequence.bytes.size == 0
+  }
 
   // Only a full line or input refuses a whole character, and only in cooked mode.
   claim if @bytes_to_refuse > 0 { @mode is :cooked and @refused_by is not :output }
 
-  // Once it's been drained, the output has room for any one edit or write.
-  claim @output.capacity == 32 * @line.capacity() + 1024
+  // Once it's been drained, the output has room for any one edit or write, besides its reserve.
+  claim @output.capacity == 40 * @line.capacity() + 1024
+  claim @output.reserve == 8 * @line.capacity() + 4
+
+  // The cursor is in the line, and the reserve is untouched until it's back at the end.
+  claim @after_cursor <= @input.unread().typed.size
+  claim if @after_cursor > 0 { @output.fits(@output.reserve) }
+
+  // Only cooked mode has a cursor or sequences, and the shortcuts never miss them.
+  claim if @after_cursor > 0 or @sequence.bytes.size > 0 { @is_editing }
+  claim if @is_editing { @mode is :cooked }
 
   // However the line was edited, it takes the columns that it would if it had been typed cleanly.
   claim @line.measures(if @mode is :cooked { @input.unread().typed } else { [] })
@@ -165,6 +176,13 @@ pub type Tty {
   // Nothing puts off a read's deadline, short of a new mode or foreground, or the read's end.
   claim every pub method except [press, press_all, read, cancel_read] {
     if @mode == old @mode and @foreground == old @foreground { @deadline == old @deadline }
+  }
+
+  // Only typing and a change of mode move the cursor, or drop a sequence.
+  claim every pub method except [press, press_all] {
+    if @mode == old @mode {
+      @state().cursor() == (old @state()).cursor() and @sequence.bytes == old @sequence.bytes
+    }
   }
 
   // Only typing and reading change what the reader will get.
@@ -185,6 +203,8 @@ spec fn Tty.state(self) -> State {
     deadline: @deadline,
     is_after_cr: @is_after_cr,
     refusal: if @bytes_to_refuse > 0 { (@refused_by, Int(@bytes_to_refuse)) } else { none },
+    after_cursor: @after_cursor,
+    sequence: @sequence.bytes,
   }
 }
 
@@ -272,7 +292,13 @@ pub fn Tty.half_typed(self) -> [u8] {
 }
 
 // How many of that line's bytes are before the cursor. The next byte of text goes after them.
-pub fn Tty.cursor(self) -> Size { @half_typed().size - @after_cursor }
+pub fn Tty.cursor(self) -> Size {
+  claim never allocates
+  claim never panics
+  claim result == @state().cursor() and result <= @half_typed().size
+
+  @half_typed().size - @after_cursor
+}
 
 // Handles one byte from the keyboard.
 pub inline fn Tty.press(edit self, key: u8) -> Outcome {
@@ -284,27 +310,37 @@ pub inline fn Tty.press(edit self, key: u8) -> Outcome {
   claim if result is :full(_) { @pending() == (old self).pending() }
   claim if result is not :interrupted(_) { @state().deadline == (old @state()).deadline }
 
-  // An accepted key goes behind all the others. Only cooked mode's own keys do anything else, and
-  // the LF of an Enter is one of those even if the mode has changed.
+  // An accepted key goes in at the cursor, or in raw mode behind all the others. Only cooked mode's
+  // own keys do anything else, and the LF of an Enter is one of those even if the mode has changed.
   spec before = (old self).pending()
+  spec start = old @state()
   claim if result is :accepted {
     match key {
       '\n' if (old @state()).is_after_cr => @pending() == before
       _ if old @mode is :raw(_) => @pending() == before + [key]
-      '\r' => @pending() == before + ['\n']
+      '\r' | '\n' => @pending() == before + ['\n']
       0x04 => @pending() == before
-      0x08 | 0x7f | 0x17 | 0x15 => @input.unread().finished == old @input.unread().finished
-        and (old @half_typed()).starts_with(@half_typed())
-      else => @pending() == before + [key]
+      _ if start.is_erase(key) =>
+        @input.unread().finished == start.unread.finished and @state().is_cut_from(start)
+      _ if start.is_in_sequence(key) => @pending() == before
+      else => @input.unread().finished == start.unread.finished
+        and @half_typed() == start.line_with([key])
+        and @cursor() == start.cursor() + 1
     }
   }
+
+  // A full line or input never holds up a sequence, and a full output changes nothing.
+  claim if start.is_in_sequence(key) { result is :accepted | :full(:output) }
+  claim if result == :full(:output) { @state() == start }
 
   // Nobody gets stuck. Once the output has been collected, it has room for any key, and a line
   // that's been started can be entered or erased.
   claim if (old @state()).output.size == 0 { result != :full(:output) }
   claim if key is '\r' | '\n' | 0x04 | 0x08 | 0x7f | 0x17 | 0x15 and (old @half_typed()).size > 0 {
+    is_nothing_behind = key is 0x08 | 0x7f | 0x17 and start.cursor() == 0
     result == :full(:output)
-      or (result is :accepted and @half_typed().size < (old @half_typed()).size)
+      or (result is :accepted
+        and (is_nothing_behind or @half_typed().size < start.half_typed().size))
   }
 
   // What's typed in raw mode, such as a card's number, is never shown.
@@ -463,12 +499,12 @@ fn Tty.accept_raw(edit self, batch: [u8], raw: Raw) -> Size {
 
 // Accepts the common keys at the start of `batch`, while they're sure to fit, and returns how many.
 fn Tty.accept_cooked(edit self, batch: [u8]) -> Size {
-  proved require @mode is :cooked, not @is_mid_key()
+  proved require @mode is :cooked, @allows_shortcuts()
   claim leads_to(old @state(), batch, result, @state())
 
   var at: Size = 0
   while at < batch.size and @input.allows_one() {
-    invariant leads_to(old @state(), batch, at, @state()) and not @is_mid_key()
+    invariant leads_to(old @state(), batch, at, @state()) and @allows_shortcuts()
 
     // This is room for a block, and then for any one key.
     if @output.room() < block_size + max_echo_size { break }
@@ -495,7 +531,7 @@ fn Tty.accept_cooked(edit self, batch: [u8]) -> Size {
 // Accepts a common key in cooked mode, or returns false and does nothing.
 inline fn Tty.accept_common(edit self, key: u8) -> Bool {
   require @input.allows_one()
-  proved require @mode is :cooked, not @is_mid_key()
+  proved require @mode is :cooked, @allows_shortcuts()
   proved require @output.room() >= max_echo_size
   claim if result {
     (old @state()).outcome(key) is :accepted and @state() == (old @state()).after_key(key)
@@ -558,6 +594,8 @@ fn Tty.press_cooked(edit self, key: u8) -> Outcome {
 }
 
 fn Tty.obey(edit self, command: Command) -> Outcome {
+  proved require @mode is :cooked, @is_editing, @output.room() >= max_echo_size
+
   match command {
     :move(motion) => @move(motion)
     :erase_ahead => {
@@ -573,9 +611,20 @@ fn Tty.obey(edit self, command: Command) -> Outcome {
 
 // An edit can leave the cursor inside a character. It's then shown at that character's end, and a
 // move or an erase starts from there.
-fn Tty.shown_cursor(self) -> Size { @line.boundary_from(@input.typed(), @cursor()) }
+fn Tty.shown_cursor(self) -> Size {
+  proved require @mode is :cooked
+  claim result == @state().shown_cursor()
+
+  @line.boundary_from(@input.typed(), @cursor())
+}
 
 fn Tty.move(edit self, motion: Motion) -> Outcome {
+  proved require @mode is :cooked, @is_editing
+
+  spec start = old @state()
+  claim result == start.if_output_holds(start.room_to_move(motion))
+  claim @state() == if result is :accepted { start.after_moving(motion) } else { start }
+
   text = @input.typed()
   from = @shown_cursor()
   to = @line.destination(text, from, motion)
@@ -587,6 +636,8 @@ fn Tty.move(edit self, motion: Motion) -> Outcome {
 
 // This can't be refused, since it may use the output's reserve.
 fn Tty.move_to_end(edit self) {
+  claim @state() == (old @state()).at_end()
+
   if @after_cursor == 0 { return }
   @line.move(@input.typed(), @shown_cursor(), @input.typed_size(), edit @output)
   @after_cursor = 0
@@ -615,6 +666,12 @@ fn Tty.insert(edit self, key: u8) -> Outcome {
 // A byte can join or split the character that it lands in, and move each later tab. So all of that
 // is taken off the screen, and typed again.
 fn Tty.insert_within(edit self, key: u8) -> Outcome {
+  proved require @mode is :cooked, @after_cursor > 0, @room_in_line() > 0, @room_for_text() > 0
+
+  spec before = old @state()
+  claim result == before.if_output_holds(before.room_to_insert())
+  claim @state() == if result is :accepted { before.after_inserting(key) } else { before }
+
   text = @input.typed()
   cursor = @cursor()
   start = @line.boundary_before(text, cursor)
@@ -629,7 +686,11 @@ fn Tty.insert_within(edit self, key: u8) -> Outcome {
 }
 
 fn Tty.erase(edit self, extent: Extent) -> Outcome {
-  proved require @mode is :cooked
+  proved require @mode is :cooked, @output.room() >= 0
+
+  spec before = old @state()
+  claim result == before.if_output_holds(before.room_to_erase(extent))
+  claim @state() == if result is :accepted { before.after_erasing(extent) } else { before }
 
   text = @input.typed()
   if @after_cursor > 0 {
@@ -648,6 +709,14 @@ fn Tty.erase(edit self, extent: Extent) -> Outcome {
 
 // Erases whole characters beside or around the cursor, and types the rest of the line again.
 fn Tty.erase_between(edit self, start: Size, end: Size) -> Outcome {
+  proved require @mode is :cooked, @is_editing, @output.room() >= 0
+  proved require start <= @state().shown_cursor() <= end <= @input.typed_size()
+  proved require start == end or @line.can_cut(@input.typed(), start)
+
+  spec before = old @state()
+  claim result == before.if_output_holds(before.room_to_cut(start, end))
+  claim @state() == if result is :accepted { before.after_cutting(start, end) } else { before }
+
   if start < end {
     text = @input.typed()
     cursor = @shown_cursor()
@@ -687,6 +756,7 @@ fn Tty.finish_line(edit self, has_newline: Bool) -> Outcome {
 fn Tty.interrupt(edit self, key: u8, signal: Signal) -> Outcome {
   proved require key is 0x03 | 0x1c | 0x1a
 
+  // The reserve can only have been used if the cursor is at the line's end already.
   is_echo_lost = @mode is :cooked and @output.room() < 0
   if is_echo_lost {
     @line.forget(@input.typed())

@@ -35,9 +35,10 @@ pub spec fn leads_to(start: State, batch: [u8], count: Int, end: State) -> Bool 
     and end == after_keys(start, batch, count)
 }
 
-// Whether an accepted key is passed to the reader as it is, unless it ends an earlier Enter.
+// Whether an accepted key goes behind all the others as it is, unless it ends an earlier Enter.
 pub spec fn is_passed_on(key: u8, start: State) -> Bool {
-  start.mode is :raw(_) or key is not '\r' | 0x04 | 0x08 | 0x7f | 0x17 | 0x15
+  start.mode is :raw(_)
+    or (not start.is_editing() and key is not '\r' | 0x04 | 0x08 | 0x7f | 0x17 | 0x15 | 0x1b)
 }
 
 // The keys without their first, if that's the second half of an Enter.
@@ -52,9 +53,30 @@ pub proof fn text_arrives_in_order(start: State, batch: [u8], count: Int) {
     end = after_keys(start, batch, count)
     end.unread.bytes() == start.unread.bytes() + without_late_lf(batch[..count], start)
       and (count == 0 or not end.is_after_cr)
+      and (start.is_editing() or not end.is_editing())
   }
 
   if count > 0 { text_arrives_in_order(start, batch, count - 1) }
+}
+
+// Each of the keys that move the cursor, byte for byte.
+pub spec fn is_move(keys: [u8]) -> Bool {
+  keys is [0x1b, '[', 'D' | 'C' | 'H' | 'F']
+    | [0x1b, '[', '1' | '4', '~']
+    | [0x1b, '[', '1', ';', '5', 'D' | 'C']
+}
+
+// No byte of a move changes the input or finds it or the line full, whatever came before the move.
+pub proof fn moving_is_harmless(start: State, keys: [u8], count: Int) {
+  require start.mode is :cooked, is_move(keys), 0 <= count < keys.size, accepts(start, keys, count)
+  decreases count
+
+  spec before = after_keys(start, keys, count)
+  claim before.outcome(keys[count]) is :accepted | :full(:output)
+  claim before.after_key(keys[count]).unread == start.unread
+  claim count == 0 or before.sequence == keys[..count]
+
+  if count > 0 { moving_is_harmless(start, keys, count - 1) }
 }
 
 // A batch can be handled a piece at a time.
@@ -82,7 +104,7 @@ pub proof fn raw_run_is_copied(start: State, batch: [u8], count: Int) {
 }
 
 pub proof fn plain_run_is_copied(start: State, batch: [u8], count: Int) {
-  require not start.is_mid_key()
+  require not start.is_mid_key(), not start.is_editing()
   require start.mode is :cooked, 0 <= count <= batch.size, count < start.unread.room()
   require start.unread.typed.size + count <= start.line_capacity, count + 13 <= start.output_room()
   require every at in 0..count { batch[at] is ' '..='~' }

@@ -1,8 +1,8 @@
-// The columns that a line takes if it's typed with no mistakes, and how much of it each erase key
-// takes away. It all follows from the line's bytes and where it starts. Only claims use this.
+// The columns that a line takes if it's typed with no mistakes, and how far each move or erase
+// goes. It all follows from the line's bytes and where it starts. Only claims use this.
 
 import unicode
-import ../keys { Extent }
+import ../keys { Extent, Motion }
 
 // The width of each byte of `text`, if it starts at `column`. A character's width goes with its
 // first byte, and its other bytes have 0.
@@ -18,6 +18,15 @@ pub spec fn widths_of(text: [u8], column: Int) -> [Int] {
 }
 
 pub spec fn width_of(text: [u8], column: Int) -> Int { widths_of(text, column).sum() }
+
+// The columns that the bytes from `start` to `end` take. A character counts with its first byte, so
+// a cursor that's inside one is shown at its end.
+pub spec fn span(text: [u8], column: Int, start: Int, end: Int) -> Int {
+  require 0 <= start <= end <= text.size
+  claim 0 <= result <= 8 * (end - start)
+
+  widths_of(text, column)[start..end].sum()
+}
 
 pub spec fn zeros(count: Int) -> [Int] {
   match count {
@@ -73,17 +82,18 @@ pub spec fn last_width(text: [u8], column: Int) -> Int {
   }
 }
 
-// How many bytes of `text` an erase key leaves.
-pub spec fn kept_size(text: [u8], column: Int, extent: Extent) -> Int {
-  claim 0 <= result <= text.size
+// How many of the bytes before `end` an erase key leaves.
+pub spec fn kept_size(text: [u8], column: Int, end: Int, extent: Extent) -> Int {
+  require 0 <= end <= text.size
+  claim 0 <= result <= end
 
   // An erase key always erases something, if there's anything to erase.
-  claim text.size == 0 or result < text.size
+  claim end == 0 or result < end
 
   widths = widths_of(text, column)
   match extent {
-    :character => character_start(widths, text.size)
-    :word => run_start(text, widths, run_start(text, widths, text.size, true), false)
+    :character => character_start(widths, end)
+    :word => run_start(text, widths, run_start(text, widths, end, true), false)
     :line => 0
   }
 }
@@ -112,6 +122,41 @@ pub spec fn run_start(text: [u8], widths: [Int], end: Int, is_blank: Bool) -> In
   start = character_start(widths, end)
   if end == 0 or (text[start] is ' ' | '\t') != is_blank { return end }
   run_start(text, widths, start, is_blank)
+}
+
+// The first place from `at` on that isn't inside a character.
+pub spec fn next_boundary(widths: [Int], at: Int) -> Int {
+  require 0 <= at <= widths.size
+  decreases widths.size - at
+  claim at <= result <= widths.size and (result == widths.size or widths[result] != 0)
+
+  if at == widths.size or widths[at] != 0 { at } else { next_boundary(widths, at + 1) }
+}
+
+// Where the run of blanks, or of other characters, that starts at `start` stops.
+pub spec fn run_end(text: [u8], widths: [Int], start: Int, is_blank: Bool) -> Int {
+  require 0 <= start <= text.size, widths.size == text.size
+  decreases text.size - start
+  claim start <= result <= text.size
+
+  if start == text.size or (text[start] is ' ' | '\t') != is_blank { return start }
+  run_end(text, widths, next_boundary(widths, start + 1), is_blank)
+}
+
+// Where a move from `start` ends.
+pub spec fn moved_to(text: [u8], column: Int, start: Int, motion: Motion) -> Int {
+  require 0 <= start <= text.size
+  claim 0 <= result <= text.size
+
+  widths = widths_of(text, column)
+  match motion {
+    :left => kept_size(text, column, start, :character)
+    :right => next_boundary(widths, min(start + 1, text.size))
+    :word_left => kept_size(text, column, start, :word)
+    :word_right => run_end(text, widths, run_end(text, widths, start, true), false)
+    :home => 0
+    :end => text.size
+  }
 }
 
 // A line that's cut between two characters has the widths that it had before.

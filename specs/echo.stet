@@ -1,7 +1,7 @@
 // The bytes that the screen is sent. Only claims use this.
 
 import unicode
-import ./columns { last_shown, last_start, width_of }
+import ./columns { last_shown, last_start, span, width_of, widths_of }
 
 // The echo of the last byte of `text`, in a line that starts at `column`.
 pub spec fn last_echo(text: [u8], column: Int) -> [u8] {
@@ -21,12 +21,109 @@ pub spec fn last_echo(text: [u8], column: Int) -> [u8] {
   }
 }
 
-// The echo of `text`, typed from `column` with no mistakes.
-pub spec fn clean_echo(text: [u8], column: Int) -> [u8] {
+// The echo of the bytes after the first `from`, when `text` is typed at `column` with no mistakes.
+pub spec fn clean_echo(text: [u8], column: Int, from: Int) -> [u8] {
   decreases text.size
 
-  if text.size == 0 { return [] }
-  clean_echo(text[..text.size - 1], column) + last_echo(text, column)
+  if text.size <= max(from, 0) { return [] }
+  clean_echo(text[..text.size - 1], column, from) + last_echo(text, column)
+}
+
+// Takes the bytes from `start` on off the screen. What's after the cursor is blanked, and what's
+// before it is rubbed out.
+pub spec fn clearing(text: [u8], column: Int, start: Int, cursor: Int) -> [u8] {
+  require 0 <= start <= cursor <= text.size
+
+  ahead = span(text, column, cursor, text.size)
+  repeated(' ', ahead) + repeated(8, ahead) + rub_outs(span(text, column, start, cursor))
+}
+
+// Types them again, and backs up to the cursor.
+pub spec fn retyping(text: [u8], column: Int, start: Int, cursor: Int) -> [u8] {
+  require 0 <= cursor <= text.size
+
+  clean_echo(text, column, start) + repeated(8, span(text, column, cursor, text.size))
+}
+
+// The most that this can send, for a line of `size` bytes.
+pub spec fn retype_room(size: Int, start: Int, cursor: Int) -> Int {
+  8 * (size - start) + 8 * (size - cursor) + if 0 < start < size { 5 } else { 0 }
+}
+
+// The room that's kept to clear and retype, if each byte may come back as wide as a tab.
+pub spec fn redraw_room(text: [u8], column: Int, start: Int, cursor: Int) -> Int {
+  require 0 <= start <= cursor <= text.size
+  claim 0 <= result <= 32 * (text.size - start)
+
+  2 * span(text, column, cursor, text.size)
+    + 3 * span(text, column, start, cursor)
+    + 8 * (text.size - start)
+    + 8 * (text.size - cursor)
+}
+
+// The cursor backs up to go left, and draws what it passes over to go right.
+pub spec fn moving(text: [u8], column: Int, from: Int, to: Int) -> [u8] {
+  require 0 <= from <= text.size, 0 <= to <= text.size
+  claim result.size <= move_room(text, column, from, to)
+
+  if to < from {
+    repeated(8, span(text, column, to, from))
+  } else {
+    drawing(text, column, from, to)
+  }
+}
+
+pub spec fn move_room(text: [u8], column: Int, from: Int, to: Int) -> Int {
+  require 0 <= from <= text.size, 0 <= to <= text.size
+  claim 0 <= result <= 8 * text.size
+
+  if to < from { span(text, column, to, from) } else { 8 * (to - from) }
+}
+
+// The characters from `from` up to `to`, as they stand on the screen.
+pub spec fn drawing(text: [u8], column: Int, from: Int, to: Int) -> [u8] {
+  require 0 <= from, to <= text.size
+  decreases text.size + 4 - from
+  claim result.size <= 8 * max(to - from, 0)
+
+  if from >= to { return [] }
+  shape_at(text, column, from) + drawing(text, column, from + size_at(text, from), to)
+}
+
+// The size of the UTF-8 character at `at`. A byte that doesn't start one stands alone.
+pub spec fn size_at(text: [u8], at: Int) -> Int {
+  require 0 <= at < text.size
+  claim 1 <= result <= 4
+
+  if utf8_whole(text, at) { utf8_width(text[at]) } else { 1 }
+}
+
+pub spec fn shape_at(text: [u8], column: Int, at: Int) -> [u8] {
+  opaque
+
+  require 0 <= at < text.size
+  claim result.size <= 8
+
+  key = text[at]
+  match key {
+    ' '..='~' => [key]
+    '\t' => blanks(widths_of(text, column)[at])
+    0..=0x1f => ['^', u8(key + 64)]
+    0x7f => ['^', '?']
+    _ if not utf8_whole(text, at) => ['?']
+    else => {
+      c = Char.of(u32.wrap(utf8_point(text, at))) else return ['?']
+      is_hidden = c.is_unsafe_to_print() or (at == 0 and unicode.char_width(c) == 0)
+      if is_hidden { ['?'] } else { text[at..at + utf8_width(key)] }
+    }
+  }
+}
+
+pub spec fn repeated(byte: u8, count: Int) -> [u8] {
+  decreases count
+  claim result.size == max(count, 0) and every at in 0..result.size { result[at] == byte }
+
+  if count <= 0 { [] } else { repeated(byte, count - 1) + [byte] }
 }
 
 pub spec fn blanks(count: Int) -> [u8] {
@@ -133,23 +230,27 @@ pub proof fn row_is_sent_as_it_is(row: [u8]) {
   claim with_returns(row) == row
 }
 
-// Echoing a line takes at most eight bytes for each of its own.
-pub proof fn clean_echo_is_short(text: [u8], column: Int) {
+// Echoing takes at most eight bytes for each that's typed, or five more if they complete a
+// character that began earlier.
+pub proof fn clean_echo_is_short(text: [u8], column: Int, from: Int) {
+  require 0 <= from <= text.size
   decreases text.size
-  claim clean_echo(text, column).size <= 8 * text.size
+  claim clean_echo(text, column, from).size
+    <= 8 * (text.size - from) + if 0 < from < text.size { 5 } else { 0 }
 
-  if text.size > 0 {
-    clean_echo_is_short(text[..last_start(text)], column)
-    partial_character_echo(text, column, text.size - 1)
+  if from < text.size {
+    if from <= last_start(text) { clean_echo_is_short(text[..last_start(text)], column, from) }
+    partial_character_echo(text, column, from, text.size - 1)
   }
 }
 
-proof fn partial_character_echo(text: [u8], column: Int, end: Int) {
-  require text.size > 0, last_start(text) <= end < text.size
+proof fn partial_character_echo(text: [u8], column: Int, from: Int, end: Int) {
+  require text.size > 0, last_start(text) <= end < text.size, 0 <= from <= end
   decreases end
 
-  spec start = last_start(text)
-  claim clean_echo(text[..end], column).size == clean_echo(text[..start], column).size + end - start
+  spec start = max(last_start(text), from)
+  claim clean_echo(text[..end], column, from).size
+    == clean_echo(text[..start], column, from).size + end - start
 
-  if end > start { partial_character_echo(text, column, end - 1) }
+  if end > start { partial_character_echo(text, column, from, end - 1) }
 }

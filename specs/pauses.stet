@@ -60,8 +60,9 @@ pub spec fn stays_cooked(calls: [Call]) -> Bool {
 pub proof fn character_is_never_split(start: State, character: [u8], pauses: [List<Call>]) {
   require start.mode is :cooked, character.size > 1, pauses.size == character.size
   require utf8_whole(character, 0), utf8_width(character[0]) == character.size
+  require 0 <= start.after_cursor <= start.unread.typed.size
   claim if after_slow_keys(start, character, pauses, character.size) is some(end) {
-    end.half_typed() == start.half_typed() or end.half_typed() == start.half_typed() + character
+    end.half_typed() == start.half_typed() or end.half_typed() == start.line_with(character)
   }
 
   first_byte_decides(start, character, pauses, character.size)
@@ -71,6 +72,7 @@ pub proof fn character_is_never_split(start: State, character: [u8], pauses: [Li
 proof fn first_byte_decides(start: State, character: [u8], pauses: [List<Call>], count: Int) {
   require start.mode is :cooked, character.size > 1, pauses.size == character.size
   require utf8_whole(character, 0), utf8_width(character[0]) == character.size
+  require 0 <= start.after_cursor <= start.unread.typed.size
   require 0 < count <= character.size
   decreases count
 
@@ -80,7 +82,8 @@ proof fn first_byte_decides(start: State, character: [u8], pauses: [List<Call>],
       and if start.outcome(character[0]) is :full(buffer) {
         end.unread.typed == start.unread.typed and (left == 0 or end.refusal == (buffer, left))
       } else {
-        end.unread.typed == start.unread.typed + character[..count]
+        end.unread.typed == start.line_with(character[..count])
+          and end.after_cursor == start.after_cursor
           and end.refusal is none
           and end.unread.typed.size + left <= end.line_capacity
           and end.unread.room() > left
@@ -101,6 +104,7 @@ proof fn pause_keeps_line(start: State, calls: [Call]) {
     end.mode is :cooked
       and end.unread.typed == start.unread.typed
       and end.refusal == start.refusal
+      and end.after_cursor == start.after_cursor
       and end.line_capacity == start.line_capacity
       and (start.unread.room() <= 0 or end.unread.room() >= start.unread.room())
   }

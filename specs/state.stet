@@ -1,9 +1,13 @@
 // What each call does to a console, with no buffers or shortcuts. Only claims use this.
 
-import ../keys { Extent }
+import ../keys { Extent, Motion }
 import ../taxitty { Buffer, Interrupt, Job, Mode, Outcome, Reading, Signal }
-import ./columns { kept_size, width_of }
-import ./echo { clean_echo, column_after, last_echo, rub_outs, with_returns }
+import ./columns { character_start, kept_size, moved_to, next_boundary, width_of, widths_of }
+import ./echo {
+  clearing, column_after, last_echo, move_room, moving, redraw_room, retyping, rub_outs,
+  with_returns,
+}
+import ./sequences { command_of, extended }
 import ./unread { Unread }
 
 pub spec data State {
@@ -21,10 +25,22 @@ pub spec data State {
   is_after_cr: Bool = false,
   // The report on a character that's being refused, and how many of its bytes may still come.
   refusal: (Buffer, Int)? = none,
+  // How many bytes of the half-typed line are after the cursor.
+  after_cursor: Int = 0,
+  // What has come of an unfinished key sequence.
+  sequence: List<u8> = [],
 }
 
 // Whether the next byte may be the rest of an Enter, or of a character that was refused.
 pub spec fn State.is_mid_key(self) -> Bool { @is_after_cr or @refusal is not none }
+
+// Whether a sequence has begun, or the cursor isn't at the line's end.
+pub spec fn State.is_editing(self) -> Bool { @sequence.size > 0 or @after_cursor != 0 }
+
+// Whether a key starts a sequence, carries one on or ends one.
+pub spec fn State.is_in_sequence(self, key: u8) -> Bool {
+  @mode is :cooked and (extended(@sequence, key).size > 0 or command_of(@sequence, key) is not none)
+}
 
 pub spec fn State.half_typed(self) -> [u8] {
   if @mode is :cooked { @unread.typed } else { [] }
@@ -32,17 +48,46 @@ pub spec fn State.half_typed(self) -> [u8] {
 
 spec fn State.line_width(self) -> Int { width_of(@half_typed(), @start_column) }
 
-spec fn State.cursor(self) -> Int { @start_column + @line_width() }
+spec fn State.end_column(self) -> Int { @start_column + @line_width() }
 
-// Four bytes are kept back for an interrupt's echo.
+// How many bytes of the line are before the cursor.
+pub spec fn State.cursor(self) -> Int {
+  size = @half_typed().size
+  if 0 <= @after_cursor <= size { size - @after_cursor } else { size }
+}
+
+// A move or an erase starts from the end of any character that the cursor is inside.
+pub spec fn State.shown_cursor(self) -> Int {
+  next_boundary(widths_of(@half_typed(), @start_column), @cursor())
+}
+
+pub spec fn State.destination(self, motion: Motion) -> Int {
+  moved_to(@half_typed(), @start_column, @shown_cursor(), motion)
+}
+
+pub spec fn State.room_to_move(self, motion: Motion) -> Int {
+  move_room(@half_typed(), @start_column, @shown_cursor(), @destination(motion))
+}
+
+pub spec fn State.after_moving(self, motion: Motion) -> State {
+  sent = moving(@half_typed(), @start_column, @shown_cursor(), @destination(motion))
+  State { ..self, after_cursor: @half_typed().size - @destination(motion), output: @output + sent }
+}
+
+pub spec fn State.at_end(self) -> State {
+  if @after_cursor == 0 { self } else { @after_moving(:end) }
+}
+
+// Four bytes are kept back for an interrupt's echo. The output has a further 8 for each byte of the
+// line, so that an interrupt or a change of mode can always move the cursor to its end.
 pub spec fn State.output_room(self) -> Int { 32 * @line_capacity + 1024 - 4 - @output.size }
 
 pub spec fn State.in_mode(self, mode: Mode) -> State {
   if mode == @mode { return self }
   has_raw_bytes = @mode is :raw(_) and @unread.typed.size > 0
   unread = if mode is :cooked and has_raw_bytes { @unread.after_finishing() } else { @unread }
-  start_column = if mode is :raw(_) { @cursor() } else { @start_column }
-  State { ..self, mode, unread, start_column, deadline: none, refusal: none }
+  start_column = if mode is :raw(_) { @end_column() } else { @start_column }
+  State { ..@at_end(), mode, unread, start_column, deadline: none, refusal: none, sequence: [] }
 }
 
 pub spec fn State.with_foreground(self, job: Job) -> State {
@@ -56,16 +101,16 @@ pub spec fn State.after_collecting(self, size: Size) -> State {
   State { ..self, output: @output[min(size, @output.size)..] }
 }
 
-// A job's text has to leave room to rub the half-typed line out, and to echo it again at its
-// widest.
+// A job's text has to leave room to clear the half-typed line, and to retype it at its widest.
 pub spec fn State.room_to_write(self) -> Int {
-  @output_room() - 3 * @line_width() - 8 * @half_typed().size
+  @output_room() - redraw_room(@half_typed(), @start_column, 0, @cursor())
 }
 
 pub spec fn State.after_write(self, text: [u8]) -> State {
   if text.size == 0 { return self }
   column = column_after(text, @start_column)
-  sent = rub_outs(@line_width()) + with_returns(text) + clean_echo(@half_typed(), column)
+  cleared = clearing(@half_typed(), @start_column, 0, @cursor())
+  sent = cleared + with_returns(text) + retyping(@half_typed(), column, 0, @cursor())
   State { ..self, start_column: column, output: @output + sent }
 }
 
@@ -125,6 +170,19 @@ spec fn extent_of(key: u8) -> Extent? {
   }
 }
 
+pub spec fn State.is_erase(self, key: u8) -> Bool {
+  extent_of(key) is not none or command_of(@sequence, key) == :erase_ahead
+}
+
+// Whether the line is an earlier one, less one run of bytes where the cursor is now. The cursor is
+// no further from the end than it was.
+pub spec fn State.is_cut_from(self, earlier: State) -> Bool {
+  (line, old_line) = (@half_typed(), earlier.half_typed())
+  line.size <= old_line.size
+    and @after_cursor <= earlier.after_cursor
+    and line == old_line[..@cursor()] + old_line[@cursor() + old_line.size - line.size..]
+}
+
 // Whether a key is the second half of an Enter.
 pub spec fn State.ends_enter(self, key: u8) -> Bool { key == '\n' and @is_after_cr }
 
@@ -140,16 +198,31 @@ pub spec fn State.outcome(self, key: u8) -> Outcome {
 
   // Every key needs room for the longest echo that a byte of text can have.
   if @output_room() < 13 { return :full(:output) }
-  if extent_of(key) is some(extent) {
-    return if @output_room() < 3 * @erased_width(extent) { :full(:output) } else { :accepted }
+  if @is_in_sequence(key) {
+    return match command_of(@sequence, key) {
+      some(:move(motion)) => @if_output_holds(@room_to_move(motion))
+      some(:erase_ahead) => @if_output_holds(@room_to_cut(@shown_cursor(), @destination(:right)))
+      else => :accepted
+    }
   }
 
-  if key is '\r' | '\n' | 0x04 { return @if_input_holds(1) }
+  if extent_of(key) is some(extent) { return @if_output_holds(@room_to_erase(extent)) }
+  if key is '\r' | '\n' | 0x04 {
+    if @unread.room() < 1 { return :full(:input) }
+    return if @after_cursor == 0 { :accepted } else { @if_output_holds(@room_to_move(:end) + 13) }
+  }
+
   if @refusal is some((buffer, _)) and key is 0x80..=0xbf { return :full(buffer) }
 
   // The input has to hold the whole character, and then a newline.
   size = announced_size(key)
-  if @unread.typed.size + size > @line_capacity { :full(:line) } else { @if_input_holds(size + 1) }
+  if @unread.typed.size + size > @line_capacity { return :full(:line) }
+  if @unread.room() < size + 1 { return :full(:input) }
+  if @after_cursor == 0 { :accepted } else { @if_output_holds(@room_to_insert()) }
+}
+
+pub spec fn State.if_output_holds(self, size: Int) -> Outcome {
+  if @output_room() >= size { :accepted } else { :full(:output) }
 }
 
 spec fn announced_size(key: u8) -> Int {
@@ -165,7 +238,9 @@ pub spec fn State.after_key(self, key: u8) -> State {
 
   is_cr = key == '\r' and @mode is :cooked
   is_after_cr = if @outcome(key) is :full(_) { @is_after_cr } else { is_cr }
-  State { ..@after_handling(key), is_after_cr, refusal: @refusal_after(key) }
+  is_followed = @mode is :cooked and @outcome(key) != :full(:output)
+  sequence = if is_followed { extended(@sequence, key) } else { @sequence }
+  State { ..@after_handling(key), is_after_cr, refusal: @refusal_after(key), sequence }
 }
 
 spec fn State.refusal_after(self, key: u8) -> (Buffer, Int)? {
@@ -188,13 +263,23 @@ pub spec fn State.after_handling(self, key: u8) -> State {
 spec fn State.after_accepting(self, key: u8) -> State {
   if @ends_enter(key) { return self }
   if @mode is :raw(_) { return State { ..self, unread: @unread.after_typing([key]) } }
+  if @is_in_sequence(key) {
+    return match command_of(@sequence, key) {
+      some(:move(motion)) => @after_moving(motion)
+      some(:erase_ahead) => @after_cutting(@shown_cursor(), @destination(:right))
+      some(:unknown) => State { ..self, output: @output + [0x07] }
+      none => self
+    }
+  }
+
   if extent_of(key) is some(extent) { return @after_erasing(extent) }
   match key {
     '\r' | '\n' => {
       unread = @unread.after_typing(['\n']).after_finishing()
-      State { ..self, unread, start_column: 0, output: @output + ['\r', '\n'] }
+      State { ..@at_end(), unread, start_column: 0, output: @at_end().output + ['\r', '\n'] }
     }
-    0x04 => State { ..self, unread: @unread.after_finishing(), start_column: @cursor() }
+    0x04 => State { ..@at_end(), unread: @unread.after_finishing(), start_column: @end_column() }
+    _ if @after_cursor != 0 => @after_inserting(key)
     else => @after_text([key], last_echo(@unread.typed + [key], @start_column))
   }
 }
@@ -203,23 +288,84 @@ pub spec fn State.after_text(self, text: [u8], shown: [u8]) -> State {
   State { ..self, unread: @unread.after_typing(text), output: @output + shown }
 }
 
-spec fn State.surviving_text(self, extent: Extent) -> [u8] {
-  @unread.typed[..kept_size(@unread.typed, @start_column, extent)]
+// The line with some text at the cursor.
+pub spec fn State.line_with(self, text: [u8]) -> [u8] {
+  @half_typed()[..@cursor()] + text + @half_typed()[@cursor()..]
 }
 
-// Erasing backs up to where the surviving text would end, if nothing else had been typed.
+// Text inside the line redraws it from the character that the cursor is before, or inside.
+spec fn State.redraw_start(self) -> Int {
+  character_start(widths_of(@half_typed(), @start_column), min(@cursor() + 1, @half_typed().size))
+}
+
+pub spec fn State.room_to_insert(self) -> Int {
+  redraw_room(@half_typed(), @start_column, @redraw_start(), @cursor()) + 13
+}
+
+pub spec fn State.after_inserting(self, key: u8) -> State {
+  line = @line_with([key])
+  cleared = clearing(@half_typed(), @start_column, @redraw_start(), @cursor())
+  retyped = retyping(line, @start_column, @redraw_start(), @cursor() + 1)
+  State { ..self, unread: @unread.with_typed(line), output: @output + cleared + retyped }
+}
+
+pub spec fn State.room_to_cut(self, start: Int, end: Int) -> Int {
+  require 0 <= start <= @shown_cursor() <= end
+
+  if start == end {
+    0
+  } else {
+    redraw_room(@half_typed(), @start_column, start, @shown_cursor())
+  }
+}
+
+// Takes the bytes from `start` to `end` out of the line, and leaves the cursor in their place.
+pub spec fn State.after_cutting(self, start: Int, end: Int) -> State {
+  require 0 <= start <= @shown_cursor() <= end <= @half_typed().size
+
+  line = @half_typed()[..start] + @half_typed()[end..]
+  cleared = clearing(@half_typed(), @start_column, start, @shown_cursor())
+  retyped = retyping(line, @start_column, start, start)
+  State {
+    ..self,
+    unread: @unread.with_typed(line),
+    after_cursor: line.size - start,
+    output: if start == end { @output } else { @output + cleared + retyped },
+  }
+}
+
+pub spec fn State.erase_start(self, extent: Extent) -> Int {
+  kept_size(@half_typed(), @start_column, @shown_cursor(), extent)
+}
+
+pub spec fn State.erase_end(self, extent: Extent) -> Int {
+  if extent is :line { @half_typed().size } else { @shown_cursor() }
+}
+
+pub spec fn State.room_to_erase(self, extent: Extent) -> Int {
+  if @after_cursor == 0 { return 3 * @erased_width(extent) }
+  @room_to_cut(@erase_start(extent), @erase_end(extent))
+}
+
+spec fn State.surviving_text(self, extent: Extent) -> [u8] { @half_typed()[..@erase_start(extent)] }
+
+// At the line's end, erasing backs up to where the surviving text would end by itself.
 spec fn State.erased_width(self, extent: Extent) -> Int {
   @line_width() - width_of(@surviving_text(extent), @start_column)
 }
 
-spec fn State.after_erasing(self, extent: Extent) -> State {
+pub spec fn State.after_erasing(self, extent: Extent) -> State {
+  if @after_cursor != 0 {
+    return @after_cutting(@erase_start(extent), @erase_end(extent))
+  }
+
   unread = @unread.with_typed(@surviving_text(extent))
   State { ..self, unread, output: @output + rub_outs(@erased_width(extent)) }
 }
 
 spec fn State.after_interrupt(self, key: u8) -> State {
-  flushed = State { ..self, unread: Unread { capacity: @unread.capacity }, deadline: none }
+  flushed = State { ..@at_end(), unread: Unread { capacity: @unread.capacity }, deadline: none }
   if @mode is :raw(_) { return flushed }
-  if @output_room() < 0 { return State { ..flushed, start_column: @cursor() } }
-  State { ..flushed, start_column: 0, output: @output + ['^', key +% 64, '\r', '\n'] }
+  if @output_room() < 0 { return State { ..flushed, start_column: @end_column() } }
+  State { ..flushed, start_column: 0, output: flushed.output + ['^', key +% 64, '\r', '\n'] }
 }
