@@ -344,7 +344,6 @@ pub fn Line.move(self, text: [u8], from: Size, to: Size, edit output: Output) {
   spec all = output.waiting() + drawing(text, @start_column, from, to)
   while at < to {
     invariant output.waiting() + drawing(text, @start_column, at, to) == all
-    invariant output.capacity == old output.capacity and output.reserve == old output.reserve
 
     at += @draw(text, at, edit output)
   }
@@ -358,9 +357,6 @@ fn Line.draw(self, text: [u8], at: Size, edit output: Output) -> Size {
   claim output.follows(old output, shape_at(text, @start_column, at))
   claim result == size_at(text, at)
 
-  proof unfold shape_at(text, @start_column, at)
-  proof unfold @measures(text)
-
   byte = text[at]
   match byte {
     ' '..='~' => output.push(byte)
@@ -368,7 +364,6 @@ fn Line.draw(self, text: [u8], at: Size, edit output: Output) -> Size {
     0..=0x1f | 0x7f => output.push_control(byte)
     _ if text.decode_char(at) is some((c, size)) => {
       prove utf8_whole(text, at) and Int(c) == utf8_point(text, at)
-      prove Char.of(u32.wrap(utf8_point(text, at))) == c
       if needs_placeholder(c, unicode.char_width(c), at) {
         output.push(placeholder)
       } else {
@@ -460,9 +455,6 @@ pub fn Line.retype(edit self, text: [u8], start: Size, cursor: Size, edit output
   proof echoes.clean_echo_is_short(text, @start_column, start)
   for at in start..text.size {
     invariant output.follows(old output, clean_echo(text[..at], @start_column, start))
-    invariant @measures(text[..at])
-      and @start_column == old @start_column
-      and @capacity() == old @capacity()
 
     proof echoes.clean_echo_is_short(text[..at + 1], @start_column, start)
     @echo(text[..at + 1], edit output)
