@@ -61,7 +61,7 @@
 =next_piece#8f36f281 44c203d5 262144 abc380000080abc301f9e501cb10010000010001011b7401f5780110dd01253e0100020100010100010110dd011b7401000001000001
 @./sequence
 =Sequence_ended_by#2f8c94bc 4f99c18e 131072 2a3280
-=Sequence_new#dbc1f094 00000000 262144 000080
+=Sequence_new#dbc1f094 4f99c18e 262144 2a3280
 =Sequence_takes#5fd37069 5d204aa7 131072 2f4f80
 =command#d8ba6373 d44039da 131072 10dd8010dd0100008010dd0110dd0100000110dd0110dd0100000110dd0110dd0100000110dd0110dd0100000110dd0110dd0100000110dd0110dd0100000110dd0110dd0100000110dd0110dd0100000110dd0110dd01000001cb1001cb1001000001000001
 =next_stage#2ab4db23 399f3dcd 131072 10dd8000000110dd8010dd0100000110dd8010dd0100008010dd0110dd0100000110dd0110dd0100000110dd0110dd0100000110dd0110dd0100000110dd0110dd01000001cb1001cb1001000001000001
@@ -75,7 +75,7 @@
 =Tty_move_to_end#05a5f50b 15540fbf 65536 10dd8000008056a701
 =Tty_press#3f19fad3 065363cf 16777216 10dd8000028010dd80a3b87710dd77992877f0807700016a00027700007700016a1b74800fce805bab8010dd77a3b8765a58760001742a3274
 =Tty_press_all#c07ec354 1f66c109 16384 0001801b74840002840001010002847d978374798400028410dd83585b79585b8200018346ba848d2683bb3483000001000080
-=Tty_press_any#4455772a bc25882d 262144 10dd8000020100010110dd80585b8010dd67585b6700018010dd8010dd0110dd013e8001000101585b01f0800100010110dd80253e7e00018000028010dd8010dd013e8001cd49017d9701000101000080000001
+=Tty_press_any#4455772a cc582c33 262144 10dd8000020100010110dd80585b8010dd67585b6700018010dd8010dd0110dd013e8001000101585b01f0800100010110dd80253e7e00018000028010dd8010dd013e800175c2017d9701000101000080000001
 =Tty_press_cooked#c78d60ec 5fadd52b 262144 10dd80f0807a4ec580f11f801b74800002800001010002807d978074798000018000028010dd8010dd76992876f0800100017600027610dd010001017ac90154c801585b014e990100017610dd802e10010001017ac90154c801585b01e844010fce8091e47800016710dd780001787ac90154c878585b014e9978000178cb1080457c7c4c117c00017d00017d00017d00017f00028000007dabc37f2a327200027f3e807f000001abc37f2a320110dd7f2f9f0110dd7f2a327e10dd7a2a320110dd7a2a327a000001000001
 =Tty_read#781eabfd 3e09fc7a 16777216 a3b880000001cb10801b7480909d800000802a3277
 =Tty_read_any#787a4392 d59dc929 524288 3e8080abc37b00000100007b00037f0000012a327f000001
