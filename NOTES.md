@@ -35,6 +35,8 @@
 - A raw read's deadline is a fixed time, so if the clock goes back, the read waits that much longer.
 - In cooked mode, an interrupt is echoed as `^C` or the like, and starts a new row. It doesn't throw
   away output. If the output is too full to show it, the caller is told, and it works all the same.
+  That only happens if an earlier interrupt or change to raw mode has used the room that's kept
+  back.
 - A half-typed line stays on the screen after a change to raw mode, and can't be edited any more.
 - Any job may write, and its newlines become CR LF in both modes.
 - A job's row that doesn't fit waits until more than 1,000 bytes of it do. It's then cut before the

@@ -46,17 +46,36 @@ demo/main.stet goes further, with prompts, batches, an interrupt and a raw read.
 | `set_mode(mode)` | Switches to `:cooked`, or to `:raw(Raw { enough: 4, timeout: 100ms })`. |
 | `set_foreground(job)` | Gives the console, and its unread input, to another job. |
 | `half_typed()` | Returns the line that's being edited. |
+| `cursor()` | Says how many of its bytes are before the cursor. In raw mode that's 0. |
 
 ## Keys
 
 | Key | In cooked mode |
 |-|-|
-| CR, LF or CR LF | Passes the line on, with a newline. |
+| CR, LF or CR LF | Passes the whole line on, with a newline. |
 | Ctrl-D | Passes it on without one. On an empty line, it's an end of file. |
-| Delete or Ctrl-H | Erases a UTF-8 character, along with its accents. |
-| Ctrl-W | Erases any spaces and tabs, and then the word before them. |
-| Ctrl-U | Erases the line. |
+| Delete or Ctrl-H | Erases the UTF-8 character before the cursor, along with its accents. |
+| Ctrl-W | Erases any spaces and tabs before the cursor, and then the word before them. |
+| Ctrl-U | Erases the whole line. |
 | Ctrl-C, Ctrl-\\, Ctrl-Z | Throws away all unread input, and signals `:interrupt`, `:quit` or `:suspend`. |
+| Left, Right: ESC `[D`, ESC `[C` | Moves over one character, as Delete counts them. |
+| Word Left: ESC `[1;5D` | Moves over what Ctrl-W would erase. |
+| Word Right: ESC `[1;5C` | Moves over any spaces and tabs, and then the next word. |
+| Home: ESC `[H` or ESC `[1~` | Moves to the line's start. |
+| End: ESC `[F` or ESC `[4~` | Moves to its end. |
+| Forward Delete: ESC `[3~` | Erases the character after the cursor. |
+
+Text goes in at the cursor. If an edit leaves the cursor inside a character, as a stray byte or an
+accent can, more text goes in just there. But the cursor is shown at that character's end, and a
+move or an erase starts from its end. Enter, Ctrl-D, an interrupt and a change to raw mode leave the
+screen as if the cursor had been at the line's end.
+
+A key sequence is ESC, `[`, any bytes from 20 to 3F and one from 40 to 7E. It's neither echoed nor
+read, and acts at its last byte. One that isn't in the table rings the bell. A byte that can't
+continue a sequence drops what came of it, and is then taken as usual. So ESC can't be typed into a
+line, and a console that sends ESC `OD` for Left types `OD`. A lone ESC never times out, so a `[`
+after it starts a sequence however much later it comes. A change of mode drops an unfinished
+sequence, and reads, writes and changes of foreground don't.
 
 An LF is the second half of an Enter if the last key that wasn't refused was a CR in cooked mode,
 whatever other calls came between them. It's accepted however full the buffers are, and is neither
@@ -64,10 +83,10 @@ echoed nor read. So a Ctrl-J straight after a CR does nothing, however much late
 after a CR that was typed in raw mode is a key of its own, which ends a line if the mode is cooked
 by then.
 
-In raw mode, nothing is edited or echoed. The interrupt keys still work, unless `passes_interrupts`
-is set. A read ends when `enough` bytes have arrived, or `timeout` after it began. An interrupt,
-`cancel_read` and a change of the mode, its settings or the foreground each restart the timeout.
-Setting what's already set changes nothing.
+In raw mode, nothing is edited or echoed, and sequences are passed on. The interrupt keys still
+work, unless `passes_interrupts` is set. A read ends when `enough` bytes have arrived, or `timeout`
+after it began. An interrupt, `cancel_read` and a change of the mode, its settings or the foreground
+each restart the timeout. Setting what's already set changes nothing.
 
 A change of mode loses nothing. A half-typed line becomes the first raw bytes, and unread raw bytes
 become a finished line with no newline added. Lines that were already finished are still read first.
@@ -95,11 +114,21 @@ fn hand_on(edit tty: Tty, next: Job, now: Moment) {
 
 ## Buffers
 
-By default a line holds 512 bytes and all unread input 2,048, which `Sizes` changes. The output holds
-32 bytes for each byte of the line, and 1,024 more. That comes to about 21 KB for a console.
+By default a line holds 512 bytes and all unread input 2,048, which `Sizes` changes. The output
+holds 32 bytes for each byte of the line, and 1,024 more. A further 8 for each are kept back, so
+that an interrupt or a change to raw mode can always take the cursor to the line's end. That comes
+to about 25 KB for a console.
 
 After `:full(:output)`, collect the output and press the key again. After `:full(:line)` or
 `:full(:input)`, drop the key and carry on, so that it doesn't hold up an erase or an interrupt.
+
+A sequence's bytes are accepted however full the line and the input are. A full output refuses them
+like any other key, and the sequence carries on when you press that byte again.
+
+An edit inside the line sends the rest of the line again, so a paste there can fill the output. It
+needs room for that as though each byte came back as wide as a tab. That's at most 32 bytes for each
+byte from the first character that it changes to the line's end, and 17 more. A move to the right
+needs 8 for each byte that it passes over, and Enter and Ctrl-D need 17 more than End does.
 
 In cooked mode, a UTF-8 character's first byte is refused unless there's room for all of it. The
 report names the line if that lacks the room, and else the input. The rest of the character gets the
@@ -113,22 +142,24 @@ output, and write the rest. Only a row of more than 1,000 bytes may be cut.
 
 The screen has to understand backspace, CR and LF, and to stop a job's tabs every 8 columns.
 
-- Rows don't wrap. On a screen that wraps them, erasing may not back up into the row above.
+- Rows don't wrap. On a screen that wraps them, erasing or moving may not back up into the row
+  above.
 - Each character takes the columns that `unicode.char_width` gives, so the parts of an emoji are
-  counted apart. On a screen that joins them, erasing them can rub out part of the prompt.
+  counted apart. On a screen that joins them, erasing them can rub out part of the prompt, and
+  moving over them can put the cursor in the wrong column.
 - Erasing doesn't restore a job's text that typing covered. In a field such as `____`, it leaves
   blanks.
 - A job's row of more than 1,000 bytes may be damaged where it's cut.
 - A job's escapes are sent as they are. A sequence of ESC, `[`, any bytes from 20 to 3F and one from
-  40 to 7E, such as a color, takes no columns if it's whole within one write. If it moves the cursor,
-  that isn't followed. In any other escape, or one that's split between writes, the printable bytes
-  count as text. Each of those can shift the tab stops for the rest of the row.
+  40 to 7E, such as a color, takes no columns if it's whole within one write. If it moves the
+  cursor, that isn't followed. In any other escape, or one that's split between writes, the
+  printable bytes count as text. Each of those can shift the tab stops for the rest of the row.
 
 ## Speed
 
 bench/busy.stet plays a busy office: 200 million keystrokes on 300 consoles in no fixed order, with
 corrections, pastes, raw reads, messages and interrupts, and the echo collected and a read tried
-after each. The calls take about 2.5 s on one 2.1 GHz core, and the whole program needs 7 MB.
+after each. The calls take about 2.5 s on one 2.1 GHz core, and the whole program needs 8 MB.
 
 bench/main.stet types 50 million keystrokes of one kind on 300 consoles:
 
@@ -140,7 +171,9 @@ bench/main.stet types 50 million keystrokes of one kind on 300 consoles:
 | Raw mode | 0.35 s | 0.06 s |
 
 `press` is fastest if you collect the echo after each key, into a buffer of at least 8 bytes.
-bench/unusual.stet times callers that don't, and buffers that stay full.
+bench/unusual.stet times callers that don't, and buffers that stay full. bench/edits.stet times
+editing inside a line of 4 MB. A move takes time for what it passes over, and an edit for the rest
+of the line.
 
 package.counts tells the compiler which branches are common, and is worth about a tenth of the time.
 After a large change, take it again:
@@ -152,12 +185,17 @@ stet build bench/busy.stet -o tmp/busy --profile --for-package -- tmp/busy 20000
 ## What's proved
 
 specs/ describes a console with no buffers or shortcuts. Each call is proved to give just the answer
-and have just the effect that's written there, for any sizes, keys and times, apart from where `write`
-cuts a row of more than 1,000 bytes. In particular:
+and have just the effect that's written there, for any sizes, keys and times, apart from where
+`write` cuts a row of more than 1,000 bytes. In particular:
 
-- **Input.** Accepted bytes reach the reader once and in order, unless they're erased or flushed by
-  an interrupt. Writing, collecting output and changing the mode or the foreground never add, lose
-  or reorder any. CR LF for Enter counts as one key, so its LF is never refused, shown or read.
+- **Input.** Accepted text goes in at the cursor, and reaches the reader once, in the order in which
+  it stands in the line, unless it's erased or flushed by an interrupt. Writing, collecting output
+  and changing the mode or the foreground never add, lose or reorder any. CR LF for Enter counts as
+  one key, so its LF is never refused, shown or read.
+- **The cursor.** Each move goes just where the table of keys says. It never changes the line, and a
+  full line or input never refuses a byte of it, or of any other sequence. Only typing and a change
+  of mode move the cursor within the line, or drop a sequence. An interrupt and a change to raw mode
+  always have room to send it to the line's end.
 - **Batches.** `press_all` does what `press` would on each key, up to the first that isn't accepted.
   It never goes past an active interrupt key.
 - **Signals.** Every active interrupt key signals, however full the buffers are, and no other key
@@ -165,23 +203,27 @@ cuts a row of more than 1,000 bytes. In particular:
   background job reads nothing. Delivering the signal is up to you, so do that before you change the
   foreground.
 - **Full buffers.** A key is refused just when the line, the input or the output has no room for it,
-  or in cooked mode for the character that it starts or carries on. What was typed is left as it
-  was. A line gets all of a character or none, whatever calls come between its bytes, so long as the
-  mode stays cooked and you press a key again after `:full(:output)`. In cooked mode, every key but
-  an interrupt and the LF of an Enter needs at least 17 free bytes of output. An output that's been
-  collected has room for any key. A line that's been started can then always be entered or erased.
+  or in cooked mode for the character that it starts or carries on. Room to redraw is counted as
+  under Buffers. What was typed is left as it was, and a full output changes nothing at all. A line
+  gets all of a character or none, whatever calls come between its bytes, so long as the mode stays
+  cooked and you press a key again after `:full(:output)`. In cooked mode, every key but an
+  interrupt and the LF of an Enter needs at least 17 free bytes of output, besides the 8 for each
+  byte of the line. An output that's been collected has room for any key. A line that's been started
+  can then always be entered or erased.
 - **Writing.** `write` takes every row that fits, once it has kept room to redraw a half-typed line.
   It never cuts a row of up to 1,000 bytes. An output that's been collected takes all of a text of
   up to 500 bytes, and at least some of a longer one.
-- **Reads.** A read gets as much of the oldest line as fits, or its end of file. It never gets any of
-  a half-typed line, unless a change to raw mode has passed that on. It waits only if there's no
-  line. A raw read ends once enough bytes have come or its time is up, and no sooner. Setting
-  what's already set never delays it. `:bytes` is never 0, and the rest of the buffer is left alone.
-- **Editing.** Each erase key takes off just the last character, word or line. It rubs out back to
-  the column where the surviving text would end if it had been typed cleanly, counting the prompt,
-  tabs, wide characters and accents.
-- **Output.** The bytes of each echo and each write are just those in specs/, and `take_output` gives
-  them once and in order. Nothing is echoed in raw mode.
+- **Reads.** A read gets as much of the oldest line as fits, or its end of file. It never gets any
+  of a half-typed line, unless a change to raw mode has passed that on. It waits only if there's no
+  line. A raw read ends once enough bytes have come or its time is up, and no sooner. Setting what's
+  already set never delays it. `:bytes` is never 0, and the rest of the buffer is left alone.
+- **Editing.** Each erase key takes off just its character, word or line. At the line's end, it rubs
+  out back to the column where the surviving text would end if it had been typed cleanly, counting
+  the prompt, tabs, wide characters and accents. Inside the line, an edit blanks the rest of it,
+  sends the echo that typing the new rest would, and backs up over the columns after the cursor.
+  That this looks right is only tested.
+- **Output.** The bytes of each echo and each write are just those in specs/, and `take_output`
+  gives them once and in order. Nothing is echoed in raw mode.
 - **Memory.** No buffer holds more than its stated size, and using a console never allocates.
 - **Panics.** Every call that changes a console ends, and no call panics, unless a row of the screen
   grows past 2^56 columns or you break one of the rules that are checked at run time.
@@ -192,15 +234,18 @@ screen. They assume the claims of Stet's own libraries, and that there's memory 
 
 ## What's checked at run time
 
-A call panics if a reader's buffer is empty, or if a size, `enough` or a timeout is out of its range.
+A call panics if a reader's buffer is empty, or if a size, `enough` or a timeout is out of its
+range.
 
 ## What's only tested
 
 - **How the screen looks.** Random sessions on a simulated screen check that an edited line looks
-  as though it had been typed cleanly, with lines of up to about 700 bytes, typed or pasted.
+  as though it had been typed cleanly, with the cursor in its place, wherever it's edited. They have
+  lines of up to about 700 bytes, typed or pasted.
   Others check that a job's text looks the same when it's written in pieces, and that its colors
   don't move the tab stops.
 - **That specs/ says what was meant.** The same sessions are compared with a separate model, in
   tests/model.tests. The package is also compared with its untuned version in tests/plain/.
-- **The full-size loads, importing the package and the examples here,** by the scripts in test/. They
-  check answers and not times, so a shortcut that was never taken would only show in the benchmarks.
+- **The full-size loads, importing the package and the examples here,** by the scripts in test/.
+  They check answers and not times, so a shortcut that was never taken would only show in the
+  benchmarks.
