@@ -1,9 +1,7 @@
 # Notes
 
 ## Open questions about the spec
-- Does a move or Forward Delete with nothing to pass over take the cursor out of a character that it
-  was left inside? The ticket says both that it "does nothing" and that it starts from the
-  character's end. For now it does, so that the next byte goes where the cursor is shown.
+None.
 
 ## Rules that must always hold
 1. The job reads just the line that I edited, with nothing lost, doubled or added, unless I
@@ -18,6 +16,9 @@
 7. Setting what's already set never delays a read.
 8. A full line or input never leaves part of a character in a line that I'm editing.
 9. Moving the cursor never changes the line, and a full line or input never prevents it.
+10. A line that Up brings back is just the one that I last entered, and looks as though I'd typed it
+    again. An empty line doesn't count, nor does what Ctrl-D or a change of mode passes on.
+11. Up never shows anything that I typed in raw mode.
 
 ## Other rules that a user would notice
 - A tab is echoed as spaces, up to the next multiple of 8 columns, counting the prompt.
@@ -29,6 +30,8 @@
   character.
 - While the cursor is inside a character, the bytes before it are counted up to where the next one
   would go, and not up to where it's shown.
+- A move or Forward Delete with nothing to pass over still takes the cursor to the end of a
+  character that it was left inside. An Up that only rings the bell doesn't.
 - The input keeps a byte back for the newline, so a line that's been started can always be entered.
 - As many unread ends of file and lines as the input has bytes also fill it.
 - A raw read doesn't wait for more bytes than the reader's buffer or the input can hold.
