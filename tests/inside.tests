@@ -95,6 +95,15 @@ test before_accent {
   "e{forward_delete}" => ("e\u{301}|", 3)
 }
 
+test "a key with nothing to pass over still takes the cursor out of a character" {
+  is_batched = each(false, true)
+  var desk = Desk()
+  _ = desk.shows_after("\u{301}{home}e", is_batched)
+  expect desk.tty.cursor() == 1
+  expect desk.type_in(each(right, word_right, end, forward_delete), is_batched) == Typed {}
+  expect desk.tty.half_typed() == "e\u{301}" and desk.tty.cursor() == 3
+}
+
 test "stray bytes join once what's between them is erased, and part again" {
   var desk = Desk()
   expect desk.shows_after(concat([[0xe2, 0x82, 'x', 0xac, 'z'], left, left]), false) == "??x|?z"
