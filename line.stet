@@ -425,9 +425,16 @@ pub fn Line.redraw_size(self, text: [u8], start: Size, cursor: Size) -> Int {
   proved require @measures(text), @can_cut(text, start), start <= cursor <= text.size
   claim result == redraw_room(text, @start_column, start, cursor)
 
+  @clear_size(text, start, cursor) + ((text.size - start) + (text.size - cursor)) * tab_width
+}
+
+// How much output `clear` causes.
+pub fn Line.clear_size(self, text: [u8], start: Size, cursor: Size) -> Int {
+  proved require @measures(text), @can_cut(text, start), start <= cursor <= text.size
+
   ahead = @width_between(text, cursor, text.size)
   behind = @width_from(text, start) - ahead
-  2 * ahead + behind * rub_out_size + ((text.size - start) + (text.size - cursor)) * tab_width
+  2 * ahead + behind * rub_out_size
 }
 
 // Takes the bytes from `start` on off the screen, on both sides of the cursor.

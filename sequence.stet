@@ -4,7 +4,7 @@
 import ./keys { Motion }
 import ./specs/sequences { command_of, extended }
 
-pub type Command = move(Motion) | erase_ahead | unknown
+pub type Command = move(Motion) | erase_ahead | recall | unknown
 
 // What has come so far. Those after `bracket` are named for the bytes that have followed the [.
 type Stage =
@@ -96,6 +96,7 @@ table command(stage: Stage, key: u8) -> Command? {
   :bracket            | 'F'         => :move(:end)
   :four               | '~'         => :move(:end)
   :three              | '~'         => :erase_ahead
+  :bracket            | 'A'         => :recall
   _                   | 0x40..=0x7e => :unknown
   _                   | _           => none
 }

@@ -10,6 +10,7 @@ must only panic explicitly
 
 import ./input { Input, Rules }
 import ./keys { Extent, Motion, block_size }
+import ./last_line { LastLine }
 import ./line { Line, max_echo_size }
 import ./output {
   Output, interrupt_echo_size, next_piece, one_rub_out, row_is_too_long, rub_out_size, tab_width,
@@ -112,6 +113,7 @@ pub type Tty {
   is_editing: Bool = false,
   input: Input,
   line: Line,
+  last_line: LastLine,
   pub readonly mode: Mode = :cooked,
   // When the raw read that's waiting will time out.
   deadline: Moment? = none,
@@ -224,6 +226,7 @@ pub fn Tty.new(foreground: Job, sizes: Sizes = Sizes {}) -> Tty {
   Tty {
     foreground,
     line: Line.new(sizes.line),
+    last_line: LastLine.new(sizes.line),
     input: Input.new(sizes.input, cooked_rules(sizes.line)),
     output: Output.new(output_size + return_size, reserve: return_size + interrupt_echo_size),
   }
@@ -602,11 +605,30 @@ fn Tty.obey(edit self, command: Command) -> Outcome {
       start = @shown_cursor()
       @erase_between(start, @line.destination(@input.typed(), start, :right))
     }
-    :unknown => {
+    :recall if not @last_line.text().is_empty() => @recall()
+    :recall | :unknown => {
       @output.ring_bell()
       :accepted
     }
   }
+}
+
+// Takes the half-typed line off the screen, and types the last line in its place. Part of a booking
+// could pass for another, so it's refused unless all of it fits.
+fn Tty.recall(edit self) -> Outcome {
+  proved require @mode is :cooked, @output.room() >= max_echo_size
+
+  size = @last_line.text().size
+  if @room_for_text() + @input.typed_size() < size { return @refuse(:input) }
+  text = @input.typed()
+  cursor = @cursor()
+  if @output.room() < @line.clear_size(text, 0, cursor) + size * tab_width { return :full(:output) }
+  @line.clear(text, 0, cursor, edit @output)
+  @input.truncate(0)
+  @input.extend(@last_line.text())
+  @line.retype(@input.typed(), 0, size, edit @output)
+  @after_cursor = 0
+  :accepted
 }
 
 // An edit can leave the cursor inside a character. It's then shown at that character's end, and a
@@ -742,6 +764,7 @@ fn Tty.finish_line(edit self, has_newline: Bool) -> Outcome {
   }
 
   if has_newline {
+    @last_line.remember(@input.typed())
     @input.push('\n')
     @output.new_row()
     @line.restart()

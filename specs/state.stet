@@ -267,7 +267,7 @@ spec fn State.after_accepting(self, key: u8) -> State {
     return match command_of(@sequence, key) {
       some(:move(motion)) => @after_moving(motion)
       some(:erase_ahead) => @after_cutting(@shown_cursor(), @destination(:right))
-      some(:unknown) => State { ..self, output: @output + [0x07] }
+      some(:recall | :unknown) => State { ..self, output: @output + [0x07] }
       none => self
     }
   }

@@ -14,11 +14,13 @@ pub const word_right = "\u{1b}[1;5C"
 pub const home = "\u{1b}[H"
 pub const end = "\u{1b}[F"
 pub const forward_delete = "\u{1b}[3~"
+pub const up = "\u{1b}[A"
+pub const down = "\u{1b}[B"
 
 // What follows the ESC of each key, then of some that aren't bound, and of some that are cut short.
 const sequences: List<Text> = [
   "[D", "[D", "[D", "[C", "[C", "[1;5D", "[1;5C", "[H", "[1~", "[F", "[4~", "[3~", "[3~", "[A",
-  "[15~", "[1;2D", "[3;5~", "[", "[1;", "O",
+  "[A", "[B", "[1;5A", "[15~", "[1;2D", "[3;5~", "[", "[1;", "O",
 ]
 
 pub fn any_sequence(edit rng: Rng) -> List<u8> {

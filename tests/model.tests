@@ -15,6 +15,8 @@ pub data Model {
   typed: List<u8> = [],
   // How many bytes of the half-typed line are before the cursor.
   cursor: Int = 0,
+  // The last line that Enter passed on, apart from empty ones.
+  entered: List<u8>? = none,
   read_began: Moment? = none,
   finished: Screen = Screen {},
   // The last key that wasn't refused, and the mode that it was typed in.
@@ -124,21 +126,21 @@ pub fn Model.press(edit self, key: u8, is_echo_lost: Bool) -> Outcome {
   outcome
 }
 
-// Returns whether a key is part of a sequence. If it isn't, what came of one is dropped.
-fn Model.follow_sequence(edit self, key: u8) -> Bool {
+// Returns what becomes of a key that's part of a sequence. Any other drops what came of one.
+fn Model.follow_sequence(edit self, key: u8) -> Outcome? {
   earlier = @after_escape.take()
   if key == 27 {
     @after_escape = ""
-    return true
+    return :accepted
   }
 
-  name = earlier else return false
+  name = earlier else return none
   if (name == "" and key == '[') or (name != "" and 0x20 <= key <= 0x3f) {
     @after_escape = "{name}{Char(key)}"
-    return true
+    return :accepted
   }
 
-  if name == "" or not (0x40 <= key <= 0x7e) { return false }
+  if name == "" or not (0x40 <= key <= 0x7e) { return none }
   match "{name}{Char(key)}"[..] {
     "[D" => @cursor = @back(1)
     "[C" => @cursor = @ahead(1)
@@ -147,14 +149,18 @@ fn Model.follow_sequence(edit self, key: u8) -> Bool {
     "[H" | "[1~" => @cursor = 0
     "[F" | "[4~" => @cursor = @typed.size
     "[3~" => @erase(@ahead(0), @ahead(1))
+    "[A" => if @entered is some(line) {
+      if not @has_room(line.size + 1 - @typed.size) { return :full(:input) }
+      (@typed, @cursor) = (line, line.size)
+    }
     else => {}
   }
 
-  true
+  :accepted
 }
 
 fn Model.handle(edit self, key: u8, is_echo_lost: Bool) -> Outcome {
-  if @mode is :cooked and @follow_sequence(key) { return :accepted }
+  if @mode is :cooked and @follow_sequence(key) is some(outcome) { return outcome }
   signal: Signal? = match key {
     3 => :interrupt
     28 => :quit
@@ -187,6 +193,7 @@ fn Model.handle(edit self, key: u8, is_echo_lost: Bool) -> Outcome {
       if not @has_room(1) { return :full(:input) }
       @finished = @screen()
       if key != 4 {
+        if not @typed.is_empty() { @entered = @typed }
         @typed.push('\n')
         @write("\n")
       }

@@ -229,3 +229,15 @@ test "they agree on each key inside a line, for each amount of room that's left 
     twins.take_output(2000)
   }
 }
+
+test "they agree on Up, for each amount of room that's left in the output" {
+  typed = each("", "a\t東", "a\t\tb\t東\u{1b}[D\u{1b}[D")
+  for room in 0..160 {
+    var twins = Twins(Sizes { line: 16, input: 32 })
+    twins.press_all("\t\té\r{typed}")
+    twins.take_output(2000)
+    twins.press_all("\u{1b}[B".repeat(32 * 16 + 1020 - room))
+    twins.press_all("\u{1b}[A")
+    twins.take_output(2000)
+  }
+}

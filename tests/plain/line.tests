@@ -217,6 +217,16 @@ pub fn Line.remove(edit self, start: Size, end: Size, edit output: Output) {
   @add_around([], after, edit output)
 }
 
+// The most output that `replace_with` can cause.
+pub fn Line.replace_size(self, text: [u8]) -> Int {
+  @width_from(0) * rub_out_size - @width_from(@cursor) + text.size * tab_width
+}
+
+pub fn Line.replace_with(edit self, text: [u8], edit output: Output) {
+  @erase_from(0, edit output)
+  @add_around(text, [], edit output)
+}
+
 // Puts a job's text where the line is, and types the line again after it.
 pub fn Line.redraw_after(edit self, text: Str, edit output: Output) {
   (before, after) = (copy @bytes[..@cursor], copy @bytes[@cursor..@size])

@@ -25,6 +25,8 @@ pub type Tty {
   last_full: Buffer = :line,
   // The bytes so far of a key sequence.
   sequence: List<u8> = [],
+  // The last line that Enter passed on, apart from empty ones.
+  entered: List<u8> = [],
 }
 
 // Makes a console, and allocates all the memory that it will ever use.
@@ -143,11 +145,19 @@ fn Tty.obey(edit self, name: [u8]) -> Outcome {
     "[H" | "[1~" => @move(0)
     "[F" | "[4~" => @move(@line.size)
     "[3~" => @erase(@line.place(), @line.end_of(:character))
+    "[A" if not @entered.is_empty() => @bring_back()
     else => {
       @output.ring_bell()
       :accepted
     }
   }
+}
+
+fn Tty.bring_back(edit self) -> Outcome {
+  if @input.room() <= @entered.size { return @refuse(:input, 1) }
+  if @output.room() < @line.replace_size(@entered) { return :full(:output) }
+  @line.replace_with(@entered, edit @output)
+  :accepted
 }
 
 fn Tty.move(edit self, to: Size) -> Outcome {
@@ -195,6 +205,7 @@ fn Tty.erase(edit self, start: Size, end: Size) -> Outcome {
 fn Tty.finish_line(edit self, has_newline: Bool) -> Outcome {
   if @input.room() == 0 { return @refuse(:input, 1) }
   if @output.room() < @line.move_size(@line.size) + max_echo_size { return :full(:output) }
+  if has_newline and @line.size > 0 { @entered = @line.text() }
   @input.add_line(@line.text(), has_newline)
   @line.forget(edit @output)
   if has_newline { @output.new_row() }
