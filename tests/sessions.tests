@@ -2,7 +2,7 @@
 
 import random { Rng }
 import taxitty { Job, Mode, Outcome, Raw, Sizes, Stop }
-import ./desk { Desk, any_sequence, booking }
+import ./desk { Desk, any_sequence, booking, up }
 import ./model { Model }
 
 const texts: List<Text> = [
@@ -223,6 +223,29 @@ test "a line of accents and stray bytes looks cleanly typed, wherever it's edite
     clean.enter(session.model.typed)
     expect session.desk.picture().replace("|", "").trim_end()
       == clean.picture().replace("|", "").trim_end()
+  }
+}
+
+test "Up does what erasing the line and typing the last one would, or else nothing" (seed: u64) {
+  var session = Session(seed)
+  for _ in 0..40 {
+    for _ in 0..8 { session.step() }
+    if session.model.mode is :raw(_) { continue }
+    line = session.model.entered else continue
+    before = session.desk.picture()
+
+    var with_up = copy session.desk, retyped = copy session.desk
+    refused = with_up.type_in(up, is_batched: session.rng.chance(0.5)).refused
+    if retyped.type_in(concat(["\u{15}", line]), is_batched: false).refused.is_empty() {
+      expect refused == [] and with_up.picture() == retyped.picture()
+      expect observe(edit with_up) == observe(edit retyped)
+    } else if refused.is_empty() {
+      // A stray first byte can't be typed without room for the rest of its character.
+      expect line.utf8() is none and with_up.tty.half_typed() == line
+    } else {
+      expect refused == [('A', :input)] and with_up.picture() == before
+      expect with_up.tty.half_typed() == session.desk.tty.half_typed()
+    }
   }
 }
 
