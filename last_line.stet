@@ -4,6 +4,8 @@ pub type LastLine { bytes: List<u8>, size: Size = 0 } where size <= bytes.size
 
 pub fn LastLine.new(capacity: Size) -> LastLine { LastLine { bytes: List.filled(capacity, u8(0)) } }
 
+pub spec fn LastLine.capacity(self) -> Int { @bytes.size }
+
 // This is empty until a line has been remembered.
 pub fn LastLine.text(self) -> [u8] { @bytes[..@size] }
 

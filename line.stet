@@ -431,6 +431,7 @@ pub fn Line.redraw_size(self, text: [u8], start: Size, cursor: Size) -> Int {
 // How much output `clear` causes.
 pub fn Line.clear_size(self, text: [u8], start: Size, cursor: Size) -> Int {
   proved require @measures(text), @can_cut(text, start), start <= cursor <= text.size
+  claim result == clearing(text, @start_column, start, cursor).size
 
   ahead = @width_between(text, cursor, text.size)
   behind = @width_from(text, start) - ahead

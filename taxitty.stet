@@ -150,6 +150,9 @@ pub type Tty {
     @input.unread().typed.size <= @line.capacity() and @input.unread().room() > 0
   }
 
+  // Any line can be remembered, and the one that is fits the line again.
+  claim @last_line.capacity() == @line.capacity()
+
   // Nothing has been typed since that CR, so ignoring an LF never leaves a line unentered.
   claim if @is_after_cr {
     @input.unread().typed.size == 0 and @sequence.bytes.size == 0
@@ -187,6 +190,9 @@ pub type Tty {
     }
   }
 
+  // Only typing changes what Up brings back.
+  claim every pub method except [press, press_all] { @last_line.text() == old @last_line.text() }
+
   // Only typing and reading change what the reader will get.
   claim every pub method except [press, press_all, read] { @pending() == (old self).pending() }
 
@@ -207,6 +213,7 @@ spec fn Tty.state(self) -> State {
     refusal: if @bytes_to_refuse > 0 { (@refused_by, Int(@bytes_to_refuse)) } else { none },
     after_cursor: @after_cursor,
     sequence: @sequence.bytes,
+    last_line: @last_line.text(),
   }
 }
 
@@ -325,6 +332,9 @@ pub inline fn Tty.press(edit self, key: u8) -> Outcome {
       0x04 => @pending() == before
       _ if start.is_erase(key) =>
         @input.unread().finished == start.unread.finished and @state().is_cut_from(start)
+      _ if start.is_recall(key) => @input.unread().finished == start.unread.finished
+        and @half_typed() == start.last_line
+        and @cursor() == start.last_line.size
       _ if start.is_in_sequence(key) => @pending() == before
       else => @input.unread().finished == start.unread.finished
         and @half_typed() == start.line_with([key])
@@ -332,8 +342,20 @@ pub inline fn Tty.press(edit self, key: u8) -> Outcome {
     }
   }
 
-  // A full line or input never holds up a sequence, and a full output changes nothing.
-  claim if start.is_in_sequence(key) { result is :accepted | :full(:output) }
+  // Only an Enter that passes on some text in cooked mode changes what Up brings back.
+  spec enters_text = key is '\r' | '\n' and result is :accepted and start.half_typed().size > 0
+  claim @state().last_line == if enters_text { start.half_typed() } else { start.last_line }
+
+  // A full line never holds up a sequence. Nor does a full input, unless Up's line and its newline
+  // don't fit behind the unread lines. A full output changes nothing.
+  claim if start.is_in_sequence(key) {
+    if start.is_recall(key) and start.unread.with_typed([]).room() <= start.last_line.size {
+      result is :full(:input | :output)
+    } else {
+      result is :accepted | :full(:output)
+    }
+  }
+
   claim if result == :full(:output) { @state() == start }
 
   // Nobody gets stuck. Once the output has been collected, it has room for any key, and a line
@@ -597,7 +619,7 @@ fn Tty.press_cooked(edit self, key: u8) -> Outcome {
 }
 
 fn Tty.obey(edit self, command: Command) -> Outcome {
-  proved require @mode is :cooked, @is_editing, @output.room() >= max_echo_size
+  proved require @mode is :cooked, @is_editing, @output.room() >= max_echo_size, not @is_after_cr
 
   match command {
     :move(motion) => @move(motion)
@@ -616,7 +638,15 @@ fn Tty.obey(edit self, command: Command) -> Outcome {
 // Takes the half-typed line off the screen, and types the last line in its place. Part of a booking
 // could pass for another, so it's refused unless all of it fits.
 fn Tty.recall(edit self) -> Outcome {
-  proved require @mode is :cooked, @output.room() >= max_echo_size
+  proved require @mode is :cooked, @output.room() >= max_echo_size, not @is_after_cr
+
+  spec before = old @state()
+  claim result == before.recall_outcome()
+  claim @state() == match result {
+    :accepted => before.after_recalling()
+    :full(:input) => State { ..before, output: before.output + [0x07] }
+    else => before
+  }
 
   size = @last_line.text().size
   if @room_for_text() + @input.typed_size() < size { return @refuse(:input) }

@@ -21,6 +21,7 @@ pub spec fn command_of(sequence: [u8], key: u8) -> Command? {
     ([], 'H') | (['1'], '~') => :move(:home)
     ([], 'F') | (['4'], '~') => :move(:end)
     (['3'], '~') => :erase_ahead
+    ([], 'A') => :recall
     else => :unknown
   }
 }

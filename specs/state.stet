@@ -4,7 +4,7 @@ import ../keys { Extent, Motion }
 import ../taxitty { Buffer, Interrupt, Job, Mode, Outcome, Reading, Signal }
 import ./columns { character_start, kept_size, moved_to, next_boundary, width_of, widths_of }
 import ./echo {
-  clearing, column_after, last_echo, move_room, moving, redraw_room, retyping, rub_outs,
+  clean_echo, clearing, column_after, last_echo, move_room, moving, redraw_room, retyping, rub_outs,
   with_returns,
 }
 import ./sequences { command_of, extended }
@@ -29,6 +29,8 @@ pub spec data State {
   after_cursor: Int = 0,
   // What has come of an unfinished key sequence.
   sequence: List<u8> = [],
+  // The line that Up brings back, which is empty until there is one.
+  last_line: List<u8> = [],
 }
 
 // Whether the next byte may be the rest of an Enter, or of a character that was refused.
@@ -174,6 +176,11 @@ pub spec fn State.is_erase(self, key: u8) -> Bool {
   extent_of(key) is not none or command_of(@sequence, key) == :erase_ahead
 }
 
+// Whether a key is the last byte of Up, and there's a line to bring back.
+pub spec fn State.is_recall(self, key: u8) -> Bool {
+  command_of(@sequence, key) == :recall and @last_line.size > 0
+}
+
 // Whether the line is an earlier one, less one run of bytes where the cursor is now. The cursor is
 // no further from the end than it was.
 pub spec fn State.is_cut_from(self, earlier: State) -> Bool {
@@ -202,6 +209,7 @@ pub spec fn State.outcome(self, key: u8) -> Outcome {
     return match command_of(@sequence, key) {
       some(:move(motion)) => @if_output_holds(@room_to_move(motion))
       some(:erase_ahead) => @if_output_holds(@room_to_cut(@shown_cursor(), @destination(:right)))
+      _ if @is_recall(key) => @recall_outcome()
       else => :accepted
     }
   }
@@ -267,6 +275,7 @@ spec fn State.after_accepting(self, key: u8) -> State {
     return match command_of(@sequence, key) {
       some(:move(motion)) => @after_moving(motion)
       some(:erase_ahead) => @after_cutting(@shown_cursor(), @destination(:right))
+      _ if @is_recall(key) => @after_recalling()
       some(:recall | :unknown) => State { ..self, output: @output + [0x07] }
       none => self
     }
@@ -276,7 +285,9 @@ spec fn State.after_accepting(self, key: u8) -> State {
   match key {
     '\r' | '\n' => {
       unread = @unread.after_typing(['\n']).after_finishing()
-      State { ..@at_end(), unread, start_column: 0, output: @at_end().output + ['\r', '\n'] }
+      last_line = if @half_typed().size > 0 { @half_typed() } else { @last_line }
+      output = @at_end().output + ['\r', '\n']
+      State { ..@at_end(), unread, start_column: 0, output, last_line }
     }
     0x04 => State { ..@at_end(), unread: @unread.after_finishing(), start_column: @end_column() }
     _ if @after_cursor != 0 => @after_inserting(key)
@@ -361,6 +372,18 @@ pub spec fn State.after_erasing(self, extent: Extent) -> State {
 
   unread = @unread.with_typed(@surviving_text(extent))
   State { ..self, unread, output: @output + rub_outs(@erased_width(extent)) }
+}
+
+// The input has to hold the last line in place of the half-typed one, and then a newline.
+pub spec fn State.recall_outcome(self) -> Outcome {
+  if @unread.room() + @half_typed().size < @last_line.size + 1 { return :full(:input) }
+  @if_output_holds(clearing(@half_typed(), @start_column, 0, @cursor()).size + 8 * @last_line.size)
+}
+
+pub spec fn State.after_recalling(self) -> State {
+  cleared = clearing(@half_typed(), @start_column, 0, @cursor())
+  output = @output + cleared + clean_echo(@last_line, @start_column, 0)
+  State { ..self, unread: @unread.with_typed(@last_line), after_cursor: 0, output }
 }
 
 spec fn State.after_interrupt(self, key: u8) -> State {
