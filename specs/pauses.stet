@@ -15,7 +15,7 @@ pub spec type Call =
 
 pub spec fn after_calls(start: State, calls: [Call]) -> State {
   decreases calls.size
-  claim result.is_after_cr == start.is_after_cr
+  claim result.is_after_cr == start.is_after_cr and result.last_line == start.last_line
 
   last = calls.last() else return start
   before = after_calls(start, calls[..calls.size - 1])
