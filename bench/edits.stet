@@ -1,4 +1,4 @@
-// Times editing inside a huge line, and checks that the job reads just what's left of it.
+// Times editing a huge line and bringing it back, and checks that the job reads just what's left.
 
 import taxitty { Job, Sizes, Tty }
 
@@ -24,6 +24,12 @@ fn step(name: Str, edit tty: Tty, keys: Str, count: Int) {
   Console.print("{name}: {(Clock.monotonic() - start).ms()} ms, {sent.with_commas()} bytes sent")
 }
 
+fn check_delivery(edit tty: Tty, line: Str) {
+  var buffer = List.filled(line_size + 1, u8(0))
+  :bytes(count) = tty.read(job, edit buffer, Moment.epoch()) else fail WrongDelivery {}
+  if buffer[..count] != line { fail WrongDelivery {} }
+}
+
 fn main() {
   var tty = Tty.new(job, Sizes { line: line_size, input: line_size + 1 })
   tabs = line_size - 1
@@ -37,8 +43,12 @@ fn main() {
   if tty.write("cab 7 is free\n") is not :all { fail Refused { step: "a message" } }
   step("collecting a message", edit tty, "", 1)
   step("Enter", edit tty, "\r", 1)
+  check_delivery(edit tty, "x{"\t".repeat(tabs - 1)}\n")
 
-  var buffer = List.filled(line_size + 1, u8(0))
-  :bytes(count) = tty.read(job, edit buffer, Moment.epoch()) else fail WrongDelivery {}
-  if buffer[..count] != "x{"\t".repeat(tabs - 1)}\n" { fail WrongDelivery {} }
+  step("Up, a tab that fills the line, and Enter", edit tty, "\u{1b}[A\t\r", 1)
+  check_delivery(edit tty, "x{"\t".repeat(tabs)}\n")
+  step("Up", edit tty, "\u{1b}[A", 1)
+  step("Up over a full line", edit tty, "\u{1b}[A", 1)
+  step("Enter again", edit tty, "\r", 1)
+  check_delivery(edit tty, "x{"\t".repeat(tabs)}\n")
 }

@@ -1,5 +1,6 @@
 #!/bin/sh
-# Edits inside a huge line of tabs. It fails if a key is refused, or the job reads the wrong line.
+# Edits inside a huge line of tabs, and brings it back with Up. It fails if a key is refused, or the
+# job reads the wrong line.
 set -e
 folder=$(mktemp -d)
 trap 'rm -rf "$folder"' EXIT
