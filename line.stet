@@ -401,7 +401,6 @@ fn Line.width_between(self, text: [u8], start: Size, end: Size) -> Size {
   claim result == span(text, @start_column, start, end)
 
   var width = 0
-  proof unfold @measures(text)
   for at in start..end { width += @width_at(text, at) }
 
   width
