@@ -64,11 +64,18 @@ demo/main.stet goes further, with prompts, batches, an interrupt and a raw read.
 | Home: ESC `[H` or ESC `[1~` | Moves to the line's start. |
 | End: ESC `[F` or ESC `[4~` | Moves to its end. |
 | Forward Delete: ESC `[3~` | Erases the character after the cursor. |
+| Up: ESC `[A` | Replaces the line with the last one that was entered, and moves to its end. |
 
 Text goes in at the cursor. If an edit leaves the cursor inside a character, as a stray byte or an
 accent can, more text goes in just there. But the cursor is shown at that character's end, and a
 move or an erase starts from its end. Enter, Ctrl-D, an interrupt and a change to raw mode leave the
 screen as if the cursor had been at the line's end.
+
+A console remembers one line for Up: the last that Enter passed on, without its newline, whether or
+not it has been read. An empty line doesn't count, nor does anything that Ctrl-D or a change of mode
+passes on. It outlasts reads, writes, interrupts and changes of mode and foreground. Editing doesn't
+change it, so Up again brings it back afresh. Until there is one, Up just rings the bell, as Down
+always does.
 
 A key sequence is ESC, `[`, any bytes from 20 to 3F and one from 40 to 7E. It's neither echoed nor
 read, and acts at its last byte. One that isn't in the table rings the bell. A byte that can't
@@ -112,23 +119,30 @@ fn hand_on(edit tty: Tty, next: Job, now: Moment) {
 }
 ```
 
+Up still brings back the last line that was entered, and only a new console is without one. So ask
+for a secret in raw mode, where nothing is remembered.
+
 ## Buffers
 
 By default a line holds 512 bytes and all unread input 2,048, which `Sizes` changes. The output
 holds 32 bytes for each byte of the line, and 1,024 more. A further 8 for each are kept back, so
-that an interrupt or a change to raw mode can always take the cursor to the line's end. That comes
-to about 25 KB for a console.
+that an interrupt or a change to raw mode can always take the cursor to the line's end. With a copy
+of the last line for Up, that comes to about 26 KB for a console.
 
 After `:full(:output)`, collect the output and press the key again. After `:full(:line)` or
 `:full(:input)`, drop the key and carry on, so that it doesn't hold up an erase or an interrupt.
 
-A sequence's bytes are accepted however full the line and the input are. A full output refuses them
-like any other key, and the sequence carries on when you press that byte again.
+Up brings back all of its line or none. If that line and a newline don't fit behind the unread
+lines, Up's last byte gets `:full(:input)` and rings the bell. That ends the sequence, and leaves
+the half-typed line and the cursor as they were. Otherwise a sequence's bytes are accepted however
+full the line and the input are. A full output refuses them like any other key, and the sequence
+carries on when you press that byte again.
 
 An edit inside the line sends the rest of the line again, so a paste there can fill the output. It
 needs room for that as though each byte came back as wide as a tab. That's at most 32 bytes for each
 byte from the first character that it changes to the line's end, and 17 more. A move to the right
-needs 8 for each byte that it passes over, and Enter and Ctrl-D need 17 more than End does.
+needs 8 for each byte that it passes over, and Enter and Ctrl-D need 17 more than End does. Up needs
+3 for each column before the cursor, 2 for each after it and 8 for each byte that it brings back.
 
 In cooked mode, a UTF-8 character's first byte is refused unless there's room for all of it. The
 report names the line if that lacks the room, and else the input. The rest of the character gets the
@@ -172,8 +186,8 @@ bench/main.stet types 50 million keystrokes of one kind on 300 consoles:
 
 `press` is fastest if you collect the echo after each key, into a buffer of at least 8 bytes.
 bench/unusual.stet times callers that don't, and buffers that stay full. bench/edits.stet times
-editing inside a line of 4 MB. A move takes time for what it passes over, and an edit for the rest
-of the line.
+editing inside a line of 4 MB, and bringing it back. A move takes time for what it passes over, an
+edit for the rest of the line, and Enter and Up for the whole of it.
 
 package.counts tells the compiler which branches are common, and is worth about a tenth of the time.
 After a large change, take it again:
@@ -193,9 +207,14 @@ and have just the effect that's written there, for any sizes, keys and times, ap
   and changing the mode or the foreground never add, lose or reorder any. CR LF for Enter counts as
   one key, so its LF is never refused, shown or read.
 - **The cursor.** Each move goes just where the table of keys says. It never changes the line, and a
-  full line or input never refuses a byte of it, or of any other sequence. Only typing and a change
-  of mode move the cursor within the line, or drop a sequence. An interrupt and a change to raw mode
-  always have room to send it to the line's end.
+  full line or input never refuses a byte of it, or of any other sequence but Up. Only typing and a
+  change of mode move the cursor within the line, or drop a sequence. An interrupt and a change to
+  raw mode always have room to send it to the line's end.
+- **Up.** Whatever keys and calls came before it, an Up that's accepted in cooked mode brings back
+  just the last line with any text that Enter passed on, with the cursor at its end. It clears the
+  half-typed line, and sends the echo that typing the other would. That this looks right is only
+  tested. It's refused just when the input or the output lacks the room given under Buffers. Nothing
+  that's typed in raw mode is remembered, or left in a line that Enter could pass on.
 - **Batches.** `press_all` does what `press` would on each key, up to the first that isn't accepted.
   It never goes past an active interrupt key.
 - **Signals.** Every active interrupt key signals, however full the buffers are, and no other key
@@ -242,8 +261,8 @@ range.
 - **How the screen looks.** Random sessions on a simulated screen check that an edited line looks
   as though it had been typed cleanly, with the cursor in its place, wherever it's edited. They have
   lines of up to about 700 bytes, typed or pasted.
-  Others check that a job's text looks the same when it's written in pieces, and that its colors
-  don't move the tab stops.
+  Others check that Up looks the same as erasing the line and typing the last one, that a job's text
+  looks the same when it's written in pieces, and that its colors don't move the tab stops.
 - **That specs/ says what was meant.** The same sessions are compared with a separate model, in
   tests/model.tests. The package is also compared with its untuned version in tests/plain/.
 - **The full-size loads, importing the package and the examples here,** by the scripts in test/.
