@@ -141,8 +141,10 @@ carries on when you press that byte again.
 An edit inside the line sends the rest of the line again, so a paste there can fill the output. It
 needs room for that as though each byte came back as wide as a tab. That's at most 32 bytes for each
 byte from the first character that it changes to the line's end, and 17 more. A move to the right
-needs 8 for each byte that it passes over, and Enter and Ctrl-D need 17 more than End does. Up needs
-3 for each column before the cursor, 2 for each after it and 8 for each byte that it brings back.
+needs 8 for each byte that it passes over, and 4 more. Enter and Ctrl-D need 8 for each byte that
+End would pass over, and 17 more. Up needs 3 for each column before the cursor, 2 for each after it,
+8 for each byte that it brings back, and 4 more. In cooked mode, every key but an interrupt and the
+LF of an Enter needs at least 17. All of that is besides what's kept back.
 
 In cooked mode, a UTF-8 character's first byte is refused unless there's room for all of it. The
 report names the line if that lacks the room, and else the input. The rest of the character gets the
@@ -203,53 +205,54 @@ and have just the effect that's written there, for any sizes, keys and times, ap
 `write` cuts a row of more than 1,000 bytes. In particular:
 
 - **Input.** Accepted text goes in at the cursor, and reaches the reader once, in the order in which
-  it stands in the line, unless it's erased or flushed by an interrupt. Writing, collecting output
-  and changing the mode or the foreground never add, lose or reorder any. CR LF for Enter counts as
-  one key, so its LF is never refused, shown or read.
-- **The cursor.** Each move goes just where the table of keys says. It never changes the line, and a
-  full line or input never refuses a byte of it, or of any other sequence but Up. Only typing and a
-  change of mode move the cursor within the line, or drop a sequence. An interrupt and a change to
-  raw mode always have room to send it to the line's end.
-- **Up.** Whatever keys and calls came before it, an Up that's accepted in cooked mode brings back
-  just the last line with any text that Enter passed on, with the cursor at its end. It clears the
-  half-typed line, and sends the echo that typing the other would. That this looks right is only
-  tested. It's refused just when the input or the output lacks the room given under Buffers. Nothing
-  that's typed in raw mode is remembered, or left in a line that Enter could pass on.
+  it stands in the line, unless it's erased, replaced by Up or flushed by an interrupt. Writing,
+  collecting output and changing the mode or the foreground never add, lose or reorder any. CR LF
+  for Enter counts as one key, so its LF is never refused, shown or read.
+- **The cursor.** Each move goes just where the table of keys says, and never changes the line. A
+  full line or input never refuses a key sequence, apart from Up. Only typing and a change of mode
+  move the cursor within the line, or drop a sequence. An interrupt and a change to raw mode always
+  have room to send the cursor to the line's end.
+- **Up.** In cooked mode, Up replaces the half-typed line with the last line that Enter passed on,
+  not counting empty ones, and puts the cursor at its end. It sends the echo that typing that line
+  would. It's refused just when the input or the output lacks the room given under Buffers. A key
+  that arrives in raw mode is never remembered. But any of a secret that's typed before raw mode
+  starts, or after it ends, is ordinary text.
 - **Batches.** `press_all` does what `press` would on each key, up to the first that isn't accepted.
-  It never goes past an active interrupt key.
-- **Signals.** Every active interrupt key signals, however full the buffers are, and no other key
-  does. A signal names the foreground job, and only `set_foreground` changes which that is. A
-  background job reads nothing. Delivering the signal is up to you, so do that before you change the
-  foreground.
-- **Full buffers.** A key is refused just when the line, the input or the output has no room for it,
-  or in cooked mode for the character that it starts or carries on. Room to redraw is counted as
-  under Buffers. What was typed is left as it was, and a full output changes nothing at all. A line
-  gets all of a character or none, whatever calls come between its bytes, so long as the mode stays
-  cooked and you press a key again after `:full(:output)`. In cooked mode, every key but an
-  interrupt and the LF of an Enter needs at least 17 free bytes of output, besides the 8 for each
-  byte of the line. An output that's been collected has room for any key. A line that's been started
-  can then always be entered or erased.
+  It never goes past a key that signals.
+- **Signals.** Unless `passes_interrupts` is set, every interrupt key signals, however full the
+  buffers are. No other key does. A signal names the foreground job, and only `set_foreground`
+  changes which that is. A background job reads nothing. Delivering the signal is up to you, so do
+  that before you change the foreground.
+- **Full buffers.** A key is refused just when the line, the input or the output lacks room for it.
+  That includes room to redraw, and in cooked mode for its whole character, as under Buffers. What
+  was typed is left as it was, and a full output changes nothing at all. An output that's been
+  collected has room for any key, and a line that's been started can then always be entered or
+  erased. A line gets all of a UTF-8 character or none, so long as the mode stays cooked and you
+  press a key again after `:full(:output)`.
 - **Writing.** `write` takes every row that fits, once it has kept room to redraw a half-typed line.
-  It never cuts a row of up to 1,000 bytes. An output that's been collected takes all of a text of
-  up to 500 bytes, and at least some of a longer one.
-- **Reads.** A read gets as much of the oldest line as fits, or its end of file. It never gets any
-  of a half-typed line, unless a change to raw mode has passed that on. It waits only if there's no
-  line. A raw read ends once enough bytes have come or its time is up, and no sooner. Setting what's
-  already set never delays it. `:bytes` is never 0, and the rest of the buffer is left alone.
+  It never cuts a row of up to 1,000 bytes, but that doesn't protect a row that you split between
+  writes yourself. An output that's been collected takes all of a text of up to 500 bytes, and at
+  least some of a longer one.
+- **Reads.** In either mode, a read first gets as much of the oldest finished line as fits, or its
+  end of file. With no such line, a cooked read waits. A raw read then ends once enough bytes have
+  come or its time is up, and no sooner. As many as the reader's buffer or the input can hold count
+  as enough. Setting what's already set never delays it. No read gets any of a half-typed line,
+  unless a change to raw mode has passed that on. `:bytes` is never 0, and the rest of the buffer is
+  left alone.
 - **Editing.** Each erase key takes off just its character, word or line. At the line's end, it rubs
   out back to the column where the surviving text would end if it had been typed cleanly, counting
   the prompt, tabs, wide characters and accents. Inside the line, an edit blanks the rest of it,
   sends the echo that typing the new rest would, and backs up over the columns after the cursor.
-  That this looks right is only tested.
 - **Output.** The bytes of each echo and each write are just those in specs/, and `take_output`
   gives them once and in order. Nothing is echoed in raw mode.
 - **Memory.** No buffer holds more than its stated size, and using a console never allocates.
 - **Panics.** Every call that changes a console ends, and no call panics, unless a row of the screen
   grows past 2^56 columns or you break one of the rules that are checked at run time.
 
-The proofs stop at the bytes that are sent, and have no model of a screen. They share
-`unicode.char_width` and `is_unsafe_to_print` with the code, so they don't show that those suit your
-screen. They assume the claims of Stet's own libraries, and that there's memory for a new console.
+The proofs stop at the bytes that are sent, so how an edit, Up or a job's text looks on a screen is
+only tested. They share `unicode.char_width` and `is_unsafe_to_print` with the code, so they don't
+show that those suit your screen. They assume the claims of Stet's own libraries, and that there's
+memory for a new console.
 
 ## What's checked at run time
 
@@ -262,7 +265,7 @@ range.
   as though it had been typed cleanly, with the cursor in its place, wherever it's edited. They have
   lines of up to about 700 bytes, typed or pasted.
   Others check that Up looks the same as erasing the line and typing the last one, that a job's text
-  looks the same when it's written in pieces, and that its colors don't move the tab stops.
+  looks the same when `write` has to cut it, and that its colors don't move the tab stops.
 - **That specs/ says what was meant.** The same sessions are compared with a separate model, in
   tests/model.tests. The package is also compared with its untuned version in tests/plain/.
 - **The full-size loads, importing the package and the examples here,** by the scripts in test/.
