@@ -58,3 +58,86 @@ These follow README.md and NOTES.md, but could hurt a user. Each was seen.
    bookings. With a larger line, 64 KB typed before another 64 KB takes 10 s.
 
 The limits that the owner has already settled aren't listed again.
+
+## 2027-01-06, at 02811a0
+
+A second review of the same code, which looked where the first didn't. Two more bugs: one stops a
+caller's release, and one damages the screen. Nothing panicked. The bug above is still open.
+
+### What was tried
+- Building, proving and releasing programs that import the package.
+- 400,000 random calls, with interrupts, background reads, a clock that goes back and output that's
+  seldom collected. Plain, development and JavaScript builds gave the same answers. All 4,058
+  signals named the foreground job, and no background job read anything.
+- 5,000 edited lines on tmux 3.3a, against their final text sent straight to it. They had Thai,
+  Hindi, Korean, emoji, invisible characters and stray bytes, and ended in Enter, Ctrl-D, Ctrl-C or
+  raw mode. Two differed, each over a character that tmux doesn't know, as in question 4. Another
+  5,000 all agreed on Vim's `:terminal`, without stray bytes or characters of no width.
+- Every character's width against the C library's, and typing at a screen's right edge.
+- A change of mode or job in the middle of a key, a line or a read.
+- The demo and the four benchmarks. README.md's times and sizes are about right.
+
+### Bug: a program that calls `write` can't be released
+**Input.** Make a program with `stet new office tool empty`, add the package as README.md says, and
+run `stet release` with this as src/main.stet:
+
+```stet
+import dispatch/taxitty { Job, Tty }
+
+fn main() {
+  var tty = Tty.new(Job(1))
+  if tty.write("cab> ") is :all { Console.print("written") }
+}
+```
+
+**Right answer.** It's released. SPEC.md asks for a package that other programs import, and a prompt
+needs `write`. README.md's first example, which never writes, is released.
+
+**What it did.** It built nothing, and ended with:
+
+```
+release: FAILED: 2 claims aren't proved (deps/dispatch.taxitty/output.stet:467, deps/dispatch.taxitty/output.stet:468).
+```
+
+It's the same with `--thorough --fresh`, after `stet prove deps` has passed, and with demo/main.stet
+as the program. The caller's `stet prove` fails too. The search reaches its limit, and doesn't say
+that either claim is false. `stet build` works, and the package's own folder proves both claims.
+
+### Bug: a character in the last columns of a row rubs out the one before it
+**Input.** On a screen of 80 columns, the job writes `cab> `. Type this and CR, singly or in a batch.
+It just fills the row.
+
+```
+14:30 Mrs Tanaka, two bags, from the Grand Hotel to the airport, gate 128東
+```
+
+**Right answer.** The row ends in `gate 128東`, as it does when the same text is sent straight to the
+screen. README.md only warns of erasing or moving into the row above. This line fits one row, and no
+key erases or moves.
+
+**What it did.** The row ends in `gate 12東?`, while the job reads `gate 128東`. That's on tmux with
+wrapping off (ESC `[?7l`), and on Vim's terminal with it on or off. With it on, tmux is right. Vim's
+terminal also loses a character before `é`, `€`, `’` or an emoji in the last few columns.
+
+### For the owner to decide
+These follow README.md and NOTES.md, but could hurt a user. Each was seen.
+
+1. **Should a handover take the half-typed line off the screen?** After `cab> `, type `cancel `, and
+   hand the console on as README.md shows. Type `7` and CR. The row shows `cab> cancel 7`, but the
+   new job reads `7`, and no bell rings.
+2. **Should a half-typed booking answer a raw menu?** With `7 Mill Rd` half typed, the job sets raw
+   mode, asks `which cab? ` and reads a byte. It gets `7`, though nobody has answered.
+3. **Should a job be told that the rest of its line has gone?** Enter `cancel 128`, of which job 1
+   reads 8 bytes. Job 2 takes the foreground and gets a Ctrl-C. Give it back, and enter `7`. Job 1,
+   which had no signal, has now read `cancel 17` and a newline. If job 2 reads instead, it gets `28`
+   and a newline, like a whole booking.
+4. **Which screens must the echo suit?** On Vim's terminal, `Cafe`, CC 81 and ` Rouge` show with no
+   accent, and `पुणे 12` shows as `पण 12`. Both are right when sent straight to it, and on tmux. On
+   tmux, an emoji that's too new for it (U+1FA77) and Delete turn `cab> ` into `cab`.
+5. **Should the rest of a key outlast raw mode?** Answer "press any key" with Up. If the job reads
+   the ESC and sets cooked mode before the rest comes, the next booking is read as `[A12 High St`.
+   With `é`, it starts with the byte A9, and isn't valid text.
+6. **Should other spaces end a word?** One Ctrl-W erases all of `田中　東京駅　三時`, whose spaces are
+   the Japanese U+3000, and all of a pasted `12 High St` whose spaces are U+00A0.
+7. **Should CR NUL count as one Enter?** Telnet can send that. Each booking after the first then
+   starts with a NUL, shown as `^@`. A console's Ctrl-S and Ctrl-Q get into a booking too.
