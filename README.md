@@ -271,3 +271,6 @@ range.
 - **The full-size loads, importing the package and the examples here,** by the scripts in test/.
   They check answers and not times, so a shortcut that was never taken would only show in the
   benchmarks.
+- **That a caller can be released.** Its release proves these claims again, for the code that it
+  uses. test/release.sh releases one caller, and slow/callers.sh one for each call. The gate doesn't
+  run slow/, so run that after changing the code or its claims.

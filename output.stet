@@ -469,13 +469,24 @@ fn fitting(text: Str, room: Int) -> Str {
 
   proof echoes.returns_at_most_double(text)
   if text.size * 2 <= room { return text }
-  var left = room
-  for at, byte in text.bytes {
+
+  // This goes a character at a time. Cutting afterwards with `first_bytes` would rely on more than
+  // that claims, which a caller's release can't prove.
+  var left = room, at: Size = 0
+  while text.bytes.decode_char(at) is some((_, size)) {
+    invariant at <= text.size and text.bytes.is_boundary(at)
     invariant left == room - with_returns(text.bytes[..at]).size and (at == 0 or left >= 0)
 
-    left -= if byte == '\n' { 2 } else { 1 }
-    if left < 0 { return text.first_bytes(at) }
+    proof echoes.character_adds_its_size(text, at)
+    left -= if text[at] == '\n' { 2 } else { size }
+    if left < 0 {
+      proof echoes.no_later_row_fits(text, at, room)
+      return text[..at]
+    }
+
+    at += size
   }
 
+  proof if at < text.size { echoes.character_adds_its_size(text, at) }
   text
 }

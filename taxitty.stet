@@ -869,6 +869,7 @@ pub fn Tty.write(edit self, text: Str) -> Written {
   cursor = typed.size - @after_cursor
   proof echoes.returns_at_most_double(text)
   part = next_piece(text, @output.room() - @line.redraw_size(typed, 0, cursor))
+  proof echoes.clean_echo_is_short(typed, echoes.column_after(part, @line.start_column), 0)
   if not part.is_empty() { @line.redraw_after(typed, cursor, part, edit @output) }
   if part.size == text.size { :all } else { :full(part.size) }
 }

@@ -230,6 +230,40 @@ pub proof fn row_is_sent_as_it_is(row: [u8]) {
   claim with_returns(row) == row
 }
 
+pub proof fn character_adds_its_size(text: [u8], at: Int) {
+  require is_utf8(text), 0 <= at < text.size, text.is_boundary(at)
+
+  spec size = utf8_width(text[at])
+  claim utf8_whole(text, at) and text.is_boundary(at + size)
+  claim with_returns(text[..at + size]).size
+    == with_returns(text[..at]).size + if text[at] == '\n' { 2 } else { size }
+
+  utf8_chars_cut(text, at)
+  utf8_rest(text[at..])
+  returns_add_up(text, at, at + size)
+  if text[at] != '\n' { row_is_sent_as_it_is(text[at..at + size]) }
+}
+
+// If the character at `at` doesn't fit, nor does any row that ends with it or after it.
+pub proof fn no_later_row_fits(text: [u8], at: Size, room: Int) {
+  require at < text.size, utf8_whole(text, at)
+  require with_returns(text[..at + utf8_width(text[at])]).size > room
+  claim no_more_rows_fit(text, at, room)
+
+  spec next = at + utf8_width(text[at])
+  prove every end in next - 1..text.size { with_returns(text[..end + 1]).size > room } by {
+    returns_add_up(text, next, end + 1)
+  }
+}
+
+proof fn returns_add_up(text: [u8], cut: Int, end: Int) {
+  require 0 <= cut <= end <= text.size
+  claim with_returns(text[..end]).size
+    == with_returns(text[..cut]).size + with_returns(text[cut..end]).size
+
+  prove text[..end] == text[..cut] + text[cut..end]
+}
+
 // Echoing takes at most eight bytes for each that's typed, or five more if they complete a
 // character that began earlier.
 pub proof fn clean_echo_is_short(text: [u8], column: Int, from: Int) {
