@@ -1,9 +1,7 @@
 # Notes
 
 ## Open questions about the spec
-- What should Up do if unread lines leave the input no room for the last line and a newline? The
-  ticket doesn't say. For now its last byte is refused with a bell and `:full(:input)`, and the
-  half-typed line stays as it was, which keeps rules 2, 6 and 10.
+None.
 
 ## Rules that must always hold
 1. The job reads just the line that I edited, with nothing lost, doubled or added, unless I
