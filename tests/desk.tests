@@ -79,6 +79,14 @@ pub fn Desk.write_in_pieces(edit self, text: Str) {
   }
 }
 
+// Hands the console on, as README.md shows.
+pub fn Desk.hand_on(edit self, next: Job) {
+  @tty.set_mode(:raw(taxitty.Raw { timeout: 0s }))
+  while @read() != "<timed out>" {}
+  @tty.set_mode(:cooked)
+  @tty.set_foreground(next)
+}
+
 // Returns what the foreground job reads, or in angle brackets why it got nothing.
 pub fn Desk.read(edit self, size: Size = 4096) -> Text {
   var buffer = List.filled(size, u8(0))
