@@ -235,6 +235,11 @@ pub fn Model.set_foreground(edit self, job: Job) {
   @foreground = job
 }
 
+// Only the screen outlasts a handover, and an Enter that still awaits its LF.
+pub fn Model.hand_on(edit self, job: Job) {
+  self = Model { sizes: @sizes, foreground: job, finished: @finished, last_taken: @last_taken }
+}
+
 // Returns the answer, and the bytes that go with it.
 pub fn Model.read(edit self, job: Job, size: Size, now: Moment) -> (Reading, List<u8>) {
   if job != @foreground { return (:background, []) }

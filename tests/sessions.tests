@@ -151,6 +151,17 @@ test "setting what's already set makes no difference, whenever it's done" (seed:
   session.compare_pictures()
 }
 
+test "a console that's handed on is as good as new, whatever was done with it before" (seed: u64) {
+  var session = Session(seed)
+  for _ in 0..12 {
+    if session.rng.chance(0.3) { session.write("a long report from the job\n".repeat(80)) }
+    session.model.hand_on(Job(session.rng.below(3)))
+    session.desk.hand_on(session.model.foreground)
+    session.compare_pictures()
+    for _ in 0..session.rng.below(60) { session.step() }
+  }
+}
+
 test "it still agrees when a job keeps the output nearly full" (seed: u64) {
   var session = Session(seed)
   for _ in 0..5 {
