@@ -5,8 +5,8 @@ None.
 
 ## Rules that must always hold
 1. The job reads just the line that I edited, with nothing lost, doubled or added, unless I
-   interrupt. Its bytes come in the order in which they stand in it, and lines and raw bytes in the
-   order in which I typed them. CR LF for Enter counts as one key.
+   interrupt or the console is handed on. Its bytes come in the order in which they stand in it, and
+   lines and raw bytes in the order in which I typed them. CR LF for Enter counts as one key.
 2. If a buffer has no room for my key, that's reported, and nothing that I typed earlier is harmed.
 3. Wherever I edit a line, it looks as though I'd typed it cleanly, with the cursor shown at my
    place, within the limits that README.md gives for the screen.
@@ -19,6 +19,9 @@ None.
 10. A line that Up brings back is just the one that I last entered, and looks as though I'd typed it
     again. An empty line doesn't count, nor does what Ctrl-D or a change of mode passes on.
 11. Up never shows anything that I typed in raw mode.
+12. After a handover, no read and no key brings back anything that was typed before it, and the
+    screen no longer shows the half-typed line.
+13. A caller can be released, whichever calls it makes.
 
 ## Other rules that a user would notice
 - A tab is echoed as spaces, up to the next multiple of 8 columns, counting the prompt.

@@ -45,6 +45,7 @@ demo/main.stet goes further, with prompts, batches, an interrupt and a raw read.
 | `write(text)` | Shows a job's text, and moves a half-typed line after it. |
 | `set_mode(mode)` | Switches to `:cooked`, or to `:raw(Raw { enough: 4, timeout: 100ms })`. |
 | `set_foreground(job)` | Gives the console, and its unread input, to another job. |
+| `hand_on(job)` | Gives it to a job in cooked mode, with nothing left of what was typed before. |
 | `half_typed()` | Returns the line that's being edited. |
 | `cursor()` | Says how many of its bytes are before the cursor. In raw mode that's 0. |
 
@@ -73,16 +74,16 @@ screen as if the cursor had been at the line's end.
 
 A console remembers one line for Up: the last that Enter passed on, without its newline, whether or
 not it has been read. An empty line doesn't count, nor does anything that Ctrl-D or a change of mode
-passes on. It outlasts reads, writes, interrupts and changes of mode and foreground. Editing doesn't
-change it, so Up again brings it back afresh. Until there is one, Up just rings the bell, as Down
-always does.
+passes on. It outlasts reads, writes, interrupts and changes of mode and foreground, but not a
+handover. Editing doesn't change it, so Up again brings it back afresh. Until there is one, Up just
+rings the bell, as Down always does.
 
 A key sequence is ESC, `[`, any bytes from 20 to 3F and one from 40 to 7E. It's neither echoed nor
 read, and acts at its last byte. One that isn't in the table rings the bell. A byte that can't
 continue a sequence drops what came of it, and is then taken as usual. So ESC can't be typed into a
 line, and a console that sends ESC `OD` for Left types `OD`. A lone ESC never times out, so a `[`
-after it starts a sequence however much later it comes. A change of mode drops an unfinished
-sequence, and reads, writes and changes of foreground don't.
+after it starts a sequence however much later it comes. A change of mode or a handover drops an
+unfinished sequence, and reads, writes and changes of foreground don't.
 
 An LF is the second half of an Enter if the last key that wasn't refused was a CR in cooked mode,
 whatever other calls came between them. It's accepted however full the buffers are, and is neither
@@ -104,23 +105,25 @@ reader's buffer.
 
 ## Handing a console on
 
-Unread input outlasts its job and its mode, so the next job could read card digits that were typed
-unseen. Empty the input first. This also throws away any lines that were typed ahead.
+`set_foreground` keeps the unread input, the half-typed line and Up's line, so the next job could
+read card digits that were typed unseen. `hand_on` throws all of those away, including lines that
+were typed ahead, and sets cooked mode. It does so even for the job that has the console already.
 
 ```stet
-fn hand_on(edit tty: Tty, next: Job, now: Moment) {
+fn hand_on(edit tty: Tty, next: Job) {
   var buffer = [u8(0); 256]
-
-  // With a timeout of 0s, a read never waits, and only times out once there's nothing left.
-  tty.set_mode(:raw(taxitty.Raw { timeout: 0s }))
-  while tty.read(tty.foreground, edit buffer, now) is not :timed_out {}
-  tty.set_mode(:cooked)
-  tty.set_foreground(next)
+  while tty.hand_on(next) is :output_full {
+    _ = tty.take_output(edit buffer)  // Send this many bytes of the buffer to the screen.
+  }
 }
 ```
 
-Up still brings back the last line that was entered, and only a new console is without one. So ask
-for a secret in raw mode, where nothing is remembered.
+It takes the half-typed line off the screen, as Ctrl-U does, and what had been passed on stays
+there. For that it needs room in the output, 24 bytes for each byte of the line and 4 more. With no
+half-typed line, or an output that's been collected, it's always `:done`.
+
+Without a handover, Up brings back the last line whichever job it was for. So ask for a secret in
+raw mode, where nothing is shown or remembered.
 
 ## Buffers
 
@@ -149,7 +152,7 @@ LF of an Enter needs at least 17. All of that is besides what's kept back.
 In cooked mode, a UTF-8 character's first byte is refused unless there's room for all of it. The
 report names the line if that lacks the room, and else the input. The rest of the character gets the
 same report, even if room has been made since. Any other key ends that, unless it finds the output
-full, and so does a change of mode. Raw mode takes each byte that fits.
+full, and so does a change of mode or a handover. Raw mode takes each byte that fits.
 
 If a job's text doesn't fit, `write` takes the whole rows that do, which may be none. Collect the
 output, and write the rest. Only a row of more than 1,000 bytes may be cut.
@@ -205,18 +208,21 @@ and have just the effect that's written there, for any sizes, keys and times, ap
 `write` cuts a row of more than 1,000 bytes. In particular:
 
 - **Input.** Accepted text goes in at the cursor, and reaches the reader once, in the order in which
-  it stands in the line, unless it's erased, replaced by Up or flushed by an interrupt. Writing,
-  collecting output and changing the mode or the foreground never add, lose or reorder any. CR LF
-  for Enter counts as one key, so its LF is never refused, shown or read.
+  it stands in the line, unless it's erased, replaced by Up or flushed by an interrupt or a
+  handover. Writing, collecting output and changing the mode or the foreground never add, lose or
+  reorder any. CR LF for Enter counts as one key, so its LF is never refused, shown or read.
 - **The cursor.** Each move goes just where the table of keys says, and never changes the line. A
-  full line or input never refuses a key sequence, apart from Up. Only typing and a change of mode
-  move the cursor within the line, or drop a sequence. An interrupt and a change to raw mode always
-  have room to send the cursor to the line's end.
+  full line or input never refuses a key sequence, apart from Up. Only typing, a handover and a
+  change of mode move the cursor within the line, or drop a sequence. An interrupt and a change to
+  raw mode always have room to send the cursor to the line's end.
 - **Up.** In cooked mode, Up replaces the half-typed line with the last line that Enter passed on,
   not counting empty ones, and puts the cursor at its end. It sends the echo that typing that line
   would. It's refused just when the input or the output lacks the room given under Buffers. A key
   that arrives in raw mode is never remembered. But any of a secret that's typed before raw mode
   starts, or after it ends, is ordinary text.
+- **Handovers.** `hand_on` leaves a console just like a new one, apart from the screen and an Enter
+  that awaits its LF. So no read and no key brings back anything that was typed before it. An output
+  that's been collected has room for it, and a full one changes nothing.
 - **Batches.** `press_all` does what `press` would on each key, up to the first that isn't accepted.
   It never goes past a key that signals.
 - **Signals.** Unless `passes_interrupts` is set, every interrupt key signals, however full the

@@ -17,3 +17,5 @@ pub fn LastLine.remember(edit self, line: [u8]) {
   @bytes[..line.size].copy_from(line)
   @size = line.size
 }
+
+pub fn LastLine.forget(edit self) { @size = 0 }

@@ -84,6 +84,11 @@ pub type Written =
   | all
   | full(Size)  // Only this many bytes were taken. Call `take_output`, and then write the rest.
 
+// What became of a handover.
+pub type Handover =
+  | done
+  | output_full  // Nothing has changed. Call `take_output`, and then try again.
+
 // Room in the output that's left for a job's text, even beside the widest line.
 const spare_output = 1024
 
@@ -176,25 +181,29 @@ pub type Tty {
   // However the line was edited, it takes the columns that it would if it had been typed cleanly.
   claim @line.measures(if @mode is :cooked { @input.unread().typed } else { [] })
 
-  claim every pub method except [set_foreground] { @foreground == old @foreground }
+  claim every pub method except [set_foreground, hand_on] { @foreground == old @foreground }
 
   // Nothing puts off a read's deadline, short of a new mode or foreground, or the read's end.
   claim every pub method except [press, press_all, read, cancel_read] {
     if @mode == old @mode and @foreground == old @foreground { @deadline == old @deadline }
   }
 
-  // Only typing and a change of mode move the cursor, or drop a sequence.
-  claim every pub method except [press, press_all] {
+  // Only typing, a handover and a change of mode move the cursor, or drop a sequence.
+  claim every pub method except [press, press_all, hand_on] {
     if @mode == old @mode {
       @state().cursor() == (old @state()).cursor() and @sequence.bytes == old @sequence.bytes
     }
   }
 
-  // Only typing changes what Up brings back.
-  claim every pub method except [press, press_all] { @last_line.text() == old @last_line.text() }
+  // Only typing and a handover change what Up brings back.
+  claim every pub method except [press, press_all, hand_on] {
+    @last_line.text() == old @last_line.text()
+  }
 
-  // Only typing and reading change what the reader will get.
-  claim every pub method except [press, press_all, read] { @pending() == (old self).pending() }
+  // Only typing, reading and a handover change what the reader will get.
+  claim every pub method except [press, press_all, read, hand_on] {
+    @pending() == (old self).pending()
+  }
 
 // All the bytes that are on their way to the reader, oldest first.
 pub spec fn Tty.pending(self) -> [u8] { @input.unread().bytes() }
@@ -259,6 +268,34 @@ pub fn Tty.set_foreground(edit self, job: Job) {
   if job == @foreground { return }
   @foreground = job
   @cancel_read()
+}
+
+// Gives the console to a job in cooked mode, with nothing left of what was typed before. Unread
+// input and Up's line are thrown away, and the half-typed line is taken off the screen.
+pub fn Tty.hand_on(edit self, job: Job) -> Handover {
+  spec start = old @state()
+  claim (result is :done) == start.has_room_to_hand_on()
+  claim @state() == if result is :done { start.handed_on(job) } else { start }
+
+  // Neither a read nor Up has anything to give the next job, and a drained output has room.
+  claim if result is :done { @pending().size == 0 and @last_line.text().size == 0 }
+  claim if start.output.size == 0 { result is :done }
+  claim never allocates
+  claim never panics except [row_is_too_long]
+  claim terminates
+
+  size = @half_typed().size
+  if size > 0 {
+    if @output.room() < size * tab_width * rub_out_size { return :output_full }
+    @line.clear(@input.typed(), 0, @cursor(), edit @output)
+  }
+
+  @input.clear()
+  @last_line.forget()
+  (@after_cursor, @bytes_to_refuse, @sequence, @is_editing) = (0, 0, Sequence.new(), false)
+  @set_mode(:cooked)
+  @set_foreground(job)
+  :done
 }
 
 // Changes the mode, and loses no input. Finished lines are still read first, as lines. A half-typed

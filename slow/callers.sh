@@ -18,6 +18,7 @@ statement() {
     write) echo '_ = tty.write("cab> ")' ;;
     set_mode) echo 'tty.set_mode(:raw(taxitty.Raw { enough: 4, timeout: 100ms }))' ;;
     set_foreground) echo 'tty.set_foreground(Job(2))' ;;
+    hand_on) echo '_ = tty.hand_on(Job(2))' ;;
     half_typed) echo 'tty = Tty.new(Job(tty.half_typed().size))' ;;
     cursor) echo 'tty = Tty.new(Job(tty.cursor()))' ;;
     *) echo "no statement makes the call $1" >&2; exit 1 ;;

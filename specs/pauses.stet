@@ -12,10 +12,12 @@ pub spec type Call =
   | take_output(Size)
   | set_mode(Mode)
   | set_foreground(Job)
+  | hand_on(Job)
 
 pub spec fn after_calls(start: State, calls: [Call]) -> State {
   decreases calls.size
-  claim result.is_after_cr == start.is_after_cr and result.last_line == start.last_line
+  claim result.is_after_cr == start.is_after_cr
+  claim if (every call in calls { call is not :hand_on(_) }) { result.last_line == start.last_line }
 
   last = calls.last() else return start
   before = after_calls(start, calls[..calls.size - 1])
@@ -26,6 +28,7 @@ pub spec fn after_calls(start: State, calls: [Call]) -> State {
     :take_output(size) => before.after_collecting(size)
     :set_mode(mode) => before.in_mode(mode)
     :set_foreground(job) => before.with_foreground(job)
+    :hand_on(job) => before.handed_on(job)
   }
 }
 
@@ -39,8 +42,8 @@ pub proof fn cr_lf_is_one_key(start: State, calls: [Call]) {
   claim after.unread == before.unread and after.output == before.output
 }
 
-// The console after the first `count` keys, each with a pause after it. It's none if a pause leaves
-// cooked mode, or if a key finds the output full. That changes nothing, and the caller tries again.
+// The console after the first `count` keys, each with a pause after it. It's none if a pause ends
+// the line, or if a key finds the output full. That changes nothing, and the caller tries again.
 pub spec fn after_slow_keys(start: State, keys: [u8], pauses: [List<Call>], count: Int) -> State? {
   require 0 <= count <= keys.size, pauses.size == keys.size
   decreases count
@@ -48,12 +51,12 @@ pub spec fn after_slow_keys(start: State, keys: [u8], pauses: [List<Call>], coun
   if count == 0 { return start }
   before = try after_slow_keys(start, keys, pauses, count - 1)
   if before.outcome(keys[count - 1]) == :full(:output) { return none }
-  if not stays_cooked(pauses[count - 1]) { return none }
+  if not keeps_line(pauses[count - 1]) { return none }
   after_calls(before.after_key(keys[count - 1]), pauses[count - 1])
 }
 
-pub spec fn stays_cooked(calls: [Call]) -> Bool {
-  every call in calls { call is not :set_mode(:raw(_)) }
+pub spec fn keeps_line(calls: [Call]) -> Bool {
+  every call in calls { call is not :set_mode(:raw(_)) | :hand_on(_) }
 }
 
 // However full the line and the input are, a line gets all of a character or none of it.
@@ -100,7 +103,7 @@ proof fn pause_keeps_line(start: State, calls: [Call]) {
   decreases calls.size
 
   spec end = after_calls(start, calls)
-  claim if start.mode is :cooked and stays_cooked(calls) {
+  claim if start.mode is :cooked and keeps_line(calls) {
     end.mode is :cooked
       and end.unread.typed == start.unread.typed
       and end.refusal == start.refusal

@@ -30,11 +30,12 @@ pub spec fn enters_text(before: State, key: u8) -> Bool {
   is_enter and before.outcome(key) is :accepted and before.half_typed().size > 0
 }
 
-// The last text that Enter passed on during these events, found by looking back.
+// The last text that Enter passed on during these events, looking back as far as a handover.
 pub spec fn last_entered(start: State, events: [Event]) -> List<u8>? {
   decreases events.size
 
   last = try events.last()
+  if last is :call(:hand_on(_)) { return none }
   before = after_events(start, events[..events.size - 1])
   if last is :key(key) and enters_text(before, key) { return before.half_typed() }
   last_entered(start, events[..events.size - 1])
@@ -55,10 +56,19 @@ pub proof fn up_brings_back_last_entered(start: State, events: [Event]) {
   last_entered_is_remembered(start, events)
 }
 
-// Nothing else is ever remembered.
+spec fn has_handover(events: [Event]) -> Bool {
+  decreases events.size
+
+  last = events.last() else return false
+  last is :call(:hand_on(_)) or has_handover(events[..events.size - 1])
+}
+
+// Nothing else is ever remembered, and nothing from before a handover.
 pub proof fn last_entered_is_remembered(start: State, events: [Event]) {
   decreases events.size
-  claim after_events(start, events).last_line == (last_entered(start, events) else start.last_line)
+
+  spec earlier = if not has_handover(events) { start.last_line } else { [] }
+  claim after_events(start, events).last_line == (last_entered(start, events) else earlier)
   claim if last_entered(start, events) is some(line) { line.size > 0 }
 
   if events.size > 0 { last_entered_is_remembered(start, events[..events.size - 1]) }
@@ -67,7 +77,8 @@ pub proof fn last_entered_is_remembered(start: State, events: [Event]) {
 // Whatever is typed in raw mode, none of it is remembered, or left in a line that Enter could pass
 // on later.
 pub proof fn raw_mode_leaves_nothing_for_up(start: State, events: [Event]) {
-  require start.mode is :raw(_), every event in events { event is not :call(:set_mode(:cooked)) }
+  require start.mode is :raw(_)
+  require every event in events { event is not :call(:set_mode(:cooked) | :hand_on(_)) }
   decreases events.size
 
   spec end = after_events(start, events)

@@ -96,6 +96,23 @@ pub spec fn State.with_foreground(self, job: Job) -> State {
   if job == @foreground { self } else { State { ..self, foreground: job, deadline: none } }
 }
 
+// A handover needs room to rub out the half-typed line at its widest.
+pub spec fn State.has_room_to_hand_on(self) -> Bool {
+  @half_typed().size == 0 or @output_room() >= 24 * @half_typed().size
+}
+
+// It leaves a new console, apart from the screen and an Enter that still awaits its LF.
+pub spec fn State.handed_on(self, job: Job) -> State {
+  State {
+    line_capacity: @line_capacity,
+    foreground: job,
+    unread: Unread { capacity: @unread.capacity },
+    start_column: @start_column,
+    output: @output + clearing(@half_typed(), @start_column, 0, @cursor()),
+    is_after_cr: @is_after_cr,
+  }
+}
+
 pub spec fn State.after_canceling(self) -> State { State { ..self, deadline: none } }
 
 // The screen takes the oldest output, as much as fits in a buffer of `size` bytes.

@@ -19,7 +19,7 @@ test "the next job reads none of what was left unread, and all that's typed afte
   tty.set_mode(:raw(taxitty.Raw { enough: 1000, timeout: each(none, 0s, 100ms) }))
   _ = tty.read(Job(1), edit buffer[..1], now)
   _ = tty.press_all("4929".repeat(each(0, 1, 200)))
-  hand_on(edit tty, Job(2), now)
+  hand_on(edit tty, Job(2))
   expect tty.read(Job(2), edit buffer, now) == :waiting(none)
   _ = tty.press_all("docks\r")
   expect tty.read(Job(2), edit buffer, now) == :bytes(6) and buffer[..6] == "docks\n"

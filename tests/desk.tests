@@ -81,10 +81,7 @@ pub fn Desk.write_in_pieces(edit self, text: Str) {
 
 // Hands the console on, as README.md shows.
 pub fn Desk.hand_on(edit self, next: Job) {
-  @tty.set_mode(:raw(taxitty.Raw { timeout: 0s }))
-  while @read() != "<timed out>" {}
-  @tty.set_mode(:cooked)
-  @tty.set_foreground(next)
+  while @tty.hand_on(next) is :output_full { expect not @flush().is_empty() }
 }
 
 // Returns what the foreground job reads, or in angle brackets why it got nothing.

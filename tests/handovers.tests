@@ -1,4 +1,5 @@
-import ./desk { Desk, Typed, left, search, up }
+import taxitty { Raw, Sizes }
+import ./desk { Desk, Typed, booking, home, left, search, up }
 
 test "a handover takes the half-typed line off the screen" {
   is_batched = each(false, true)
@@ -28,4 +29,26 @@ test "a plain change of foreground keeps the unread input, the half-typed line a
   desk.tty.set_foreground(search)
   expect desk.picture() == "PIN 4929\ncancel|" and desk.read() == "PIN 4929\n"
   expect desk.shows_after(up, is_batched) == "PIN 4929\nPIN 4929|"
+}
+
+test "what had been passed on stays on the screen, and the next job gets none of it" {
+  var desk = Desk()
+  desk.enter("12\u{4} High")
+  desk.tty.set_mode(:raw(Raw {}))
+  desk.enter("4929")
+  desk.hand_on(each(booking, search))
+  expect desk.tty.mode is :cooked and desk.read() == "<waiting>"
+  expect desk.shows_after("\u{15}\tx", is_batched: false) == "12 High x|"
+}
+
+test "a handover that finds the output full changes nothing, and a drained one has room" {
+  var desk = Desk(Sizes { line: 64, input: 128 })
+  desk.enter("7\r" + "\t".repeat(64) + each("", home))
+  while desk.press('x') == :full(:line) {}
+  expect desk.tty.hand_on(search) == :output_full
+  expect desk.tty.foreground == booking and desk.tty.half_typed().size == 64
+  expect desk.read() == "7\n"
+  _ = desk.flush()
+  expect desk.tty.hand_on(search) == :done
+  expect desk.picture() == "7\n|"
 }
