@@ -153,6 +153,41 @@ test "control sequences in a job's text are sent on, and make no difference to t
   }
 }
 
+// Returns a sequence of up to 64 bytes, counting any that are abandoned just before it.
+fn any_long_sequence(edit rng: Rng) -> Text {
+  var sequence = any_control_sequence(edit rng)
+  while rng.chance(0.2) and sequence.size < 50 {
+    abandoned = any_control_sequence(edit rng)
+    sequence.insert(0, abandoned[..rng.between(1, abandoned.size - 1)])
+  }
+
+  if rng.chance(0.2) {
+    sequence.insert(sequence.size - 1, "0".repeat(64 - sequence.size))
+  }
+
+  sequence
+}
+
+test "a sequence that's split is sent as though it had begun the write that ends it" (seed: u64) {
+  var rng = random.new(seed), split = Desk(), whole = Desk(), sequence = "", sent = 0
+  for _ in 0..20 {
+    text = ["", "cab> ", "[2m", "東\t", "free\n", "\u{1b}[0m"][rng.below(6)]
+    whole.write(sequence + text)
+    var next = sequence[sent..] + text
+    (sequence, sent) = (any_long_sequence(edit rng), 0)
+    for _ in 0..=rng.below(4) {
+      cut = rng.between(sent, sequence.size - 1)
+      split.write(replace(edit next, "") + sequence[sent..cut])
+      sent = cut
+      expect split.flush() == whole.flush()
+
+      keys = ["", "2J", "c", "\té", "\u{7f}", left, "\r"][rng.below(7)]
+      is_batched = rng.chance(0.5)
+      expect split.type_in(keys, is_batched) == whole.type_in(keys, is_batched)
+    }
+  }
+}
+
 // Returns rows of under 1,000 bytes that go back over themselves and change color, and a prompt.
 fn any_report(edit rng: Rng) -> Text {
   var report = ""
