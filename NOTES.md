@@ -22,6 +22,8 @@ None.
 12. After a handover, no read and no key brings back anything that was typed before it, and the
     screen no longer shows the half-typed line.
 13. A caller can be released, whichever calls it makes.
+14. Splitting a color between writes never harms my line or the job's text, within the limit that
+    README.md gives.
 
 ## Other rules that a user would notice
 - A tab is echoed as spaces, up to the next multiple of 8 columns, counting the prompt.
@@ -45,5 +47,7 @@ None.
   back.
 - A half-typed line stays on the screen after a change to raw mode, and can't be edited any more.
 - Any job may write, and its newlines become CR LF in both modes.
+- A write's unfinished sequence begins the next write, whichever job makes that. It outlasts a change
+  of mode, and a handover to the job that's in the foreground already.
 - A job's row that doesn't fit waits until more than 1,000 bytes of it do. It's then cut before the
   last CR, backspace or escape among them, if there is one.

@@ -157,6 +157,10 @@ full, and so does a change of mode or a handover. Raw mode takes each byte that 
 If a job's text doesn't fit, `write` takes the whole rows that do, which may be none. Collect the
 output, and write the rest. Only a row of more than 1,000 bytes may be cut.
 
+If a write ends inside an ESC `[` sequence, or with an ESC, that part counts as taken, but isn't sent
+until it begins the next write. An interrupt or a change of foreground drops it. The output keeps
+another 64 bytes back for it, so one that's been collected takes just as much text.
+
 ## The screen, and its limits
 
 The screen has to understand backspace, CR and LF, and to stop a job's tabs every 8 columns.
@@ -170,9 +174,13 @@ The screen has to understand backspace, CR and LF, and to stop a job's tabs ever
   blanks.
 - A job's row of more than 1,000 bytes may be damaged where it's cut.
 - A job's escapes are sent as they are. A sequence of ESC, `[`, any bytes from 20 to 3F and one from
-  40 to 7E, such as a color, takes no columns if it's whole within one write. If it moves the
-  cursor, that isn't followed. In any other escape, or one that's split between writes, the
-  printable bytes count as text. Each of those can shift the tab stops for the rest of the row.
+  40 to 7E, such as a color, takes no columns. If it moves the cursor, that isn't followed. In any
+  other escape, the printable bytes count as text. Each of those can shift the tab stops for the
+  rest of the row.
+- Don't split a sequence of more than 64 bytes between writes, or any other kind of escape. Those 64
+  include any sequences just before it that an ESC cut short. The screen could take the echo for the
+  rest of it, and so lose some of the line, rub out the prompt, show the rest as text or obey the
+  line, which can even clear the screen. The job still reads what was typed.
 
 ## Speed
 
@@ -235,10 +243,12 @@ and have just the effect that's written there, for any sizes, keys and times, ap
   collected has room for any key, and a line that's been started can then always be entered or
   erased. A line gets all of a UTF-8 character or none, so long as the mode stays cooked and you
   press a key again after `:full(:output)`.
-- **Writing.** `write` takes every row that fits, once it has kept room to redraw a half-typed line.
-  It never cuts a row of up to 1,000 bytes, but that doesn't protect a row that you split between
-  writes yourself. An output that's been collected takes all of a text of up to 500 bytes, and at
-  least some of a longer one.
+- **Writing.** `write` takes every row that fits, once it has kept room for an unfinished sequence
+  and to redraw a half-typed line. It never cuts a row of up to 1,000 bytes, but that doesn't
+  protect a row that you split between writes yourself. An output that's been collected takes all of
+  a text of up to 500 bytes, and at least some of a longer one. What a write sends never ends with
+  an ESC or inside an ESC `[` sequence, unless more than 64 bytes would have had to wait. The rest
+  begins the next write, and only an interrupt or a change of foreground drops it.
 - **Reads.** In either mode, a read first gets as much of the oldest finished line as fits, or its
   end of file. With no such line, a cooked read waits. A raw read then ends once enough bytes have
   come or its time is up, and no sooner. As many as the reader's buffer or the input can hold count

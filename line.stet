@@ -470,22 +470,34 @@ pub fn Line.retype(edit self, text: [u8], start: Size, cursor: Size, edit output
   output.back_up(@width_between(text, cursor, text.size))
 }
 
-// Puts a job's message where the line is, and types the line again after it.
-pub fn Line.redraw_after(edit self, text: [u8], cursor: Size, message: Str, edit output: Output) {
-  proved require @measures(text), cursor <= text.size
+// Puts a job's `lead` and `message` where the line is, and types the line again after them.
+pub fn Line.redraw_after(
+  edit self,
+  text: [u8],
+  cursor: Size,
+  lead: [u8],
+  message: [u8],
+  edit output: Output,
+) {
+  proved require @measures(text), cursor <= text.size, every byte in lead { byte != '\n' }
   proved require output.fits(
-    redraw_room(text, @start_column, 0, cursor) + with_returns(message).size
+    redraw_room(text, @start_column, 0, cursor) + lead.size + with_returns(message).size
   )
-  claim @start_column == echoes.column_after(message, old @start_column)
+  claim @start_column == echoes.column_after(lead + message, old @start_column)
   spec cleared = clearing(text, old @start_column, 0, cursor)
   claim output.follows(
     old output,
-    cleared + with_returns(message) + retyping(text, @start_column, 0, cursor),
+    cleared + with_returns(lead + message) + retyping(text, @start_column, 0, cursor),
   )
+  claim output.waiting().size - (old output).waiting().size
+    <= redraw_room(text, old @start_column, 0, cursor) + lead.size + with_returns(message).size
   claim @measures(text)
 
   if not text.is_empty() { @clear(text, 0, cursor, edit output) }
-  @start_column = output.write(message, @start_column)
+  @start_column = output.write(lead, message, @start_column)
+  proof echoes.row_is_sent_as_it_is(lead)
+  prove with_returns(lead + message) == lead + with_returns(message)
+  proof echoes.clean_echo_is_short(text, @start_column, 0)
   if not text.is_empty() { @retype(text, 0, cursor, edit output) }
 }
 

@@ -45,7 +45,7 @@ pub type Output {
   head: Size = 0,
   tail: Size = 0,
   pub readonly capacity: Size,
-  // How much of that is kept back for an interrupt or a change of mode, which can't wait for room.
+  // How much of that is kept back for what can't wait for room, such as an interrupt.
   pub readonly reserve: Size,
   held: u64 = 0,
 } where head <= tail <= bytes.size
@@ -111,11 +111,16 @@ pub fn Output.new(capacity: Size, reserve: Size) -> Output {
   Output { bytes: List.filled(capacity + (capacity - reserve) / 32, u8(0)), capacity, reserve }
 }
 
+pub inline fn Output.size(self) -> Size {
+  claim result == @waiting().size
+
+  if @held == buffered { @tail - @head } else { size_of(@held) }
+}
+
 pub inline fn Output.room(self) -> Int {
   claim result == @capacity - @waiting().size - @reserve
 
-  size = if @held == buffered { @tail - @head } else { size_of(@held) }
-  @capacity - size - @reserve
+  @capacity - @size() - @reserve
 }
 
 inline fn size_of(echo: u64) -> Size {
@@ -350,13 +355,35 @@ pub fn Output.ring_bell(edit self) {
   @push(bell)
 }
 
-// Sends a job's text, which starts at `start_column`, and returns the column that it ends at.
-pub fn Output.write(edit self, text: Str, start_column: Size) -> Size {
+// Sends a job's text, which starts at `start_column`, and returns the column that it ends at. It
+// begins with `lead`, which is left from an earlier write.
+pub fn Output.write(edit self, lead: [u8], text: [u8], start_column: Size) -> Size {
+  proved require @fits(lead.size + with_returns(text).size), every byte in lead { byte != '\n' }
+  claim result == column_after(lead + text, start_column)
+  claim @waiting() == old @waiting() + lead + with_returns(text)
+
+  if lead.is_empty() { return @write_rows(text, start_column) }
+  @extend(lead)
+  if text.find('\n') is some(end) {
+    proof echoes.newline_resets_column(lead + text, start_column, lead.size + end)
+    proof echoes.newline_resets_column(text, start_column, end)
+    return @write_rows(text, start_column)
+  }
+
+  // A sequence may run from one into the other, so they're measured where they lie side by side.
+  proof echoes.row_is_sent_as_it_is(text)
+  @extend(text)
+  row = @bytes[@tail - lead.size - text.size..@tail]
+  prove row == lead + text
+  end_column(row, start_column)
+}
+
+fn Output.write_rows(edit self, text: [u8], start_column: Size) -> Size {
   proved require @fits(with_returns(text).size)
   claim result == column_after(text, start_column)
   claim @waiting() == old @waiting() + with_returns(text)
 
-  var row = text, column = start_column, plain_size = text.bytes.skip(0, keys.plain)
+  var row = text, column = start_column, plain_size = text.skip(0, keys.plain)
   while plain_size < row.size {
     invariant @waiting() + with_returns(row) == old @waiting() + with_returns(text)
     invariant column_after(row, column) == column_after(text, start_column)
@@ -364,38 +391,40 @@ pub fn Output.write(edit self, text: Str, start_column: Size) -> Size {
     // The row starts with this many bytes that take a column each.
     invariant 0 <= plain_size <= row.size and every at in 0..plain_size { row[at] is ' '..='~' }
 
-    end = plain_size + row.bytes[plain_size..].find_or_end('\n')
+    end = plain_size + row[plain_size..].find_or_end('\n')
     if end == row.size { break }
-    proof echoes.row_is_sent_as_it_is(row.bytes[..end])
-    prove with_returns(row) == row.bytes[..end] + ['\r', '\n'] + with_returns(row.bytes[end + 1..])
+    proof echoes.row_is_sent_as_it_is(row[..end])
+    prove with_returns(row) == row[..end] + ['\r', '\n'] + with_returns(row[end + 1..])
     proof echoes.newline_resets_column(row, column, end)
-    @extend(row.bytes[..end])
+    @extend(row[..end])
     @new_row()
     (row, column, plain_size) = (row[end + 1..], 0, 0)
   }
 
   // Only the last row decides where the cursor ends up.
   proof echoes.row_is_sent_as_it_is(row)
-  @extend(row.bytes)
+  @extend(row)
   proof echoes.plain_bytes_take_a_column_each(row, column, plain_size)
   end_column(row[plain_size..], advance(column, plain_size))
 }
 
 // Follows the cursor through a row of a job's text.
-inline fn end_column(row: Str, start_column: Size) -> Size {
-  proved require every byte in row.bytes { byte != '\n' }
+inline fn end_column(row: [u8], start_column: Size) -> Size {
+  proved require every byte in row { byte != '\n' }
   claim result == column_after(row, start_column)
 
   var rest = row, column = start_column
-  while rest.bytes.decode_char(0) is some((c, size)) {
-    invariant every byte in rest.bytes { byte != '\n' }
+  while not rest.is_empty() {
+    invariant every byte in rest { byte != '\n' }
     invariant column_after(rest, column) == column_after(row, start_column)
 
     if control_sequence_size(rest) is some(skipped) {
       rest = rest[skipped..]
-    } else {
+    } else if rest.decode_char(0) is some((c, size)) {
       prove utf8_whole(rest, 0) and size == utf8_width(rest[0]) and Int(c) == utf8_point(rest, 0)
       (rest, column) = (rest[size..], next_column(c, column))
+    } else {
+      rest = rest[1..]
     }
   }
 

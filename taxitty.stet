@@ -20,6 +20,7 @@ import ./specs/batches { accepts, without_late_lf, after_keys, is_passed_on, lea
 import ./specs/echo as echoes { no_more_rows_fit, with_returns }
 import ./specs/state { State, signal_of }
 import ./specs/unread { Unread }
+import ./unfinished { Unfinished, max_unfinished }
 
 // Identifies a job. The numbers are yours to choose.
 pub type Job = distinct Int
@@ -125,6 +126,9 @@ pub type Tty {
   sequence: Sequence = Sequence.new(),
   // The buffer that the refused character didn't fit.
   refused_by: Buffer = :line,
+  // How much of the output's reserve the last write was lent. An interrupt is still shown after it.
+  overdraft: Size = 0,
+  unfinished: Unfinished = Unfinished.new(),
 }
   // Whatever stands in for the mode agrees with it.
   claim @input.has_fresh_marks()
@@ -167,12 +171,12 @@ pub type Tty {
   claim if @bytes_to_refuse > 0 { @mode is :cooked and @refused_by is not :output }
 
   // Once it's been drained, the output has room for any one edit or write, besides its reserve.
-  claim @output.capacity == 40 * @line.capacity() + 1024
-  claim @output.reserve == 8 * @line.capacity() + 4
+  claim @output.capacity == 40 * @line.capacity() + 1024 + 64
+  claim @output.reserve == 8 * @line.capacity() + 4 + 64 and @overdraft <= 64
 
-  // The cursor is in the line, and the reserve is untouched until it's back at the end.
+  // The cursor is in the line, and there's always room to take it back to the end.
   claim @after_cursor <= @input.unread().typed.size
-  claim if @after_cursor > 0 { @output.fits(@output.reserve) }
+  claim if @after_cursor > 0 { @output.fits(@output.reserve - @overdraft) }
 
   // Only cooked mode has a cursor or sequences, and the shortcuts never miss them.
   claim if @after_cursor > 0 or @sequence.bytes.size > 0 { @is_editing }
@@ -223,6 +227,8 @@ spec fn Tty.state(self) -> State {
     after_cursor: @after_cursor,
     sequence: @sequence.bytes,
     last_line: @last_line.text(),
+    unfinished: @unfinished.text(),
+    overdraft: @overdraft,
   }
 }
 
@@ -236,15 +242,16 @@ pub fn Tty.new(foreground: Job, sizes: Sizes = Sizes {}) -> Tty {
   // of tabs that has to be rubbed out and drawn again.
   output_size = sizes.line * tab_width * (rub_out_size + 1) + spare_output
 
-  // This much more lets the cursor go back to the line's end, however full the output is.
-  return_size = sizes.line * tab_width
+  // This much more lets the cursor go back to the line's end, however full the output is, and lets
+  // a write begin with what the last one left unfinished.
+  extra_size = sizes.line * tab_width + max_unfinished
 
   Tty {
     foreground,
     line: Line.new(sizes.line),
     last_line: LastLine.new(sizes.line),
     input: Input.new(sizes.input, cooked_rules(sizes.line)),
-    output: Output.new(output_size + return_size, reserve: return_size + interrupt_echo_size),
+    output: Output.new(output_size + extra_size, reserve: extra_size + interrupt_echo_size),
   }
 }
 
@@ -267,6 +274,7 @@ pub fn Tty.set_foreground(edit self, job: Job) {
 
   if job == @foreground { return }
   @foreground = job
+  @unfinished.forget()
   @cancel_read()
 }
 
@@ -846,8 +854,8 @@ fn Tty.finish_line(edit self, has_newline: Bool) -> Outcome {
 fn Tty.interrupt(edit self, key: u8, signal: Signal) -> Outcome {
   proved require key is 0x03 | 0x1c | 0x1a
 
-  // The reserve can only have been used if the cursor is at the line's end already.
-  is_echo_lost = @mode is :cooked and @output.room() < 0
+  // The room for the echo can only have been used if the cursor is at the line's end already.
+  is_echo_lost = @mode is :cooked and @output.room() + @overdraft < 0
   if is_echo_lost {
     @line.forget(@input.typed())
   } else if @mode is :cooked {
@@ -857,6 +865,8 @@ fn Tty.interrupt(edit self, key: u8, signal: Signal) -> Outcome {
   }
 
   @input.clear()
+  @unfinished.forget()
+  @overdraft = 0
   @cancel_read()
   :interrupted(Interrupt { job: @foreground, signal, is_echo_lost })
 }
@@ -872,7 +882,8 @@ fn Tty.refuse(edit self, buffer: Buffer) -> Outcome {
 // Sends a job's text, such as a prompt, to the screen. Each newline becomes CR LF. A half-typed
 // line is moved to the end of the text, so that it stays in one piece, and the cursor keeps its
 // place in it. Text that doesn't fit is cut between rows, unless a row has more than 1,000 bytes. A
-// sequence such as ESC [32m takes no columns, so long as it's whole within one write.
+// sequence such as ESC [32m takes no columns. If the text ends inside one, that part counts as
+// taken, and waits for the next write. An interrupt or a change of foreground drops it.
 pub fn Tty.write(edit self, text: Str) -> Written {
   // The screen is sent just the part of the text that the caller is told of.
   claim match result {
@@ -902,13 +913,34 @@ pub fn Tty.write(edit self, text: Str) -> Written {
   claim never panics except [row_is_too_long]
   claim terminates
 
-  typed = if @mode is :cooked { @input.typed() } else { [] }
-  cursor = typed.size - @after_cursor
+  // A drained output lends the room for an unfinished sequence, so that it takes as much text.
+  waiting = @unfinished.text().size
+  lent = if @output.size() == 0 { waiting } else { 0 }
+  kept = waiting + @line.redraw_size(@half_typed(), 0, @cursor())
   proof echoes.returns_at_most_double(text)
-  part = next_piece(text, @output.room() - @line.redraw_size(typed, 0, cursor))
-  proof echoes.clean_echo_is_short(typed, echoes.column_after(part, @line.start_column), 0)
-  if not part.is_empty() { @line.redraw_after(typed, cursor, part, edit @output) }
+  part = next_piece(text, @output.room() + lent - kept)
+  if not part.is_empty() { @send(part, lent) }
   if part.size == text.size { :all } else { :full(part.size) }
+}
+
+// Sends what was unfinished and then `text`, apart from what's unfinished now.
+inline fn Tty.send(edit self, text: [u8], lent: Size) {
+  proved require text.size > 0, with_returns(text).size <= @state().room_to_write()
+  proved require lent == @state().room_to_lend()
+  claim @state() == (old @state()).after_write(text)
+
+  size = @unfinished.ready_size(text)
+  if size > 0 {
+    lead = @unfinished.text().first_items(size)
+    message = text[..size - lead.size]
+    proof echoes.returns_add_up(text, message.size, text.size)
+    prove lead + message == (@unfinished.text() + text)[..size]
+    typed = if @mode is :cooked { @input.typed() } else { [] }
+    @line.redraw_after(typed, @cursor(), lead, message, edit @output)
+  }
+
+  @unfinished.keep_rest(text, size)
+  @overdraft = lent
 }
 
 // Moves the oldest bytes that are waiting for the screen to `into`, and returns how many.

@@ -256,7 +256,7 @@ pub proof fn no_later_row_fits(text: [u8], at: Size, room: Int) {
   }
 }
 
-proof fn returns_add_up(text: [u8], cut: Int, end: Int) {
+pub proof fn returns_add_up(text: [u8], cut: Int, end: Int) {
   require 0 <= cut <= end <= text.size
   claim with_returns(text[..end]).size
     == with_returns(text[..cut]).size + with_returns(text[cut..end]).size

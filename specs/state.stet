@@ -3,6 +3,7 @@
 import ../keys { Extent, Motion }
 import ../taxitty { Buffer, Interrupt, Job, Mode, Outcome, Reading, Signal }
 import ./columns { character_start, kept_size, moved_to, next_boundary, width_of, widths_of }
+import ./controls { ready_size }
 import ./echo {
   clean_echo, clearing, column_after, last_echo, move_room, moving, redraw_room, retyping, rub_outs,
   with_returns,
@@ -31,6 +32,10 @@ pub spec data State {
   sequence: List<u8> = [],
   // The line that Up brings back, which is empty until there is one.
   last_line: List<u8> = [],
+  // The end of the job's text, while it waits for the rest of its control sequence.
+  unfinished: List<u8> = [],
+  // How far past the output's usual size the last write was allowed to go.
+  overdraft: Int = 0,
 }
 
 // Whether the next byte may be the rest of an Enter, or of a character that was refused.
@@ -93,7 +98,8 @@ pub spec fn State.in_mode(self, mode: Mode) -> State {
 }
 
 pub spec fn State.with_foreground(self, job: Job) -> State {
-  if job == @foreground { self } else { State { ..self, foreground: job, deadline: none } }
+  if job == @foreground { return self }
+  State { ..self, foreground: job, deadline: none, unfinished: [] }
 }
 
 // A handover needs room to rub out the half-typed line at its widest.
@@ -101,7 +107,7 @@ pub spec fn State.has_room_to_hand_on(self) -> Bool {
   @half_typed().size == 0 or @output_room() >= 24 * @half_typed().size
 }
 
-// It leaves a new console, apart from the screen and an Enter that still awaits its LF.
+// It leaves a new console, apart from what's for the screen and an Enter that awaits its LF.
 pub spec fn State.handed_on(self, job: Job) -> State {
   State {
     line_capacity: @line_capacity,
@@ -109,6 +115,8 @@ pub spec fn State.handed_on(self, job: Job) -> State {
     unread: Unread { capacity: @unread.capacity },
     start_column: @start_column,
     output: @output + clearing(@half_typed(), @start_column, 0, @cursor()),
+    unfinished: @with_foreground(job).unfinished,
+    overdraft: @overdraft,
     is_after_cr: @is_after_cr,
   }
 }
@@ -120,12 +128,25 @@ pub spec fn State.after_collecting(self, size: Size) -> State {
   State { ..self, output: @output[min(size, @output.size)..] }
 }
 
+// An unfinished sequence takes no room from a write to an output that's been collected.
+pub spec fn State.room_to_lend(self) -> Int {
+  if @output.size == 0 { @unfinished.size } else { 0 }
+}
+
 // A job's text has to leave room to clear the half-typed line, and to retype it at its widest.
 pub spec fn State.room_to_write(self) -> Int {
-  @output_room() - redraw_room(@half_typed(), @start_column, 0, @cursor())
+  kept = @unfinished.size + redraw_room(@half_typed(), @start_column, 0, @cursor())
+  @output_room() + @room_to_lend() - kept
 }
 
 pub spec fn State.after_write(self, text: [u8]) -> State {
+  if text.size == 0 { return self }
+  all = @unfinished + text
+  size = ready_size(all)
+  State { ..@after_showing(all[..size]), unfinished: all[size..], overdraft: @room_to_lend() }
+}
+
+spec fn State.after_showing(self, text: [u8]) -> State {
   if text.size == 0 { return self }
   column = column_after(text, @start_column)
   cleared = clearing(@half_typed(), @start_column, 0, @cursor())
@@ -214,7 +235,7 @@ pub spec fn State.ends_enter(self, key: u8) -> Bool { key == '\n' and @is_after_
 pub spec fn State.outcome(self, key: u8) -> Outcome {
   if @ends_enter(key) { return :accepted }
   if signal_of(key, @mode) is some(signal) {
-    is_echo_lost = @mode is :cooked and @output_room() < 0
+    is_echo_lost = @mode is :cooked and @output_room() + @overdraft < 0
     return :interrupted(Interrupt { job: @foreground, signal, is_echo_lost })
   }
 
@@ -404,8 +425,9 @@ pub spec fn State.after_recalling(self) -> State {
 }
 
 spec fn State.after_interrupt(self, key: u8) -> State {
-  flushed = State { ..@at_end(), unread: Unread { capacity: @unread.capacity }, deadline: none }
+  unread = Unread { capacity: @unread.capacity }
+  flushed = State { ..@at_end(), unread, deadline: none, unfinished: [], overdraft: 0 }
   if @mode is :raw(_) { return flushed }
-  if @output_room() < 0 { return State { ..flushed, start_column: @end_column() } }
+  if @output_room() + @overdraft < 0 { return State { ..flushed, start_column: @end_column() } }
   State { ..flushed, start_column: 0, output: flushed.output + ['^', key +% 64, '\r', '\n'] }
 }

@@ -1,7 +1,7 @@
 // Sequences, such as colors, that a job splits between its writes.
 
-import taxitty { Interrupt }
-import ./desk { Desk, booking, search }
+import taxitty { Interrupt, Raw, Sizes }
+import ./desk { Desk, booking, home, search }
 
 const green = "\u{1b}[32m"
 
@@ -44,4 +44,24 @@ test "an interrupt or a change of foreground drops the unfinished part" {
   desk.tty.set_foreground(search)
   desk.write("map")
   expect desk.picture() == "cab> 7^C\ncab> map|"
+}
+
+test "it outlasts Enter, a change of mode and setting the same foreground" {
+  var desk = Desk()
+  desk.write("\u{1b}[3")
+  desk.enter("7\r")
+  desk.tty.set_mode(:raw(Raw {}))
+  desk.tty.set_foreground(booking)
+  desk.write("2m")
+  expect desk.flush() == "7\r\n{green}"
+}
+
+test "it takes no room from a drained output, or from an interrupt, beside the widest line" {
+  line = each(1, 16)
+  var desk = Desk(Sizes { line, input: 32 })
+  desk.write("\u{1b}[" + "0".repeat(62))
+  _ = desk.type_in("\t".repeat(line) + each("", home), is_batched: false)
+  desk.write("m" + each("\n".repeat(499), "x".repeat(999) + "\n"))
+  expect desk.press(0x03) == :interrupted(Interrupt { job: booking, signal: :interrupt })
+  expect desk.picture().ends_with("\n{" ".repeat(8 * line)}^C\n|")
 }

@@ -37,6 +37,8 @@ const messages: List<Text> = [
   "\u{1b}[1;32mcab>\u{1b}[0m ",
   "[5C\u{1b}[?25",
   "h\u{1b}[",
+  "\u{1b}",
+  "38;2;255;255;255;48;2;100;100;",
   "(cab 7 is free, and waiting at the docks)\nbooking> ",
 ]
 

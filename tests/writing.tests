@@ -27,18 +27,24 @@ test "a tab stops at the same column after a green prompt as after a plain one" 
 fn column_after(writes: [Text]) -> Int {
   var desk = Desk()
   for text in writes { desk.write(text) }
-  expect desk.flush() == writes.join("").replace("\n", "\r\n")
-  8 - desk.type_in("\t", is_batched: false).echo.size
+  sent = desk.flush()
+  column = 8 - desk.type_in("\t", is_batched: false).echo.size
+
+  // Whatever was unfinished comes with the next write.
+  _ = desk.type_in("\u{15}", is_batched: false)
+  desk.write("m")
+  expect sent + desk.flush() == writes.join("").replace("\n", "\r\n") + "m"
+  column
 }
 
-// Only a whole ESC [ sequence in one write takes no columns, even if it moves the cursor.
+// An ESC [ sequence takes no columns, even if it moves the cursor, unless something cuts it short.
 test column_after {
   ["\u{1b}[m"]              => 0
   ["\u{1b}[ ?@a\u{1b}[? ~"] => 1
   ["a\u{1b}[5C"]            => 1
-  ["\u{1b}[32"]             => 3
-  ["\u{1b}[3", "2m"]        => 4
-  ["\u{1b}", "[32m"]        => 4
+  ["\u{1b}[32"]             => 0
+  ["\u{1b}[3", "2m"]        => 0
+  ["\u{1b}", "[32m"]        => 0
   ["\u{1b}[3\u{1b}[0m"]     => 2
   ["\u{1b}\u{1b}[0m"]       => 0
   ["\u{1b}[3\u{1f}m"]       => 3

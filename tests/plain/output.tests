@@ -23,6 +23,8 @@ pub fn Output.new(capacity: Size, reserve: Size) -> Output {
 
 pub fn Output.room(self) -> Int { @bytes.room() - @reserve }
 
+pub fn Output.is_empty(self) -> Bool { @bytes.size == 0 }
+
 // Moves as many bytes as fit, and returns how many that was.
 pub fn Output.drain(edit self, edit into: [u8]) -> Size {
   count = min(@bytes.size, into.size)
@@ -117,6 +119,18 @@ fn without_sequences(text: Str) -> Text {
   }
 
   kept + open
+}
+
+// Returns the longest end of `text`, of up to 64 bytes, that has nothing but unfinished sequences.
+pub fn unfinished_end(text: Str) -> Text {
+  var end = ""
+  for part in reverse text.split('\u{1b}').list()[1..] {
+    is_open = part == "" or (part[0] == '[' and part.bytes[1..].all(byte => byte is ' '..='?'))
+    if not is_open or 1 + part.size + end.size > 64 { break }
+    end = "\u{1b}{part}{end}"
+  }
+
+  end
 }
 
 // Returns the rows at the start of `text` that `write` can send in `room` bytes. If that's none,

@@ -5,7 +5,7 @@ import taxitty { Buffer, Interrupt, Job, Mode, Outcome, Raw, Reading, Signal, Si
 import ./input { Input }
 import ./keys
 import ./line { Line, max_echo_size }
-import ./output { Output, next_piece, rub_out_size, tab_width }
+import ./output { Output, next_piece, rub_out_size, tab_width, unfinished_end }
 
 // Room in the output that's left for a job's text, even beside the widest line.
 const spare_output = 1024
@@ -27,6 +27,10 @@ pub type Tty {
   sequence: List<u8> = [],
   // The last line that Enter passed on, apart from empty ones.
   entered: List<u8> = [],
+  // The end of the job's text that begins the next write.
+  unfinished: Text = "",
+  // How much of the output's reserve the last write was lent.
+  overdraft: Size = 0,
 }
 
 // Makes a console, and allocates all the memory that it will ever use.
@@ -40,7 +44,7 @@ pub fn Tty.new(foreground: Job, sizes: Sizes = Sizes {}) -> Tty {
     foreground,
     line: Line.new(sizes.line),
     input: Input.new(sizes.input),
-    output: Output.new(output_size + return_size, reserve: return_size + 4),
+    output: Output.new(output_size + return_size + 64, reserve: return_size + 4 + 64),
   }
 }
 
@@ -48,6 +52,7 @@ pub fn Tty.new(foreground: Job, sizes: Sizes = Sizes {}) -> Tty {
 pub fn Tty.set_foreground(edit self, job: Job) {
   if job == @foreground { return }
   @foreground = job
+  @unfinished.clear()
   @cancel_read()
 }
 
@@ -213,7 +218,8 @@ fn Tty.finish_line(edit self, has_newline: Bool) -> Outcome {
 }
 
 fn Tty.interrupt(edit self, key: u8, signal: Signal) -> Outcome {
-  is_echo_lost = @mode is :cooked and @output.room() < 0
+  is_echo_lost = @mode is :cooked and @output.room() < -@overdraft
+  (@unfinished, @overdraft) = ("", 0)
   @input.clear()
   @line.forget(edit @output)
   @cancel_read()
@@ -231,8 +237,17 @@ fn Tty.refuse(edit self, buffer: Buffer, size: Int) -> Outcome {
 // Sends a job's text, such as a prompt, to the screen. Each newline becomes CR LF. A half-typed
 // line is moved to the end of the text, so that it stays in one piece.
 pub fn Tty.write(edit self, text: Str) -> Written {
-  part = next_piece(text, @output.room() - @line.redraw_size(0, @line.cursor))
-  if not part.is_empty() { @line.redraw_after(part, edit @output) }
+  room = @output.room() - @line.redraw_size(0, @line.cursor)
+  part = next_piece(text, if @output.is_empty() { room } else { room - @unfinished.size })
+  if not part.is_empty() {
+    @overdraft = if @output.is_empty() { @unfinished.size } else { 0 }
+    all = @unfinished + part
+    @unfinished = unfinished_end(all)
+    if all != @unfinished {
+      @line.redraw_after(all.trim_suffix(@unfinished), edit @output)
+    }
+  }
+
   if part.size == text.size { :all } else { :full(part.size) }
 }
 
