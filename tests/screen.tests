@@ -7,6 +7,8 @@ pub data Screen {
   rows_above: Text = "",
   cells: List<Text> = [],
   column: Int = 0,
+  // If there's a last column, the cursor stays in it when that's filled.
+  last_column: Int? = none,
   // An escape sequence, such as one that sets a color, runs to the next character from @ to ~ and
   // isn't shown. A [ straight after the escape doesn't count.
   escape: Text = "",
@@ -46,6 +48,7 @@ fn Screen.put(edit self, c: Char) {
     @cells[@column] = "{c}"
     if width == 2 { @cells[@column + 1] = "" }
     @column += width
+    if @last_column is some(last) { @column = min(@column, last) }
   }
 }
 
