@@ -1,6 +1,8 @@
 // Characters of several bytes, in a line that nearly fills its row.
 
-import ./desk { Desk, booking, up }
+import random { Rng }
+import ./desk { Desk, booking, home, up }
+import ./screen { Screen }
 
 const tanaka = "14:30 Mrs Tanaka, two bags, from the Grand Hotel to the airport, gate 128"
 
@@ -23,4 +25,49 @@ test "bytes that turn out not to make a character are each shown as a ?" {
   expect desk.tty.read(booking, edit buffer, desk.now) == :bytes(6)
   expect buffer[..6] == [0x61, 0xe6, 0x9d, 0x62, 0xe6, 0x0a]
   expect desk.shows_after(['a', 0xe6, 0x9d, 0x7f], is_batched) == "a??b?\na?|"
+}
+
+const characters: List<Text> = ["a", "\t", "é", "€", "東", "🚕", "𝄞", "e\u{301}", "7\u{20e3}"]
+
+fn any_text(edit rng: Rng) -> Text {
+  List.filled_by(rng.between(1, 6), _ => characters[rng.below(characters.size)]).join("")
+}
+
+// Returns a screen with `spare` more columns than a row needs, and how the row looks when it's sent
+// straight to that.
+fn screen_for(row: Str, spare: Size) -> (Screen, Text) {
+  var endless = Screen {}
+  endless.show(row)
+  (Screen { last_column: endless.column - 1 + spare }, row_of(endless.picture()))
+}
+
+fn row_of(picture: Str) -> Text { picture.replace("|", "").trim_end() }
+
+test "any line that fits its row looks as it does when it's sent straight there" (seed: u64) {
+  var rng = random.new(seed), desk = Desk()
+  (line, is_batched) = (any_text(edit rng), rng.chance(0.5))
+  (screen, row) = screen_for("booking>{line}", spare: rng.below(3))
+  desk.screen = screen
+
+  // It's typed, brought back, and then moved.
+  desk.write("booking>")
+  _ = desk.shows_after("{line}\r", is_batched)
+  desk.write("booking>")
+  _ = desk.shows_after("{up}\r{line}", is_batched)
+  desk.write("booking>")
+  expect row_of(desk.picture()) == "{row}\n{row}\n{row}"
+}
+
+test "so does one that stops short of the last column, wherever text and writes come" (seed: u64) {
+  var rng = random.new(seed), desk = Desk()
+  (front, back) = (any_text(edit rng), any_text(edit rng))
+  (screen, row) = screen_for("cab> {front}{back}", spare: 1 + rng.below(2))
+  desk.screen = screen
+  desk.write("cab> ")
+  for key in "{back}{home}{front}".bytes {
+    _ = desk.shows_after([key], is_batched: rng.chance(0.5))
+    if rng.chance(0.2) { desk.write("\u{1b}[32m") }
+  }
+
+  expect row_of(desk.picture()) == row
 }
