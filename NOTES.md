@@ -1,7 +1,10 @@
 # Notes
 
 ## Open questions about the spec
-None.
+- Should a caller be able to give the screen's width? A line that's moved after a job's text has to
+  look right if it fits its row. But if it had reached the last column before the write, taking it
+  off backs up a column too far, and only the width could tell. For now that counts as erasing in
+  such a line, which the ticket lets stay a limit.
 
 ## Rules that must always hold
 1. The job reads just the line that I edited, with nothing lost, doubled or added, unless I
@@ -24,12 +27,16 @@ None.
 13. A caller can be released, whichever calls it makes.
 14. Splitting a color between writes never harms my line or the job's text, within the limit that
     README.md gives.
+15. A line that fits its row looks as it does when it's sent straight to the screen, whether it's
+    typed, brought back by Up or moved there after a job's text.
 
 ## Other rules that a user would notice
 - A tab is echoed as spaces, up to the next multiple of 8 columns, counting the prompt.
 - A control character is echoed as two, such as `^A`. A byte that isn't part of a whole UTF-8
   character, a character that's unsafe to print and an accent that starts a line are echoed as `?`.
   The job still reads the bytes that were typed.
+- A character that's still arriving stays unshown through reads, writes and changes of foreground,
+  however long its next byte takes.
 - In cooked mode, each byte that's refused for a full line or input rings the bell.
 - A key sequence's bytes count as keys, so its ESC parts a CR from an LF, and ends the refusal of a
   character.

@@ -72,6 +72,9 @@ accent can, more text goes in just there. But the cursor is shown at that charac
 move or an erase starts from its end. Enter, Ctrl-D, an interrupt and a change to raw mode leave the
 screen as if the cursor had been at the line's end.
 
+A character of several bytes is shown once its last byte has come, though `half_typed` and `cursor`
+count each at once. Any other key, or a change to raw mode, shows those that had come as `?`.
+
 A console remembers one line for Up: the last that Enter passed on, without its newline, whether or
 not it has been read. An empty line doesn't count, nor does anything that Ctrl-D or a change of mode
 passes on. It outlasts reads, writes, interrupts and changes of mode and foreground, but not a
@@ -147,7 +150,9 @@ byte from the first character that it changes to the line's end, and 17 more. A 
 needs 8 for each byte that it passes over, and 4 more. Enter and Ctrl-D need 8 for each byte that
 End would pass over, and 17 more. Up needs 3 for each column before the cursor, 2 for each after it,
 8 for each byte that it brings back, and 4 more. In cooked mode, every key but an interrupt and the
-LF of an Enter needs at least 17. All of that is besides what's kept back.
+LF of an Enter needs at least 17. While a character is arriving, they need 1 more for each of its
+bytes so far. Inside the line, that's 9 for each, and 16 for each byte after the cursor. All of that
+is besides what's kept back.
 
 In cooked mode, a UTF-8 character's first byte is refused unless there's room for all of it. The
 report names the line if that lacks the room, and else the input. The rest of the character gets the
@@ -167,6 +172,14 @@ The screen has to understand backspace, CR and LF, and to stop a job's tabs ever
 
 - Rows don't wrap. On a screen that wraps them, erasing or moving may not back up into the row
   above.
+- The screen's width isn't known, and its cursor may stay in the last column when that's filled. A
+  line that fits its row looks right when it's typed, brought back by Up or moved there after a
+  job's text. But once it reaches the last column, erasing, inserting or moving in it can back up
+  too far, rub out the wrong characters or some of the prompt, and leave the last column as it was.
+  That includes the erasing that Up, a write or a handover does to take such a line off the screen,
+  so what they draw next can start a column early. The job still reads what was typed.
+- A character that's typed just before a stray byte or an accent, or whose first byte has been shown
+  as a stray, has a `?` for each byte until it's whole. Those count toward reaching the last column.
 - Each character takes the columns that `unicode.char_width` gives, so the parts of an emoji are
   counted apart. On a screen that joins them, erasing them can rub out part of the prompt, and
   moving over them can put the cursor in the wrong column.

@@ -183,15 +183,15 @@ pub fn Input.truncate(edit self, size: Size) {
   @tail = @start + size
 }
 
-// Puts a byte in the half-typed line, after the first `at`.
-pub fn Input.insert(edit self, at: Size, byte: u8) {
-  proved require @unread().room() > 0, at <= @unread().typed.size
+// Puts some bytes in the half-typed line, after the first `at`.
+pub fn Input.insert(edit self, at: Size, run: [u8]) {
+  proved require @unread().room() >= run.size, at <= @unread().typed.size
 
   spec typed = (old @unread()).typed
-  claim @unread() == (old @unread()).with_typed(typed[..at] + [byte] + typed[at..])
+  claim @unread() == (old @unread()).with_typed(typed[..at] + run + typed[at..])
 
-  @push(byte)
-  @bytes[@start + at..@tail].rotate_right(1)
+  @extend(run)
+  @bytes[@start + at..@tail].rotate_right(run.size)
 }
 
 // Takes some bytes out of the half-typed line.

@@ -27,6 +27,17 @@ pub table character_size(key: u8) -> u8 {
   _           => 1
 }
 
+// Whether a key can be the next byte of the UTF-8 character that starts with these.
+pub fn continues(character: [u8], key: u8) -> Bool {
+  match character {
+    [0xe0] => key is 0xa0..=0xbf
+    [0xed] => key is 0x80..=0x9f
+    [0xf0] => key is 0x90..=0xbf
+    [0xf4] => key is 0x80..=0x8f
+    else => key is 0x80..=0xbf
+  }
+}
+
 // The keys that stand for themselves in every mode, and take one column each. They run from
 // space to ~, and this form of the test takes one comparison, even in a vector.
 pub inline fn is_plain(key: u8) -> Bool {

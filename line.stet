@@ -15,11 +15,11 @@ import ./specs/echo as echoes {
 }
 
 // The most output that adding one byte can cause. That's when it completes a character of four
-// bytes, which replaces three placeholders.
+// bytes, whose first three were shown as strays.
 pub const max_echo_size = 3 * rub_out_size + 4
 
 // Stands for a byte that isn't part of a whole character, or for a character that can't be shown.
-const placeholder: u8 = '?'
+pub const placeholder: u8 = '?'
 
 pub type Line {
   // The columns that each character took when it was echoed, so erasing never has to work them out
@@ -95,12 +95,13 @@ fn Line.width_at(self, text: [u8], at: Size) -> u8 {
   if is_plain(text[at]) { 1 } else { @widths[at] }
 }
 
-// Echoes the last byte of `text`, which has just been typed.
-pub fn Line.echo(edit self, text: [u8], edit output: Output) {
+// Records the last byte of `text`, and echoes the character that it ends. The first `shown` bytes
+// are on the screen already.
+pub fn Line.echo(edit self, text: [u8], shown: Size, edit output: Output) {
   require text.size > 0
-  proved require @measures(text[..text.size - 1]), text.size <= @capacity()
-  proved require output.fits(last_echo(text, @start_column).size)
-  claim output.follows(old output, last_echo(text, old @start_column))
+  proved require @measures(text[..text.size - 1]), shown < text.size <= @capacity()
+  proved require output.fits(last_echo(text, @start_column, shown).size)
+  claim output.follows(old output, last_echo(text, old @start_column, shown))
   claim @measures(text) and @start_column == old @start_column
 
   at = text.size - 1
@@ -112,24 +113,48 @@ pub fn Line.echo(edit self, text: [u8], edit output: Output) {
       output.push_control(byte)
       @set_width(at, 2)
     }
-    else => @echo_high_byte(text, edit output)
+    else => @echo_high_byte(text, shown, edit output)
   }
 }
 
-// Does that for a byte that isn't ASCII.
-pub fn Line.echo_high_byte(edit self, text: [u8], edit output: Output) {
+// Does that for a byte that isn't ASCII. It may join strays into a character, so that the picture
+// depends only on the line's bytes, and never on the edits that led to them.
+fn Line.echo_high_byte(edit self, text: [u8], shown: Size, edit output: Output) {
   require text.size > 0
-  proved require @measures(text[..text.size - 1]), text.size <= @capacity()
+  proved require @measures(text[..text.size - 1]), shown < text.size <= @capacity()
   proved require text[text.size - 1] >= 0x80
-  proved require output.fits(last_echo(text, @start_column).size)
-  claim output.follows(old output, last_echo(text, old @start_column))
+  proved require output.fits(last_echo(text, @start_column, shown).size)
+  claim output.follows(old output, last_echo(text, old @start_column, shown))
+  claim @measures(text) and @capacity() == old @capacity() and @start_column == old @start_column
+
+  (start, is_printable) = @add_high_byte(text)
+  if start < shown { output.rub_out(shown - start) }
+  if is_printable { output.extend(text[start..]) } else { output.push(placeholder) }
+}
+
+// Records the bytes from `start` on, and echoes nothing.
+pub inline fn Line.measure(edit self, text: [u8], start: Size) {
+  proved require start <= text.size <= @capacity(), @measures(text[..start])
   claim @measures(text) and @start_column == old @start_column
 
-  if last_character(text) is some((c, size)) {
-    @replace_placeholders(text, c, size, edit output)
-  } else {
-    @set_width(text.size - 1, 1)
-    output.push(placeholder)
+  for at in start..text.size {
+    invariant @measures(text[..at])
+    invariant @capacity() == old @capacity() and @start_column == old @start_column
+
+    @measure_last(text[..at + 1])
+  }
+}
+
+pub inline fn Line.measure_last(edit self, text: [u8]) {
+  proved require 0 < text.size <= @capacity(), @measures(text[..text.size - 1])
+  claim @measures(text) and @start_column == old @start_column
+
+  at = text.size - 1
+  match text[at] {
+    ' '..='~' => {}
+    '\t' => _ = @add_tab(text[..at])
+    0..=0x1f | 0x7f => @set_width(at, 2)
+    else => _ = @add_high_byte(text)
   }
 }
 
@@ -172,19 +197,32 @@ inline fn last_character(text: [u8]) -> (Char, Size)? {
   none
 }
 
-// Draws the character that the last byte completed. Its earlier bytes were each shown as they came,
-// so that the picture depends only on the line's bytes, and never on the edits that led to them.
-fn Line.replace_placeholders(edit self, text: [u8], c: Char, size: Size, edit output: Output) {
+// Records a last byte that isn't ASCII. Returns where its character starts, and whether that can be
+// shown as it is.
+inline fn Line.add_high_byte(edit self, text: [u8]) -> (Size, Bool) {
+  proved require 0 < text.size <= @capacity(), @measures(text[..text.size - 1])
+  proved require text[text.size - 1] >= 0x80
+  claim result.0 == last_start(text) and result.1 == (columns.last_shown(text) is not none)
+  claim @measures(text) and @capacity() == old @capacity() and @start_column == old @start_column
+
+  if last_character(text) is some((c, size)) {
+    return (text.size - size, @add_character(text, c, size))
+  }
+
+  @set_width(text.size - 1, 1)
+  (text.size - 1, false)
+}
+
+// Does that for a byte which completes a character. Its earlier bytes were each counted as a stray.
+fn Line.add_character(edit self, text: [u8], c: Char, size: Size) -> Bool {
   require 2 <= size <= text.size
   proved require @measures(text[..text.size - 1]), text.size <= @capacity()
   proved require size == text.size - last_start(text), Int(c) == utf8_point(text, last_start(text))
-  proved require output.fits(last_echo(text, @start_column).size)
-  claim output.follows(old output, last_echo(text, old @start_column))
+  claim result == (columns.last_shown(text) is not none)
   claim @measures(text) and @capacity() == old @capacity() and @start_column == old @start_column
 
   start = text.size - size
   width = unicode.char_width(c)
-  output.rub_out(size - 1)
   proof {
     columns.partial_character_widths(text, @start_column, text.size - 1)
     unfold @measures(text[..text.size - 1])
@@ -203,14 +241,20 @@ fn Line.replace_placeholders(edit self, text: [u8], c: Char, size: Size, edit ou
     @set_width(at, 0)
   }
 
-  if needs_placeholder(c, width, start) {
-    output.push(placeholder)
-  } else {
-    output.extend(text[start..])
-    @set_width(start, u8(width))
-  }
-
+  is_printable = not needs_placeholder(c, width, start)
+  if is_printable { @set_width(start, u8(width)) }
   proof unfold @measures(text)
+  is_printable
+}
+
+// Whether `text` starts with a stray byte or an accent, whose look can depend on what's before it.
+pub fn may_join(text: [u8]) -> Bool {
+  claim result == columns.may_join(text)
+
+  if text.is_empty() or text[0] < 0x80 { return false }
+  (c, _) = text.decode_char(0) else return true
+  prove Int(c) == utf8_point(text, 0)
+  unicode.char_width(c) == 0
 }
 
 // An accent that starts the line would land on the prompt, where it could never be rubbed out.
@@ -349,8 +393,7 @@ pub fn Line.move(self, text: [u8], from: Size, to: Size, edit output: Output) {
   }
 }
 
-// Draws the UTF-8 character or the stray byte at `at`, and returns its size. Echoing it wouldn't
-// do, since its placeholders could rub out the next one.
+// Draws the UTF-8 character or the stray byte at `at` again, and returns its size.
 fn Line.draw(self, text: [u8], at: Size, edit output: Output) -> Size {
   proved require @measures(text), at < text.size
   proved require output.fits(shape_at(text, @start_column, at).size)
@@ -452,6 +495,15 @@ pub fn Line.clear(edit self, text: [u8], start: Size, cursor: Size, edit output:
   @extra_width -= width - (text.size - start)
 }
 
+// Forgets the bytes from `start` on, and leaves the screen alone.
+pub fn Line.cut(edit self, text: [u8], start: Size) {
+  proved require @measures(text), @can_cut(text, start)
+  claim @measures(text[..start]) and @start_column == old @start_column
+
+  proof columns.cut_keeps_widths(text, @start_column, start)
+  @extra_width -= @width_from(text, start) - (text.size - start)
+}
+
 // Echoes the bytes from `start` on as though they were being typed, and backs up to the cursor.
 pub fn Line.retype(edit self, text: [u8], start: Size, cursor: Size, edit output: Output) {
   proved require start <= cursor <= text.size, text.size <= @capacity(), @measures(text[..start])
@@ -460,11 +512,19 @@ pub fn Line.retype(edit self, text: [u8], start: Size, cursor: Size, edit output
   claim @measures(text) and @start_column == old @start_column
 
   proof echoes.clean_echo_is_short(text, @start_column, start)
-  for at in start..text.size {
+  var at = start
+  while at < text.size {
+    invariant start <= at <= text.size and @measures(text[..at])
+    invariant @capacity() == old @capacity() and @start_column == old @start_column
+    invariant echoes.splits_nothing(text, start, at)
     invariant output.follows(old output, clean_echo(text[..at], @start_column, start))
 
-    proof echoes.clean_echo_is_short(text[..at + 1], @start_column, start)
-    @echo(text[..at + 1], edit output)
+    end = at + if text[at] >= 0x80 and text.decode_char(at) is some((_, size)) { size } else { 1 }
+    proof echoes.next_character_is_echoed(text, @start_column, start, at, end)
+    proof echoes.clean_echo_is_short(text[..end], @start_column, start)
+    @measure(text[..end - 1], at)
+    @echo(text[..end], at, edit output)
+    at = end
   }
 
   output.back_up(@width_between(text, cursor, text.size))

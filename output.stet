@@ -101,14 +101,14 @@ spec fn held_size(word: u64) -> Int {
 }
 
 pub fn Output.new(capacity: Size, reserve: Size) -> Output {
-  require capacity - reserve >= block_size * 32
+  require capacity - reserve >= block_size * 40
   claim result.capacity == capacity and result.reserve == reserve and result.waiting().size == 0
 
   // The spare part has to be collected before the bytes are moved down again, so moving stays cheap
   // even if the output is always full. It also lets a few bytes be stored as a whole word or block.
   // Time bench/main.stet after changing its size. If a console's buffers add up to a multiple of
   // 1 KB, many consoles' inputs share a few cache sets, and a key takes twice as long.
-  Output { bytes: List.filled(capacity + (capacity - reserve) / 32, u8(0)), capacity, reserve }
+  Output { bytes: List.filled(capacity + (capacity - reserve) / 40, u8(0)), capacity, reserve }
 }
 
 pub inline fn Output.size(self) -> Size {
@@ -255,6 +255,15 @@ pub fn Output.extend(edit self, run: [u8]) {
   @tail += run.size
 }
 
+// Keeps only the oldest `size` bytes.
+pub fn Output.truncate(edit self, size: Size) {
+  proved require size <= @waiting().size
+  claim @waiting() == (old @waiting())[..size]
+
+  @use_buffer()
+  @tail = @head + size
+}
+
 // Adds the first `count` bytes of a block. Copying all of it needs no branch on the count.
 pub inline fn Output.push_block(edit self, block: [u8], count: Size) {
   require count <= block.size, block.size == block_size
@@ -307,7 +316,7 @@ pub inline fn Output.rub_out(edit self, columns: Size) {
   @tail += size
 }
 
-fn Output.repeat(edit self, byte: u8, count: Size) {
+pub fn Output.repeat(edit self, byte: u8, count: Size) {
   proved require @fits(count)
   claim @waiting() == old @waiting() + repeated(byte, count)
 

@@ -11,7 +11,7 @@ must only panic explicitly
 import ./input { Input, Rules }
 import ./keys { Extent, Motion, block_size }
 import ./last_line { LastLine }
-import ./line { Line, max_echo_size }
+import ./line { Line, max_echo_size, may_join, placeholder }
 import ./output {
   Output, interrupt_echo_size, next_piece, one_rub_out, row_is_too_long, rub_out_size, tab_width,
 }
@@ -114,11 +114,14 @@ pub type Tty {
   is_after_cr: Bool = false,
   // How many bytes may still come of a character that was refused.
   bytes_to_refuse: u8 = 0,
-  // A sequence has begun, or the cursor isn't at the line's end. This stands in for those two
-  // fields in the shortcuts, which would otherwise need another cache line.
+  // A sequence or a character has begun, or the cursor isn't at the line's end. This stands in for
+  // those three fields in the shortcuts, which would otherwise need another cache line.
   is_editing: Bool = false,
   input: Input,
   line: Line,
+  // How many bytes before the cursor are of a character that's still arriving. They're measured as
+  // strays, but not shown, since a placeholder in a row's last column can't be rubbed out.
+  unshown: Size = 0,
   last_line: LastLine,
   pub readonly mode: Mode = :cooked,
   // When the raw read that's waiting will time out.
@@ -174,12 +177,14 @@ pub type Tty {
   claim @output.capacity == 40 * @line.capacity() + 1024 + 64
   claim @output.reserve == 8 * @line.capacity() + 4 + 64 and @overdraft <= 64
 
-  // The cursor is in the line, and there's always room to take it back to the end.
-  claim @after_cursor <= @input.unread().typed.size
-  claim if @after_cursor > 0 { @output.fits(@output.reserve - @overdraft) }
+  // The cursor is in the line, and there's always room to show the rest of that.
+  claim @unshown <= 3 and @unshown + @after_cursor <= @input.unread().typed.size
+  claim if @after_cursor > 0 or @unshown > 0 {
+    @output.fits(@output.reserve - @overdraft + @unshown)
+  }
 
   // Only cooked mode has a cursor or sequences, and the shortcuts never miss them.
-  claim if @after_cursor > 0 or @sequence.bytes.size > 0 { @is_editing }
+  claim if @after_cursor > 0 or @sequence.bytes.size > 0 or @unshown > 0 { @is_editing }
   claim if @is_editing { @mode is :cooked }
 
   // However the line was edited, it takes the columns that it would if it had been typed cleanly.
@@ -225,6 +230,7 @@ spec fn Tty.state(self) -> State {
     is_after_cr: @is_after_cr,
     refusal: if @bytes_to_refuse > 0 { (@refused_by, Int(@bytes_to_refuse)) } else { none },
     after_cursor: @after_cursor,
+    unshown: @unshown,
     sequence: @sequence.bytes,
     last_line: @last_line.text(),
     unfinished: @unfinished.text(),
@@ -295,6 +301,7 @@ pub fn Tty.hand_on(edit self, job: Job) -> Handover {
   size = @half_typed().size
   if size > 0 {
     if @output.room() < size * tab_width * rub_out_size { return :output_full }
+    @remove_unshown()
     @line.clear(@input.typed(), 0, @cursor(), edit @output)
   }
 
@@ -324,6 +331,7 @@ pub fn Tty.set_mode(edit self, mode: Mode) {
     }
     :raw(raw) => {
       if @mode is :cooked {
+        if @unshown > 0 { @show_strays() }
         @move_to_end()
         @line.forget(@input.typed())
       }
@@ -449,7 +457,29 @@ pub inline fn Tty.press(edit self, key: u8) -> Outcome {
     }
   }
 
+  if key >= 0x80 and @accept_high(key) { return :accepted }
   @press_any(key)
+}
+
+// Accepts a byte of a character at the line's end, or returns false and does nothing.
+fn Tty.accept_high(edit self, key: u8) -> Bool {
+  proved require key >= 0x80
+  claim if result {
+    (old @state()).outcome(key) is :accepted and @state() == (old @state()).after_key(key)
+  } else {
+    @state() == old @state()
+  }
+
+  if @echo_mask == 0 or @is_mid_key() or @after_cursor > 0 or @sequence.is_started() {
+    return false
+  }
+
+  size = keys.character_size(key)
+  if @input.allowed() < size or @output.room() < @unshown + max_echo_size { return false }
+  arrived = @input.typed().last_items(@unshown)
+  is_part = if @unshown == 0 { size > 1 } else { keys.continues(arrived, key) }
+  if is_part { @add_to_character(key) }
+  is_part
 }
 
 // Whether the next byte may be the rest of an Enter, or of a character that was refused.
@@ -471,6 +501,7 @@ fn Tty.press_any(edit self, key: u8) -> Outcome {
   follows_cr = replace(edit @is_after_cr, false)
   outcome: Outcome = match @mode {
     _ if key == '\n' and follows_cr => :accepted
+    :cooked if @unshown > 0 => @press_mid_character(key)
     :cooked => @press_cooked(key)
     :raw(raw) => @press_raw(key, raw)
   }
@@ -488,7 +519,7 @@ fn Tty.press_any(edit self, key: u8) -> Outcome {
 
   if (@is_editing or key == 0x1b) and @mode is :cooked and outcome != :full(:output) {
     @sequence.follow(key)
-    @is_editing = @sequence.is_started() or @after_cursor > 0
+    @is_editing = @sequence.is_started() or @after_cursor > 0 or @unshown > 0
   }
 
   outcome
@@ -591,11 +622,34 @@ fn Tty.accept_cooked(edit self, batch: [u8]) -> Size {
       prove leads_to(old @state(), batch, at, @state())
     }
 
-    if not @accept_common(batch[at]) { break }
-    at += 1
+    if @accept_common(batch[at]) {
+      at += 1
+    } else {
+      size = @accept_character(batch[at..])
+      if size == 0 { break }
+      proof batches.runs_join(old @state(), batch, at, size)
+      at += size
+    }
   }
 
   at
+}
+
+// Accepts the character of several bytes that `batch` starts with and returns its size, or else 0.
+fn Tty.accept_character(edit self, batch: [u8]) -> Size {
+  proved require @mode is :cooked, @allows_shortcuts(), @output.room() >= max_echo_size + 3
+  claim leads_to(old @state(), batch, result, @state())
+
+  (_, size) = batch.decode_char(0) else return 0
+  if size == 1 or @input.allowed() < size { return 0 }
+  proof batches.character_is_sent_whole(@state(), batch, size)
+  start = @input.typed_size()
+  @input.extend(batch[..size])
+  text = @input.typed()
+  prove text[..text.size - 1][..start] == old @input.unread().typed
+  @line.measure(text[..text.size - 1], start)
+  @line.echo(text, start, edit @output)
+  size
 }
 
 // Accepts a common key in cooked mode, or returns false and does nothing.
@@ -620,10 +674,6 @@ inline fn Tty.accept_common(edit self, key: u8) -> Bool {
     proof @line.plain_key_needs_no_record(@input.unread().typed, key)
     @input.push_allowed(key)
     @output.push(key)
-  } else if key >= 0x80 and @input.allowed() >= keys.character_size(key) {
-    @input.push_allowed(key)
-    prove @input.unread().typed[..@input.unread().typed.size - 1] == old @input.unread().typed
-    @line.echo_high_byte(@input.typed(), edit @output)
   } else {
     return false
   }
@@ -644,8 +694,74 @@ fn Tty.press_raw(edit self, key: u8, raw: Raw) -> Outcome {
   :accepted
 }
 
+// Handles the key after some unshown bytes. Unless it carries their character on, they're strays.
+fn Tty.press_mid_character(edit self, key: u8) -> Outcome {
+  proved require @mode is :cooked, not @is_after_cr, @unshown > 0
+  claim result == (old @state()).outcome(key) and @state() == (old @state()).after_handling(key)
+
+  has_room = @output.room() >= @mid_character_size()
+  if not has_room and keys.action(key) is not :signal(_) { return :full(:output) }
+  if keys.continues(@unshown_bytes(), key) { return @insert(key) }
+
+  (count, size) = (@unshown, @output.size())
+  @give_up_character(key)
+  outcome = @press_cooked(key)
+
+  // A full output changes nothing, so the strays wait to be shown along with the key.
+  if outcome == :full(:output) {
+    @output.truncate(size)
+    (@unshown, @is_editing) = (count, true)
+  }
+
+  outcome
+}
+
+// The room that it takes to show those bytes, with the rest of the line and then any byte's echo.
+fn Tty.mid_character_size(self) -> Int {
+  redraw_size = if @after_cursor == 0 { 0 } else { (@unshown + 2 * @after_cursor) * tab_width }
+  @unshown + redraw_size + max_echo_size
+}
+
+fn Tty.unshown_bytes(self) -> [u8] {
+  claim result == @state().unshown_bytes()
+
+  @half_typed()[@cursor() - @unshown..@cursor()]
+}
+
+fn Tty.give_up_character(edit self, key: u8) {
+  proved require @unshown > 0
+  proved require key is 0x03 | 0x1c | 0x1a or @output.room() >= @mid_character_size()
+  claim @state() == (old @state()).after_giving_up(key)
+
+  @show_strays()
+
+  // Any other key draws the rest of the line itself, and there may not be room to do that twice.
+  if key == 0x1b or @starts_unshown(key) { @draw_from(@cursor()) }
+}
+
+// Inside the line, this covers what's after the cursor, which then has to be drawn again.
+fn Tty.show_strays(edit self) {
+  proved require @unshown > 0
+  claim @state() == (old @state()).with_strays_shown()
+
+  @output.repeat(placeholder, @unshown)
+  @unshown = 0
+}
+
+// Draws the line from `start` on over what's there, which is no wider, and backs up to the cursor.
+fn Tty.draw_from(edit self, start: Size) {
+  proved require @mode is :cooked, @unshown == 0, start <= @cursor()
+  proved require @output.room() >= 8 * (@cursor() - start) + 16 * @after_cursor
+  claim @state() == (old @state()).drawn_from(start)
+
+  text = @input.typed()
+  cursor = @cursor()
+  @line.move(text, start, text.size, edit @output)
+  @line.move(text, text.size, cursor, edit @output)
+}
+
 fn Tty.press_cooked(edit self, key: u8) -> Outcome {
-  proved require @mode is :cooked, not @is_after_cr
+  proved require @mode is :cooked, not @is_after_cr, @unshown == 0
   claim result == (old @state()).outcome(key) and @state() == (old @state()).after_handling(key)
 
   has_room = @output.room() >= max_echo_size
@@ -665,6 +781,7 @@ fn Tty.press_cooked(edit self, key: u8) -> Outcome {
 
 fn Tty.obey(edit self, command: Command) -> Outcome {
   proved require @mode is :cooked, @is_editing, @output.room() >= max_echo_size, not @is_after_cr
+  proved require @unshown == 0
 
   match command {
     :move(motion) => @move(motion)
@@ -683,7 +800,7 @@ fn Tty.obey(edit self, command: Command) -> Outcome {
 // Takes the half-typed line off the screen, and types the last line in its place. Part of a booking
 // could pass for another, so it's refused unless all of it fits.
 fn Tty.recall(edit self) -> Outcome {
-  proved require @mode is :cooked, @output.room() >= max_echo_size, not @is_after_cr
+  proved require @mode is :cooked, @output.room() >= max_echo_size, not @is_after_cr, @unshown == 0
 
   spec before = old @state()
   claim result == before.recall_outcome()
@@ -716,7 +833,7 @@ fn Tty.shown_cursor(self) -> Size {
 }
 
 fn Tty.move(edit self, motion: Motion) -> Outcome {
-  proved require @mode is :cooked, @is_editing
+  proved require @mode is :cooked, @is_editing, @unshown == 0
 
   spec start = old @state()
   claim result == start.if_output_holds(start.room_to_move(motion))
@@ -733,6 +850,7 @@ fn Tty.move(edit self, motion: Motion) -> Outcome {
 
 // This can't be refused, since it may use the output's reserve.
 fn Tty.move_to_end(edit self) {
+  proved require @unshown == 0
   claim @state() == (old @state()).at_end()
 
   if @after_cursor == 0 { return }
@@ -748,22 +866,93 @@ fn Tty.room_in_line(self) -> Int { @line.capacity() - @input.typed_size() }
 fn Tty.insert(edit self, key: u8) -> Outcome {
   require @mode is :cooked
   proved require @output.room() >= max_echo_size, not @is_after_cr
+  proved require @unshown == 0 or @output.room() >= @mid_character_size()
+
+  spec before = old @state()
+  claim result == before.text_outcome(key)
+  claim @state() == match result {
+    :accepted => before.after_text_key(key)
+    :full(:output) => before
+    else => State { ..before, output: before.output + [0x07] }
+  }
 
   // A character is kept or refused whole, so its first byte decides for all of them.
   if @is_rest_of_refused(key) { return @refuse(@refused_by) }
   size = keys.character_size(key)
   if @room_in_line() < size { return @refuse(:line) }
   if @room_for_text() < size { return @refuse(:input) }
+  if @unshown > 0 or @starts_unshown(key) {
+    @add_to_character(key)
+    return :accepted
+  }
+
   if @after_cursor > 0 { return @insert_within(key) }
   @input.push(key)
-  @line.echo(@input.typed(), edit @output)
+  @line.echo(@input.typed(), @input.typed_size() - 1, edit @output)
   :accepted
+}
+
+// Whether a key starts a character that needn't be shown yet, as it leaves the rest as it looks.
+fn Tty.starts_unshown(self, key: u8) -> Bool {
+  claim result == @state().starts_unshown(key)
+
+  keys.character_size(key) > 1 and not may_join(@half_typed()[@cursor()..])
+}
+
+// Adds a byte to a character of several, and shows that once it's whole.
+inline fn Tty.add_to_character(edit self, key: u8) {
+  proved require @mode is :cooked, not @is_after_cr, @room_in_line() > 0, @room_for_text() > 0
+  proved require @output.room() >= if @unshown == 0 { max_echo_size } else { @mid_character_size() }
+  claim @state() == (old @state()).with_character_byte(key)
+
+  count = @unshown
+  start = @input.typed_size() - @after_cursor - count
+  is_last = count > 0 and count + 1 >= keys.character_size(@input.typed()[start])
+  @unshown = 0
+  if @after_cursor == 0 {
+    @input.push(key)
+    text = @input.typed()
+    if is_last { @line.echo(text, start, edit @output) } else { @line.measure_last(text) }
+  } else {
+    @insert_unseen([key], @line.boundary_before(@input.typed(), @cursor()))
+    if is_last { @draw_from(start) }
+  }
+
+  if not is_last { @unshown = count + 1 }
+  @is_editing = @sequence.is_started() or @after_cursor > 0 or @unshown > 0
+}
+
+// Puts bytes in at the cursor with no echo, and measures the line again from `start` on.
+fn Tty.insert_unseen(edit self, run: [u8], start: Size) {
+  proved require @mode is :cooked, not @is_after_cr
+  proved require run.size <= @room_in_line(), run.size <= @room_for_text()
+  proved require start <= @cursor(), @line.can_cut(@input.typed(), start)
+  claim @state() == (old @state()).with_line((old @state()).line_with(run))
+
+  cursor = @cursor()
+  @line.cut(@input.typed(), start)
+  @input.insert(cursor, run)
+  prove @input.unread().typed[..start] == (old @input.unread().typed)[..start]
+  @line.measure(@input.typed(), start)
+}
+
+// Takes the unshown bytes out, which leaves the line that's on the screen.
+fn Tty.remove_unshown(edit self) {
+  proved require @mode is :cooked
+  claim @state() == State { ..(old @state()).with_line((old @state()).shown_line()), unshown: 0 }
+
+  cursor = @cursor()
+  @line.cut(@input.typed(), 0)
+  @input.remove(cursor - @unshown, cursor)
+  @line.measure(@input.typed(), 0)
+  @unshown = 0
 }
 
 // A byte can join or split the character that it lands in, and move each later tab. So all of that
 // is taken off the screen, and typed again.
 fn Tty.insert_within(edit self, key: u8) -> Outcome {
   proved require @mode is :cooked, @after_cursor > 0, @room_in_line() > 0, @room_for_text() > 0
+  proved require @unshown == 0
 
   spec before = old @state()
   claim result == before.if_output_holds(before.room_to_insert())
@@ -777,13 +966,14 @@ fn Tty.insert_within(edit self, key: u8) -> Outcome {
   }
 
   @line.clear(text, start, cursor, edit @output)
-  @input.insert(cursor, key)
+  @input.insert(cursor, [key])
+  prove @input.unread().typed[..start] == before.unread.typed[..start]
   @line.retype(@input.typed(), start, cursor + 1, edit @output)
   :accepted
 }
 
 fn Tty.erase(edit self, extent: Extent) -> Outcome {
-  proved require @mode is :cooked, @output.room() >= 0
+  proved require @mode is :cooked, @output.room() >= 0, @unshown == 0
 
   spec before = old @state()
   claim result == before.if_output_holds(before.room_to_erase(extent))
@@ -806,7 +996,7 @@ fn Tty.erase(edit self, extent: Extent) -> Outcome {
 
 // Erases whole characters beside or around the cursor, and types the rest of the line again.
 fn Tty.erase_between(edit self, start: Size, end: Size) -> Outcome {
-  proved require @mode is :cooked, @is_editing, @output.room() >= 0
+  proved require @mode is :cooked, @is_editing, @output.room() >= 0, @unshown == 0
   proved require start <= @state().shown_cursor() <= end <= @input.typed_size()
   proved require start == end or @line.can_cut(@input.typed(), start)
 
@@ -820,6 +1010,7 @@ fn Tty.erase_between(edit self, start: Size, end: Size) -> Outcome {
     if @output.room() < @line.redraw_size(text, start, cursor) { return :full(:output) }
     @line.clear(text, start, cursor, edit @output)
     @input.remove(start, end)
+    prove @input.unread().typed[..start] == before.unread.typed[..start]
     @line.retype(@input.typed(), start, start, edit @output)
   }
 
@@ -828,7 +1019,7 @@ fn Tty.erase_between(edit self, start: Size, end: Size) -> Outcome {
 }
 
 fn Tty.finish_line(edit self, has_newline: Bool) -> Outcome {
-  proved require @mode is :cooked
+  proved require @mode is :cooked, @unshown == 0
   proved require @output.room() >= max_echo_size
 
   if @input.room() == 0 { return @refuse(:input) }
@@ -852,7 +1043,7 @@ fn Tty.finish_line(edit self, has_newline: Bool) -> Outcome {
 }
 
 fn Tty.interrupt(edit self, key: u8, signal: Signal) -> Outcome {
-  proved require key is 0x03 | 0x1c | 0x1a
+  proved require key is 0x03 | 0x1c | 0x1a, @unshown == 0
 
   // The room for the echo can only have been used if the cursor is at the line's end already.
   is_echo_lost = @mode is :cooked and @output.room() + @overdraft < 0
@@ -913,20 +1104,35 @@ pub fn Tty.write(edit self, text: Str) -> Written {
   claim never panics except [row_is_too_long]
   claim terminates
 
+  // A character that's still arriving is set aside while the line is moved.
+  var aside = [u8(0); 3]
+  count = @unshown
+  if count > 0 {
+    aside[..count].copy_from(@unshown_bytes())
+    @remove_unshown()
+  }
+
   // A drained output lends the room for an unfinished sequence, so that it takes as much text.
   waiting = @unfinished.text().size
   lent = if @output.size() == 0 { waiting } else { 0 }
-  kept = waiting + @line.redraw_size(@half_typed(), 0, @cursor())
+  room = @output.room() + lent - waiting - count - @line.redraw_size(@half_typed(), 0, @cursor())
+  prove room == (old @state()).room_to_write()
   proof echoes.returns_at_most_double(text)
-  part = next_piece(text, @output.room() + lent - kept)
+  part = next_piece(text, room)
   if not part.is_empty() { @send(part, lent) }
+
+  if count > 0 {
+    @insert_unseen(aside[..count], 0)
+    (@unshown, @is_editing) = (count, true)
+  }
+
   if part.size == text.size { :all } else { :full(part.size) }
 }
 
 // Sends what was unfinished and then `text`, apart from what's unfinished now.
 inline fn Tty.send(edit self, text: [u8], lent: Size) {
   proved require text.size > 0, with_returns(text).size <= @state().room_to_write()
-  proved require lent == @state().room_to_lend()
+  proved require lent == @state().room_to_lend(), @unshown == 0
   claim @state() == (old @state()).after_write(text)
 
   size = @unfinished.ready_size(text)

@@ -1,5 +1,6 @@
 // What a batch does, which is what its keys do one at a time. Only claims use this.
 
+import ./echo { last_echo }
 import ./state { State, signal_of }
 
 // The console after the first `count` keys of a batch.
@@ -112,4 +113,23 @@ pub proof fn plain_run_is_copied(start: State, batch: [u8], count: Int) {
   claim leads_to(start, batch, count, start.after_text(batch[..count], batch[..count]))
 
   if count > 0 { plain_run_is_copied(start, batch, count - 1) }
+}
+
+// At the line's end, the screen is sent nothing until a character's last byte, and then all of it.
+pub proof fn character_is_sent_whole(start: State, batch: [u8], count: Int) {
+  require start.mode is :cooked, not start.is_mid_key(), not start.is_editing()
+  require batch.size > 0, batch[0] >= 0x80, utf8_whole(batch, 0), 0 <= count <= utf8_width(batch[0])
+  require start.unread.typed.size + utf8_width(batch[0]) <= start.line_capacity
+  require utf8_width(batch[0]) < start.unread.room(), start.output_room() >= 16
+  decreases count
+
+  spec typed = start.unread.typed
+  claim if count < utf8_width(batch[0]) {
+    leads_to(start, batch, count, State { ..start.after_text(batch[..count], []), unshown: count })
+  } else {
+    shown = last_echo(typed + batch[..count], start.start_column, typed.size)
+    leads_to(start, batch, count, start.after_text(batch[..count], shown))
+  }
+
+  if count > 0 { character_is_sent_whole(start, batch, count - 1) }
 }

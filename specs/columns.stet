@@ -69,6 +69,17 @@ pub spec fn last_shown(text: [u8]) -> Char? {
   if c.is_unsafe_to_print() or (start == 0 and unicode.char_width(c) == 0) { none } else { c }
 }
 
+// Whether `text` starts with a stray byte or an accent.
+pub spec fn may_join(text: [u8]) -> Bool {
+  opaque
+
+  claim if result { text.size > 0 }
+
+  if text.size == 0 or text[0] < 0x80 { return false }
+  if not utf8_whole(text, 0) { return true }
+  Char.of(u32.wrap(utf8_point(text, 0))) is some(c) and unicode.char_width(c) == 0
+}
+
 // The width of the last character, if that starts at `column`.
 pub spec fn last_width(text: [u8], column: Int) -> Int {
   require text.size > 0

@@ -3,10 +3,11 @@
 import unicode
 import ./columns { last_shown, last_start, span, width_of, widths_of }
 
-// The echo of the last byte of `text`, in a line that starts at `column`.
-pub spec fn last_echo(text: [u8], column: Int) -> [u8] {
-  require text.size > 0
-  claim 1 <= result.size <= 13
+// The echo of the last character of `text`, in a line that starts at `column`, and whose first
+// `shown` bytes are on the screen.
+pub spec fn last_echo(text: [u8], column: Int, shown: Int) -> [u8] {
+  require 0 <= shown < text.size
+  claim 1 <= result.size <= if shown <= last_start(text) { 8 } else { 13 }
 
   key = text[text.size - 1]
   start = last_start(text)
@@ -15,18 +16,19 @@ pub spec fn last_echo(text: [u8], column: Int) -> [u8] {
     '\t' => blanks(8 - max(column + width_of(text[..start], column), 0) % 8)
     0..=0x1f => ['^', u8(key + 64)]
     0x7f => ['^', '?']
-    // Each earlier byte of the character was shown as a ?.
-    else => rub_outs(text.size - 1 - start)
-      + if last_shown(text) is none { ['?'] } else { text[start..] }
+    // Any of its bytes that were shown as strays are rubbed out.
+    else => rub_outs(shown - start) + if last_shown(text) is none { ['?'] } else { text[start..] }
   }
 }
 
 // The echo of the bytes after the first `from`, when `text` is typed at `column` with no mistakes.
+// A character that starts among them is sent in one piece.
 pub spec fn clean_echo(text: [u8], column: Int, from: Int) -> [u8] {
   decreases text.size
 
   if text.size <= max(from, 0) { return [] }
-  clean_echo(text[..text.size - 1], column, from) + last_echo(text, column)
+  shown = if last_start(text) >= max(from, 0) { last_start(text) } else { text.size - 1 }
+  clean_echo(text[..shown], column, from) + last_echo(text, column, shown)
 }
 
 // Takes the bytes from `start` on off the screen. What's after the cursor is blanked, and what's
@@ -40,7 +42,10 @@ pub spec fn clearing(text: [u8], column: Int, start: Int, cursor: Int) -> [u8] {
 
 // Types them again, and backs up to the cursor.
 pub spec fn retyping(text: [u8], column: Int, start: Int, cursor: Int) -> [u8] {
-  require 0 <= cursor <= text.size
+  require 0 <= start <= text.size, 0 <= cursor <= text.size
+  claim result.size <= retype_room(text.size, start, cursor) by {
+    clean_echo_is_short(text, column, start)
+  }
 
   clean_echo(text, column, start) + repeated(8, span(text, column, cursor, text.size))
 }
@@ -273,18 +278,49 @@ pub proof fn clean_echo_is_short(text: [u8], column: Int, from: Int) {
     <= 8 * (text.size - from) + if 0 < from < text.size { 5 } else { 0 }
 
   if from < text.size {
-    if from <= last_start(text) { clean_echo_is_short(text[..last_start(text)], column, from) }
-    partial_character_echo(text, column, from, text.size - 1)
+    if from <= last_start(text) {
+      clean_echo_is_short(text[..last_start(text)], column, from)
+    } else {
+      partial_character_echo(text, column, from, text.size - 1)
+    }
   }
 }
 
 proof fn partial_character_echo(text: [u8], column: Int, from: Int, end: Int) {
-  require text.size > 0, last_start(text) <= end < text.size, 0 <= from <= end
+  require text.size > 0, last_start(text) < from <= end < text.size
   decreases end
+  claim clean_echo(text[..end], column, from).size == end - from
 
-  spec start = max(last_start(text), from)
-  claim clean_echo(text[..end], column, from).size
-    == clean_echo(text[..start], column, from).size + end - start
+  if end > from {
+    partial_character_echo(text, column, from, end - 1)
+    prove last_start(text[..end]) == end - 1 and text[end - 1] >= 0x80
+  }
+}
 
-  if end > start { partial_character_echo(text, column, from, end - 1) }
+// Whether every character that starts from `from` up to `at` also ends by then.
+pub spec fn splits_nothing(text: [u8], from: Int, at: Int) -> Bool {
+  opaque
+
+  require 0 <= from <= at <= text.size
+  claim result or from < at
+
+  every start in from..at { start + size_at(text, start) <= at }
+}
+
+// Going forward finds the same characters as looking back does.
+pub proof fn next_character_is_echoed(text: [u8], column: Int, from: Int, at: Int, end: Int) {
+  require 0 <= from <= at < text.size, splits_nothing(text, from, at), end == at + size_at(text, at)
+  claim end <= text.size and splits_nothing(text, from, end)
+  claim clean_echo(text[..end], column, from)
+    == clean_echo(text[..at], column, from) + last_echo(text[..end], column, at)
+
+  unfold splits_nothing(text, from, at)
+  unfold splits_nothing(text, from, end)
+  spec start = last_start(text[..end])
+  prove if end > at + 1 { start == at } by { unfold last_start(text[..end]) }
+  prove start == end - 1 or start + size_at(text, start) == end by {
+    unfold last_start(text[..end])
+  }
+
+  prove start == at or (start < from and end == at + 1)
 }

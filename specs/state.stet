@@ -2,7 +2,9 @@
 
 import ../keys { Extent, Motion }
 import ../taxitty { Buffer, Interrupt, Job, Mode, Outcome, Reading, Signal }
-import ./columns { character_start, kept_size, moved_to, next_boundary, width_of, widths_of }
+import ./columns {
+  character_start, kept_size, may_join, moved_to, next_boundary, width_of, widths_of,
+}
 import ./controls { ready_size }
 import ./echo {
   clean_echo, clearing, column_after, last_echo, move_room, moving, redraw_room, retyping, rub_outs,
@@ -28,6 +30,8 @@ pub spec data State {
   refusal: (Buffer, Int)? = none,
   // How many bytes of the half-typed line are after the cursor.
   after_cursor: Int = 0,
+  // How many bytes before it are of a character that's still arriving, and aren't on the screen.
+  unshown: Int = 0,
   // What has come of an unfinished key sequence.
   sequence: List<u8> = [],
   // The line that Up brings back, which is empty until there is one.
@@ -38,8 +42,8 @@ pub spec data State {
   overdraft: Int = 0,
 }
 
-// Whether the next byte may be the rest of an Enter, or of a character that was refused.
-pub spec fn State.is_mid_key(self) -> Bool { @is_after_cr or @refusal is not none }
+// Whether the next byte may be the rest of an Enter, or of a character.
+pub spec fn State.is_mid_key(self) -> Bool { @is_after_cr or @refusal is not none or @unshown != 0 }
 
 // Whether a sequence has begun, or the cursor isn't at the line's end.
 pub spec fn State.is_editing(self) -> Bool { @sequence.size > 0 or @after_cursor != 0 }
@@ -61,6 +65,52 @@ spec fn State.end_column(self) -> Int { @start_column + @line_width() }
 pub spec fn State.cursor(self) -> Int {
   size = @half_typed().size
   if 0 <= @after_cursor <= size { size - @after_cursor } else { size }
+}
+
+spec fn State.unshown_start(self) -> Int {
+  claim 0 <= result <= @cursor()
+
+  if 0 <= @unshown <= @cursor() { @cursor() - @unshown } else { @cursor() }
+}
+
+pub spec fn State.unshown_bytes(self) -> [u8] { @half_typed()[@unshown_start()..@cursor()] }
+
+// The half-typed line without them.
+pub spec fn State.shown_line(self) -> [u8] {
+  claim result.size == @half_typed().size - (@cursor() - @unshown_start())
+
+  if @unshown == 0 { return @half_typed() }
+  @half_typed()[..@unshown_start()] + @half_typed()[@cursor()..]
+}
+
+// A character's first byte isn't shown, unless it could change how the next one looks.
+pub spec fn State.starts_unshown(self, key: u8) -> Bool {
+  key is 0xc2..=0xf4 and not may_join(@half_typed()[@cursor()..])
+}
+
+// Whether the unshown bytes and this key could still make a character.
+pub spec fn State.continues_character(self, key: u8) -> Bool {
+  bytes = @unshown_bytes()
+  key is 0x80..=0xbf and (bytes.size != 1 or utf8_whole([bytes[0], key, 0x80, 0x80], 0))
+}
+
+pub spec fn State.with_strays_shown(self) -> State {
+  if @unshown == 0 { return self }
+  State { ..self, unshown: 0, output: @output + echo.repeated('?', @unshown) }
+}
+
+pub spec fn State.drawn_from(self, start: Int) -> State {
+  require 0 <= start <= @half_typed().size
+
+  line = @half_typed()
+  drawn = moving(line, @start_column, start, line.size)
+  State { ..self, output: @output + drawn + moving(line, @start_column, line.size, @cursor()) }
+}
+
+// Shows the strays before a key acts, and the rest of the line if the key won't.
+pub spec fn State.after_giving_up(self, key: u8) -> State {
+  shown = @with_strays_shown()
+  if key == 0x1b or @starts_unshown(key) { shown.drawn_from(@cursor()) } else { shown }
 }
 
 // A move or an erase starts from the end of any character that the cursor is inside.
@@ -94,7 +144,8 @@ pub spec fn State.in_mode(self, mode: Mode) -> State {
   has_raw_bytes = @mode is :raw(_) and @unread.typed.size > 0
   unread = if mode is :cooked and has_raw_bytes { @unread.after_finishing() } else { @unread }
   start_column = if mode is :raw(_) { @end_column() } else { @start_column }
-  State { ..@at_end(), mode, unread, start_column, deadline: none, refusal: none, sequence: [] }
+  shown = @with_strays_shown().at_end()
+  State { ..shown, mode, unread, start_column, deadline: none, refusal: none, sequence: [] }
 }
 
 pub spec fn State.with_foreground(self, job: Job) -> State {
@@ -114,7 +165,7 @@ pub spec fn State.handed_on(self, job: Job) -> State {
     foreground: job,
     unread: Unread { capacity: @unread.capacity },
     start_column: @start_column,
-    output: @output + clearing(@half_typed(), @start_column, 0, @cursor()),
+    output: @output + clearing(@shown_line(), @start_column, 0, @unshown_start()),
     unfinished: @with_foreground(job).unfinished,
     overdraft: @overdraft,
     is_after_cr: @is_after_cr,
@@ -135,8 +186,8 @@ pub spec fn State.room_to_lend(self) -> Int {
 
 // A job's text has to leave room to clear the half-typed line, and to retype it at its widest.
 pub spec fn State.room_to_write(self) -> Int {
-  kept = @unfinished.size + redraw_room(@half_typed(), @start_column, 0, @cursor())
-  @output_room() + @room_to_lend() - kept
+  kept = redraw_room(@shown_line(), @start_column, 0, @unshown_start()) + @unshown
+  @output_room() + @room_to_lend() - @unfinished.size - kept
 }
 
 pub spec fn State.after_write(self, text: [u8]) -> State {
@@ -149,8 +200,8 @@ pub spec fn State.after_write(self, text: [u8]) -> State {
 spec fn State.after_showing(self, text: [u8]) -> State {
   if text.size == 0 { return self }
   column = column_after(text, @start_column)
-  cleared = clearing(@half_typed(), @start_column, 0, @cursor())
-  sent = cleared + with_returns(text) + retyping(@half_typed(), column, 0, @cursor())
+  cleared = clearing(@shown_line(), @start_column, 0, @unshown_start())
+  sent = cleared + with_returns(text) + retyping(@shown_line(), column, 0, @unshown_start())
   State { ..self, start_column: column, output: @output + sent }
 }
 
@@ -231,8 +282,25 @@ pub spec fn State.is_cut_from(self, earlier: State) -> Bool {
 // Whether a key is the second half of an Enter.
 pub spec fn State.ends_enter(self, key: u8) -> Bool { key == '\n' and @is_after_cr }
 
+spec fn State.is_mid_character(self, key: u8) -> Bool {
+  @unshown > 0 and @mode is :cooked and not @ends_enter(key)
+}
+
+// The console that a key acts on. One that doesn't carry on a character gives that up first.
+pub spec fn State.ready_for(self, key: u8) -> State {
+  gives_up = @is_mid_character(key) and not @continues_character(key)
+  if gives_up { @after_giving_up(key) } else { self }
+}
+
 // What becomes of a key.
 pub spec fn State.outcome(self, key: u8) -> Outcome {
+  if not @is_mid_character(key) { return @ready_outcome(key) }
+  size = 13 + @unshown + if @after_cursor == 0 { 0 } else { 8 * @unshown + 16 * @after_cursor }
+  if @output_room() < size and signal_of(key, @mode) is none { return :full(:output) }
+  @ready_for(key).ready_outcome(key)
+}
+
+pub spec fn State.ready_outcome(self, key: u8) -> Outcome {
   if @ends_enter(key) { return :accepted }
   if signal_of(key, @mode) is some(signal) {
     is_echo_lost = @mode is :cooked and @output_room() + @overdraft < 0
@@ -258,13 +326,18 @@ pub spec fn State.outcome(self, key: u8) -> Outcome {
     return if @after_cursor == 0 { :accepted } else { @if_output_holds(@room_to_move(:end) + 13) }
   }
 
+  @text_outcome(key)
+}
+
+pub spec fn State.text_outcome(self, key: u8) -> Outcome {
   if @refusal is some((buffer, _)) and key is 0x80..=0xbf { return :full(buffer) }
 
   // The input has to hold the whole character, and then a newline.
   size = announced_size(key)
   if @unread.typed.size + size > @line_capacity { return :full(:line) }
   if @unread.room() < size + 1 { return :full(:input) }
-  if @after_cursor == 0 { :accepted } else { @if_output_holds(@room_to_insert()) }
+  if @after_cursor == 0 or @unshown > 0 or @starts_unshown(key) { return :accepted }
+  @if_output_holds(@room_to_insert())
 }
 
 pub spec fn State.if_output_holds(self, size: Int) -> Outcome {
@@ -298,7 +371,12 @@ spec fn State.refusal_after(self, key: u8) -> (Buffer, Int)? {
 
 // All that a key does, apart from how it bears on the next one.
 pub spec fn State.after_handling(self, key: u8) -> State {
-  match @outcome(key) {
+  if not @is_mid_character(key) { return @after_acting(key) }
+  if @outcome(key) == :full(:output) { self } else { @ready_for(key).after_acting(key) }
+}
+
+pub spec fn State.after_acting(self, key: u8) -> State {
+  match @ready_outcome(key) {
     :accepted => @after_accepting(key)
     :interrupted(_) => @after_interrupt(key)
     :full(:output) => self
@@ -328,9 +406,34 @@ spec fn State.after_accepting(self, key: u8) -> State {
       State { ..@at_end(), unread, start_column: 0, output, last_line }
     }
     0x04 => State { ..@at_end(), unread: @unread.after_finishing(), start_column: @end_column() }
-    _ if @after_cursor != 0 => @after_inserting(key)
-    else => @after_text([key], last_echo(@unread.typed + [key], @start_column))
+    else => @after_text_key(key)
   }
+}
+
+pub spec fn State.after_text_key(self, key: u8) -> State {
+  require @mode is :cooked
+
+  if @unshown > 0 or @starts_unshown(key) { return @with_character_byte(key) }
+  if @after_cursor != 0 { return @after_inserting(key) }
+  @after_text([key], last_echo(@unread.typed + [key], @start_column, @unread.typed.size))
+}
+
+// Nothing is sent for a character until its last byte.
+pub spec fn State.with_character_byte(self, key: u8) -> State {
+  require @mode is :cooked
+
+  (line, start) = (@line_with([key]), @unshown_start())
+  if @unshown <= 0 or @unshown + 1 < announced_size(line[start]) {
+    return State { ..@with_line(line), unshown: @unshown + 1 }
+  }
+
+  whole = State { ..@with_line(line), unshown: 0 }
+  if @after_cursor != 0 { return whole.drawn_from(start) }
+  State { ..whole, output: @output + last_echo(line, @start_column, start) }
+}
+
+pub spec fn State.with_line(self, line: [u8]) -> State {
+  State { ..self, unread: @unread.with_typed(line) }
 }
 
 pub spec fn State.after_text(self, text: [u8], shown: [u8]) -> State {

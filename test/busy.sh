@@ -5,4 +5,4 @@ set -e
 folder=$(mktemp -d)
 trap 'rm -rf "$folder"' EXIT
 stet build bench/busy.stet -o "$folder/busy"
-"$folder/busy" | grep 'echo 8f5755f84fcb066f$'
+"$folder/busy" | grep 'echo 089aed06ba42b2c6$'

@@ -8,16 +8,18 @@ fn picture_after(keys: [u8]) -> Text {
 }
 
 test picture_after {
-  "cab 7"            => "cab 7|"
-  "cab\r7"           => "cab\n7|"
-  "cab\t7\t"         => "cab     7       |"
-  "\u{1d}[2J\u{0}"   => "^][2J^@|"
-  "\u{1b}[2J\u{0}"   => "^@|"
-  "cab\u{4}\t7"      => "cab     7|"
-  "東京\té"          => "東京    é|"
-  "\u{301}e\u{301}"  => "?e\u{301}|"
-  "\u{9b}\u{202e}"   => "??|"
-  [0xff, 0xe2, 0x82] => "???|"
+  "cab 7"                 => "cab 7|"
+  "cab\r7"                => "cab\n7|"
+  "cab\t7\t"              => "cab     7       |"
+  "\u{1d}[2J\u{0}"        => "^][2J^@|"
+  "\u{1b}[2J\u{0}"        => "^@|"
+  "cab\u{4}\t7"           => "cab     7|"
+  "東京\té"               => "東京    é|"
+  "\u{301}e\u{301}"       => "?e\u{301}|"
+  "\u{9b}\u{202e}"        => "??|"
+  [0xff, 0xe2, 0x82]      => "?|"
+  [0xff, 0xe2, 0x82, 'x'] => "???x|"
+  [0xe0, 0x80]            => "??|"
 }
 
 test "a key that doesn't fit rings the bell, and isn't shown" {

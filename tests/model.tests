@@ -15,6 +15,8 @@ pub data Model {
   typed: List<u8> = [],
   // How many bytes of the half-typed line are before the cursor.
   cursor: Int = 0,
+  // The last keys, while they're the start of a character that isn't shown yet.
+  arriving: List<u8> = [],
   // The last line that Enter passed on, apart from empty ones.
   entered: List<u8>? = none,
   read_began: Moment? = none,
@@ -57,6 +59,19 @@ fn announced(first: u8) -> Int {
   if first is 0xc2..=0xf4 { (~first).leading_zeros() } else { 1 }
 }
 
+// Whether more bytes could make these into one character.
+pub fn is_partial(bytes: [u8]) -> Bool {
+  [u8(0x80), 0xbf].any(next => {
+    concat([bytes, [next, next, next]]).decode_char(0) is some((_, size)) and size > bytes.size
+  })
+}
+
+// A character that's typed just before a stray byte or an accent is shown as it arrives.
+pub fn starts_oddly(bytes: [u8]) -> Bool {
+  (c, size) = bytes.decode_char(0) else return not bytes.is_empty()
+  size > 1 and unicode.char_width(c) == 0
+}
+
 fn Model.screen(self) -> Screen {
   var screen = copy @finished
   if @mode is :cooked {
@@ -66,7 +81,14 @@ fn Model.screen(self) -> Screen {
   screen
 }
 
+pub fn Model.shown_line(self) -> List<u8> { @typed[..@cursor - @arriving.size] + @typed[@cursor..] }
+
 pub fn Model.picture(self) -> Text {
+  if @arriving.is_empty() { return @whole_picture() }
+  Model { ..self, typed: @shown_line(), cursor: @cursor - @arriving.size }.whole_picture()
+}
+
+fn Model.whole_picture(self) -> Text {
   var screen = @screen(), up_to_cursor = copy @finished
   if @mode is :cooked {
     for glyph in @glyphs_before() { up_to_cursor.show(glyph.shown) }
@@ -160,6 +182,7 @@ fn Model.follow_sequence(edit self, key: u8) -> Outcome? {
 }
 
 fn Model.handle(edit self, key: u8, is_echo_lost: Bool) -> Outcome {
+  arrived = replace(edit @arriving, []) + [key]
   if @mode is :cooked and @follow_sequence(key) is some(outcome) { return outcome }
   signal: Signal? = match key {
     3 => :interrupt
@@ -206,6 +229,13 @@ fn Model.handle(edit self, key: u8, is_echo_lost: Bool) -> Outcome {
       if not @has_room(announced(key) + 1) { return :full(:input) }
       @typed.insert(@cursor, key)
       @cursor += 1
+      if not starts_oddly(@typed[@cursor..]) {
+        if is_partial(arrived) {
+          @arriving = arrived
+        } else if is_partial([key]) {
+          @arriving = [key]
+        }
+      }
     }
   }
 
@@ -224,7 +254,7 @@ pub fn Model.set_mode(edit self, mode: Mode) {
   }
 
   if mode != @mode {
-    (@read_began, @refused, @after_escape, @cursor) = (none, [], none, 0)
+    (@read_began, @refused, @after_escape, @cursor, @arriving) = (none, [], none, 0, [])
   }
 
   @mode = mode

@@ -2,7 +2,7 @@
 
 import random { Rng }
 import taxitty { Job, Mode, Outcome, Raw, Sizes, Stop }
-import ./desk { Desk, any_sequence, booking, up }
+import ./desk { Desk, any_sequence, booking, end, up }
 import ./model { Model }
 
 const texts: List<Text> = [
@@ -51,11 +51,16 @@ fn Session.paste(edit self, batch: [u8]) {
   var at = 0
   while at < batch.size {
     stop = @desk.tty.press_all(batch[at..])
-    end = if stop is some(early) { at + early.at } else { batch.size }
-    for key in batch[at..end] { expect @model.press(key, false) == :accepted }
+    stop_at = if stop is some(early) { at + early.at } else { batch.size }
+    for key in batch[at..stop_at] { expect @model.press(key, false) == :accepted }
     outcome = stop?.outcome else return
-    if outcome == :full(:output) { _ = @press(batch[end]) } else { @follow(batch[end], outcome) }
-    at = end + 1
+    if outcome == :full(:output) {
+      _ = @press(batch[stop_at])
+    } else {
+      @follow(batch[stop_at], outcome)
+    }
+
+    at = stop_at + 1
   }
 }
 
@@ -231,7 +236,8 @@ test "a line of accents and stray bytes looks cleanly typed, wherever it's edite
 
     var clean = Desk()
     clean.write("cab> ")
-    clean.enter(session.model.typed)
+    clean.enter(session.model.shown_line())
+    clean.enter(end)  // This shows any last bytes that could still have made a character.
     expect session.desk.picture().replace("|", "").trim_end()
       == clean.picture().replace("|", "").trim_end()
   }
@@ -243,11 +249,15 @@ test "Up does what erasing the line and typing the last one would, or else nothi
     for _ in 0..8 { session.step() }
     if session.model.mode is :raw(_) { continue }
     line = session.model.entered else continue
-    before = session.desk.picture()
+
+    // Up's ESC ends any character that's arriving, as any other key would.
+    _ = session.desk.flush()
+    var escaped = copy session.desk
+    before = escaped.shows_after("\u{1b}", is_batched: false)
 
     var with_up = copy session.desk, retyped = copy session.desk
     refused = with_up.type_in(up, is_batched: session.rng.chance(0.5)).refused
-    if retyped.type_in(concat(["\u{15}", line]), is_batched: false).refused.is_empty() {
+    if retyped.type_in(concat(["\u{15}", line, end]), is_batched: false).refused.is_empty() {
       expect refused == [] and with_up.picture() == retyped.picture()
       expect observe(edit with_up) == observe(edit retyped)
     } else if refused.is_empty() {

@@ -232,6 +232,22 @@ test "they agree on each key inside a line, for each amount of room that's left 
   }
 }
 
+test "they agree on each key after half a character, for each amount of room in the output" {
+  typed = each("a\tb", "a\tb\u{1b}[D\u{1b}[D")
+  key: u8 = each(0x95, 0xe6, 0x1b, 0x7f, 0x15, 0x03, 'x', '\r')
+  for room in 0..120 {
+    var twins = Twins(Sizes { line: 16, input: 32 })
+    twins.press_all(typed)
+    twins.take_output(2000)
+    twins.press_all("\u{1b}[B".repeat(32 * 16 + 1020 - room))
+    twins.press_all([0xf0, 0x9f, 0x9a])
+    for _ in 0..2 {
+      twins.press(key)
+      twins.take_output(2000)
+    }
+  }
+}
+
 test "they agree on Up, for each amount of room that's left in the output" {
   typed = each("", "a\t東", "a\t\tb\t東\u{1b}[D\u{1b}[D")
   for room in 0..160 {

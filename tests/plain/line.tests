@@ -5,7 +5,7 @@ import ./keys { Extent }
 import ./output { Output, rub_out_size, tab_width }
 
 // The most output that adding one byte can cause. That's when it completes a character of four
-// bytes, which replaces three placeholders.
+// bytes, whose first three were shown as strays.
 pub const max_echo_size = 3 * rub_out_size + 4
 
 // Stands for a byte that isn't part of a whole character, or for a character that can't be shown.
@@ -18,6 +18,8 @@ pub type Line {
   widths: List<u8>,
   pub readonly size: Size = 0,
   pub readonly cursor: Size = 0,
+  // The start of a character, which goes in at the cursor once it's whole or given up.
+  pub arriving: List<u8> = [],
 } where size <= bytes.size and widths.size == bytes.size
 
 pub fn Line.new(capacity: Size) -> Line {
@@ -26,7 +28,7 @@ pub fn Line.new(capacity: Size) -> Line {
 
 pub fn Line.text(self) -> [u8] { @bytes[..@size] }
 
-pub fn Line.room(self) -> Size { @bytes.size - @size }
+pub fn Line.room(self) -> Size { @bytes.size - @size - @arriving.size }
 
 // Adds a byte and echoes it.
 fn Line.add(edit self, byte: u8, edit output: Output) {
@@ -48,7 +50,8 @@ fn Line.add(edit self, byte: u8, edit output: Output) {
     }
     else => {
       if @last_character() is some((c, size)) {
-        @replace_placeholders(c, size, edit output)
+        output.rub_out(size - 1)
+        @draw_character(c, size, edit output)
       } else {
         output.draw(placeholder)
         @widths[at] = 1
@@ -66,14 +69,12 @@ fn Line.last_character(self) -> (Char, Size)? {
   none
 }
 
-// Draws the character that the last byte completed. Its earlier bytes were each shown as they came,
-// so that the picture depends only on the line's bytes, and never on the edits that led to them.
-fn Line.replace_placeholders(edit self, c: Char, size: Size, edit output: Output) {
+// Draws the character that the line ends with.
+fn Line.draw_character(edit self, c: Char, size: Size, edit output: Output) {
   require 2 <= size <= @size
 
   start = @size - size
   width = unicode.char_width(c)
-  output.rub_out(size - 1)
   @widths[start..@size].fill(0)
 
   // An accent that starts the line would land on the prompt, where it could never be rubbed out.
@@ -194,7 +195,21 @@ pub fn Line.redraw_size(self, start: Size, cursor: Size) -> Int {
 
 // Adds two runs of bytes, and leaves the cursor between them.
 fn Line.add_around(edit self, before: [u8], after: [u8], edit output: Output) {
-  for byte in before + after { @add(byte, edit output) }
+  all = before + after
+  var at = 0
+  while at < all.size {
+    (c, size) = all.decode_char(at) else ('?', 1)
+    if size == 1 {
+      @add(all[at], edit output)
+    } else {
+      @bytes[@size..@size + size].copy_from(all[at..at + size])
+      @size += size
+      @draw_character(c, size, edit output)
+    }
+
+    at += size
+  }
+
   @cursor = @size - after.size
   output.back_up(@width_from(@cursor))
 }
@@ -209,6 +224,21 @@ pub fn Line.insert(edit self, byte: u8, edit output: Output) {
   (before, after) = (@bytes[start..@cursor] + [byte], copy @bytes[@cursor..@size])
   @erase_from(start, edit output)
   @add_around(before, after, edit output)
+}
+
+// Puts the bytes that have arrived in the line, and draws them and the rest over what's there.
+pub fn Line.settle(edit self, edit output: Output) {
+  after = copy @bytes[@cursor..@size]
+  @size = @cursor
+  @add_around(replace(edit @arriving, []), after, edit output)
+}
+
+// Does that for strays, but leaves the caller to draw the rest.
+pub fn Line.settle_strays(edit self, edit output: Output) {
+  if @arriving.is_empty() { return }
+  var unsent = copy output
+  for _ in @arriving { output.draw(placeholder) }
+  @settle(edit unsent)
 }
 
 pub fn Line.remove(edit self, start: Size, end: Size, edit output: Output) {

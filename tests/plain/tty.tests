@@ -2,6 +2,7 @@
 // byte of the echo and the moment that a buffer is full.
 
 import taxitty { Buffer, Interrupt, Job, Mode, Outcome, Raw, Reading, Signal, Sizes, Stop, Written }
+import ../model { is_partial, starts_oddly }
 import ./input { Input }
 import ./keys
 import ./line { Line, max_echo_size }
@@ -63,6 +64,7 @@ pub fn Tty.set_mode(edit self, mode: Mode) {
   match mode {
     :cooked => @input.finish_raw()
     :raw(_) => {
+      @line.settle_strays(edit @output)
       @input.add_raw(@line.text())
       @line.forget(edit @output)
     }
@@ -75,14 +77,17 @@ pub fn Tty.set_mode(edit self, mode: Mode) {
 }
 
 // The line that's being typed, which no job can read yet.
-pub fn Tty.half_typed(self) -> [u8] { @line.text() }
+pub fn Tty.half_typed(self) -> List<u8> {
+  concat([@line.text()[..@line.cursor], @line.arriving, @line.text()[@line.cursor..]])
+}
 
-pub fn Tty.cursor(self) -> Size { @line.cursor }
+pub fn Tty.cursor(self) -> Size { @line.cursor + @line.arriving.size }
 
 // Handles one byte from the keyboard.
 pub fn Tty.press(edit self, key: u8) -> Outcome {
   outcome: Outcome = match @mode {
     _ if key == '\n' and @awaits_lf => :accepted
+    :cooked if not @line.arriving.is_empty() => @press_mid_character(key)
     :cooked => @press_cooked(key)
     :raw(raw) => @press_raw(key, raw)
   }
@@ -113,6 +118,30 @@ fn Tty.press_raw(edit self, key: u8, raw: Raw) -> Outcome {
   if @input.room() == 0 { return :full(:input) }
   @input.add_raw([key])
   :accepted
+}
+
+fn Tty.press_mid_character(edit self, key: u8) -> Outcome {
+  (count, rest) = (@line.arriving.size, @line.size - @line.cursor)
+  size = max_echo_size + count + if rest > 0 { (count + 2 * rest) * tab_width } else { 0 }
+  if @output.room() < size and keys.action(key) is not :signal(_) { return :full(:output) }
+
+  arrived = @line.arriving + [key]
+  if is_partial(arrived) or arrived.utf8() is not none {
+    @line.arriving.push(key)
+    if not is_partial(arrived) { @line.settle(edit @output) }
+    return :accepted
+  }
+
+  before = copy self
+  @line.settle_strays(edit @output)
+  if key == 0x1b or @starts_character(key) { @line.settle(edit @output) }
+  outcome = @press_cooked(key)
+  if outcome == :full(:output) { self = before }
+  outcome
+}
+
+fn Tty.starts_character(self, key: u8) -> Bool {
+  is_partial([key]) and not starts_oddly(@line.text()[@line.cursor..])
 }
 
 fn Tty.press_cooked(edit self, key: u8) -> Outcome {
@@ -188,6 +217,11 @@ fn Tty.insert(edit self, key: u8) -> Outcome {
 
   if @line.room() < size { return @refuse(:line, size) }
   if @room_for_text() < size { return @refuse(:input, size) }
+  if @starts_character(key) {
+    @line.arriving.push(key)
+    return :accepted
+  }
+
   redraw_size = @line.redraw_size(@line.first_to_redraw(), @line.cursor)
   if @output.room() < redraw_size + max_echo_size { return :full(:output) }
   @line.insert(key, edit @output)
@@ -237,7 +271,7 @@ fn Tty.refuse(edit self, buffer: Buffer, size: Int) -> Outcome {
 // Sends a job's text, such as a prompt, to the screen. Each newline becomes CR LF. A half-typed
 // line is moved to the end of the text, so that it stays in one piece.
 pub fn Tty.write(edit self, text: Str) -> Written {
-  room = @output.room() - @line.redraw_size(0, @line.cursor)
+  room = @output.room() - @line.redraw_size(0, @line.cursor) - @line.arriving.size
   part = next_piece(text, if @output.is_empty() { room } else { room - @unfinished.size })
   if not part.is_empty() {
     @overdraft = if @output.is_empty() { @unfinished.size } else { 0 }
