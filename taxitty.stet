@@ -18,6 +18,7 @@ import ./output {
 import ./sequence { Command, Sequence }
 import ./specs/batches { accepts, without_late_lf, after_keys, is_passed_on, leads_to }
 import ./specs/echo as echoes { no_more_rows_fit, with_returns }
+import ./specs/presses
 import ./specs/state { State, signal_of }
 import ./specs/unread { Unread }
 import ./unfinished { Unfinished, max_unfinished }
@@ -430,6 +431,15 @@ pub inline fn Tty.press(edit self, key: u8) -> Outcome {
   claim never panics except [row_is_too_long]
   claim terminates
 
+  // Without these, the search is too long for a caller's release to be sure of it.
+  proof {
+    presses.only_enter_is_remembered(@state(), key)
+    presses.drained_output_has_room(@state(), key)
+    presses.other_keys_keep_input(@state(), key)
+    presses.erase_cuts_line(@state(), key)
+    presses.text_goes_in_at_cursor(@state(), key)
+  }
+
   // An empty output has room for any of these echoes.
   if @output.is_empty() and not @is_editing {
     if key == 0x7f {
@@ -498,13 +508,10 @@ fn Tty.is_rest_of_refused(self, key: u8) -> Bool { @bytes_to_refuse > 0 and key 
 fn Tty.press_any(edit self, key: u8) -> Outcome {
   claim result == (old @state()).outcome(key) and @state() == (old @state()).after_key(key)
 
+  // This keeps the search short enough for a caller's release.
+  proof presses.cr_bears_only_on_lf(@state(), key)
   follows_cr = replace(edit @is_after_cr, false)
-  outcome: Outcome = match @mode {
-    _ if key == '\n' and follows_cr => :accepted
-    :cooked if @unshown > 0 => @press_mid_character(key)
-    :cooked => @press_cooked(key)
-    :raw(raw) => @press_raw(key, raw)
-  }
+  outcome: Outcome = if key == '\n' and follows_cr { :accepted } else { @press_in_mode(key) }
 
   // A refused key doesn't part a CR from its LF, and a full output changes nothing at all.
   if outcome is :full(buffer) {
@@ -523,6 +530,18 @@ fn Tty.press_any(edit self, key: u8) -> Outcome {
   }
 
   outcome
+}
+
+fn Tty.press_in_mode(edit self, key: u8) -> Outcome {
+  proved require not @is_after_cr
+  claim result == (old @state()).outcome(key) and @state() == (old @state()).after_handling(key)
+  claim if key == '\r' and result is not :full(_) { @half_typed().size == 0 }
+
+  match @mode {
+    :cooked if @unshown > 0 => @press_mid_character(key)
+    :cooked => @press_cooked(key)
+    :raw(raw) => @press_raw(key, raw)
+  }
 }
 
 // Presses keys in order, until one is refused or interrupts. Returns none if all were accepted.
@@ -637,11 +656,12 @@ fn Tty.accept_cooked(edit self, batch: [u8]) -> Size {
 
 // Accepts the character of several bytes that `batch` starts with and returns its size, or else 0.
 fn Tty.accept_character(edit self, batch: [u8]) -> Size {
-  proved require @mode is :cooked, @allows_shortcuts(), @output.room() >= max_echo_size + 3
+  proved require @mode is :cooked, @allows_shortcuts()
+  claim result <= batch.size
   claim leads_to(old @state(), batch, result, @state())
 
   (_, size) = batch.decode_char(0) else return 0
-  if size == 1 or @input.allowed() < size { return 0 }
+  if size == 1 or @input.allowed() < size or @output.room() < max_echo_size + 3 { return 0 }
   proof batches.character_is_sent_whole(@state(), batch, size)
   start = @input.typed_size()
   @input.extend(batch[..size])
@@ -752,7 +772,10 @@ fn Tty.show_strays(edit self) {
 fn Tty.draw_from(edit self, start: Size) {
   proved require @mode is :cooked, @unshown == 0, start <= @cursor()
   proved require @output.room() >= 8 * (@cursor() - start) + 16 * @after_cursor
-  claim @state() == (old @state()).drawn_from(start)
+
+  spec before = old @state()
+  spec drawn = echoes.redrawing(before.half_typed(), before.start_column, start, before.cursor())
+  claim @state() == State { ..before, output: before.output + drawn }
 
   text = @input.typed()
   cursor = @cursor()

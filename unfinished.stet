@@ -8,7 +8,7 @@ const escape: u8 = 0x1b
 pub const max_unfinished = 64
 
 pub type Unfinished { size: Size = 0, bytes: [u8; max_unfinished] } where size <= max_unfinished
-  claim every at in 0..@size { @bytes[at] != '\n' }
+  claim every byte in @bytes[..@size] { byte != '\n' }
 
 pub fn Unfinished.new() -> Unfinished { Unfinished { bytes: [0; max_unfinished] } }
 

@@ -78,6 +78,16 @@ pub spec fn moving(text: [u8], column: Int, from: Int, to: Int) -> [u8] {
   }
 }
 
+// Draws the line from `start` on over what's there, and backs up to the cursor.
+pub spec fn redrawing(text: [u8], column: Int, start: Int, cursor: Int) -> [u8] {
+  opaque
+
+  require 0 <= start <= cursor <= text.size
+  claim result.size <= 8 * (text.size - start) + 8 * (text.size - cursor)
+
+  moving(text, column, start, text.size) + moving(text, column, text.size, cursor)
+}
+
 pub spec fn move_room(text: [u8], column: Int, from: Int, to: Int) -> Int {
   require 0 <= from <= text.size, 0 <= to <= text.size
   claim 0 <= result <= 8 * text.size

@@ -41,19 +41,32 @@ pub spec fn last_entered(start: State, events: [Event]) -> List<u8>? {
   last_entered(start, events[..events.size - 1])
 }
 
-// Up brings back just that line. It clears the half-typed one, and echoes what typing would.
+// Up brings back just that line. It clears the half-typed one, and echoes what typing would. Like
+// any key, it first shows the bytes of a character that it cuts short.
 pub proof fn up_brings_back_last_entered(start: State, events: [Event]) {
   spec before = after_events(start, events)
   spec after = after_keys(before, up, 3)
   spec cleared = clearing(before.half_typed(), before.start_column, 0, before.cursor())
+  spec strays = if before.unshown > 0 { before.stray_echo(0x1b) } else { [] }
   spec is_accepted = before.mode is :cooked and accepts(before, up, 3)
   claim if is_accepted and last_entered(start, events) is some(line) {
     after.half_typed() == line
       and after.cursor() == line.size
-      and after.output == before.output + cleared + clean_echo(line, before.start_column, 0)
+      and after.output
+        == before.output + strays + cleared + clean_echo(line, before.start_column, 0)
   }
 
   last_entered_is_remembered(start, events)
+  sequence_starts(after_events(start, events))
+}
+
+proof fn sequence_starts(start: State) {
+  spec shown = if start.unshown > 0 { start.after_giving_up(0x1b) } else { start }
+  spec ready = State { ..shown, is_after_cr: false, refusal: none }
+  claim if start.mode is :cooked and accepts(start, up, 2) {
+    after_keys(start, up, 1) == State { ..ready, sequence: [0x1b] }
+      and after_keys(start, up, 2) == State { ..ready, sequence: [0x1b, '['] }
+  }
 }
 
 spec fn has_handover(events: [Event]) -> Bool {

@@ -7,8 +7,8 @@ import ./columns {
 }
 import ./controls { ready_size }
 import ./echo {
-  clean_echo, clearing, column_after, last_echo, move_room, moving, redraw_room, retyping, rub_outs,
-  with_returns,
+  clean_echo, clearing, column_after, last_echo, move_room, moving, redraw_room, redrawing,
+  repeated, retyping, rub_outs, with_returns,
 }
 import ./sequences { command_of, extended }
 import ./unread { Unread }
@@ -91,26 +91,29 @@ pub spec fn State.starts_unshown(self, key: u8) -> Bool {
 // Whether the unshown bytes and this key could still make a character.
 pub spec fn State.continues_character(self, key: u8) -> Bool {
   bytes = @unshown_bytes()
-  key is 0x80..=0xbf and (bytes.size != 1 or utf8_whole([bytes[0], key, 0x80, 0x80], 0))
+  is_second = bytes.size == 1 and bytes[0] is 0xc2..=0xf4
+  key is 0x80..=0xbf and (not is_second or utf8_whole([bytes[0], key, 0x80, 0x80], 0))
 }
 
 pub spec fn State.with_strays_shown(self) -> State {
-  if @unshown == 0 { return self }
-  State { ..self, unshown: 0, output: @output + echo.repeated('?', @unshown) }
+  State { ..self, unshown: 0, output: @output + repeated('?', @unshown) }
 }
 
-pub spec fn State.drawn_from(self, start: Int) -> State {
-  require 0 <= start <= @half_typed().size
-
-  line = @half_typed()
-  drawn = moving(line, @start_column, start, line.size)
-  State { ..self, output: @output + drawn + moving(line, @start_column, line.size, @cursor()) }
-}
+pub spec fn State.draws_nothing(self, key: u8) -> Bool { key == 0x1b or @starts_unshown(key) }
 
 // Shows the strays before a key acts, and the rest of the line if the key won't.
+pub spec fn State.stray_echo(self, key: u8) -> [u8] {
+  opaque
+
+  claim result.size <= max(@unshown, 0) + 16 * max(@after_cursor, 0)
+  claim @draws_nothing(key) or result.size == max(@unshown, 0)
+
+  rest = redrawing(@half_typed(), @start_column, @cursor(), @cursor())
+  repeated('?', @unshown) + if @draws_nothing(key) { rest } else { [] }
+}
+
 pub spec fn State.after_giving_up(self, key: u8) -> State {
-  shown = @with_strays_shown()
-  if key == 0x1b or @starts_unshown(key) { shown.drawn_from(@cursor()) } else { shown }
+  State { ..self, unshown: 0, output: @output + @stray_echo(key) }
 }
 
 // A move or an erase starts from the end of any character that the cursor is inside.
@@ -286,18 +289,13 @@ spec fn State.is_mid_character(self, key: u8) -> Bool {
   @unshown > 0 and @mode is :cooked and not @ends_enter(key)
 }
 
-// The console that a key acts on. One that doesn't carry on a character gives that up first.
-pub spec fn State.ready_for(self, key: u8) -> State {
-  gives_up = @is_mid_character(key) and not @continues_character(key)
-  if gives_up { @after_giving_up(key) } else { self }
-}
-
-// What becomes of a key.
+// What becomes of a key. One that doesn't carry on a character gives that up first.
 pub spec fn State.outcome(self, key: u8) -> Outcome {
   if not @is_mid_character(key) { return @ready_outcome(key) }
   size = 13 + @unshown + if @after_cursor == 0 { 0 } else { 8 * @unshown + 16 * @after_cursor }
   if @output_room() < size and signal_of(key, @mode) is none { return :full(:output) }
-  @ready_for(key).ready_outcome(key)
+  if @continues_character(key) { return @text_outcome(key) }
+  @after_giving_up(key).ready_outcome(key)
 }
 
 pub spec fn State.ready_outcome(self, key: u8) -> Outcome {
@@ -371,8 +369,13 @@ spec fn State.refusal_after(self, key: u8) -> (Buffer, Int)? {
 
 // All that a key does, apart from how it bears on the next one.
 pub spec fn State.after_handling(self, key: u8) -> State {
+  claim result.mode == @mode and result.foreground == @foreground and result.refusal == @refusal
+  claim result.sequence == @sequence and result.is_after_cr == @is_after_cr
+
   if not @is_mid_character(key) { return @after_acting(key) }
-  if @outcome(key) == :full(:output) { self } else { @ready_for(key).after_acting(key) }
+  if @outcome(key) == :full(:output) { return self }
+  if @continues_character(key) { return @after_acting(key) }
+  @after_giving_up(key).after_acting(key)
 }
 
 pub spec fn State.after_acting(self, key: u8) -> State {
@@ -411,25 +414,31 @@ spec fn State.after_accepting(self, key: u8) -> State {
 }
 
 pub spec fn State.after_text_key(self, key: u8) -> State {
-  require @mode is :cooked
-
   if @unshown > 0 or @starts_unshown(key) { return @with_character_byte(key) }
   if @after_cursor != 0 { return @after_inserting(key) }
   @after_text([key], last_echo(@unread.typed + [key], @start_column, @unread.typed.size))
 }
 
-// Nothing is sent for a character until its last byte.
-pub spec fn State.with_character_byte(self, key: u8) -> State {
-  require @mode is :cooked
+// Whether the character that's arriving lacks just one byte.
+spec fn State.awaits_last_byte(self) -> Bool {
+  start = @unshown_start()
+  start < @cursor() and @unshown + 1 >= announced_size(@half_typed()[start])
+}
 
+// Nothing is sent for a character until then.
+pub spec fn State.with_character_byte(self, key: u8) -> State {
   (line, start) = (@line_with([key]), @unshown_start())
-  if @unshown <= 0 or @unshown + 1 < announced_size(line[start]) {
-    return State { ..@with_line(line), unshown: @unshown + 1 }
+  sent = if @after_cursor == 0 {
+    last_echo(line, @start_column, start)
+  } else {
+    redrawing(line, @start_column, start, @cursor() + 1)
   }
 
-  whole = State { ..@with_line(line), unshown: 0 }
-  if @after_cursor != 0 { return whole.drawn_from(start) }
-  State { ..whole, output: @output + last_echo(line, @start_column, start) }
+  State {
+    ..@with_line(line),
+    unshown: if @awaits_last_byte() { 0 } else { @unshown + 1 },
+    output: if @awaits_last_byte() { @output + sent } else { @output },
+  }
 }
 
 pub spec fn State.with_line(self, line: [u8]) -> State {
