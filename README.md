@@ -162,9 +162,9 @@ full, and so does a change of mode or a handover. Raw mode takes each byte that 
 If a job's text doesn't fit, `write` takes the whole rows that do, which may be none. Collect the
 output, and write the rest. Only a row of more than 1,000 bytes may be cut.
 
-If a write ends inside an ESC `[` sequence, or with an ESC, that part counts as taken, but isn't sent
-until it begins the next write. An interrupt or a change of foreground drops it. The output keeps
-another 64 bytes back for it, so one that's been collected takes just as much text.
+If a write ends inside an ESC `[` sequence, or with an ESC, that part counts as taken, but isn't
+sent until it begins the next write. An interrupt or a change of foreground drops it. The output
+keeps another 64 bytes back for it, so one that's been collected takes just as much text.
 
 ## The screen, and its limits
 
@@ -236,14 +236,15 @@ and have just the effect that's written there, for any sizes, keys and times, ap
   full line or input never refuses a key sequence, apart from Up. Only typing, a handover and a
   change of mode move the cursor within the line, or drop a sequence. An interrupt and a change to
   raw mode always have room to send the cursor to the line's end.
-- **Up.** In cooked mode, Up replaces the half-typed line with the last line that Enter passed on,
-  not counting empty ones, and puts the cursor at its end. It sends the echo that typing that line
-  would. It's refused just when the input or the output lacks the room given under Buffers. A key
-  that arrives in raw mode is never remembered. But any of a secret that's typed before raw mode
-  starts, or after it ends, is ordinary text.
-- **Handovers.** `hand_on` leaves a console just like a new one, apart from the screen and an Enter
-  that awaits its LF. So no read and no key brings back anything that was typed before it. An output
-  that's been collected has room for it, and a full one changes nothing.
+- **Up.** In cooked mode, Up replaces the half-typed line with the last line that Enter passed on
+  since any handover, not counting empty ones, and puts the cursor at its end. It echoes each
+  character as typing it would, and each stray byte as `?`. It's refused just when the input or the
+  output lacks the room given under Buffers. A key that arrives in raw mode is never remembered. But
+  any of a secret that's typed before raw mode starts, or after it ends, is ordinary text.
+- **Handovers.** `hand_on` leaves a console just like a new one, apart from what's on the screen or
+  on its way there, and an Enter that awaits its LF. So no read and no key brings back anything that
+  was typed before it. An output that's been collected has room for it, and a full one changes
+  nothing.
 - **Batches.** `press_all` does what `press` would on each key, up to the first that isn't accepted.
   It never goes past a key that signals.
 - **Signals.** Unless `passes_interrupts` is set, every interrupt key signals, however full the
@@ -272,6 +273,9 @@ and have just the effect that's written there, for any sizes, keys and times, ap
   out back to the column where the surviving text would end if it had been typed cleanly, counting
   the prompt, tabs, wide characters and accents. Inside the line, an edit blanks the rest of it,
   sends the echo that typing the new rest would, and backs up over the columns after the cursor.
+- **Characters.** Nothing is sent for a character of several bytes until its last, apart from the
+  cases under the screen's limits. It's then sent in one piece, and any rest of the line is drawn
+  over what was there, with no blanking. Up and `write` send each character in one piece too.
 - **Output.** The bytes of each echo and each write are just those in specs/, and `take_output`
   gives them once and in order. Nothing is echoed in raw mode.
 - **Memory.** No buffer holds more than its stated size, and using a console never allocates.
@@ -295,8 +299,11 @@ range.
   lines of up to about 700 bytes, typed or pasted.
   Others check that Up looks the same as erasing the line and typing the last one, that a job's text
   looks the same when `write` has to cut it, and that its colors don't move the tab stops.
+  Others split sequences between writes, hand consoles on, and compare a line that only just fits
+  its row with the same text sent straight to the screen.
 - **That specs/ says what was meant.** The same sessions are compared with a separate model, in
-  tests/model.tests. The package is also compared with its untuned version in tests/plain/.
+  tests/model.tests. Apart from `hand_on`, the package is also compared with its untuned version in
+  tests/plain/.
 - **The full-size loads, importing the package and the examples here,** by the scripts in test/.
   They check answers and not times, so a shortcut that was never taken would only show in the
   benchmarks.

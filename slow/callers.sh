@@ -34,14 +34,15 @@ program() {
   printf '  Console.print("job {Int(tty.foreground)}")\n}\n'
 }
 
-# Releases and runs main.stet, as a new program with this name.
+# Releases and runs main.stet, as a new program with this name. A proof that's left in this
+# machine's cache could hide a failure, so it does without that.
 release() {
   echo "== $1"
   stet new "$folder/$1" tool empty > /dev/null
   cd "$folder/$1"
   stet add "$package" dispatch/taxitty > /dev/null
   mv "$folder/main.stet" src/main.stet
-  stet release
+  stet release --fresh
   out/main
 }
 
