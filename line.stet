@@ -137,12 +137,7 @@ pub inline fn Line.measure(edit self, text: [u8], start: Size) {
   proved require start <= text.size <= @capacity(), @measures(text[..start])
   claim @measures(text) and @start_column == old @start_column
 
-  for at in start..text.size {
-    invariant @measures(text[..at])
-    invariant @capacity() == old @capacity() and @start_column == old @start_column
-
-    @measure_last(text[..at + 1])
-  }
+  for at in start..text.size { @measure_last(text[..at + 1]) }
 }
 
 pub inline fn Line.measure_last(edit self, text: [u8]) {
@@ -511,13 +506,13 @@ pub fn Line.retype(edit self, text: [u8], start: Size, cursor: Size, edit output
   claim output.follows(old output, retyping(text, old @start_column, start, cursor))
   claim @measures(text) and @start_column == old @start_column
 
-  proof echoes.clean_echo_is_short(text, @start_column, start)
   var at = start
   while at < text.size {
     invariant start <= at <= text.size and @measures(text[..at])
-    invariant @capacity() == old @capacity() and @start_column == old @start_column
-    invariant echoes.splits_nothing(text, start, at)
     invariant output.follows(old output, clean_echo(text[..at], @start_column, start))
+
+    // It never stops inside a character that it has begun, so none is drawn in pieces.
+    invariant echoes.splits_nothing(text, start, at)
 
     end = at + if text[at] >= 0x80 and text.decode_char(at) is some((_, size)) { size } else { 1 }
     proof echoes.next_character_is_echoed(text, @start_column, start, at, end)
@@ -556,8 +551,6 @@ pub fn Line.redraw_after(
   if not text.is_empty() { @clear(text, 0, cursor, edit output) }
   @start_column = output.write(lead, message, @start_column)
   proof echoes.row_is_sent_as_it_is(lead)
-  prove with_returns(lead + message) == lead + with_returns(message)
-  proof echoes.clean_echo_is_short(text, @start_column, 0)
   if not text.is_empty() { @retype(text, 0, cursor, edit output) }
 }
 

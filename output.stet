@@ -525,6 +525,5 @@ fn fitting(text: Str, room: Int) -> Str {
     at += size
   }
 
-  proof if at < text.size { echoes.character_adds_its_size(text, at) }
   text
 }

@@ -666,7 +666,6 @@ fn Tty.accept_character(edit self, batch: [u8]) -> Size {
   start = @input.typed_size()
   @input.extend(batch[..size])
   text = @input.typed()
-  prove text[..text.size - 1][..start] == old @input.unread().typed
   @line.measure(text[..text.size - 1], start)
   @line.echo(text, start, edit @output)
   size

@@ -32,7 +32,6 @@ pub inline fn Unfinished.ready_size(self, text: [u8]) -> Size {
     if byte == escape {
       ready = at
     } else if at > 0 and not may_follow(@byte_at(text, at - 1), byte) {
-      proof controls.none_starts_earlier(all, max(size - max_unfinished, 0), at)
       break
     }
   }
@@ -56,15 +55,8 @@ pub inline fn Unfinished.keep_rest(edit self, text: [u8], sent: Size) {
   proved require sent == controls.ready_size(@text() + text)
   claim @text() == (old @text() + text)[sent..]
 
-  spec all = @text() + text
   size = @size + text.size - sent
-  for at in 0..size {
-    invariant every i in 0..max_unfinished {
-      @bytes[i] == if i < at { all[sent + i] } else { (old @bytes)[i] }
-    }
-
-    @bytes[at] = @byte_at(text, sent + at)
-  }
+  for at in 0..size { @bytes[at] = @byte_at(text, sent + at) }
 
   @size = size
 }

@@ -38,26 +38,4 @@ pub proof fn echo_is_never_swallowed(text: [u8], start: Int) {
   spec size = ready_size(text)
   claim if is_unfinished(text[..size], start) { text.size - start > 64 }
   claim size == text.size or is_unfinished(text, size)
-
-  first_is_found(text, max(text.size - 64, 0), start)
-  prove if is_unfinished(text[..size], start) { is_unfinished(text, start) }
-}
-
-proof fn first_is_found(text: [u8], from: Int, start: Int) {
-  require 0 <= from <= text.size
-  decreases text.size - from
-
-  spec first = unfinished_from(text, from)
-  claim first == text.size or is_unfinished(text, first)
-  claim if from <= start < first { not is_unfinished(text, start) }
-
-  if from < text.size { first_is_found(text, from + 1, start) }
-}
-
-pub proof fn none_starts_earlier(text: [u8], from: Int, at: Int) {
-  require 0 <= from <= at < text.size, at > 0, not carries_on(text[at - 1], text[at])
-  decreases at - from
-  claim unfinished_from(text, from) == unfinished_from(text, at + 1)
-
-  if from < at { none_starts_earlier(text, from + 1, at) }
 }

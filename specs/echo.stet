@@ -252,11 +252,6 @@ pub proof fn character_adds_its_size(text: [u8], at: Int) {
   claim utf8_whole(text, at) and text.is_boundary(at + size)
   claim with_returns(text[..at + size]).size
     == with_returns(text[..at]).size + if text[at] == '\n' { 2 } else { size }
-
-  utf8_chars_cut(text, at)
-  utf8_rest(text[at..])
-  returns_add_up(text, at, at + size)
-  if text[at] != '\n' { row_is_sent_as_it_is(text[at..at + size]) }
 }
 
 // If the character at `at` doesn't fit, nor does any row that ends with it or after it.
@@ -264,19 +259,12 @@ pub proof fn no_later_row_fits(text: [u8], at: Size, room: Int) {
   require at < text.size, utf8_whole(text, at)
   require with_returns(text[..at + utf8_width(text[at])]).size > room
   claim no_more_rows_fit(text, at, room)
-
-  spec next = at + utf8_width(text[at])
-  prove every end in next - 1..text.size { with_returns(text[..end + 1]).size > room } by {
-    returns_add_up(text, next, end + 1)
-  }
 }
 
 pub proof fn returns_add_up(text: [u8], cut: Int, end: Int) {
   require 0 <= cut <= end <= text.size
   claim with_returns(text[..end]).size
     == with_returns(text[..cut]).size + with_returns(text[cut..end]).size
-
-  prove text[..end] == text[..cut] + text[cut..end]
 }
 
 // Echoing takes at most eight bytes for each that's typed, or five more if they complete a
@@ -288,22 +276,7 @@ pub proof fn clean_echo_is_short(text: [u8], column: Int, from: Int) {
     <= 8 * (text.size - from) + if 0 < from < text.size { 5 } else { 0 }
 
   if from < text.size {
-    if from <= last_start(text) {
-      clean_echo_is_short(text[..last_start(text)], column, from)
-    } else {
-      partial_character_echo(text, column, from, text.size - 1)
-    }
-  }
-}
-
-proof fn partial_character_echo(text: [u8], column: Int, from: Int, end: Int) {
-  require text.size > 0, last_start(text) < from <= end < text.size
-  decreases end
-  claim clean_echo(text[..end], column, from).size == end - from
-
-  if end > from {
-    partial_character_echo(text, column, from, end - 1)
-    prove last_start(text[..end]) == end - 1 and text[end - 1] >= 0x80
+    if from <= last_start(text) { clean_echo_is_short(text[..last_start(text)], column, from) }
   }
 }
 
@@ -323,14 +296,4 @@ pub proof fn next_character_is_echoed(text: [u8], column: Int, from: Int, at: In
   claim end <= text.size and splits_nothing(text, from, end)
   claim clean_echo(text[..end], column, from)
     == clean_echo(text[..at], column, from) + last_echo(text[..end], column, at)
-
-  unfold splits_nothing(text, from, at)
-  unfold splits_nothing(text, from, end)
-  spec start = last_start(text[..end])
-  prove if end > at + 1 { start == at } by { unfold last_start(text[..end]) }
-  prove start == end - 1 or start + size_at(text, start) == end by {
-    unfold last_start(text[..end])
-  }
-
-  prove start == at or (start < from and end == at + 1)
 }

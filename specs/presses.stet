@@ -39,7 +39,6 @@ pub proof fn drained_output_has_room(start: State, key: u8) {
   require is_sound(start)
   claim if start.output.size == 0 { start.outcome(key) != :full(:output) }
 
-  room_is_enough(start, key)
   room_is_enough(start.after_giving_up(key), key)
 }
 
