@@ -74,8 +74,8 @@
 =command#d8ba6373 5c63e65b 131072 10dd8010dd0100008010dd0110dd0100000110dd0110dd0100000110dd0110dd0100000110dd0110dd0100000110dd0110dd0100000110dd0110dd0100000110dd0110dd0100000110dd0110dd0100000110dd0110dd0100000110dd0110dd01000001cb1001cb1001000001000001
 =next_stage#2ab4db23 399f3dcd 131072 10dd8000000110dd8010dd0100000110dd8010dd0100008010dd0110dd0100000110dd0110dd0100000110dd0110dd0100000110dd0110dd0100000110dd0110dd01000001cb1001cb1001000001000001
 @./taxitty
-=Tty_accept_character#86795e2d a8078632 32768 abc38010dd80a1fe7a00007f61f97a1b747c1be57bcb107b10dd7b102301cb107bcb107b10dd7b7beb0110307bcb107c70f67ccb107c1b7478bb347810dd7bbd7c7877b40100017b10dd7bcb1001ffa10100000176ac7b00017b00017b00017bbb347b2a327a000077
-=Tty_accept_cooked#47aaaaca 405e5f78 32768 0001801b74861b748610dd86f080864ec57d76518634508654c885bb34851b748d6bdc8d38b986e0408df1cd850001847ac97d54c885585b0152e18510dd8610dd83992883f0808300017600028310dd830001837ac90154c883585b014e998300017610dd852e10810001817ac90154c881585b01e844810fce8591e48400010110dd840001847ac90154c884585b014e998400018400018500018600017f000286bb3486abc37f93a279cdcb79000186000001000080
+=Tty_accept_character#86795e2d 68220676 32768 abc38010dd80a1fe7a10dd7af0807a4ec50176517a00007f61f97a1b747c1be57bcb107b10dd7b102301cb107bcb107b10dd7b7beb0110307bcb107c70f67ccb107c1b7478bb347810dd7bbd7c7877b40100017b10dd7bcb1001ffa10100000176ac7b00017b00017b00017bbb347b2a327a000077
+=Tty_accept_cooked#47aaaaca 5565e04d 32768 0001801b74861b748610dd86f080864ec57d76518634508654c885bb34851b748d6bdc8d38b986e0408df1cd850001847ac97d54c885585b0152e18510dd8610dd83992883f0808300017600028310dd830001837ac90154c883585b014e998300017610dd852e10810001817ac90154c881585b01e844810fce8591e48400010110dd840001847ac90154c884585b014e998400018400018500018600017f000286bb3486abc37fbb3479000186000080
 =Tty_accept_high#f145771e b4ed0a91 65536 10dd800002807d97800002801b74803e808000007625048010dd80f080014ec580562180000001a598807d977d585b7e000280ffce80da0c7e10dd8075c2801aff7d78fb7ecb107e10dd7e102301cb107ecb107e10dd7e7beb0110307ecb107f70f67fcb107f1b747cbb347c10dd7ebd7c7c77b40100017e10dd7ecb1001ffa10100000176ac7e00017e00017e00017e00017e000180ef6901585b01000101000280bb347e3e80801b74807d9780000180000080
 =Tty_accept_raw#8a0a776f 6f773180 1024 ae8880000101abc3800001010001800001802a3280
 =Tty_cancel_read#f6666e3b 4f99c18e 262144 2a3280
@@ -92,8 +92,9 @@
 =Tty_move_to_end#05a5f50b 15540fbf 65536 10dd8000008056a701
 =Tty_press#3f19fad3 64c1ca10 16777216 10dd8000028010dd80a3b87710dd77992877f0807700016a00027700007700016a1b74800fce805bab8010dd77a3b8765a5876000174cb10743e80710000712a3273
 =Tty_press_all#c07ec354 1f66c109 16384 0001801b748400028400017b0002847d978374798400028410dd83585b79585b8300018346ba848d2683bb3483000001000080
-=Tty_press_any#4455772a 4d189e9f 262144 10dd8000020100010110dd801b7480585b7610dd80585b8010dd67585b6700018000018010dd8010dd0110dd013e8001000101585b01f0800100010110dd80253e7f00018000028010dd8010dd773e807775c2771b74777d9777000177000080000001
+=Tty_press_any#4455772a 01cc578e 262144 10dd80000201000101585b8010dd8010dd0110dd013e8001000101585b01f0800100010110dd80253e7f00018000028010dd8010dd773e807775c2771b74777d9777000177000080
 =Tty_press_cooked#c78d60ec 7b5671ab 262144 10dd80f0807c4ec57ff11f801b74800002800001750002807d978074798000018000028010dd8010dd77992877f0800100017700027710dd010001017ac90154c801585b014e990100017710dd802e10010001017ac90154c801585b01e844010fce8091e47900016810dd790001797ac90154c879585b014e9979000179000179000179000180000280000079abc3802a32730002803e8080000001abc3802a320110dd802f9f7810dd802a327f10dd7b2a320110dd7b2a327b000001000001
+=Tty_press_in_mode#788a1e16 7b135484 262144 10dd801b74802a327610dd802a328010dd672a3267000001
 =Tty_press_mid_character#11393c88 c43c4cf7 4096 10dd80f0807d4ec57fe6ae80abc30175c2802f9f7d10dd7ff080794ec57f55f57f585b0100007f000001
 =Tty_read#781eabfd 3e09fc7a 16777216 a3b880000001cb10801b7480909d800000802a3277
 =Tty_read_any#787a4392 d59dc929 524288 3e8080abc37b00000100007b00037f0000012a327f000001
