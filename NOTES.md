@@ -28,7 +28,7 @@
 14. Splitting a color between writes never harms my line or the job's text, within the limit that
     README.md gives.
 15. A line that fits its row looks as it does when it's sent straight to the screen, whether it's
-    typed, brought back by Up or moved there after a job's text.
+    typed, brought back by Up or moved there after a job's text, within README.md's limits.
 
 ## Other rules that a user would notice
 - A tab is echoed as spaces, up to the next multiple of 8 columns, counting the prompt.
