@@ -1,34 +1,25 @@
 # Notes
 
-## Open questions about the spec
-- Should a caller be able to give the screen's width? A line that's moved after a job's text has to
-  look right if it fits its row. But if it had reached the last column before the write, taking it
-  off backs up a column too far, and only the width could tell. For now that counts as erasing in
-  such a line, which the ticket lets stay a limit.
-
 ## Rules that must always hold
 1. The job reads just the line that I edited, with nothing lost, doubled or added, unless I
    interrupt or the console is handed on. Its bytes come in the order in which they stand in it, and
    lines and raw bytes in the order in which I typed them. CR LF for Enter counts as one key.
 2. If a buffer has no room for my key, that's reported, and nothing that I typed earlier is harmed.
-3. Wherever I edit a line, it looks as though I'd typed it cleanly, with the cursor shown at my
-   place, within the limits that README.md gives for the screen.
-4. An interrupt key always works, and signals the job in the foreground and no other.
-5. A raw read ends as soon as enough bytes have come or its time is up, and no sooner.
-6. A console's buffers never grow.
-7. Setting what's already set never delays a read.
-8. A full line or input never leaves part of a character in a line that I'm editing.
-9. Moving the cursor never changes the line, and a full line or input never prevents it.
-10. A line that Up brings back is just the one that I last entered, and looks as though I'd typed it
-    again. An empty line doesn't count, nor does what Ctrl-D or a change of mode passes on.
-11. Up never shows anything that I typed in raw mode.
-12. After a handover, no read and no key brings back anything that was typed before it, and the
-    screen no longer shows the half-typed line.
-13. A caller can be released, whichever calls it makes.
-14. Splitting a color between writes never harms my line or the job's text, within the limit that
-    README.md gives.
-15. A line that fits its row looks as it does when it's sent straight to the screen, whether it's
-    typed, brought back by Up or moved there after a job's text, within README.md's limits.
+   A full line or input never leaves part of a character in a line that I'm editing.
+3. My line looks as though I'd typed it cleanly, with the cursor shown at my place, however it was
+   edited, brought back by Up or moved after a job's text. If it fits its row, that's how it looks
+   when it's sent straight to the screen. Splitting a color between writes harms neither my line nor
+   the job's text. All of this is within the limits that README.md gives for the screen.
+4. Moving the cursor never changes the line, and a full line or input never prevents it.
+5. Up brings back just the line that I last entered, and never anything that I typed in raw mode. An
+   empty line doesn't count, nor does what Ctrl-D or a change of mode passes on.
+6. An interrupt key always works, and signals the job in the foreground and no other.
+7. A raw read ends as soon as enough bytes have come or its time is up, and no sooner. Setting
+   what's already set never delays a read.
+8. After a handover, no read and no key brings back anything that was typed before it, and the
+   screen no longer shows the half-typed line.
+9. A console's buffers never grow.
+10. A caller can be released, whichever calls it makes.
 
 ## Other rules that a user would notice
 - A tab is echoed as spaces, up to the next multiple of 8 columns, counting the prompt.
@@ -46,7 +37,6 @@
   character that it was left inside. An Up that only rings the bell doesn't.
 - The input keeps a byte back for the newline, so a line that's been started can always be entered.
 - As many unread ends of file and lines as the input has bytes also fill it.
-- A raw read doesn't wait for more bytes than the reader's buffer or the input can hold.
 - A raw read's deadline is a fixed time, so if the clock goes back, the read waits that much longer.
 - In cooked mode, an interrupt is echoed as `^C` or the like, and starts a new row. It doesn't throw
   away output. If the output is too full to show it, the caller is told, and it works all the same.
