@@ -1,4 +1,4 @@
-// Times an office of consoles, and checks that every booking reaches its job as it was meant.
+// Times several loads, each of one kind of input, and checks that every booking reaches its job.
 
 import taxitty { Job, Raw, Tty }
 

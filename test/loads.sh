@@ -1,5 +1,5 @@
 #!/bin/sh
-# Builds the benchmark and runs it at full size. It fails if any booking is delivered wrongly.
+# Runs each load in bench/main.stet at full size. It fails if any booking is delivered wrongly.
 set -e
 folder=$(mktemp -d)
 trap 'rm -rf "$folder"' EXIT
