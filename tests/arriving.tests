@@ -1,7 +1,7 @@
 // Characters of several bytes, while only some of those have arrived.
 
 import taxitty { Raw, Sizes }
-import ./desk { Desk, booking, home, left, search }
+import ./desk { Desk, Typed, booking, home, left, rub_out, search }
 
 test "bytes that turn out not to make a character are each shown as a ?" {
   is_batched = each(false, true)
@@ -39,7 +39,7 @@ test "a change to raw mode shows the bytes that had arrived, and a handover neve
     expect desk.flush() == "??"
   } else {
     desk.hand_on(search)
-    expect desk.flush() == "\u{8} \u{8}"
+    expect desk.flush() == rub_out
   }
 }
 
@@ -48,4 +48,27 @@ test "a collected output has room for any key after half a character, in the wid
   desk.enter("\t".repeat(Sizes {}.line - 8))
   _ = desk.type_in(concat([each("", home), [0xf0, 0x9f, 0x9a]]), is_batched: true)
   expect desk.press(each(0x95, 0xf0, 0x1b, 0x7f, 0x15, '\t', '\r')) == :accepted
+}
+
+test "a character stays unshown through a write, a change of foreground and a read" {
+  is_batched = each(false, true)
+  var desk = Desk()
+  expect desk.type_in(['a', 0xe6, 0x9d], is_batched) == Typed { echo: "a" }
+  expect desk.tty.half_typed() == [0x61, 0xe6, 0x9d] and desk.tty.cursor() == 3
+  expect desk.sent_for("cab 7 is free\n") == "{rub_out}cab 7 is free\r\na"
+  desk.tty.set_foreground(search)
+  expect desk.read(256) == "<waiting>"
+  expect desk.type_in([0xb1], is_batched) == Typed { echo: "東" }
+  desk.enter("\r")
+  expect desk.read(256) == "a東\n"
+}
+
+test "a key that's refused for a full line still shows the bytes that had arrived" {
+  is_batched = each(false, true)
+  var desk = Desk(Sizes { line: 4 })
+  _ = desk.shows_after(['a', 0xe6, 0x9d], is_batched)
+  expect desk.type_in([0xc3], is_batched) == Typed { echo: "??\u{7}", refused: [(0xc3, :line)] }
+  expect desk.type_in([0xa9], is_batched) == Typed { echo: "\u{7}", refused: [(0xa9, :line)] }
+  desk.enter("\r")
+  expect desk.read_bytes() == [0x61, 0xe6, 0x9d, 0x0a]
 }

@@ -65,3 +65,30 @@ test "it takes no room from a drained output, or from an interrupt, beside the w
   expect desk.press(0x03) == :interrupted(Interrupt { job: booking, signal: :interrupt })
   expect desk.picture().ends_with("\n{" ".repeat(8 * line)}^C\n|")
 }
+
+test "it outlasts a handover to the job that's in the foreground, and no other" {
+  var desk = Desk()
+  expect desk.sent_for("cab> \u{1b}[3") == "cab> "
+  expect desk.tty.hand_on(booking) == :done and desk.flush() == ""
+  expect desk.sent_for("2m") == green
+  expect desk.sent_for("\u{1b}[3") == ""
+  expect desk.tty.hand_on(search) == :done
+  expect desk.sent_for("map") == "map"
+}
+
+test "an interrupt drops it in raw mode too" {
+  var desk = Desk()
+  expect desk.sent_for("cab> \u{1b}[3") == "cab> "
+  desk.tty.set_mode(:raw(Raw {}))
+  outcome = if each(false, true) { desk.tty.press_all([0x03])?.outcome } else { desk.press(0x03) }
+  expect outcome == :interrupted(Interrupt { job: booking, signal: :interrupt })
+  expect desk.flush() == "" and desk.sent_for("map") == "map"
+}
+
+test "64 bytes of a sequence wait, and 65 don't" {
+  longest = "\u{1b}[" + "0".repeat(62)
+  var desk = Desk()
+  expect desk.sent_for(longest) == ""
+  expect desk.sent_for("m") == "{longest}m"
+  expect desk.sent_for("{longest}0") == "{longest}0"
+}

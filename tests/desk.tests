@@ -17,6 +17,8 @@ pub const forward_delete = "\u{1b}[3~"
 pub const up = "\u{1b}[A"
 pub const down = "\u{1b}[B"
 
+pub const rub_out = "\u{8} \u{8}"
+
 // What follows the ESC of each key, then of some that aren't bound, and of some that are cut short.
 const sequences: List<Text> = [
   "[D", "[D", "[D", "[C", "[C", "[1;5D", "[1;5C", "[H", "[1~", "[F", "[4~", "[3~", "[3~", "[A",
@@ -70,6 +72,12 @@ pub fn Desk.shows_after(edit self, keys: [u8], is_batched: Bool) -> Text {
 
 pub fn Desk.write(edit self, text: Str) { expect @tty.write(text) == :all }
 
+// Writes text that all has to be taken, and returns what the screen is sent.
+pub fn Desk.sent_for(edit self, text: Str) -> Text {
+  @write(text)
+  @flush()
+}
+
 // Writes text of any length, and collects the output whenever it's full.
 pub fn Desk.write_in_pieces(edit self, text: Str) {
   var rest = text
@@ -95,6 +103,13 @@ pub fn Desk.read(edit self, size: Size = 4096) -> Text {
     :timed_out => "<timed out>"
     :background => "<background>"
   }
+}
+
+// Returns the bytes that the foreground job reads, which needn't be text.
+pub fn Desk.read_bytes(edit self) -> List<u8> {
+  var buffer = [u8(0); 256]
+  :bytes(count) = @tty.read(@tty.foreground, edit buffer, @now) else return []
+  copy buffer[..count]
 }
 
 // Sends the waiting output to the screen, and returns it.

@@ -1,5 +1,5 @@
 import taxitty { Raw, Sizes }
-import ./desk { Desk, Typed, booking, home, left, search, up }
+import ./desk { Desk, Typed, booking, home, left, rub_out, search, up }
 
 test "a handover takes the half-typed line off the screen" {
   is_batched = each(false, true)
@@ -51,4 +51,40 @@ test "a handover that finds the output full changes nothing, and a drained one h
   _ = desk.flush()
   expect desk.tty.hand_on(search) == :done
   expect desk.picture() == "7\n|"
+}
+
+test "a handover drops a line that's partly read, and a sequence that has begun" {
+  is_batched = each(false, true)
+  var desk = Desk()
+  _ = desk.shows_after("cab 7\r12\u{1b}[", is_batched)
+  expect desk.read(3) == "cab"
+  expect desk.tty.hand_on(search) == :done and desk.flush() == rub_out.repeat(2)
+  expect desk.type_in("A\r", is_batched) == Typed { echo: "A\r\n" }
+  for line in ["A\n", "<waiting>"] { expect desk.read(256) == line }
+}
+
+test "a handover ends the refusal of a character" {
+  is_batched = each(false, true)
+  var desk = Desk(Sizes { line: 4 })
+  expect desk.type_in(['a', 'b', 0xe6], is_batched)
+    == Typed { echo: "ab\u{7}", refused: [(0xe6, :line)] }
+
+  expect desk.tty.hand_on(search) == :done and desk.flush() == rub_out.repeat(2)
+  expect desk.type_in([0x9d, '\r'], is_batched) == Typed { echo: "?\r\n" }
+  expect desk.read_bytes() == [0x9d, 0x0a]
+}
+
+test "a handover ends a raw read, even for the job that's reading" {
+  raw = Raw { enough: 4, timeout: 100ms }
+  var desk = Desk()
+  desk.tty.set_mode(:raw(raw))
+  expect desk.read(256) == "<waiting 100 ms>"
+  expect desk.type_in("49", is_batched: each(false, true)) == Typed {}
+  expect desk.tty.hand_on(booking) == :done
+  desk.now += 60ms
+  expect desk.read(256) == "<waiting>"
+  desk.tty.set_mode(:raw(raw))
+  expect desk.read(256) == "<waiting 100 ms>"
+  desk.now += 100ms
+  expect desk.read(256) == "<timed out>" and desk.flush() == ""
 }
