@@ -15,6 +15,8 @@ pub const home = "\u{1b}[H"
 pub const end = "\u{1b}[F"
 pub const forward_delete = "\u{1b}[3~"
 pub const up = "\u{1b}[A"
+
+// This one isn't bound, so it always just rings the bell.
 pub const down = "\u{1b}[B"
 
 pub const rub_out = "\u{8} \u{8}"

@@ -1,7 +1,7 @@
 // Moving the cursor, and the keys and calls that act on the whole line wherever it is.
 
 import taxitty { Interrupt, Raw, Sizes }
-import ./desk { Desk, Typed, booking, end, home, left, right, word_left, word_right }
+import ./desk { Desk, Typed, booking, down, end, home, left, right, word_left, word_right }
 
 // Returns the picture and the bytes before the cursor, after checking that the line is unchanged.
 fn moved(line: Str, keys: [Str]) -> (Text, Int) {
@@ -49,7 +49,7 @@ test "Enter and Ctrl-D pass on the whole line" {
 test "an interrupt drops a sequence, and is shown after the whole line" {
   is_batched = each(false, true)
   var desk = Desk()
-  _ = desk.shows_after("a\u{1b}[A\u{1b}[15~\u{1b}b\u{1b}[1\r", is_batched)
+  _ = desk.shows_after("a{down}\u{1b}[15~\u{1b}b\u{1b}[1\r", is_batched)
   expect desk.read(64) == "ab\n"
   expect desk.shows_after("xy{left}\u{1b}[", is_batched) == "ab\nx|y"
   outcome = if is_batched { desk.tty.press_all([0x03])?.outcome } else { desk.press(0x03) }
@@ -73,7 +73,7 @@ test "raw mode gets the whole line, and passes sequences on" {
 fn jammed() -> Desk {
   var desk = Desk()
   desk.enter("\t".repeat(Sizes {}.line) + home)
-  while desk.press(0x1b) == :accepted { _ = desk.tty.press_all("[A") }
+  while desk.press(0x1b) == :accepted { _ = desk.tty.press_all(down[1..]) }
   desk
 }
 

@@ -2,7 +2,7 @@
 
 import random { Rng }
 import taxitty { Job, Mode, Outcome, Raw, Sizes, Stop }
-import ./desk { Desk, any_sequence, booking, end, up }
+import ./desk { Desk, any_sequence, booking, down, end, up }
 import ./model { Model }
 
 const texts: List<Text> = [
@@ -227,7 +227,7 @@ test "a line of accents and stray bytes looks cleanly typed, wherever it's edite
       0..=2 => _ = session.press(session.pick(stray_bytes + [0xf0, 0x9f]))
       3..=4 => session.paste(session.pick(["e", "\t", " ", "\u{301}", "東", "€"]))
       5 => _ = session.press(session.pick([0x7f, 0x7f, 0x17]))
-      else => session.paste(concat([any_sequence(edit session.rng), "\u{1b}[A"]))
+      else => session.paste(concat([any_sequence(edit session.rng), down]))
     }
 
     session.compare_pictures()

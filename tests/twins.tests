@@ -2,7 +2,7 @@
 
 import random { Rng }
 import taxitty { Job, Mode, Raw, Sizes, Tty }
-import ./desk { any_sequence }
+import ./desk { any_sequence, down, up }
 import ./plain/tty as plain
 
 const words: List<Text> = [
@@ -226,7 +226,7 @@ test "they agree on each key inside a line, for each amount of room that's left 
     var twins = Twins(Sizes { line: 16, input: 32 })
     twins.press_all("a\t\tb\t東\u{1b}[D\u{1b}[D")
     twins.take_output(2000)
-    twins.press_all("\u{1b}[A".repeat(32 * 16 + 1020 - room))
+    twins.press_all(down.repeat(32 * 16 + 1020 - room))
     twins.press_all(keys)
     twins.take_output(2000)
   }
@@ -239,7 +239,7 @@ test "they agree on each key after half a character, for each amount of room in 
     var twins = Twins(Sizes { line: 16, input: 32 })
     twins.press_all(typed)
     twins.take_output(2000)
-    twins.press_all("\u{1b}[B".repeat(32 * 16 + 1020 - room))
+    twins.press_all(down.repeat(32 * 16 + 1020 - room))
     twins.press_all([0xf0, 0x9f, 0x9a])
     for _ in 0..2 {
       twins.press(key)
@@ -254,8 +254,8 @@ test "they agree on Up, for each amount of room that's left in the output" {
     var twins = Twins(Sizes { line: 16, input: 32 })
     twins.press_all("\t\té\r{typed}")
     twins.take_output(2000)
-    twins.press_all("\u{1b}[B".repeat(32 * 16 + 1020 - room))
-    twins.press_all("\u{1b}[A")
+    twins.press_all(down.repeat(32 * 16 + 1020 - room))
+    twins.press_all(up)
     twins.take_output(2000)
   }
 }
