@@ -1,6 +1,5 @@
 // A console as the tests use it.
 
-import random { Rng }
 import taxitty { Buffer, Job, Outcome, Sizes, Tty }
 import ./screen { Screen }
 
@@ -20,16 +19,6 @@ pub const up = "\u{1b}[A"
 pub const down = "\u{1b}[B"
 
 pub const rub_out = "\u{8} \u{8}"
-
-// What follows the ESC of each key, then of some that aren't bound, and of some that are cut short.
-const sequences: List<Text> = [
-  "[D", "[D", "[D", "[C", "[C", "[1;5D", "[1;5C", "[H", "[1~", "[F", "[4~", "[3~", "[3~", "[A",
-  "[A", "[B", "[1;5A", "[15~", "[1;2D", "[3;5~", "[", "[1;", "O",
-]
-
-pub fn any_sequence(edit rng: Rng) -> List<u8> {
-  concat(["\u{1b}", sequences[rng.below(sequences.size)]])
-}
 
 pub data Desk { tty: Tty, screen: Screen = Screen {}, now: Moment = Moment.epoch() }
 

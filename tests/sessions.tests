@@ -1,32 +1,14 @@
 // Runs random sessions on both the package and the model.
 
 import random { Rng }
-import taxitty { Job, Mode, Outcome, Raw, Sizes, Stop }
-import ./desk { Desk, any_sequence, booking, down, end, up }
+import taxitty { Job, Outcome, Sizes, Stop }
+import ./desk { Desk, booking, down, end, up }
+import ./draws { any_mode, any_sequence, editing_keys, interrupt_keys, pick, stray_bytes, texts }
 import ./model { Model }
 
-const texts: List<Text> = [
-  "a",
-  "cab",
-  " ",
-  "\t",
-  "é",
-  "東",
-  "🚕",
-  "\u{301}",
-  "\u{9b}",
-  "\u{1b}",
-  "\u{1d}",
-]
-
-const stray_bytes: List<u8> = [0xe2, 0x82, 0xac, 0xcc, 0x81, 0xff]
-const editing_keys: List<u8> = [0x7f, 0x7f, 0x7f, 0x08, 0x17, 0x17, 0x15, '\r', '\n', 0x04]
-const interrupt_keys: List<u8> = [0x03, 0x1c, 0x1a]
 const messages: List<Text> = ["> ", "free\n", "東\t:", "", "\u{1b}[32m>\u{1b}[0m "]
 
 data Session { desk: Desk, model: Model, rng: Rng }
-
-fn Session.pick<T: Copy>(edit self, choices: [T]) -> T { choices[@rng.below(choices.size)] }
 
 fn Session.press(edit self, key: u8) -> Outcome {
   var outcome = @desk.press(key)
@@ -77,16 +59,7 @@ fn Session.read(edit self, job: Job, size: Size) {
 }
 
 fn Session.change_mode(edit self) {
-  mode: Mode = if @rng.chance(0.6) {
-    :cooked
-  } else {
-    :raw(Raw {
-      enough: @pick([1, 3, 50]),
-      timeout: if @rng.chance(0.3) { none } else { @rng.below(4) * 1ms },
-      passes_interrupts: @rng.chance(0.3),
-    })
-  }
-
+  mode = any_mode(edit @rng)
   @desk.tty.set_mode(mode)
   @model.set_mode(mode)
 }
@@ -95,11 +68,11 @@ fn Session.compare_pictures(edit self) { expect @desk.picture() == @model.pictur
 
 fn Session.step(edit self) {
   match @rng.below(125) {
-    0..=34 => for key in @pick(texts).bytes { _ = @press(key) }
-    35..=41 => _ = @press(@pick(stray_bytes))
+    0..=34 => for key in pick(edit @rng, texts).bytes { _ = @press(key) }
+    35..=41 => _ = @press(pick(edit @rng, stray_bytes))
     42..=43 => _ = @press(u8(@rng.below(256)))
-    44..=64 => _ = @press(@pick(editing_keys))
-    65 => for _ in 0..=@rng.below(3) { _ = @press(@pick(interrupt_keys)) }
+    44..=64 => _ = @press(pick(edit @rng, editing_keys))
+    65 => for _ in 0..=@rng.below(3) { _ = @press(pick(edit @rng, interrupt_keys)) }
     66..=90 => for key in any_sequence(edit @rng) {
       _ = @press(key)
       if @rng.chance(0.05) { @pause() }
@@ -114,8 +87,8 @@ fn Session.step(edit self) {
 // Does one of the things that can happen between two keys.
 fn Session.pause(edit self) {
   match @rng.below(34) {
-    0..=3 => @write(@pick(messages))
-    4..=18 => @read(@model.foreground, @pick([1, 2, 5, 64]))
+    0..=3 => @write(pick(edit @rng, messages))
+    4..=18 => @read(@model.foreground, pick(edit @rng, [1, 2, 5, 64]))
     19..=20 => @read(Job(@rng.below(3)), 4)
     21..=25 => @desk.now += 1ms
     26..=29 => @change_mode()
@@ -203,7 +176,7 @@ test "a line gets all of a character or none, whatever happens between its bytes
   var session = Session(seed)
   for _ in 0..100 {
     session.step()
-    character = session.pick(["é", "\u{301}", "東", "🚕"])
+    character = pick(edit session.rng, ["é", "\u{301}", "東", "🚕"])
     (before, cursor) = (copy session.desk.tty.half_typed(), session.desk.tty.cursor())
     var stays_cooked = session.model.mode is :cooked
     for key in character.bytes {
@@ -224,9 +197,9 @@ test "a line of accents and stray bytes looks cleanly typed, wherever it's edite
   session.write("cab> ")
   for _ in 0..300 {
     match session.rng.below(10) {
-      0..=2 => _ = session.press(session.pick(stray_bytes + [0xf0, 0x9f]))
-      3..=4 => session.paste(session.pick(["e", "\t", " ", "\u{301}", "東", "€"]))
-      5 => _ = session.press(session.pick([0x7f, 0x7f, 0x17]))
+      0..=2 => _ = session.press(pick(edit session.rng, stray_bytes + [0xf0, 0x9f]))
+      3..=4 => session.paste(pick(edit session.rng, ["e", "\t", " ", "\u{301}", "東", "€"]))
+      5 => _ = session.press(pick(edit session.rng, [0x7f, 0x7f, 0x17]))
       else => session.paste(concat([any_sequence(edit session.rng), down]))
     }
 
@@ -272,11 +245,11 @@ test "Up does what erasing the line and typing the last one would, or else nothi
 
 // Returns `size` bytes of text, in runs of one kind, with a few mistakes erased along the way.
 fn Session.long_text(edit self, size: Size) -> List<u8> {
-  longest_run = @pick([1, 20, 300])
+  longest_run = pick(edit @rng, [1, 20, 300])
   var text = List<u8>()
   while text.size < size {
-    text.extend(@pick(texts).repeat(1 + @rng.below(longest_run)))
-    if @rng.chance(0.1) { text.push(@pick(stray_bytes + [0x7f, 0x08])) }
+    text.extend(pick(edit @rng, texts).repeat(1 + @rng.below(longest_run)))
+    if @rng.chance(0.1) { text.push(pick(edit @rng, stray_bytes + [0x7f, 0x08])) }
   }
 
   text[..size]
@@ -289,7 +262,7 @@ test "it agrees on long lines, typed or pasted" (seed: u64) {
   sizes = Sizes { line, input: line + 1 + rng.below(3) * rng.below(2 * line) }
   var session = Session { desk: Desk(sizes), model: Model { sizes, foreground: booking }, rng }
   for _ in 0..8 {
-    text = session.long_text(session.pick([line / 3, line - 1, line + 2]))
+    text = session.long_text(pick(edit session.rng, [line / 3, line - 1, line + 2]))
     if session.rng.chance(0.5) {
       session.paste(text)
     } else {
@@ -315,9 +288,11 @@ test "a batch has the same effect as its keys, pressed one at a time" (seed: u64
     if session.rng.chance(0.2) { session.write("a long report from the job\n".repeat(80)) }
     var batch = List<u8>()
     for _ in 0..session.rng.below(6) {
-      batch.extend(session.pick(texts).repeat(session.rng.below(5)))
+      batch.extend(pick(edit session.rng, texts).repeat(session.rng.below(5)))
       if session.rng.chance(0.3) { batch.extend(any_sequence(edit session.rng)) }
-      if session.rng.chance(0.3) { batch.push(session.pick(editing_keys + interrupt_keys)) }
+      if session.rng.chance(0.3) {
+        batch.push(pick(edit session.rng, editing_keys + interrupt_keys))
+      }
     }
 
     var batched = copy session.desk, single = copy session.desk

@@ -2,27 +2,14 @@
 
 import random { Rng }
 import taxitty { Job, Mode, Raw, Sizes, Tty }
-import ./desk { any_sequence, down, up }
+import ./desk { down, up }
+import ./draws { any_mode, any_sequence, editing_keys, interrupt_keys, pick, stray_bytes, texts }
 import ./plain/tty as plain
 
-const words: List<Text> = [
-  "a",
-  "cab",
-  " ",
-  "\t",
-  "12 High Street, by the docks",
-  "é",
-  "東京",
-  "🚕",
-  "\u{301}",
-  "\u{9b}",
-  "\u{1b}",
-  "\u{1d}",
-  "\r\n",
-]
+const words: List<Text> = texts + ["12 High Street, by the docks", "東京", "\r\n"]
 
-const stray_bytes: List<u8> = [0xe2, 0x82, 0xac, 0xcc, 0x81, 0xff, 0xf0, 0x9f, 0xed, 0xa0, 0xc0]
-const editing_keys: List<u8> = [0x7f, 0x7f, 0x7f, 0x08, 0x17, 0x15, '\r', '\n', 0x04]
+// The further bytes can start an emoji, a surrogate or an overlong character.
+const odd_bytes: List<u8> = stray_bytes + [0xf0, 0x9f, 0xed, 0xa0, 0xc0]
 
 const messages: List<Text> = [
   "",
@@ -42,13 +29,13 @@ const messages: List<Text> = [
   "(cab 7 is free, and waiting at the docks)\nbooking> ",
 ]
 
+const clock_jumps = [-2ms, -2ms, Duration.from_ms(1 << 60), Duration.from_ms(-(1 << 60))]
+
 data Twins { fast: Tty, plain: plain.Tty, rng: Rng, now: Moment = Moment.epoch() }
 
 fn Twins.new(sizes: Sizes, seed: u64 = 0) -> Twins {
   Twins { fast: Tty.new(Job(0), sizes), plain: plain.Tty.new(Job(0), sizes), rng: random.new(seed) }
 }
-
-fn Twins.pick<T: Copy>(edit self, choices: [T]) -> T { choices[@rng.below(choices.size)] }
 
 fn Twins.press(edit self, key: u8) { expect @fast.press(key) == @plain.press(key) }
 
@@ -76,37 +63,28 @@ fn Twins.read(edit self, job: Job, size: Size) {
 
 fn Twins.any_keys(edit self) -> List<u8> {
   match @rng.below(125) {
-    0..=54 => copy @pick(words).bytes
-    55..=61 => [@pick(stray_bytes)]
+    0..=54 => copy pick(edit @rng, words).bytes
+    55..=61 => [pick(edit @rng, odd_bytes)]
     62..=64 => [u8(@rng.below(256))]
-    65..=66 => [@pick(editing_keys)].repeat(@rng.below(20))
+    65..=66 => [pick(edit @rng, editing_keys)].repeat(@rng.below(20))
     67..=91 => any_sequence(edit @rng)
-    else => [@pick(editing_keys)]
+    else => [pick(edit @rng, editing_keys)]
   }
-}
-
-fn Twins.any_mode(edit self) -> Mode {
-  if @rng.chance(0.6) { return :cooked }
-  :raw(Raw {
-    enough: @pick([1, 3, 10, 50, (1 << 32) - 1]),
-    timeout: if @rng.chance(0.3) { none } else { @pick([0s, 1ms, 3ms, Duration.from_ms(1 << 60)]) },
-    passes_interrupts: @rng.chance(0.3),
-  })
 }
 
 fn Twins.step(edit self) {
   match @rng.below(100) {
     0..=49 => for key in @any_keys() { @press(key) }
     50..=61 => @press_all(List.filled_by(@rng.below(12), _ => @any_keys()).flatten())
-    62 => @press(@pick([0x03, 0x1c, 0x1a]))
-    63..=69 => @write(@pick(messages))
-    70 => @write(@pick(messages).repeat(@rng.below(200)))
-    71..=76 => @take_output(@pick([0, 1, 2, 7, 8, 9, 20, 300]))
-    77..=82 => @read(@plain.foreground, @pick([1, 2, 5, 16, 300]))
+    62 => @press(pick(edit @rng, interrupt_keys))
+    63..=69 => @write(pick(edit @rng, messages))
+    70 => @write(pick(edit @rng, messages).repeat(@rng.below(200)))
+    71..=76 => @take_output(pick(edit @rng, [0, 1, 2, 7, 8, 9, 20, 300]))
+    77..=82 => @read(@plain.foreground, pick(edit @rng, [1, 2, 5, 16, 300]))
     83 => @read(Job(@rng.below(3)), 4)
     84..=91 => @now += 1ms
-    92 => @now += @pick([-2ms, -2ms, Duration.from_ms(1 << 60), Duration.from_ms(-(1 << 60))])
-    93..=97 => @set_mode(@any_mode())
+    92 => @now += pick(edit @rng, clock_jumps)
+    93..=97 => @set_mode(any_mode(edit @rng))
     98 => {
       job = Job(@rng.below(3))
       @fast.set_foreground(job)
@@ -129,8 +107,8 @@ test "the package agrees with its plain version, however far the screen and the 
   line = 1 + rng.below([4, 40, 600][rng.below(3)])
   var twins = Twins(Sizes { line, input: line + 1 + rng.below([4, 600][rng.below(2)]) }, seed)
   for _ in 0..6 {
-    screen_size = twins.pick([0, 5, 2000, 2000])
-    reader_size = twins.pick([0, 1, 300, 300])
+    screen_size = pick(edit twins.rng, [0, 5, 2000, 2000])
+    reader_size = pick(edit twins.rng, [0, 1, 300, 300])
     for _ in 0..80 {
       twins.step()
       twins.take_output(screen_size)
