@@ -534,7 +534,8 @@ fn Tty.press_any(edit self, key: u8) -> Outcome {
 
 fn Tty.press_in_mode(edit self, key: u8) -> Outcome {
   proved require not @is_after_cr
-  claim result == (old @state()).outcome(key) and @state() == (old @state()).after_handling(key)
+  claim result == (old @state()).outcome(key)
+    and @state() == (old @state()).after_strays_and_action(key)
   claim if key == '\r' and result is not :full(_) { @half_typed().size == 0 }
 
   match @mode {
@@ -702,7 +703,8 @@ inline fn Tty.accept_common(edit self, key: u8) -> Bool {
 
 fn Tty.press_raw(edit self, key: u8, raw: Raw) -> Outcome {
   proved require @mode == :raw(raw), not @is_after_cr
-  claim result == (old @state()).outcome(key) and @state() == (old @state()).after_handling(key)
+  claim result == (old @state()).outcome(key)
+    and @state() == (old @state()).after_strays_and_action(key)
 
   if keys.action(key) is :signal(signal) and not raw.passes_interrupts {
     return @interrupt(key, signal)
@@ -716,7 +718,8 @@ fn Tty.press_raw(edit self, key: u8, raw: Raw) -> Outcome {
 // Handles the key after some unshown bytes. Unless it carries their character on, they're strays.
 fn Tty.press_mid_character(edit self, key: u8) -> Outcome {
   proved require @mode is :cooked, not @is_after_cr, @unshown > 0
-  claim result == (old @state()).outcome(key) and @state() == (old @state()).after_handling(key)
+  claim result == (old @state()).outcome(key)
+    and @state() == (old @state()).after_strays_and_action(key)
 
   has_room = @output.room() >= @mid_character_size()
   if not has_room and keys.action(key) is not :signal(_) { return :full(:output) }
@@ -784,7 +787,8 @@ fn Tty.draw_from(edit self, start: Size) {
 
 fn Tty.press_cooked(edit self, key: u8) -> Outcome {
   proved require @mode is :cooked, not @is_after_cr, @unshown == 0
-  claim result == (old @state()).outcome(key) and @state() == (old @state()).after_handling(key)
+  claim result == (old @state()).outcome(key)
+    and @state() == (old @state()).after_strays_and_action(key)
 
   has_room = @output.room() >= max_echo_size
   is_usual = has_room and @input.allows_one() and @allows_shortcuts()

@@ -1,6 +1,6 @@
 // What a batch does, which is what its keys do one at a time. Only claims use this.
 
-import ./echo { last_echo }
+import ./echo { last_echo, longest_echo }
 import ./state { State, signal_of }
 
 // The console after the first `count` keys of a batch.
@@ -107,7 +107,8 @@ pub proof fn raw_run_is_copied(start: State, batch: [u8], count: Int) {
 pub proof fn plain_run_is_copied(start: State, batch: [u8], count: Int) {
   require not start.is_mid_key(), not start.is_editing()
   require start.mode is :cooked, 0 <= count <= batch.size, count < start.unread.room()
-  require start.unread.typed.size + count <= start.line_capacity, count + 13 <= start.output_room()
+  require start.unread.typed.size + count <= start.line_capacity
+  require count + longest_echo <= start.output_room()
   require every at in 0..count { batch[at] is ' '..='~' }
   decreases count
   claim leads_to(start, batch, count, start.after_text(batch[..count], batch[..count]))
@@ -120,7 +121,8 @@ pub proof fn character_is_sent_whole(start: State, batch: [u8], count: Int) {
   require start.mode is :cooked, not start.is_mid_key(), not start.is_editing()
   require batch.size > 0, batch[0] >= 0x80, utf8_whole(batch, 0), 0 <= count <= utf8_width(batch[0])
   require start.unread.typed.size + utf8_width(batch[0]) <= start.line_capacity
-  require utf8_width(batch[0]) < start.unread.room(), start.output_room() >= 16
+  require utf8_width(batch[0]) < start.unread.room()
+  require start.output_room() >= longest_echo + 3  // Each unshown byte needs one more.
   decreases count
 
   spec typed = start.unread.typed

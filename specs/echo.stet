@@ -3,11 +3,15 @@
 import unicode
 import ./columns { last_shown, last_start, span, width_of, widths_of }
 
+// The most that one byte of text can send. That's when it completes a character of four bytes, and
+// first rubs out the three that were shown as strays.
+pub const longest_echo = 13
+
 // The echo of the last character of `text`, in a line that starts at `column`, and whose first
 // `shown` bytes are on the screen.
 pub spec fn last_echo(text: [u8], column: Int, shown: Int) -> [u8] {
   require 0 <= shown < text.size
-  claim 1 <= result.size <= if shown <= last_start(text) { 8 } else { 13 }
+  claim 1 <= result.size <= if shown <= last_start(text) { 8 } else { longest_echo }
 
   key = text[text.size - 1]
   start = last_start(text)

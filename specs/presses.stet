@@ -1,5 +1,7 @@
 // Lemmas behind the claims on `press`. They keep its proof short enough for a caller's release.
 
+import ./echo { longest_echo }
+import ./sequences { command_of }
 import ./state { State }
 
 // What every real console satisfies.
@@ -13,16 +15,17 @@ pub spec fn is_sound(start: State) -> Bool {
 }
 
 // The console that a key acts on, once any strays have been shown.
-spec fn ready_for(start: State, key: u8) -> State {
+spec fn with_strays_before(start: State, key: u8) -> State {
   gives_up = start.unshown > 0 and not start.continues_character(key)
   if gives_up { start.after_giving_up(key) } else { start }
 }
 
-proof fn key_acts_once_ready(start: State, key: u8) {
+proof fn key_acts_after_strays(start: State, key: u8) {
   require is_sound(start)
   claim start.outcome(key) == :full(:output)
-    or (start.outcome(key) == ready_for(start, key).ready_outcome(key)
-      and start.after_handling(key) == ready_for(start, key).after_acting(key))
+    or (start.outcome(key) == with_strays_before(start, key).outcome_ignoring_strays(key)
+      and start.after_strays_and_action(key)
+        == with_strays_before(start, key).after_action_or_refusal(key))
 }
 
 pub proof fn only_enter_is_remembered(start: State, key: u8) {
@@ -32,7 +35,7 @@ pub proof fn only_enter_is_remembered(start: State, key: u8) {
   claim start.after_key(key).last_line
     == if enters and start.half_typed().size > 0 { start.half_typed() } else { start.last_line }
 
-  key_acts_once_ready(start, key)
+  key_acts_after_strays(start, key)
 }
 
 pub proof fn drained_output_has_room(start: State, key: u8) {
@@ -45,8 +48,8 @@ pub proof fn drained_output_has_room(start: State, key: u8) {
 proof fn room_is_enough(start: State, key: u8) {
   require is_sound(start)
 
-  spec size = if start.draws_nothing(key) { 13 } else { 32 * start.line_capacity + 13 }
-  claim if start.output_room() >= size { start.ready_outcome(key) != :full(:output) }
+  spec size = longest_echo + if start.draws_nothing(key) { 0 } else { 32 * start.line_capacity }
+  claim if start.output_room() >= size { start.outcome_ignoring_strays(key) != :full(:output) }
 }
 
 pub proof fn erase_cuts_line(start: State, key: u8) {
@@ -54,13 +57,16 @@ pub proof fn erase_cuts_line(start: State, key: u8) {
 
   spec end = start.after_key(key)
   spec has_text = if key == 0x15 { start.half_typed().size > 0 } else { start.cursor() > 0 }
+
+  // Forward Delete erases ahead of the cursor, so it may find nothing though there's text behind.
+  spec erases_ahead = command_of(start.sequence, key) == :erase_ahead
   claim if start.mode is :cooked and start.is_erase(key) and start.outcome(key) is :accepted {
     end.unread.finished == start.unread.finished
       and end.is_cut_from(start)
-      and (key == '~' or not has_text or end.half_typed().size < start.half_typed().size)
+      and (erases_ahead or not has_text or end.half_typed().size < start.half_typed().size)
   }
 
-  key_acts_once_ready(start, key)
+  key_acts_after_strays(start, key)
 }
 
 pub proof fn text_goes_in_at_cursor(start: State, key: u8) {
@@ -74,7 +80,7 @@ pub proof fn text_goes_in_at_cursor(start: State, key: u8) {
       and end.after_cursor == start.after_cursor
   }
 
-  key_acts_once_ready(start, key)
+  key_acts_after_strays(start, key)
 }
 
 pub proof fn other_keys_keep_input(start: State, key: u8) {
@@ -97,7 +103,7 @@ pub proof fn other_keys_keep_input(start: State, key: u8) {
     }
   }
 
-  key_acts_once_ready(start, key)
+  key_acts_after_strays(start, key)
 }
 
 // A CR makes no difference to any key but its LF.
@@ -105,7 +111,8 @@ pub proof fn cr_bears_only_on_lf(start: State, key: u8) {
   spec plain = State { ..start, is_after_cr: false }
   claim start.ends_enter(key) or plain.outcome(key) == start.outcome(key)
   claim start.ends_enter(key)
-    or plain.after_handling(key) == State { ..start.after_handling(key), is_after_cr: false }
+    or plain.after_strays_and_action(key)
+      == State { ..start.after_strays_and_action(key), is_after_cr: false }
 
   acting_ignores_cr(start, key)
   acting_ignores_cr(start.after_giving_up(key), key)
@@ -114,7 +121,9 @@ pub proof fn cr_bears_only_on_lf(start: State, key: u8) {
 
 proof fn acting_ignores_cr(start: State, key: u8) {
   spec plain = State { ..start, is_after_cr: false }
-  claim start.ends_enter(key) or plain.ready_outcome(key) == start.ready_outcome(key)
   claim start.ends_enter(key)
-    or plain.after_acting(key) == State { ..start.after_acting(key), is_after_cr: false }
+    or plain.outcome_ignoring_strays(key) == start.outcome_ignoring_strays(key)
+  claim start.ends_enter(key)
+    or plain.after_action_or_refusal(key)
+      == State { ..start.after_action_or_refusal(key), is_after_cr: false }
 }

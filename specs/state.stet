@@ -1,4 +1,7 @@
-// What each call does to a console, with no buffers or shortcuts. Only claims use this.
+// What each call does to a console, with no buffers or shortcuts. Only claims use this. The
+// steps that a key passes through are in key_steps.stet, and the edits that they lead to are here.
+
+part key_steps
 
 import ../keys { Extent, Motion }
 import ../taxitty { Buffer, Interrupt, Job, Mode, Outcome, Reading, Signal }
@@ -7,8 +10,8 @@ import ./columns {
 }
 import ./controls { ready_size }
 import ./echo {
-  clean_echo, clearing, column_after, last_echo, move_room, moving, redraw_room, redrawing,
-  repeated, retyping, rub_outs, with_returns,
+  clean_echo, clearing, column_after, last_echo, longest_echo, move_room, moving, redraw_room,
+  redrawing, repeated, retyping, rub_outs, with_returns,
 }
 import ./sequences { command_of, extended }
 import ./unread { Unread }
@@ -282,51 +285,6 @@ pub spec fn State.is_cut_from(self, earlier: State) -> Bool {
     and line == old_line[..@cursor()] + old_line[@cursor() + old_line.size - line.size..]
 }
 
-// Whether a key is the second half of an Enter.
-pub spec fn State.ends_enter(self, key: u8) -> Bool { key == '\n' and @is_after_cr }
-
-spec fn State.is_mid_character(self, key: u8) -> Bool {
-  @unshown > 0 and @mode is :cooked and not @ends_enter(key)
-}
-
-// What becomes of a key. One that doesn't carry on a character gives that up first.
-pub spec fn State.outcome(self, key: u8) -> Outcome {
-  if not @is_mid_character(key) { return @ready_outcome(key) }
-  size = 13 + @unshown + if @after_cursor == 0 { 0 } else { 8 * @unshown + 16 * @after_cursor }
-  if @output_room() < size and signal_of(key, @mode) is none { return :full(:output) }
-  if @continues_character(key) { return @text_outcome(key) }
-  @after_giving_up(key).ready_outcome(key)
-}
-
-pub spec fn State.ready_outcome(self, key: u8) -> Outcome {
-  if @ends_enter(key) { return :accepted }
-  if signal_of(key, @mode) is some(signal) {
-    is_echo_lost = @mode is :cooked and @output_room() + @overdraft < 0
-    return :interrupted(Interrupt { job: @foreground, signal, is_echo_lost })
-  }
-
-  if @mode is :raw(_) { return @if_input_holds(1) }
-
-  // Every key needs room for the longest echo that a byte of text can have.
-  if @output_room() < 13 { return :full(:output) }
-  if @is_in_sequence(key) {
-    return match command_of(@sequence, key) {
-      some(:move(motion)) => @if_output_holds(@room_to_move(motion))
-      some(:erase_ahead) => @if_output_holds(@room_to_cut(@shown_cursor(), @destination(:right)))
-      _ if @is_recall(key) => @recall_outcome()
-      else => :accepted
-    }
-  }
-
-  if extent_of(key) is some(extent) { return @if_output_holds(@room_to_erase(extent)) }
-  if key is '\r' | '\n' | 0x04 {
-    if @unread.room() < 1 { return :full(:input) }
-    return if @after_cursor == 0 { :accepted } else { @if_output_holds(@room_to_move(:end) + 13) }
-  }
-
-  @text_outcome(key)
-}
-
 pub spec fn State.text_outcome(self, key: u8) -> Outcome {
   if @refusal is some((buffer, _)) and key is 0x80..=0xbf { return :full(buffer) }
 
@@ -348,69 +306,6 @@ spec fn announced_size(key: u8) -> Int {
 
 spec fn State.if_input_holds(self, size: Int) -> Outcome {
   if @unread.room() >= size { :accepted } else { :full(:input) }
-}
-
-pub spec fn State.after_key(self, key: u8) -> State {
-  claim result.mode == @mode and result.foreground == @foreground
-
-  is_cr = key == '\r' and @mode is :cooked
-  is_after_cr = if @outcome(key) is :full(_) { @is_after_cr } else { is_cr }
-  is_followed = @mode is :cooked and @outcome(key) != :full(:output)
-  sequence = if is_followed { extended(@sequence, key) } else { @sequence }
-  State { ..@after_handling(key), is_after_cr, refusal: @refusal_after(key), sequence }
-}
-
-spec fn State.refusal_after(self, key: u8) -> (Buffer, Int)? {
-  :full(buffer) = @outcome(key) else return none
-  if buffer is :output { return @refusal }
-  due = if @refusal is some((_, left)) and key is 0x80..=0xbf { left } else { announced_size(key) }
-  if @mode is :cooked and due > 1 { (buffer, due - 1) } else { none }
-}
-
-// All that a key does, apart from how it bears on the next one.
-pub spec fn State.after_handling(self, key: u8) -> State {
-  claim result.mode == @mode and result.foreground == @foreground and result.refusal == @refusal
-  claim result.sequence == @sequence and result.is_after_cr == @is_after_cr
-
-  if not @is_mid_character(key) { return @after_acting(key) }
-  if @outcome(key) == :full(:output) { return self }
-  if @continues_character(key) { return @after_acting(key) }
-  @after_giving_up(key).after_acting(key)
-}
-
-pub spec fn State.after_acting(self, key: u8) -> State {
-  match @ready_outcome(key) {
-    :accepted => @after_accepting(key)
-    :interrupted(_) => @after_interrupt(key)
-    :full(:output) => self
-    :full(_) => if @mode is :cooked { State { ..self, output: @output + [0x07] } } else { self }
-  }
-}
-
-spec fn State.after_accepting(self, key: u8) -> State {
-  if @ends_enter(key) { return self }
-  if @mode is :raw(_) { return State { ..self, unread: @unread.after_typing([key]) } }
-  if @is_in_sequence(key) {
-    return match command_of(@sequence, key) {
-      some(:move(motion)) => @after_moving(motion)
-      some(:erase_ahead) => @after_cutting(@shown_cursor(), @destination(:right))
-      _ if @is_recall(key) => @after_recalling()
-      some(:recall | :unknown) => State { ..self, output: @output + [0x07] }
-      none => self
-    }
-  }
-
-  if extent_of(key) is some(extent) { return @after_erasing(extent) }
-  match key {
-    '\r' | '\n' => {
-      unread = @unread.after_typing(['\n']).after_finishing()
-      last_line = if @half_typed().size > 0 { @half_typed() } else { @last_line }
-      output = @at_end().output + ['\r', '\n']
-      State { ..@at_end(), unread, start_column: 0, output, last_line }
-    }
-    0x04 => State { ..@at_end(), unread: @unread.after_finishing(), start_column: @end_column() }
-    else => @after_text_key(key)
-  }
 }
 
 pub spec fn State.after_text_key(self, key: u8) -> State {
@@ -460,7 +355,7 @@ spec fn State.redraw_start(self) -> Int {
 }
 
 pub spec fn State.room_to_insert(self) -> Int {
-  redraw_room(@half_typed(), @start_column, @redraw_start(), @cursor()) + 13
+  redraw_room(@half_typed(), @start_column, @redraw_start(), @cursor()) + longest_echo
 }
 
 pub spec fn State.after_inserting(self, key: u8) -> State {
