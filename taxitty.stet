@@ -2,8 +2,14 @@
 //
 // Make one Tty for each console. It does no input or output and never waits: you pass it keys and
 // the simulated time, and it tells you what became of them.
+//
+// This file has the public types, the Tty, and the calls that set its mode and its job. The other
+// calls are in its parts: `press` and `press_all` in tty/pressing.stet, `write` and `take_output`
+// in tty/writing.stet, and `read` and `cancel_read` in tty/reading.stet.
 
 pub module
+
+part tty/pressing, tty/shortcuts, tty/editing, tty/characters, tty/writing, tty/reading
 
 // A panic would stop every console in the office, so each index and sum has to be proved safe.
 must only panic explicitly
@@ -362,912 +368,4 @@ pub fn Tty.cursor(self) -> Size {
   claim result == @state().cursor() and result <= @half_typed().size
 
   @half_typed().size - @after_cursor
-}
-
-// Handles one byte from the keyboard.
-pub inline fn Tty.press(edit self, key: u8) -> Outcome {
-  // An interrupt key always signals, however full the buffers are, and no other key does.
-  claim (result is :interrupted(_))
-    == (key is 0x03 | 0x1c | 0x1a and not (old @mode is :raw(raw) and raw.passes_interrupts))
-
-  claim if result is :interrupted(sent) { sent.job == old @foreground and @pending().size == 0 }
-  claim if result is :full(_) { @pending() == (old self).pending() }
-  claim if result is not :interrupted(_) { @state().deadline == (old @state()).deadline }
-
-  // An accepted key goes in at the cursor, or in raw mode behind all the others. Only cooked mode's
-  // own keys do anything else, and the LF of an Enter is one of those even if the mode has changed.
-  spec before = (old self).pending()
-  spec start = old @state()
-  claim if result is :accepted {
-    match key {
-      '\n' if (old @state()).is_after_cr => @pending() == before
-      _ if old @mode is :raw(_) => @pending() == before + [key]
-      '\r' | '\n' => @pending() == before + ['\n']
-      0x04 => @pending() == before
-      _ if start.is_erase(key) =>
-        @input.unread().finished == start.unread.finished and @state().is_cut_from(start)
-      _ if start.is_recall(key) => @input.unread().finished == start.unread.finished
-        and @half_typed() == start.last_line
-        and @cursor() == start.last_line.size
-      _ if start.is_in_sequence(key) => @pending() == before
-      else => @input.unread().finished == start.unread.finished
-        and @half_typed() == start.line_with([key])
-        and @cursor() == start.cursor() + 1
-    }
-  }
-
-  // Only an Enter that passes on some text in cooked mode changes what Up brings back.
-  spec enters_text = key is '\r' | '\n' and result is :accepted and start.half_typed().size > 0
-  claim @state().last_line == if enters_text { start.half_typed() } else { start.last_line }
-
-  // A full line never holds up a sequence. Nor does a full input, unless Up's line and its newline
-  // don't fit behind the unread lines. A full output changes nothing.
-  claim if start.is_in_sequence(key) {
-    if start.is_recall(key) and start.unread.with_typed([]).room() <= start.last_line.size {
-      result is :full(:input | :output)
-    } else {
-      result is :accepted | :full(:output)
-    }
-  }
-
-  claim if result == :full(:output) { @state() == start }
-
-  // Nobody gets stuck. Once the output has been collected, it has room for any key, and a line
-  // that's been started can be entered or erased.
-  claim if (old @state()).output.size == 0 { result != :full(:output) }
-  claim if key is '\r' | '\n' | 0x04 | 0x08 | 0x7f | 0x17 | 0x15 and (old @half_typed()).size > 0 {
-    is_nothing_behind = key is 0x08 | 0x7f | 0x17 and start.cursor() == 0
-    result == :full(:output)
-      or (result is :accepted
-        and (is_nothing_behind or @half_typed().size < start.half_typed().size))
-  }
-
-  // What's typed in raw mode, such as a card's number, is never shown.
-  claim if old @mode is :raw(_) { @state().output == (old @state()).output }
-
-  // This gives the exact rules for refusing a key, echoing it and erasing.
-  claim result == (old @state()).outcome(key) and @state() == (old @state()).after_key(key)
-  claim never allocates
-  claim never panics except [row_is_too_long]
-  claim terminates
-
-  // Without these, the search is too long for a caller's release to be sure of it.
-  proof {
-    presses.only_enter_is_remembered(@state(), key)
-    presses.drained_output_has_room(@state(), key)
-    presses.other_keys_keep_input(@state(), key)
-    presses.erase_cuts_line(@state(), key)
-    presses.text_goes_in_at_cursor(@state(), key)
-  }
-
-  // An empty output has room for any of these echoes.
-  if @output.is_empty() and not @is_editing {
-    if key == 0x7f {
-      if @echo_mask != 0 and @input.pop_plain() {
-        proof @line.plain_erase_needs_no_record(old @input.unread().typed)
-        @output.hold(one_rub_out)
-        @forget_last_key()
-        return :accepted
-      }
-    } else if @input.allows_one() {
-      if keys.is_plain(key) {
-        @forget_last_key()
-        proof if @mode is :cooked { @line.plain_key_needs_no_record(@input.unread().typed, key) }
-        @input.push_allowed(key)
-        @output.hold(key & @echo_mask)
-        return :accepted
-      }
-
-      if key == '\t' and @echo_mask != 0 {
-        @forget_last_key()
-        @output.hold_spaces(@line.add_tab(@input.typed()))
-        @input.push_allowed(key)
-        return :accepted
-      }
-    }
-  }
-
-  if key >= 0x80 and @accept_high(key) { return :accepted }
-  @press_any(key)
-}
-
-// Accepts a byte of a character at the line's end, or returns false and does nothing.
-fn Tty.accept_high(edit self, key: u8) -> Bool {
-  proved require key >= 0x80
-  claim if result {
-    (old @state()).outcome(key) is :accepted and @state() == (old @state()).after_key(key)
-  } else {
-    @state() == old @state()
-  }
-
-  if @echo_mask == 0 or @is_mid_key() or @after_cursor > 0 or @sequence.is_started() {
-    return false
-  }
-
-  size = keys.character_size(key)
-  if @input.allowed() < size or @output.room() < @unshown + max_echo_size { return false }
-  arrived = @input.typed().last_items(@unshown)
-  is_part = if @unshown == 0 { size > 1 } else { keys.continues(arrived, key) }
-  if is_part { @add_to_character(key) }
-  is_part
-}
-
-// Whether the next byte may be the rest of an Enter, or of a character that was refused.
-inline fn Tty.is_mid_key(self) -> Bool { @is_after_cr or @bytes_to_refuse > 0 }
-
-// The shortcuts know nothing of the key before, or of the cursor.
-inline fn Tty.allows_shortcuts(self) -> Bool { not @is_editing and not @is_mid_key() }
-
-// For the shortcuts in `press`, doing this every time is faster than asking `is_mid_key`.
-inline fn Tty.forget_last_key(edit self) { (@is_after_cr, @bytes_to_refuse) = (false, 0) }
-
-// Whether a key carries on a character whose first byte was refused.
-fn Tty.is_rest_of_refused(self, key: u8) -> Bool { @bytes_to_refuse > 0 and key is 0x80..=0xbf }
-
-// Handles any key, in any state. The shortcuts above only do what this would.
-fn Tty.press_any(edit self, key: u8) -> Outcome {
-  claim result == (old @state()).outcome(key) and @state() == (old @state()).after_key(key)
-
-  // This keeps the search short enough for a caller's release.
-  proof presses.cr_bears_only_on_lf(@state(), key)
-  follows_cr = replace(edit @is_after_cr, false)
-  outcome: Outcome = if key == '\n' and follows_cr { :accepted } else { @press_in_mode(key) }
-
-  // A refused key doesn't part a CR from its LF, and a full output changes nothing at all.
-  if outcome is :full(buffer) {
-    @is_after_cr = follows_cr
-    if buffer is not :output and @mode is :cooked {
-      size = if @is_rest_of_refused(key) { @bytes_to_refuse } else { keys.character_size(key) }
-      (@bytes_to_refuse, @refused_by) = (size - 1, buffer)
-    }
-  } else {
-    (@is_after_cr, @bytes_to_refuse) = (key == '\r' and @mode is :cooked, 0)
-  }
-
-  if (@is_editing or key == 0x1b) and @mode is :cooked and outcome != :full(:output) {
-    @sequence.follow(key)
-    @is_editing = @sequence.is_started() or @after_cursor > 0 or @unshown > 0
-  }
-
-  outcome
-}
-
-fn Tty.press_in_mode(edit self, key: u8) -> Outcome {
-  proved require not @is_after_cr
-  claim result == (old @state()).outcome(key)
-    and @state() == (old @state()).after_strays_and_action(key)
-  claim if key == '\r' and result is not :full(_) { @half_typed().size == 0 }
-
-  match @mode {
-    :cooked if @unshown > 0 => @press_mid_character(key)
-    :cooked => @press_cooked(key)
-    :raw(raw) => @press_raw(key, raw)
-  }
-}
-
-// Presses keys in order, until one is refused or interrupts. Returns none if all were accepted.
-// It has the same effect as calling `press` on each, but copies plain text a block at a time.
-pub fn Tty.press_all(edit self, batch: [u8]) -> Stop? {
-  claim if result is some(stop) and stop.outcome is :interrupted(sent) {
-    sent.job == old @foreground
-  }
-
-  // The keys up to the stop do just what they would one at a time.
-  spec start = old @state()
-  claim if result is some(stop) {
-    stop.at < batch.size
-      and stop.outcome is not :accepted
-      and accepts(start, batch, stop.at)
-      and stop.outcome == after_keys(start, batch, stop.at).outcome(batch[stop.at])
-      and @state() == after_keys(start, batch, stop.at + 1)
-  } else {
-    leads_to(start, batch, batch.size, @state())
-  }
-
-  // It never goes past an interrupt key, and signals if it stops at one.
-  claim every at in 0..(result?.at else batch.size) { signal_of(batch[at], start.mode) is none }
-  claim if result is some(stop) {
-    (stop.outcome is :interrupted(_)) == (signal_of(batch[stop.at], start.mode) is not none)
-  }
-
-  // Pasted text with no editing keys arrives once and in order, as far as it fits.
-  claim if (every key in batch { is_passed_on(key, start) })
-      and not (result is some(stop) and stop.outcome is :interrupted(_)) {
-    @pending()
-      == (old self).pending() + without_late_lf(batch[..(result?.at else batch.size)], start)
-  }
-
-  claim never allocates
-  claim never panics except [row_is_too_long]
-  claim terminates
-
-  var at = 0
-  while at < batch.size {
-    invariant leads_to(start, batch, at, @state())
-
-    count = if not @allows_shortcuts() {
-      0
-    } else if @mode is :raw(raw) {
-      @accept_raw(batch[at..], raw)
-    } else {
-      @accept_cooked(batch[at..])
-    }
-
-    proof batches.runs_join(start, batch, at, count)
-    at += count
-    if at == batch.size { break }
-    proof batches.text_arrives_in_order(start, batch, at)
-    outcome = @press_any(batch[at])
-    if outcome is not :accepted { return Stop { at, outcome } }
-    at += 1
-  }
-
-  proof batches.text_arrives_in_order(start, batch, at)
-  none
-}
-
-// Accepts the bytes at the start of `batch` that fit and don't interrupt, and returns how many.
-fn Tty.accept_raw(edit self, batch: [u8], raw: Raw) -> Size {
-  proved require @mode == :raw(raw), not @is_mid_key()
-  claim leads_to(old @state(), batch, result, @state())
-
-  fits = batch.first_items(@input.room())
-  count = if raw.passes_interrupts { fits.size } else { fits.find_in_or_end(keys.signals) }
-  proof batches.raw_run_is_copied(@state(), batch, count)
-  @input.extend(fits[..count])
-  count
-}
-
-// Accepts the common keys at the start of `batch`, while they're sure to fit, and returns how many.
-fn Tty.accept_cooked(edit self, batch: [u8]) -> Size {
-  proved require @mode is :cooked, @allows_shortcuts()
-  claim leads_to(old @state(), batch, result, @state())
-
-  var at: Size = 0
-  while at < batch.size and @input.allows_one() {
-    invariant leads_to(old @state(), batch, at, @state()) and @allows_shortcuts()
-
-    // This is room for a block, and then for any one key.
-    if @output.room() < block_size + max_echo_size { break }
-    if at + block_size < batch.size and @input.allowed() > block_size {
-      block = batch[at..at + block_size]
-      count = keys.plain_count(block)
-      proof @line.plain_keys_need_no_record(@input.unread().typed, block[..count])
-      proof batches.plain_run_is_copied(@state(), batch[at..], count)
-      proof batches.runs_join(old @state(), batch, at, count)
-      prove batch[at..][..count] == block[..count]
-      @input.push_block(block, count)
-      @output.push_block(block, count)
-      at += count
-      prove leads_to(old @state(), batch, at, @state())
-    }
-
-    if @accept_common(batch[at]) {
-      at += 1
-    } else {
-      size = @accept_character(batch[at..])
-      if size == 0 { break }
-      proof batches.runs_join(old @state(), batch, at, size)
-      at += size
-    }
-  }
-
-  at
-}
-
-// Accepts the character of several bytes that `batch` starts with and returns its size, or else 0.
-fn Tty.accept_character(edit self, batch: [u8]) -> Size {
-  proved require @mode is :cooked, @allows_shortcuts()
-  claim result <= batch.size
-  claim leads_to(old @state(), batch, result, @state())
-
-  (_, size) = batch.decode_char(0) else return 0
-  if size == 1 or @input.allowed() < size or @output.room() < max_echo_size + 3 { return 0 }
-  proof batches.character_is_sent_whole(@state(), batch, size)
-  start = @input.typed_size()
-  @input.extend(batch[..size])
-  text = @input.typed()
-  @line.measure(text[..text.size - 1], start)
-  @line.echo(text, start, edit @output)
-  size
-}
-
-// Accepts a common key in cooked mode, or returns false and does nothing.
-inline fn Tty.accept_common(edit self, key: u8) -> Bool {
-  require @input.allows_one()
-  proved require @mode is :cooked, @allows_shortcuts()
-  proved require @output.room() >= max_echo_size
-  claim if result {
-    (old @state()).outcome(key) is :accepted and @state() == (old @state()).after_key(key)
-  } else {
-    @state() == old @state()
-  }
-
-  if key == 0x7f {
-    if not @input.pop_plain() { return false }
-    proof @line.plain_erase_needs_no_record(old @input.unread().typed)
-    @output.rub_out_one()
-  } else if key == '\t' {
-    @output.push_spaces(@line.add_tab(@input.typed()))
-    @input.push_allowed(key)
-  } else if keys.is_plain(key) {
-    proof @line.plain_key_needs_no_record(@input.unread().typed, key)
-    @input.push_allowed(key)
-    @output.push(key)
-  } else {
-    return false
-  }
-
-  true
-}
-
-fn Tty.press_raw(edit self, key: u8, raw: Raw) -> Outcome {
-  proved require @mode == :raw(raw), not @is_after_cr
-  claim result == (old @state()).outcome(key)
-    and @state() == (old @state()).after_strays_and_action(key)
-
-  if keys.action(key) is :signal(signal) and not raw.passes_interrupts {
-    return @interrupt(key, signal)
-  }
-
-  if @input.room() == 0 { return :full(:input) }
-  @input.push(key)
-  :accepted
-}
-
-// Handles the key after some unshown bytes. Unless it carries their character on, they're strays.
-fn Tty.press_mid_character(edit self, key: u8) -> Outcome {
-  proved require @mode is :cooked, not @is_after_cr, @unshown > 0
-  claim result == (old @state()).outcome(key)
-    and @state() == (old @state()).after_strays_and_action(key)
-
-  has_room = @output.room() >= @mid_character_size()
-  if not has_room and keys.action(key) is not :signal(_) { return :full(:output) }
-  if keys.continues(@unshown_bytes(), key) { return @insert(key) }
-
-  (count, size) = (@unshown, @output.size())
-  @give_up_character(key)
-  outcome = @press_cooked(key)
-
-  // A full output changes nothing, so the strays wait to be shown along with the key.
-  if outcome == :full(:output) {
-    @output.truncate(size)
-    (@unshown, @is_editing) = (count, true)
-  }
-
-  outcome
-}
-
-// The room that it takes to show those bytes, with the rest of the line and then any byte's echo.
-fn Tty.mid_character_size(self) -> Int {
-  redraw_size = if @after_cursor == 0 { 0 } else { (@unshown + 2 * @after_cursor) * tab_width }
-  @unshown + redraw_size + max_echo_size
-}
-
-fn Tty.unshown_bytes(self) -> [u8] {
-  claim result == @state().unshown_bytes()
-
-  @half_typed()[@cursor() - @unshown..@cursor()]
-}
-
-fn Tty.give_up_character(edit self, key: u8) {
-  proved require @unshown > 0
-  proved require key is 0x03 | 0x1c | 0x1a or @output.room() >= @mid_character_size()
-  claim @state() == (old @state()).after_giving_up(key)
-
-  @show_strays()
-
-  // Any other key draws the rest of the line itself, and there may not be room to do that twice.
-  if key == 0x1b or @starts_unshown(key) { @draw_from(@cursor()) }
-}
-
-// Inside the line, this covers what's after the cursor, which then has to be drawn again.
-fn Tty.show_strays(edit self) {
-  proved require @unshown > 0
-  claim @state() == (old @state()).with_strays_shown()
-
-  @output.repeat(placeholder, @unshown)
-  @unshown = 0
-}
-
-// Draws the line from `start` on over what's there, which is no wider, and backs up to the cursor.
-fn Tty.draw_from(edit self, start: Size) {
-  proved require @mode is :cooked, @unshown == 0, start <= @cursor()
-  proved require @output.room() >= 8 * (@cursor() - start) + 16 * @after_cursor
-
-  spec before = old @state()
-  spec drawn = echoes.redrawing(before.half_typed(), before.start_column, start, before.cursor())
-  claim @state() == State { ..before, output: before.output + drawn }
-
-  text = @input.typed()
-  cursor = @cursor()
-  @line.move(text, start, text.size, edit @output)
-  @line.move(text, text.size, cursor, edit @output)
-}
-
-fn Tty.press_cooked(edit self, key: u8) -> Outcome {
-  proved require @mode is :cooked, not @is_after_cr, @unshown == 0
-  claim result == (old @state()).outcome(key)
-    and @state() == (old @state()).after_strays_and_action(key)
-
-  has_room = @output.room() >= max_echo_size
-  is_usual = has_room and @input.allows_one() and @allows_shortcuts()
-  if is_usual and @accept_common(key) { return :accepted }
-  match keys.action(key) {
-    :signal(signal) => @interrupt(key, signal)
-    _ if not has_room => :full(:output)
-    _ if @sequence.takes(key) => :accepted
-    _ if @sequence.ended_by(key) is some(command) => @obey(command)
-    :insert => @insert(key)
-    :enter => @finish_line(has_newline: true)
-    :end_input => @finish_line(has_newline: false)
-    :erase(extent) => @erase(extent)
-  }
-}
-
-fn Tty.obey(edit self, command: Command) -> Outcome {
-  proved require @mode is :cooked, @is_editing, @output.room() >= max_echo_size, not @is_after_cr
-  proved require @unshown == 0
-
-  match command {
-    :move(motion) => @move(motion)
-    :erase_ahead => {
-      start = @shown_cursor()
-      @erase_between(start, @line.destination(@input.typed(), start, :right))
-    }
-    :recall if not @last_line.text().is_empty() => @recall()
-    :recall | :unknown => {
-      @output.ring_bell()
-      :accepted
-    }
-  }
-}
-
-// Takes the half-typed line off the screen, and types the last line in its place. Part of a booking
-// could pass for another, so it's refused unless all of it fits.
-fn Tty.recall(edit self) -> Outcome {
-  proved require @mode is :cooked, @output.room() >= max_echo_size, not @is_after_cr, @unshown == 0
-
-  spec before = old @state()
-  claim result == before.recall_outcome()
-  claim @state() == match result {
-    :accepted => before.after_recalling()
-    :full(:input) => State { ..before, output: before.output + [0x07] }
-    else => before
-  }
-
-  size = @last_line.text().size
-  if @room_for_text() + @input.typed_size() < size { return @refuse(:input) }
-  text = @input.typed()
-  cursor = @cursor()
-  if @output.room() < @line.clear_size(text, 0, cursor) + size * tab_width { return :full(:output) }
-  @line.clear(text, 0, cursor, edit @output)
-  @input.truncate(0)
-  @input.extend(@last_line.text())
-  @line.retype(@input.typed(), 0, size, edit @output)
-  @after_cursor = 0
-  :accepted
-}
-
-// An edit can leave the cursor inside a character. It's then shown at that character's end, and a
-// move or an erase starts from there.
-fn Tty.shown_cursor(self) -> Size {
-  proved require @mode is :cooked
-  claim result == @state().shown_cursor()
-
-  @line.boundary_from(@input.typed(), @cursor())
-}
-
-fn Tty.move(edit self, motion: Motion) -> Outcome {
-  proved require @mode is :cooked, @is_editing, @unshown == 0
-
-  spec start = old @state()
-  claim result == start.if_output_holds(start.room_to_move(motion))
-  claim @state() == if result is :accepted { start.after_moving(motion) } else { start }
-
-  text = @input.typed()
-  from = @shown_cursor()
-  to = @line.destination(text, from, motion)
-  if @output.room() < @line.move_size(text, from, to) { return :full(:output) }
-  @line.move(text, from, to, edit @output)
-  @after_cursor = text.size - to
-  :accepted
-}
-
-// This can't be refused, since it may use the output's reserve.
-fn Tty.move_to_end(edit self) {
-  proved require @unshown == 0
-  claim @state() == (old @state()).at_end()
-
-  if @after_cursor == 0 { return }
-  @line.move(@input.typed(), @shown_cursor(), @input.typed_size(), edit @output)
-  @after_cursor = 0
-}
-
-// How many more bytes of text the input has room for, apart from the newline.
-fn Tty.room_for_text(self) -> Int { @input.room() - 1 }
-
-fn Tty.room_in_line(self) -> Int { @line.capacity() - @input.typed_size() }
-
-fn Tty.insert(edit self, key: u8) -> Outcome {
-  require @mode is :cooked
-  proved require @output.room() >= max_echo_size, not @is_after_cr
-  proved require @unshown == 0 or @output.room() >= @mid_character_size()
-
-  spec before = old @state()
-  claim result == before.text_outcome(key)
-  claim @state() == match result {
-    :accepted => before.after_text_key(key)
-    :full(:output) => before
-    else => State { ..before, output: before.output + [0x07] }
-  }
-
-  // A character is kept or refused whole, so its first byte decides for all of them.
-  if @is_rest_of_refused(key) { return @refuse(@refused_by) }
-  size = keys.character_size(key)
-  if @room_in_line() < size { return @refuse(:line) }
-  if @room_for_text() < size { return @refuse(:input) }
-  if @unshown > 0 or @starts_unshown(key) {
-    @add_to_character(key)
-    return :accepted
-  }
-
-  if @after_cursor > 0 { return @insert_within(key) }
-  @input.push(key)
-  @line.echo(@input.typed(), @input.typed_size() - 1, edit @output)
-  :accepted
-}
-
-// Whether a key starts a character that needn't be shown yet, as it leaves the rest as it looks.
-fn Tty.starts_unshown(self, key: u8) -> Bool {
-  claim result == @state().starts_unshown(key)
-
-  keys.character_size(key) > 1 and not may_join(@half_typed()[@cursor()..])
-}
-
-// Adds a byte to a character of several, and shows that once it's whole.
-inline fn Tty.add_to_character(edit self, key: u8) {
-  proved require @mode is :cooked, not @is_after_cr, @room_in_line() > 0, @room_for_text() > 0
-  proved require @output.room() >= if @unshown == 0 { max_echo_size } else { @mid_character_size() }
-  claim @state() == (old @state()).with_character_byte(key)
-
-  count = @unshown
-  start = @input.typed_size() - @after_cursor - count
-  is_last = count > 0 and count + 1 >= keys.character_size(@input.typed()[start])
-  @unshown = 0
-  if @after_cursor == 0 {
-    @input.push(key)
-    text = @input.typed()
-    if is_last { @line.echo(text, start, edit @output) } else { @line.measure_last(text) }
-  } else {
-    @insert_unseen([key], @line.boundary_before(@input.typed(), @cursor()))
-    if is_last { @draw_from(start) }
-  }
-
-  if not is_last { @unshown = count + 1 }
-  @is_editing = @sequence.is_started() or @after_cursor > 0 or @unshown > 0
-}
-
-// Puts bytes in at the cursor with no echo, and measures the line again from `start` on.
-fn Tty.insert_unseen(edit self, run: [u8], start: Size) {
-  proved require @mode is :cooked, not @is_after_cr
-  proved require run.size <= @room_in_line(), run.size <= @room_for_text()
-  proved require start <= @cursor(), @line.can_cut(@input.typed(), start)
-  claim @state() == (old @state()).with_line((old @state()).line_with(run))
-
-  cursor = @cursor()
-  @line.cut(@input.typed(), start)
-  @input.insert(cursor, run)
-  prove @input.unread().typed[..start] == (old @input.unread().typed)[..start]
-  @line.measure(@input.typed(), start)
-}
-
-// Takes the unshown bytes out, which leaves the line that's on the screen.
-fn Tty.remove_unshown(edit self) {
-  proved require @mode is :cooked
-  claim @state() == State { ..(old @state()).with_line((old @state()).shown_line()), unshown: 0 }
-
-  cursor = @cursor()
-  @line.cut(@input.typed(), 0)
-  @input.remove(cursor - @unshown, cursor)
-  @line.measure(@input.typed(), 0)
-  @unshown = 0
-}
-
-// A byte can join or split the character that it lands in, and move each later tab. So all of that
-// is taken off the screen, and typed again.
-fn Tty.insert_within(edit self, key: u8) -> Outcome {
-  proved require @mode is :cooked, @after_cursor > 0, @room_in_line() > 0, @room_for_text() > 0
-  proved require @unshown == 0
-
-  spec before = old @state()
-  claim result == before.if_output_holds(before.room_to_insert())
-  claim @state() == if result is :accepted { before.after_inserting(key) } else { before }
-
-  text = @input.typed()
-  cursor = @cursor()
-  start = @line.boundary_before(text, cursor)
-  if @output.room() < @line.redraw_size(text, start, cursor) + max_echo_size {
-    return :full(:output)
-  }
-
-  @line.clear(text, start, cursor, edit @output)
-  @input.insert(cursor, [key])
-  prove @input.unread().typed[..start] == before.unread.typed[..start]
-  @line.retype(@input.typed(), start, cursor + 1, edit @output)
-  :accepted
-}
-
-fn Tty.erase(edit self, extent: Extent) -> Outcome {
-  proved require @mode is :cooked, @output.room() >= 0, @unshown == 0
-
-  spec before = old @state()
-  claim result == before.if_output_holds(before.room_to_erase(extent))
-  claim @state() == if result is :accepted { before.after_erasing(extent) } else { before }
-
-  text = @input.typed()
-  if @after_cursor > 0 {
-    cursor = @shown_cursor()
-    end = if extent is :line { text.size } else { cursor }
-    return @erase_between(@line.start_of(text, cursor, extent), end)
-  }
-
-  start = @line.start_of(text, text.size, extent)
-  width = @line.width_from(text, start)
-  if @output.room() < width * rub_out_size { return :full(:output) }
-  @line.erase(text, start, width, edit @output)
-  @input.truncate(start)
-  :accepted
-}
-
-// Erases whole characters beside or around the cursor, and types the rest of the line again.
-fn Tty.erase_between(edit self, start: Size, end: Size) -> Outcome {
-  proved require @mode is :cooked, @is_editing, @output.room() >= 0, @unshown == 0
-  proved require start <= @state().shown_cursor() <= end <= @input.typed_size()
-  proved require start == end or @line.can_cut(@input.typed(), start)
-
-  spec before = old @state()
-  claim result == before.if_output_holds(before.room_to_cut(start, end))
-  claim @state() == if result is :accepted { before.after_cutting(start, end) } else { before }
-
-  if start < end {
-    text = @input.typed()
-    cursor = @shown_cursor()
-    if @output.room() < @line.redraw_size(text, start, cursor) { return :full(:output) }
-    @line.clear(text, start, cursor, edit @output)
-    @input.remove(start, end)
-    prove @input.unread().typed[..start] == before.unread.typed[..start]
-    @line.retype(@input.typed(), start, start, edit @output)
-  }
-
-  @after_cursor = @input.typed_size() - start
-  :accepted
-}
-
-fn Tty.finish_line(edit self, has_newline: Bool) -> Outcome {
-  proved require @mode is :cooked, @unshown == 0
-  proved require @output.room() >= max_echo_size
-
-  if @input.room() == 0 { return @refuse(:input) }
-  if @after_cursor > 0 {
-    size = @line.move_size(@input.typed(), @shown_cursor(), @input.typed_size())
-    if @output.room() < size + max_echo_size { return :full(:output) }
-    @move_to_end()
-  }
-
-  if has_newline {
-    @last_line.remember(@input.typed())
-    @input.push('\n')
-    @output.new_row()
-    @line.restart()
-  } else {
-    @line.forget(@input.typed())
-  }
-
-  @input.finish_line()
-  :accepted
-}
-
-fn Tty.interrupt(edit self, key: u8, signal: Signal) -> Outcome {
-  proved require key is 0x03 | 0x1c | 0x1a, @unshown == 0
-
-  // The room for the echo can only have been used if the cursor is at the line's end already.
-  is_echo_lost = @mode is :cooked and @output.room() + @overdraft < 0
-  if is_echo_lost {
-    @line.forget(@input.typed())
-  } else if @mode is :cooked {
-    @move_to_end()
-    @output.show_interrupt(key)
-    @line.restart()
-  }
-
-  @input.clear()
-  @unfinished.forget()
-  @overdraft = 0
-  @cancel_read()
-  :interrupted(Interrupt { job: @foreground, signal, is_echo_lost })
-}
-
-// Tells both the typist and the caller that a key didn't fit.
-fn Tty.refuse(edit self, buffer: Buffer) -> Outcome {
-  proved require @output.room() >= max_echo_size
-
-  @output.ring_bell()
-  :full(buffer)
-}
-
-// Sends a job's text, such as a prompt, to the screen. Each newline becomes CR LF. A half-typed
-// line is moved to the end of the text, so that it stays in one piece, and the cursor keeps its
-// place in it. Text that doesn't fit is cut between rows, unless a row has more than 1,000 bytes. A
-// sequence such as ESC [32m takes no columns. If the text ends inside one, that part counts as
-// taken, and waits for the next write. An interrupt or a change of foreground drops it.
-pub fn Tty.write(edit self, text: Str) -> Written {
-  // The screen is sent just the part of the text that the caller is told of.
-  claim match result {
-    :all => @state() == (old @state()).after_write(text)
-    :full(count) =>
-      count < text.size and @state() == (old @state()).after_write(text.bytes[..count])
-  }
-
-  // Text is only refused if there's no room for it, and a drained output always takes some.
-  claim if with_returns(text).size <= (old @state()).room_to_write() { result is :all }
-  claim if result is :full(count) {
-    no_more_rows_fit(text, count, (old @state()).room_to_write())
-  }
-
-  claim if (old @state()).output.size == 0 { result != :full(0) }
-  claim if (old @state()).output.size == 0 and text.size <= 500 { result is :all }
-
-  // The caller can always slice off the rest.
-  claim if result is :full(count) { text.bytes.is_boundary(count) }
-
-  // Nothing that's typed can land inside a row of up to 1,000 bytes, since one is never cut.
-  claim if result is :full(count) and count > 0 and text[count - 1] != '\n' {
-    text.size > 1000 and every at in 0..max(count, 1001) { text[at] != '\n' }
-  }
-
-  claim never allocates
-  claim never panics except [row_is_too_long]
-  claim terminates
-
-  // A character that's still arriving is set aside while the line is moved.
-  var aside = [u8(0); 3]
-  count = @unshown
-  if count > 0 {
-    aside[..count].copy_from(@unshown_bytes())
-    @remove_unshown()
-  }
-
-  // A drained output lends the room for an unfinished sequence, so that it takes as much text.
-  waiting = @unfinished.text().size
-  lent = if @output.size() == 0 { waiting } else { 0 }
-  room = @output.room() + lent - waiting - count - @line.redraw_size(@half_typed(), 0, @cursor())
-  prove room == (old @state()).room_to_write()
-  proof echoes.returns_at_most_double(text)
-  part = next_piece(text, room)
-  if not part.is_empty() { @send(part, lent) }
-
-  if count > 0 {
-    @insert_unseen(aside[..count], 0)
-    (@unshown, @is_editing) = (count, true)
-  }
-
-  if part.size == text.size { :all } else { :full(part.size) }
-}
-
-// Sends what was unfinished and then `text`, apart from what's unfinished now.
-inline fn Tty.send(edit self, text: [u8], lent: Size) {
-  proved require text.size > 0, with_returns(text).size <= @state().room_to_write()
-  proved require lent == @state().room_to_lend(), @unshown == 0
-  claim @state() == (old @state()).after_write(text)
-
-  size = @unfinished.ready_size(text)
-  if size > 0 {
-    lead = @unfinished.text().first_items(size)
-    message = text[..size - lead.size]
-    proof echoes.returns_add_up(text, message.size, text.size)
-    prove lead + message == (@unfinished.text() + text)[..size]
-    typed = if @mode is :cooked { @input.typed() } else { [] }
-    @line.redraw_after(typed, @cursor(), lead, message, edit @output)
-  }
-
-  @unfinished.keep_rest(text, size)
-  @overdraft = lent
-}
-
-// Moves the oldest bytes that are waiting for the screen to `into`, and returns how many.
-pub inline fn Tty.take_output(edit self, edit into: [u8]) -> Size {
-  // The screen gets the oldest bytes, as many as fit, and just those are removed.
-  spec waiting = (old @state()).output
-  claim result == min(waiting.size, into.size) and into == waiting[..result] + (old into)[result..]
-  claim @state() == (old @state()).after_collecting(into.size)
-  claim never allocates
-  claim never panics
-  claim terminates
-
-  @output.drain(edit into)
-}
-
-// Moves input to a job's buffer, if any is ready. A read gets at most one line, and what doesn't
-// fit is kept for the next. After `:waiting`, the next call carries on with the same read.
-pub inline fn Tty.read(edit self, job: Job, edit into: [u8], now: Moment) -> Reading {
-  require into.size > 0
-  claim (result is :background) == (job != old @foreground)
-  claim if result is :background { identical(self, old self) and into == old into }
-
-  // The reader gets the oldest bytes, and they're gone from the console.
-  claim if result is :bytes(count) {
-    0 < count <= into.size
-      and into[..count] + @pending() == (old self).pending()
-      and into[count..] == (old into)[count..]
-  } else {
-    @pending() == (old self).pending() and into == old into
-  }
-
-  // No job gets any of a half-typed line, and none is told to wait for a time that has come.
-  claim @half_typed() == old @half_typed()
-  claim if result is :waiting(some(deadline)) { now < deadline }
-
-  // This says exactly when a read waits, where a line ends and when the time is up.
-  claim if job == old @foreground {
-    (old @state()).is_answer(result, into.size, now)
-      and @state() == (old @state()).after_read(into.size, now)
-  }
-
-  claim never allocates
-  claim never panics
-  claim terminates
-
-  if job != @foreground { return :background }
-  if not @input.is_ready() and now.micros() < @due and into.size >= @enough {
-    return :waiting(@deadline)
-  }
-
-  @read_any(edit into, now)
-}
-
-fn Tty.read_any(edit self, edit into: [u8], now: Moment) -> Reading {
-  require into.size > 0
-
-  if @input.has_line() {
-    count = @input.read_line(edit into)
-    return if count == 0 { :end_of_file } else { :bytes(count) }
-  }
-
-  match @mode {
-    :cooked => :waiting(none)
-    :raw(raw) => @read_raw(raw, edit into, now)
-  }
-}
-
-fn Tty.read_raw(edit self, raw: Raw, edit into: [u8], now: Moment) -> Reading {
-  proved require @mode == :raw(raw), not @input.has_line()
-
-  if @deadline is none and raw.timeout is some(timeout) {
-    deadline = now + timeout
-    (@deadline, @due) = (deadline, deadline.micros())
-  }
-
-  has_enough = @input.is_ready() or @input.typed_size() >= into.size
-  if not has_enough and now.micros() < @due { return :waiting(@deadline) }
-
-  @cancel_read()
-  count = @input.read_raw(edit into)
-  if count == 0 { :timed_out } else { :bytes(count) }
-}
-
-// Gives up the read that's waiting, so that the next one gets its full timeout. An interrupt, a
-// change of mode and a change of foreground each do this too.
-pub fn Tty.cancel_read(edit self) {
-  claim @state() == (old @state()).after_canceling()
-  claim never allocates
-  claim never panics
-  claim terminates
-
-  (@deadline, @due) = (none, first_due(@mode))
-}
-
-// What `due` is until a read has begun.
-fn first_due(mode: Mode) -> Int {
-  if mode is :raw(raw) and raw.timeout is not none { always_due } else { never_due }
 }

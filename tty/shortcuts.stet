@@ -1,0 +1,91 @@
+// Faster ways to accept the common keys. Each is proved to do only what the general route in
+// pressing.stet would.
+
+part of taxitty
+
+// Whether the next byte may be the rest of an Enter, or of a character that was refused.
+inline fn Tty.is_mid_key(self) -> Bool { @is_after_cr or @bytes_to_refuse > 0 }
+
+// The shortcuts know nothing of the key before, or of the cursor.
+inline fn Tty.allows_shortcuts(self) -> Bool { not @is_editing and not @is_mid_key() }
+
+// For the shortcuts in `press`, doing this every time is faster than asking `is_mid_key`.
+inline fn Tty.forget_last_key(edit self) { (@is_after_cr, @bytes_to_refuse) = (false, 0) }
+
+// Accepts the bytes at the start of `batch` that fit and don't interrupt, and returns how many.
+fn Tty.accept_raw(edit self, batch: [u8], raw: Raw) -> Size {
+  proved require @mode == :raw(raw), not @is_mid_key()
+  claim leads_to(old @state(), batch, result, @state())
+
+  fits = batch.first_items(@input.room())
+  count = if raw.passes_interrupts { fits.size } else { fits.find_in_or_end(keys.signals) }
+  proof batches.raw_run_is_copied(@state(), batch, count)
+  @input.extend(fits[..count])
+  count
+}
+
+// Accepts the common keys at the start of `batch`, while they're sure to fit, and returns how many.
+fn Tty.accept_cooked(edit self, batch: [u8]) -> Size {
+  proved require @mode is :cooked, @allows_shortcuts()
+  claim leads_to(old @state(), batch, result, @state())
+
+  var at: Size = 0
+  while at < batch.size and @input.allows_one() {
+    invariant leads_to(old @state(), batch, at, @state()) and @allows_shortcuts()
+
+    // This is room for a block, and then for any one key.
+    if @output.room() < block_size + max_echo_size { break }
+    if at + block_size < batch.size and @input.allowed() > block_size {
+      block = batch[at..at + block_size]
+      count = keys.plain_count(block)
+      proof @line.plain_keys_need_no_record(@input.unread().typed, block[..count])
+      proof batches.plain_run_is_copied(@state(), batch[at..], count)
+      proof batches.runs_join(old @state(), batch, at, count)
+      prove batch[at..][..count] == block[..count]
+      @input.push_block(block, count)
+      @output.push_block(block, count)
+      at += count
+      prove leads_to(old @state(), batch, at, @state())
+    }
+
+    if @accept_common(batch[at]) {
+      at += 1
+    } else {
+      size = @accept_character(batch[at..])
+      if size == 0 { break }
+      proof batches.runs_join(old @state(), batch, at, size)
+      at += size
+    }
+  }
+
+  at
+}
+
+// Accepts a common key in cooked mode, or returns false and does nothing.
+inline fn Tty.accept_common(edit self, key: u8) -> Bool {
+  require @input.allows_one()
+  proved require @mode is :cooked, @allows_shortcuts()
+  proved require @output.room() >= max_echo_size
+  claim if result {
+    (old @state()).outcome(key) is :accepted and @state() == (old @state()).after_key(key)
+  } else {
+    @state() == old @state()
+  }
+
+  if key == 0x7f {
+    if not @input.pop_plain() { return false }
+    proof @line.plain_erase_needs_no_record(old @input.unread().typed)
+    @output.rub_out_one()
+  } else if key == '\t' {
+    @output.push_spaces(@line.add_tab(@input.typed()))
+    @input.push_allowed(key)
+  } else if keys.is_plain(key) {
+    proof @line.plain_key_needs_no_record(@input.unread().typed, key)
+    @input.push_allowed(key)
+    @output.push(key)
+  } else {
+    return false
+  }
+
+  true
+}

@@ -1,0 +1,95 @@
+// Showing a job's text, and collecting what's waiting for the screen.
+
+part of taxitty
+
+// Sends a job's text, such as a prompt, to the screen. Each newline becomes CR LF. A half-typed
+// line is moved to the end of the text, so that it stays in one piece, and the cursor keeps its
+// place in it. Text that doesn't fit is cut between rows, unless a row has more than 1,000 bytes. A
+// sequence such as ESC [32m takes no columns. If the text ends inside one, that part counts as
+// taken, and waits for the next write. An interrupt or a change of foreground drops it.
+pub fn Tty.write(edit self, text: Str) -> Written {
+  // The screen is sent just the part of the text that the caller is told of.
+  claim match result {
+    :all => @state() == (old @state()).after_write(text)
+    :full(count) =>
+      count < text.size and @state() == (old @state()).after_write(text.bytes[..count])
+  }
+
+  // Text is only refused if there's no room for it, and a drained output always takes some.
+  claim if with_returns(text).size <= (old @state()).room_to_write() { result is :all }
+  claim if result is :full(count) {
+    no_more_rows_fit(text, count, (old @state()).room_to_write())
+  }
+
+  claim if (old @state()).output.size == 0 { result != :full(0) }
+  claim if (old @state()).output.size == 0 and text.size <= 500 { result is :all }
+
+  // The caller can always slice off the rest.
+  claim if result is :full(count) { text.bytes.is_boundary(count) }
+
+  // Nothing that's typed can land inside a row of up to 1,000 bytes, since one is never cut.
+  claim if result is :full(count) and count > 0 and text[count - 1] != '\n' {
+    text.size > 1000 and every at in 0..max(count, 1001) { text[at] != '\n' }
+  }
+
+  claim never allocates
+  claim never panics except [row_is_too_long]
+  claim terminates
+
+  // A character that's still arriving is set aside while the line is moved.
+  var aside = [u8(0); 3]
+  count = @unshown
+  if count > 0 {
+    aside[..count].copy_from(@unshown_bytes())
+    @remove_unshown()
+  }
+
+  // A drained output lends the room for an unfinished sequence, so that it takes as much text.
+  waiting = @unfinished.text().size
+  lent = if @output.size() == 0 { waiting } else { 0 }
+  room = @output.room() + lent - waiting - count - @line.redraw_size(@half_typed(), 0, @cursor())
+  prove room == (old @state()).room_to_write()
+  proof echoes.returns_at_most_double(text)
+  part = next_piece(text, room)
+  if not part.is_empty() { @send(part, lent) }
+
+  if count > 0 {
+    @insert_unseen(aside[..count], 0)
+    (@unshown, @is_editing) = (count, true)
+  }
+
+  if part.size == text.size { :all } else { :full(part.size) }
+}
+
+// Sends what was unfinished and then `text`, apart from what's unfinished now.
+inline fn Tty.send(edit self, text: [u8], lent: Size) {
+  proved require text.size > 0, with_returns(text).size <= @state().room_to_write()
+  proved require lent == @state().room_to_lend(), @unshown == 0
+  claim @state() == (old @state()).after_write(text)
+
+  size = @unfinished.ready_size(text)
+  if size > 0 {
+    lead = @unfinished.text().first_items(size)
+    message = text[..size - lead.size]
+    proof echoes.returns_add_up(text, message.size, text.size)
+    prove lead + message == (@unfinished.text() + text)[..size]
+    typed = if @mode is :cooked { @input.typed() } else { [] }
+    @line.redraw_after(typed, @cursor(), lead, message, edit @output)
+  }
+
+  @unfinished.keep_rest(text, size)
+  @overdraft = lent
+}
+
+// Moves the oldest bytes that are waiting for the screen to `into`, and returns how many.
+pub inline fn Tty.take_output(edit self, edit into: [u8]) -> Size {
+  // The screen gets the oldest bytes, as many as fit, and just those are removed.
+  spec waiting = (old @state()).output
+  claim result == min(waiting.size, into.size) and into == waiting[..result] + (old into)[result..]
+  claim @state() == (old @state()).after_collecting(into.size)
+  claim never allocates
+  claim never panics
+  claim terminates
+
+  @output.drain(edit into)
+}
