@@ -9,7 +9,8 @@
 
 pub module
 
-part tty/pressing, tty/shortcuts, tty/editing, tty/characters, tty/writing, tty/reading
+part tty/pressing, tty/between_keys, tty/shortcuts, tty/editing, tty/characters
+part tty/writing, tty/reading
 
 // A panic would stop every console in the office, so each index and sum has to be proved safe.
 must only panic explicitly
@@ -122,7 +123,8 @@ pub type Tty {
   // How many bytes may still come of a character that was refused.
   bytes_to_refuse: u8 = 0,
   // A sequence or a character has begun, or the cursor isn't at the line's end. This stands in for
-  // those three fields in the shortcuts, which would otherwise need another cache line.
+  // those three fields in the shortcuts, which would otherwise need another cache line. Change them
+  // only through tty/between_keys.stet.
   is_editing: Bool = false,
   input: Input,
   line: Line,
@@ -191,7 +193,7 @@ pub type Tty {
   }
 
   // Only cooked mode has a cursor or sequences, and the shortcuts never miss them.
-  claim if @after_cursor > 0 or @sequence.bytes.size > 0 or @unshown > 0 { @is_editing }
+  claim @is_editing == (@after_cursor > 0 or @sequence.bytes.size > 0 or @unshown > 0)
   claim if @is_editing { @mode is :cooked }
 
   // However the line was edited, it takes the columns that it would if it had been typed cleanly.
@@ -309,12 +311,14 @@ pub fn Tty.hand_on(edit self, job: Job) -> Handover {
   if size > 0 {
     if @output.room() < size * tab_width * rub_out_size { return :output_full }
     @remove_unshown()
-    @line.clear(@input.typed(), 0, @cursor(), edit @output)
+    cursor = @cursor()
+    @set_after_cursor(0)
+    @line.clear(@input.typed(), 0, cursor, edit @output)
   }
 
   @input.clear()
   @last_line.forget()
-  (@after_cursor, @bytes_to_refuse, @sequence, @is_editing) = (0, 0, Sequence.new(), false)
+  @drop_sequence_and_refusal()
   @set_mode(:cooked)
   @set_foreground(job)
   :done
@@ -330,6 +334,7 @@ pub fn Tty.set_mode(edit self, mode: Mode) {
   claim terminates
 
   if mode == @mode { return }
+  @drop_sequence_and_refusal()
   match mode {
     :cooked => {
       if @input.typed_size() > 0 { @input.finish_line() }
@@ -348,8 +353,7 @@ pub fn Tty.set_mode(edit self, mode: Mode) {
     }
   }
 
-  (@mode, @deadline, @due, @bytes_to_refuse) = (mode, none, first_due(mode), 0)
-  (@sequence, @is_editing) = (Sequence.new(), false)
+  (@mode, @deadline, @due) = (mode, none, first_due(mode))
 }
 
 // The line that's being typed, which no job can read yet.

@@ -39,7 +39,7 @@ pub spec fn leads_to(start: State, batch: [u8], count: Int, end: State) -> Bool 
 // Whether an accepted key goes behind all the others as it is, unless it ends an earlier Enter.
 pub spec fn is_passed_on(key: u8, start: State) -> Bool {
   start.mode is :raw(_)
-    or (not start.is_editing() and key is not '\r' | 0x04 | 0x08 | 0x7f | 0x17 | 0x15 | 0x1b)
+    or (start.appends_text() and key is not '\r' | 0x04 | 0x08 | 0x7f | 0x17 | 0x15 | 0x1b)
 }
 
 // The keys without their first, if that's the second half of an Enter.
@@ -54,7 +54,7 @@ pub proof fn text_arrives_in_order(start: State, batch: [u8], count: Int) {
     end = after_keys(start, batch, count)
     end.unread.bytes() == start.unread.bytes() + without_late_lf(batch[..count], start)
       and (count == 0 or not end.is_after_cr)
-      and (start.is_editing() or not end.is_editing())
+      and (not start.appends_text() or end.appends_text())
   }
 
   if count > 0 { text_arrives_in_order(start, batch, count - 1) }
@@ -95,7 +95,7 @@ pub proof fn runs_join(start: State, batch: [u8], at: Int, count: Int) {
 
 // These two are why `press_all` may copy a run of keys at once.
 pub proof fn raw_run_is_copied(start: State, batch: [u8], count: Int) {
-  require not start.is_mid_key()
+  require not start.is_after_cr, start.refusal is none
   require start.mode is :raw(_), 0 <= count <= batch.size, count <= start.unread.room()
   require every at in 0..count { signal_of(batch[at], start.mode) is none }
   decreases count
@@ -105,7 +105,7 @@ pub proof fn raw_run_is_copied(start: State, batch: [u8], count: Int) {
 }
 
 pub proof fn plain_run_is_copied(start: State, batch: [u8], count: Int) {
-  require not start.is_mid_key(), not start.is_editing()
+  require start.is_at_rest()
   require start.mode is :cooked, 0 <= count <= batch.size, count < start.unread.room()
   require start.unread.typed.size + count <= start.line_capacity
   require count + longest_echo <= start.output_room()
@@ -118,7 +118,7 @@ pub proof fn plain_run_is_copied(start: State, batch: [u8], count: Int) {
 
 // At the line's end, the screen is sent nothing until a character's last byte, and then all of it.
 pub proof fn character_is_sent_whole(start: State, batch: [u8], count: Int) {
-  require start.mode is :cooked, not start.is_mid_key(), not start.is_editing()
+  require start.mode is :cooked, start.is_at_rest()
   require batch.size > 0, batch[0] >= 0x80, utf8_whole(batch, 0), 0 <= count <= utf8_width(batch[0])
   require start.unread.typed.size + utf8_width(batch[0]) <= start.line_capacity
   require utf8_width(batch[0]) < start.unread.room()

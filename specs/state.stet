@@ -45,11 +45,13 @@ pub spec data State {
   overdraft: Int = 0,
 }
 
-// Whether the next byte may be the rest of an Enter, or of a character.
-pub spec fn State.is_mid_key(self) -> Bool { @is_after_cr or @refusal is not none or @unshown != 0 }
+// Whether text would go in at the line's end. It wouldn't inside a sequence, or before other text.
+pub spec fn State.appends_text(self) -> Bool { @sequence.size == 0 and @after_cursor == 0 }
 
-// Whether a sequence has begun, or the cursor isn't at the line's end.
-pub spec fn State.is_editing(self) -> Bool { @sequence.size > 0 or @after_cursor != 0 }
+// Whether nothing at all is left from earlier keys.
+pub spec fn State.is_at_rest(self) -> Bool {
+  @appends_text() and @unshown == 0 and not @is_after_cr and @refusal is none
+}
 
 // Whether a key starts a sequence, carries one on or ends one.
 pub spec fn State.is_in_sequence(self, key: u8) -> Bool {

@@ -39,7 +39,7 @@ fn Tty.press_mid_character(edit self, key: u8) -> Outcome {
   // A full output changes nothing, so the strays wait to be shown along with the key.
   if outcome == :full(:output) {
     @output.truncate(size)
-    (@unshown, @is_editing) = (count, true)
+    @set_unshown(count)
   }
 
   outcome
@@ -54,7 +54,7 @@ inline fn Tty.add_to_character(edit self, key: u8) {
   count = @unshown
   start = @input.typed_size() - @after_cursor - count
   is_last = count > 0 and count + 1 >= keys.character_size(@input.typed()[start])
-  @unshown = 0
+  @set_unshown(0)
   if @after_cursor == 0 {
     @input.push(key)
     text = @input.typed()
@@ -64,8 +64,7 @@ inline fn Tty.add_to_character(edit self, key: u8) {
     if is_last { @draw_from(start) }
   }
 
-  if not is_last { @unshown = count + 1 }
-  @is_editing = @sequence.is_started() or @after_cursor > 0 or @unshown > 0
+  if not is_last { @set_unshown(count + 1) }
 }
 
 fn Tty.give_up_character(edit self, key: u8) {
@@ -84,8 +83,9 @@ fn Tty.show_strays(edit self) {
   proved require @unshown > 0
   claim @state() == (old @state()).with_strays_shown()
 
-  @output.repeat(placeholder, @unshown)
-  @unshown = 0
+  count = @unshown
+  @set_unshown(0)
+  @output.repeat(placeholder, count)
 }
 
 // Draws the line from `start` on over what's there, which is no wider, and backs up to the cursor.
@@ -122,11 +122,11 @@ fn Tty.remove_unshown(edit self) {
   proved require @mode is :cooked
   claim @state() == State { ..(old @state()).with_line((old @state()).shown_line()), unshown: 0 }
 
-  cursor = @cursor()
+  (start, end) = (@cursor() - @unshown, @cursor())
+  @set_unshown(0)
   @line.cut(@input.typed(), 0)
-  @input.remove(cursor - @unshown, cursor)
+  @input.remove(start, end)
   @line.measure(@input.typed(), 0)
-  @unshown = 0
 }
 
 // Accepts a byte of a character at the line's end, or returns false and does nothing.
@@ -138,7 +138,7 @@ fn Tty.accept_high(edit self, key: u8) -> Bool {
     @state() == old @state()
   }
 
-  if @echo_mask == 0 or @is_mid_key() or @after_cursor > 0 or @sequence.is_started() {
+  if @echo_mask == 0 or @expects_rest_of_key() or @after_cursor > 0 or @sequence.is_started() {
     return false
   }
 
@@ -152,7 +152,7 @@ fn Tty.accept_high(edit self, key: u8) -> Bool {
 
 // Accepts the character of several bytes that `batch` starts with and returns its size, or else 0.
 fn Tty.accept_character(edit self, batch: [u8]) -> Size {
-  proved require @mode is :cooked, @allows_shortcuts()
+  proved require @mode is :cooked, @is_at_rest()
   claim result <= batch.size
   claim leads_to(old @state(), batch, result, @state())
 

@@ -7,9 +7,6 @@ fn Tty.room_for_text(self) -> Int { @input.room() - 1 }
 
 fn Tty.room_in_line(self) -> Int { @line.capacity() - @input.typed_size() }
 
-// Whether a key carries on a character whose first byte was refused.
-fn Tty.is_rest_of_refused(self, key: u8) -> Bool { @bytes_to_refuse > 0 and key is 0x80..=0xbf }
-
 fn Tty.insert(edit self, key: u8) -> Outcome {
   require @mode is :cooked
   proved require @output.room() >= max_echo_size, not @is_after_cr
@@ -73,7 +70,7 @@ fn Tty.shown_cursor(self) -> Size {
 }
 
 fn Tty.move(edit self, motion: Motion) -> Outcome {
-  proved require @mode is :cooked, @is_editing, @unshown == 0
+  proved require @mode is :cooked, @unshown == 0
 
   spec start = old @state()
   claim result == start.if_output_holds(start.room_to_move(motion))
@@ -84,7 +81,7 @@ fn Tty.move(edit self, motion: Motion) -> Outcome {
   to = @line.destination(text, from, motion)
   if @output.room() < @line.move_size(text, from, to) { return :full(:output) }
   @line.move(text, from, to, edit @output)
-  @after_cursor = text.size - to
+  @set_after_cursor(text.size - to)
   :accepted
 }
 
@@ -94,8 +91,9 @@ fn Tty.move_to_end(edit self) {
   claim @state() == (old @state()).at_end()
 
   if @after_cursor == 0 { return }
-  @line.move(@input.typed(), @shown_cursor(), @input.typed_size(), edit @output)
-  @after_cursor = 0
+  from = @shown_cursor()
+  @set_after_cursor(0)
+  @line.move(@input.typed(), from, @input.typed_size(), edit @output)
 }
 
 fn Tty.erase(edit self, extent: Extent) -> Outcome {
@@ -122,7 +120,7 @@ fn Tty.erase(edit self, extent: Extent) -> Outcome {
 
 // Erases whole characters beside or around the cursor, and types the rest of the line again.
 fn Tty.erase_between(edit self, start: Size, end: Size) -> Outcome {
-  proved require @mode is :cooked, @is_editing, @output.room() >= 0, @unshown == 0
+  proved require @mode is :cooked, @output.room() >= 0, @unshown == 0
   proved require start <= @state().shown_cursor() <= end <= @input.typed_size()
   proved require start == end or @line.can_cut(@input.typed(), start)
 
@@ -130,17 +128,19 @@ fn Tty.erase_between(edit self, start: Size, end: Size) -> Outcome {
   claim result == before.if_output_holds(before.room_to_cut(start, end))
   claim @state() == if result is :accepted { before.after_cutting(start, end) } else { before }
 
+  cursor = @shown_cursor()
+  if start < end and @output.room() < @line.redraw_size(@input.typed(), start, cursor) {
+    return :full(:output)
+  }
+
+  @set_after_cursor(@input.typed_size() - end)
   if start < end {
-    text = @input.typed()
-    cursor = @shown_cursor()
-    if @output.room() < @line.redraw_size(text, start, cursor) { return :full(:output) }
-    @line.clear(text, start, cursor, edit @output)
+    @line.clear(@input.typed(), start, cursor, edit @output)
     @input.remove(start, end)
     prove @input.unread().typed[..start] == before.unread.typed[..start]
     @line.retype(@input.typed(), start, start, edit @output)
   }
 
-  @after_cursor = @input.typed_size() - start
   :accepted
 }
 
@@ -159,14 +159,14 @@ fn Tty.recall(edit self) -> Outcome {
 
   size = @last_line.text().size
   if @room_for_text() + @input.typed_size() < size { return @refuse(:input) }
-  text = @input.typed()
   cursor = @cursor()
-  if @output.room() < @line.clear_size(text, 0, cursor) + size * tab_width { return :full(:output) }
-  @line.clear(text, 0, cursor, edit @output)
+  redraw_size = @line.clear_size(@input.typed(), 0, cursor) + size * tab_width
+  if @output.room() < redraw_size { return :full(:output) }
+  @set_after_cursor(0)
+  @line.clear(@input.typed(), 0, cursor, edit @output)
   @input.truncate(0)
   @input.extend(@last_line.text())
   @line.retype(@input.typed(), 0, size, edit @output)
-  @after_cursor = 0
   :accepted
 }
 

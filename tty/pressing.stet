@@ -149,7 +149,7 @@ pub fn Tty.press_all(edit self, batch: [u8]) -> Stop? {
   while at < batch.size {
     invariant leads_to(start, batch, at, @state())
 
-    count = if not @allows_shortcuts() {
+    count = if not @is_at_rest() {
       0
     } else if @mode is :raw(raw) {
       @accept_raw(batch[at..], raw)
@@ -179,6 +179,10 @@ fn Tty.press_any(edit self, key: u8) -> Outcome {
   follows_cr = replace(edit @is_after_cr, false)
   outcome: Outcome = if key == '\n' and follows_cr { :accepted } else { @press_in_mode(key) }
 
+  if (@is_editing or key == 0x1b) and @mode is :cooked and outcome != :full(:output) {
+    @follow_sequence(key)
+  }
+
   // A refused key doesn't part a CR from its LF, and a full output changes nothing at all.
   if outcome is :full(buffer) {
     @is_after_cr = follows_cr
@@ -188,11 +192,6 @@ fn Tty.press_any(edit self, key: u8) -> Outcome {
     }
   } else {
     (@is_after_cr, @bytes_to_refuse) = (key == '\r' and @mode is :cooked, 0)
-  }
-
-  if (@is_editing or key == 0x1b) and @mode is :cooked and outcome != :full(:output) {
-    @sequence.follow(key)
-    @is_editing = @sequence.is_started() or @after_cursor > 0 or @unshown > 0
   }
 
   outcome
@@ -231,7 +230,7 @@ fn Tty.press_cooked(edit self, key: u8) -> Outcome {
     and @state() == (old @state()).after_strays_and_action(key)
 
   has_room = @output.room() >= max_echo_size
-  is_usual = has_room and @input.allows_one() and @allows_shortcuts()
+  is_usual = has_room and @input.allows_one() and @is_at_rest()
   if is_usual and @accept_common(key) { return :accepted }
   match keys.action(key) {
     :signal(signal) => @interrupt(key, signal)
@@ -246,7 +245,7 @@ fn Tty.press_cooked(edit self, key: u8) -> Outcome {
 }
 
 fn Tty.obey(edit self, command: Command) -> Outcome {
-  proved require @mode is :cooked, @is_editing, @output.room() >= max_echo_size, not @is_after_cr
+  proved require @mode is :cooked, @output.room() >= max_echo_size, not @is_after_cr
   proved require @unshown == 0
 
   match command {

@@ -3,18 +3,9 @@
 
 part of taxitty
 
-// Whether the next byte may be the rest of an Enter, or of a character that was refused.
-inline fn Tty.is_mid_key(self) -> Bool { @is_after_cr or @bytes_to_refuse > 0 }
-
-// The shortcuts know nothing of the key before, or of the cursor.
-inline fn Tty.allows_shortcuts(self) -> Bool { not @is_editing and not @is_mid_key() }
-
-// For the shortcuts in `press`, doing this every time is faster than asking `is_mid_key`.
-inline fn Tty.forget_last_key(edit self) { (@is_after_cr, @bytes_to_refuse) = (false, 0) }
-
 // Accepts the bytes at the start of `batch` that fit and don't interrupt, and returns how many.
 fn Tty.accept_raw(edit self, batch: [u8], raw: Raw) -> Size {
-  proved require @mode == :raw(raw), not @is_mid_key()
+  proved require @mode == :raw(raw), @is_at_rest()
   claim leads_to(old @state(), batch, result, @state())
 
   fits = batch.first_items(@input.room())
@@ -26,12 +17,12 @@ fn Tty.accept_raw(edit self, batch: [u8], raw: Raw) -> Size {
 
 // Accepts the common keys at the start of `batch`, while they're sure to fit, and returns how many.
 fn Tty.accept_cooked(edit self, batch: [u8]) -> Size {
-  proved require @mode is :cooked, @allows_shortcuts()
+  proved require @mode is :cooked, @is_at_rest()
   claim leads_to(old @state(), batch, result, @state())
 
   var at: Size = 0
   while at < batch.size and @input.allows_one() {
-    invariant leads_to(old @state(), batch, at, @state()) and @allows_shortcuts()
+    invariant leads_to(old @state(), batch, at, @state()) and @is_at_rest()
 
     // This is room for a block, and then for any one key.
     if @output.room() < block_size + max_echo_size { break }
@@ -64,7 +55,7 @@ fn Tty.accept_cooked(edit self, batch: [u8]) -> Size {
 // Accepts a common key in cooked mode, or returns false and does nothing.
 inline fn Tty.accept_common(edit self, key: u8) -> Bool {
   require @input.allows_one()
-  proved require @mode is :cooked, @allows_shortcuts()
+  proved require @mode is :cooked, @is_at_rest()
   proved require @output.room() >= max_echo_size
   claim if result {
     (old @state()).outcome(key) is :accepted and @state() == (old @state()).after_key(key)

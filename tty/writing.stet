@@ -55,7 +55,7 @@ pub fn Tty.write(edit self, text: Str) -> Written {
 
   if count > 0 {
     @insert_unseen(aside[..count], 0)
-    (@unshown, @is_editing) = (count, true)
+    @set_unshown(count)
   }
 
   if part.size == text.size { :all } else { :full(part.size) }
