@@ -23,7 +23,7 @@ fn Tty.mid_character_size(self) -> Int {
 }
 
 // Handles the key after some unshown bytes. Unless it carries their character on, they're strays.
-fn Tty.press_mid_character(edit self, key: u8) -> Outcome {
+fn Tty.act_mid_character(edit self, key: u8) -> Outcome {
   proved require @mode is :cooked, not @is_after_cr, @unshown > 0
   claim result == (old @state()).outcome(key)
     and @state() == (old @state()).after_strays_and_action(key)
@@ -34,7 +34,7 @@ fn Tty.press_mid_character(edit self, key: u8) -> Outcome {
 
   (count, size) = (@unshown, @output.size())
   @give_up_character(key)
-  outcome = @press_cooked(key)
+  outcome = @act_on_cooked_key(key)
 
   // A full output changes nothing, so the strays wait to be shown along with the key.
   if outcome == :full(:output) {
@@ -129,14 +129,10 @@ fn Tty.remove_unshown(edit self) {
   @line.measure(@input.typed(), 0)
 }
 
-// Accepts a byte of a character at the line's end, or returns false and does nothing.
-fn Tty.accept_high(edit self, key: u8) -> Bool {
+// A shortcut for `press`. Accepts a byte of a character at the line's end, or else does nothing.
+fn Tty.accept_character_byte(edit self, key: u8) -> Bool {
   proved require key >= 0x80
-  claim if result {
-    (old @state()).outcome(key) is :accepted and @state() == (old @state()).after_key(key)
-  } else {
-    @state() == old @state()
-  }
+  claim accepts_or_ignores(old @state(), key, result, @state())
 
   if @echo_mask == 0 or @expects_rest_of_key() or @after_cursor > 0 or @sequence.is_started() {
     return false
@@ -150,8 +146,9 @@ fn Tty.accept_high(edit self, key: u8) -> Bool {
   is_part
 }
 
-// Accepts the character of several bytes that `batch` starts with and returns its size, or else 0.
-fn Tty.accept_character(edit self, batch: [u8]) -> Size {
+// A shortcut for `press_all`. Accepts the character of several bytes that `batch` starts with and
+// returns its size, or else 0.
+fn Tty.accept_whole_character(edit self, batch: [u8]) -> Size {
   proved require @mode is :cooked, @is_at_rest()
   claim result <= batch.size
   claim leads_to(old @state(), batch, result, @state())

@@ -78,35 +78,9 @@ pub inline fn Tty.press(edit self, key: u8) -> Outcome {
     presses.text_goes_in_at_cursor(@state(), key)
   }
 
-  // An empty output has room for any of these echoes.
-  if @output.is_empty() and not @is_editing {
-    if key == 0x7f {
-      if @echo_mask != 0 and @input.pop_plain() {
-        proof @line.plain_erase_needs_no_record(old @input.unread().typed)
-        @output.hold(one_rub_out)
-        @forget_last_key()
-        return :accepted
-      }
-    } else if @input.allows_one() {
-      if keys.is_plain(key) {
-        @forget_last_key()
-        proof if @mode is :cooked { @line.plain_key_needs_no_record(@input.unread().typed, key) }
-        @input.push_allowed(key)
-        @output.hold(key & @echo_mask)
-        return :accepted
-      }
-
-      if key == '\t' and @echo_mask != 0 {
-        @forget_last_key()
-        @output.hold_spaces(@line.add_tab(@input.typed()))
-        @input.push_allowed(key)
-        return :accepted
-      }
-    }
-  }
-
-  if key >= 0x80 and @accept_high(key) { return :accepted }
-  @press_any(key)
+  if @accept_into_empty_output(key) { return :accepted }
+  is_accepted = if key >= 0x80 { @accept_character_byte(key) } else { @accept_behind_output(key) }
+  if is_accepted { :accepted } else { @press_without_shortcuts(key) }
 }
 
 // Presses keys in order, until one is refused or interrupts. Returns none if all were accepted.
@@ -152,16 +126,16 @@ pub fn Tty.press_all(edit self, batch: [u8]) -> Stop? {
     count = if not @is_at_rest() {
       0
     } else if @mode is :raw(raw) {
-      @accept_raw(batch[at..], raw)
+      @accept_raw_run(batch[at..], raw)
     } else {
-      @accept_cooked(batch[at..])
+      @accept_cooked_run(batch[at..])
     }
 
     proof batches.runs_join(start, batch, at, count)
     at += count
     if at == batch.size { break }
     proof batches.text_arrives_in_order(start, batch, at)
-    outcome = @press_any(batch[at])
+    outcome = @press_without_shortcuts(batch[at])
     if outcome is not :accepted { return Stop { at, outcome } }
     at += 1
   }
@@ -170,14 +144,14 @@ pub fn Tty.press_all(edit self, batch: [u8]) -> Stop? {
   none
 }
 
-// Handles any key, in any state. The shortcuts above only do what this would.
-fn Tty.press_any(edit self, key: u8) -> Outcome {
+// Acts on any key, in any state, and notes what it leaves for the next one.
+fn Tty.press_without_shortcuts(edit self, key: u8) -> Outcome {
   claim result == (old @state()).outcome(key) and @state() == (old @state()).after_key(key)
 
   // This keeps the search short enough for a caller's release.
   proof presses.cr_bears_only_on_lf(@state(), key)
   follows_cr = replace(edit @is_after_cr, false)
-  outcome: Outcome = if key == '\n' and follows_cr { :accepted } else { @press_in_mode(key) }
+  outcome: Outcome = if key == '\n' and follows_cr { :accepted } else { @route_by_mode(key) }
 
   if (@is_editing or key == 0x1b) and @mode is :cooked and outcome != :full(:output) {
     @follow_sequence(key)
@@ -197,20 +171,22 @@ fn Tty.press_any(edit self, key: u8) -> Outcome {
   outcome
 }
 
-fn Tty.press_in_mode(edit self, key: u8) -> Outcome {
+// Acts on any key but the LF of an Enter, and leaves the noting to its caller.
+fn Tty.route_by_mode(edit self, key: u8) -> Outcome {
   proved require not @is_after_cr
   claim result == (old @state()).outcome(key)
     and @state() == (old @state()).after_strays_and_action(key)
   claim if key == '\r' and result is not :full(_) { @half_typed().size == 0 }
 
   match @mode {
-    :cooked if @unshown > 0 => @press_mid_character(key)
-    :cooked => @press_cooked(key)
-    :raw(raw) => @press_raw(key, raw)
+    :cooked if @unshown > 0 => @act_mid_character(key)
+    :cooked => @act_on_cooked_key(key)
+    :raw(raw) => @act_on_raw_key(key, raw)
   }
 }
 
-fn Tty.press_raw(edit self, key: u8, raw: Raw) -> Outcome {
+// Passes a key on as it is, unless it interrupts.
+fn Tty.act_on_raw_key(edit self, key: u8, raw: Raw) -> Outcome {
   proved require @mode == :raw(raw), not @is_after_cr
   claim result == (old @state()).outcome(key)
     and @state() == (old @state()).after_strays_and_action(key)
@@ -224,17 +200,15 @@ fn Tty.press_raw(edit self, key: u8, raw: Raw) -> Outcome {
   :accepted
 }
 
-fn Tty.press_cooked(edit self, key: u8) -> Outcome {
+// Does what a key is bound to do, when no character is arriving.
+fn Tty.act_on_cooked_key(edit self, key: u8) -> Outcome {
   proved require @mode is :cooked, not @is_after_cr, @unshown == 0
   claim result == (old @state()).outcome(key)
     and @state() == (old @state()).after_strays_and_action(key)
 
-  has_room = @output.room() >= max_echo_size
-  is_usual = has_room and @input.allows_one() and @is_at_rest()
-  if is_usual and @accept_common(key) { return :accepted }
   match keys.action(key) {
     :signal(signal) => @interrupt(key, signal)
-    _ if not has_room => :full(:output)
+    _ if @output.room() < max_echo_size => :full(:output)
     _ if @sequence.takes(key) => :accepted
     _ if @sequence.ended_by(key) is some(command) => @obey(command)
     :insert => @insert(key)
@@ -244,6 +218,7 @@ fn Tty.press_cooked(edit self, key: u8) -> Outcome {
   }
 }
 
+// Does what a whole key sequence asks for.
 fn Tty.obey(edit self, command: Command) -> Outcome {
   proved require @mode is :cooked, @output.room() >= max_echo_size, not @is_after_cr
   proved require @unshown == 0

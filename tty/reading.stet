@@ -37,10 +37,10 @@ pub inline fn Tty.read(edit self, job: Job, edit into: [u8], now: Moment) -> Rea
     return :waiting(@deadline)
   }
 
-  @read_any(edit into, now)
+  @read_without_shortcut(edit into, now)
 }
 
-fn Tty.read_any(edit self, edit into: [u8], now: Moment) -> Reading {
+fn Tty.read_without_shortcut(edit self, edit into: [u8], now: Moment) -> Reading {
   require into.size > 0
 
   if @input.has_line() {

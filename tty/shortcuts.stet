@@ -1,10 +1,61 @@
-// Faster ways to accept the common keys. Each is proved to do only what the general route in
-// pressing.stet would.
+// Faster ways to accept the common keys. Each is proved to do just what
+// `press_without_shortcuts` would, or else nothing. The common keys are printable ASCII, Tab, and
+// Delete after printable ASCII. The two shortcuts for longer characters are in characters.stet.
 
 part of taxitty
 
+// Whether `end` is what accepting a key makes of `start`, or else is `start` as it was.
+spec fn accepts_or_ignores(start: State, key: u8, is_accepted: Bool, end: State) -> Bool {
+  if is_accepted {
+    start.outcome(key) is :accepted and end == start.after_key(key)
+  } else {
+    end == start
+  }
+}
+
+// Accepts a common key in either mode, if all earlier echo has been collected. This is the usual
+// case, and an empty output has room for any of these echoes.
+inline fn Tty.accept_into_empty_output(edit self, key: u8) -> Bool {
+  claim accepts_or_ignores(old @state(), key, result, @state())
+
+  if not @output.is_empty() or @is_editing { return false }
+  if key == 0x7f {
+    if @echo_mask != 0 and @input.pop_plain() {
+      proof @line.plain_erase_needs_no_record(old @input.unread().typed)
+      @output.hold(one_rub_out)
+      @forget_last_key()
+      return true
+    }
+  } else if @input.allows_one() {
+    if keys.is_plain(key) {
+      @forget_last_key()
+      proof if @mode is :cooked { @line.plain_key_needs_no_record(@input.unread().typed, key) }
+      @input.push_allowed(key)
+      @output.hold(key & @echo_mask)
+      return true
+    }
+
+    if key == '\t' and @echo_mask != 0 {
+      @forget_last_key()
+      @output.hold_spaces(@line.add_tab(@input.typed()))
+      @input.push_allowed(key)
+      return true
+    }
+  }
+
+  false
+}
+
+// Accepts a common key in cooked mode, while some output is still waiting for the screen.
+fn Tty.accept_behind_output(edit self, key: u8) -> Bool {
+  claim accepts_or_ignores(old @state(), key, result, @state())
+
+  if @echo_mask == 0 or not @is_at_rest() { return false }
+  @input.allows_one() and @output.room() >= max_echo_size and @accept_common(key)
+}
+
 // Accepts the bytes at the start of `batch` that fit and don't interrupt, and returns how many.
-fn Tty.accept_raw(edit self, batch: [u8], raw: Raw) -> Size {
+fn Tty.accept_raw_run(edit self, batch: [u8], raw: Raw) -> Size {
   proved require @mode == :raw(raw), @is_at_rest()
   claim leads_to(old @state(), batch, result, @state())
 
@@ -16,7 +67,7 @@ fn Tty.accept_raw(edit self, batch: [u8], raw: Raw) -> Size {
 }
 
 // Accepts the common keys at the start of `batch`, while they're sure to fit, and returns how many.
-fn Tty.accept_cooked(edit self, batch: [u8]) -> Size {
+fn Tty.accept_cooked_run(edit self, batch: [u8]) -> Size {
   proved require @mode is :cooked, @is_at_rest()
   claim leads_to(old @state(), batch, result, @state())
 
@@ -42,7 +93,7 @@ fn Tty.accept_cooked(edit self, batch: [u8]) -> Size {
     if @accept_common(batch[at]) {
       at += 1
     } else {
-      size = @accept_character(batch[at..])
+      size = @accept_whole_character(batch[at..])
       if size == 0 { break }
       proof batches.runs_join(old @state(), batch, at, size)
       at += size
@@ -52,16 +103,12 @@ fn Tty.accept_cooked(edit self, batch: [u8]) -> Size {
   at
 }
 
-// Accepts a common key in cooked mode, or returns false and does nothing.
+// Accepts a common key in cooked mode, once its caller has found room for it.
 inline fn Tty.accept_common(edit self, key: u8) -> Bool {
   require @input.allows_one()
   proved require @mode is :cooked, @is_at_rest()
   proved require @output.room() >= max_echo_size
-  claim if result {
-    (old @state()).outcome(key) is :accepted and @state() == (old @state()).after_key(key)
-  } else {
-    @state() == old @state()
-  }
+  claim accepts_or_ignores(old @state(), key, result, @state())
 
   if key == 0x7f {
     if not @input.pop_plain() { return false }
