@@ -21,6 +21,15 @@ pub const max_echo_size = 3 * rub_out_size + 4
 // Stands for a byte that isn't part of a whole character, or for a character that can't be shown.
 pub const placeholder: u8 = '?'
 
+// What the last byte of a line is echoed as.
+pub type Look =
+  | plain
+  | tab(u8)  // This many spaces.
+  | control
+  // The character from this place on, or a placeholder if it isn't printable. The byte may have
+  // joined strays into that, so the picture never depends on the edits that led to the line.
+  | high(Size, Bool)
+
 pub type Line {
   // The columns that each character took when it was echoed, so erasing never has to work them out
   // again. That's stored at its first byte, and its other bytes and its accents have 0. The entries
@@ -104,32 +113,16 @@ pub fn Line.echo(edit self, text: [u8], shown: Size, edit output: Output) {
   claim output.follows(old output, last_echo(text, old @start_column, shown))
   claim @measures(text) and @start_column == old @start_column
 
-  at = text.size - 1
-  byte = text[at]
-  match byte {
-    ' '..='~' => output.push(byte)
-    '\t' => output.push_spaces(@add_tab(text[..at]))
-    0..=0x1f | 0x7f => {
-      output.push_control(byte)
-      @set_width(at, 2)
+  byte = text[text.size - 1]
+  match @measure_last(text) {
+    :plain => output.push(byte)
+    :tab(width) => output.push_spaces(width)
+    :control => output.push_control(byte)
+    :high(start, is_printable) => {
+      if start < shown { output.rub_out(shown - start) }
+      if is_printable { output.extend(text[start..]) } else { output.push(placeholder) }
     }
-    else => @echo_high_byte(text, shown, edit output)
   }
-}
-
-// Does that for a byte that isn't ASCII. It may join strays into a character, so that the picture
-// depends only on the line's bytes, and never on the edits that led to them.
-fn Line.echo_high_byte(edit self, text: [u8], shown: Size, edit output: Output) {
-  require text.size > 0
-  proved require @measures(text[..text.size - 1]), shown < text.size <= @capacity()
-  proved require text[text.size - 1] >= 0x80
-  proved require output.fits(last_echo(text, @start_column, shown).size)
-  claim output.follows(old output, last_echo(text, old @start_column, shown))
-  claim @measures(text) and @capacity() == old @capacity() and @start_column == old @start_column
-
-  (start, is_printable) = @add_high_byte(text)
-  if start < shown { output.rub_out(shown - start) }
-  if is_printable { output.extend(text[start..]) } else { output.push(placeholder) }
 }
 
 // Records the bytes from `start` on, and echoes nothing.
@@ -137,19 +130,26 @@ pub inline fn Line.measure(edit self, text: [u8], start: Size) {
   proved require start <= text.size <= @capacity(), @measures(text[..start])
   claim @measures(text) and @start_column == old @start_column
 
-  for at in start..text.size { @measure_last(text[..at + 1]) }
+  for at in start..text.size { _ = @measure_last(text[..at + 1]) }
 }
 
-pub inline fn Line.measure_last(edit self, text: [u8]) {
+// Records the width of the last byte of `text`, and returns what it has to be echoed as.
+pub inline fn Line.measure_last(edit self, text: [u8]) -> Look {
   proved require 0 < text.size <= @capacity(), @measures(text[..text.size - 1])
   claim @measures(text) and @start_column == old @start_column
 
   at = text.size - 1
   match text[at] {
-    ' '..='~' => {}
-    '\t' => _ = @add_tab(text[..at])
-    0..=0x1f | 0x7f => @set_width(at, 2)
-    else => _ = @add_high_byte(text)
+    ' '..='~' => :plain
+    '\t' => :tab(@add_tab(text[..at]))
+    0..=0x1f | 0x7f => {
+      @set_width(at, 2)
+      :control
+    }
+    else => {
+      (start, is_printable) = @add_high_byte(text)
+      :high(start, is_printable)
+    }
   }
 }
 
@@ -208,7 +208,8 @@ inline fn Line.add_high_byte(edit self, text: [u8]) -> (Size, Bool) {
   (text.size - 1, false)
 }
 
-// Does that for a byte which completes a character. Its earlier bytes were each counted as a stray.
+// Records a last byte that completes the character `c`, whose earlier bytes were each counted as a
+// stray. Returns whether that can be shown as it is.
 fn Line.add_character(edit self, text: [u8], c: Char, size: Size) -> Bool {
   require 2 <= size <= text.size
   proved require @measures(text[..text.size - 1]), text.size <= @capacity()
@@ -444,20 +445,17 @@ fn Line.width_between(self, text: [u8], start: Size, end: Size) -> Size {
   width
 }
 
-// Rubs out the bytes from `start` on, which take `width` columns.
-pub fn Line.erase(edit self, text: [u8], start: Size, width: Size, edit output: Output) {
+// Drops the record of the bytes from `start` on, which take `width` columns. It sends nothing.
+pub inline fn Line.drop_tail(edit self, text: [u8], start: Size, width: Size) {
   proved require @measures(text), @can_cut(text, start)
   proved require width == width_of(text, @start_column) - width_of(text[..start], @start_column)
-  proved require output.fits(3 * width)
-  claim output.follows(old output, rub_outs(width))
   claim @measures(text[..start]) and @start_column == old @start_column
 
   proof columns.cut_keeps_widths(text, @start_column, start)
-  output.rub_out(width)
   @extra_width -= width - (text.size - start)
 }
 
-// The most output that `clear` and then `retype` can cause. No byte is wider than a tab.
+// The most output that clearing and then retyping can cause. No byte is wider than a tab.
 pub fn Line.redraw_size(self, text: [u8], start: Size, cursor: Size) -> Int {
   proved require @measures(text), @can_cut(text, start), start <= cursor <= text.size
   claim result == redraw_room(text, @start_column, start, cursor)
@@ -465,7 +463,7 @@ pub fn Line.redraw_size(self, text: [u8], start: Size, cursor: Size) -> Int {
   @clear_size(text, start, cursor) + ((text.size - start) + (text.size - cursor)) * tab_width
 }
 
-// How much output `clear` causes.
+// How much output `clear_from_screen` causes.
 pub fn Line.clear_size(self, text: [u8], start: Size, cursor: Size) -> Int {
   proved require @measures(text), @can_cut(text, start), start <= cursor <= text.size
   claim result == clearing(text, @start_column, start, cursor).size
@@ -475,8 +473,14 @@ pub fn Line.clear_size(self, text: [u8], start: Size, cursor: Size) -> Int {
   2 * ahead + behind * rub_out_size
 }
 
-// Takes the bytes from `start` on off the screen, on both sides of the cursor.
-pub fn Line.clear(edit self, text: [u8], start: Size, cursor: Size, edit output: Output) {
+// Takes the bytes from `start` on off the screen, on both sides of the cursor, and drops them.
+pub fn Line.clear_from_screen(
+  edit self,
+  text: [u8],
+  start: Size,
+  cursor: Size,
+  edit output: Output,
+) {
   proved require @measures(text), @can_cut(text, start), start <= cursor <= text.size
   proved require output.fits(clearing(text, @start_column, start, cursor).size)
   claim output.follows(old output, clearing(text, old @start_column, start, cursor))
@@ -484,19 +488,9 @@ pub fn Line.clear(edit self, text: [u8], start: Size, cursor: Size, edit output:
 
   ahead = @width_between(text, cursor, text.size)
   width = @width_from(text, start)
-  proof columns.cut_keeps_widths(text, @start_column, start)
   output.blank_ahead(ahead)
   output.rub_out(width - ahead)
-  @extra_width -= width - (text.size - start)
-}
-
-// Forgets the bytes from `start` on, and leaves the screen alone.
-pub fn Line.cut(edit self, text: [u8], start: Size) {
-  proved require @measures(text), @can_cut(text, start)
-  claim @measures(text[..start]) and @start_column == old @start_column
-
-  proof columns.cut_keeps_widths(text, @start_column, start)
-  @extra_width -= @width_from(text, start) - (text.size - start)
+  @drop_tail(text, start, width)
 }
 
 // Echoes the bytes from `start` on as though they were being typed, and backs up to the cursor.
@@ -548,14 +542,14 @@ pub fn Line.redraw_after(
     <= redraw_room(text, old @start_column, 0, cursor) + lead.size + with_returns(message).size
   claim @measures(text)
 
-  if not text.is_empty() { @clear(text, 0, cursor, edit output) }
+  if not text.is_empty() { @clear_from_screen(text, 0, cursor, edit output) }
   @start_column = output.write(lead, message, @start_column)
   proof echoes.row_is_sent_as_it_is(lead)
   if not text.is_empty() { @retype(text, 0, cursor, edit output) }
 }
 
-// Starts a new line, and leaves the old one on the screen before it.
-pub fn Line.forget(edit self, text: [u8]) {
+// Starts a new line just after `text`, which stays on the screen.
+pub fn Line.start_after(edit self, text: [u8]) {
   proved require @measures(text)
   claim @measures([]) and @start_column == old @start_column + width_of(text, old @start_column)
 

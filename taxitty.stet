@@ -313,7 +313,7 @@ pub fn Tty.hand_on(edit self, job: Job) -> Handover {
     @remove_unshown()
     cursor = @cursor()
     @set_after_cursor(0)
-    @line.clear(@input.typed(), 0, cursor, edit @output)
+    @line.clear_from_screen(@input.typed(), 0, cursor, edit @output)
   }
 
   @input.clear()
@@ -345,7 +345,7 @@ pub fn Tty.set_mode(edit self, mode: Mode) {
       if @mode is :cooked {
         if @unshown > 0 { @show_strays() }
         @move_to_end()
-        @line.forget(@input.typed())
+        @line.start_after(@input.typed())
       }
 
       @input.set_rules(Rules { max_typed: u32.max_value(), kept_back: 0, enough: raw.enough })

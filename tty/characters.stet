@@ -58,7 +58,7 @@ inline fn Tty.add_to_character(edit self, key: u8) {
   if @after_cursor == 0 {
     @input.push(key)
     text = @input.typed()
-    if is_last { @line.echo(text, start, edit @output) } else { @line.measure_last(text) }
+    if is_last { @line.echo(text, start, edit @output) } else { _ = @line.measure_last(text) }
   } else {
     @insert_unseen([key], @line.boundary_before(@input.typed(), @cursor()))
     if is_last { @draw_from(start) }
@@ -111,7 +111,7 @@ fn Tty.insert_unseen(edit self, run: [u8], start: Size) {
   claim @state() == (old @state()).with_line((old @state()).line_with(run))
 
   cursor = @cursor()
-  @line.cut(@input.typed(), start)
+  @line.drop_tail(@input.typed(), start, @line.width_from(@input.typed(), start))
   @input.insert(cursor, run)
   prove @input.unread().typed[..start] == (old @input.unread().typed)[..start]
   @line.measure(@input.typed(), start)
@@ -124,7 +124,7 @@ fn Tty.remove_unshown(edit self) {
 
   (start, end) = (@cursor() - @unshown, @cursor())
   @set_unshown(0)
-  @line.cut(@input.typed(), 0)
+  @line.drop_tail(@input.typed(), 0, @line.width_from(@input.typed(), 0))
   @input.remove(start, end)
   @line.measure(@input.typed(), 0)
 }

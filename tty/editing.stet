@@ -53,7 +53,7 @@ fn Tty.insert_within(edit self, key: u8) -> Outcome {
     return :full(:output)
   }
 
-  @line.clear(text, start, cursor, edit @output)
+  @line.clear_from_screen(text, start, cursor, edit @output)
   @input.insert(cursor, [key])
   prove @input.unread().typed[..start] == before.unread.typed[..start]
   @line.retype(@input.typed(), start, cursor + 1, edit @output)
@@ -113,7 +113,8 @@ fn Tty.erase(edit self, extent: Extent) -> Outcome {
   start = @line.start_of(text, text.size, extent)
   width = @line.width_from(text, start)
   if @output.room() < width * rub_out_size { return :full(:output) }
-  @line.erase(text, start, width, edit @output)
+  @output.rub_out(width)
+  @line.drop_tail(text, start, width)
   @input.truncate(start)
   :accepted
 }
@@ -135,7 +136,7 @@ fn Tty.erase_between(edit self, start: Size, end: Size) -> Outcome {
 
   @set_after_cursor(@input.typed_size() - end)
   if start < end {
-    @line.clear(@input.typed(), start, cursor, edit @output)
+    @line.clear_from_screen(@input.typed(), start, cursor, edit @output)
     @input.remove(start, end)
     prove @input.unread().typed[..start] == before.unread.typed[..start]
     @line.retype(@input.typed(), start, start, edit @output)
@@ -163,7 +164,7 @@ fn Tty.recall(edit self) -> Outcome {
   redraw_size = @line.clear_size(@input.typed(), 0, cursor) + size * tab_width
   if @output.room() < redraw_size { return :full(:output) }
   @set_after_cursor(0)
-  @line.clear(@input.typed(), 0, cursor, edit @output)
+  @line.clear_from_screen(@input.typed(), 0, cursor, edit @output)
   @input.truncate(0)
   @input.extend(@last_line.text())
   @line.retype(@input.typed(), 0, size, edit @output)
@@ -187,7 +188,7 @@ fn Tty.finish_line(edit self, has_newline: Bool) -> Outcome {
     @output.new_row()
     @line.restart()
   } else {
-    @line.forget(@input.typed())
+    @line.start_after(@input.typed())
   }
 
   @input.finish_line()

@@ -243,7 +243,7 @@ fn Tty.interrupt(edit self, key: u8, signal: Signal) -> Outcome {
   // The room for the echo can only have been used if the cursor is at the line's end already.
   is_echo_lost = @mode is :cooked and @output.room() + @overdraft < 0
   if is_echo_lost {
-    @line.forget(@input.typed())
+    @line.start_after(@input.typed())
   } else if @mode is :cooked {
     @move_to_end()
     @output.show_interrupt(key)
