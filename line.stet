@@ -4,14 +4,15 @@
 
 import unicode
 import ./keys { Extent, Motion, is_plain }
-import ./output { Output, advance, rub_out_size, tab_width }
+import ./output { Output, rub_out_size }
+import ./screen_row { advance, tab_width }
 import ./specs/columns {
   character_start, kept_size, last_start, moved_to, next_boundary, run_end, run_start, span,
   width_of, widths_of,
 }
 import ./specs/echo as echoes {
   clean_echo, clearing, drawing, last_echo, move_room, moving, redraw_room, retyping, rub_outs,
-  shape_at, size_at, with_returns,
+  shape_at, size_at,
 }
 
 // The most output that adding one byte can cause. That's when it completes a character of four
@@ -519,47 +520,17 @@ pub fn Line.retype(edit self, text: [u8], start: Size, cursor: Size, edit output
   output.back_up(@width_between(text, cursor, text.size))
 }
 
-// Puts a job's `lead` and `message` where the line is, and types the line again after them.
-pub fn Line.redraw_after(
-  edit self,
-  text: [u8],
-  cursor: Size,
-  lead: [u8],
-  message: [u8],
-  edit output: Output,
-) {
-  proved require @measures(text), cursor <= text.size, every byte in lead { byte != '\n' }
-  proved require output.fits(
-    redraw_room(text, @start_column, 0, cursor) + lead.size + with_returns(message).size
-  )
-  claim @start_column == echoes.column_after(lead + message, old @start_column)
-  spec cleared = clearing(text, old @start_column, 0, cursor)
-  claim output.follows(
-    old output,
-    cleared + with_returns(lead + message) + retyping(text, @start_column, 0, cursor),
-  )
-  claim output.waiting().size - (old output).waiting().size
-    <= redraw_room(text, old @start_column, 0, cursor) + lead.size + with_returns(message).size
-  claim @measures(text)
-
-  if not text.is_empty() { @clear_from_screen(text, 0, cursor, edit output) }
-  @start_column = output.write(lead, message, @start_column)
-  proof echoes.row_is_sent_as_it_is(lead)
-  if not text.is_empty() { @retype(text, 0, cursor, edit output) }
-}
-
 // Starts a new line just after `text`, which stays on the screen.
 pub fn Line.start_after(edit self, text: [u8]) {
   proved require @measures(text)
   claim @measures([]) and @start_column == old @start_column + width_of(text, old @start_column)
 
-  @start_column = advance(@start_column, @width(text))
-  @extra_width = 0
+  @start_at(advance(@start_column, @width(text)))
 }
 
-// Starts a new line, at the start of a row.
-pub fn Line.restart(edit self) {
-  claim @measures([]) and @start_column == 0
+// Starts a new line at a column, such as 0 after an Enter or the end of a job's text.
+pub fn Line.start_at(edit self, column: Size) {
+  claim @measures([]) and @start_column == column
 
-  (@start_column, @extra_width) = (0, 0)
+  (@start_column, @extra_width) = (column, 0)
 }

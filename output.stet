@@ -1,22 +1,14 @@
 // The bytes that are on their way to a console's screen. Callers check `room` before they add any,
 // so that an echo is never sent in part.
 
-import unicode
 import ./keys { block_size }
-import ./specs/echo as echoes {
-  blanks, column_after, no_more_rows_fit, repeated, rub_outs, with_returns,
-}
-
-pub const tab_width = 8
+import ./specs/echo { blanks, repeated, rub_outs }
 
 // Rubbing out one column takes a backspace, a space and another backspace.
 pub const rub_out_size = 3
 
 // An interrupt's echo is ^C CR LF, or the like.
 pub const interrupt_echo_size = 4
-
-// A job's row of up to this many bytes is never cut. A drained output always has room for one.
-const max_uncut_row = 1000
 
 // Short echoes, with their first byte lowest.
 const spaces: u64 = 0x2020_2020_2020_2020
@@ -62,6 +54,8 @@ pub spec fn Output.waiting(self) -> [u8] {
 
   if @held == buffered { @bytes[@head..@tail] } else { held_bytes(@held) }
 }
+
+pub spec fn Output.is_in_buffer(self) -> Bool { @held == buffered }
 
 // Whether `size` more bytes fit, if they may use the reserve.
 pub spec fn Output.fits(self, size: Int) -> Bool { @waiting().size + size <= @capacity }
@@ -248,11 +242,19 @@ pub inline fn Output.push(edit self, byte: u8) {
 
 pub fn Output.extend(edit self, run: [u8]) {
   proved require @fits(run.size)
-  claim @waiting() == old @waiting() + run
+  claim @waiting() == old @waiting() + run and @is_in_buffer()
 
   @make_room(run.size)
   @bytes[@tail..@tail + run.size].copy_from(run)
   @tail += run.size
+}
+
+// Returns the last `size` bytes that were added.
+pub inline fn Output.newest(self, size: Size) -> [u8] {
+  proved require @is_in_buffer(), size <= @waiting().size
+  claim result == @waiting()[@waiting().size - size..]
+
+  @bytes[@tail - size..@tail]
 }
 
 // Keeps only the oldest `size` bytes.
@@ -362,168 +364,4 @@ pub fn Output.ring_bell(edit self) {
   claim @waiting() == old @waiting() + [7]
 
   @push(bell)
-}
-
-// Sends a job's text, which starts at `start_column`, and returns the column that it ends at. It
-// begins with `lead`, which is left from an earlier write.
-pub fn Output.write(edit self, lead: [u8], text: [u8], start_column: Size) -> Size {
-  proved require @fits(lead.size + with_returns(text).size), every byte in lead { byte != '\n' }
-  claim result == column_after(lead + text, start_column)
-  claim @waiting() == old @waiting() + lead + with_returns(text)
-
-  if lead.is_empty() { return @write_rows(text, start_column) }
-  @extend(lead)
-  if text.find('\n') is some(end) {
-    proof echoes.newline_resets_column(lead + text, start_column, lead.size + end)
-    proof echoes.newline_resets_column(text, start_column, end)
-    return @write_rows(text, start_column)
-  }
-
-  // A sequence may run from one into the other, so they're measured where they lie side by side.
-  proof echoes.row_is_sent_as_it_is(text)
-  @extend(text)
-  row = @bytes[@tail - lead.size - text.size..@tail]
-  prove row == lead + text
-  end_column(row, start_column)
-}
-
-fn Output.write_rows(edit self, text: [u8], start_column: Size) -> Size {
-  proved require @fits(with_returns(text).size)
-  claim result == column_after(text, start_column)
-  claim @waiting() == old @waiting() + with_returns(text)
-
-  var row = text, column = start_column, plain_size = text.skip(0, keys.plain)
-  while plain_size < row.size {
-    invariant @waiting() + with_returns(row) == old @waiting() + with_returns(text)
-    invariant column_after(row, column) == column_after(text, start_column)
-
-    // The row starts with this many bytes that take a column each.
-    invariant 0 <= plain_size <= row.size and every at in 0..plain_size { row[at] is ' '..='~' }
-
-    end = plain_size + row[plain_size..].find_or_end('\n')
-    if end == row.size { break }
-    proof echoes.row_is_sent_as_it_is(row[..end])
-    prove with_returns(row) == row[..end] + ['\r', '\n'] + with_returns(row[end + 1..])
-    proof echoes.newline_resets_column(row, column, end)
-    @extend(row[..end])
-    @new_row()
-    (row, column, plain_size) = (row[end + 1..], 0, 0)
-  }
-
-  // Only the last row decides where the cursor ends up.
-  proof echoes.row_is_sent_as_it_is(row)
-  @extend(row)
-  proof echoes.plain_bytes_take_a_column_each(row, column, plain_size)
-  end_column(row[plain_size..], advance(column, plain_size))
-}
-
-// Follows the cursor through a row of a job's text.
-inline fn end_column(row: [u8], start_column: Size) -> Size {
-  proved require every byte in row { byte != '\n' }
-  claim result == column_after(row, start_column)
-
-  var rest = row, column = start_column
-  while not rest.is_empty() {
-    invariant every byte in rest { byte != '\n' }
-    invariant column_after(rest, column) == column_after(row, start_column)
-
-    if control_sequence_size(rest) is some(skipped) {
-      rest = rest[skipped..]
-    } else if rest.decode_char(0) is some((c, size)) {
-      prove utf8_whole(rest, 0) and size == utf8_width(rest[0]) and Int(c) == utf8_point(rest, 0)
-      (rest, column) = (rest[size..], next_column(c, column))
-    } else {
-      rest = rest[1..]
-    }
-  }
-
-  column
-}
-
-const parameter_bytes = ascii_set_where(byte => byte is 0x20..=0x3f)
-
-// Returns the size of the control sequence, such as a change of color, that `text` starts with.
-inline fn control_sequence_size(text: [u8]) -> Size? {
-  claim (result else 0) == echoes.sequence_size(text) and result != 0
-
-  if not text.starts_with("\u{1b}[") { return none }
-  last = text.skip(2, parameter_bytes)
-  if text.get(last) is some(0x40..=0x7e) { last + 1 } else { none }
-}
-
-inline fn next_column(c: Char, column: Size) -> Size {
-  claim c == '\n' or result == echoes.column_after_point(Int(c), column)
-
-  match c {
-    ' '..='~' => advance(column, 1)
-    '\r' => 0
-    '\t' => advance(column, tab_width - column % tab_width)
-    '\u{8}' => max(column - 1, 0)
-    else => advance(column, unicode.char_width(c))
-  }
-}
-
-// Returns the column that's `width` to the right of `column`.
-pub inline fn advance(column: Size, width: Size) -> Size {
-  Size.of(column + width) else row_is_too_long()
-}
-
-// The one panic that isn't ruled out. It takes petabytes of output with no new row.
-pub fn row_is_too_long() -> never { panic("a row has more than 2^56 columns") }
-
-// Returns the start of `text` that should be sent now, in `room` bytes. Typing is drawn where it
-// ends, so it ends between rows. Inside one, that could cover the row or break an escape sequence.
-pub fn next_piece(text: Str, room: Int) -> Str {
-  proved require room > -(1 << 62)
-  claim text.starts_with(result) and text.bytes.is_boundary(result.size)
-  claim result.size == 0 or with_returns(result).size <= room
-  claim if with_returns(text).size <= room { result == text }
-  claim no_more_rows_fit(text, result.size, room)
-  claim if room >= max_uncut_row + 4 and text.size > 0 { result.size > 0 }
-  claim if 0 < result.size < text.size and text[result.size - 1] != '\n' {
-    text.size > max_uncut_row
-      and every at in 0..max(result.size, max_uncut_row + 1) { text[at] != '\n' }
-  }
-
-  part = fitting(text, room)
-  if part.size == text.size { return text }
-  if part.bytes.find_last('\n') is some(at) { return part[..at + 1] }
-  proof echoes.row_is_sent_as_it_is(part.bytes)
-  if part.size <= max_uncut_row { return "" }
-
-  // A longer row may never fit, so it's cut before its last CR, backspace or escape, if it has one.
-  control = part.bytes.find_last_where(byte => byte is '\r' | 0x08 | 0x1b)
-  if control is some(at) and at > 0 { part[..at] } else { part }
-}
-
-// Returns the longest start of `text` that `write` can send in `room` bytes.
-fn fitting(text: Str, room: Int) -> Str {
-  proved require room > -(1 << 62)
-  claim text.starts_with(result) and (result.size == 0 or with_returns(result).size <= room)
-  claim if with_returns(text).size <= room { result == text }
-  claim text.bytes.is_boundary(result.size)
-  claim result == text or with_returns(result).size > room - 4
-  claim no_more_rows_fit(text, result.size, room)
-
-  proof echoes.returns_at_most_double(text)
-  if text.size * 2 <= room { return text }
-
-  // This goes a character at a time. Cutting afterwards with `first_bytes` would rely on more than
-  // that claims, which a caller's release can't prove.
-  var left = room, at: Size = 0
-  while text.bytes.decode_char(at) is some((_, size)) {
-    invariant at <= text.size and text.bytes.is_boundary(at)
-    invariant left == room - with_returns(text.bytes[..at]).size and (at == 0 or left >= 0)
-
-    proof echoes.character_adds_its_size(text, at)
-    left -= if text[at] == '\n' { 2 } else { size }
-    if left < 0 {
-      proof echoes.no_later_row_fits(text, at, room)
-      return text[..at]
-    }
-
-    at += size
-  }
-
-  text
 }

@@ -16,12 +16,12 @@ part tty/writing, tty/reading
 must only panic explicitly
 
 import ./input { Input, Rules }
+import ./job_text { next_piece }
 import ./keys { Extent, Motion, block_size }
 import ./last_line { LastLine }
 import ./line { Line, max_echo_size, may_join, placeholder }
-import ./output {
-  Output, interrupt_echo_size, next_piece, one_rub_out, row_is_too_long, rub_out_size, tab_width,
-}
+import ./output { Output, interrupt_echo_size, one_rub_out, rub_out_size }
+import ./screen_row { row_is_too_long, tab_width }
 import ./sequence { Command, Sequence }
 import ./specs/batches { accepts, without_late_lf, after_keys, is_passed_on, leads_to }
 import ./specs/echo as echoes { no_more_rows_fit, with_returns }

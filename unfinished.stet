@@ -1,9 +1,11 @@
 // The end of a job's text, while that's inside a control sequence such as a color. It waits here
 // for the next write, since the screen would take any echo for the rest of it.
 
+import ./control_sequence { escape, may_follow }
+import ./job_text { end_column, send_rows }
+import ./output { Output }
 import ./specs/controls
-
-const escape: u8 = 0x1b
+import ./specs/echo as echoes { column_after, with_returns }
 
 pub const max_unfinished = 64
 
@@ -46,8 +48,47 @@ inline fn Unfinished.byte_at(self, text: [u8], at: Size) -> u8 {
   if at < @size { @bytes[at] } else { text[at - @size] }
 }
 
-fn may_follow(before: u8, byte: u8) -> Bool {
-  if before == escape { byte == '[' } else { byte is 0x20..=0x3f }
+// Sends the first `size` of these bytes and then `text`. They start at `start_column`, and this
+// returns the column that they end at.
+pub fn Unfinished.send(
+  self,
+  text: [u8],
+  size: Size,
+  start_column: Size,
+  edit output: Output,
+) -> Size {
+  proved require size <= @text().size + text.size
+  proved require output.fits(@text().size + with_returns(text).size)
+
+  spec sent = (@text() + text)[..size]
+  claim output.follows(old output, with_returns(sent))
+    and result == column_after(sent, start_column)
+  claim with_returns(sent).size <= @text().size + with_returns(text).size
+
+  earlier = @text().first_items(size)
+  message = text[..size - earlier.size]
+  proof echoes.returns_add_up(text, message.size, text.size)
+  proof echoes.row_is_sent_as_it_is(earlier)
+  prove earlier + message == sent
+  if not earlier.is_empty() { output.extend(earlier) }
+  last_start = send_rows(message, edit output)
+
+  // Only the last row decides the column. A sequence may run from these bytes into the text, so the
+  // row is measured in the output, where they lie side by side.
+  (row_size, column) = if last_start == 0 {
+    (size, start_column)
+  } else {
+    (message.size - last_start, 0)
+  }
+
+  proof if last_start > 0 {
+    echoes.newline_resets_column(sent, start_column, earlier.size + last_start - 1)
+  }
+
+  proof echoes.row_is_sent_as_it_is(message[last_start..])
+  row = output.newest(row_size)
+  prove row == sent[size - row_size..]
+  end_column(row, column)
 }
 
 // Keeps what's left of these bytes and then `text`, once those that were ready have been sent.

@@ -186,7 +186,7 @@ fn Tty.finish_line(edit self, has_newline: Bool) -> Outcome {
     @last_line.remember(@input.typed())
     @input.push('\n')
     @output.new_row()
-    @line.restart()
+    @line.start_at(0)
   } else {
     @line.start_after(@input.typed())
   }

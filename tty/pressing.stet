@@ -247,7 +247,7 @@ fn Tty.interrupt(edit self, key: u8, signal: Signal) -> Outcome {
   } else if @mode is :cooked {
     @move_to_end()
     @output.show_interrupt(key)
-    @line.restart()
+    @line.start_at(0)
   }
 
   @input.clear()

@@ -69,12 +69,11 @@ inline fn Tty.send(edit self, text: [u8], lent: Size) {
 
   size = @unfinished.ready_size(text)
   if size > 0 {
-    lead = @unfinished.text().first_items(size)
-    message = text[..size - lead.size]
-    proof echoes.returns_add_up(text, message.size, text.size)
-    prove lead + message == (@unfinished.text() + text)[..size]
     typed = if @mode is :cooked { @input.typed() } else { [] }
-    @line.redraw_after(typed, @cursor(), lead, message, edit @output)
+    cursor = @cursor()
+    if not typed.is_empty() { @line.clear_from_screen(typed, 0, cursor, edit @output) }
+    @line.start_at(@unfinished.send(text, size, @line.start_column, edit @output))
+    if not typed.is_empty() { @line.retype(typed, 0, cursor, edit @output) }
   }
 
   @unfinished.keep_rest(text, size)
