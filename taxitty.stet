@@ -138,7 +138,7 @@ pub type Tty {
   sequence: Sequence = Sequence.new(),
   // The buffer that the refused character didn't fit.
   refused_by: Buffer = :line,
-  // How much of the output's reserve the last write was lent. An interrupt is still shown after it.
+  // How far the last write could go into the output's reserve. `next_overdraft` explains it.
   overdraft: Size = 0,
   unfinished: Unfinished = Unfinished.new(),
 }
@@ -257,8 +257,8 @@ pub fn Tty.new(foreground: Job, sizes: Sizes = Sizes {}) -> Tty {
   // of tabs that has to be rubbed out and drawn again.
   output_size = sizes.line * tab_width * (rub_out_size + 1) + spare_output
 
-  // This much more lets the cursor go back to the line's end, however full the output is, and lets
-  // a write begin with what the last one left unfinished.
+  // This much more lets the cursor go back to the line's end, however full the output is, and
+  // covers a write's overdraft.
   extra_size = sizes.line * tab_width + max_unfinished
 
   Tty {

@@ -187,22 +187,23 @@ pub spec fn State.after_collecting(self, size: Size) -> State {
   State { ..self, output: @output[min(size, @output.size)..] }
 }
 
-// An unfinished sequence takes no room from a write to an output that's been collected.
-pub spec fn State.room_to_lend(self) -> Int {
+// An unfinished sequence takes no room from a write to an output that's been collected, since that
+// write may overdraw by as much.
+pub spec fn State.next_overdraft(self) -> Int {
   if @output.size == 0 { @unfinished.size } else { 0 }
 }
 
 // A job's text has to leave room to clear the half-typed line, and to retype it at its widest.
 pub spec fn State.room_to_write(self) -> Int {
   kept = redraw_room(@shown_line(), @start_column, 0, @unshown_start()) + @unshown
-  @output_room() + @room_to_lend() - @unfinished.size - kept
+  @output_room() + @next_overdraft() - @unfinished.size - kept
 }
 
 pub spec fn State.after_write(self, text: [u8]) -> State {
   if text.size == 0 { return self }
   all = @unfinished + text
   size = ready_size(all)
-  State { ..@after_showing(all[..size]), unfinished: all[size..], overdraft: @room_to_lend() }
+  State { ..@after_showing(all[..size]), unfinished: all[size..], overdraft: @next_overdraft() }
 }
 
 spec fn State.after_showing(self, text: [u8]) -> State {

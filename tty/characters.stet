@@ -129,6 +129,30 @@ fn Tty.remove_unshown(edit self) {
   @line.measure(@input.typed(), 0)
 }
 
+// The unshown bytes, while they're out of the line.
+type Aside { bytes: [u8; 3] = [0; 3], size: Size = 0 } where size <= 3
+
+// A job's text moves only the line that's on the screen, so `write` does this first.
+inline fn Tty.set_character_aside(edit self) -> Aside {
+  if @unshown == 0 { return Aside {} }
+  var aside = Aside { size: @unshown }
+  aside.bytes[..aside.size].copy_from(@unshown_bytes())
+  @remove_unshown()
+  aside
+}
+
+inline fn Tty.put_character_back(edit self, aside: Aside) {
+  proved require aside.size == 0
+    or (@mode is :cooked
+      and not @is_after_cr
+      and aside.size <= min(@room_in_line(), @room_for_text())
+      and @output.fits(@output.reserve - @overdraft + aside.size))
+
+  if aside.size == 0 { return }
+  @insert_unseen(aside.bytes[..aside.size], 0)
+  @set_unshown(aside.size)
+}
+
 // A shortcut for `press`. Accepts a byte of a character at the line's end, or else does nothing.
 fn Tty.accept_character_byte(edit self, key: u8) -> Bool {
   proved require key >= 0x80

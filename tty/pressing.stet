@@ -241,7 +241,7 @@ fn Tty.interrupt(edit self, key: u8, signal: Signal) -> Outcome {
   proved require key is 0x03 | 0x1c | 0x1a, @unshown == 0
 
   // The room for the echo can only have been used if the cursor is at the line's end already.
-  is_echo_lost = @mode is :cooked and @output.room() + @overdraft < 0
+  is_echo_lost = @mode is :cooked and not @has_room_to_show_interrupt()
   if is_echo_lost {
     @line.start_after(@input.typed())
   } else if @mode is :cooked {

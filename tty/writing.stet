@@ -36,37 +36,43 @@ pub fn Tty.write(edit self, text: Str) -> Written {
   claim never panics except [row_is_too_long]
   claim terminates
 
-  // A character that's still arriving is set aside while the line is moved.
-  var aside = [u8(0); 3]
-  count = @unshown
-  if count > 0 {
-    aside[..count].copy_from(@unshown_bytes())
-    @remove_unshown()
-  }
-
-  // A drained output lends the room for an unfinished sequence, so that it takes as much text.
-  waiting = @unfinished.text().size
-  lent = if @output.size() == 0 { waiting } else { 0 }
-  room = @output.room() + lent - waiting - count - @line.redraw_size(@half_typed(), 0, @cursor())
+  aside = @set_character_aside()
+  room = @room_to_write() - aside.size
   prove room == (old @state()).room_to_write()
   proof echoes.returns_at_most_double(text)
   part = next_piece(text, room)
-  if not part.is_empty() { @send(part, lent) }
-
-  if count > 0 {
-    @insert_unseen(aside[..count], 0)
-    @set_unshown(count)
-  }
-
+  if not part.is_empty() { @send(part) }
+  @put_character_back(aside)
   if part.size == text.size { :all } else { :full(part.size) }
 }
 
-// Sends what was unfinished and then `text`, apart from what's unfinished now.
-inline fn Tty.send(edit self, text: [u8], lent: Size) {
+// The room for a job's text, after what was unfinished and before the line is drawn again.
+inline fn Tty.room_to_write(self) -> Int {
+  redraw_size = @line.redraw_size(@half_typed(), 0, @cursor())
+  @output.room() + @next_overdraft() - @unfinished.text().size - redraw_size
+}
+
+// A write begins with what the last one left unfinished, but an output that's been collected has to
+// take as much text as ever. So a write to that may overdraw by the unfinished bytes, and the
+// reserve has `max_unfinished` bytes to cover it. The overdraft stands until the next write or
+// interrupt, so that `has_room_to_show_interrupt` doesn't count it against the interrupt's echo.
+inline fn Tty.next_overdraft(self) -> Size {
+  claim result == @state().next_overdraft()
+
+  if @output.size() == 0 { @unfinished.text().size } else { 0 }
+}
+
+// The reserve has room for this, unless an earlier interrupt or change to raw mode has used it.
+inline fn Tty.has_room_to_show_interrupt(self) -> Bool { @output.room() + @overdraft >= 0 }
+
+// Sends what was unfinished and then `text`, apart from what's unfinished now. That goes where the
+// line is, and the line is typed again after it.
+inline fn Tty.send(edit self, text: [u8]) {
   proved require text.size > 0, with_returns(text).size <= @state().room_to_write()
-  proved require lent == @state().room_to_lend(), @unshown == 0
+  proved require @unshown == 0
   claim @state() == (old @state()).after_write(text)
 
+  overdraft = @next_overdraft()
   size = @unfinished.ready_size(text)
   if size > 0 {
     typed = if @mode is :cooked { @input.typed() } else { [] }
@@ -77,7 +83,7 @@ inline fn Tty.send(edit self, text: [u8], lent: Size) {
   }
 
   @unfinished.keep_rest(text, size)
-  @overdraft = lent
+  @overdraft = overdraft
 }
 
 // Moves the oldest bytes that are waiting for the screen to `into`, and returns how many.
