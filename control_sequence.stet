@@ -5,7 +5,10 @@ import ./specs/echo as echoes
 
 pub const escape: u8 = 0x1b
 const opener: u8 = '['
-const parameter_bytes = ascii_set_where(byte => byte is 0x20..=0x3f)
+
+fn is_parameter(byte: u8) -> Bool { byte is 0x20..=0x3f }
+
+const parameter_bytes = ascii_set_where(is_parameter)
 
 // Returns the size of the whole sequence that `text` starts with.
 pub inline fn size_at_start(text: [u8]) -> Size? {
@@ -18,5 +21,5 @@ pub inline fn size_at_start(text: [u8]) -> Size? {
 
 // Whether `byte` carries on a sequence that has got as far as `before`, without ending it.
 pub fn may_follow(before: u8, byte: u8) -> Bool {
-  if before == escape { byte == opener } else { parameter_bytes.has(byte) }
+  if before == escape { byte == opener } else { is_parameter(byte) }
 }

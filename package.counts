@@ -8,6 +8,9 @@
 =add_letters#490f9818 e4655115 2097152 0001801b7485403085000080
 =booking_text#c6f45215 258ea292 131072 fd0980585b79000180cb1084cd71840001830001841b7488540c870001860001871b7484bb3483000080
 =hash#a4070518 cc39ad25 1048576 0001801b748ca96a8c000080
+@./control_sequence
+=is_parameter#ec4abf4a ab021bcf 524288 cb1080cdcb7f000080
+=may_follow#5177633e 07d07ae9 524288 10dd80fcdf012a3280
 @./input
 =Input_clear#5a904780 61716262 2048 1b748077b401d75e80000101bb348083f58033f880000080
 =Input_extend#60475ffe daa98b1d 4096 54c880585b0182c780
@@ -22,6 +25,9 @@
 =Input_truncate#40f72826 ddb0f0f7 32768 f9e580
 =Input_typed#145fb4a7 00000000 1048576 000080
 =Input_typed_size#9292d06b b8fe6473 32768 42c980
+@./job_text
+=fitting#14cbd5e7 8ee2e771 262144 d71080000080abc30110dd01a1fe01842b011b7401cb10012e1601253e013e80011b7401cb10012e1601253e01000001bb3401000001
+=next_piece#7db73a30 44c203d5 262144 abc380000080abc301f9e501cb10010000010001011b7401f5780110dd01253e0100020100010100010110dd011b7401000001000001
 @./keys
 =action#fe1e6ddb a256f900 131072 000b8000007f00000100007700007a000075000073000001000001000078
 =character_size#decee004 2775c6c6 131072 cb1080cb107e00007bcb1080cb107d00007dcb107ecb100100000100007e
@@ -32,17 +38,14 @@
 =Line_add_character#3785df01 39bab021 32768 36e3801b74830ca581cb1080cb1080cb1080cb108010dd8010dd8010dd80cb1080cb107fcb1080cb107fcb1080cdcb0100018000018000018000028010dd80253e010001808e5280202680000080
 =Line_capacity#d8c483ce 00000000 65536 000080
 =Line_character_before#36feae89 4df5ba71 262144 f08080cb10808e3f80f08001000080000001
-=Line_clear#bb1c22cf e2952465 8192 cae58082eb8086b9800001807ac90154c880585b010001801b7488306b88bb3488c47080000001000001
+=Line_clear_from_screen#bfe1b6b2 e2952465 8192 cae58082eb8086b9800001807ac90154c880585b010001801b7488306b88bb3488c47080000001000001
 =Line_clear_size#d5e20328 3f9801ec 262144 f4f480
-=Line_echo#5267c56e 7720c441 262144 70f680cb1080cad97f00010110dd7f00017f7ac90154c87f585b014e997f00017f10dd7b517d760001767ac90154c876585b014e9976cb107acb107a10dd7a7c3801585b7a00017a00017b000080
-=Line_echo_high_byte#715ee3a0 e1ee21e3 32768 103080cb108370f683cb10831b7481bb348110dd80bd7c8077b48000017710dd8070f680ffa180000001dadf771b7480db137986b9790001737ac97954c879585b010001791b7479306b79bb3401bb3479000001000280585b80cad97700017610dd710001717ac90154c871585b014e9971000177000080
-=Line_erase#4d91fedd 7c688af8 32768 b56e8086b98000017a7ac98054c880585b010001801b7485306b85bb3484c47080000001
-=Line_forget#aedf1f65 3e9d7f98 65536 ca808000018000010110dd800000802a3201
-=Line_redraw_after#70b4ff9d 7c821120 262144 10dd80585b75abc380585b75000080
+=Line_echo#5267c56e 0476e554 262144 f11f80cb108000017f10dd7b102376cb107acb107a10dd7a7beb0110307acb107d70f67dcb107d1b747cbb347c10dd7abd7c7a77b47a00017110dd7a70f67affa17a000001dadf7100017a000580cad97f00010110dd7f00017f7ac90154c87f585b014e997f00017fcad9760001767ac90154c876585b014e9976585b011b747adb137486b97400016e7ac97454c874585b010001741b7474306b74bb3401bb347400000100027a585b7acad97100017110dd6b00016b7ac90154c86b585b014e996b00017100017a000080000001
 =Line_redraw_size#dfa0e27a 5fc6c341 262144 084c80
-=Line_restart#10e670d1 00000000 131072 000080
-=Line_retype#42b272bb 59b38508 8192 0001801b748acb108aabc37c00017c71fc8a1b748a1be57dcb107d10dd7d102301cb107dcb107d10dd7d7beb0110307dcb107e70f67ecb107e1b747abb347a10dd7dbd7c7a77b40100017d10dd7dcb1001ffa10100000176ac7d00017d00017d00017dbb347d585b8a30fd80
+=Line_retype#42b272bb fa80e213 8192 0001801b748acb108aabc37c00017c71fc8a1b748a1be57dcb107d00010110dd7d102301cb107dcb107d10dd7d7beb0110307dcb107e70f67ecb107e1b747abb347a10dd7dbd7c7a77b40100017d10dd7dcb1001ffa10100000176ac7d00017dbb347d585b8a30fd80
 =Line_run_before#75ba1858 f072a792 65536 0001801b7484abc384253e83a3b884000080
+=Line_start_after#db3dbf19 14270b3e 65536 ca808000018000010110dd802a32802a3201
+=Line_start_at#331dc45e 00000000 524288 000080
 =Line_start_of#ae159286 210074fb 32768 00048010dd7b0000011b747b6f947b0000011b9e7f00007a000001
 =Line_width#a1b71dd5 057ad1ed 524288 9dac80b78280000001
 =Line_width_at#def53e4c 475cb8ac 262144 ecd580000080cacd78
@@ -61,57 +64,53 @@
 =Output_push_control#ff1b0186 3d2cea59 2048 b0cd8000018010dd010001017ac90154c801585b014e9901000080
 =Output_repeat#e47c75ea 105bfa5a 16384 10dd8000017e7ac97e54c880585b0182c780
 =Output_show_interrupt#0a1308fb 2635b8aa 2048 abc38000010110dd800001017ac98054c880585b014e9980000080
-=Output_write#46295b54 6c06929f 262144 10dd802a32808251012a32017fb40110dd01000001cb100100010100020110dd011b740157ce0100010100020146ba0134500157ce01000101000201c64101bb3401000101cb10011b7401cb1001cb1001bb340100010100010110dd01000101abc301cb1001cb10012acb0100010100010110dd010001012a320110dd0100010110dd01fc8d0100010100010110dd010001012a320110dd01725d01ca800100010100010110dd010001010001012a3201000101000101000101
-=Output_write_rows#509be355 cd432006 262144 10dd801b748057ce8000010100028046ba8034508057ce80000101000280c64180bb34010001010001801b7481abc37f00017f00017546ba7fabc37f00010110dd7f00017f7ac90154c87f585b014e997fbb347fca808000018000010110dd8000018010dd80000080cb107b00017b00027b10dd011b740157ce0100010100020146ba0134500157ce01000101000201c64101bb3401000101cb10011b7401cb1001cb1001bb340100010100017b10dd7b000101abc37bcb107bcb107b2acb7b00017b00010110dd7b00017b2a320110dd0100010110dd01fc8d0100010100010110dd010001012a320110dd01725d01ca800100010100010110dd0100010100017b2a320100010100017b00017b2a3201
-=fitting#a408a8ca 8ee2e771 262144 d71080000080abc30110dd01a1fe01842b011b7401cb10012e1601253e013e80011b7401cb10012e1601253e01000001bb3401000001
-=next_piece#8f36f281 44c203d5 262144 abc380000080abc301f9e501cb10010000010001011b7401f5780110dd01253e0100020100010100010110dd011b7401000001000001
 @./sequence
 =Sequence_ended_by#2f8c94bc 4f99c18e 131072 2a3280
-=Sequence_follow#76f58c1e 62aef67a 8192 30fd80
-=Sequence_is_started#0363bb4b f0e05795 131072 22f780
+=Sequence_follow#76f58c1e 62aef67a 4096 30fd80
+=Sequence_is_started#0363bb4b f0e05795 524288 22f780
 =Sequence_new#dbc1f094 4f99c18e 262144 2a3280
 =Sequence_takes#5fd37069 5d204aa7 131072 2f4f80
 =command#d8ba6373 5c63e65b 131072 10dd8010dd0100008010dd0110dd0100000110dd0110dd0100000110dd0110dd0100000110dd0110dd0100000110dd0110dd0100000110dd0110dd0100000110dd0110dd0100000110dd0110dd0100000110dd0110dd0100000110dd0110dd01000001cb1001cb1001000001000001
 =next_stage#2ab4db23 399f3dcd 131072 10dd8000000110dd8010dd0100000110dd8010dd0100008010dd0110dd0100000110dd0110dd0100000110dd0110dd0100000110dd0110dd0100000110dd0110dd01000001cb1001cb1001000001000001
 @./taxitty
-=Tty_accept_character#86795e2d 68220676 32768 abc38010dd80a1fe7a10dd7af0807a4ec50176517a00007f61f97a1b747c1be57bcb107b10dd7b102301cb107bcb107b10dd7b7beb0110307bcb107c70f67ccb107c1b7478bb347810dd7bbd7c7877b40100017b10dd7bcb1001ffa10100000176ac7b00017b00017b00017bbb347b2a327a000077
-=Tty_accept_cooked#47aaaaca 5565e04d 32768 0001801b74861b748610dd86f080864ec57d76518634508654c885bb34851b748d6bdc8d38b986e0408df1cd850001847ac97d54c885585b0152e18510dd8610dd83992883f0808300017600028310dd830001837ac90154c883585b014e998300017610dd852e10810001817ac90154c881585b01e844810fce8591e48400010110dd840001847ac90154c884585b014e998400018400018500018600017f000286bb3486abc37fbb3479000186000080
-=Tty_accept_high#f145771e b4ed0a91 65536 10dd800002807d97800002801b74803e808000007625048010dd80f080014ec580562180000001a598807d977d585b7e000280ffce80da0c7e10dd8075c2801aff7d78fb7ecb107e10dd7e102301cb107ecb107e10dd7e7beb0110307ecb107f70f67fcb107f1b747cbb347c10dd7ebd7c7c77b40100017e10dd7ecb1001ffa10100000176ac7e00017e00017e00017e00017e000180ef6901585b01000101000280bb347e3e80801b74807d9780000180000080
-=Tty_accept_raw#8a0a776f 6f773180 1024 ae8880000101abc3800001010001800001802a3280
+=Tty_accept_behind_output#2d7a48f4 1ca4f626 131072 10dd800002800000741b748010dd80f0807b4ec57ff11f8010dd8010dd77992877f0800100017700027710dd010001017ac90154c801585b014e990100017710dd802e10010001017ac90154c801585b01e844010fce8091e47900016810dd790001797ac90154c879585b014e9979000179000179000179000180000080000001
+=Tty_accept_character_byte#ea7e9e26 32c9d6d0 65536 10dd800002807d97800002801b74803e808000007625048010dd80f080014ec580562180000001a598807d977d585b7e000280ffce80da0c7e3e80801b74807d978010dd8075c2801aff7d78fb7ecb107e00010110dd7e102301cb107ecb107e10dd7e7beb0110307ecb107f70f67fcb107f1b747cbb347c10dd7ebd7c7c77b40100017e10dd7ecb1001ffa10100000176ac7e00017e00017e000180ef6901585b010001010002802acb7e1b747e7d977e00017e000180000080
+=Tty_accept_cooked_run#e4afd5f2 5565e04d 32768 0001801b74861b748610dd86f080864ec57d76518634508654c885bb34851b748d6bdc8d38b986e0408df1cd850001847ac97d54c885585b0152e18510dd8610dd83992883f0808300017600028310dd830001837ac90154c883585b014e998300017610dd852e10810001817ac90154c881585b01e844810fce8591e48400010110dd840001847ac90154c884585b014e998400018400018500018600017f000286bb3486abc37fbb3479000186000080
+=Tty_accept_raw_run#aa6ff4fd 6f773180 1024 ae8880000101abc3800001010001800001802a3280
+=Tty_accept_whole_character#e99d2060 5af831a9 32768 abc38010dd80a1fe7a10dd7af0807a4ec50176517a00007f61f97a1b747c1be57bcb107b00010110dd7b102301cb107bcb107b10dd7b7beb0110307bcb107c70f67ccb107c1b7478bb347810dd7bbd7c7877b40100017b10dd7bcb1001ffa10100000176ac7b00017bbb347b2a327a000077
+=Tty_act_mid_character#b8c0e3aa 932c0439 4096 10dd80f0807d4ec57fe6ae80abc30175c2802f9f7d10dd7ff080794ec57f55f57f75c2011b74017d970100010100007f000001
+=Tty_act_on_cooked_key#98fc3e8b 9553b2ac 131072 10dd80f0807a4ec580f11f803e8080000001000280abc3802a3201abc3802a327300028010dd802f9f7810dd802a327f10dd7b2a320110dd7b2a327b000001000001
 =Tty_cancel_read#f6666e3b 4f99c18e 262144 2a3280
 =Tty_cursor#f45e9f1a f3dafb46 524288 64d680b78280000001
-=Tty_erase#162d15b7 a6dc939f 32768 121680abc30100010130fd01825180f0807a4ec580d65d800000011d3980
+=Tty_erase#162d15b7 75e0e404 32768 121680abc30100010130fd01825180f0807a4ec580d65d80000001b56e8086b98000017a7ac98054c880585b010001801b7485306b85bb3484502780000001
 =Tty_finish_line#c584e4de 83cb3f19 131072 abc3802a32011b748095a201f080014ec501562101000001585b01000280fd098000018010dd7a00017a7ac90154c87a585b014e997a585b8043af012a3280
 =Tty_give_up_character#66e81392 ad5fd359 4096 abc3803e808043af01000080
 =Tty_half_typed#3af292af 52a0584b 1048576 10dd802a327d00007f
-=Tty_insert#36d5ab4b 1e43d65c 16384 3e80802a3201e1c6802a320149ce802a32011b74803e8080ffce7dda0c7a10dd7d75c27d1aff7878fb7dcb107d10dd7d102301cb107dcb107d10dd7d7beb0110307dcb107d70f67dcb107d1b7478bb347810dd7dbd7c7877b40100017d10dd7dcb1001ffa10100000176ac7d00017d00017d00017d00017d00017def6901585b0100010100027dbb347d3e807d1b747d7d977d00007d1b747f2a3201f3e57f6f947f000001
-=Tty_insert_unseen#2ad121e1 dc6afdf9 32 9718801b74851be585cb108510dd84102301cb1084cb108410dd847beb01103084cb108670f686cb10861b7483bb348310dd84bd7c8277b48000018310dd84cb1080ffa18000000176ac83000184000184000184bb3485000080
-=Tty_interrupt#eff59ab2 66eac778 2048 10dd8010dd80f080014ec58037f98000028043af0110dd80ba8a8000018004ab80
+=Tty_insert#36d5ab4b 3dc2e2ef 16384 3e80802a3201e1c6802a320149ce802a32011b74803e8080ffce7dda0c7a3e807d1b747d7d977d10dd7d75c27d1aff7878fb7dcb107d00010110dd7d102301cb107dcb107d10dd7d7beb0110307dcb107d70f67dcb107d1b7478bb347810dd7dbd7c7877b40100017d10dd7dcb1001ffa10100000176ac7d00017d00017d00017def6901585b0100010100027d2acb7d1b747d7d977d00017d00007d1b747f2a3201f3e57f6f947f000001
+=Tty_insert_unseen#2ad121e1 d44ce9af 32 c77a801b74851be585cb108500018010dd84102301cb1084cb108410dd847beb01103084cb108670f686cb10861b7483bb348310dd84bd7c8277b48000018310dd84cb1080ffa18000000176ac83000184bb3485000080
+=Tty_interrupt#eff59ab2 7efa924d 2048 10dd8010dd80f080014ec58006b78000028043af0110dd80ba8a8000018004ab80
 =Tty_is_rest_of_refused#ac1aad3c c938b160 16384 1b7480cb1001cdcb01000001000080
 =Tty_mid_character_size#2693bbf4 ac60a5f7 4096 10dd80feab01188680
-=Tty_move_to_end#05a5f50b 15540fbf 65536 10dd8000008056a701
-=Tty_press#3f19fad3 64c1ca10 16777216 10dd8000028010dd80a3b87710dd77992877f0807700016a00027700007700016a1b74800fce805bab8010dd77a3b8765a5876000174cb10743e80710000712a3273
-=Tty_press_all#c07ec354 1f66c109 16384 0001801b748400028400017b0002847d978374798400028410dd83585b79585b8300018346ba848d2683bb3483000001000080
-=Tty_press_any#4455772a 01cc578e 262144 10dd80000201000101585b8010dd8010dd0110dd013e8001000101585b01f0800100010110dd80253e7f00018000028010dd8010dd773e807775c2771b74777d9777000177000080
-=Tty_press_cooked#c78d60ec 7b5671ab 262144 10dd80f0807c4ec57ff11f801b74800002800001750002807d978074798000018000028010dd8010dd77992877f0800100017700027710dd010001017ac90154c801585b014e990100017710dd802e10010001017ac90154c801585b01e844010fce8091e47900016810dd790001797ac90154c879585b014e9979000179000179000179000180000280000079abc3802a32730002803e8080000001abc3802a320110dd802f9f7810dd802a327f10dd7b2a320110dd7b2a327b000001000001
-=Tty_press_in_mode#788a1e16 7b135484 262144 10dd801b74802a327610dd802a328010dd672a3267000001
-=Tty_press_mid_character#11393c88 c43c4cf7 4096 10dd80f0807d4ec57fe6ae80abc30175c2802f9f7d10dd7ff080794ec57f55f57f585b0100007f000001
+=Tty_move_to_end#05a5f50b 62539e5f 65536 10dd8000008075c2011b74017d97018fba01
+=Tty_press#3f19fad3 e4ce1335 16777216 10dd8000028010dd80a3b87710dd77992877f0807700016a00027700017700016a1b74800fce8025d18010dd77a3b876b1e876000174000170000280000080cb1074585b71585b730002740000712a3273
+=Tty_press_all#c07ec354 e035edc8 16384 0001801b748400028400017b0002847d978374798400028410dd83585b79585b8300018346ba840002839f8c83abc382bb3483000001000080
+=Tty_press_without_shortcuts#7db8a3cf efdb0287 131072 10dd80000201000101585b8000028010dd8010dd753e807575c2751b74757d977500017510dd8010dd0110dd013e8001000101585b01f0800100010110dd80253e7f000180000080
 =Tty_read#781eabfd 3e09fc7a 16777216 a3b880000001cb10801b7480909d800000802a3277
-=Tty_read_any#787a4392 d59dc929 524288 3e8080abc37b00000100007b00037f0000012a327f000001
 =Tty_read_raw#7ed573b7 7d6116c4 524288 10dd8010dd7f4c9d7fcb108086767f0002801b747f00007fc9197d00000100007d
-=Tty_remove_unshown#4692f98e 7cb05a4f 32 cae580f13e801b74851be584cb108410dd83102301cb1083cb108310dd837beb01103083cb108570f685cb10851b7483bb348310dd83bd7c8277b48000018210dd83cb1080ffa18000000176ac82000183000183000183bb3484000080000001
+=Tty_read_without_shortcut#843e001c d59dc929 524288 3e8080abc37b00000100007b00037f0000012a327f000001
+=Tty_remove_unshown#4692f98e 123b6aeb 32 21c8801b74807d9780627680f13e801b74851be584cb108400018010dd83102301cb1083cb108310dd837beb01103083cb108570f685cb10851b7483bb348310dd83bd7c8277b48000018210dd83cb1080ffa18000000176ac82000183bb3484000080000001
 =Tty_room_for_text#2859fc40 ce25bdd3 16384 76ce80
 =Tty_room_in_line#70fbcce3 3dcfbfc0 16384 853d80
+=Tty_route_by_mode#dc7106c4 7b135484 131072 10dd801b74802a327610dd802a328010dd682a3268000001
 =Tty_set_foreground#0526986b 1e52625c 4096 10dd8000000130fd80
-=Tty_set_mode#09926bb4 8f30f105 262144 3e808000007b00038054c87c585b78ba8a7c10dd7f1b747c585b01ba8a7c5c0f7f30fd80000001
-=Tty_show_strays#2056981e 4f99c18e 4096 2a3280
+=Tty_set_mode#09926bb4 cfb49fa9 262144 3e808000007b75c2801b74807d978000038054c87c585b78ba8a7c10dd7f1b747c585b01ba8a7c5c0f7f2a3280000001
+=Tty_show_strays#2056981e 51babe9e 4096 3e80801b74807d97802a3280
 =Tty_starts_unshown#c21ba9c4 9703be6e 16384 121680e6ab7b00007f
 =Tty_take_output#82a19f2f 73f65feb 16777216 1b74801b74804d828010dd7a1b7479585b76549f79000080
 =Tty_unshown_bytes#4a2c6fa1 eebf0277 4096 317780
-=Tty_write#c51c1c65 4c95c11a 262144 1b74805a2366abc380f080014ec58010dd8010dd80f080014ec5801e6c80942c801b748254c882000101f0808210dd821b748254c882000101f080823e808200017f1b7480a59880585b7d00017f43af8071fc801b7480345001000101f08001bb34010001801b7480585b6610dd80000080000001
+=Tty_write#c51c1c65 b1ac4aea 262144 10dd80000180f13e66fd0980f080014ec580282a80f080014ec58010dd80585b80000101c83d8010dd80f080014ec58010dd80585b80000101942c801b748254c882000101f0808210dd821b748254c882000101f080823e808200017f1b748010dd80585b7d00017fabc380585b75a59880585b01000180abc38112e37f00010110dd7f00017f4ec50154c87f585b014e997f3f7e7fabc38000017df0807f6912801b747d57ce7d00010100027d46ba7d34507d57ce7d00010100027dc6417dbb340100017f2acb8000018000010110dd8000018010dd80abc380585b750001801b7401a3b801a3b80100010110dd011b740157ce0100010100020146ba0134500157ce01000101000201c64101bb3401000101cb10011b7401cb1001cb1001bb340100010110dd01000101abc301cb1001cb10012acb0100010100010110dd010001012a320110dd0100010110dd01fc8d0100010100010110dd010001012a320110dd01725d01ca800100010100010110dd010001010001012a32010001010001010001012a320171fc801b7480345001000101f08001bb340100018010dd8000018075c2661b74667d976600016610dd80000080000001
 =cooked_rules#56fd0c2a a6cece4b 65536 93a280b78280000001
 =first_due#b89e2943 1ae5ed76 524288 10dd8010dd7f00007f00007b
 @./unfinished
 =Unfinished_forget#18e76aca 00000000 8192 000080
-=Unfinished_text#e3cf4caf 00000000 524288 000080
-=may_follow#c56f31be 87593d7c 524288 10dd80fcdf01cb1080cdcb7f000080
+=Unfinished_text#e3cf4caf 00000000 1048576 000080

@@ -50,7 +50,7 @@ inline fn Unfinished.byte_at(self, text: [u8], at: Size) -> u8 {
 
 // Sends the first `size` of these bytes and then `text`. They start at `start_column`, and this
 // returns the column that they end at.
-pub fn Unfinished.send(
+pub inline fn Unfinished.send(
   self,
   text: [u8],
   size: Size,

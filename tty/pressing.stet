@@ -135,8 +135,11 @@ pub fn Tty.press_all(edit self, batch: [u8]) -> Stop? {
     at += count
     if at == batch.size { break }
     proof batches.text_arrives_in_order(start, batch, at)
-    outcome = @press_without_shortcuts(batch[at])
-    if outcome is not :accepted { return Stop { at, outcome } }
+    if @is_editing or not @accept_behind_output(batch[at]) {
+      outcome = @press_without_shortcuts(batch[at])
+      if outcome is not :accepted { return Stop { at, outcome } }
+    }
+
     at += 1
   }
 
@@ -206,11 +209,12 @@ fn Tty.act_on_cooked_key(edit self, key: u8) -> Outcome {
   claim result == (old @state()).outcome(key)
     and @state() == (old @state()).after_strays_and_action(key)
 
+  has_room = @output.room() >= max_echo_size
+  if has_room and @sequence.takes(key) { return :accepted }
+  if has_room and @sequence.ended_by(key) is some(command) { return @obey(command) }
   match keys.action(key) {
     :signal(signal) => @interrupt(key, signal)
-    _ if @output.room() < max_echo_size => :full(:output)
-    _ if @sequence.takes(key) => :accepted
-    _ if @sequence.ended_by(key) is some(command) => @obey(command)
+    _ if not has_room => :full(:output)
     :insert => @insert(key)
     :enter => @finish_line(has_newline: true)
     :end_input => @finish_line(has_newline: false)

@@ -50,7 +50,7 @@ inline fn Tty.accept_into_empty_output(edit self, key: u8) -> Bool {
 fn Tty.accept_behind_output(edit self, key: u8) -> Bool {
   claim accepts_or_ignores(old @state(), key, result, @state())
 
-  if @echo_mask == 0 or not @is_at_rest() { return false }
+  if @echo_mask == 0 or @is_editing { return false }
   @input.allows_one() and @output.room() >= max_echo_size and @accept_common(key)
 }
 
@@ -106,7 +106,7 @@ fn Tty.accept_cooked_run(edit self, batch: [u8]) -> Size {
 // Accepts a common key in cooked mode, once its caller has found room for it.
 inline fn Tty.accept_common(edit self, key: u8) -> Bool {
   require @input.allows_one()
-  proved require @mode is :cooked, @is_at_rest()
+  proved require @mode is :cooked, not @is_editing
   proved require @output.room() >= max_echo_size
   claim accepts_or_ignores(old @state(), key, result, @state())
 
@@ -114,10 +114,13 @@ inline fn Tty.accept_common(edit self, key: u8) -> Bool {
     if not @input.pop_plain() { return false }
     proof @line.plain_erase_needs_no_record(old @input.unread().typed)
     @output.rub_out_one()
+    @forget_last_key()
   } else if key == '\t' {
+    @forget_last_key()
     @output.push_spaces(@line.add_tab(@input.typed()))
     @input.push_allowed(key)
   } else if keys.is_plain(key) {
+    @forget_last_key()
     proof @line.plain_key_needs_no_record(@input.unread().typed, key)
     @input.push_allowed(key)
     @output.push(key)
