@@ -43,8 +43,5 @@
   That only happens if an earlier interrupt or change to raw mode has used the room that's kept
   back.
 - A half-typed line stays on the screen after a change to raw mode, and can't be edited any more.
-- Any job may write, and its newlines become CR LF in both modes.
-- A write's unfinished sequence begins the next write, whichever job makes that. It outlasts a
-  change of mode, and a handover to the job that's in the foreground already.
 - A job's row that doesn't fit waits until more than 1,000 bytes of it do. It's then cut before the
   last CR, backspace or escape among them, if there is one.
