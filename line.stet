@@ -503,6 +503,7 @@ pub fn Line.retype(edit self, text: [u8], start: Size, cursor: Size, edit output
 
   var at = start
   while at < text.size {
+    // The bytes before `at` have been measured and echoed.
     invariant start <= at <= text.size and @measures(text[..at])
     invariant output.follows(old output, clean_echo(text[..at], @start_column, start))
 

@@ -69,7 +69,6 @@ pub inline fn Unfinished.send(
   message = text[..size - earlier.size]
   proof echoes.returns_add_up(text, message.size, text.size)
   proof echoes.row_is_sent_as_it_is(earlier)
-  prove earlier + message == sent
   if not earlier.is_empty() { output.extend(earlier) }
   last_start = send_rows(message, edit output)
 

@@ -42,6 +42,7 @@ pub proof fn drained_output_has_room(start: State, key: u8) {
   require is_sound(start)
   claim if start.output.size == 0 { start.outcome(key) != :full(:output) }
 
+  // Showing any strays still leaves room for the key itself.
   room_is_enough(start.after_giving_up(key), key)
 }
 

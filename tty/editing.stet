@@ -138,7 +138,6 @@ fn Tty.erase_between(edit self, start: Size, end: Size) -> Outcome {
   if start < end {
     @line.clear_from_screen(@input.typed(), start, cursor, edit @output)
     @input.remove(start, end)
-    prove @input.unread().typed[..start] == before.unread.typed[..start]
     @line.retype(@input.typed(), start, start, edit @output)
   }
 

@@ -83,7 +83,6 @@ fn Tty.accept_cooked_run(edit self, batch: [u8]) -> Size {
       proof @line.plain_keys_need_no_record(@input.unread().typed, block[..count])
       proof batches.plain_run_is_copied(@state(), batch[at..], count)
       proof batches.runs_join(old @state(), batch, at, count)
-      prove batch[at..][..count] == block[..count]
       @input.push_block(block, count)
       @output.push_block(block, count)
       at += count
